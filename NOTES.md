@@ -1,0 +1,14 @@
+# Notes
+
+## Open questions about the spec
+- **What is a move charged against?** The starting placement: an item pays its charge once if it ends anywhere else, however far away. Charges with no start are refused.
+- **What happens to a start that isn't valid?** One that uses a slot twice or a forbidden slot is repaired, and moves are still charged against it. One that names a slot that doesn't exist is refused.
+- **May traffic, distances or charges be negative or fractional?** No. They're whole numbers from 0 up, so that a saving is exact.
+
+## Rules that must always hold
+1. Every item gets one permitted slot, and no slot is used twice.
+2. A swap saves exactly what was predicted, even when traffic or distance differs by direction.
+3. A valid starting placement is replaced only by a cheaper one.
+4. The cost that I'm told is what the placement really costs, and the pairs that I'm shown are the ones that add most to it.
+5. When I'm told that a placement is the cheapest, there's none cheaper.
+6. I'm told that my items don't fit only when they really don't.
