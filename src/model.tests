@@ -1,0 +1,99 @@
+// Random problems, and the spec's rules in their plainest form, for tests to compare with. The
+// rules read only what the user gave, and call none of the package's code.
+import random
+import ./problem { Problem }
+
+pub data Case {
+  traffic: List<List<Int>>,
+  distances: List<List<Int>>,
+  forbidden: List<(Int, Int)> = [],
+  start: List<Int> = [],
+  move_charges: List<Int> = [],
+}
+
+pub fn Case.problem(self) -> Problem {
+  Problem(@traffic, @distances, @forbidden, @start, @move_charges)
+}
+
+pub fn Case.is_valid(self, slots: [Int]) -> Bool {
+  slots.size == @traffic.size
+    and Set.of(slots).size == slots.size
+    and slots.all(slot => 0 <= slot < @distances.size)
+    and @forbidden.all(((item, slot)) => slots[item] != slot)
+}
+
+pub fn Case.cost(self, slots: [Int]) -> Int {
+  var total = 0
+  for from, row in @traffic {
+    for to, amount in row { total += amount * @distances[slots[from]][slots[to]] }
+  }
+
+  for item, charge in @move_charges {
+    if slots[item] != @start[item] { total += charge }
+  }
+
+  total
+}
+
+// A problem with up to max_slots slots. It may be sparse, lopsided, full of ties, close to the
+// limit on costs, or impossible, and its start may be missing or invalid.
+pub fn random_case(seed: Int, max_slots: Int) -> Case {
+  var rng = random.new(seed)
+  slot_count = max(rng.below(max_slots + 1), rng.below(max_slots + 1))
+  item_count = if rng.chance(0.5) { slot_count } else { rng.below(slot_count + 1) }
+  largest = [1, 9, 1000, 900_000_000 / max(item_count, 1)][rng.below(4)]
+  var case = Case {
+    traffic: random_matrix(edit rng, item_count, largest),
+    distances: random_matrix(edit rng, slot_count, largest),
+  }
+
+  forbidden_share = [0.0, 0.2, 0.55][rng.below(3)]
+  for item in 0..item_count {
+    for slot in 0..slot_count {
+      if rng.chance(forbidden_share) { case.forbidden.push((item, slot)) }
+    }
+  }
+
+  if rng.chance(0.3) { return case }
+  case.start = shuffled(edit rng, slot_count)[..item_count]
+  if item_count > 0 and rng.chance(0.2) { case.start[0] = rng.below(slot_count) }
+  if rng.chance(0.5) {
+    case.forbidden.retain(((item, slot)) => case.start[item] != slot)
+  }
+
+  if rng.chance(0.6) {
+    for _ in 0..item_count { case.move_charges.push(rng.below(largest * largest + 1)) }
+  }
+
+  case
+}
+
+fn random_matrix(edit rng: random.Rng, size: Int, largest: Int) -> List<List<Int>> {
+  density = [0.2, 0.7, 1.0][rng.below(3)]
+  is_symmetric = rng.chance(0.3)
+  var rows = List.filled(size, List.filled(size, 0))
+  for from in 0..size {
+    for to in 0..size {
+      if is_symmetric and to < from {
+        rows[from][to] = rows[to][from]
+      } else if rng.chance(density) {
+        rows[from][to] = rng.below(largest + 1)
+      }
+    }
+  }
+
+  rows
+}
+
+pub fn shuffled(edit rng: random.Rng, count: Int) -> List<Int> {
+  var numbers = List.filled_by(count, number => number)
+  rng.shuffle(edit numbers)
+  numbers
+}
+
+// The distances between the cells of a grid, along its rows and columns.
+pub fn grid(rows: Int, columns: Int) -> List<List<Int>> {
+  List.filled_by(rows * columns, from => List.filled_by(rows * columns, to => {
+    (from / columns - to / columns).abs() + (from % columns - to % columns).abs()
+  }))
+}

@@ -1,0 +1,149 @@
+// What the user asks for: which placements are valid, and what each one costs.
+
+// The searches add and subtract a few costs at a time, so this leaves them room in an Int.
+pub const max_cost = 1_000_000_000_000_000_000
+
+pub type Problem {
+  pub readonly item_count: Size,
+  pub readonly slot_count: Size,
+  pub readonly traffic: List<List<Int>>,        // traffic[from][to], between items
+  pub readonly distances: List<List<Int>>,      // distances[from][to], between slots
+  pub readonly is_permitted: List<List<Bool>>,  // is_permitted[item][slot]
+  pub readonly start: List<Int>,                // Each item's slot today, or empty.
+  pub readonly move_charges: List<Int>,         // What each item pays to leave that slot, or empty.
+}
+
+// Names an argument of Problem.new.
+pub type Part = traffic | distances | forbidden | start | move_charges
+
+pub type BadProblem =
+  | not_square(Part)
+  | not_one_per_item(Part)
+  | negative(Part)
+  | unknown_item(Part, Int)
+  | unknown_slot(Part, Int)
+  | charges_without_start
+  | too_costly
+
+BadProblem is Shown {
+  fn text(self) -> Text {
+    match self {
+      :not_square(part) => "{part.name} needs as many numbers in each row as it has rows"
+      :not_one_per_item(part) => "{part.name} needs one number for each item, or none at all"
+      :negative(part) => "{part.name} has a negative number"
+      :unknown_item(part, item) => "{part.name} names item {item}, which doesn't exist"
+      :unknown_slot(part, slot) => "{part.name} names slot {slot}, which doesn't exist"
+      :charges_without_start => "move_charges needs a start to count moves from"
+      :too_costly => "a cost could be over {max_cost.with_commas()}, so use larger units"
+    }
+  }
+}
+
+// Each number is the first item that's wrongly placed.
+pub type BadPlacement = not_one_per_item | unknown_slot(Int) | forbidden(Int) | shared_slot(Int)
+
+BadPlacement is Shown {
+  fn text(self) -> Text {
+    match self {
+      :not_one_per_item => "a placement needs one slot for each item"
+      :unknown_slot(item) => "item {item} would be in a slot that doesn't exist"
+      :forbidden(item) => "item {item} would be in a slot that's forbidden to it"
+      :shared_slot(item) => "item {item} would share a slot with another"
+    }
+  }
+}
+
+// Checks the user's data. Each pair in forbidden is an item and a slot that it must stay out of.
+// The start may be invalid, as when a slot has just been closed, but its slots have to exist.
+pub fn Problem.new(
+  take traffic: List<List<Int>>,
+  take distances: List<List<Int>>,
+  forbidden: [(Int, Int)] = [],
+  take start: List<Int> = [],
+  take move_charges: List<Int> = [],
+) -> Problem fails BadProblem {
+  item_count = traffic.size
+  slot_count = distances.size
+  check_matrix(traffic, :traffic)
+  check_matrix(distances, :distances)
+  check_start(start, move_charges, item_count, slot_count)
+  if not costs_fit(traffic, distances, move_charges) { fail :too_costly }
+  is_permitted = permitted_slots(forbidden, item_count, slot_count)
+  Problem { item_count, slot_count, traffic, distances, is_permitted, start, move_charges }
+}
+
+fn check_matrix(rows: [List<Int>], part: Part) fails BadProblem {
+  if not rows.all(row => row.size == rows.size) { fail :not_square(part) }
+  if rows.any(row => row.any(number => number < 0)) { fail :negative(part) }
+}
+
+fn check_start(start: [Int], charges: [Int], item_count: Size, slot_count: Size) fails BadProblem {
+  if start.size != 0 and start.size != item_count { fail :not_one_per_item(:start) }
+  for slot in start {
+    if not (0 <= slot < slot_count) { fail :unknown_slot(:start, slot) }
+  }
+
+  if charges.is_empty() { return }
+  if charges.size != item_count { fail :not_one_per_item(:move_charges) }
+  if start.is_empty() { fail :charges_without_start }
+  if charges.any(charge => charge < 0) { fail :negative(:move_charges) }
+}
+
+// Whether the cost is within max_cost even if all traffic goes the longest distance and every item
+// moves. Each factor counts as at least 1, since the searches also add up the other one by itself.
+fn costs_fit(traffic: [List<Int>], distances: [List<Int>], charges: [Int]) -> Bool {
+  var total_traffic = i128(0), longest = 1, total_charge = i128(0)
+  for row in traffic {
+    for amount in row { total_traffic += amount }
+  }
+
+  for row in distances {
+    for distance in row { longest = max(longest, distance) }
+  }
+
+  for charge in charges { total_charge += charge }
+  total_traffic <= max_cost and max(total_traffic, 1) * longest + total_charge <= max_cost
+}
+
+fn permitted_slots(forbidden: [(Int, Int)], item_count: Size, slot_count: Size) -> List<List<Bool>>
+    fails BadProblem {
+  var is_permitted = List.filled(item_count, List.filled(slot_count, true))
+  for (item, slot) in forbidden {
+    if not (0 <= item < item_count) { fail :unknown_item(:forbidden, item) }
+    if not (0 <= slot < slot_count) { fail :unknown_slot(:forbidden, slot) }
+    is_permitted[item][slot] = false
+  }
+
+  is_permitted
+}
+
+// Fails unless every item has one permitted slot, and no slot is used twice.
+pub fn Problem.check(self, slots: [Int]) fails BadPlacement {
+  if slots.size != @item_count { fail :not_one_per_item }
+  var is_used = List.filled(@slot_count, false)
+  for item, slot in slots {
+    if not (0 <= slot < @slot_count) { fail :unknown_slot(item) }
+    if not @is_permitted[item][slot] { fail :forbidden(item) }
+    if is_used[slot] { fail :shared_slot(item) }
+    is_used[slot] = true
+  }
+}
+
+// What an item is charged for ending up in a slot.
+pub fn Problem.move_charge(self, item: Int, slot: Int) -> Int {
+  if @move_charges.is_empty() or @start[item] == slot { 0 } else { @move_charges[item] }
+}
+
+// The cost of a placement: all traffic times the distance that it goes, plus the move charges.
+pub fn Problem.cost(self, slots: [Int]) -> Int fails BadPlacement {
+  @check(slots)
+  var total = 0
+  for item, slot in slots {
+    total += @move_charge(item, slot)
+    for other, other_slot in slots {
+      total += @traffic[item][other] * @distances[slot][other_slot]
+    }
+  }
+
+  total
+}
