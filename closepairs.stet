@@ -5,8 +5,11 @@
 pub module
 
 import ./src/problem
+import ./src/swaps
 
 pub type Problem = problem.Problem
 pub type Part = problem.Part
 pub type BadProblem = problem.BadProblem
 pub type BadPlacement = problem.BadPlacement
+pub type SwapTable = swaps.SwapTable
+pub type Swap = swaps.Swap

@@ -97,3 +97,10 @@ pub fn grid(rows: Int, columns: Int) -> List<List<Int>> {
     (from / columns - to / columns).abs() + (from % columns - to % columns).abs()
   }))
 }
+
+// The placement after an item goes to a slot, and whatever is there goes to the item's old slot.
+pub fn swapped(slots: [Int], item: Int, slot: Int) -> List<Int> {
+  var after = slots.map(each => if each == slot { slots[item] } else { each })
+  after[item] = slot
+  after
+}

@@ -1,0 +1,217 @@
+// A placement, with a table of what every swap would save that's kept up to date as swaps are made.
+//
+// Each slot has an occupant. The first occupants are the items, and the rest stand in the empty
+// slots and have no traffic, so moving to an empty slot is a swap like any other.
+import ./problem { BadPlacement, Problem }
+
+// The item goes to the slot, and whatever is there goes to the item's old slot.
+pub data Swap { item: Int, slot: Int, saving: Int }
+
+pub type SwapTable {
+  problem: read Problem,
+  slot_of: List<Int>,      // For each occupant.
+  occupant_of: List<Int>,  // For each slot.
+  pub readonly cost: Int,
+  // prices[item][slot] is what the item would add to the cost there, if nothing else moved.
+  prices: List<List<Int>>,
+  // savings[occupant][item] is what swapping the two would save, for each item < occupant.
+  savings: List<List<Int>>,
+}
+
+// Builds the table for a valid placement. It takes a step for each slot and each pair with traffic.
+pub fn SwapTable.new(problem: Problem, slots: [Int]) -> SwapTable fails BadPlacement {
+  cost = problem.cost(slots)
+  (slot_of, occupant_of) = fill_empty_slots(slots, problem.slot_count)
+  prices = prices_for(problem, slot_of)
+  savings = List.filled_by(problem.slot_count, occupant => {
+    List.filled_by(min(occupant, problem.item_count), item => {
+      saving_from_prices(problem, slot_of, prices, occupant, item)
+    })
+  })
+
+  SwapTable { problem, slot_of, occupant_of, cost, prices, savings }
+}
+
+// Each item's slot.
+pub fn SwapTable.slots(self) -> [Int] { @slot_of[..@problem.item_count] }
+
+// What it would save to put an item in a slot, and whatever is there in the item's old slot. That's
+// negative if the cost would rise, and none if the swap isn't permitted.
+pub fn SwapTable.saving(self, item: Int, slot: Int) -> Int? {
+  require 0 <= item < @problem.item_count, 0 <= slot < @problem.slot_count
+
+  other = @occupant_of[slot]
+  if other == item { return 0 }
+  if @may_swap(item, other) { @savings[max(item, other)][min(item, other)] } else { none }
+}
+
+// Makes that swap in about items × slots steps, or fewer if the traffic is sparse. If it isn't
+// permitted, nothing changes.
+pub fn SwapTable.swap(edit self, item: Int, slot: Int) fails BadPlacement {
+  require 0 <= item < @problem.item_count, 0 <= slot < @problem.slot_count
+
+  other = @occupant_of[slot]
+  saving = @saving(item, slot)
+    else fail :forbidden(if @problem.is_permitted[item][slot] { other } else { item })
+
+  if other == item { return }
+  shift = shift_for(@problem, @slot_of, item, other)
+  @occupant_of.swap(@slot_of[item], slot)
+  @slot_of.swap(item, other)
+  @cost -= saving
+  shift_prices(edit @prices, shift)
+  shift_savings(edit @savings, @slot_of, shift)
+  refresh_savings(edit @savings, @problem, @slot_of, @prices, item)
+  refresh_savings(edit @savings, @problem, @slot_of, @prices, other)
+}
+
+fn SwapTable.may_swap(self, item: Int, other: Int) -> Bool {
+  @problem.is_permitted[item][@slot_of[other]]
+    and (other >= @problem.item_count or @problem.is_permitted[other][@slot_of[item]])
+}
+
+// Returns each occupant's slot, and each slot's occupant.
+fn fill_empty_slots(slots: [Int], slot_count: Size) -> (List<Int>, List<Int>) {
+  var slot_of = List.filled_by(slot_count, slot => slot)
+  var occupant_of = List.filled_by(slot_count, slot => slot)
+  for item, slot in slots {
+    other = occupant_of[slot]
+    occupant_of.swap(slot_of[item], slot)
+    slot_of.swap(item, other)
+  }
+
+  (slot_of, occupant_of)
+}
+
+// The traffic from one occupant to another. An item's traffic with itself is priced separately.
+fn flow(problem: Problem, from: Int, to: Int) -> Int {
+  are_two_items = from != to and from < problem.item_count and to < problem.item_count
+  if are_two_items { problem.traffic[from][to] } else { 0 }
+}
+
+fn prices_for(problem: Problem, slot_of: [Int]) -> List<List<Int>> {
+  distances = problem.distances
+  var prices = List.filled_by(problem.item_count, item => {
+    List.filled_by(problem.slot_count, slot => {
+      problem.move_charge(item, slot) + problem.traffic[item][item] * distances[slot][slot]
+    })
+  })
+
+  for partner in 0..problem.item_count {
+    there = slot_of[partner]
+    distances_there = distances.map(row => row[there])
+    for item, edit row in prices {
+      sent = flow(problem, item, partner)
+      received = flow(problem, partner, item)
+      add_scaled(edit row, sent, distances_there, received, distances[there])
+    }
+  }
+
+  prices
+}
+
+// Adds a × xs + b × ys to a row.
+fn add_scaled(edit row: [Int], a: Int, xs: [Int], b: Int, ys: [Int]) {
+  require xs.size == row.size, ys.size == row.size
+
+  if a == 0 and b == 0 { return }
+  for at in 0..row.size { row[at] += a * xs[at] + b * ys[at] }
+}
+
+fn saving_from_prices(
+  problem: Problem,
+  slot_of: [Int],
+  prices: [List<Int>],
+  occupant: Int,
+  item: Int,
+) -> Int {
+  here = slot_of[item]
+  there = slot_of[occupant]
+  item_saves = prices[item][here] - prices[item][there]
+  if occupant >= problem.item_count { return item_saves }
+
+  // Each price supposes that the other item stays put, so their own traffic needs correcting.
+  distances = problem.distances
+  apart = distances[here][there] + distances[there][here]
+  together = distances[here][here] + distances[there][there]
+  between = problem.traffic[item][occupant] + problem.traffic[occupant][item]
+  item_saves + prices[occupant][there] - prices[occupant][here] - between * (apart - together)
+}
+
+// When a swaps with b, the price of occupant o in slot s changes by
+// sent[o] × outward[s] + received[o] × inward[s].
+data Shift {
+  sent: List<Int>,  // How much more each occupant sends to a than to b.
+  received: List<Int>,  // How much more it receives from a than from b.
+  outward: List<Int>,  // How much farther it is from each slot to a's new slot than to its old one.
+  inward: List<Int>,  // The same, in the other direction.
+}
+
+fn shift_for(problem: Problem, slot_of: [Int], a: Int, b: Int) -> Shift {
+  count = problem.slot_count
+  distances = problem.distances
+  from = slot_of[a]
+  to = slot_of[b]
+  Shift {
+    sent: List.filled_by(count, other => flow(problem, other, a) - flow(problem, other, b)),
+    received: List.filled_by(count, other => flow(problem, a, other) - flow(problem, b, other)),
+    outward: List.filled_by(count, slot => distances[slot][to] - distances[slot][from]),
+    inward: List.filled_by(count, slot => distances[to][slot] - distances[from][slot]),
+  }
+}
+
+fn shift_prices(edit prices: [List<Int>], shift: Shift) {
+  for item, edit row in prices {
+    add_scaled(edit row, shift.sent[item], shift.outward, shift.received[item], shift.inward)
+  }
+}
+
+// Corrects the saving of each pair of occupants that stayed where they were.
+fn shift_savings(edit savings: [List<Int>], slot_of: [Int], shift: Shift) {
+  sent = shift.sent
+  received = shift.received
+  outward = slot_of.map(slot => shift.outward[slot])
+  inward = slot_of.map(slot => shift.inward[slot])
+  for occupant, edit row in savings {
+    for item in 0..row.size {
+      row[item] += (sent[item] - sent[occupant]) * (outward[item] - outward[occupant])
+        + (received[item] - received[occupant]) * (inward[item] - inward[occupant])
+    }
+  }
+}
+
+// Works out again the saving of each pair that includes an occupant who has moved.
+fn refresh_savings(
+  edit savings: [List<Int>],
+  problem: Problem,
+  slot_of: [Int],
+  prices: [List<Int>],
+  moved: Int,
+) {
+  for item in 0..savings[moved].size {
+    savings[moved][item] = saving_from_prices(problem, slot_of, prices, moved, item)
+  }
+
+  if moved >= problem.item_count { return }
+  for occupant in moved + 1..savings.size {
+    savings[occupant][moved] = saving_from_prices(problem, slot_of, prices, occupant, moved)
+  }
+}
+
+// The permitted swap that saves most, even if that's nothing or less, or none if no item can move.
+pub fn SwapTable.best_swap(self) -> Swap? { @best_swap_where((_, _, _) => true) }
+
+// The same, among the swaps that pass a test of an item, the occupant it swaps with and the saving.
+internal fn SwapTable.best_swap_where(self, accepts: fn(Int, Int, Int) -> Bool) -> Swap? {
+  var best: Swap? = none, to_beat = Int.min_value()
+  for occupant, row in @savings {
+    for item, saving in row {
+      if saving > to_beat and @may_swap(item, occupant) and accepts(item, occupant, saving) {
+        best = Swap { item, slot: @slot_of[occupant], saving }
+        to_beat = saving
+      }
+    }
+  }
+
+  best
+}
