@@ -104,3 +104,23 @@ pub fn swapped(slots: [Int], item: Int, slot: Int) -> List<Int> {
   after[item] = slot
   after
 }
+
+pub fn Case.valid_placements(self) -> List<List<Int>> {
+  var placements: List<List<Int>> = [[]]
+  for item in 0..@traffic.size {
+    var longer = List<List<Int>>()
+    for slots in placements {
+      for slot in 0..@distances.size {
+        if not slots.has(slot) and not @forbidden.has((item, slot)) { longer.push(slots + [slot]) }
+      }
+    }
+
+    placements = longer
+  }
+
+  placements
+}
+
+pub fn no_traffic(item_count: Int) -> List<List<Int>> {
+  List.filled(item_count, List.filled(item_count, 0))
+}

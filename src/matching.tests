@@ -1,0 +1,36 @@
+import ./model { grid, no_traffic, random_case }
+
+test "items make way for one that has only one slot" {
+  problem = Problem(no_traffic(3), grid(1, 3), forbidden: [(1, 2), (2, 1), (2, 2)])
+  expect first_placement(problem) == [2, 1, 0]
+}
+
+test "only the wrongly placed items of an invalid start are moved" {
+  problem = Problem(no_traffic(4), grid(1, 6), forbidden: [(3, 2)], start: [5, 4, 4, 2])
+  expect first_placement(problem) == [5, 4, 0, 1]
+}
+
+test "a failure names the items that compete for too few slots" {
+  problem = Problem(no_traffic(3), grid(1, 3), forbidden: [(0, 0), (0, 2), (2, 0), (2, 2)])
+  expect first_placement(problem) fails NoRoom { items: [0, 2], slots: [1] }
+  expect first_placement(Problem(no_traffic(1), [])) fails NoRoom { items: [0], slots: [] }
+}
+
+test "a placement is found whenever there is one" (seed: Int) {
+  case = random_case(seed, 6)
+  problem = case.problem()
+  slots = first_placement(problem) catch no_room {
+    expect case.valid_placements().is_empty()
+    expect Set.of(no_room.items).size > no_room.slots.size
+    for item in no_room.items {
+      for slot in 0..case.distances.size {
+        expect no_room.slots.has(slot) or case.forbidden.has((item, slot))
+      }
+    }
+
+    return
+  }
+
+  expect case.is_valid(slots)
+  if case.is_valid(case.start) { expect slots == case.start }
+}
