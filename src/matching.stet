@@ -1,4 +1,5 @@
 // Finds valid placements, with no regard to their cost.
+import random
 import ./problem { Problem }
 
 // These items have only these slots to share, which are too few. Both lists are in order.
@@ -19,6 +20,21 @@ pub fn first_placement(problem: Problem) -> List<Int> fails NoRoom {
   var matching = Matching(problem, problem.start)
   for item in 0..problem.item_count {
     if matching.slot_of[item] is none { matching.fit_in(problem, item) }
+  }
+
+  matching.placement()
+}
+
+// Tries to send some random items to random slots, starting from a valid placement. Other items
+// make way in chains, so this reaches placements that no series of permitted swaps does.
+pub fn shaken(problem: Problem, slots: [Int], move_count: Int, edit rng: random.Rng) -> List<Int> {
+  var matching = Matching(problem, slots)
+  for _ in 0..move_count {
+    item = rng.below(problem.item_count)
+    choices = List
+      .filled_by(problem.slot_count, slot => slot)
+      .filter(slot => problem.is_permitted[item][slot])
+    matching.try_move(problem, item, choices[rng.below(choices.size)])
   }
 
   matching.placement()
@@ -48,16 +64,31 @@ fn Matching.placement(self) -> List<Int> {
   @slot_of.map(slot => slot else panic("every item has been given a slot"))
 }
 
+// Moves an item to a permitted slot, unless the item that's there would have nowhere to go.
+fn Matching.try_move(edit self, problem: Problem, item: Int, slot: Int) {
+  home = @slot_of[item] else panic("every item has been given a slot")
+  @item_in[home] = none
+  displaced = @item_in[slot]
+  @put(item, slot)
+  other = displaced else return
+  @slot_of[other] = none
+  @fit_in(problem, other, off_limits: slot) catch _ {
+    @put(item, home)
+    @put(other, slot)
+  }
+}
+
 // Gives a slot to an item that has none, by the shortest chain of items that each make way for the
 // one before. If there's no such chain, nothing changes.
-fn Matching.fit_in(edit self, problem: Problem, newcomer: Int) fails NoRoom {
+fn Matching.fit_in(edit self, problem: Problem, newcomer: Int, off_limits: Int? = none)
+    fails NoRoom {
   var wanted_by: List<Int?> = List.filled(problem.slot_count, none)
   var items: List<Int> = [newcomer], next = 0
   while next < items.size {
     item = items[next]
     next += 1
     for slot, is_permitted in problem.is_permitted[item] {
-      if not is_permitted or wanted_by[slot] is not none { continue }
+      if not is_permitted or slot == off_limits or wanted_by[slot] is not none { continue }
       wanted_by[slot] = item
       occupant = @item_in[slot] else {
         @follow_chain(wanted_by, slot)

@@ -1,3 +1,4 @@
+import random
 import ./model { grid, no_traffic, random_case }
 
 test "items make way for one that has only one slot" {
@@ -33,4 +34,12 @@ test "a placement is found whenever there is one" (seed: Int) {
 
   expect case.is_valid(slots)
   if case.is_valid(case.start) { expect slots == case.start }
+}
+
+test "shaking keeps a placement valid" (seed: Int) {
+  case = random_case(seed, 9)
+  problem = case.problem()
+  slots = first_placement(problem) catch _ { return }
+  var rng = random.new(seed)
+  expect case.is_valid(shaken(problem, slots, slots.size, edit rng))
 }

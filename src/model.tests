@@ -124,3 +124,27 @@ pub fn Case.valid_placements(self) -> List<List<Int>> {
 pub fn no_traffic(item_count: Int) -> List<List<Int>> {
   List.filled(item_count, List.filled(item_count, 0))
 }
+
+// Traffic between the neighbors of a shuffled grid. At best, all of it goes a distance of 1.
+pub fn hidden_grid(rows: Int, columns: Int, seed: Int) -> List<List<Int>> {
+  var rng = random.new(seed)
+  cells = shuffled(edit rng, rows * columns)
+  distances = grid(rows, columns)
+  cells.map(from => cells.map(to => if distances[from][to] == 1 { 1 + (from + to) % 5 } else { 0 }))
+}
+
+// From Nugent, Vollmann and Ruml (1968). On a grid of 3 by 4, its least cost is known to be 578.
+pub const nugent_12: List<List<Int>> = [
+  [0, 5, 2, 4, 1, 0, 0, 6, 2, 1, 1, 1],
+  [5, 0, 3, 0, 2, 2, 2, 0, 4, 5, 0, 0],
+  [2, 3, 0, 0, 0, 0, 0, 5, 5, 2, 2, 2],
+  [4, 0, 0, 0, 5, 2, 2, 10, 0, 0, 5, 5],
+  [1, 2, 0, 5, 0, 10, 0, 0, 0, 5, 1, 1],
+  [0, 2, 0, 2, 10, 0, 5, 1, 1, 5, 4, 0],
+  [0, 2, 0, 2, 0, 5, 0, 10, 5, 2, 3, 3],
+  [6, 0, 5, 10, 0, 1, 10, 0, 0, 0, 5, 0],
+  [2, 4, 5, 0, 0, 1, 5, 0, 0, 0, 10, 10],
+  [1, 5, 2, 0, 5, 5, 2, 0, 0, 0, 5, 0],
+  [1, 0, 2, 5, 1, 4, 3, 5, 10, 5, 0, 2],
+  [1, 0, 2, 5, 1, 0, 3, 0, 10, 0, 2, 0],
+]

@@ -35,6 +35,13 @@ pub fn SwapTable.new(problem: Problem, slots: [Int]) -> SwapTable fails BadPlace
 // Each item's slot.
 pub fn SwapTable.slots(self) -> [Int] { @slot_of[..@problem.item_count] }
 
+// The item in a slot, or none if it's empty.
+pub fn SwapTable.item_in(self, slot: Int) -> Int? {
+  require 0 <= slot < @problem.slot_count
+
+  if @occupant_of[slot] < @problem.item_count { @occupant_of[slot] } else { none }
+}
+
 // What it would save to put an item in a slot, and whatever is there in the item's old slot. That's
 // negative if the cost would rise, and none if the swap isn't permitted.
 pub fn SwapTable.saving(self, item: Int, slot: Int) -> Int? {
@@ -199,17 +206,17 @@ fn refresh_savings(
 }
 
 // The permitted swap that saves most, even if that's nothing or less, or none if no item can move.
-pub fn SwapTable.best_swap(self) -> Swap? { @best_swap_where((_, _, _) => true) }
+pub fn SwapTable.best_swap(self) -> Swap? { @best_swap_where(_ => true) }
 
-// The same, among the swaps that pass a test of an item, the occupant it swaps with and the saving.
-internal fn SwapTable.best_swap_where(self, accepts: fn(Int, Int, Int) -> Bool) -> Swap? {
+// The same, among the swaps that pass a test. An exchange of two items is offered only once, as a
+// move of the one with the lower number.
+pub fn SwapTable.best_swap_where(self, accepts: pure fn(Swap) -> Bool) -> Swap? {
   var best: Swap? = none, to_beat = Int.min_value()
   for occupant, row in @savings {
     for item, saving in row {
-      if saving > to_beat and @may_swap(item, occupant) and accepts(item, occupant, saving) {
-        best = Swap { item, slot: @slot_of[occupant], saving }
-        to_beat = saving
-      }
+      if saving <= to_beat or not @may_swap(item, occupant) { continue }
+      swap = Swap { item, slot: @slot_of[occupant], saving }
+      if accepts(swap) { (best, to_beat) = (swap, saving) }
     }
   }
 

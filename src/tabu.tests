@@ -1,0 +1,35 @@
+import ./model { grid, hidden_grid, nugent_12, random_case, swapped }
+
+test "it finds the published best cost of Nugent's 12 departments" {
+  problem = Problem(nugent_12, grid(3, 4))
+  expect improve(problem, matching.first_placement(problem), 2000, each(1, 2, 3)).cost == 578
+}
+
+test "it puts a shuffled grid back together, with slots to spare" {
+  traffic = hidden_grid(4, 4, 7)
+  problem = Problem(traffic, grid(5, 5))
+  best = improve(problem, matching.first_placement(problem), 3000, 0)
+  expect best.cost == traffic.sum(row => row.sum())
+}
+
+test "it rotates three items when no two of them may swap" {
+  traffic: List<List<Int>> = [[0, 0, 5], [0, 0, 0], [0, 0, 0]]
+  problem = Problem(traffic, grid(1, 3), forbidden: [(0, 2), (1, 0), (2, 1)])
+  expect improve(problem, [0, 1, 2], 0, 0).slots == [0, 1, 2]
+  expect improve(problem, [0, 1, 2], 1000, 0) == Candidate { slots: [1, 2, 0], cost: 5 }
+}
+
+test "the result is valid, no swap improves it, and a tie keeps the start" (seed: Int) {
+  case = random_case(seed, 8)
+  problem = case.problem()
+  start = matching.first_placement(problem) catch _ { return }
+  best = improve(problem, start, [0, 3, 400][seed.floor_mod(3)], seed)
+  expect case.is_valid(best.slots) and best.cost == case.cost(best.slots)
+  expect best.slots == start or best.cost < case.cost(start)
+  for item in 0..start.size {
+    for slot in 0..case.distances.size {
+      after = swapped(best.slots, item, slot)
+      if case.is_valid(after) { expect case.cost(after) >= best.cost }
+    }
+  }
+}
