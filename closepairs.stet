@@ -4,12 +4,69 @@
 
 pub module
 
-import ./src/problem
+import ./src/matching
+import ./src/pairs
+import ./src/problem as problems
 import ./src/swaps
+import ./src/tabu
 
-pub type Problem = problem.Problem
-pub type Part = problem.Part
-pub type BadProblem = problem.BadProblem
-pub type BadPlacement = problem.BadPlacement
+pub type Problem = problems.Problem
+pub type Part = problems.Part
+pub type BadProblem = problems.BadProblem
+pub type BadPlacement = problems.BadPlacement
+pub type NoRoom = matching.NoRoom
+pub type Pair = pairs.Pair
 pub type SwapTable = swaps.SwapTable
 pub type Swap = swaps.Swap
+
+// The same problem and options always give the same solution.
+pub data Options {
+  // How many swaps to try. The search then goes on only while a swap saves something.
+  swaps: Size? = none,
+  pair_count: Size = 10,
+  seed: Int = 0,
+}
+
+pub data Solution {
+  slots: List<Int>,  // Each item's slot.
+  cost: Int,         // With the move charges.
+  start_cost: Int?,  // None if there was no start, or it wasn't valid.
+  moved: List<Int>,  // The items that have left their starting slots.
+  costliest_pairs: List<Pair>,
+}
+
+// Finds a cheap placement. It fails only if there's no valid one.
+pub fn solve(problem: Problem, options: Options = Options {}) -> Solution fails NoRoom {
+  first = matching.first_placement(problem)
+  best = tabu.improve(problem, first, options.swaps else default_swaps(problem), options.seed)
+  costliest_pairs = pairs.costliest_pairs(problem, best.slots, options.pair_count) catch e {
+    panic("the search keeps its placement valid: {e}")
+  }
+
+  Solution {
+    slots: best.slots,
+    cost: best.cost,
+    start_cost: start_cost(problem),
+    moved: moved_items(problem.start, best.slots),
+    costliest_pairs,
+  }
+}
+
+// Plenty for a small problem, and about a second's worth for a large one.
+fn default_swaps(problem: Problem) -> Size {
+  table_size = max(problem.item_count * problem.slot_count, 1)
+  min(100 * problem.item_count * problem.item_count, 500_000_000 / table_size)
+}
+
+fn start_cost(problem: Problem) -> Int? {
+  problem.cost(problem.start) catch _ { return none }
+}
+
+fn moved_items(start: [Int], slots: [Int]) -> List<Int> {
+  var moved = List<Int>()
+  for item, slot in start {
+    if slots[item] != slot { moved.push(item) }
+  }
+
+  moved
+}

@@ -1,0 +1,59 @@
+import ./src/model { grid, no_traffic, random_case }
+
+// Items 0 and 2 are busy partners, and start at opposite ends of a corridor.
+const traffic: List<List<Int>> = [[0, 1, 10], [0, 0, 0], [5, 0, 0]]
+
+test "busy partners are brought together, by moving those who charge least" {
+  problem = Problem(traffic, grid(1, 3), start: [0, 1, 2], move_charges: [2, 3, 100])
+  expect solve(problem) == Solution {
+    slots: [1, 0, 2],
+    cost: 21,
+    start_cost: 31,
+    moved: [0, 1],
+    costliest_pairs: [
+      Pair { first: 0, second: 2, cost: 15 },
+      Pair { first: 0, second: 1, cost: 1 },
+    ],
+  }
+}
+
+test "nobody moves for a saving that only pays the charges" {
+  problem = Problem(traffic, grid(1, 3), start: [0, 1, 2], move_charges: [7, 8, 100])
+  expect solve(problem).slots == [0, 1, 2]
+}
+
+test "an item leaves a slot that's now forbidden, whatever the charge" {
+  solution = solve(Problem(traffic, grid(1, 4), [(2, 2)], [0, 1, 2], [900, 900, 900]))
+  expect solution.slots == [0, 1, 3] and solution.cost == 946 and solution.start_cost is none
+}
+
+test "no items need no slots" {
+  solution = solve(Problem([], grid(1, each(0, 2))))
+  expect solution.slots.is_empty() and solution.cost == 0
+}
+
+test "more items than slots don't fit" {
+  expect solve(Problem(no_traffic(2), [[0]])) fails NoRoom { items: [0, 1], slots: [0] }
+}
+
+test "a solution keeps the spec's rules" (seed: Int) {
+  case = random_case(seed, 6)
+  problem = case.problem()
+  options = Options { swaps: [0, 200][seed.floor_mod(2)], pair_count: 99, seed }
+  solution = solve(problem, options) catch _ {
+    expect case.valid_placements().is_empty()
+    return
+  }
+
+  expect case.is_valid(solution.slots) and solution.cost == case.cost(solution.slots)
+  if case.is_valid(case.start) {
+    expect solution.start_cost == case.cost(case.start)
+    expect solution.slots == case.start or solution.cost < case.cost(case.start)
+  } else {
+    expect solution.start_cost is none
+  }
+
+  charges = solution.moved.sum(item => case.move_charges.get(item) else 0)
+  expect solution.costliest_pairs.sum(pair => pair.cost) + charges == solution.cost
+  expect solve(problem, options) == solution
+}
