@@ -4,6 +4,7 @@
 
 pub module
 
+import ./src/exact
 import ./src/matching
 import ./src/pairs
 import ./src/problem as problems
@@ -23,6 +24,9 @@ pub type Swap = swaps.Swap
 pub data Options {
   // How many swaps to try. The search then goes on only while a swap saves something.
   swaps: Size? = none,
+  // How many partial placements the exact search may look at before it gives up. By default it's
+  // only tried on a small problem.
+  branches: Size? = none,
   pair_count: Size = 10,
   seed: Int = 0,
 }
@@ -30,6 +34,7 @@ pub data Options {
 pub data Solution {
   slots: List<Int>,  // Each item's slot.
   cost: Int,         // With the move charges.
+  is_optimal: Bool,  // Whether the exact search showed that nothing is cheaper.
   start_cost: Int?,  // None if there was no start, or it wasn't valid.
   moved: List<Int>,  // The items that have left their starting slots.
   costliest_pairs: List<Pair>,
@@ -37,8 +42,7 @@ pub data Solution {
 
 // Finds a cheap placement. It fails only if there's no valid one.
 pub fn solve(problem: Problem, options: Options = Options {}) -> Solution fails NoRoom {
-  first = matching.first_placement(problem)
-  best = tabu.improve(problem, first, options.swaps else default_swaps(problem), options.seed)
+  exact.Outcome { best, is_complete } = search(problem, options)
   costliest_pairs = pairs.costliest_pairs(problem, best.slots, options.pair_count) catch e {
     panic("the search keeps its placement valid: {e}")
   }
@@ -46,9 +50,24 @@ pub fn solve(problem: Problem, options: Options = Options {}) -> Solution fails 
   Solution {
     slots: best.slots,
     cost: best.cost,
+    is_optimal: is_complete,
     start_cost: start_cost(problem),
     moved: moved_items(problem.start, best.slots),
     costliest_pairs,
+  }
+}
+
+// Swapping goes first, since a good placement lets the exact search rule out more.
+fn search(problem: Problem, options: Options) -> exact.Outcome fails NoRoom {
+  first = matching.first_placement(problem)
+  good = tabu.improve(problem, first, options.swaps else default_swaps(problem), options.seed)
+  outcome = exact.search(problem, good, options.branches else default_branches(problem))
+  if outcome.is_complete or outcome.best.cost == good.cost { return outcome }
+
+  // The exact search found something better and then gave up, so a swap may still improve that.
+  exact.Outcome {
+    best: tabu.improve(problem, outcome.best.slots, 0, options.seed),
+    is_complete: false,
   }
 }
 
@@ -56,6 +75,12 @@ pub fn solve(problem: Problem, options: Options = Options {}) -> Solution fails 
 fn default_swaps(problem: Problem) -> Size {
   table_size = max(problem.item_count * problem.slot_count, 1)
   min(100 * problem.item_count * problem.item_count, 500_000_000 / table_size)
+}
+
+// A few seconds' worth. Above 16 items, that would hardly ever be enough to finish.
+fn default_branches(problem: Problem) -> Size {
+  if problem.item_count > 16 { return 0 }
+  2_000_000_000 / max(problem.item_count * problem.item_count * problem.slot_count, 1)
 }
 
 fn start_cost(problem: Problem) -> Int? {

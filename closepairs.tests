@@ -8,6 +8,7 @@ test "busy partners are brought together, by moving those who charge least" {
   expect solve(problem) == Solution {
     slots: [1, 0, 2],
     cost: 21,
+    is_optimal: true,
     start_cost: 31,
     moved: [0, 1],
     costliest_pairs: [
@@ -39,7 +40,8 @@ test "more items than slots don't fit" {
 test "a solution keeps the spec's rules" (seed: Int) {
   case = random_case(seed, 6)
   problem = case.problem()
-  options = Options { swaps: [0, 200][seed.floor_mod(2)], pair_count: 99, seed }
+  branches: Size? = if seed % 3 == 0 { none } else { seed.floor_mod(11) }
+  options = Options { swaps: [0, 200][seed.floor_mod(2)], branches, pair_count: 99, seed }
   solution = solve(problem, options) catch _ {
     expect case.valid_placements().is_empty()
     return
@@ -51,6 +53,11 @@ test "a solution keeps the spec's rules" (seed: Int) {
     expect solution.slots == case.start or solution.cost < case.cost(case.start)
   } else {
     expect solution.start_cost is none
+  }
+
+  if branches is none { expect solution.is_optimal }
+  if solution.is_optimal {
+    expect case.valid_placements().all(slots => case.cost(slots) >= solution.cost)
   }
 
   charges = solution.moved.sum(item => case.move_charges.get(item) else 0)

@@ -134,6 +134,11 @@ pub fn Problem.move_charge(self, item: Int, slot: Int) -> Int {
   if @move_charges.is_empty() or @start[item] == slot { 0 } else { @move_charges[item] }
 }
 
+// The part of an item's cost in a slot that doesn't depend on where the others are.
+internal fn Problem.cost_alone(self, item: Int, slot: Int) -> Int {
+  @move_charge(item, slot) + @traffic[item][item] * @distances[slot][slot]
+}
+
 // The cost of a placement: all traffic times the distance that it goes, plus the move charges.
 pub fn Problem.cost(self, slots: [Int]) -> Int fails BadPlacement {
   @check(slots)

@@ -99,9 +99,7 @@ fn flow(problem: Problem, from: Int, to: Int) -> Int {
 fn prices_for(problem: Problem, slot_of: [Int]) -> List<List<Int>> {
   distances = problem.distances
   var prices = List.filled_by(problem.item_count, item => {
-    List.filled_by(problem.slot_count, slot => {
-      problem.move_charge(item, slot) + problem.traffic[item][item] * distances[slot][slot]
-    })
+    List.filled_by(problem.slot_count, slot => problem.cost_alone(item, slot))
   })
 
   for partner in 0..problem.item_count {

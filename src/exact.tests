@@ -1,0 +1,33 @@
+import ./matching
+import ./model { Case, grid, nugent_12, random_case }
+
+// Starts from a placement that's merely valid, so that the search has to find the best by itself.
+fn search_unaided(case: Case, max_branches: Size) -> Outcome {
+  problem = case.problem()
+  slots = matching.first_placement(problem)
+  search(problem, Candidate { slots, cost: case.cost(slots) }, max_branches)
+}
+
+test "it confirms the published best cost of Nugent's 12 departments" {
+  set_time_limit(120s)
+  outcome = search_unaided(Case { traffic: nugent_12, distances: grid(3, 4) }, 100_000)
+  expect outcome.is_complete and outcome.best.cost == 578
+}
+
+test "it says when it has run out of branches" {
+  case = Case { traffic: nugent_12, distances: grid(3, 4) }
+  outcome = search_unaided(case, each(0, 1, 50))
+  expect not outcome.is_complete
+  expect case.is_valid(outcome.best.slots) and outcome.best.cost == case.cost(outcome.best.slots)
+}
+
+test "a complete search finds the cheapest of all placements" (seed: Int) {
+  case = random_case(seed, 6)
+  least = case.valid_placements().map(slots => case.cost(slots)).min() else return
+  for max_branches in [1, 4, 10, 10_000] {
+    outcome = search_unaided(case, max_branches)
+    expect case.is_valid(outcome.best.slots) and outcome.best.cost == case.cost(outcome.best.slots)
+    if max_branches == 10_000 { expect outcome.is_complete }
+    if outcome.is_complete { expect outcome.best.cost == least }
+  }
+}
