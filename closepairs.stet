@@ -71,10 +71,14 @@ fn search(problem: Problem, options: Options) -> exact.Outcome fails NoRoom {
   }
 }
 
-// Plenty for a small problem, and about a second's worth for a large one.
+// Plenty for a small problem, and a second or two's worth for a large one. A swap reads the whole
+// table quickly, and updates a row of it for each partner of the two items.
 fn default_swaps(problem: Problem) -> Size {
-  table_size = max(problem.item_count * problem.slot_count, 1)
-  min(100 * problem.item_count * problem.item_count, 500_000_000 / table_size)
+  items = problem.item_count
+  if items == 0 { return 0 }
+  busy_pairs = problem.traffic.sum(row => row.count(amount => amount > 0))
+  rows_per_swap = 20 + items / 10 + min(4 * busy_pairs / items, items)
+  min(100 * items * items, 600_000_000 / (rows_per_swap * max(problem.slot_count, 1)))
 }
 
 // A few seconds' worth. Above 16 items, that would hardly ever be enough to finish.

@@ -172,17 +172,34 @@ fn shift_prices(edit prices: [List<Int>], shift: Shift) {
 }
 
 // Corrects the saving of each pair of occupants that stayed where they were.
-fn shift_savings(edit savings: [List<Int>], slot_of: [Int], shift: Shift) {
-  sent = shift.sent
-  received = shift.received
+simd fn shift_savings(edit savings: [List<Int>], slot_of: [Int], shift: Shift) {
+  count = slot_of.size
+  sent = shift.sent[..count]
+  received = shift.received[..count]
   outward = slot_of.map(slot => shift.outward[slot])
   inward = slot_of.map(slot => shift.inward[slot])
+
+  // A pair's saving only changes if one of the two has traffic with an item that moved.
+  var affected = List<Int>()
   for occupant, edit row in savings {
-    for item in 0..row.size {
-      row[item] += (sent[item] - sent[occupant]) * (outward[item] - outward[occupant])
-        + (received[item] - received[occupant]) * (inward[item] - inward[occupant])
+    if sent[occupant] != 0 or received[occupant] != 0 {
+      for item in 0..row.size {
+        row[item] += change(sent, outward, item, occupant)
+          + change(received, inward, item, occupant)
+      }
+
+      affected.push(occupant)
+    } else {
+      for item in affected {
+        row[item] += change(sent, outward, item, occupant)
+          + change(received, inward, item, occupant)
+      }
     }
   }
+}
+
+inline fn change(amounts: [Int], distances: [Int], item: Int, occupant: Int) -> Int {
+  (amounts[item] - amounts[occupant]) * (distances[item] - distances[occupant])
 }
 
 // Works out again the saving of each pair that includes an occupant who has moved.
@@ -211,6 +228,7 @@ pub fn SwapTable.best_swap(self) -> Swap? { @best_swap_where(_ => true) }
 pub fn SwapTable.best_swap_where(self, accepts: pure fn(Swap) -> Bool) -> Swap? {
   var best: Swap? = none, to_beat = Int.min_value()
   for occupant, row in @savings {
+    if highest(row) <= to_beat { continue }
     for item, saving in row {
       if saving <= to_beat or not @may_swap(item, occupant) { continue }
       swap = Swap { item, slot: @slot_of[occupant], saving }
@@ -219,4 +237,11 @@ pub fn SwapTable.best_swap_where(self, accepts: pure fn(Swap) -> Bool) -> Swap? 
   }
 
   best
+}
+
+// This runs in vectors, so it's much quicker than looking at each swap in turn.
+simd fn highest(row: [Int]) -> Int {
+  var most = Int.min_value()
+  for saving in row { most = max(most, saving) }
+  most
 }
