@@ -6,7 +6,7 @@ import ./problem { Problem }
 import ./swaps { Swap, SwapTable }
 
 // Building a round's table takes as long as one swap for each item, so a round makes many more.
-const round_swaps_per_item = 20
+const round_swaps_per_item = 10
 
 pub data Candidate { slots: List<Int>, cost: Int }
 
@@ -18,8 +18,7 @@ pub fn improve(problem: Problem, start: [Int], swap_count: Size, seed: Int) -> C
   var best = run_round(problem, start, min(swap_count, round_size), edit rng)
   if problem.item_count == 0 { return best }
   for done in round_size..swap_count by round_size {
-    move_count = 1 + rng.below(problem.item_count.ceil_div(2))
-    shaken = matching.shaken(problem, best.slots, move_count, edit rng)
+    shaken = matching.shaken(problem, best.slots, shake_size(problem, edit rng), edit rng)
     found = run_round(problem, shaken, min(swap_count - done, round_size), edit rng)
     if found.cost < best.cost { best = found }
   }
@@ -62,5 +61,12 @@ fn is_banned(table: SwapTable, banned_until: [List<Int>], swap: Swap, step: Int)
   step < banned_until[other][table.slots()[swap.item]]
 }
 
-// Bans vary in length, which keeps the search from going around in a fixed circle.
-fn ban_length(problem: Problem, edit rng: random.Rng) -> Int { 2 + rng.below(problem.item_count) }
+// Bans vary in length, which keeps the search from going around in a fixed circle. Most are short.
+fn ban_length(problem: Problem, edit rng: random.Rng) -> Int {
+  2 + rng.below(1 + rng.below(1 + rng.below(8 * problem.item_count)))
+}
+
+// Most shakes are gentle, but a layout that's folded or twisted only comes right by starting over.
+fn shake_size(problem: Problem, edit rng: random.Rng) -> Int {
+  1 + rng.below(1 + rng.below(2 * problem.item_count))
+}
