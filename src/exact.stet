@@ -3,6 +3,7 @@
 import ./assignment { Bound }
 import ./problem { Problem }
 import ./tabu { Candidate }
+import ./twins
 
 // If the search is complete, no valid placement costs less than best.
 pub data Outcome { best: Candidate, is_complete: Bool }
@@ -20,7 +21,8 @@ type Search {
   problem: read Problem,
   partners: List<List<Int>>,   // For each item, the others, from the one it sends most to.
   neighbors: List<List<Int>>,  // For each slot, the others, from the nearest.
-  slot_of: List<Int>,          // Only meaningful for the items that have been placed.
+  earlier_twins: List<Int?>,
+  slot_of: List<Int>,  // Only meaningful for the items that have been placed.
   is_placed: List<Bool>,
   is_taken: List<Bool>,
   branches_left: Size,
@@ -34,6 +36,7 @@ pub fn search(problem: Problem, take best: Candidate, max_branches: Size) -> Out
     problem,
     partners: others_in_order(problem.traffic, amount => -amount),
     neighbors: others_in_order(problem.distances, distance => distance),
+    earlier_twins: twins.earlier_twins(problem),
     slot_of: List.filled(problem.item_count, 0),
     is_placed: List.filled(problem.item_count, false),
     is_taken: List.filled(problem.slot_count, false),
@@ -78,7 +81,7 @@ fn Search.explore(edit self, branch: Branch) {
     return
   }
 
-  (row, choices) = fewest_choices(branch, estimates, bound, @allowance(branch))
+  (row, choices) = @fewest_choices(branch, estimates, bound)
   item = branch.items[row]
   @is_placed[item] = true
   for choice in choices {
@@ -152,18 +155,21 @@ data Choice { column: Int, least_cost: Int }
 
 // Picks the item with the fewest slots that could give a new best, and lists those, likeliest
 // first.
-fn fewest_choices(
+fn Search.fewest_choices(
+  self,
   branch: Branch,
   estimates: [Int],
   bound: Bound,
-  allowance: Int,
 ) -> (Int, List<Choice>) {
+  allowance = @allowance(branch)
   var best_row = 0, fewest = List<Choice>(), choices = List<Choice>()
   for row in 0..branch.items.size {
     choices.clear()
     for column, estimate in estimates.chunk(row, branch.slots.size) {
       least_cost = bound.with_cell(row, column, estimate)
-      if least_cost < allowance { choices.push(Choice { column, least_cost }) }
+      if least_cost < allowance and not @has_empty_twin(branch.slots[column]) {
+        choices.push(Choice { column, least_cost })
+      }
     }
 
     if row == 0 or choices.size < fewest.size {
@@ -174,6 +180,11 @@ fn fewest_choices(
 
   fewest.sort_by(choice => choice.least_cost)
   (best_row, fewest)
+}
+
+// Interchangeable slots are filled in order, since any other order would give the same costs.
+fn Search.has_empty_twin(self, slot: Int) -> Bool {
+  @earlier_twins[slot] is some(twin) and not @is_taken[twin]
 }
 
 // The branch in which one more item has been placed.

@@ -1,5 +1,5 @@
 import ./matching
-import ./model { Case, grid, nugent_12, random_case }
+import ./model { Case, grid, nugent_12, racks, random_case }
 
 // Starts from a placement that's merely valid, so that the search has to find the best by itself.
 fn search_unaided(case: Case, max_branches: Size) -> Outcome {
@@ -21,8 +21,7 @@ test "it says when it has run out of branches" {
   expect case.is_valid(outcome.best.slots) and outcome.best.cost == case.cost(outcome.best.slots)
 }
 
-test "a complete search finds the cheapest of all placements" (seed: Int) {
-  case = random_case(seed, 6)
+fn expect_cheapest(case: Case) {
   least = case.valid_placements().map(slots => case.cost(slots)).min() else return
   for max_branches in [1, 4, 10, 10_000] {
     outcome = search_unaided(case, max_branches)
@@ -30,4 +29,18 @@ test "a complete search finds the cheapest of all placements" (seed: Int) {
     if max_branches == 10_000 { expect outcome.is_complete }
     if outcome.is_complete { expect outcome.best.cost == least }
   }
+}
+
+test "a complete search finds the cheapest of all placements" (seed: Int) {
+  expect_cheapest(random_case(seed, 6))
+}
+
+test "skipping interchangeable slots loses nothing" (seed: Int) {
+  var case = random_case(seed, 6)
+  case.distances = racks(case.distances.size.ceil_div(3), 3)
+  expect_cheapest(case)
+}
+
+test "racks don't need every order of their slots to be tried" {
+  expect search_unaided(Case { traffic: nugent_12, distances: racks(4, 6) }, 20_000).is_complete
 }

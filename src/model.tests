@@ -148,3 +148,10 @@ pub const nugent_12: List<List<Int>> = [
   [1, 0, 2, 5, 1, 4, 3, 5, 10, 5, 0, 2],
   [1, 0, 2, 5, 1, 0, 3, 0, 10, 0, 2, 0],
 ]
+
+// Slots are 1 apart within a rack, and 10 apart otherwise.
+pub fn racks(count: Int, size: Int) -> List<List<Int>> {
+  List.filled_by(count * size, from => List.filled_by(count * size, to => {
+    if from == to { 0 } else if from / size == to / size { 1 } else { 10 }
+  }))
+}

@@ -1,0 +1,17 @@
+import ./model { no_traffic, racks }
+
+test "the slots in a rack are twins" {
+  expect earlier_twins(Problem(no_traffic(2), racks(2, 3))) == [none, 0, 1, none, 3, 4]
+}
+
+test "a ban or a move charge sets a slot apart" {
+  problem = Problem(no_traffic(2), racks(2, 3), [(1, 1)], start: [3, 0], move_charges: [5, 0])
+  expect earlier_twins(problem) == [none, none, 0, none, none, 4]
+}
+
+test "any one distance to or from a slot sets it apart" {
+  var distances = racks(2, 2)
+  (from, to) = each((0, 0), (0, 1), (1, 0), (0, 2), (2, 0))
+  distances[from][to] += 1
+  expect earlier_twins(Problem(no_traffic(1), distances))[1] is none
+}
