@@ -84,7 +84,8 @@ fn default_swaps(problem: Problem) -> Size {
 // A few seconds' worth. Above 16 items, that would hardly ever be enough to finish.
 fn default_branches(problem: Problem) -> Size {
   if problem.item_count > 16 { return 0 }
-  2_000_000_000 / max(problem.item_count * problem.item_count * problem.slot_count, 1)
+  steps_per_branch = (problem.item_count + 3).pow(2) * max(problem.slot_count, 1)
+  3_000_000_000 / steps_per_branch
 }
 
 fn start_cost(problem: Problem) -> Int? {

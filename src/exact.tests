@@ -1,3 +1,4 @@
+import random
 import ./matching
 import ./model { Case, grid, nugent_12, racks, random_case }
 
@@ -36,11 +37,16 @@ test "a complete search finds the cheapest of all placements" (seed: Int) {
 }
 
 test "skipping interchangeable slots loses nothing" (seed: Int) {
-  var case = random_case(seed, 6)
-  case.distances = racks(case.distances.size.ceil_div(3), 3)
+  var case = random_case(seed, 6), rng = random.new(seed)
+  size = rng.between(2, 3)
+  case.distances = racks(case.distances.size.ceil_div(size), size)
+  if case.distances.size > 0 and rng.chance(0.5) {
+    case.distances[rng.below(case.distances.size)][rng.below(case.distances.size)] += 20
+  }
+
   expect_cheapest(case)
 }
 
-test "racks don't need every order of their slots to be tried" {
-  expect search_unaided(Case { traffic: nugent_12, distances: racks(4, 6) }, 20_000).is_complete
+test "racks don't need every order of the racks or their slots to be tried" {
+  expect search_unaided(Case { traffic: nugent_12, distances: racks(8, 4) }, 20_000).is_complete
 }

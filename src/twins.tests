@@ -1,7 +1,13 @@
 import ./model { no_traffic, racks }
 
-test "the slots in a rack are twins" {
-  expect earlier_twins(Problem(no_traffic(2), racks(2, 3))) == [none, 0, 1, none, 3, 4]
+test "the slots in a rack are twins, and so are whole racks" {
+  expect earlier_twins(Problem(no_traffic(2), racks(2, 3))) == [none, 0, 1, 0, 3, 4]
+}
+
+test "a rack that's slower inside isn't like the others" {
+  var distances = racks(2, 2)
+  (distances[2][3], distances[3][2]) = (2, 2)
+  expect earlier_twins(Problem(no_traffic(2), distances)) == [none, 0, none, 2]
 }
 
 test "a ban or a move charge sets a slot apart" {
