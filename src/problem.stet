@@ -12,6 +12,46 @@ pub type Problem {
   pub readonly start: List<Int>,                // Each item's slot today, or empty.
   pub readonly move_charges: List<Int>,         // What each item pays to leave that slot, or empty.
 }
+  claim is_square(@traffic, @item_count) and is_square(@distances, @slot_count)
+  claim @is_permitted.size == @item_count and every row in @is_permitted { row.size == @slot_count }
+  claim @start.size == 0 or @start.size == @item_count
+  claim @move_charges.size == 0 or @move_charges.size == @start.size
+
+spec fn is_square(rows: [List<Int>], size: Int) -> Bool {
+  rows.size == size and every row in rows { row.size == size }
+}
+
+// Every item has one permitted slot, and no slot is used twice.
+pub spec fn Problem.is_valid(self, slots: [Int]) -> Bool {
+  slots.size == @item_count
+    and (every item, slot in slots { 0 <= slot < @slot_count and @is_permitted[item][slot] })
+    and every item in 0..slots.size {
+      every other in 0..item { slots[other] != slots[item] }
+    }
+}
+
+// What a placement costs. The claims about costs and savings are all in terms of this.
+pub spec fn Problem.true_cost(self, slots: [Int]) -> Int {
+  items = range_list(0, @item_count)
+  items.sum(item => @charge_in(slots, item) + items.sum(other => @traffic_cost(slots, item, other)))
+}
+
+pub spec fn Problem.charge_in(self, slots: [Int], item: Int) -> Int {
+  if entry(slots, item) == entry(@start, item) { 0 } else { entry(@move_charges, item) }
+}
+
+pub spec fn Problem.traffic_cost(self, slots: [Int], from: Int, to: Int) -> Int {
+  cell(@traffic, from, to) * cell(@distances, entry(slots, from), entry(slots, to))
+}
+
+// A spec function needs a value for every input, so these two give 0 for what's out of range.
+pub spec fn entry(numbers: [Int], at: Int) -> Int {
+  if 0 <= at < numbers.size { numbers[at] } else { 0 }
+}
+
+pub spec fn cell(rows: [List<Int>], row: Int, column: Int) -> Int {
+  if 0 <= row < rows.size { entry(rows[row], column) } else { 0 }
+}
 
 // Names an argument of Problem.new.
 pub type Part = traffic | distances | forbidden | start | move_charges
@@ -62,6 +102,15 @@ pub fn Problem.new(
   take start: List<Int> = [],
   take move_charges: List<Int> = [],
 ) -> Problem fails BadProblem {
+  claim if succeeds {
+    result.traffic == old traffic
+      and result.distances == old distances
+      and result.start == old start
+      and result.move_charges == old move_charges
+  }
+
+  claim if succeeds { permits_all_but(result.is_permitted, forbidden) }
+
   item_count = traffic.size
   slot_count = distances.size
   check_matrix(traffic, :traffic)
@@ -70,6 +119,14 @@ pub fn Problem.new(
   if not costs_fit(traffic, distances, move_charges) { fail :too_costly }
   is_permitted = permitted_slots(forbidden, item_count, slot_count)
   Problem { item_count, slot_count, traffic, distances, is_permitted, start, move_charges }
+}
+
+spec fn permits_all_but(is_permitted: [List<Bool>], forbidden: [(Int, Int)]) -> Bool {
+  every item in 0..is_permitted.size {
+    every slot in 0..is_permitted[item].size {
+      is_permitted[item][slot] != forbidden.has((item, slot))
+    }
+  }
 }
 
 fn check_matrix(rows: [List<Int>], part: Part) fails BadProblem {
@@ -107,8 +164,18 @@ fn costs_fit(traffic: [List<Int>], distances: [List<Int>], charges: [Int]) -> Bo
 
 fn permitted_slots(forbidden: [(Int, Int)], item_count: Size, slot_count: Size) -> List<List<Bool>>
     fails BadProblem {
+  claim if succeeds {
+    result.size == item_count and every row in result { row.size == slot_count }
+  }
+
+  claim if succeeds { permits_all_but(result, forbidden) }
+
   var is_permitted = List.filled(item_count, List.filled(slot_count, true))
-  for (item, slot) in forbidden {
+  for at, (item, slot) in forbidden {
+    invariant is_permitted.size == item_count
+      and every row in is_permitted { row.size == slot_count }
+    invariant permits_all_but(is_permitted, forbidden[..at])
+
     if not (0 <= item < item_count) { fail :unknown_item(:forbidden, item) }
     if not (0 <= slot < slot_count) { fail :unknown_slot(:forbidden, slot) }
     is_permitted[item][slot] = false
@@ -119,9 +186,21 @@ fn permitted_slots(forbidden: [(Int, Int)], item_count: Size, slot_count: Size) 
 
 // Fails unless every item has one permitted slot, and no slot is used twice.
 pub fn Problem.check(self, slots: [Int]) fails BadPlacement {
+  claim succeeds == @is_valid(slots)
+
   if slots.size != @item_count { fail :not_one_per_item }
   var is_used = List.filled(@slot_count, false)
   for item, slot in slots {
+    invariant is_used.size == @slot_count
+    invariant every each in 0..@slot_count { is_used[each] == slots[..item].has(each) }
+    invariant every done in 0..item {
+      0 <= slots[done] < @slot_count and @is_permitted[done][slots[done]]
+    }
+
+    invariant every done in 0..item {
+      every other in 0..done { slots[other] != slots[done] }
+    }
+
     if not (0 <= slot < @slot_count) { fail :unknown_slot(item) }
     if not @is_permitted[item][slot] { fail :forbidden(item) }
     if is_used[slot] { fail :shared_slot(item) }
@@ -141,11 +220,22 @@ internal fn Problem.cost_alone(self, item: Int, slot: Int) -> Int {
 
 // The cost of a placement: all traffic times the distance that it goes, plus the move charges.
 pub fn Problem.cost(self, slots: [Int]) -> Int fails BadPlacement {
+  claim succeeds == @is_valid(slots)
+  claim if succeeds { result == @true_cost(slots) }
+
   @check(slots)
   var total = 0
   for item, slot in slots {
+    invariant total == range_list(0, item).sum(
+      done => @charge_in(slots, done)
+        + range_list(0, @item_count).sum(other => @traffic_cost(slots, done, other))
+    )
+
     total += @move_charge(item, slot)
+    spec before = total
     for other, other_slot in slots {
+      invariant total == before + range_list(0, other).sum(done => @traffic_cost(slots, item, done))
+
       total += @traffic[item][other] * @distances[slot][other_slot]
     }
   }
