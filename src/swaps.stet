@@ -2,13 +2,16 @@
 //
 // Each slot has an occupant. The first occupants are the items, and the rest stand in the empty
 // slots and have no traffic, so moving to an empty slot is a swap like any other.
-import ./problem { BadPlacement, Problem }
+part swap_proofs
+
+import ./pricing { distance, exchanged, predicted_saving, price, traffic_between }
+import ./problem { BadPlacement, Problem, entry }
 
 // The item goes to the slot, and whatever is there goes to the item's old slot.
 pub data Swap { item: Int, slot: Int, saving: Int }
 
 pub type SwapTable {
-  problem: read Problem,
+  pub readonly problem: read Problem,
   slot_of: List<Int>,      // For each occupant.
   occupant_of: List<Int>,  // For each slot.
   pub readonly cost: Int,
@@ -17,23 +20,49 @@ pub type SwapTable {
   // savings[occupant][item] is what swapping the two would save, for each item < occupant.
   savings: List<List<Int>>,
 }
+  claim @problem.item_count <= @problem.slot_count
+  claim are_inverses(@slot_of, @occupant_of, @problem.slot_count)
+  claim @problem.is_valid(@slot_of[..@problem.item_count])
+  claim @cost == @problem.true_cost(@slot_of[..@problem.item_count])
+  claim prices_are_right(@problem, @slot_of, @prices)
+  claim savings_are_right(@problem, @slot_of, @savings)
+
+// The placement after an item goes to a slot, and whatever is there goes to the item's old slot.
+pub spec fn after_swap(slots: [Int], item: Int, slot: Int) -> [Int] {
+  require 0 <= item < slots.size
+
+  slots.map(each => if each == slot { slots[item] } else { each }).with_item_at(item, slot)
+}
+
+// The swap is permitted, and saves exactly what it says.
+pub spec fn SwapTable.predicts_truly(self, swap: Swap) -> Bool {
+  before = @slot_of[..@problem.item_count]
+  if not (0 <= swap.item < before.size) { return false }
+  after = after_swap(before, swap.item, swap.slot)
+  @problem.is_valid(after) and swap.saving == @problem.true_cost(before) - @problem.true_cost(after)
+}
 
 // Builds the table for a valid placement. It takes a step for each slot and each pair with traffic.
 pub fn SwapTable.new(problem: Problem, slots: [Int]) -> SwapTable fails BadPlacement {
+  claim succeeds == problem.is_valid(slots)
+  claim if succeeds {
+    identical(result.problem, problem) and result.slots() == slots
+  }
+
   cost = problem.cost(slots)
+  proof pigeonhole_in_range(slots, slot => slot, 0, problem.slot_count)
   (slot_of, occupant_of) = fill_empty_slots(slots, problem.slot_count)
   prices = prices_for(problem, slot_of)
-  savings = List.filled_by(problem.slot_count, occupant => {
-    List.filled_by(min(occupant, problem.item_count), item => {
-      saving_from_prices(problem, slot_of, prices, occupant, item)
-    })
-  })
-
+  savings = savings_for(problem, slot_of, prices)
   SwapTable { problem, slot_of, occupant_of, cost, prices, savings }
 }
 
 // Each item's slot.
-pub fn SwapTable.slots(self) -> [Int] { @slot_of[..@problem.item_count] }
+pub fn SwapTable.slots(self) -> [Int] {
+  claim @problem.is_valid(result) and @cost == @problem.true_cost(result)
+
+  @slot_of[..@problem.item_count]
+}
 
 // The item in a slot, or none if it's empty.
 pub fn SwapTable.item_in(self, slot: Int) -> Int? {
@@ -46,8 +75,14 @@ pub fn SwapTable.item_in(self, slot: Int) -> Int? {
 // negative if the cost would rise, and none if the swap isn't permitted.
 pub fn SwapTable.saving(self, item: Int, slot: Int) -> Int? {
   require 0 <= item < @problem.item_count, 0 <= slot < @problem.slot_count
+  spec after = after_swap(@slots(), item, slot)
+  claim (result is not none) == @problem.is_valid(after)
+  claim if result is some(saving) {
+    saving == @problem.true_cost(@slots()) - @problem.true_cost(after)
+  }
 
   other = @occupant_of[slot]
+  proof swap_is_exchange(self, item, slot)
   if other == item { return 0 }
   if @may_swap(item, other) { @savings[max(item, other)][min(item, other)] } else { none }
 }
@@ -56,18 +91,28 @@ pub fn SwapTable.saving(self, item: Int, slot: Int) -> Int? {
 // permitted, nothing changes.
 pub fn SwapTable.swap(edit self, item: Int, slot: Int) fails BadPlacement {
   require 0 <= item < @problem.item_count, 0 <= slot < @problem.slot_count
+  spec after = after_swap((old self).slots(), item, slot)
+  claim succeeds == @problem.is_valid(after)
+  claim if succeeds { @slots() == after } else { identical(self, old self) }
+  claim identical(@problem, old @problem)
 
   other = @occupant_of[slot]
+  proof swap_is_exchange(self, item, slot)
   saving = @saving(item, slot)
     else fail :forbidden(if @problem.is_permitted[item][slot] { other } else { item })
 
   if other == item { return }
   shift = shift_for(@problem, @slot_of, item, other)
+  spec before = @slot_of
+  spec old_savings = @savings
   @occupant_of.swap(@slot_of[item], slot)
   @slot_of.swap(item, other)
+  prove @slot_of == exchanged(before, item, other)
   @cost -= saving
   shift_prices(edit @prices, shift)
+  proof shifted_prices_are_right(@problem, before, item, other, shift, old @prices, @prices)
   shift_savings(edit @savings, @slot_of, shift)
+  proof shifted_savings_are_right(@problem, before, item, other, shift, old_savings, @savings)
   refresh_savings(edit @savings, @problem, @slot_of, @prices, item)
   refresh_savings(edit @savings, @problem, @slot_of, @prices, other)
 }
@@ -79,9 +124,19 @@ fn SwapTable.may_swap(self, item: Int, other: Int) -> Bool {
 
 // Returns each occupant's slot, and each slot's occupant.
 fn fill_empty_slots(slots: [Int], slot_count: Size) -> (List<Int>, List<Int>) {
+  proved require slots.size <= slot_count, every slot in slots { 0 <= slot < slot_count }
+  proved require every item in 0..slots.size {
+    every other in 0..item { slots[other] != slots[item] }
+  }
+
+  claim are_inverses(result.0, result.1, slot_count) and result.0[..slots.size] == slots
+
   var slot_of = List.filled_by(slot_count, slot => slot)
   var occupant_of = List.filled_by(slot_count, slot => slot)
   for item, slot in slots {
+    invariant are_inverses(slot_of, occupant_of, slot_count)
+    invariant every done in 0..item { slot_of[done] == slots[done] }
+
     other = occupant_of[slot]
     occupant_of.swap(slot_of[item], slot)
     slot_of.swap(item, other)
@@ -92,32 +147,58 @@ fn fill_empty_slots(slots: [Int], slot_count: Size) -> (List<Int>, List<Int>) {
 
 // The traffic from one occupant to another. An item's traffic with itself is priced separately.
 fn flow(problem: Problem, from: Int, to: Int) -> Int {
+  claim result == traffic_between(problem, from, to)
+
   are_two_items = from != to and from < problem.item_count and to < problem.item_count
   if are_two_items { problem.traffic[from][to] } else { 0 }
 }
 
 fn prices_for(problem: Problem, slot_of: [Int]) -> List<List<Int>> {
+  proved require has_a_slot_for_each(problem, slot_of)
+  claim prices_are_right(problem, slot_of, result)
+
   distances = problem.distances
   var prices = List.filled_by(problem.item_count, item => {
     List.filled_by(problem.slot_count, slot => problem.cost_alone(item, slot))
   })
 
   for partner in 0..problem.item_count {
-    there = slot_of[partner]
-    distances_there = distances.map(row => row[there])
-    for item, edit row in prices {
-      sent = flow(problem, item, partner)
-      received = flow(problem, partner, item)
-      add_scaled(edit row, sent, distances_there, received, distances[there])
+    invariant is_grid(problem, prices)
+    invariant every item in 0..problem.item_count {
+      every slot in 0..problem.slot_count {
+        prices[item][slot] == pricing.partial_price(problem, slot_of, item, slot, partner)
+      }
     }
+
+    there = slot_of[partner]
+    sent = List.filled_by(problem.item_count, item => flow(problem, item, partner))
+    received = List.filled_by(problem.item_count, item => flow(problem, partner, item))
+    shift_prices(edit prices, Shift {
+      sent,
+      received,
+      outward: distances.map(row => row[there]),
+      inward: distances[there],
+    })
   }
 
   prices
 }
 
+fn savings_for(problem: Problem, slot_of: [Int], prices: [List<Int>]) -> List<List<Int>> {
+  proved require has_a_slot_for_each(problem, slot_of), prices_are_right(problem, slot_of, prices)
+  claim savings_are_right(problem, slot_of, result)
+
+  List.filled_by(problem.slot_count, occupant => {
+    List.filled_by(min(occupant, problem.item_count), item => {
+      saving_from_prices(problem, slot_of, prices, occupant, item)
+    })
+  })
+}
+
 // Adds a × xs + b × ys to a row.
 fn add_scaled(edit row: [Int], a: Int, xs: [Int], b: Int, ys: [Int]) {
   require xs.size == row.size, ys.size == row.size
+  claim every at in 0..row.size { row[at] == (old row)[at] + a * xs[at] + b * ys[at] }
 
   if a == 0 and b == 0 { return }
   for at in 0..row.size { row[at] += a * xs[at] + b * ys[at] }
@@ -130,10 +211,18 @@ fn saving_from_prices(
   occupant: Int,
   item: Int,
 ) -> Int {
+  proved require has_a_slot_for_each(problem, slot_of), prices_are_right(problem, slot_of, prices)
+  proved require 0 <= item < problem.item_count, item < occupant < problem.slot_count
+  claim result == predicted_saving(problem, slot_of, item, occupant)
+
   here = slot_of[item]
   there = slot_of[occupant]
   item_saves = prices[item][here] - prices[item][there]
-  if occupant >= problem.item_count { return item_saves }
+  if occupant >= problem.item_count {
+    proof pricing.stand_in_is_free(problem, slot_of, occupant, here, problem.item_count)
+    proof pricing.stand_in_is_free(problem, slot_of, occupant, there, problem.item_count)
+    return item_saves
+  }
 
   // Each price supposes that the other item stays put, so their own traffic needs correcting.
   distances = problem.distances
@@ -153,6 +242,9 @@ data Shift {
 }
 
 fn shift_for(problem: Problem, slot_of: [Int], a: Int, b: Int) -> Shift {
+  proved require has_a_slot_for_each(problem, slot_of), 0 <= a < slot_of.size, 0 <= b < slot_of.size
+  claim is_shift_for(problem, slot_of, a, b, result)
+
   count = problem.slot_count
   distances = problem.distances
   from = slot_of[a]
@@ -166,6 +258,8 @@ fn shift_for(problem: Problem, slot_of: [Int], a: Int, b: Int) -> Shift {
 }
 
 fn shift_prices(edit prices: [List<Int>], shift: Shift) {
+  claim prices_were_shifted(old prices, prices, shift)
+
   for item, edit row in prices {
     add_scaled(edit row, shift.sent[item], shift.outward, shift.received[item], shift.inward)
   }
@@ -173,6 +267,10 @@ fn shift_prices(edit prices: [List<Int>], shift: Shift) {
 
 // Corrects the saving of each pair of occupants that stayed where they were.
 simd fn shift_savings(edit savings: [List<Int>], slot_of: [Int], shift: Shift) {
+  proved require savings.size == slot_of.size,
+    every occupant, row in savings { row.size <= occupant }
+  claim savings_were_shifted(old savings, savings, slot_of, shift)
+
   count = slot_of.size
   sent = shift.sent[..count]
   received = shift.received[..count]
@@ -182,15 +280,48 @@ simd fn shift_savings(edit savings: [List<Int>], slot_of: [Int], shift: Shift) {
   // A pair's saving only changes if one of the two has traffic with an item that moved.
   var affected = List<Int>()
   for occupant, edit row in savings {
+    invariant savings.size == count
+    invariant every done in 0..occupant {
+      row_was_shifted((old savings)[done], savings[done], slot_of, shift, done)
+    }
+
+    invariant every later in occupant..count { savings[later] == (old savings)[later] }
+    invariant every at, item in affected {
+      0 <= item < occupant and every earlier in 0..at { affected[earlier] < item }
+    }
+
+    invariant every done in 0..occupant {
+      affected.has(done) or (sent[done] == 0 and received[done] == 0)
+    }
+
+    spec before = row
     if sent[occupant] != 0 or received[occupant] != 0 {
       for item in 0..row.size {
+        invariant row.size == before.size
+        invariant every each in 0..row.size {
+          row[each]
+            == before[each]
+              + if each < item { saving_change(shift, slot_of, each, occupant) } else { 0 }
+        }
+
         row[item] += change(sent, outward, item, occupant)
           + change(received, inward, item, occupant)
       }
 
       affected.push(occupant)
     } else {
-      for item in affected {
+      for at, item in affected {
+        invariant row.size == before.size
+        invariant every each in 0..row.size {
+          row[each]
+            == before[each]
+              + if affected[..at].has(each) {
+                saving_change(shift, slot_of, each, occupant)
+              } else {
+                0
+              }
+        }
+
         row[item] += change(sent, outward, item, occupant)
           + change(received, inward, item, occupant)
       }
@@ -210,28 +341,45 @@ fn refresh_savings(
   prices: [List<Int>],
   moved: Int,
 ) {
-  for item in 0..savings[moved].size {
-    savings[moved][item] = saving_from_prices(problem, slot_of, prices, moved, item)
-  }
+  proved require has_a_slot_for_each(problem, slot_of), prices_are_right(problem, slot_of, prices)
+  proved require is_triangle(problem, savings), 0 <= moved < problem.slot_count
+  claim was_refreshed(problem, slot_of, old savings, savings, moved, savings.size)
+
+  savings[moved] = List.filled_by(savings[moved].size, item => {
+    saving_from_prices(problem, slot_of, prices, moved, item)
+  })
 
   if moved >= problem.item_count { return }
   for occupant in moved + 1..savings.size {
+    invariant was_refreshed(problem, slot_of, old savings, savings, moved, occupant)
+
     savings[occupant][moved] = saving_from_prices(problem, slot_of, prices, occupant, moved)
   }
 }
 
 // The permitted swap that saves most, even if that's nothing or less, or none if no item can move.
-pub fn SwapTable.best_swap(self) -> Swap? { @best_swap_where(_ => true) }
+pub fn SwapTable.best_swap(self) -> Swap? {
+  claim if result is some(best) { @predicts_truly(best) }
+
+  @best_swap_where(_ => true)
+}
 
 // The same, among the swaps that pass a test. An exchange of two items is offered only once, as a
 // move of the one with the lower number.
 pub fn SwapTable.best_swap_where(self, accepts: pure fn(Swap) -> Bool) -> Swap? {
+  claim if result is some(best) { @predicts_truly(best) }
+
   var best: Swap? = none, to_beat = Int.min_value()
   for occupant, row in @savings {
+    invariant if best is some(found) { @predicts_truly(found) }
+
     if highest(row) <= to_beat { continue }
     for item, saving in row {
+      invariant if best is some(found) { @predicts_truly(found) }
+
       if saving <= to_beat or not @may_swap(item, occupant) { continue }
       swap = Swap { item, slot: @slot_of[occupant], saving }
+      proof swap_is_exchange(self, item, swap.slot)
       if accepts(swap) { (best, to_beat) = (swap, saving) }
     }
   }
