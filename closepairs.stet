@@ -42,6 +42,17 @@ pub data Solution {
 
 // Finds a cheap placement. It fails only if there's no valid one.
 pub fn solve(problem: Problem, options: Options = Options {}) -> Solution fails NoRoom {
+  claim if succeeds { problem.is_valid(result.slots) }
+  claim if succeeds { result.cost == problem.true_cost(result.slots) }
+  claim if problem.is_valid(problem.start) {
+    succeeds and (result.slots == problem.start or result.cost < problem.true_cost(problem.start))
+  }
+
+  // Nobody is told to move unless the solution shows a gain.
+  claim if succeeds and result.start_cost is some(before) and not result.moved.is_empty() {
+    result.cost < before
+  }
+
   exact.Outcome { best, is_complete } = search(problem, options)
   costliest_pairs = pairs.costliest_pairs(problem, best.slots, options.pair_count) catch e {
     panic("the search keeps its placement valid: {e}")
@@ -59,6 +70,11 @@ pub fn solve(problem: Problem, options: Options = Options {}) -> Solution fails 
 
 // Swapping goes first, since a good placement lets the exact search rule out more.
 fn search(problem: Problem, options: Options) -> exact.Outcome fails NoRoom {
+  claim if succeeds { result.best.keeps_or_beats(problem, result.best.slots) }
+  claim if problem.is_valid(problem.start) {
+    succeeds and result.best.keeps_or_beats(problem, problem.start)
+  }
+
   first = matching.first_placement(problem)
   good = tabu.improve(problem, first, options.swaps else default_swaps(problem), options.seed)
   outcome = exact.search(problem, good, options.branches else default_branches(problem))

@@ -31,6 +31,9 @@ type Search {
 
 // Looks for the cheapest placement, if it's cheaper than best, in at most max_branches branches.
 pub fn search(problem: Problem, take best: Candidate, max_branches: Size) -> Outcome {
+  proved require problem.is_valid(best.slots), best.cost == problem.true_cost(best.slots)
+  claim result.best.keeps_or_beats(problem, (old best).slots)
+
   if max_branches == 0 { return Outcome { best, is_complete: false } }
   var state = Search {
     problem,
@@ -65,7 +68,12 @@ fn root(problem: Problem) -> Branch {
   Branch { items, slots, cost: 0, prices }
 }
 
+// allow(may-not-terminate): each call places one more item.
 fn Search.explore(edit self, branch: Branch) {
+  spec start = old @outcome.best.slots
+  proved require @outcome.best.keeps_or_beats(@problem, @outcome.best.slots)
+  claim identical(@problem, old @problem) and @outcome.best.keeps_or_beats(@problem, start)
+
   if @branches_left == 0 {
     @outcome.is_complete = false
     return
@@ -77,7 +85,9 @@ fn Search.explore(edit self, branch: Branch) {
   bound =
     assignment.least_total(estimates, branch.items.size, width, @allowance(branch)) else return
   if branch.items.is_empty() {
-    @outcome.best = Candidate { slots: @slot_of, cost: branch.cost }
+    cost = @problem.cost(@slot_of) catch e { panic("only permitted, empty slots are tried: {e}") }
+    if cost >= @outcome.best.cost { panic("a placement that passes the bound is a new best") }
+    @outcome.best = Candidate { slots: @slot_of, cost }
     return
   }
 
@@ -85,6 +95,8 @@ fn Search.explore(edit self, branch: Branch) {
   item = branch.items[row]
   @is_placed[item] = true
   for choice in choices {
+    invariant identical(@problem, old @problem) and @outcome.best.keeps_or_beats(@problem, start)
+
     if choice.least_cost >= @allowance(branch) or not @outcome.is_complete { break }
     slot = branch.slots[choice.column]
     @slot_of[item] = slot

@@ -17,8 +17,12 @@ type Matching { slot_of: List<Int?>, item_in: List<Int?> }
 // Keeps each item in its starting slot where that's permitted and free, and then fits in the rest.
 // So a valid start is returned as it is.
 pub fn first_placement(problem: Problem) -> List<Int> fails NoRoom {
+  claim if problem.is_valid(problem.start) { succeeds and result == problem.start }
+
   var matching = Matching(problem, problem.start)
   for item in 0..problem.item_count {
+    invariant if problem.is_valid(problem.start) { matching.holds(problem.start) }
+
     if matching.slot_of[item] is none { matching.fit_in(problem, item) }
   }
 
@@ -41,18 +45,31 @@ pub fn shaken(problem: Problem, slots: [Int], move_count: Int, edit rng: random.
 }
 
 fn Matching.new(problem: Problem, wanted: [Int]) -> Matching {
+  claim if problem.is_valid(wanted) { result.holds(wanted) }
+
   var matching = Matching {
     slot_of: List.filled(problem.item_count, none),
     item_in: List.filled(problem.slot_count, none),
   }
 
   for item, slot in wanted {
+    invariant matching.slot_of.size == problem.item_count
+      and matching.item_in.size == problem.slot_count
+    invariant if problem.is_valid(wanted) {
+      (every done in 0..item { matching.slot_of[done] == wanted[done] })
+        and every later in item..wanted.size { matching.item_in[wanted[later]] is none }
+    }
+
     if problem.is_permitted[item][slot] and matching.item_in[slot] is none {
       matching.put(item, slot)
     }
   }
 
   matching
+}
+
+spec fn Matching.holds(self, slots: [Int]) -> Bool {
+  @slot_of.size == slots.size and every item, slot in slots { @slot_of[item] == slot }
 }
 
 fn Matching.put(edit self, item: Int, slot: Int) {

@@ -10,14 +10,25 @@ const round_swaps_per_item = 10
 
 pub data Candidate { slots: List<Int>, cost: Int }
 
+// The candidate is valid and has the right cost, and is either the start or cheaper than it.
+pub spec fn Candidate.keeps_or_beats(self, problem: Problem, start: [Int]) -> Bool {
+  problem.is_valid(@slots)
+    and @cost == problem.true_cost(@slots)
+    and (@slots == start or @cost < problem.true_cost(start))
+}
+
 // Searches from a valid placement for about swap_count swaps, and then for as long as each swap
 // gives a new best. So no single swap improves the result.
 pub fn improve(problem: Problem, start: [Int], swap_count: Size, seed: Int) -> Candidate {
+  claim result.keeps_or_beats(problem, start)
+
   var rng = random.new(seed)
   round_size = round_swaps_per_item * problem.item_count
   var best = run_round(problem, start, min(swap_count, round_size), edit rng)
   if problem.item_count == 0 { return best }
   for done in round_size..swap_count by round_size {
+    invariant best.keeps_or_beats(problem, start)
+
     shaken = matching.shaken(problem, best.slots, shake_size(problem, edit rng), edit rng)
     found = run_round(problem, shaken, min(swap_count - done, round_size), edit rng)
     if found.cost < best.cost { best = found }
@@ -27,6 +38,8 @@ pub fn improve(problem: Problem, start: [Int], swap_count: Size, seed: Int) -> C
 }
 
 fn run_round(problem: Problem, start: [Int], swap_count: Int, edit rng: random.Rng) -> Candidate {
+  claim result.keeps_or_beats(problem, start)
+
   var table = SwapTable(problem, start) catch e {
     panic("a round starts from a valid placement: {e}")
   }
@@ -37,6 +50,8 @@ fn run_round(problem: Problem, start: [Int], swap_count: Int, edit rng: random.R
   var banned_until = List.filled(problem.item_count, List.filled(problem.slot_count, 0))
   var step = 0
   loop {
+    invariant identical(table.problem, problem) and best.keeps_or_beats(problem, start)
+
     // A swap that saves more than this gives a new best, and is always allowed.
     record = table.cost - best.cost
     swap = table.best_swap_where(swap => {
