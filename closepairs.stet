@@ -48,6 +48,10 @@ pub fn solve(problem: Problem, options: Options = Options {}) -> Solution fails 
     succeeds and (result.slots == problem.start or result.cost < problem.true_cost(problem.start))
   }
 
+  claim if succeeds {
+    every pair in result.costliest_pairs { pair.is_right(problem, result.slots) }
+  }
+
   // Nobody is told to move unless the solution shows a gain.
   claim if succeeds and result.start_cost is some(before) and not result.moved.is_empty() {
     result.cost < before

@@ -5,10 +5,28 @@ import ./problem { BadPlacement, Problem }
 // unless this is an item's traffic with itself.
 pub data Pair { first: Int, second: Int, cost: Int }
 
+pub spec fn true_pair_cost(problem: Problem, slots: [Int], first: Int, second: Int) -> Int {
+  back = if first == second { 0 } else { problem.traffic_cost(slots, second, first) }
+  problem.traffic_cost(slots, first, second) + back
+}
+
+pub spec fn Pair.is_right(self, problem: Problem, slots: [Int]) -> Bool {
+  0 <= @first <= @second < slots.size and @cost == true_pair_cost(problem, slots, @first, @second)
+}
+
 // Up to count of the pairs that cost anything, costliest first, with ties in the order of the
 // items.
 pub fn costliest_pairs(problem: Problem, slots: [Int], count: Size) -> List<Pair>
     fails BadPlacement {
+  claim succeeds == problem.is_valid(slots)
+  claim if succeeds {
+    every pair in result { pair.is_right(problem, slots) }
+  }
+
+  claim if succeeds {
+    every at in 1..result.size { result[at - 1].cost >= result[at].cost }
+  }
+
   problem.check(slots)
   var pairs = List<Pair>()
   for first in 0..slots.size {
@@ -18,7 +36,8 @@ pub fn costliest_pairs(problem: Problem, slots: [Int], count: Size) -> List<Pair
     }
   }
 
-  pairs.sort_by_int(pair => -pair.cost)
+  pairs.sort_with((a, b) => a.cost > b.cost)
+  prove every at in 1..pairs.size { pairs[at - 1].cost >= pairs[at].cost }
   copy pairs.first_items(count)
 }
 
