@@ -209,7 +209,7 @@ pub fn Problem.check(self, slots: [Int]) fails BadPlacement {
 }
 
 // What an item is charged for ending up in a slot.
-pub fn Problem.move_charge(self, item: Int, slot: Int) -> Int {
+internal fn Problem.move_charge(self, item: Int, slot: Int) -> Int {
   if @move_charges.is_empty() or @start[item] == slot { 0 } else { @move_charges[item] }
 }
 
