@@ -95,8 +95,6 @@ fn Search.explore(edit self, branch: Branch) {
   item = branch.items[row]
   @is_placed[item] = true
   for choice in choices {
-    invariant identical(@problem, old @problem) and @outcome.best.keeps_or_beats(@problem, start)
-
     if choice.least_cost >= @allowance(branch) or not @outcome.is_complete { break }
     slot = branch.slots[choice.column]
     @slot_of[item] = slot

@@ -53,8 +53,6 @@ fn Matching.new(problem: Problem, wanted: [Int]) -> Matching {
   }
 
   for item, slot in wanted {
-    invariant matching.slot_of.size == problem.item_count
-      and matching.item_in.size == problem.slot_count
     invariant if problem.is_valid(wanted) {
       (every done in 0..item { matching.slot_of[done] == wanted[done] })
         and every later in item..wanted.size { matching.item_in[wanted[later]] is none }

@@ -201,7 +201,7 @@ pub proof fn only_items_count(problem: Problem, slots: [Int]) {
   items = slots[..problem.item_count]
   move_changes_cost(problem, slots, items, -1, problem.item_count)
   built_up_is_true_cost(problem, slots)
-  built_up_is_true_cost(problem, items)
+  built_up_is_true_cost(problem, items)  // Both sides are built up in the same way.
 }
 
 pub proof fn prediction_is_exact(problem: Problem, slots: [Int], a: Int, b: Int) {
@@ -222,7 +222,7 @@ pub proof fn prediction_is_exact(problem: Problem, slots: [Int], a: Int, b: Int)
   }
 
   built_up_is_true_cost(problem, slots)
-  built_up_is_true_cost(problem, after)
+  built_up_is_true_cost(problem, after)  // The two moves add up to the change in the true cost.
 }
 
 // A swap changes each price by two products, one for each direction of the traffic.

@@ -171,11 +171,7 @@ fn permitted_slots(forbidden: [(Int, Int)], item_count: Size, slot_count: Size) 
   claim if succeeds { permits_all_but(result, forbidden) }
 
   var is_permitted = List.filled(item_count, List.filled(slot_count, true))
-  for at, (item, slot) in forbidden {
-    invariant is_permitted.size == item_count
-      and every row in is_permitted { row.size == slot_count }
-    invariant permits_all_but(is_permitted, forbidden[..at])
-
+  for (item, slot) in forbidden {
     if not (0 <= item < item_count) { fail :unknown_item(:forbidden, item) }
     if not (0 <= slot < slot_count) { fail :unknown_slot(:forbidden, slot) }
     is_permitted[item][slot] = false
@@ -191,16 +187,6 @@ pub fn Problem.check(self, slots: [Int]) fails BadPlacement {
   if slots.size != @item_count { fail :not_one_per_item }
   var is_used = List.filled(@slot_count, false)
   for item, slot in slots {
-    invariant is_used.size == @slot_count
-    invariant every each in 0..@slot_count { is_used[each] == slots[..item].has(each) }
-    invariant every done in 0..item {
-      0 <= slots[done] < @slot_count and @is_permitted[done][slots[done]]
-    }
-
-    invariant every done in 0..item {
-      every other in 0..done { slots[other] != slots[done] }
-    }
-
     if not (0 <= slot < @slot_count) { fail :unknown_slot(item) }
     if not @is_permitted[item][slot] { fail :forbidden(item) }
     if is_used[slot] { fail :shared_slot(item) }

@@ -143,6 +143,8 @@ proof fn swap_is_exchange(table: SwapTable, item: Int, slot: Int) {
   if other != item {
     pricing.prediction_is_exact(problem, table.slot_of, item, other)
     pricing.only_items_count(problem, table.slot_of)
+
+    // The stand-ins don't count after the exchange either.
     pricing.only_items_count(problem, exchanged(table.slot_of, item, other))
     prove predicted_saving(problem, table.slot_of, item, other)
       == predicted_saving(problem, table.slot_of, other, item)

@@ -163,7 +163,6 @@ fn prices_for(problem: Problem, slot_of: [Int]) -> List<List<Int>> {
   })
 
   for partner in 0..problem.item_count {
-    invariant is_grid(problem, prices)
     invariant every item in 0..problem.item_count {
       every slot in 0..problem.slot_count {
         prices[item][slot] == pricing.partial_price(problem, slot_of, item, slot, partner)
@@ -220,7 +219,6 @@ fn saving_from_prices(
   item_saves = prices[item][here] - prices[item][there]
   if occupant >= problem.item_count {
     proof pricing.stand_in_is_free(problem, slot_of, occupant, here, problem.item_count)
-    proof pricing.stand_in_is_free(problem, slot_of, occupant, there, problem.item_count)
     return item_saves
   }
 
@@ -280,7 +278,6 @@ simd fn shift_savings(edit savings: [List<Int>], slot_of: [Int], shift: Shift) {
   // A pair's saving only changes if one of the two has traffic with an item that moved.
   var affected = List<Int>()
   for occupant, edit row in savings {
-    invariant savings.size == count
     invariant every done in 0..occupant {
       row_was_shifted((old savings)[done], savings[done], slot_of, shift, done)
     }
@@ -297,7 +294,6 @@ simd fn shift_savings(edit savings: [List<Int>], slot_of: [Int], shift: Shift) {
     spec before = row
     if sent[occupant] != 0 or received[occupant] != 0 {
       for item in 0..row.size {
-        invariant row.size == before.size
         invariant every each in 0..row.size {
           row[each]
             == before[each]
@@ -311,7 +307,6 @@ simd fn shift_savings(edit savings: [List<Int>], slot_of: [Int], shift: Shift) {
       affected.push(occupant)
     } else {
       for at, item in affected {
-        invariant row.size == before.size
         invariant every each in 0..row.size {
           row[each]
             == before[each]
@@ -351,8 +346,6 @@ fn refresh_savings(
 
   if moved >= problem.item_count { return }
   for occupant in moved + 1..savings.size {
-    invariant was_refreshed(problem, slot_of, old savings, savings, moved, occupant)
-
     savings[occupant][moved] = saving_from_prices(problem, slot_of, prices, occupant, moved)
   }
 }
@@ -375,8 +368,6 @@ pub fn SwapTable.best_swap_where(self, accepts: pure fn(Swap) -> Bool) -> Swap? 
 
     if highest(row) <= to_beat { continue }
     for item, saving in row {
-      invariant if best is some(found) { @predicts_truly(found) }
-
       if saving <= to_beat or not @may_swap(item, occupant) { continue }
       swap = Swap { item, slot: @slot_of[occupant], saving }
       proof swap_is_exchange(self, item, swap.slot)

@@ -27,8 +27,6 @@ pub fn improve(problem: Problem, start: [Int], swap_count: Size, seed: Int) -> C
   var best = run_round(problem, start, min(swap_count, round_size), edit rng)
   if problem.item_count == 0 { return best }
   for done in round_size..swap_count by round_size {
-    invariant best.keeps_or_beats(problem, start)
-
     shaken = matching.shaken(problem, best.slots, shake_size(problem, edit rng), edit rng)
     found = run_round(problem, shaken, min(swap_count - done, round_size), edit rng)
     if found.cost < best.cost { best = found }
@@ -50,7 +48,8 @@ fn run_round(problem: Problem, start: [Int], swap_count: Int, edit rng: random.R
   var banned_until = List.filled(problem.item_count, List.filled(problem.slot_count, 0))
   var step = 0
   loop {
-    invariant identical(table.problem, problem) and best.keeps_or_beats(problem, start)
+    // The table may wander to worse placements, but the best is never worse than the start.
+    invariant best.keeps_or_beats(problem, start)
 
     // A swap that saves more than this gives a new best, and is always allowed.
     record = table.cost - best.cost
