@@ -1,4 +1,4 @@
-import ./src/model { grid, no_traffic, random_case }
+import ./src/model { Case, grid, no_traffic, random_case }
 
 // Items 0 and 2 are busy partners, and start at opposite ends of a corridor.
 const traffic: List<List<Int>> = [[0, 1, 10], [0, 0, 0], [5, 0, 0]]
@@ -63,4 +63,27 @@ test "a solution keeps the spec's rules" (seed: Int) {
   charges = solution.moved.sum(item => case.move_charges.get(item) else 0)
   expect solution.costliest_pairs.sum(pair => pair.cost) + charges == solution.cost
   expect solve(problem, options) == solution
+}
+
+test "a charge may be as large as all the traffic's cost" {
+  amount = 900_000_000
+  problem = Problem([[amount]], [[amount]], start: [0], move_charges: [amount * amount])
+  expect solve(problem).cost == amount * amount
+}
+
+test "nothing overflows when a cost reaches the limit" {
+  // All the traffic is in one cell or two, and each distance is either nothing or the longest.
+  billion = 1_000_000_000
+  var case = Case { traffic: no_traffic(2), distances: no_traffic(3) }
+  case.traffic[0][1] = billion
+  (from, to) = each((0, 0), (0, 1), (1, 0))
+  case.traffic[from][to] += billion
+  for pattern in 0..512 {
+    for cell in 0..9 {
+      case.distances[cell / 3][cell % 3] = ((pattern >> cell) & 1) * billion
+    }
+
+    solution = solve(case.problem(), Options { swaps: 4 })
+    expect solution.cost == case.valid_placements().map(slots => case.cost(slots)).min()
+  }
 }

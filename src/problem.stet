@@ -1,7 +1,7 @@
 // What the user asks for: which placements are valid, and what each one costs.
 
-// The searches add and subtract a few costs at a time, so this leaves them room in an Int.
-pub const max_cost = 1_000_000_000_000_000_000
+// Updating a saving passes through up to four times the largest cost, which has to fit in an Int.
+pub const max_cost = 2_000_000_000_000_000_000
 
 pub type Problem {
   pub readonly item_count: Size,

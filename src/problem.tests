@@ -47,9 +47,9 @@ test "bad data is refused, with the argument that it's in" {
 test "a problem is refused if a cost could be too large" {
   billion = 1_000_000_000
   most = Int.max_value()
-  expect Problem([[billion]], [[billion]]).cost([0]) == max_cost
-  expect Problem([[billion]], [[billion + 1]]) fails :too_costly
-  expect Problem([[billion]], [[billion]], start: [0], move_charges: [1]) fails :too_costly
+  expect Problem([[2 * billion]], [[billion]]).cost([0]) == max_cost
+  expect Problem([[2 * billion]], [[billion + 1]]) fails :too_costly
+  expect Problem([[2 * billion]], [[billion]], start: [0], move_charges: [1]) fails :too_costly
   expect Problem([[most, most], [most, most]], [[most]]) fails :too_costly
   expect Problem([[0]], [[most]]) fails :too_costly
   expect Problem([[most]], [[0]]) fails :too_costly

@@ -15,7 +15,7 @@ fn try_size(items: Int, slots: Int, partners: Int) {
     if rng.below(items) < partners { rng.below(1_000_000) } else { 0 }
   }))
 
-  longest = 900_000_000_000_000_000 / traffic.sum(row => row.sum())
+  longest = 1_900_000_000_000_000_000 / traffic.sum(row => row.sum())
   distances = List.filled_by(slots, _ => List.filled_by(slots, _ => rng.below(longest)))
   start = List.filled_by(items, item => item)
   charges = List.filled_by(items, _ => rng.below(longest * 1000))
