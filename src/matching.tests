@@ -43,3 +43,16 @@ test "shaking keeps a placement valid" (seed: Int) {
   var rng = random.new(seed)
   expect case.is_valid(shaken(problem, slots, slots.size, edit rng))
 }
+
+test "one move can turn a whole ring of items" {
+  // Each item may only use its own slot or the next.
+  var forbidden = List<(Int, Int)>()
+  for item in 0..6 {
+    for step in 2..6 { forbidden.push((item, (item + step) % 6)) }
+  }
+
+  problem = Problem(no_traffic(6), grid(1, 6), forbidden)
+  var matching = Matching(problem, [0, 1, 2, 3, 4, 5])
+  matching.try_move(problem, 0, 1)
+  expect matching.placement() == [1, 2, 3, 4, 5, 0]
+}

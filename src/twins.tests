@@ -21,3 +21,8 @@ test "any one distance to or from a slot sets it apart" {
   distances[from][to] += 1
   expect earlier_twins(Problem(no_traffic(1), distances))[1] is none
 }
+
+test "racks of different sizes aren't alike" {
+  distances = racks(2, 3)[..5].map(row => copy row[..5])
+  expect earlier_twins(Problem(no_traffic(2), distances)) == [none, 0, 1, none, 3]
+}
