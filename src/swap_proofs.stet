@@ -90,6 +90,21 @@ spec fn row_was_shifted(
   }
 }
 
+// Whether these items of a row have been shifted, and no others.
+spec fn is_shifted_at(
+  items: [Int],
+  before: [Int],
+  after: [Int],
+  slot_of: [Int],
+  shift: Shift,
+  occupant: Int,
+) -> Bool {
+  after.size == before.size and every item in 0..after.size {
+    after[item] - before[item]
+      == if items.has(item) { saving_change(shift, slot_of, item, occupant) } else { 0 }
+  }
+}
+
 spec fn savings_were_shifted(
   before: [List<Int>],
   after: [List<Int>],

@@ -231,7 +231,7 @@ fn saving_from_prices(
 }
 
 // When a swaps with b, the price of occupant o in slot s changes by
-// sent[o] × outward[s] + received[o] × inward[s].
+// sent[o] × outward[s] + received[o] × inward[s]. Adding a partner to the prices has the same form.
 data Shift {
   sent: List<Int>,  // How much more each occupant sends to a than to b.
   received: List<Int>,  // How much more it receives from a than from b.
@@ -294,11 +294,7 @@ simd fn shift_savings(edit savings: [List<Int>], slot_of: [Int], shift: Shift) {
     spec before = row
     if sent[occupant] != 0 or received[occupant] != 0 {
       for item in 0..row.size {
-        invariant every each in 0..row.size {
-          row[each]
-            == before[each]
-              + if each < item { saving_change(shift, slot_of, each, occupant) } else { 0 }
-        }
+        invariant is_shifted_at(range_list(0, item), before, row, slot_of, shift, occupant)
 
         row[item] += change(sent, outward, item, occupant)
           + change(received, inward, item, occupant)
@@ -307,15 +303,7 @@ simd fn shift_savings(edit savings: [List<Int>], slot_of: [Int], shift: Shift) {
       affected.push(occupant)
     } else {
       for at, item in affected {
-        invariant every each in 0..row.size {
-          row[each]
-            == before[each]
-              + if affected[..at].has(each) {
-                saving_change(shift, slot_of, each, occupant)
-              } else {
-                0
-              }
-        }
+        invariant is_shifted_at(affected[..at], before, row, slot_of, shift, occupant)
 
         row[item] += change(sent, outward, item, occupant)
           + change(received, inward, item, occupant)
@@ -350,7 +338,7 @@ fn refresh_savings(
   }
 }
 
-// The permitted swap that saves most, even if that's nothing or less, or none if no item can move.
+// The permitted swap that saves most, even if that's nothing or less, or none if there isn't one.
 pub fn SwapTable.best_swap(self) -> Swap? {
   claim if result is some(best) { @predicts_truly(best) }
 
