@@ -12,3 +12,11 @@
 4. The cost that I'm told is what the placement really costs, and the pairs that I'm shown are the ones that add most to it.
 5. When I'm told that a placement is the cheapest, there's none cheaper.
 6. I'm told that my items don't fit only when they really don't.
+
+## Other rules
+- A pair's cost adds both directions of its traffic, and leaves out move charges. Pairs that cost nothing aren't listed, and ties are in the order of the items.
+- An item's traffic with itself pays its slot's distance to itself, and is listed as a pair of that item with itself.
+- A slot may be forbidden to an item more than once.
+- In the limit on costs, the total traffic and the longest distance each count as at least 1.
+- A problem with no items has an empty placement, which costs 0.
+- Putting an item in the slot that it already has is a permitted swap that saves 0, and `best_swap` never offers it.
