@@ -123,7 +123,7 @@ fn SwapTable.may_swap(self, item: Int, other: Int) -> Bool {
 }
 
 // Returns each occupant's slot, and each slot's occupant.
-fn fill_empty_slots(slots: [Int], slot_count: Size) -> (List<Int>, List<Int>) {
+pub fn fill_empty_slots(slots: [Int], slot_count: Size) -> (List<Int>, List<Int>) {
   proved require slots.size <= slot_count, every slot in slots { 0 <= slot < slot_count }
   proved require every item in 0..slots.size {
     every other in 0..item { slots[other] != slots[item] }

@@ -1,9 +1,10 @@
 // Iterated tabu search. Each round keeps making the best swap, even at a loss, but may not undo a
 // recent one. The next round starts from a shaken copy of the best placement so far.
 import random
+import ./general_table { GeneralTable }
 import ./matching
 import ./problem { Problem }
-import ./swaps { Swap, SwapTable }
+import ./tabu_table { Bans, Seating, Table }
 
 // Building a round's table takes as long as one swap for each item, so a round makes many more.
 const round_swaps_per_item = 10
@@ -22,57 +23,81 @@ pub spec fn Candidate.keeps_or_beats(self, problem: Problem, start: [Int]) -> Bo
 pub fn improve(problem: Problem, start: [Int], swap_count: Size, seed: Int) -> Candidate {
   claim result.keeps_or_beats(problem, start)
 
-  var rng = random.new(seed)
+  unchanged = priced(problem, start)
+  found = search(problem, unchanged, swap_count, seed)
+  if found.cost >= unchanged.cost { return unchanged }
+
+  // The search isn't proved, so what it found is priced again.
+  checked = priced(problem, found.slots)
+  if checked.cost != found.cost { panic("each swap saves what its table says") }
+  checked
+}
+
+fn priced(problem: Problem, slots: [Int]) -> Candidate {
+  claim problem.is_valid(slots)
+    and result.slots == slots
+    and result.cost == problem.true_cost(slots)
+
+  cost = problem.cost(slots) catch e { panic("the search keeps its placement valid: {e}") }
+  Candidate { slots, cost }
+}
+
+fn search(problem: Problem, start: Candidate, swap_count: Size, seed: Int) -> Candidate {
+  if problem.item_count == 0 { return start }
+  run_rounds(GeneralTable(problem), problem, start, swap_count, seed)
+}
+
+fn run_rounds<T: Table>(
+  take table: T,
+  problem: Problem,
+  start: Candidate,
+  swap_count: Size,
+  seed: Int,
+) -> Candidate {
+  var reused = table, rng = random.new(seed)
   round_size = round_swaps_per_item * problem.item_count
-  var best = run_round(problem, start, min(swap_count, round_size), edit rng)
-  if problem.item_count == 0 { return best }
+  var best = run_round(edit reused, problem, start, min(swap_count, round_size), edit rng)
   for done in round_size..swap_count by round_size {
-    shaken = matching.shaken(problem, best.slots, shake_size(problem, edit rng), edit rng)
-    found = run_round(problem, shaken, min(swap_count - done, round_size), edit rng)
+    slots = matching.shaken(problem, best.slots, shake_size(problem, edit rng), edit rng)
+    shaken = priced(problem, slots)
+    found = run_round(edit reused, problem, shaken, min(swap_count - done, round_size), edit rng)
     if found.cost < best.cost { best = found }
   }
 
   best
 }
 
-fn run_round(problem: Problem, start: [Int], swap_count: Int, edit rng: random.Rng) -> Candidate {
-  claim result.keeps_or_beats(problem, start)
-
-  var table = SwapTable(problem, start) catch e {
-    panic("a round starts from a valid placement: {e}")
-  }
-
-  var best = Candidate { slots: start, cost: table.cost }
-
-  // The step at which each item may go back to each slot.
-  var banned_until = List.filled(problem.item_count, List.filled(problem.slot_count, 0))
-  var step = 0
+fn run_round<T: Table>(
+  edit table: T,
+  problem: Problem,
+  start: Candidate,
+  swap_count: Int,
+  edit rng: random.Rng,
+) -> Candidate {
+  var seating = Seating(problem, start.slots), best = copy start, cost = start.cost, step = 0
+  table.start_round(seating)
   loop {
-    // The table may wander to worse placements, but the best is never worse than the start.
-    invariant best.keeps_or_beats(problem, start)
-
     // A swap that saves more than this gives a new best, and is always allowed.
-    record = table.cost - best.cost
-    swap = table.best_swap_where(swap => {
-      swap.saving > record or (step < swap_count and not is_banned(table, banned_until, swap, step))
-    }) else return best
-
-    banned_until[swap.item][table.slots()[swap.item]] = step + ban_length(problem, edit rng)
-    if table.item_in(swap.slot) is some(other) {
-      banned_until[other][swap.slot] = step + ban_length(problem, edit rng)
+    record = cost - best.cost
+    move = table.best_move(seating, step, record) else return best
+    if step >= swap_count and move.saving <= record { return best }
+    item_until = step + ban_length(problem, edit rng)
+    other_until = if move.other < problem.item_count {
+      step + ban_length(problem, edit rng)
+    } else {
+      0
     }
 
-    table.swap(swap.item, swap.slot) catch e { panic("the table offers only permitted swaps: {e}") }
-    if table.cost < best.cost { best = Candidate { slots: table.slots(), cost: table.cost } }
+    seating.swap(move.item, move.other)
+    table.follow(seating, move, step, Bans { item_until, other_until })
+    cost -= move.saving
+    if cost < best.cost {
+      best.slots.copy_from(seating.slot_of[..problem.item_count])
+      best.cost = cost
+    }
+
     step += 1
   }
-}
-
-// A swap is banned if each item in it would go back to a slot that it has just left.
-fn is_banned(table: SwapTable, banned_until: [List<Int>], swap: Swap, step: Int) -> Bool {
-  if step >= banned_until[swap.item][swap.slot] { return false }
-  other = table.item_in(swap.slot) else return true
-  step < banned_until[other][table.slots()[swap.item]]
 }
 
 // Bans vary in length, which keeps the search from going around in a fixed circle. Most are short.
