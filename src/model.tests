@@ -37,11 +37,14 @@ pub fn Case.cost(self, slots: [Int]) -> Int {
 
 // A problem with up to max_slots slots. It may be sparse, lopsided, full of ties, close to the
 // limit on costs, or impossible, and its start may be missing or invalid.
-pub fn random_case(seed: Int, max_slots: Int) -> Case {
+pub fn random_case(seed: Int, max_slots: Int) -> Case { random_case_up_to(seed, max_slots, none) }
+
+// The same, but it can be given the largest amount and distance.
+pub fn random_case_up_to(seed: Int, max_slots: Int, largest_number: Int?) -> Case {
   var rng = random.new(seed)
   slot_count = max(rng.below(max_slots + 1), rng.below(max_slots + 1))
   item_count = if rng.chance(0.5) { slot_count } else { rng.below(slot_count + 1) }
-  largest = [1, 9, 1000, 900_000_000 / max(item_count, 1)][rng.below(4)]
+  largest = largest_number else [1, 9, 1000, 900_000_000 / max(item_count, 1)][rng.below(4)]
   var case = Case {
     traffic: random_matrix(edit rng, item_count, largest),
     distances: random_matrix(edit rng, slot_count, largest),
@@ -153,5 +156,17 @@ pub const nugent_12: List<List<Int>> = [
 pub fn racks(count: Int, size: Int) -> List<List<Int>> {
   List.filled_by(count * size, from => List.filled_by(count * size, to => {
     if from == to { 0 } else if from / size == to / size { 1 } else { 10 }
+  }))
+}
+
+// Corridors that are joined by stairs at one end, which take longer to go up than down.
+pub fn floors(count: Int, rooms: Int) -> List<List<Int>> {
+  List.filled_by(count * rooms, from => List.filled_by(count * rooms, to => {
+    climb = to / rooms - from / rooms
+    if climb == 0 {
+      (from - to).abs()
+    } else {
+      from % rooms + to % rooms + max(5 * climb, -3 * climb)
+    }
   }))
 }

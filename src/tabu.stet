@@ -3,8 +3,11 @@
 import random
 import ./general_table { GeneralTable }
 import ./matching
+import ./narrow { Narrow }
 import ./problem { Problem }
 import ./tabu_table { Bans, Seating, Table }
+import ./tile_table { TileTable }
+import ./width { Extent }
 
 // Building a round's table takes as long as one swap for each item, so a round makes many more.
 const round_swaps_per_item = 10
@@ -44,7 +47,12 @@ fn priced(problem: Problem, slots: [Int]) -> Candidate {
 
 fn search(problem: Problem, start: Candidate, swap_count: Size, seed: Int) -> Candidate {
   if problem.item_count == 0 { return start }
-  run_rounds(GeneralTable(problem), problem, start, swap_count, seed)
+  extent = Extent(problem)
+  if narrow.fits(extent) {
+    run_rounds(TileTable<Narrow>.new(problem), problem, start, swap_count, seed)
+  } else {
+    run_rounds(GeneralTable(problem), problem, start, swap_count, seed)
+  }
 }
 
 fn run_rounds<T: Table>(

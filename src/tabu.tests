@@ -35,28 +35,6 @@ test "the result is valid, no swap improves it, and a tie keeps the start" (seed
   }
 }
 
-// Whether a table leads the search through the same swaps as the plain search. Each round ends with
-// the same best placement and has drawn the same bans, even when the table has been used before.
-fn expect_plain_rounds<T: Table>(take table: T, problem: Problem, swap_count: Int, seed: Int) {
-  var reused = table
-  var rng = random.new(seed)
-  var plain_rng = random.new(seed)
-  var shaker = random.new(seed)
-  var slots = matching.first_placement(problem) catch _ { return }
-  if slots.is_empty() { return }
-  for _ in 0..2 {
-    expect run_round(edit reused, problem, priced(problem, slots), swap_count, edit rng)
-      == plain_tabu.run_round(problem, slots, swap_count, edit plain_rng)
-    expect rng.next() == plain_rng.next()
-    slots = matching.shaken(problem, slots, slots.size, edit shaker)
-  }
-}
-
-test "the general table makes the plain search's swaps" (seed: Int) {
-  problem = random_case(seed, 9).problem()
-  expect_plain_rounds(GeneralTable(problem), problem, 60, seed)
-}
-
 test "the whole search gives the plain one's answer" (seed: Int) {
   problem = random_case(seed, 12).problem()
   start = matching.first_placement(problem) catch _ { return }

@@ -1,0 +1,253 @@
+// The tabu search's table for most problems. It holds the saving of each pair of occupants, in
+// tiles of 16 by 16 that are updated in vectors. A block is 16 occupants, in order, and the last
+// one is filled up with stand-ins that are said to be in slot 0, and are never swapped.
+//
+// Unlike a SwapTable it keeps no prices, which would be twice as many numbers to update. When an
+// item moves, its savings change by how everyone's prices differ between its two slots, and that
+// one difference is quicker to work out afresh.
+part tile_bans
+
+import hint
+import masks
+import cpu/simd
+import cpu/simd512
+import ./comparison { Comparison }
+import ./problem { Problem }
+import ./rows { higher, higher_where, highest, minus, plus }
+import ./tabu_table { Bans, Move, Seating, Table }
+import ./width { Width }
+
+pub type TileTable<W: Width> {
+  problem: read Problem,
+  item_blocks: Size,
+  slots: List<[u32; 16]>,  // For each block.
+
+  // Each block has a tile for each block of items up to itself, with a row for each of its own
+  // occupants and a lane for each of those items.
+  tiles: List<[[W.Cell; 16]; 16]>,
+  first_tiles: List<Size>,  // For each block, and then the number of tiles.
+  open: List<[u16; 16]>,  // For each row of each tile, the lanes that are permitted and not banned.
+  peaks: List<[W.Cell; 16]>,  // For each lane of each tile, its highest open cell.
+  bans: BanBook,
+
+  // The latest swap, for each block.
+  comparison: Comparison<W>,  // Of the item's new slot with its old one.
+  amounts: List<W.Amounts>,  // How much more traffic each has with the item than with the other.
+  is_touched: List<Bool>,  // Whether it has any amounts, or one of the two.
+  lines: [List<[W.Sum; 16]>; 2],  // What to add to the savings of the item, and of the other.
+  is_backward: Bool = false,
+}
+
+pub fn TileTable.new(problem: Problem) -> TileTable<W> {
+  (item_blocks, blocks) = (problem.item_count.ceil_div(16), problem.slot_count.ceil_div(16))
+  var first_tiles: List<Size> = [0]
+  for block in 0..blocks {
+    first_tiles.push(first_tiles[block] + min(block + 1, item_blocks))
+  }
+
+  no_traffic = W.traffic([0; 16], [0; 16])
+  line = List.filled(blocks, [W.sum(0); 16])
+  TileTable {
+    problem,
+    item_blocks,
+    slots: List.filled(blocks, [0; 16]),
+    tiles: List.filled(first_tiles[blocks], [[W.cell(0); 16]; 16]),
+    open: List.filled(first_tiles[blocks], [0; 16]),
+    peaks: List.filled(first_tiles[blocks], [W.lowest(); 16]),
+    first_tiles,
+    bans: BanBook(problem),
+    comparison: Comparison<W>.new(problem),
+    amounts: List.filled(blocks, W.amounts(no_traffic, no_traffic)),
+    is_touched: List.filled(blocks, false),
+    lines: [line, line],
+  }
+}
+
+pub TileTable<W: Width> is Table {
+  fn start_round(edit self, seating: Seating) {
+    for occupant, slot in seating.slot_of { @slots[occupant / 16][occupant % 16] = u32(slot) }
+    @clear_bans(seating)
+    @fill_overlaps(seating)
+    @add_prices()
+  }
+
+  fn best_move(edit self, _seating: Seating, _step: Int, record: Int) -> Move? { @best(record) }
+
+  fn follow(edit self, seating: Seating, move: Move, step: Int, bans: Bans) {
+    item: Size = move.item
+    other: Size = move.other
+    (from, to) = (seating.slot_of[other], seating.slot_of[item])
+    @comparison.compare(@slots, from, to)
+    @update_bans(seating, item, other, u32(step + 1), bans)
+    @note_swap(item, other, @comparison.extra_length(from, to))
+    @add_line(item, 0)
+    @add_line(other, 1)
+    @seat(item, to)
+    @seat(other, from)
+    @shift_tiles()
+
+    // That's wrong for this one pair, which is banned for now, and so isn't in the peaks.
+    @set(item, other, -move.saving)
+  }
+}
+
+inline fn TileTable.tile_of(self, item: Size, other: Size) -> Int {
+  @first_tiles[other / 16] + item / 16
+}
+
+// A tile on the diagonal has each pair twice. Only one is ever open, but both are kept right.
+inline fn TileTable.set(edit self, item: Size, other: Size, saving: Int) {
+  edit tile = @tiles[@tile_of(item, other)]
+  tile[other % 16][item % 16] = W.cell(saving)
+  if item / 16 == other / 16 { tile[item % 16][other % 16] = W.cell(saving) }
+}
+
+inline fn TileTable.seat(edit self, occupant: Size, slot: Int) {
+  @slots[occupant / 16][occupant % 16] = u32(slot)
+  @comparison.seat(occupant, slot)
+}
+
+// Each price supposes that the other item stays put, so their own traffic needs correcting.
+fn TileTable.fill_overlaps(edit self, seating: Seating) {
+  (traffic, distances) = (@problem.traffic, @problem.distances)
+  @tiles.fill([[W.cell(0); 16]; 16])
+  for other, there in seating.slot_of[..traffic.size] {
+    for item, here in seating.slot_of[..other] {
+      between = traffic[other][item] + traffic[item][other]
+      if between == 0 { continue }
+      apart = distances[here][there] + distances[there][here]
+      @set(item, other, between * (distances[here][here] + distances[there][there] - apart))
+    }
+  }
+}
+
+// In each of an occupant's swaps, it stops paying its price, and the other pays for its slot.
+simd fn TileTable.add_prices(edit self) {
+  simd512.enable()
+  for occupant in 0..16 * @slots.size {
+    @comparison.compare(@slots, none, Int(@slots[occupant / 16][occupant % 16]))
+    own = @comparison.prices[occupant / 16][occupant % 16]
+    for block, prices in @comparison.prices { @lines[0][block] = minus([own; 16], prices) }
+    @add_line(occupant, 0)
+  }
+
+  for at, tile in @tiles {
+    var peak = [W.lowest(); 16]
+    for i in 0..16 { peak = higher_where(peak, tile[i], @open[at][i]) }
+    @peaks[at] = peak
+  }
+}
+
+// In each of its swaps, an occupant that has moved now starts from another price, and the one that
+// it would swap with ends at another.
+simd fn TileTable.note_swap(edit self, item: Size, other: Size, extra_length: Int) {
+  simd512.enable()
+  item_price = @comparison.prices[item / 16][item % 16]
+  other_price = @comparison.prices[other / 16][other % 16]
+  for block, prices in @comparison.prices {
+    var item_row = minus([item_price; 16], prices), other_row = minus(prices, [other_price; 16])
+    var is_touched = (block == item / 16) | (block == other / 16)
+    if block < @item_blocks {
+      with_item = @comparison.traffic_with(item, block)
+      with_other = @comparison.traffic_with(other, block)
+      item_row = minus(item_row, W.overlap(with_item, @comparison.lengths[block], extra_length))
+      other_row = plus(other_row, W.overlap(with_other, @comparison.lengths[block], extra_length))
+      amounts = W.amounts(with_item, with_other)
+      @amounts[block] = amounts
+      is_touched |= W.has_amounts(amounts)
+    }
+
+    @lines[0][block] = item_row
+    @lines[1][block] = other_row
+    @is_touched[block] = is_touched
+  }
+}
+
+// Adds one of the lines to the savings of an occupant's swaps, which are a row and a column.
+simd fn TileTable.add_line(edit self, occupant: Size, which: Int) {
+  simd512.enable()
+  line = @lines[which]
+  (home, lane) = (occupant / 16, occupant % 16)
+  for block, edit tile in @tiles[@first_tiles[home]..@first_tiles[home + 1]] {
+    tile[lane] = W.add_row(tile[lane], line[block])
+  }
+
+  if home >= @item_blocks { return }
+  for block in home..line.size {
+    edit tile = @tiles[@first_tiles[block] + home]
+    amounts = line[block][..]
+    for i in 0..16 { tile[i][lane] = W.add(tile[i][lane], amounts[i]) }
+  }
+}
+
+// Corrects each saving for where the two that moved are now. That changes nothing for a pair that
+// has no traffic with them.
+simd fn TileTable.shift_tiles(edit self) {
+  simd512.enable()
+
+  // Going back the way that it came, it starts with the tiles that are still in the cache.
+  @is_backward = not @is_backward
+  for turn in 0..@slots.size {
+    block = if @is_backward { @slots.size - 1 - turn } else { turn }
+    (other_amounts, other_lengths) = (@amounts[block], @comparison.lengths[block])
+    first = @first_tiles[block]
+    for items in 0..@first_tiles[block + 1] - first {
+      if not (@is_touched[block] | @is_touched[items]) { continue }
+      var amounts = @amounts[items], lengths = @comparison.lengths[items], peak = [W.lowest(); 16]
+      edit tile = @tiles[first + items]
+      open = @open[first + items]
+      for i in 0..16 {
+        row = W.shifted(tile[i], amounts, lengths, other_amounts, other_lengths, i)
+        tile[i] = row
+        peak = higher_where(peak, row, open[i])
+      }
+
+      @peaks[first + items] = peak
+    }
+  }
+}
+
+simd fn TileTable.best(self, record: Int) -> Move? {
+  simd512.enable()
+  var peak = [W.lowest(); 16]
+  for row in @peaks { peak = higher(peak, row) }
+  top = highest(peak)
+  var best = if top == W.lowest() { none } else { @first_with(top) }
+  for swap in @bans.closed {
+    saving = W.saving(@tiles[Int(swap.tile)][Int(swap.other % 16)][Int(swap.item % 16)])
+    if saving <= record { continue }
+    move = Move { item: swap.item, other: swap.other, saving }
+    if best is none or (best is some(rival) and move.beats(rival)) { best = move }
+  }
+
+  best
+}
+
+// The first open swap whose cell holds top.
+inline fn TileTable.first_with(self, top: W.Cell) -> Move? {
+  var best: Move? = none
+  for block in 0..@slots.size {
+    first = @first_tiles[block]
+    for items, peak in @peaks[first..@first_tiles[block + 1]] {
+      if masks.bitmask_x16(k => peak[k] == top) == 0 { continue }
+      (tile, open) = (@tiles[first + items], @open[first + items])
+      var places = [u32(256); 16], place = u32(256)
+      for i in reverse 0..16 {
+        for k in 0..16 {
+          is_found = ((open[i] >> k) & 1 != 0) & (tile[i][k] == top)
+          places[k] = if is_found { u32(16 * i + k) } else { places[k] }
+        }
+      }
+
+      for k in 0..16 { place = min(place, places[k]) }
+      (item, other) = (16 * items + Int(place % 16), 16 * block + Int(place / 16))
+      if best is none or (best is some(rival) and other < rival.other) {
+        best = Move { item, other, saving: W.saving(top) }
+      }
+    }
+
+    if best is not none { break }
+  }
+
+  best
+}
