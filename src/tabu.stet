@@ -7,6 +7,7 @@ import ./narrow { Narrow }
 import ./problem { Problem }
 import ./tabu_table { Bans, Seating, Table }
 import ./tile_table { TileTable }
+import ./wide { Wide }
 import ./width { Extent }
 
 // Building a round's table takes as long as one swap for each item, so a round makes many more.
@@ -50,6 +51,8 @@ fn search(problem: Problem, start: Candidate, swap_count: Size, seed: Int) -> Ca
   extent = Extent(problem)
   if narrow.fits(extent) {
     run_rounds(TileTable<Narrow>.new(problem), problem, start, swap_count, seed)
+  } else if wide.fits(extent) {
+    run_rounds(TileTable<Wide>.new(problem), problem, start, swap_count, seed)
   } else {
     run_rounds(GeneralTable(problem), problem, start, swap_count, seed)
   }

@@ -2,6 +2,7 @@ import random
 import ./model { Case, floors, no_traffic, random_case_up_to }
 import ./narrow { Narrow }
 import ./tabu_table { expect_general_moves }
+import ./wide { Wide }
 import ./width { Extent }
 
 test "narrow tiles offer the general table's moves" (seed: Int) {
@@ -10,12 +11,22 @@ test "narrow tiles offer the general table's moves" (seed: Int) {
   expect_general_moves(TileTable<Narrow>.new(problem), problem, 25, seed)
 }
 
+test "wide tiles offer the general table's moves" (seed: Int) {
+  problem = random_case_up_to(
+    seed,
+    [9, 40][seed.floor_mod(2)],
+    [1, 9, 1_000_000][seed.floor_mod(3)],
+  ).problem()
+  expect_general_moves(TileTable<Wide>.new(problem), problem, 25, seed)
+}
+
 test "tiles and partners that a swap doesn't affect are rightly skipped" {
   var rng = random.new(each(1, 2))
   var case = Case { traffic: no_traffic(70), distances: floors(16, 5) }
   for _ in 0..each(30, 2000) { case.traffic[rng.below(70)][rng.below(70)] = rng.below(50) }
   problem = case.problem()
   expect_general_moves(TileTable<Narrow>.new(problem), problem, 100, 0)
+  expect_general_moves(TileTable<Wide>.new(problem), problem, 100, 1)
 }
 
 // Every amount, distance and charge is either 0 or the largest.
@@ -50,4 +61,18 @@ test "narrow tiles have room for the largest numbers that they accept" (seed: In
   )
 
   expect_general_moves(TileTable<Narrow>.new(problem), problem, 25, seed)
+}
+
+test "wide tiles round nothing at the largest numbers that they accept" (seed: Int) {
+  problem = at_the_limit(
+    factor => match seed.floor_mod(3) {
+      0 => extreme_case(seed, 3, factor, 5)
+      1 => extreme_case(seed, factor, 3, 5)
+      else => extreme_case(seed, 3, 3, factor)
+    },
+    1 << 50,
+    wide.fits,
+  )
+
+  expect_general_moves(TileTable<Wide>.new(problem), problem, 25, seed)
 }
