@@ -1,7 +1,9 @@
 // Branch and bound. It places one item at a time, and drops each partial placement that can't beat
 // the best so far, by the bound of Gilmore and Lawler.
 import ./assignment { Bound }
+import ./levels { Route }
 import ./problem { Problem }
+import ./survey { Survey }
 import ./tabu { Candidate }
 import ./twins
 
@@ -15,6 +17,7 @@ data Branch {
   cost: Int,         // Of the items that have been placed.
   // What each of the items would add to that cost in each of the slots, one item after another.
   prices: List<Int>,
+  route: Route?,  // None if the problem can't be surveyed.
 }
 
 type Search {
@@ -25,6 +28,7 @@ type Search {
   slot_of: List<Int>,  // Only meaningful for the items that have been placed.
   is_placed: List<Bool>,
   is_taken: List<Bool>,
+  survey: Survey?,
   branches_left: Size,
   outcome: Outcome,
 }
@@ -35,20 +39,25 @@ pub fn search(problem: Problem, take best: Candidate, max_branches: Size) -> Out
   claim result.best.keeps_or_beats(problem, (old best).slots)
 
   if max_branches == 0 { return Outcome { best, is_complete: false } }
-  var state = Search {
+  var state = Search(problem, best, max_branches)
+  state.explore(root(problem, if state.survey is none { none } else { Route {} }))
+  take state.outcome
+}
+
+fn Search.new(problem: Problem, take best: Candidate, max_branches: Size) -> Search {
+  earlier_twins = twins.earlier_twins(problem)
+  Search {
     problem,
     partners: others_in_order(problem.traffic, amount => -amount),
     neighbors: others_in_order(problem.distances, distance => distance),
-    earlier_twins: twins.earlier_twins(problem),
+    survey: Survey.try_new(problem, earlier_twins, best.cost),
+    earlier_twins,
     slot_of: List.filled(problem.item_count, 0),
     is_placed: List.filled(problem.item_count, false),
     is_taken: List.filled(problem.slot_count, false),
     branches_left: max_branches,
     outcome: Outcome { best, is_complete: true },
   }
-
-  state.explore(root(problem))
-  take state.outcome
 }
 
 // For each row, the columns other than its own, in order of a key of their cells.
@@ -61,11 +70,11 @@ fn others_in_order(matrix: [List<Int>], key: fn(Int) -> Int) -> List<List<Int>> 
   })
 }
 
-fn root(problem: Problem) -> Branch {
+fn root(problem: Problem, route: Route?) -> Branch {
   items = List.filled_by(problem.item_count, item => item)
   slots = List.filled_by(problem.slot_count, slot => slot)
   prices = items.flat_map(item => slots.map(slot => problem.cost_alone(item, slot)))
-  Branch { items, slots, cost: 0, prices }
+  Branch { items, slots, cost: 0, prices, route }
 }
 
 // allow(may-not-terminate): each call places one more item.
@@ -92,10 +101,13 @@ fn Search.explore(edit self, branch: Branch) {
   }
 
   (row, choices) = @fewest_choices(branch, estimates, bound)
+  is_root = branch.items.size == @problem.item_count
+  if is_root and @skips(branch, row, choices) { return }
   item = branch.items[row]
   @is_placed[item] = true
   for choice in choices {
     if choice.least_cost >= @allowance(branch) or not @outcome.is_complete { break }
+    if @skips(branch, row, [choice]) { continue }
     slot = branch.slots[choice.column]
     @slot_of[item] = slot
     @is_taken[slot] = true
@@ -104,6 +116,19 @@ fn Search.explore(edit self, branch: Branch) {
   }
 
   @is_placed[item] = false
+}
+
+// Counts off the branches below some choices, if a survey shows that none of them is cheaper and
+// that they wouldn't use up the search. Otherwise their order matters, and they have to be
+// explored.
+fn Search.skips(edit self, branch: Branch, row: Int, choices: [Choice]) -> Bool {
+  if branch.items.size < survey.min_items { return false }
+  route = branch.route else return false
+  edit surveyor = @survey else return false
+  routes = choices.map(choice => route.then(row, choice.column))
+  count = surveyor.count(routes, @outcome.best.cost, @branches_left) else return false
+  @branches_left -= count
+  true
 }
 
 // The items that are left have to add less than this to give a new best.
@@ -219,5 +244,6 @@ fn Branch.after(self, problem: Problem, placed_row: Int, taken_column: Int) -> B
     slots: @slots.filter(slot => slot != taken),
     cost: @cost + @prices[placed_row * @slots.size + taken_column],
     prices,
+    route: @route.map(route => route.then(placed_row, taken_column)),
   }
 }

@@ -1,6 +1,7 @@
 import random
 import ./matching
-import ./model { Case, grid, nugent_12, racks, random_case }
+import ./tabu
+import ./model { Case, floors, grid, nugent_12, racks, random_case, random_case_up_to }
 
 // Starts from a placement that's merely valid, so that the search has to find the best by itself.
 fn search_unaided(case: Case, max_branches: Size) -> Outcome {
@@ -49,4 +50,53 @@ test "skipping interchangeable slots loses nothing" (seed: Int) {
 
 test "racks don't need every order of the racks or their slots to be tried" {
   expect search_unaided(Case { traffic: nugent_12, distances: racks(8, 4) }, 20_000).is_complete
+}
+
+// The outcome and the branches that were left, with a survey or by exploring every branch in order.
+fn finish(problem: Problem, best: Candidate, max_branches: Size, surveys: Bool) -> (Outcome, Size) {
+  var state = Search(problem, best, max_branches)
+  state.explore(root(problem, if surveys and state.survey is not none { Route {} } else { none }))
+  (state.outcome, state.branches_left)
+}
+
+fn expect_same_with_survey(case: Case, swap_count: Size, max_branches: Size) {
+  problem = case.problem()
+  slots = matching.first_placement(problem) catch _ { return }
+  best = if swap_count == 0 {
+    Candidate { slots, cost: case.cost(slots) }
+  } else {
+    tabu.improve(problem, slots, swap_count, 0)
+  }
+
+  expect finish(problem, best, max_branches, true) == finish(problem, best, max_branches, false)
+}
+
+test "a survey changes neither the outcome nor the number of branches" (seed: Int) {
+  var rng = random.new(seed)
+  var case = random_case_up_to(seed, 10, [1, 9, 500, 5_000_000][rng.below(4)])
+  if rng.chance(0.2) {
+    case.distances = racks(5, 2)[..case.distances.size].map(row => copy row[..case.distances.size])
+  }
+
+  expect_same_with_survey(case, [0, 50][rng.below(2)], [rng.below(300), 3000][rng.below(2)])
+}
+
+test "a survey counts a search that takes its workers several turns" {
+  set_time_limit(120s)
+  expect_same_with_survey(
+    Case { traffic: nugent_12, distances: grid(3, 4) },
+    2000,
+    each(9000, 100_000),
+  )
+}
+
+test "a survey works at every width" {
+  set_time_limit(120s)
+  var rng = random.new(3)
+  (items, rooms) = each((16, 8), (7, 8), (13, 7), (11, 6))
+  traffic = List.filled_by(
+    items,
+    _ => List.filled_by(items, _ => rng.below(2) * rng.below(4) * rng.below(2) * rng.below(90)),
+  )
+  expect_same_with_survey(Case { traffic, distances: floors(2, rooms) }, 300, 2000)
 }

@@ -44,3 +44,13 @@ pub inline fn highest<T: Ordered + Plain>(row: [T; 16]) -> T {
   for k in 0..16 { turned[k] = most[k ^ 1] }
   higher(most, turned)[0]
 }
+
+// Takes from one row the lanes whose bits are set, and the rest from another.
+pub inline fn chosen<T: Plain>(lanes: u16, yes: [T; 16], no: [T; 16]) -> [T; 16] {
+  var row = no
+  for k in 0..16 {
+    row[k] = if (lanes >> k) & 1 != 0 { yes[k] } else { no[k] }
+  }
+
+  row
+}
