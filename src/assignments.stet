@@ -5,7 +5,7 @@
 // hold exactly may be rounded, since it's over the limit either way.
 import masks
 import cpu/simd512
-import ./rows { chosen, higher, minus, plus }
+import ./rows { chosen, higher, lower, minus, plus }
 
 // For each problem, the row that has the fewest cells that could be in an assignment below the
 // limit, and a bit for the column of each of those. There are none if there's no such assignment.
@@ -106,6 +106,67 @@ pub simd fn fewest_choices<T: Float + Ordered, width>(
     }
   }
 
+  choose<T, width>(costs, solved, left, row_prices[..row_count], surcharges, usable)
+}
+
+// The same for small square problems, with no search. Those prices are the only ones in which each
+// column's is as near to 0 as it can be, so a row's is just what the total would fall by without
+// it.
+pub simd fn fewest_choices_in_square<T: Float + Ordered, width>(
+  costs: [[T; 16]],
+  limits: [T; 16],
+  usable: [u32; 16],
+) -> Choices {
+  require costs.size == width * width
+
+  simd512.enable()
+  (zeros, endless) = ([T(0); 16], [T.infinity(); 16])
+
+  // For each set of rows, the least that they cost in as many of the first columns, or in one more.
+  var tight = [zeros; 1 << width], loose = [zeros; 1 << width]
+  for high in 0..1 << (width - 4) {
+    for low in 0..16 {
+      set = 16 * high + low
+      if set == 0 { continue }
+      size = u32(set).count_ones()
+      var least = endless, looser = endless
+      for i in 0..width {
+        if (set >> i) & 1 == 0 { continue }
+        least = lower(least, plus(tight[set ^ (1 << i)], costs[i * width + size - 1]))
+        if size < width {
+          looser = lower(looser, plus(loose[set ^ (1 << i)], costs[i * width + size]))
+        }
+      }
+
+      (tight[set], loose[set]) = (least, lower(least, looser))
+    }
+  }
+
+  all = (1 << width) - 1
+  total = tight[all]
+  solved = masks.bitmask_x16(k => total[k] < limits[k])
+  if solved == 0 { return Choices {} }
+  var row_prices = [zeros; width], surcharges = [zeros; width]
+  for i in 0..width {
+    row_prices[i] = minus(total, loose[all ^ (1 << i)])
+    for j in 0..width {
+      surcharges[j] = higher(surcharges[j], minus(row_prices[i], costs[i * width + j]))
+    }
+  }
+
+  choose<T, width>(costs, solved, minus(limits, total), row_prices, surcharges, usable)
+}
+
+// A cell is a choice if it's over its prices by less than what's left of the limit.
+inline fn choose<T: Float + Ordered, width>(
+  costs: [[T; 16]],
+  solved: u16,
+  left: [T; 16],
+  row_prices: [[T; 16]],
+  all_surcharges: [[T; 16]; width],
+  usable: [u32; 16],
+) -> Choices {
+  var surcharges = copy all_surcharges
   for j in 0..width {
     for k in 0..16 {
       surcharges[j][k] = if usable[k] & (u32(1) << j) != 0 {
@@ -116,9 +177,9 @@ pub simd fn fewest_choices<T: Float + Ordered, width>(
     }
   }
 
-  var fewest = endless, rows = [u32(0); 16], columns = [u32(0); 16]
-  for i in 0..row_count {
-    var count = copy zeros, bits = [u32(0); 16]
+  var fewest = [T.infinity(); 16], rows = [u32(0); 16], columns = [u32(0); 16]
+  for i in 0..row_prices.size {
+    var count = [T(0); 16], bits = [u32(0); 16]
     line = costs.chunk(i, width)
     room = plus(left, row_prices[i])
     for j in 0..width {

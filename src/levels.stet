@@ -317,6 +317,14 @@ simd fn bound<T: Float + Ordered, width>(edit level: Level<T>, best: T) {
   }
 
   limits = rows.minus([best; 16], level.spent)
+  if width <= 7 {
+    if level.rows == width {
+      level.choices =
+        assignments.fewest_choices_in_square<T, width>(level.costs, limits, level.usable)
+      return
+    }
+  }
+
   level.choices = assignments.fewest_choices<T, width>(level.costs, limits, level.usable)
 }
 

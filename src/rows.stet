@@ -14,6 +14,15 @@ pub inline fn minus<T: Number>(a: [T; 16], b: [T; 16]) -> [T; 16] {
   row
 }
 
+pub inline fn lower<T: Ordered + Plain>(a: [T; 16], b: [T; 16]) -> [T; 16] {
+  var row = a
+  for k in 0..16 {
+    row[k] = if a[k] < b[k] { a[k] } else { b[k] }
+  }
+
+  row
+}
+
 pub inline fn higher<T: Ordered + Plain>(a: [T; 16], b: [T; 16]) -> [T; 16] {
   var row = a
   for k in 0..16 {
