@@ -8,6 +8,7 @@ import ./src/exact
 import ./src/matching
 import ./src/pairs
 import ./src/problem as problems
+import ./src/survey
 import ./src/swaps
 import ./src/tabu
 
@@ -80,8 +81,20 @@ fn search(problem: Problem, options: Options) -> exact.Outcome fails NoRoom {
   }
 
   first = matching.first_placement(problem)
-  good = tabu.improve(problem, first, options.swaps else default_swaps(problem), options.seed)
-  outcome = exact.search(problem, good, options.branches else default_branches(problem))
+  swap_count = options.swaps else default_swaps(problem)
+  branches = options.branches else default_branches(problem)
+
+  // A small problem's best placement usually turns up early, and then no more swaps can change it.
+  head_start = tabu.head_start(problem, swap_count)
+  if head_start > 0 and branches > 0 and survey.suits(problem) {
+    early = tabu.improve(problem, first, head_start, options.seed)
+    if exact.confirms(problem, early, branches) {
+      return exact.Outcome { best: early, is_complete: true }
+    }
+  }
+
+  good = tabu.improve(problem, first, swap_count, options.seed)
+  outcome = exact.search(problem, good, branches)
   if outcome.is_complete or outcome.best.cost == good.cost { return outcome }
 
   // The exact search found something better and then gave up, so a swap may still improve that.

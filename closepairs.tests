@@ -1,4 +1,5 @@
-import ./src/model { Case, grid, no_traffic, random_case }
+import ./src/model { Case, grid, no_traffic, random_case, random_case_up_to }
+import ./src/plain_tabu
 
 // Items 0 and 2 are busy partners, and start at opposite ends of a corridor.
 const traffic: List<List<Int>> = [[0, 1, 10], [0, 0, 0], [5, 0, 0]]
@@ -86,4 +87,15 @@ test "nothing overflows when a cost reaches the limit" {
     solution = solve(case.problem(), Options { swaps: 4 })
     expect solution.cost == case.valid_placements().map(slots => case.cost(slots)).min()
   }
+}
+
+test "stopping early gives the answer of all the swaps and then the exact search" (seed: Int) {
+  problem = random_case_up_to(seed, 9, [2, 100][seed.floor_mod(2)]).problem()
+  first = matching.first_placement(problem) catch _ { return }
+  branches = [1, 30, 100_000][seed.floor_mod(3)]
+  good = plain_tabu.improve(problem, first, 720, seed)
+  expected = exact.search(problem, good, branches)
+  solution = solve(problem, Options { swaps: 720, branches, seed })
+  expect solution.is_optimal == expected.is_complete
+  if expected.is_complete or expected.best == good { expect solution.slots == expected.best.slots }
 }

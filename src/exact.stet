@@ -44,6 +44,19 @@ pub fn search(problem: Problem, take best: Candidate, max_branches: Size) -> Out
   take state.outcome
 }
 
+// Whether a survey alone shows that the search would be complete, and would find nothing cheaper.
+pub fn confirms(problem: Problem, take best: Candidate, max_branches: Size) -> Bool {
+  if max_branches == 0 { return false }
+  var state = Search(problem, best, max_branches - 1)
+  branch = root(problem, Route {})
+  estimates = state.estimates(branch)
+  allowance = state.allowance(branch)
+  bound = assignment.least_total(estimates, problem.item_count, problem.slot_count, allowance)
+    else return true
+  (row, choices) = state.fewest_choices(branch, estimates, bound)
+  state.skips(branch, row, choices)
+}
+
 fn Search.new(problem: Problem, take best: Candidate, max_branches: Size) -> Search {
   earlier_twins = twins.earlier_twins(problem)
   Search {

@@ -25,9 +25,14 @@ type Worker<T> {
   is_improved: Bool = false,
 }
 
-// Returns none if the problem is too small to gain from a survey, or too large for one.
+// Whether a problem is large enough to gain from a survey, and small enough for one.
+pub fn suits(problem: Problem) -> Bool {
+  min_items <= problem.item_count <= problem.slot_count <= max_slots
+}
+
+// Returns none if a survey doesn't suit the problem, or can't hold its costs.
 pub fn Survey.try_new(problem: Problem, earlier_twins: [Int?], best: Int) -> Survey? {
-  if not (min_items <= problem.item_count <= problem.slot_count <= max_slots) { return none }
+  if not suits(problem) { return none }
   if best <= 1 << 24 { return :single(Surveyor<F32>.new(problem, earlier_twins)) }
   if best <= 1 << 53 { :double(Surveyor<F64>.new(problem, earlier_twins)) } else { none }
 }
