@@ -5,6 +5,7 @@ import ./general_table { GeneralTable }
 import ./matching
 import ./narrow { Narrow }
 import ./problem { Problem }
+import ./rack_table { RackTable }
 import ./tabu_table { Bans, Seating, Table }
 import ./tile_table { TileTable }
 import ./wide { Wide }
@@ -55,6 +56,11 @@ fn priced(problem: Problem, slots: [Int]) -> Candidate {
 
 fn search(problem: Problem, start: Candidate, swap_count: Size, seed: Int) -> Candidate {
   if problem.item_count == 0 { return start }
+  busy_pairs = problem.traffic.sum(row => row.count(amount => amount > 0))
+  if RackTable.if_quicker(problem, busy_pairs) is some(racks) {
+    return run_rounds(racks, problem, start, swap_count, seed)
+  }
+
   extent = Extent(problem)
   if narrow.fits(extent) {
     run_rounds(TileTable<Narrow>.new(problem), problem, start, swap_count, seed)

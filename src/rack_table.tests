@@ -1,0 +1,67 @@
+import random
+import ./model { Case, random_case_up_to }
+import ./tabu_table { expect_general_moves }
+
+// A random case whose slots are scattered over racks of different sizes. Its forbidden slots are
+// whole racks, single slots or neither.
+fn rack_case(seed: Int, max_slots: Int) -> Case {
+  var rng = random.new(seed)
+  largest = [1, 9, 1000, 200_000_000 / max_slots][rng.below(4)]
+  var case = random_case_up_to(seed, max_slots, largest)
+  count = rng.between(1, 6)
+  rack_of = case.distances.map(_ => rng.below(count))
+  inside = List.filled_by(count, _ => rng.below(largest + 1))
+  own = List.filled_by(count, _ => rng.below(2) * rng.below(largest + 1))
+  between = inside.map(least => inside.map(_ => least + rng.below(largest + 1)))
+  for from, a in rack_of {
+    for to, b in rack_of {
+      case.distances[from][to] = if from == to {
+        own[a]
+      } else if a == b {
+        inside[a]
+      } else {
+        between[a][b]
+      }
+    }
+  }
+
+  if rng.chance(0.5) {
+    for edit row in case.traffic {
+      for edit amount in row { amount *= Int(rng.below(6) == 0) }
+    }
+  }
+
+  case.forbidden.truncate([0, 2, 999][rng.below(3)])
+  for item in 0..case.traffic.size {
+    if not rng.chance(0.2) { continue }
+    closed = rng.below(count)
+    for slot, rack in rack_of {
+      if rack == closed { case.forbidden.push((item, slot)) }
+    }
+  }
+
+  case
+}
+
+test "racks offer the general table's moves" (seed: Int) {
+  problem = rack_case(seed, [8, 24][seed.floor_mod(2)]).problem()
+  table = RackTable.try_new(problem, problem.slot_count) else panic("these racks suit the table")
+  expect_general_moves(table, problem, 60, seed)
+}
+
+test "nothing overflows when a cost reaches the limit" (seed: Int) {
+  var rng = random.new(seed)
+  billion = 1_000_000_000
+  var case = Case { traffic: model.no_traffic(3), distances: model.racks(3, 2) }
+  case.distances = case.distances.map(row => row.map(length => length / 10 * billion))
+  for _ in 0..2 { case.traffic[rng.below(3)][rng.below(3)] += billion }
+  for _ in 0..3 { case.forbidden.push((rng.below(3), rng.below(6))) }
+  problem = case.problem()
+  table = RackTable.try_new(problem, 6) else panic("these racks suit the table")
+  expect_general_moves(table, problem, 20, seed)
+}
+
+test "racks that are nearer to each other than inside don't suit the table" {
+  distances = model.racks(2, 2).map(row => row.map(length => if length == 1 { 11 } else { length }))
+  expect RackTable.try_new(Problem(model.no_traffic(2), distances), 4) is none
+}
