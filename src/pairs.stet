@@ -1,5 +1,6 @@
 // Says which pairs of items a placement's cost comes from.
 import ./problem { BadPlacement, Problem }
+import ./scans
 
 // What the traffic between two items costs, in both directions together. first is less than second,
 // unless this is an item's traffic with itself.
@@ -28,17 +29,38 @@ pub fn costliest_pairs(problem: Problem, slots: [Int], count: Size) -> List<Pair
   }
 
   problem.check(slots)
-  var pairs = List<Pair>()
-  for first in 0..slots.size {
-    for second in first..slots.size {
+  var pairs = List<Pair>(), receivers = List<Size>(), least = 1
+  for sender, row in problem.traffic {
+    invariant every pair in pairs { pair.is_right(problem, slots) }
+
+    scans.find_busy(row, edit receivers)
+    for receiver in receivers {
+      invariant every pair in pairs { pair.is_right(problem, slots) }
+
+      // A pair with traffic both ways is taken at its first item.
+      if receiver < sender and problem.traffic[receiver][sender] != 0 { continue }
+      (first, second) = (min(sender, receiver), max(sender, receiver))
       cost = pair_cost(problem, slots, first, second)
-      if cost > 0 { pairs.push(Pair { first, second, cost }) }
+      if cost >= least { pairs.push(Pair { first, second, cost }) }
+    }
+
+    // Once there are enough, a cheaper pair needn't be kept.
+    if pairs.size / 2 > count {
+      keep_costliest(edit pairs, count)
+      least = pairs.last()?.cost else Int.max_value()
     }
   }
 
-  pairs.sort_with((a, b) => a.cost > b.cost)
-  prove every at in 1..pairs.size { pairs[at - 1].cost >= pairs[at].cost }
-  copy pairs.first_items(count)
+  keep_costliest(edit pairs, count)
+  pairs
+}
+
+fn keep_costliest(edit pairs: List<Pair>, count: Size) {
+  claim every pair in pairs { (old pairs).has(pair) }
+  claim every at in 1..pairs.size { pairs[at - 1].cost >= pairs[at].cost }
+
+  pairs.sort_by(pair => (-pair.cost, pair.first, pair.second))
+  pairs.truncate(count)
 }
 
 fn pair_cost(problem: Problem, slots: [Int], first: Int, second: Int) -> Int {

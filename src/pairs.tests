@@ -11,8 +11,9 @@ test "pairs add both directions, and come costliest first" {
   expect costliest_pairs(problem, [0, 1, 1], 2) fails :shared_slot(2)
 }
 
-test "a pair's cost is what would be saved without its traffic" (seed: Int, count: u8) {
+test "a pair's cost is what would be saved without its traffic" (seed: Int, wanted: u8) {
   case = random_case(seed, 8)
+  count = if seed % 2 == 0 { wanted } else { wanted % 5 }
   problem = case.problem()
   slots = matching.first_placement(problem) catch _ { return }
   var expected = List<Pair>()

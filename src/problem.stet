@@ -1,4 +1,5 @@
 // What the user asks for: which placements are valid, and what each one costs.
+import ./scans { run_size }
 
 // Updating a saving passes through up to four times the largest cost, which has to fit in an Int.
 pub const max_cost = 2_000_000_000_000_000_000
@@ -113,10 +114,10 @@ pub fn Problem.new(
 
   item_count = traffic.size
   slot_count = distances.size
-  check_matrix(traffic, :traffic)
-  check_matrix(distances, :distances)
+  total_traffic = checked_total(traffic)
+  longest = checked_longest(distances)
   check_start(start, move_charges, item_count, slot_count)
-  if not costs_fit(traffic, distances, move_charges) { fail :too_costly }
+  if not costs_fit(total_traffic, longest, move_charges) { fail :too_costly }
   is_permitted = permitted_slots(forbidden, item_count, slot_count)
   Problem { item_count, slot_count, traffic, distances, is_permitted, start, move_charges }
 }
@@ -129,9 +130,28 @@ spec fn permits_all_but(is_permitted: [List<Bool>], forbidden: [(Int, Int)]) -> 
   }
 }
 
-fn check_matrix(rows: [List<Int>], part: Part) fails BadProblem {
-  if not rows.all(row => row.size == rows.size) { fail :not_square(part) }
-  if rows.any(row => row.any(number => number < 0)) { fail :negative(part) }
+// These two read each row just once from memory, since a large problem doesn't fit in the cache.
+fn checked_total(traffic: [List<Int>]) -> i128 fails BadProblem {
+  if not traffic.all(row => row.size == traffic.size) { fail :not_square(:traffic) }
+  var total = i128(0)
+  for row in traffic {
+    if scans.extremes(row).0 < 0 { fail :negative(:traffic) }
+    total += scans.total(row)
+  }
+
+  total
+}
+
+fn checked_longest(distances: [List<Int>]) -> Int fails BadProblem {
+  if not distances.all(row => row.size == distances.size) { fail :not_square(:distances) }
+  var longest = 0
+  for row in distances {
+    (least, most) = scans.extremes(row)
+    if least < 0 { fail :negative(:distances) }
+    longest = max(longest, most)
+  }
+
+  longest
 }
 
 fn check_start(start: [Int], charges: [Int], item_count: Size, slot_count: Size) fails BadProblem {
@@ -148,18 +168,9 @@ fn check_start(start: [Int], charges: [Int], item_count: Size, slot_count: Size)
 
 // Whether the cost is within max_cost even if all traffic goes the longest distance and every item
 // moves. Each factor counts as at least 1, since the searches also add up the other one by itself.
-fn costs_fit(traffic: [List<Int>], distances: [List<Int>], charges: [Int]) -> Bool {
-  var total_traffic = i128(0), longest = 1, total_charge = i128(0)
-  for row in traffic {
-    for amount in row { total_traffic += amount }
-  }
-
-  for row in distances {
-    for distance in row { longest = max(longest, distance) }
-  }
-
-  for charge in charges { total_charge += charge }
-  total_traffic <= max_cost and max(total_traffic, 1) * longest + total_charge <= max_cost
+fn costs_fit(total_traffic: i128, longest: Int, charges: [Int]) -> Bool {
+  total_traffic <= max_cost
+    and max(total_traffic, 1) * max(longest, 1) + scans.total(charges) <= max_cost
 }
 
 fn permitted_slots(forbidden: [(Int, Int)], item_count: Size, slot_count: Size) -> List<List<Bool>>
@@ -217,14 +228,44 @@ pub fn Problem.cost(self, slots: [Int]) -> Int fails BadPlacement {
         + range_list(0, @item_count).sum(other => @traffic_cost(slots, done, other))
     )
 
-    total += @move_charge(item, slot)
-    spec before = total
-    for other, other_slot in slots {
-      invariant total == before + range_list(0, other).sum(done => @traffic_cost(slots, item, done))
-
-      total += @traffic[item][other] * @distances[slot][other_slot]
-    }
+    total += @move_charge(item, slot) + @sending_cost(slots, item)
   }
 
   total
+}
+
+// What all of an item's traffic to the items costs.
+simd fn Problem.sending_cost(self, slots: [Int], item: Int) -> Int {
+  proved require @is_valid(slots), 0 <= item < slots.size
+  claim result == range_list(0, @item_count).sum(other => @traffic_cost(slots, item, other))
+
+  (amounts, distances) = (@traffic[item], @distances[slots[item]])
+  var total = 0, at: Size = 0
+  while at < slots.size {
+    invariant at <= slots.size
+    invariant total == range_list(0, at).sum(done => @traffic_cost(slots, item, done))
+
+    end = min(at + run_size, slots.size)
+    if scans.is_quiet_run(amounts, at) {
+      proof no_traffic_is_free(self, slots, item, at, end)
+    } else {
+      for other in at..end {
+        invariant total == range_list(0, other).sum(done => @traffic_cost(slots, item, done))
+
+        if amounts[other] != 0 { total += amounts[other] * distances[slots[other]] }
+      }
+    }
+
+    at = end
+  }
+
+  total
+}
+
+proof fn no_traffic_is_free(problem: Problem, slots: [Int], item: Int, from: Int, to: Int) {
+  require 0 <= from <= to, every other in from..to { cell(problem.traffic, item, other) == 0 }
+  claim range_list(0, to).sum(other => problem.traffic_cost(slots, item, other))
+    == range_list(0, from).sum(other => problem.traffic_cost(slots, item, other))
+
+  if from < to { no_traffic_is_free(problem, slots, item, from, to - 1) }
 }

@@ -1,5 +1,5 @@
 import random
-import ./model { grid, random_case, shuffled }
+import ./model { Case, grid, no_traffic, random_case, shuffled }
 
 const two_items: List<List<Int>> = [[0, 3], [1, 0]]
 
@@ -65,4 +65,18 @@ test "validity and cost agree with the model" (seed: Int) {
       expect case.problem().cost(slots) fails _
     }
   }
+}
+
+test "long rows that are mostly zeros are priced and checked in full" (seed: Int) {
+  var rng = random.new(seed), case = Case { traffic: no_traffic(70), distances: grid(7, 10) }
+  for _ in 0..40 { case.traffic[rng.below(70)][rng.below(70)] = rng.below(100) }
+  slots = shuffled(edit rng, 70)
+  expect case.problem().cost(slots) == case.cost(slots)
+  (from, to) = (rng.below(70), rng.below(70))
+  case.traffic[from][to] = max_cost
+  expect case.problem() fails :too_costly
+  case.distances[from][to] = -1
+  expect case.problem() fails :negative(:distances)
+  case.traffic[from][to] = -1
+  expect case.problem() fails :negative(:traffic)
 }

@@ -12,7 +12,14 @@ simd fn RackTable.best(edit self, seating: Seating, step: Int, record: Int) -> M
   // The likeliest goes first, since a good swap rules out most of the others.
   var likeliest: Int? = none, best = no_move
   for block in 0..@ceilings.size / 16 {
-    var lanes = @reaching(block, highest)
+    var lanes = @reaching(
+      block,
+      if best.saving == highest {
+        best
+      } else {
+        Move { item: 0, other: Int.max_value(), saving: highest }
+      },
+    )
     while lanes != 0 {
       at = 16 * block + masks.first_set_bit(lanes)
       lanes = masks.clear_first_set_bit(lanes)
@@ -23,7 +30,7 @@ simd fn RackTable.best(edit self, seating: Seating, step: Int, record: Int) -> M
 
   best = if likeliest is some(at) { @look_into(seating, at, turn, no_move) } else { no_move }
   for block in 0..@ceilings.size / 16 {
-    var lanes = @reaching(block, best.saving)
+    var lanes = @reaching(block, best)
     while lanes != 0 {
       at = 16 * block + masks.first_set_bit(lanes)
       lanes = masks.clear_first_set_bit(lanes)
@@ -36,10 +43,11 @@ simd fn RackTable.best(edit self, seating: Seating, step: Int, record: Int) -> M
   if best == no_move { none } else { best }
 }
 
-// Which of 16 ceilings are at least a saving.
-inline fn RackTable.reaching(self, block: Int, saving: Int) -> u64 {
-  ceilings = @ceilings.chunk(block, 16)
-  u64(masks.bitmask_x16(k => ceilings[k] >= saving))
+// Which of 16 ceilings could have a swap under them that beats one.
+inline fn RackTable.reaching(self, block: Int, move: Move) -> u64 {
+  (ceilings, others) = (@ceilings.chunk(block, 16), @first_others.chunk(block, 16))
+  higher = masks.bitmask_x16(k => ceilings[k] > move.saving)
+  u64(higher | masks.bitmask_x16(k => (ceilings[k] == move.saving) & (others[k] <= move.other)))
 }
 
 // No swap under a ceiling that's allowed beats this one.
@@ -47,7 +55,7 @@ inline fn RackTable.hope(self, at: Int, turn: Turn) -> Move {
   saving = @ceilings[at]
   pair = @pairs.get(at) else return Move { item: 0, other: 0, saving }
   if saving <= turn.record and turn.step < pair.until { return pair.best_unbanned }
-  Move { item: pair.item, other: pair.other, saving }
+  Move { item: pair.first_item, other: @first_others[at], saving }
 }
 
 // Returns the best swap that's allowed, of the best so far and those under a ceiling.
@@ -76,20 +84,15 @@ fn RackTable.look_into_racks(edit self, seating: Seating, at: Int, turn: Turn, b
   low_top = if high == low { high_top } else { @renew_top_gain(low, high) }
   var found = Findings { best }
   if min(high_top, low_top) >= -max_cost {
-    if high_top + low_top < best.saving {
-      found.skip(Move { item: 0, other: 0, saving: high_top + low_top })
-    } else {
-      @look_through(seating, high, low, turn, edit found)
-      if high != low { @look_through(seating, low, high, turn, edit found) }
-    }
+    @look_through(seating, high, low, turn, edit found)
+    if high != low { @look_through(seating, low, high, turn, edit found) }
   }
 
-  @ceilings[at] = found.highest.saving
+  (@ceilings[at], @first_others[at]) = (found.highest.saving, found.highest.other)
   @pairs[at] = RackPair {
     high,
     low,
-    item: found.highest.item,
-    other: found.highest.other,
+    first_item: found.highest.item,
     best_unbanned: found.unbanned,
     until: found.until,
   }
@@ -99,7 +102,8 @@ fn RackTable.look_into_racks(edit self, seating: Seating, at: Int, turn: Turn, b
 
 fn RackTable.renew_top_gain(edit self, from: Int, to: Int) -> Int {
   var top = blocked
-  for member in @members[from] { top = max(top, @gain(member, to)) }
+  (gains, count) = (@gains[to..], @racks.count)
+  for member in @members[from] { top = max(top, gains[member * count]) }
   @top_gains[from * @racks.count + to] = top
   top
 }
@@ -114,7 +118,9 @@ fn RackTable.look_through(
   edit found: Findings,
 ) {
   top = @top_gains[items * @racks.count + others]
+  most = top + @top_gains[others * @racks.count + items]
   for other in @members[others] {
+    if found.skips(Move { item: 0, other, saving: most }) { return }
     other_gain = @gain(other, items)
     if other_gain < -max_cost { continue }
     if found.skips(Move { item: 0, other, saving: other_gain + top }) { continue }

@@ -11,6 +11,7 @@ part rack_search
 import masks
 import ./problem { Problem, max_cost }
 import ./racks { Racks }
+import ./scans
 import ./tabu_table { Bans, Move, Seating, Table }
 
 // Added to the gain in a forbidden rack. That puts it below any real one, and two still fit an Int.
@@ -31,6 +32,8 @@ pub type RackTable {
   top_gains: List<Int>,      // For each two racks, no member of the first gains more in the second.
 
   ceilings: List<Int>,  // For each pair of racks, and then for each item's swap home.
+  // For each ceiling, the other occupant in the first swap that could reach it.
+  first_others: List<Int>,
   pairs: List<RackPair>,
   bans: RackBans,
 }
@@ -39,9 +42,7 @@ pub type RackTable {
 data RackPair {
   high: Int,
   low: Int,
-  // No swap that reaches the ceiling comes before one of this item and occupant.
-  item: Int = 0,
-  other: Int = 0,
+  first_item: Int = 0,  // Of the first swap that could reach the ceiling.
   // No swap that isn't banned beats this one, up to a step.
   best_unbanned: Move = no_move,
   until: Int = 0,
@@ -60,14 +61,19 @@ type RackBans {
 }
 
 // Returns none unless the problem has such racks, and is large and sparse enough to gain by them.
-pub fn RackTable.if_quicker(problem: Problem, busy_pairs: Int) -> RackTable? {
+pub fn RackTable.if_quicker(problem: Problem) -> RackTable? {
   (items, slots) = (problem.item_count, problem.slot_count)
-  partners_each = 1 + 2 * busy_pairs / items
-  if slots < 64 or 8 * partners_each > items { return none }
-  RackTable.try_new(problem, min(slots / 4, items * slots / (80 * partners_each)))
+  if slots < 64 { return none }
+  partners = try partners_of(problem, items * items / 8)
+  partners_each = 1 + partners.sum(list => list.size) / items
+  RackTable.with_partners(problem, partners, min(slots / 4, items * slots / (80 * partners_each)))
 }
 
-pub fn RackTable.try_new(problem: Problem, most_racks: Size) -> RackTable? {
+fn RackTable.with_partners(
+  problem: Problem,
+  take partners: List<List<Partner>>,
+  most_racks: Size,
+) -> RackTable? {
   racks = try racks.find(problem, most_racks)
   (items, slots, count) = (problem.item_count, problem.slot_count, racks.count)
   var pairs = List<RackPair>()
@@ -93,17 +99,19 @@ pub fn RackTable.try_new(problem: Problem, most_racks: Size) -> RackTable? {
     sizes[rack] += 1
   }
 
+  ceiling_count = (pairs.size + problem.move_charges.size).round_up(16)
   RackTable {
     problem,
     racks,
-    partners: partners_of(problem),
+    partners,
     first_owners,
     next_owners,
     members: List.filled(count, []),
     rack_of: List.filled(slots, 0),
     gains: List.filled(slots * count, 0),
     top_gains: List.filled(count * count, 0),
-    ceilings: List.filled((pairs.size + problem.move_charges.size).round_up(16), blocked),
+    ceilings: List.filled(ceiling_count, blocked),
+    first_others: List.filled(ceiling_count, 0),
     pairs,
     bans: RackBans {
       places,
@@ -114,16 +122,22 @@ pub fn RackTable.try_new(problem: Problem, most_racks: Size) -> RackTable? {
   }
 }
 
-fn partners_of(problem: Problem) -> List<List<Partner>> {
+// Returns none if the lists would hold more than most in all.
+fn partners_of(problem: Problem, most: Int) -> List<List<Partner>>? {
   var partners = List.filled(problem.item_count, List<Partner>())
+  var receivers = List<Size>()
+  var count = 0
   for from, row in problem.traffic {
-    for to, amount in row {
-      if amount == 0 or from == to { continue }
+    scans.find_busy(row, edit receivers)
+    for to in receivers {
       back = problem.traffic[to][from]
-      if back != 0 and to < from { continue }
-      partners[from].push(Partner { item: to, sent: back, received: amount })
-      partners[to].push(Partner { item: from, sent: amount, received: back })
+      if to <= from and back != 0 { continue }
+      partners[from].push(Partner { item: to, sent: back, received: row[to] })
+      partners[to].push(Partner { item: from, sent: row[to], received: back })
+      count += 2
     }
+
+    if count > most { return none }
   }
 
   for edit list in partners { list.sort_by(partner => partner.item) }
@@ -244,7 +258,9 @@ inline fn RackTable.raise(edit self, from: Int, to: Int, gain: Int) {
   most = gain + @top_gains[to * @racks.count + from]
   edit pair = @pairs[at]
   pair.until = 0
-  if most >= @ceilings[at] { (@ceilings[at], pair.item, pair.other) = (most, 0, 0) }
+  if most >= @ceilings[at] {
+    (@ceilings[at], @first_others[at], pair.first_item) = (most, 0, 0)
+  }
 }
 
 inline fn pair_of(a: Int, b: Int) -> Int { max(a, b) * (max(a, b) + 1) / 2 + min(a, b) }

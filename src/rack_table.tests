@@ -43,9 +43,14 @@ fn rack_case(seed: Int, max_slots: Int) -> Case {
   case
 }
 
+// However small or dense the problem is.
+fn table_for(problem: Problem) -> RackTable? {
+  RackTable.with_partners(problem, try partners_of(problem, Int.max_value()), problem.slot_count)
+}
+
 test "racks offer the general table's moves" (seed: Int) {
   problem = rack_case(seed, [8, 24][seed.floor_mod(2)]).problem()
-  table = RackTable.try_new(problem, problem.slot_count) else panic("these racks suit the table")
+  table = table_for(problem) else panic("these racks suit the table")
   expect_general_moves(table, problem, 60, seed)
 }
 
@@ -57,11 +62,11 @@ test "nothing overflows when a cost reaches the limit" (seed: Int) {
   for _ in 0..2 { case.traffic[rng.below(3)][rng.below(3)] += billion }
   for _ in 0..3 { case.forbidden.push((rng.below(3), rng.below(6))) }
   problem = case.problem()
-  table = RackTable.try_new(problem, 6) else panic("these racks suit the table")
+  table = table_for(problem) else panic("these racks suit the table")
   expect_general_moves(table, problem, 20, seed)
 }
 
 test "racks that are nearer to each other than inside don't suit the table" {
   distances = model.racks(2, 2).map(row => row.map(length => if length == 1 { 11 } else { length }))
-  expect RackTable.try_new(Problem(model.no_traffic(2), distances), 4) is none
+  expect table_for(Problem(model.no_traffic(2), distances)) is none
 }

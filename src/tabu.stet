@@ -56,8 +56,7 @@ fn priced(problem: Problem, slots: [Int]) -> Candidate {
 
 fn search(problem: Problem, start: Candidate, swap_count: Size, seed: Int) -> Candidate {
   if problem.item_count == 0 { return start }
-  busy_pairs = problem.traffic.sum(row => row.count(amount => amount > 0))
-  if RackTable.if_quicker(problem, busy_pairs) is some(racks) {
+  if RackTable.if_quicker(problem) is some(racks) {
     return run_rounds(racks, problem, start, swap_count, seed)
   }
 
