@@ -110,7 +110,7 @@ fn search(problem: Problem, options: Options) -> exact.Outcome fails NoRoom {
 fn default_swaps(problem: Problem) -> Size {
   items = problem.item_count
   if items == 0 { return 0 }
-  busy_pairs = problem.traffic.sum(row => scans.count_busy(row))
+  busy_pairs = scans.for_each_row(items, item => scans.count_busy(problem.traffic[item])).sum()
   rows_per_swap = 20 + items / 10 + min(4 * busy_pairs / items, items)
   min(100 * items * items, 600_000_000 / (rows_per_swap * max(problem.slot_count, 1)))
 }

@@ -29,11 +29,10 @@ pub fn costliest_pairs(problem: Problem, slots: [Int], count: Size) -> List<Pair
   }
 
   problem.check(slots)
-  var pairs = List<Pair>(), receivers = List<Size>(), least = 1
-  for sender, row in problem.traffic {
+  var pairs = List<Pair>(), least = 1
+  for sender, receivers in scans.busy_cells(problem.traffic) {
     invariant every pair in pairs { pair.is_right(problem, slots) }
 
-    scans.find_busy(row, edit receivers)
     for receiver in receivers {
       invariant every pair in pairs { pair.is_right(problem, slots) }
 

@@ -133,25 +133,19 @@ spec fn permits_all_but(is_permitted: [List<Bool>], forbidden: [(Int, Int)]) -> 
 // These two read each row just once from memory, since a large problem doesn't fit in the cache.
 fn checked_total(traffic: [List<Int>]) -> i128 fails BadProblem {
   if not traffic.all(row => row.size == traffic.size) { fail :not_square(:traffic) }
-  var total = i128(0)
-  for row in traffic {
-    if scans.extremes(row).0 < 0 { fail :negative(:traffic) }
-    total += scans.total(row)
-  }
-
-  total
+  rows = scans.for_each_row(
+    traffic.size,
+    at => (scans.extremes(traffic[at]).0, scans.total(traffic[at])),
+  )
+  if rows.any(((least, _)) => least < 0) { fail :negative(:traffic) }
+  rows.sum(((_, total)) => total)
 }
 
 fn checked_longest(distances: [List<Int>]) -> Int fails BadProblem {
   if not distances.all(row => row.size == distances.size) { fail :not_square(:distances) }
-  var longest = 0
-  for row in distances {
-    (least, most) = scans.extremes(row)
-    if least < 0 { fail :negative(:distances) }
-    longest = max(longest, most)
-  }
-
-  longest
+  rows = scans.for_each_row(distances.size, at => scans.extremes(distances[at]))
+  if rows.any(((least, _)) => least < 0) { fail :negative(:distances) }
+  rows.map(((_, most)) => most).max() else 0
 }
 
 fn check_start(start: [Int], charges: [Int], item_count: Size, slot_count: Size) fails BadProblem {
@@ -221,6 +215,7 @@ pub fn Problem.cost(self, slots: [Int]) -> Int fails BadPlacement {
   claim if succeeds { result == @true_cost(slots) }
 
   @check(slots)
+  sent = scans.for_each_row(slots.size, item => @sending_cost(slots, item))
   var total = 0
   for item, slot in slots {
     invariant total == range_list(0, item).sum(
@@ -228,7 +223,7 @@ pub fn Problem.cost(self, slots: [Int]) -> Int fails BadPlacement {
         + range_list(0, @item_count).sum(other => @traffic_cost(slots, done, other))
     )
 
-    total += @move_charge(item, slot) + @sending_cost(slots, item)
+    total += @move_charge(item, slot) + sent[item]
   }
 
   total

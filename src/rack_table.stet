@@ -64,16 +64,13 @@ type RackBans {
 pub fn RackTable.if_quicker(problem: Problem) -> RackTable? {
   (items, slots) = (problem.item_count, problem.slot_count)
   if slots < 64 { return none }
-  partners = try partners_of(problem, items * items / 8)
-  partners_each = 1 + partners.sum(list => list.size) / items
-  RackTable.with_partners(problem, partners, min(slots / 4, items * slots / (80 * partners_each)))
+  receivers = scans.busy_cells(problem.traffic)
+  partners_each = 1 + 2 * receivers.sum(list => list.size) / items
+  if 8 * partners_each > items { return none }
+  RackTable.try_new(problem, receivers, min(slots / 4, items * slots / (80 * partners_each)))
 }
 
-fn RackTable.with_partners(
-  problem: Problem,
-  take partners: List<List<Partner>>,
-  most_racks: Size,
-) -> RackTable? {
+fn RackTable.try_new(problem: Problem, receivers: [List<u32>], most_racks: Size) -> RackTable? {
   racks = try racks.find(problem, most_racks)
   (items, slots, count) = (problem.item_count, problem.slot_count, racks.count)
   var pairs = List<RackPair>()
@@ -103,7 +100,7 @@ fn RackTable.with_partners(
   RackTable {
     problem,
     racks,
-    partners,
+    partners: partners_of(problem, receivers),
     first_owners,
     next_owners,
     members: List.filled(count, []),
@@ -122,22 +119,15 @@ fn RackTable.with_partners(
   }
 }
 
-// Returns none if the lists would hold more than most in all.
-fn partners_of(problem: Problem, most: Int) -> List<List<Partner>>? {
+fn partners_of(problem: Problem, receivers: [List<u32>]) -> List<List<Partner>> {
   var partners = List.filled(problem.item_count, List<Partner>())
-  var receivers = List<Size>()
-  var count = 0
   for from, row in problem.traffic {
-    scans.find_busy(row, edit receivers)
-    for to in receivers {
+    for to in receivers[from] {
       back = problem.traffic[to][from]
       if to <= from and back != 0 { continue }
       partners[from].push(Partner { item: to, sent: back, received: row[to] })
       partners[to].push(Partner { item: from, sent: row[to], received: back })
-      count += 2
     }
-
-    if count > most { return none }
   }
 
   for edit list in partners { list.sort_by(partner => partner.item) }

@@ -1,5 +1,6 @@
 import random
 import ./model { Case, random_case_up_to }
+import ./scans
 import ./tabu_table { expect_general_moves }
 
 // A random case whose slots are scattered over racks of different sizes. Its forbidden slots are
@@ -45,7 +46,7 @@ fn rack_case(seed: Int, max_slots: Int) -> Case {
 
 // However small or dense the problem is.
 fn table_for(problem: Problem) -> RackTable? {
-  RackTable.with_partners(problem, try partners_of(problem, Int.max_value()), problem.slot_count)
+  RackTable.try_new(problem, scans.busy_cells(problem.traffic), problem.slot_count)
 }
 
 test "racks offer the general table's moves" (seed: Int) {

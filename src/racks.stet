@@ -1,6 +1,7 @@
 // Sorts slots into racks. The slots of a rack are all the same distance from each other, are alike
 // as seen from any other slot, and are permitted to the same items.
 import ./problem { Problem }
+import ./scans
 
 pub data Racks {
   count: Size,
@@ -12,10 +13,16 @@ pub data Racks {
 
 // Returns none if it doesn't find the slots to be in at most so many racks.
 pub fn find(problem: Problem, most: Size) -> Racks? {
+  // Slots are usually numbered rack by rack.
+  is_like_last = scans.for_each_row(
+    problem.slot_count,
+    slot => slot > 0 and have_same_view(problem.distances, slot - 1, slot),
+  )
   var rack_of = List<Int>(), first_slots = List<Int>()
   for slot in 0..problem.slot_count {
-    // Slots are usually numbered rack by rack.
-    if first_slots.find_last_where(first => have_same_view(problem.distances, first, slot))
+    if is_like_last[slot] {
+      rack_of.push(rack_of[slot - 1])
+    } else if first_slots.find_where(first => have_same_view(problem.distances, first, slot))
         is some(rack) {
       rack_of.push(rack)
     } else {
@@ -25,27 +32,34 @@ pub fn find(problem: Problem, most: Size) -> Racks? {
     }
   }
 
+  // The slots of a rack have the same view, so the first one can speak for the rest.
+  for first in first_slots {
+    row = problem.distances[first]
+    to_racks = distances_to_racks(row, first, rack_of, first_slots.size)
+    for slot, rack in rack_of {
+      if slot != first and to_racks[rack] != row[slot] { return none }
+    }
+  }
+
   for is_permitted in problem.is_permitted {
     if is_permitted.has(false) { split(edit rack_of, edit first_slots, is_permitted) }
     if first_slots.size > most { return none }
   }
 
-  var distances = List<List<Int>>()
-  for first in first_slots {
-    row = problem.distances[first]
-    var to_racks = List.filled(first_slots.size, 0)
-    for slot, rack in rack_of {
-      if slot != first { to_racks[rack] = row[slot] }
-    }
+  count = first_slots.size
+  distances =
+    first_slots.map(first => distances_to_racks(problem.distances[first], first, rack_of, count))
+  Racks { count, rack_of, first_slots, distances }
+}
 
-    for slot, rack in rack_of {
-      if slot != first and to_racks[rack] != row[slot] { return none }
-    }
-
-    distances.push(to_racks)
+// How far it is from a slot to another one in each rack, or 0 if there's no other.
+fn distances_to_racks(row: [Int], from: Int, rack_of: [Int], count: Size) -> List<Int> {
+  var distances = List.filled(count, 0)
+  for slot, rack in rack_of {
+    if slot != from { distances[rack] = row[slot] }
   }
 
-  Racks { count: first_slots.size, rack_of, first_slots, distances }
+  distances
 }
 
 // Whether two slots have the same distances to each other, to themselves and to every other slot.

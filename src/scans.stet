@@ -1,5 +1,19 @@
 // Passes over a row of a matrix, in vectors. A large problem's traffic is mostly zeros.
 import masks
+import parallel
+
+// One core can't read memory as fast as several, but with fewer rows than this they're in its
+// cache.
+const min_shared_rows = 500
+
+// Works something out for each row of a square matrix, on several cores if it's large.
+pub inline fn for_each_row<T>(count: Size, pass: pure fn(Int) -> T) -> List<T> {
+  if count < min_shared_rows {
+    List.filled_by(count, pass)
+  } else {
+    parallel.filled_by(count, pass)
+  }
+}
 
 pub const run_size = 32
 
@@ -12,14 +26,18 @@ pub inline fn is_quiet_run(row: [Int], at: Size) -> Bool {
   at + run_size <= row.size and masks.bitmask_x32(k => row[at + k] != 0) == 0
 }
 
-// Lists the positions of the numbers that aren't 0.
-pub simd fn find_busy(row: [Int], edit positions: List<Size>) {
-  positions.clear()
+// For each row, the positions of the numbers that aren't 0.
+pub fn busy_cells(rows: [List<Int>]) -> List<List<u32>> {
+  for_each_row(rows.size, at => find_busy(rows[at]))
+}
+
+simd fn find_busy(row: [Int]) -> List<u32> {
+  var positions = List<u32>()
   var at: Size = 0
   while at + run_size <= row.size {
     var busy = u64(masks.bitmask_x32(k => row[at + k] != 0))
     while busy != 0 {
-      positions.push(at + masks.first_set_bit(busy))
+      positions.push(u32(at + masks.first_set_bit(busy)))
       busy = masks.clear_first_set_bit(busy)
     }
 
@@ -27,8 +45,10 @@ pub simd fn find_busy(row: [Int], edit positions: List<Size>) {
   }
 
   for position in at..row.size {
-    if row[position] != 0 { positions.push(position) }
+    if row[position] != 0 { positions.push(u32(position)) }
   }
+
+  positions
 }
 
 pub simd fn count_busy(row: [Int]) -> Int { row.count(number => number != 0) }
