@@ -38,11 +38,11 @@ pub fn improve(problem: Problem, start: [Int], swap_count: Size, seed: Int) -> C
   checked
 }
 
-// About an eighth of a search, in whole rounds, so that it makes the same swaps as the whole one
+// About a quarter of a search, in whole rounds, so that it makes the same swaps as the whole one
 // begins with.
 pub fn head_start(problem: Problem, swap_count: Size) -> Size {
   round_size = round_swaps_per_item * max(problem.item_count, 1)
-  swap_count / 8 / round_size * round_size
+  swap_count / 4 / round_size * round_size
 }
 
 fn priced(problem: Problem, slots: [Int]) -> Candidate {
