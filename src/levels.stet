@@ -107,7 +107,7 @@ fn square<T: Float + Ordered>(size: Size, cell: fn(Int, Int) -> Int) -> [Row<T>;
 }
 
 fn first_fork<T: Float + Ordered>(problem: Problem, first: Lane) -> (Fork<T>, List<Row<T>>) {
-  stride = width_for(problem.slot_count - 1) + 1
+  stride = width_for<T>(problem.slot_count - 1) + 1
   var fork = blank_fork<T>(), lists = List.filled(3 * stride, [T(0); 16])
   (fork.prices, fork.row) = (prices_alone<T>(problem, first), first)
   others = List.filled_by(problem.item_count, item => item).filter(item => item != first)
@@ -155,7 +155,12 @@ fn prices_alone<T: Float + Ordered>(problem: Problem, item: Int) -> Row<T> {
   prices
 }
 
-fn width_for(columns: Size) -> Size {
+// Each width has its own copy of the vector code. Large costs are rare, so they make do with two,
+// which keeps a program smaller and quicker to build.
+inline fn has_every_width<T: Float + Ordered>() -> Bool { T.float_bits() == 32 }
+
+fn width_for<T: Float + Ordered>(columns: Size) -> Size {
+  if not has_every_width<T>() { return columns.round_up(8) }
   if columns <= 8 { max(columns, 4) } else if columns <= 12 { columns.round_up(2) } else { 16 }
 }
 
@@ -164,7 +169,7 @@ pub fn new_levels<T: Float + Ordered>(sheet: Sheet<T>) -> List<Level<T>> {
   zeros = [T(0); 16]
   List.filled_by(sheet.item_count - 1, at => {
     (rows, columns) = (sheet.item_count - 1 - at, sheet.slot_count - 1 - at)
-    width = width_for(columns)
+    width = width_for<T>(columns)
     Level<T> {
       rows,
       columns,
@@ -253,13 +258,13 @@ pub fn Level.bound<T: Float + Ordered>(edit self, best: T) {
   @spent[@count..].fill(T.infinity())
   (@count, @fork_count) = (0, 0)
   match @width {
-    4 => bound<T, 4>(edit self, best)
-    5 => bound<T, 5>(edit self, best)
-    6 => bound<T, 6>(edit self, best)
-    7 => bound<T, 7>(edit self, best)
+    4 if has_every_width<T>() => bound<T, 4>(edit self, best)
+    5 if has_every_width<T>() => bound<T, 5>(edit self, best)
+    6 if has_every_width<T>() => bound<T, 6>(edit self, best)
+    7 if has_every_width<T>() => bound<T, 7>(edit self, best)
     8 => bound<T, 8>(edit self, best)
-    10 => bound<T, 10>(edit self, best)
-    12 => bound<T, 12>(edit self, best)
+    10 if has_every_width<T>() => bound<T, 10>(edit self, best)
+    12 if has_every_width<T>() => bound<T, 12>(edit self, best)
     else => bound<T, 16>(edit self, best)
   }
 }
@@ -274,13 +279,13 @@ inline fn fork_for_width<T: Float + Ordered>(
   to: Int,
 ) {
   match level.width {
-    4 => make_fork<T, 4>(sheet, above, from, column, row, edit level, to)
-    5 => make_fork<T, 5>(sheet, above, from, column, row, edit level, to)
-    6 => make_fork<T, 6>(sheet, above, from, column, row, edit level, to)
-    7 => make_fork<T, 7>(sheet, above, from, column, row, edit level, to)
+    4 if has_every_width<T>() => make_fork<T, 4>(sheet, above, from, column, row, edit level, to)
+    5 if has_every_width<T>() => make_fork<T, 5>(sheet, above, from, column, row, edit level, to)
+    6 if has_every_width<T>() => make_fork<T, 6>(sheet, above, from, column, row, edit level, to)
+    7 if has_every_width<T>() => make_fork<T, 7>(sheet, above, from, column, row, edit level, to)
     8 => make_fork<T, 8>(sheet, above, from, column, row, edit level, to)
-    10 => make_fork<T, 10>(sheet, above, from, column, row, edit level, to)
-    12 => make_fork<T, 12>(sheet, above, from, column, row, edit level, to)
+    10 if has_every_width<T>() => make_fork<T, 10>(sheet, above, from, column, row, edit level, to)
+    12 if has_every_width<T>() => make_fork<T, 12>(sheet, above, from, column, row, edit level, to)
     else => make_fork<T, 16>(sheet, above, from, column, row, edit level, to)
   }
 }
@@ -291,13 +296,13 @@ inline fn add_for_width<T: Float + Ordered>(
   columns: u64,
 ) -> u64 {
   match level.width {
-    4 => add_branches<T, 4>(sheet, edit level, columns)
-    5 => add_branches<T, 5>(sheet, edit level, columns)
-    6 => add_branches<T, 6>(sheet, edit level, columns)
-    7 => add_branches<T, 7>(sheet, edit level, columns)
+    4 if has_every_width<T>() => add_branches<T, 4>(sheet, edit level, columns)
+    5 if has_every_width<T>() => add_branches<T, 5>(sheet, edit level, columns)
+    6 if has_every_width<T>() => add_branches<T, 6>(sheet, edit level, columns)
+    7 if has_every_width<T>() => add_branches<T, 7>(sheet, edit level, columns)
     8 => add_branches<T, 8>(sheet, edit level, columns)
-    10 => add_branches<T, 10>(sheet, edit level, columns)
-    12 => add_branches<T, 12>(sheet, edit level, columns)
+    10 if has_every_width<T>() => add_branches<T, 10>(sheet, edit level, columns)
+    12 if has_every_width<T>() => add_branches<T, 12>(sheet, edit level, columns)
     else => add_branches<T, 16>(sheet, edit level, columns)
   }
 }

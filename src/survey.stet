@@ -62,6 +62,12 @@ fn Surveyor.count<T: Float + Ordered>(edit self, starts: [Route], best: Int, mos
     for at, route in routes { workers[at % workers.size].routes.push(route) }
     routes.clear()
     sheet = @sheet
+
+    // Made on this thread, they can reuse the memory that the caller has freed.
+    for edit worker in workers {
+      if worker.levels.is_empty() { worker.levels = levels.new_levels(sheet) }
+    }
+
     workers.parallel_each((_, edit worker) => worker.work(sheet, T(best), turn))
 
     // What hasn't been started is dealt out again, since some branches have many more below them.
@@ -97,7 +103,6 @@ fn Worker.give_up(edit self) {
 // Looks at about as many branches as turn. A level is bounded as soon as it's full, and its
 // children are all made before anything more is added to it.
 fn Worker.work<T: Float + Ordered>(edit self, sheet: Sheet<T>, best: T, turn: Int) {
-  if @levels.is_empty() { @levels = levels.new_levels(sheet) }
   @count = 0
   var at = @levels.size - 1
   while @count <= turn and not @is_improved {
