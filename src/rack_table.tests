@@ -1,5 +1,6 @@
 import random
 import ./model { Case, random_case_up_to }
+import ./racks
 import ./scans
 import ./tabu_table { expect_general_moves }
 
@@ -49,10 +50,24 @@ fn table_for(problem: Problem) -> RackTable? {
   RackTable.try_new(problem, scans.busy_cells(problem.traffic), problem.slot_count)
 }
 
-test "racks offer the general table's moves" (seed: Int) {
+fn expect_general_moves_in_racks(seed: Int) {
   problem = rack_case(seed, [8, 24][seed.floor_mod(2)]).problem()
-  table = table_for(problem) else panic("these racks suit the table")
-  expect_general_moves(table, problem, 60, seed)
+  found = racks.find(problem, problem.slot_count) else panic("each slot can be its own rack")
+
+  // Two racks of one slot may by chance be twins, and make one that's too far across.
+  has_shortcut = any a in 0..found.count, b in 0..a { found.detour(a, b) < 0 }
+  if table_for(problem) is some(table) {
+    expect not has_shortcut
+    expect_general_moves(table, problem, 60, seed)
+  } else {
+    expect has_shortcut
+  }
+}
+
+test "racks offer the general table's moves" (seed: Int) { expect_general_moves_in_racks(seed) }
+
+test "so do racks that only their columns tell apart" {
+  expect_general_moves_in_racks(each(153, 319, 16777221))
 }
 
 test "nothing overflows when a cost reaches the limit" (seed: Int) {

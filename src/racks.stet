@@ -11,34 +11,12 @@ pub data Racks {
   distances: List<List<Int>>,
 }
 
-// Returns none if it doesn't find the slots to be in at most so many racks.
+// Returns none if there are more than so many racks.
 pub fn find(problem: Problem, most: Size) -> Racks? {
-  // Slots are usually numbered rack by rack.
-  is_like_last = scans.for_each_row(
-    problem.slot_count,
-    slot => slot > 0 and have_same_view(problem.distances, slot - 1, slot),
-  )
-  var rack_of = List<Int>(), first_slots = List<Int>()
-  for slot in 0..problem.slot_count {
-    if is_like_last[slot] {
-      rack_of.push(rack_of[slot - 1])
-    } else if first_slots.find_where(first => have_same_view(problem.distances, first, slot))
-        is some(rack) {
-      rack_of.push(rack)
-    } else {
-      if first_slots.size == most { return none }
-      rack_of.push(first_slots.size)
-      first_slots.push(slot)
-    }
-  }
-
-  // The slots of a rack have the same view, so the first one can speak for the rest.
-  for first in first_slots {
-    row = problem.distances[first]
-    to_racks = distances_to_racks(row, first, rack_of, first_slots.size)
-    for slot, rack in rack_of {
-      if slot != first and to_racks[rack] != row[slot] { return none }
-    }
+  // Columns are slow to compare, and the rows nearly always tell the racks apart.
+  var (rack_of, first_slots) = try group(problem.distances, most, compares_columns: false)
+  if not first_slots.all(first => sees_racks(problem.distances, first, rack_of, first_slots.size)) {
+    (rack_of, first_slots) = try group(problem.distances, most, compares_columns: true)
   }
 
   for is_permitted in problem.is_permitted {
@@ -52,6 +30,38 @@ pub fn find(problem: Problem, most: Size) -> Racks? {
   Racks { count, rack_of, first_slots, distances }
 }
 
+// Returns each slot's group and each group's first slot, or none if there are too many groups.
+fn group(distances: [List<Int>], most: Size, compares_columns: Bool) -> (List<Int>, List<Int>)? {
+  // Slots are usually numbered rack by rack.
+  is_like_last = scans.for_each_row(
+    distances.size,
+    slot => slot > 0 and are_alike(distances, slot - 1, slot, compares_columns),
+  )
+  var group_of = List<Int>(), first_slots = List<Int>()
+  for slot in 0..distances.size {
+    if is_like_last[slot] {
+      group_of.push(group_of[slot - 1])
+    } else if first_slots.find_where(first => are_alike(distances, first, slot, compares_columns))
+        is some(found) {
+      group_of.push(found)
+    } else {
+      if first_slots.size == most { return none }
+      group_of.push(first_slots.size)
+      first_slots.push(slot)
+    }
+  }
+
+  (group_of, first_slots)
+}
+
+// Whether it's the same distance from a slot to all the others in any one rack. The slots of its
+// own rack have the same view, so it speaks for them too.
+fn sees_racks(distances: [List<Int>], from: Int, rack_of: [Int], count: Size) -> Bool {
+  row = distances[from]
+  to_racks = distances_to_racks(row, from, rack_of, count)
+  every slot in 0..row.size { slot == from or row[slot] == to_racks[rack_of[slot]] }
+}
+
 // How far it is from a slot to another one in each rack, or 0 if there's no other.
 fn distances_to_racks(row: [Int], from: Int, rack_of: [Int], count: Size) -> List<Int> {
   var distances = List.filled(count, 0)
@@ -60,6 +70,16 @@ fn distances_to_racks(row: [Int], from: Int, rack_of: [Int], count: Size) -> Lis
   }
 
   distances
+}
+
+fn are_alike(distances: [List<Int>], earlier: Int, later: Int, compares_columns: Bool) -> Bool {
+  if not have_same_view(distances, earlier, later) { return false }
+  if not compares_columns { return true }
+  for slot, row in distances {
+    if slot != earlier and slot != later and row[earlier] != row[later] { return false }
+  }
+
+  true
 }
 
 // Whether two slots have the same distances to each other, to themselves and to every other slot.

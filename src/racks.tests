@@ -17,7 +17,18 @@ test "any one distance to or from a slot sets it apart" {
   (from, to) = each((1, 1), (1, 0), (0, 1), (1, 4), (4, 1))
   distances[from][to] += 1
   found = find(Problem(no_traffic(1), distances), 6)
-  expect found is none or (found is some(racks) and racks.rack_of[1] != racks.rack_of[2])
+  expect found is some(racks) and racks.rack_of[1] != racks.rack_of[2]
+}
+
+test "racks may differ only in the distances to them" {
+  distances: List<List<Int>> = [
+    [0, 0, 0, 0, 0],
+    [0, 0, 0, 0, 0],
+    [0, 0, 0, 0, 0],
+    [0, 0, 0, 0, 0],
+    [1, 1, 2, 2, 0],
+  ]
+  expect find(Problem(no_traffic(1), distances), 3)?.rack_of == [0, 0, 1, 1, 2]
 }
 
 test "a corridor has no racks" { expect find(Problem(no_traffic(1), grid(1, 8)), 7) is none }
