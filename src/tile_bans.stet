@@ -71,7 +71,6 @@ inline fn TileTable.ban(edit self, item: Size, slot: Int, until: u32) {
 
 // Opens the banned swaps whose time is up, and those of two occupants that have moved.
 fn TileTable.lift_bans(edit self, item: u32, other: u32, step: u32) {
-  hint.no_inline()
   for at in reverse 0..@bans.closed.size {
     swap = @bans.closed[at]
     has_moved =
@@ -86,7 +85,6 @@ fn TileTable.lift_bans(edit self, item: u32, other: u32, step: u32) {
 }
 
 fn TileTable.reopen_line(edit self, seating: Seating, occupant: Size) {
-  hint.no_inline()
   for item in 0..min(occupant, @problem.item_count) { @reopen(seating, item, occupant) }
   if occupant >= @problem.item_count { return }
   for other in occupant + 1..@problem.slot_count { @reopen(seating, occupant, other) }

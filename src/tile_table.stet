@@ -7,7 +7,6 @@
 // one difference is quicker to work out afresh.
 part tile_bans
 
-import hint
 import masks
 import cpu/simd
 import cpu/simd512
