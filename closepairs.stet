@@ -105,8 +105,8 @@ fn search(problem: Problem, options: Options) -> exact.Outcome fails NoRoom {
   }
 }
 
-// Plenty for a small problem, and a second or two's worth for a large one. A swap reads the whole
-// table quickly, and updates a row of it for each partner of the two items.
+// Plenty for a small problem, and a fixed amount of work for a large one. That's counted as if a
+// swap read the whole table quickly, and updated a row of it for each partner of the two items.
 fn default_swaps(problem: Problem) -> Size {
   items = problem.item_count
   if items == 0 { return 0 }
@@ -115,7 +115,7 @@ fn default_swaps(problem: Problem) -> Size {
   min(100 * items * items, 600_000_000 / (rows_per_swap * max(problem.slot_count, 1)))
 }
 
-// A few seconds' worth. Above 16 items, that would hardly ever be enough to finish.
+// A fixed amount of work. Above 16 items, that would hardly ever be enough to finish.
 fn default_branches(problem: Problem) -> Size {
   if problem.item_count > 16 { return 0 }
   steps_per_branch = (problem.item_count + 3).pow(2) * max(problem.slot_count, 1)
