@@ -34,8 +34,6 @@ pub fn costliest_pairs(problem: Problem, slots: [Int], count: Size) -> List<Pair
     invariant every pair in pairs { pair.is_right(problem, slots) }
 
     for receiver in receivers {
-      invariant every pair in pairs { pair.is_right(problem, slots) }
-
       // A pair with traffic both ways is taken at its first item.
       if receiver < sender and problem.traffic[receiver][sender] != 0 { continue }
       (first, second) = (min(sender, receiver), max(sender, receiver))

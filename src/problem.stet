@@ -237,7 +237,6 @@ simd fn Problem.sending_cost(self, slots: [Int], item: Int) -> Int {
   (amounts, distances) = (@traffic[item], @distances[slots[item]])
   var total = 0, at: Size = 0
   while at < slots.size {
-    invariant at <= slots.size
     invariant total == range_list(0, at).sum(done => @traffic_cost(slots, item, done))
 
     end = min(at + run_size, slots.size)
