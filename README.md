@@ -52,39 +52,55 @@ Items and slots are numbered from 0, and there may be more slots than items. A p
 An item or a slot that doesn't exist is a caller's mistake, and makes `saving`, `swap` and `item_in` panic.
 
 ## The search
-`solve` runs a tabu search on the swap table. With up to 16 items, it then runs a branch and bound search, and sets `is_optimal` if that finishes. Otherwise the result is one that no single swap improves. That can be well above the best: a shuffled mesh of 100 items is put back perfectly, but one of 400 costs twice what it could.
+`solve` runs a tabu search on a table of what each swap would save. With up to 16 items, it then runs a branch and bound search, and sets `is_optimal` if that finishes. Otherwise the result is one that no single swap improves. That can be well above the best: a shuffled mesh of 100 items is put back perfectly, but one of 400 costs twice what it could.
 
 | In `Options` | Meaning | Default |
 |-|-|-|
-| `swaps` | How many swaps to try. After these, it goes on only while a swap saves something. | Up to about 2 seconds' worth |
-| `branches` | How many partial placements the exact search may look at, for any number of items. | A few seconds' worth, or 0 above 16 items |
+| `swaps` | How many swaps to try. After these, it goes on only while a swap saves something. | Usually under half a second's worth |
+| `branches` | How many partial placements the exact search may look at, for any number of items. | Up to about 2 seconds' worth, or 0 above 16 items |
 | `pair_count` | How many of the costliest pairs to return. | 10 |
 | `seed` | Another seed gives another search. The same problem and options give the same solution. | 0 |
 
-These times are from bench/main.stet, on one core with the default options.
+`solve` picks the quickest way to do this that suits the problem. The choice never changes the solution, and nor does the number of cores.
+
+| For | It uses | In src/ |
+|-|-|-|
+| Many slots in racks, and a few partners for each item | What each item would gain in each rack | rack_table |
+| Other problems | Tiles of savings that are updated in vectors. These are quickest when the numbers are small. | tile_table, narrow, wide |
+| Savings that could pass 2^50, or about 10^15 | A `SwapTable`, which is many times slower | general_table |
+| An exact search of up to 16 slots | A survey, which rules out many branches at once, on several cores | survey |
+
+These times are with the default options, on four cores with AVX-512. The batch takes about twice as long without AVX-512. The rest are from bench/main.stet.
 
 | Problem | Time | Shown to be optimal |
 |-|-:|-|
-| 12 items, all with traffic between them | 0.3 s | Yes |
-| 14 such items | 4 s | No |
-| 16 services in 16 racks of 4 | 0.2 s | Yes |
-| 50 to 400 items | 2 s | No |
-| 2,000 services with a few partners each | 3 s | No |
-| 1,000 items, all with traffic between them | 4 s | No |
-| 2,000 such items | 60 s | No |
+| The batch of eight problems in bench/batch.stet | 0.2 s | The five of 12 items |
+| 12 items, all with traffic between them | 5 ms | Yes |
+| 14 such items | 0.2 s | No |
+| 12 such items in 32 slots | 1.5 s | No |
+| 16 services in 16 racks of 4 | 0.1 s | Yes |
+| 50 to 400 items | 0.1 to 0.4 s | No |
+| 2,000 services with a few partners each | 0.5 s | No |
+| 1,000 items, all with traffic between them | 0.6 s | No |
+| 2,000 such items | 3.5 s | No |
 
 ## What's proved
 These hold for every call that returns, with the cost as it's defined above.
-- Each saving that the table gives is the real change in cost, after any series of swaps, even when traffic or distance differs by direction. For `best_swap_where`, the proof only covers the tests that this package passes to it.
-- The table makes a swap exactly when the result is valid: every item has one permitted slot, and no slot is used twice. `check` and `cost` accept exactly those placements.
-- Given a valid start, `solve` doesn't fail, and returns either that start or a strictly cheaper placement.
+- Each saving that a `SwapTable` gives is the real change in cost, after any series of swaps, even when traffic or distance differs by direction. For `best_swap_where`, the proof only covers the tests that this package passes to it.
+- A `SwapTable` makes a swap exactly when the result is valid: every item has one permitted slot, and no slot is used twice. `check` and `cost` accept exactly those placements.
+- Given a valid start, `solve` doesn't fail.
 - A solution's cost is right. So is the cost of each pair that it lists.
 
-**Checked on every call:** a solution is valid. Swaps are proved to keep it so, but a placement from the repair of a start, a restart or the exact search is checked before it's used, and a bad one would panic. So would an overflow, which the limit on costs is there to rule out.
+**Checked on every call:** a solution is valid, and a valid start is either kept or replaced by a strictly cheaper placement. The searches aren't proved, so a placement that they find is checked and priced afresh before it's used. One that was invalid, or that didn't cost what its swaps had predicted, would panic. So would an overflow, which the limit on costs is there to rule out.
 
 **Only tested,** by trying every placement or swap of small random problems:
 - `is_optimal` means that nothing is cheaper, and `NoRoom` means that nothing fits.
 - `best_swap` finds the best one, and no swap improves the result of a search.
 - No pair that's left out costs more than one that's listed, and `start_cost` and `moved` are right.
 
-That the searches end, and that `Problem` refuses only bad data, are also only tested. So are larger problems: Nugent's published one of 12 departments, and random ones of up to 1,000 items.
+**Only tested,** against plain versions on random problems:
+- The rack table and the tiles, which `solve` uses in place of a `SwapTable`, offer the same swaps with the same savings as a `SwapTable` does.
+- The whole tabu search gives the same placement as the plain one in src/plain_tabu.tests.
+- A survey changes neither the exact search's outcome nor its count of branches, and stopping the swaps early changes no solution.
+
+That the searches end, and that `Problem` refuses only bad data, are also only tested. So are larger problems: Nugent's published one of 12 departments, and random ones of up to 1,000 items. test/same_answers.stet checks that six such problems still get the solutions that the plain search gave.
