@@ -1,4 +1,4 @@
-import ./src/model { Case, grid, no_traffic, random_case, random_case_up_to }
+import ./src/model { Case, grid, hub, no_traffic, random_case, random_case_up_to }
 import ./src/plain_tabu
 
 // Items 0 and 2 are busy partners, and start at opposite ends of a corridor.
@@ -98,4 +98,10 @@ test "stopping early gives the answer of all the swaps and then the exact search
   solution = solve(problem, Options { swaps: 720, branches, seed })
   expect solution.is_optimal == expected.is_complete
   if expected.is_complete or expected.best == good { expect solution.slots == expected.best.slots }
+}
+
+test "an item's savings may be large from what it receives alone, or from what it sends" {
+  (sent, received) = each((0, 16_000), (16_000, 0))
+  solution = solve(hub(40, sent, received, 2000).problem(), Options { swaps: 20 })
+  expect solution.slots[0] == 0 and solution.cost == 39 * 16_000
 }

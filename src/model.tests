@@ -170,3 +170,16 @@ pub fn floors(count: Int, rooms: Int) -> List<List<Int>> {
     }
   }))
 }
+
+// Item 0 sends one amount to every other item, and receives another from each. Slot 0 is 1 from
+// every other slot, and the rest are far apart.
+pub fn hub(count: Int, sent: Int, received: Int, far: Int) -> Case {
+  Case {
+    traffic: List.filled_by(count, from => List.filled_by(count, to => {
+      if from == to { 0 } else if from == 0 { sent } else if to == 0 { received } else { 0 }
+    })),
+    distances: List.filled_by(count, from => List.filled_by(count, to => {
+      if from == to { 0 } else if from == 0 or to == 0 { 1 } else { far }
+    })),
+  }
+}

@@ -1,5 +1,5 @@
 import random
-import ./model { Case, floors, no_traffic, random_case_up_to }
+import ./model { Case, floors, hub, no_traffic, random_case_up_to }
 import ./narrow { Narrow }
 import ./tabu_table { expect_general_moves }
 import ./wide { Wide }
@@ -75,4 +75,51 @@ test "wide tiles round nothing at the largest numbers that they accept" (seed: I
   )
 
   expect_general_moves(TileTable<Wide>.new(problem), problem, 25, seed)
+}
+
+// Each bit of a pattern says whether a cell is 0 or the largest.
+fn patterned(size: Int, pattern: Int, largest: Int) -> List<List<Int>> {
+  List.filled_by(size, from => List.filled_by(size, to => {
+    ((pattern >> (size * from + to)) & 1) * largest
+  }))
+}
+
+// An unfinished update is farthest from the real saving when one pair has all the traffic.
+test "narrow tiles have room for a saving that's partway through an update" {
+  (traffic, distances) = (each(0..16), each(0..16))
+  problem = at_the_limit(
+    factor => Case {
+      traffic: patterned(2, traffic, 16_383),
+      distances: patterned(2, distances, factor),
+    },
+    1 << 30,
+    narrow.fits,
+  )
+
+  expect_general_moves(TileTable<Narrow>.new(problem), problem, 4, 0)
+}
+
+test "narrow tiles have room for an item that all the others send to, or receive from" {
+  (sent, received) = each((16_383, 0), (0, 16_383), (16_383, 16_383))
+  problem = at_the_limit(factor => hub(40, sent, received, factor), 1 << 30, narrow.fits)
+  expect_general_moves(TileTable<Narrow>.new(problem), problem, 10, 0)
+}
+
+// Item 0 sends from the only slot that's far to leave, and item 1 receives in the only one that's
+// far to reach.
+test "narrow tiles have room for a swap that saves all the traffic of both its items" {
+  traffic = List.filled_by(40, from => List.filled_by(40, to => {
+    if (from == 0 and to > 1) or (from > 1 and to == 1) { 16_383 } else { 0 }
+  }))
+
+  problem = at_the_limit(
+    factor => Case {
+      traffic,
+      distances: traffic.map(row => row.map(cell => cell.sign() * factor)),
+    },
+    1 << 30,
+    narrow.fits,
+  )
+
+  expect_general_moves(TileTable<Narrow>.new(problem), problem, 10, 0)
 }
