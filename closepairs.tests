@@ -1,4 +1,4 @@
-import ./src/model { Case, grid, hub, no_traffic, random_case, random_case_up_to }
+import ./src/model { Case, dense_case, grid, hub, no_traffic, random_case, random_case_up_to }
 import ./src/plain_tabu
 
 // Items 0 and 2 are busy partners, and start at opposite ends of a corridor.
@@ -56,6 +56,7 @@ test "a solution keeps the spec's rules" (seed: Int) {
     expect solution.start_cost is none
   }
 
+  expect not case.has_saving_swap(solution.slots)
   if branches is none { expect solution.is_optimal }
   if solution.is_optimal {
     expect case.valid_placements().all(slots => case.cost(slots) >= solution.cost)
@@ -104,4 +105,19 @@ test "an item's savings may be large from what it receives alone, or from what i
   (sent, received) = each((0, 16_000), (16_000, 0))
   solution = solve(hub(40, sent, received, 2000).problem(), Options { swaps: 20 })
   expect solution.slots[0] == 0 and solution.cost == 39 * 16_000
+}
+
+test "no swap improves a placement that the exact search found before it gave up" {
+  var left_improvable = 0
+  for seed in 0..300 {
+    case = dense_case(seed, 4 + seed % 3, 6)
+    (problem, branches) = (case.problem(), 4 + seed % 12)
+    expect not case.has_saving_swap(solve(problem, Options { swaps: 0, branches }).slots)
+    good = tabu.improve(problem, matching.first_placement(problem), 0, 0)
+    if case.has_saving_swap(exact.search(problem, good, branches).best.slots) {
+      left_improvable += 1
+    }
+  }
+
+  expect left_improvable >= 5  // So these cases do need the last swaps.
 }

@@ -1,7 +1,7 @@
 import random
 import ./matching
 import ./tabu
-import ./model { Case, floors, grid, nugent_12, racks, random_case, random_case_up_to }
+import ./model { Case, dense_case, floors, grid, nugent_12, racks, random_case, random_case_up_to }
 
 // Starts from a placement that's merely valid, so that the search has to find the best by itself.
 fn search_unaided(case: Case, max_branches: Size) -> Outcome {
@@ -99,4 +99,18 @@ test "a survey works at every width" {
     _ => List.filled_by(items, _ => rng.below(2) * rng.below(4) * rng.below(2) * rng.below(90)),
   )
   expect_same_with_survey(Case { traffic, distances: floors(2, rooms) }, 300, 2000)
+}
+
+test "a survey confirms the best with exactly the branches that exploring needs" (seed: Int) {
+  items = 6 + seed.floor_mod(3)
+  case = dense_case(seed, items, items + seed.floor_mod(2))
+  problem = case.problem()
+  best = search_unaided(case, 100_000).best
+  needed = 100_000 - finish(problem, best, 100_000, false).1
+  expect confirms(problem, best, needed) and search(problem, best, needed).is_complete
+  expect not confirms(problem, best, needed - 1)
+  expect not search(problem, best, needed - 1).is_complete
+
+  // Nor does it confirm a cost that's only just too high.
+  expect not confirms(problem, Candidate { ..best, cost: best.cost + 1 }, 100_000)
 }

@@ -108,6 +108,15 @@ pub fn swapped(slots: [Int], item: Int, slot: Int) -> List<Int> {
   after
 }
 
+// Whether any permitted swap, or move to an empty slot, makes a placement cheaper.
+pub fn Case.has_saving_swap(self, slots: [Int]) -> Bool {
+  cost = @cost(slots)
+  any item in 0..slots.size, slot in 0..@distances.size {
+    after = swapped(slots, item, slot)
+    @is_valid(after) and @cost(after) < cost
+  }
+}
+
 pub fn Case.valid_placements(self) -> List<List<Int>> {
   var placements: List<List<Int>> = [[]]
   for item in 0..@traffic.size {
@@ -181,5 +190,14 @@ pub fn hub(count: Int, sent: Int, received: Int, far: Int) -> Case {
     distances: List.filled_by(count, from => List.filled_by(count, to => {
       if from == to { 0 } else if from == 0 or to == 0 { 1 } else { far }
     })),
+  }
+}
+
+// All the traffic and distances are random, and nothing is forbidden.
+pub fn dense_case(seed: Int, item_count: Int, slot_count: Int) -> Case {
+  var rng = random.new(seed)
+  Case {
+    traffic: List.filled_by(item_count, _ => List.filled_by(item_count, _ => rng.below(100))),
+    distances: List.filled_by(slot_count, _ => List.filled_by(slot_count, _ => rng.below(100))),
   }
 }

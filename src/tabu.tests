@@ -1,4 +1,4 @@
-import ./model { grid, hidden_grid, nugent_12, random_case, swapped }
+import ./model { grid, hidden_grid, nugent_12, random_case }
 import ./plain_tabu
 
 test "it finds the published best cost of Nugent's 12 departments" {
@@ -27,12 +27,7 @@ test "the result is valid, no swap improves it, and a tie keeps the start" (seed
   best = improve(problem, start, [0, 3, 400][seed.floor_mod(3)], seed)
   expect case.is_valid(best.slots) and best.cost == case.cost(best.slots)
   expect best.slots == start or best.cost < case.cost(start)
-  for item in 0..start.size {
-    for slot in 0..case.distances.size {
-      after = swapped(best.slots, item, slot)
-      if case.is_valid(after) { expect case.cost(after) >= best.cost }
-    }
-  }
+  expect not case.has_saving_swap(best.slots)
 }
 
 test "the whole search gives the plain one's answer" (seed: Int) {
