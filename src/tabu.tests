@@ -1,4 +1,5 @@
-import ./model { grid, hidden_grid, nugent_12, random_case }
+import random
+import ./model { Case, grid, hidden_grid, no_traffic, nugent_12, racks, random_case, shuffled }
 import ./plain_tabu
 
 test "it finds the published best cost of Nugent's 12 departments" {
@@ -36,4 +37,17 @@ test "the whole search gives the plain one's answer" (seed: Int) {
   swap_count = [0, 7, 300][seed.floor_mod(3)]
   expect improve(problem, start, swap_count, seed)
     == plain_tabu.improve(problem, start, swap_count, seed)
+}
+
+test "so does a search in racks, with charges and a closed rack" {
+  var rng = random.new(each(1, 2, 3))
+  var case = Case { traffic: no_traffic(60), distances: racks(4, 16) }
+  for from in 0..60 { case.traffic[from][rng.below(60)] = rng.below(100) }
+  case.start = shuffled(edit rng, 64)[..60]
+  case.move_charges = case.start.map(_ => rng.below(2) * rng.below(300))
+  case.forbidden = List.filled_by(16, slot => (0, slot))
+  problem = case.problem()
+  expect RackTable.if_quicker(problem) is not none
+  start = matching.first_placement(problem)
+  expect improve(problem, start, 700, 0) == plain_tabu.improve(problem, start, 700, 0)
 }
