@@ -17,6 +17,35 @@ pub type Problem {
   claim @is_permitted.size == @item_count and every row in @is_permitted { row.size == @slot_count }
   claim @start.size == 0 or @start.size == @item_count
   claim @move_charges.size == 0 or @move_charges.size == @start.size
+  claim every slot in @start { 0 <= slot < @slot_count }
+  claim is_within_limits(@traffic, @distances, @move_charges)
+
+// No number is negative, and all the traffic could go any one distance, and every item move, for no
+// more than max_cost.
+pub spec fn is_within_limits(traffic: [List<Int>], distances: [List<Int>], charges: [Int]) -> Bool {
+  opaque
+
+  limit = distance_limit(traffic, charges)
+  has_no_negatives(traffic)
+    and has_no_negatives(distances)
+    and (every charge in charges { charge >= 0 })
+    and limit >= 1
+    and every row in distances {
+      every length in row { length <= limit }
+    }
+}
+
+pub spec fn distance_limit(traffic: [List<Int>], charges: [Int]) -> Int {
+  (max_cost - charges.sum()) / max(total_of(traffic), 1)
+}
+
+pub spec fn total_of(rows: [List<Int>]) -> Int { rows.sum(row => row.sum()) }
+
+spec fn has_no_negatives(rows: [List<Int>]) -> Bool {
+  every row in rows {
+    every number in row { number >= 0 }
+  }
+}
 
 spec fn is_square(rows: [List<Int>], size: Int) -> Bool {
   rows.size == size and every row in rows { row.size == size }
@@ -112,6 +141,14 @@ pub fn Problem.new(
 
   claim if succeeds { permits_all_but(result.is_permitted, forbidden) }
 
+  // Only bad data is refused.
+  claim succeeds
+    == (is_square(old traffic, old traffic.size)
+      and is_square(old distances, old distances.size)
+      and names_what_exists(forbidden, old traffic.size, old distances.size)
+      and is_good_start(old start, old move_charges, old traffic.size, old distances.size)
+      and is_within_limits(old traffic, old distances, old move_charges))
+
   item_count = traffic.size
   slot_count = distances.size
   total_traffic = checked_total(traffic)
@@ -120,6 +157,17 @@ pub fn Problem.new(
   if not costs_fit(total_traffic, longest, move_charges) { fail :too_costly }
   is_permitted = permitted_slots(forbidden, item_count, slot_count)
   Problem { item_count, slot_count, traffic, distances, is_permitted, start, move_charges }
+}
+
+spec fn names_what_exists(forbidden: [(Int, Int)], item_count: Int, slot_count: Int) -> Bool {
+  every pair in forbidden { 0 <= pair.0 < item_count and 0 <= pair.1 < slot_count }
+}
+
+spec fn is_good_start(start: [Int], charges: [Int], item_count: Int, slot_count: Int) -> Bool {
+  (start.size == 0 or start.size == item_count)
+    and (charges.size == 0 or charges.size == start.size)
+    and (every slot in start { 0 <= slot < slot_count })
+    and every charge in charges { charge >= 0 }
 }
 
 spec fn permits_all_but(is_permitted: [List<Bool>], forbidden: [(Int, Int)]) -> Bool {
@@ -132,6 +180,9 @@ spec fn permits_all_but(is_permitted: [List<Bool>], forbidden: [(Int, Int)]) -> 
 
 // These two read each row just once from memory, since a large problem doesn't fit in the cache.
 fn checked_total(traffic: [List<Int>]) -> i128 fails BadProblem {
+  claim succeeds == (is_square(traffic, traffic.size) and has_no_negatives(traffic))
+  claim if succeeds { result == total_of(traffic) }
+
   if not traffic.all(row => row.size == traffic.size) { fail :not_square(:traffic) }
   rows = scans.for_each_row(
     traffic.size,
@@ -142,6 +193,13 @@ fn checked_total(traffic: [List<Int>]) -> i128 fails BadProblem {
 }
 
 fn checked_longest(distances: [List<Int>]) -> Int fails BadProblem {
+  claim succeeds == (is_square(distances, distances.size) and has_no_negatives(distances))
+  claim if succeeds {
+    (result == 0 or any row in distances { row.has(result) }) and every row in distances {
+      every length in row { length <= result }
+    }
+  }
+
   if not distances.all(row => row.size == distances.size) { fail :not_square(:distances) }
   rows = scans.for_each_row(distances.size, at => scans.extremes(distances[at]))
   if rows.any(((least, _)) => least < 0) { fail :negative(:distances) }
@@ -149,6 +207,8 @@ fn checked_longest(distances: [List<Int>]) -> Int fails BadProblem {
 }
 
 fn check_start(start: [Int], charges: [Int], item_count: Size, slot_count: Size) fails BadProblem {
+  claim succeeds == is_good_start(start, charges, item_count, slot_count)
+
   if start.size != 0 and start.size != item_count { fail :not_one_per_item(:start) }
   for slot in start {
     if not (0 <= slot < slot_count) { fail :unknown_slot(:start, slot) }
@@ -174,6 +234,7 @@ fn permitted_slots(forbidden: [(Int, Int)], item_count: Size, slot_count: Size) 
   }
 
   claim if succeeds { permits_all_but(result, forbidden) }
+  claim succeeds == names_what_exists(forbidden, item_count, slot_count)
 
   var is_permitted = List.filled(item_count, List.filled(slot_count, true))
   for (item, slot) in forbidden {

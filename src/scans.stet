@@ -55,14 +55,21 @@ pub simd fn count_busy(row: [Int]) -> Int { row.count(number => number != 0) }
 
 // The least and the greatest of a row's numbers and 0.
 pub simd fn extremes(row: [Int]) -> (Int, Int) {
+  claim result.0 <= 0 <= result.1 and every number in row { result.0 <= number <= result.1 }
+  claim (result.0 == 0 or row.has(result.0)) and (result.1 == 0 or row.has(result.1))
+
   var least = 0, most = 0
   for number in row { (least, most) = (min(least, number), max(most, number)) }
   (least, most)
 }
 
 pub simd fn total(row: [Int]) -> i128 {
+  claim result == row.sum()
+
   var sum = i128(0)
   for at in 0..row.size by run_size {
+    invariant sum == row[..at].sum()
+
     if is_quiet_run(row, at) { continue }
     for number in row[at..min(at + run_size, row.size)] { sum += number }
   }
