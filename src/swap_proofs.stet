@@ -137,6 +137,24 @@ spec fn was_refreshed(
   }
 }
 
+// None of an occupant's swaps with the first count items is permitted, accepted and saves more.
+spec fn SwapTable.none_saves_more(
+  self,
+  occupant: Int,
+  count: Int,
+  most: Int,
+  accepts: fn(Swap) -> Bool,
+) -> Bool {
+  require 0 <= occupant < @savings.size, count <= @savings[occupant].size
+
+  every item in 0..count {
+    saving = @savings[occupant][item]
+    saving <= most
+      or not @may_swap(item, occupant)
+      or not accepts(Swap { item, slot: @slot_of[occupant], saving })
+  }
+}
+
 // A swap as the user sees it is an exchange of two occupants, and the table holds what that saves.
 proof fn swap_is_exchange(table: SwapTable, item: Int, slot: Int) {
   require 0 <= item < table.problem.item_count, 0 <= slot < table.problem.slot_count

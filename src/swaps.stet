@@ -4,6 +4,7 @@
 // slots and have no traffic, so moving to an empty slot is a swap like any other.
 part swap_proofs
 
+import ./limits
 import ./pricing { distance, exchanged, predicted_saving, price, traffic_between }
 import ./problem { BadPlacement, Problem, entry }
 
@@ -40,6 +41,16 @@ pub spec fn SwapTable.predicts_truly(self, swap: Swap) -> Bool {
   if not (0 <= swap.item < before.size) { return false }
   after = after_swap(before, swap.item, swap.slot)
   @problem.is_valid(after) and swap.saving == @problem.true_cost(before) - @problem.true_cost(after)
+}
+
+// What a swap would really save, if it's permitted and moves anything.
+pub spec fn SwapTable.true_saving(self, item: Int, slot: Int) -> Int? {
+  require 0 <= item < @problem.item_count
+
+  before = @slot_of[..@problem.item_count]
+  after = after_swap(before, item, slot)
+  if slot == before[item] or not @problem.is_valid(after) { return none }
+  @problem.true_cost(before) - @problem.true_cost(after)
 }
 
 // Builds the table for a valid placement. It takes a step for each slot and each pair with traffic.
@@ -340,7 +351,16 @@ fn refresh_savings(
 
 // The permitted swap that saves most, even if that's nothing or less, or none if there isn't one.
 pub fn SwapTable.best_swap(self) -> Swap? {
-  claim if result is some(best) { @predicts_truly(best) }
+  claim if result is some(best) { @predicts_truly(best) and @slots()[best.item] != best.slot }
+  claim every item in 0..@problem.item_count {
+    every slot in 0..@problem.slot_count {
+      if @true_saving(item, slot) is some(saving) { result is some(best) and saving <= best.saving }
+    }
+  } by {
+    swap_is_exchange(self, item, slot)
+    limits.cost_is_bounded(@problem, @slots())
+    limits.cost_is_bounded(@problem, after_swap(@slots(), item, slot))
+  }
 
   @best_swap_where(_ => true)
 }
@@ -348,14 +368,28 @@ pub fn SwapTable.best_swap(self) -> Swap? {
 // The same, among the swaps that pass a test. An exchange of two items is offered only once, as a
 // move of the one with the lower number.
 pub fn SwapTable.best_swap_where(self, accepts: pure fn(Swap) -> Bool) -> Swap? {
-  claim if result is some(best) { @predicts_truly(best) }
+  claim if result is some(best) { @predicts_truly(best) and @slots()[best.item] != best.slot }
+  claim if result is some(best) { accepts(best) }
+  claim every occupant, row in @savings {
+    @none_saves_more(occupant, row.size, result?.saving else Int.min_value(), accepts)
+  }
 
   var best: Swap? = none, to_beat = Int.min_value()
   for occupant, row in @savings {
-    invariant if best is some(found) { @predicts_truly(found) }
+    invariant if best is some(found) {
+      @predicts_truly(found) and @slots()[found.item] != found.slot
+    }
+
+    invariant to_beat == (best?.saving else Int.min_value())
+    invariant every done in 0..occupant {
+      @none_saves_more(done, @savings[done].size, to_beat, accepts)
+    }
 
     if highest(row) <= to_beat { continue }
+    spec earlier = to_beat
     for item, saving in row {
+      invariant to_beat >= earlier and @none_saves_more(occupant, item, to_beat, accepts)
+
       if saving <= to_beat or not @may_swap(item, occupant) { continue }
       swap = Swap { item, slot: @slot_of[occupant], saving }
       proof swap_is_exchange(self, item, swap.slot)
@@ -368,6 +402,8 @@ pub fn SwapTable.best_swap_where(self, accepts: pure fn(Swap) -> Bool) -> Swap? 
 
 // This runs in vectors, so it's much quicker than looking at each swap in turn.
 simd fn highest(row: [Int]) -> Int {
+  claim every saving in row { saving <= result }
+
   var most = Int.min_value()
   for saving in row { most = max(most, saving) }
   most
