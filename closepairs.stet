@@ -51,7 +51,20 @@ pub fn solve(problem: Problem, options: Options = Options {}) -> Solution fails 
   }
 
   claim if succeeds {
-    every pair in result.costliest_pairs { pair.is_right(problem, result.slots) }
+    pairs.are_costliest(result.costliest_pairs, problem, result.slots, options.pair_count)
+  }
+
+  claim if succeeds {
+    if problem.is_valid(problem.start) {
+      result.start_cost is some(before) and before == problem.true_cost(problem.start)
+    } else {
+      result.start_cost is none
+    }
+  }
+
+  claim if succeeds {
+    result.moved
+      == range_list(0, problem.start.size).filter(item => result.slots[item] != problem.start[item])
   }
 
   // Nobody is told to move unless the solution shows a gain.
@@ -127,6 +140,9 @@ fn start_cost(problem: Problem) -> Int? {
 }
 
 fn moved_items(start: [Int], slots: [Int]) -> List<Int> {
+  proved require start.size <= slots.size
+  claim result == range_list(0, start.size).filter(item => slots[item] != start[item])
+
   var moved = List<Int>()
   for item, slot in start {
     if slots[item] != slot { moved.push(item) }

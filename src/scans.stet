@@ -26,25 +26,58 @@ pub inline fn is_quiet_run(row: [Int], at: Size) -> Bool {
   at + run_size <= row.size and masks.bitmask_x32(k => row[at + k] != 0) == 0
 }
 
+// Whether these are the positions, in order, of the numbers before end that aren't 0.
+pub spec fn lists_busy(positions: [u32], row: [Int], end: Int) -> Bool {
+  end <= row.size
+    and (every at in positions { at < end and row[at] != 0 })
+    and (every at in 0..end {
+      row[at] == 0 or any listed in positions { listed == at }
+    })
+    and every j in 0..positions.size {
+      every i in 0..j { positions[i] < positions[j] }
+    }
+}
+
 // For each row, the positions of the numbers that aren't 0.
 pub fn busy_cells(rows: [List<Int>]) -> List<List<u32>> {
+  claim result.size == rows.size and every at, row in rows { lists_busy(result[at], row, row.size) }
+
   for_each_row(rows.size, at => find_busy(rows[at]))
 }
 
 simd fn find_busy(row: [Int]) -> List<u32> {
+  claim lists_busy(result, row, row.size)
+
   var positions = List<u32>()
   var at: Size = 0
   while at + run_size <= row.size {
+    invariant lists_busy(positions, row, at)
+
     var busy = u64(masks.bitmask_x32(k => row[at + k] != 0))
+    spec var seen = 0
     while busy != 0 {
+      invariant 0 <= seen <= run_size and lists_busy(positions, row, at + seen)
+      invariant every k in 0..64 {
+        has_bit(busy, k) == (seen <= k < run_size and row[at + k] != 0)
+      }
+
+      prove every k in at + seen..at + masks.first_set_bit(busy) { row[k] == 0 } by {
+        prove not has_bit(busy, k - at)
+      }
+
+      spec seen = masks.first_set_bit(busy) + 1
       positions.push(u32(at + masks.first_set_bit(busy)))
       busy = masks.clear_first_set_bit(busy)
     }
+
+    prove every k in at + seen..at + run_size { row[k] == 0 } by { prove not has_bit(busy, k - at) }
 
     at += run_size
   }
 
   for position in at..row.size {
+    invariant lists_busy(positions, row, position)
+
     if row[position] != 0 { positions.push(u32(position)) }
   }
 
