@@ -45,6 +45,10 @@ pub data Solution {
 // Finds a cheap placement. It fails only if there's no valid one.
 pub fn solve(problem: Problem, options: Options = Options {}) -> Solution fails NoRoom {
   claim if succeeds { problem.is_valid(result.slots) }
+  claim if fails no_room {
+    no_room.is_right(problem) and every slots: List<Int> { not problem.is_valid(slots) }
+  }
+
   claim if succeeds { result.cost == problem.true_cost(result.slots) }
   claim if problem.is_valid(problem.start) {
     succeeds and (result.slots == problem.start or result.cost < problem.true_cost(problem.start))
@@ -90,6 +94,7 @@ pub fn solve(problem: Problem, options: Options = Options {}) -> Solution fails 
 // Swapping goes first, since a good placement lets the exact search rule out more.
 fn search(problem: Problem, options: Options) -> exact.Outcome fails NoRoom {
   claim if succeeds { result.best.keeps_or_beats(problem, result.best.slots) }
+  claim if fails no_room { no_room.is_right(problem) }
   claim if problem.is_valid(problem.start) {
     succeeds and result.best.keeps_or_beats(problem, problem.start)
   }

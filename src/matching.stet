@@ -1,6 +1,8 @@
 // Finds valid placements, with no regard to their cost.
+part matching_proofs
+
 import random
-import ./problem { Problem }
+import ./problem { Problem, entry }
 
 // These items have only these slots to share, which are too few. Both lists are in order.
 pub data NoRoom { items: List<Int>, slots: List<Int> }
@@ -11,6 +13,26 @@ NoRoom is Shown {
   }
 }
 
+// The items are all different, outnumber the slots, and may use no other slot.
+pub spec fn NoRoom.is_right(self, problem: Problem) -> Bool {
+  @items.all_distinct(item => item) and @slots.size < @items.size and every item in @items {
+    0 <= item < problem.item_count and every slot in 0..problem.slot_count {
+      not problem.is_permitted[item][slot] or @slots.has(slot)
+    }
+  }
+}
+
+pub proof fn nothing_fits(problem: Problem, no_room: NoRoom, slots: [Int]) {
+  require no_room.is_right(problem)
+
+  about no_room.is_right(problem), problem.is_valid(slots)
+  claim not problem.is_valid(slots)
+
+  if problem.is_valid(slots) {
+    pigeonhole(no_room.items, item => entry(slots, item), no_room.slots)
+  }
+}
+
 // A placement in which some items may have no slot yet.
 type Matching { slot_of: List<Int?>, item_in: List<Int?> }
 
@@ -18,10 +40,15 @@ type Matching { slot_of: List<Int?>, item_in: List<Int?> }
 // So a valid start is returned as it is.
 pub fn first_placement(problem: Problem) -> List<Int> fails NoRoom {
   claim if problem.is_valid(problem.start) { succeeds and result == problem.start }
+  claim if succeeds { problem.is_valid(result) }
+  claim if fails no_room { no_room.is_right(problem) }
+  claim never panics
 
   var matching = Matching(problem, problem.start)
   for item in 0..problem.item_count {
     invariant if problem.is_valid(problem.start) { matching.holds(problem.start) }
+    invariant matching.is_sound(problem)
+      and every done in 0..item { matching.slot_of[done] is not none }
 
     if matching.slot_of[item] is none { matching.fit_in(problem, item) }
   }
@@ -32,8 +59,13 @@ pub fn first_placement(problem: Problem) -> List<Int> fails NoRoom {
 // Tries to send some random items to random slots, starting from a valid placement. Other items
 // make way in chains, so this reaches placements that no series of permitted swaps does.
 pub fn shaken(problem: Problem, slots: [Int], move_count: Int, edit rng: random.Rng) -> List<Int> {
+  claim problem.is_valid(result)
+
+  problem.check(slots) catch e { panic("only a valid placement is shaken: {e}") }
   var matching = Matching(problem, slots)
   for _ in 0..move_count {
+    invariant matching.is_sound(problem) and matching.is_full()
+
     item = rng.below(problem.item_count)
     choices = List
       .filled_by(problem.slot_count, slot => slot)
@@ -45,6 +77,8 @@ pub fn shaken(problem: Problem, slots: [Int], move_count: Int, edit rng: random.
 }
 
 fn Matching.new(problem: Problem, wanted: [Int]) -> Matching {
+  proved require wanted.size <= problem.item_count
+  claim result.is_sound(problem)
   claim if problem.is_valid(wanted) { result.holds(wanted) }
 
   var matching = Matching {
@@ -53,6 +87,8 @@ fn Matching.new(problem: Problem, wanted: [Int]) -> Matching {
   }
 
   for item, slot in wanted {
+    invariant matching.is_sound(problem)
+    invariant every later in item..problem.item_count { matching.slot_of[later] is none }
     invariant if problem.is_valid(wanted) {
       (every done in 0..item { matching.slot_of[done] == wanted[done] })
         and every later in item..wanted.size { matching.item_in[wanted[later]] is none }
@@ -66,10 +102,6 @@ fn Matching.new(problem: Problem, wanted: [Int]) -> Matching {
   matching
 }
 
-spec fn Matching.holds(self, slots: [Int]) -> Bool {
-  @slot_of.size == slots.size and every item, slot in slots { @slot_of[item] == slot }
-}
-
 fn Matching.put(edit self, item: Int, slot: Int) {
   @slot_of[item] = slot
   @item_in[slot] = item
@@ -81,6 +113,10 @@ fn Matching.placement(self) -> List<Int> {
 
 // Moves an item to a permitted slot, unless the item that's there would have nowhere to go.
 fn Matching.try_move(edit self, problem: Problem, item: Int, slot: Int) {
+  proved require @is_sound(problem), @is_full(), 0 <= item < problem.item_count
+  proved require 0 <= slot < problem.slot_count, problem.is_permitted[item][slot]
+  claim @is_sound(problem) and @is_full()
+
   home = @slot_of[item] else panic("every item has been given a slot")
   @item_in[home] = none
   displaced = @item_in[slot]
@@ -97,19 +133,39 @@ fn Matching.try_move(edit self, problem: Problem, item: Int, slot: Int) {
 // one before. If there's no such chain, nothing changes.
 fn Matching.fit_in(edit self, problem: Problem, newcomer: Int, off_limits: Int? = none)
     fails NoRoom {
+  proved require @is_sound(problem), 0 <= newcomer < problem.item_count, @slot_of[newcomer] is none
+  claim @is_sound(problem)
+  claim if succeeds { @has_added(old self, newcomer) } else { identical(self, old self) }
+  claim if fails no_room { off_limits is not none or no_room.is_right(problem) }
+  claim never panics
+
   var wanted_by: List<Int?> = List.filled(problem.slot_count, none)
   var items: List<Int> = [newcomer], next = 0
   while next < items.size {
+    invariant 0 <= next <= items.size and identical(self, old self)
+    invariant @has_searched(problem, newcomer, items, wanted_by)
+    invariant every done in 0..next {
+      was_tried(problem, items[done], problem.slot_count, off_limits, wanted_by)
+    }
+
     item = items[next]
     next += 1
     for slot, is_permitted in problem.is_permitted[item] {
+      invariant next <= items.size and items[next - 1] == item and identical(self, old self)
+      invariant @has_searched(problem, newcomer, items, wanted_by)
+      invariant was_tried(problem, item, slot, off_limits, wanted_by)
+      invariant every done in 0..next - 1 {
+        was_tried(problem, items[done], problem.slot_count, off_limits, wanted_by)
+      }
+
       if not is_permitted or slot == off_limits or wanted_by[slot] is not none { continue }
       wanted_by[slot] = item
       occupant = @item_in[slot] else {
-        @follow_chain(wanted_by, slot)
+        @follow_chain(problem, newcomer, wanted_by, slot)
         return
       }
 
+      proof pigeonhole_in_range(items, each => each, 0, problem.item_count)
       items.push(occupant)
     }
   }
@@ -119,9 +175,32 @@ fn Matching.fit_in(edit self, problem: Problem, newcomer: Int, off_limits: Int? 
 }
 
 // Moves each item of a chain along, starting with the one that gets an empty slot.
-fn Matching.follow_chain(edit self, wanted_by: [Int?], empty_slot: Int) {
+fn Matching.follow_chain(
+  edit self,
+  _problem: Problem,
+  _newcomer: Int,
+  wanted_by: [Int?],
+  empty_slot: Int,
+) {
+  proved require @is_sound(_problem), @has_chains(_problem, _newcomer, wanted_by)
+  proved require 0 <= empty_slot < _problem.slot_count
+  proved require @item_in[empty_slot] is none, wanted_by[empty_slot] is not none
+  claim @is_sound(_problem) and @has_added(old self, _newcomer)
+  claim never panics
+
   var vacant: Int? = empty_slot
   while vacant is some(slot) {
+    invariant @is_sound_but_for(_problem, vacant) and @has_chains(_problem, _newcomer, wanted_by)
+    invariant every item, before in (old self).slot_of {
+      before is none or @slot_of[item] is not none
+    }
+
+    invariant if vacant is some(hole) {
+      wanted_by[hole] is not none
+    } else {
+      @slot_of[_newcomer] is not none
+    }
+
     item = wanted_by[slot] else panic("the search reached each slot of the chain")
     left_behind = @slot_of[item]
     @put(item, slot)
