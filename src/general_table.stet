@@ -1,7 +1,8 @@
 // The tabu search's table for any problem, however large its numbers are. It's a SwapTable with
 // bans.
+import ./pricing { exchanged }
 import ./problem { Problem }
-import ./swaps { Swap, SwapTable }
+import ./swaps { Swap, SwapTable, after_swap }
 import ./tabu_table { Bans, Move, Seating, Table }
 
 pub type GeneralTable {
@@ -13,6 +14,17 @@ pub type GeneralTable {
 pub fn GeneralTable.new(problem: Problem) -> GeneralTable { GeneralTable { problem } }
 
 pub GeneralTable is Table {
+  spec fn subject(self) -> Problem { @problem }
+  spec fn is_exact() -> Bool { true }
+  spec fn is_ready(self) -> Bool { true }
+
+  spec fn tracks(self, slot_of: [Int]) -> Bool {
+    @savings is some(table)
+      and identical(table.problem, @problem)
+      and @problem.item_count <= slot_of.size
+      and table.slots() == slot_of[..@problem.item_count]
+  }
+
   fn start_round(edit self, seating: Seating) {
     (@savings, @banned_until) = (none, [])  // The last round's memory is freed first.
     @savings = SwapTable(@problem, seating.slot_of[..@problem.item_count]) catch e {
@@ -28,6 +40,7 @@ pub GeneralTable is Table {
       swap.saving > record or not is_banned(seating, @banned_until, swap, step)
     })
 
+    proof swap_is_move(@problem, seating, swap.item, seating.occupant_of[swap.slot])
     Move { item: swap.item, other: seating.occupant_of[swap.slot], saving: swap.saving }
   }
 
@@ -36,6 +49,7 @@ pub GeneralTable is Table {
     @banned_until[move.item][from] = bans.item_until
     if move.other < @problem.item_count { @banned_until[move.other][to] = bans.other_until }
     edit savings = @savings else panic("a round has started")
+    prove after_swap(savings.slots(), move.item, to) == seating.slot_of[..@problem.item_count]
     savings.swap(move.item, to) catch e { panic("the table offers only permitted swaps: {e}") }
   }
 }
@@ -44,4 +58,18 @@ fn is_banned(seating: Seating, banned_until: [List<Int>], swap: Swap, step: Int)
   if step >= banned_until[swap.item][swap.slot] { return false }
   other = seating.occupant_of[swap.slot]
   other >= banned_until.size or step < banned_until[other][seating.slot_of[swap.item]]
+}
+
+proof fn swap_is_move(problem: Problem, seating: Seating, item: Int, other: Int) {
+  require seating.is_valid(problem), 0 <= item < problem.item_count, 0 <= other < problem.slot_count
+
+  spec before = seating.slot_of[..problem.item_count]
+  spec after = after_swap(before, item, seating.slot_of[other])
+  spec seated = exchanged(seating.slot_of, item, other)
+  claim after == seated[..problem.item_count]
+  claim problem.true_cost(before) == problem.true_cost(seating.slot_of)
+  claim problem.true_cost(after) == problem.true_cost(seated)
+
+  pricing.only_items_count(problem, seating.slot_of)
+  pricing.only_items_count(problem, seated)  // Nor do the stand-ins count after the swap.
 }

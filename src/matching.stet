@@ -59,9 +59,9 @@ pub fn first_placement(problem: Problem) -> List<Int> fails NoRoom {
 // Tries to send some random items to random slots, starting from a valid placement. Other items
 // make way in chains, so this reaches placements that no series of permitted swaps does.
 pub fn shaken(problem: Problem, slots: [Int], move_count: Int, edit rng: random.Rng) -> List<Int> {
+  proved require problem.is_valid(slots)
   claim problem.is_valid(result)
 
-  problem.check(slots) catch e { panic("only a valid placement is shaken: {e}") }
   var matching = Matching(problem, slots)
   for _ in 0..move_count {
     invariant matching.is_sound(problem) and matching.is_full()

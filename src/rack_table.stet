@@ -135,6 +135,11 @@ fn partners_of(problem: Problem, receivers: [List<u32>]) -> List<List<Partner>> 
 }
 
 pub RackTable is Table {
+  spec fn subject(self) -> Problem { @problem }
+  spec fn is_exact() -> Bool { false }
+  spec fn is_ready(self) -> Bool { true }
+  spec fn tracks(self, _slot_of: [Int]) -> Bool { true }
+
   fn start_round(edit self, seating: Seating) {
     for edit members in @members { members.clear() }
     for occupant, slot in seating.slot_of {

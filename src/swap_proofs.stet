@@ -1,7 +1,7 @@
 // What the swap table's fields hold, and why a swap keeps that true. Nothing here is compiled.
 part of swaps
 
-spec fn are_inverses(slot_of: [Int], occupant_of: [Int], count: Int) -> Bool {
+pub spec fn are_inverses(slot_of: [Int], occupant_of: [Int], count: Int) -> Bool {
   slot_of.size == count
     and occupant_of.size == count
     and (every occupant, slot in slot_of { 0 <= slot < count and occupant_of[slot] == occupant })

@@ -369,7 +369,7 @@ pub fn SwapTable.best_swap(self) -> Swap? {
 // move of the one with the lower number.
 pub fn SwapTable.best_swap_where(self, accepts: pure fn(Swap) -> Bool) -> Swap? {
   claim if result is some(best) { @predicts_truly(best) and @slots()[best.item] != best.slot }
-  claim if result is some(best) { accepts(best) }
+  claim if result is some(best) { accepts(best) and not @slots()[..best.item].has(best.slot) }
   claim every occupant, row in @savings {
     @none_saves_more(occupant, row.size, result?.saving else Int.min_value(), accepts)
   }
@@ -380,6 +380,7 @@ pub fn SwapTable.best_swap_where(self, accepts: pure fn(Swap) -> Bool) -> Swap? 
       @predicts_truly(found) and @slots()[found.item] != found.slot
     }
 
+    invariant if best is some(found) { not @slots()[..found.item].has(found.slot) }
     invariant to_beat == (best?.saving else Int.min_value())
     invariant every done in 0..occupant {
       @none_saves_more(done, @savings[done].size, to_beat, accepts)

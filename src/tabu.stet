@@ -4,9 +4,10 @@ import random
 import ./general_table { GeneralTable }
 import ./matching
 import ./narrow { Narrow }
+import ./pricing { exchanged }
 import ./problem { Problem }
 import ./rack_table { RackTable }
-import ./tabu_table { Bans, Seating, Table }
+import ./tabu_table { Bans, Move, Seating, Table }
 import ./tile_table { TileTable }
 import ./wide { Wide }
 import ./width { Extent }
@@ -26,13 +27,33 @@ pub spec fn Candidate.keeps_or_beats(self, problem: Problem, start: [Int]) -> Bo
 // Searches from a valid placement for about swap_count swaps, and then for as long as each swap
 // gives a new best. So no single swap improves the result.
 pub fn improve(problem: Problem, start: [Int], swap_count: Size, seed: Int) -> Candidate {
+  proved require problem.is_valid(start)
   claim result.keeps_or_beats(problem, start)
 
   unchanged = priced(problem, start)
-  found = search(problem, unchanged, swap_count, seed)
-  if found.cost >= unchanged.cost { return unchanged }
+  if problem.item_count == 0 { return unchanged }
+  if RackTable.if_quicker(problem) is some(racks) {
+    return repriced(problem, unchanged, run_rounds(racks, problem, unchanged, swap_count, seed))
+  }
 
-  // The search isn't proved, so what it found is priced again.
+  extent = Extent(problem)
+  if narrow.fits(extent) {
+    found = run_rounds(TileTable<Narrow>.new(problem), problem, unchanged, swap_count, seed)
+    repriced(problem, unchanged, found)
+  } else if wide.fits(extent) {
+    found = run_rounds(TileTable<Wide>.new(problem), problem, unchanged, swap_count, seed)
+    repriced(problem, unchanged, found)
+  } else {
+    run_rounds(GeneralTable(problem), problem, unchanged, swap_count, seed)
+  }
+}
+
+// Checks what a search found on a table whose savings aren't proved.
+fn repriced(problem: Problem, start: Candidate, found: Candidate) -> Candidate {
+  proved require start.keeps_or_beats(problem, start.slots), problem.is_valid(found.slots)
+  claim result.keeps_or_beats(problem, start.slots)
+
+  if found.cost >= start.cost { return start }
   checked = priced(problem, found.slots)
   if checked.cost != found.cost { panic("each swap saves what its table says") }
   checked
@@ -46,28 +67,11 @@ pub fn head_start(problem: Problem, swap_count: Size) -> Size {
 }
 
 fn priced(problem: Problem, slots: [Int]) -> Candidate {
-  claim problem.is_valid(slots)
-    and result.slots == slots
-    and result.cost == problem.true_cost(slots)
+  proved require problem.is_valid(slots)
+  claim result.slots == slots and result.cost == problem.true_cost(slots)
 
   cost = problem.cost(slots) catch e { panic("the search keeps its placement valid: {e}") }
   Candidate { slots, cost }
-}
-
-fn search(problem: Problem, start: Candidate, swap_count: Size, seed: Int) -> Candidate {
-  if problem.item_count == 0 { return start }
-  if RackTable.if_quicker(problem) is some(racks) {
-    return run_rounds(racks, problem, start, swap_count, seed)
-  }
-
-  extent = Extent(problem)
-  if narrow.fits(extent) {
-    run_rounds(TileTable<Narrow>.new(problem), problem, start, swap_count, seed)
-  } else if wide.fits(extent) {
-    run_rounds(TileTable<Wide>.new(problem), problem, start, swap_count, seed)
-  } else {
-    run_rounds(GeneralTable(problem), problem, start, swap_count, seed)
-  }
 }
 
 fn run_rounds<T: Table>(
@@ -77,10 +81,19 @@ fn run_rounds<T: Table>(
   swap_count: Size,
   seed: Int,
 ) -> Candidate {
+  proved require identical(table.subject(), problem), table.is_ready()
+  proved require start.keeps_or_beats(problem, start.slots)
+  claim problem.is_valid(result.slots)
+  claim if T.is_exact() { result.keeps_or_beats(problem, start.slots) }
+
   var reused = table, rng = random.new(seed)
   round_size = round_swaps_per_item * problem.item_count
   var best = run_round(edit reused, problem, start, min(swap_count, round_size), edit rng)
   for done in round_size..swap_count by round_size {
+    invariant identical(reused.subject(), problem) and reused.is_ready()
+    invariant problem.is_valid(best.slots)
+    invariant if T.is_exact() { best.keeps_or_beats(problem, start.slots) }
+
     slots = matching.shaken(problem, best.slots, shake_size(problem, edit rng), edit rng)
     shaken = priced(problem, slots)
     found = run_round(edit reused, problem, shaken, min(swap_count - done, round_size), edit rng)
@@ -97,9 +110,23 @@ fn run_round<T: Table>(
   swap_count: Int,
   edit rng: random.Rng,
 ) -> Candidate {
+  proved require identical(table.subject(), problem), table.is_ready()
+  proved require start.keeps_or_beats(problem, start.slots)
+  claim identical(table.subject(), problem) and table.is_ready()
+  claim problem.is_valid(result.slots)
+  claim if T.is_exact() { result.keeps_or_beats(problem, start.slots) }
+
   var seating = Seating(problem, start.slots), best = copy start, cost = start.cost, step = 0
   table.start_round(seating)
+  proof pricing.only_items_count(problem, seating.slot_of)
   loop {
+    invariant identical(table.subject(), problem) and table.is_ready()
+    invariant seating.is_valid(problem) and table.tracks(seating.slot_of)
+    invariant problem.is_valid(best.slots)
+    invariant if T.is_exact() {
+      cost == problem.true_cost(seating.slot_of) and best.keeps_or_beats(problem, start.slots)
+    }
+
     // A swap that saves more than this gives a new best, and is always allowed.
     record = cost - best.cost
     move = table.best_move(seating, step, record) else return best
@@ -111,7 +138,12 @@ fn run_round<T: Table>(
       0
     }
 
+    if not is_permitted(problem, seating, move) { panic("a table offers only permitted swaps") }
+    spec before = seating.slot_of
     seating.swap(move.item, move.other)
+    prove seating.slot_of == exchanged(before, move.item, move.other)
+    prove exchanged(seating.slot_of, move.item, move.other) == before
+    proof pricing.only_items_count(problem, seating.slot_of)
     table.follow(seating, move, step, Bans { item_until, other_until })
     cost -= move.saving
     if cost < best.cost {
@@ -121,6 +153,14 @@ fn run_round<T: Table>(
 
     step += 1
   }
+}
+
+fn is_permitted(problem: Problem, seating: Seating, move: Move) -> Bool {
+  Move { item, other, .. } = move
+  0 <= item < problem.item_count
+    and item < other < problem.slot_count
+    and problem.is_permitted[item][seating.slot_of[other]]
+    and (other >= problem.item_count or problem.is_permitted[other][seating.slot_of[item]])
 }
 
 // Bans vary in length, which keeps the search from going around in a fixed circle. Most are short.

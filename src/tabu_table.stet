@@ -1,5 +1,6 @@
 // What the tabu search needs from a table of savings. There are several tables, each quick for its
 // own kind of problem, and they all offer the same swaps.
+import ./pricing { exchanged }
 import ./problem { Problem }
 import ./swaps
 
@@ -7,9 +8,17 @@ import ./swaps
 // empty slots.
 pub data Seating { slot_of: List<Int>, occupant_of: List<Int> }
 
-// Panics unless the placement is valid.
+// The two lists agree, and no item is in a forbidden slot.
+pub spec fn Seating.is_valid(self, problem: Problem) -> Bool {
+  problem.item_count <= problem.slot_count
+    and swaps.are_inverses(@slot_of, @occupant_of, problem.slot_count)
+    and every item in 0..problem.item_count { problem.is_permitted[item][@slot_of[item]] }
+}
+
 pub fn Seating.new(problem: Problem, slots: [Int]) -> Seating {
-  problem.check(slots) catch e { panic("a round starts from a valid placement: {e}") }
+  proved require problem.is_valid(slots)
+  claim result.is_valid(problem) and result.slot_of[..slots.size] == slots
+
   proof pigeonhole_in_range(slots, slot => slot, 0, problem.slot_count)
   (slot_of, occupant_of) = swaps.fill_empty_slots(slots, problem.slot_count)
   Seating { slot_of, occupant_of }
@@ -23,6 +32,29 @@ pub fn Seating.swap(edit self, item: Int, other: Int) {
 // A swap of an item with an occupant that has a higher number.
 pub data Move { item: Int, other: Int, saving: Int }
 
+pub spec fn Move.is_permitted(self, problem: Problem, slot_of: [Int]) -> Bool {
+  may_swap(problem, slot_of, @item, @other)
+}
+
+pub spec fn may_swap(problem: Problem, slot_of: [Int], item: Int, other: Int) -> Bool {
+  0 <= item < problem.item_count
+    and item < other < slot_of.size
+    and may_use(problem, item, slot_of[other])
+    and may_use(problem, other, slot_of[item])
+}
+
+pub spec fn may_use(problem: Problem, occupant: Int, slot: Int) -> Bool {
+  occupant >= 0
+    and 0 <= slot < problem.slot_count
+    and (occupant >= problem.item_count or problem.is_permitted[occupant][slot])
+}
+
+// The move is permitted, and saves exactly what it says.
+pub spec fn Move.is_true(self, problem: Problem, slot_of: [Int]) -> Bool {
+  @is_permitted(problem, slot_of)
+    and @saving == problem.true_cost(slot_of) - problem.true_cost(exchanged(slot_of, @item, @other))
+}
+
 // The move that saves more comes first, and ties are in the order of a SwapTable.
 pub fn Move.beats(self, rival: Move) -> Bool {
   (@saving, rival.other, rival.item) > (rival.saving, @other, @item)
@@ -33,12 +65,29 @@ pub data Bans { item_until: Int, other_until: Int }
 
 // A move is banned while each item in it would go back to a slot that it has just left.
 pub trait Table {
+  spec subject(self) -> Problem
+  spec is_exact() -> Bool                    // Whether its savings are proved.
+  spec is_ready(self) -> Bool                // What holds from one round to the next.
+  spec tracks(self, slot_of: [Int]) -> Bool  // It's up to date for these occupants' slots.
+
   // Begins at step 0, with no bans.
   start_round(edit self, seating: Seating)
+    proved require @is_ready(), seating.is_valid(@subject())
+    claim identical(@subject(), (old self).subject()) and @is_ready() and @tracks(seating.slot_of)
 
   // The first of the permitted moves that either aren't banned or save more than record.
   best_move(edit self, seating: Seating, step: Int, record: Int) -> Move?
+    proved require @is_ready(), seating.is_valid(@subject()), @tracks(seating.slot_of)
+    claim identical(@subject(), (old self).subject()) and @is_ready() and @tracks(seating.slot_of)
+    claim if Self.is_exact() and result is some(move) { move.is_true(@subject(), seating.slot_of) }
 
   // Catches up with the move that was made at this step, which the seating already shows.
   follow(edit self, seating: Seating, move: Move, step: Int, bans: Bans)
+    proved require @is_ready(), seating.is_valid(@subject())
+    proved require move.is_permitted(@subject(), seating.slot_of)
+    proved require @tracks(exchanged(seating.slot_of, move.item, move.other))
+    proved require if Self.is_exact() {
+      move.is_true(@subject(), exchanged(seating.slot_of, move.item, move.other))
+    }
+    claim identical(@subject(), (old self).subject()) and @is_ready() and @tracks(seating.slot_of)
 }

@@ -63,6 +63,11 @@ pub fn TileTable.new(problem: Problem) -> TileTable<W> {
 }
 
 pub TileTable<W: Width> is Table {
+  spec fn subject(self) -> Problem { @problem }
+  spec fn is_exact() -> Bool { false }
+  spec fn is_ready(self) -> Bool { true }
+  spec fn tracks(self, _slot_of: [Int]) -> Bool { true }
+
   fn start_round(edit self, seating: Seating) {
     for occupant, slot in seating.slot_of { @slots[occupant / 16][occupant % 16] = u32(slot) }
     @clear_bans(seating)
