@@ -47,7 +47,7 @@ spec fn has_no_negatives(rows: [List<Int>]) -> Bool {
   }
 }
 
-spec fn is_square(rows: [List<Int>], size: Int) -> Bool {
+pub spec fn is_square(rows: [List<Int>], size: Int) -> Bool {
   rows.size == size and every row in rows { row.size == size }
 }
 

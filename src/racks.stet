@@ -1,6 +1,9 @@
 // Sorts slots into racks. The slots of a rack are all the same distance from each other, are alike
 // as seen from any other slot, and are permitted to the same items.
-import ./problem { Problem }
+part racks_proofs
+
+import ./problem { Problem, cell, entry, is_square }
+import ./limits
 import ./scans
 
 pub data Racks {
@@ -11,15 +14,44 @@ pub data Racks {
   distances: List<List<Int>>,
 }
 
+// The racks give every distance between two slots, and each one's first slot speaks for the rest.
+pub spec fn Racks.describe(self, problem: Problem) -> Bool {
+  is_grouping(@rack_of, @first_slots, problem.slot_count)
+    and @first_slots.size == @count
+    and is_square(@distances, @count)
+    and (every row in @distances {
+      every length in row { 0 <= length <= limits.reach(problem) }
+    })
+    and (every row in problem.is_permitted { goes_by_rack(row, @rack_of, @first_slots) })
+    and every from in 0..problem.slot_count {
+      first = @first_slots[@rack_of[from]]
+      cell(problem.distances, from, from) == cell(problem.distances, first, first)
+        and every to in 0..problem.slot_count {
+          from == to
+            or cell(problem.distances, from, to) == cell(@distances, @rack_of[from], @rack_of[to])
+        }
+    }
+}
+
 // Returns none if there are more than so many racks.
 pub fn find(problem: Problem, most: Size) -> Racks? {
+  claim if result is some(racks) { racks.describe(problem) }
+
   // Columns are slow to compare, and the rows nearly always tell the racks apart.
   var (rack_of, first_slots) = try group(problem.distances, most, compares_columns: false)
   if not first_slots.all(first => sees_racks(problem.distances, first, rack_of, first_slots.size)) {
     (rack_of, first_slots) = try group(problem.distances, most, compares_columns: true)
+  } else {
+    proof rows_are_enough(problem.distances, rack_of, first_slots)
   }
 
-  for is_permitted in problem.is_permitted {
+  for item, is_permitted in problem.is_permitted {
+    invariant is_grouping(rack_of, first_slots, problem.slot_count)
+    invariant has_twin_slots(problem.distances, rack_of)
+    invariant every done in 0..item {
+      goes_by_rack(problem.is_permitted[done], rack_of, first_slots)
+    }
+
     if is_permitted.has(false) { split(edit rack_of, edit first_slots, is_permitted) }
     if first_slots.size > most { return none }
   }
@@ -27,11 +59,25 @@ pub fn find(problem: Problem, most: Size) -> Racks? {
   count = first_slots.size
   distances =
     first_slots.map(first => distances_to_racks(problem.distances[first], first, rack_of, count))
+  proof limits.keeps_limits(problem)
+  prove every rack, first in first_slots {
+    has_view(problem.distances, first, rack_of, distances[rack])
+  } by {
+    twins_look_alike(problem.distances, first, rack_of)
+  }
+
   Racks { count, rack_of, first_slots, distances }
 }
 
 // Returns each slot's group and each group's first slot, or none if there are too many groups.
 fn group(distances: [List<Int>], most: Size, compares_columns: Bool) -> (List<Int>, List<Int>)? {
+  proved require is_square(distances, distances.size)
+  claim if result is some((groups, firsts)) {
+    is_grouping(groups, firsts, distances.size) and is_chained(distances, groups, firsts)
+  }
+
+  claim if compares_columns and result is some((groups, _)) { has_twin_slots(distances, groups) }
+
   // Slots are usually numbered rack by rack.
   is_like_last = scans.for_each_row(
     distances.size,
@@ -39,7 +85,17 @@ fn group(distances: [List<Int>], most: Size, compares_columns: Bool) -> (List<In
   )
   var group_of = List<Int>(), first_slots = List<Int>()
   for slot in 0..distances.size {
+    invariant is_grouping(group_of, first_slots, slot)
+      and is_chained(distances, group_of, first_slots)
+    invariant if compares_columns {
+      every done, at in group_of { are_twins(distances, first_slots[at], done) }
+    }
+
     if is_like_last[slot] {
+      prove if compares_columns { are_twins(distances, first_slots[group_of[slot - 1]], slot) } by {
+        twins_of_a_twin(distances, slot - 1, first_slots[group_of[slot - 1]], slot)
+      }
+
       group_of.push(group_of[slot - 1])
     } else if first_slots.find_where(first => are_alike(distances, first, slot, compares_columns))
         is some(found) {
@@ -51,12 +107,22 @@ fn group(distances: [List<Int>], most: Size, compares_columns: Bool) -> (List<In
     }
   }
 
+  prove every a in 0..group_of.size, b in 0..group_of.size {
+    if compares_columns and group_of[a] == group_of[b] { are_twins(distances, a, b) }
+  } by {
+    twins_of_a_twin(distances, first_slots[group_of[a]], a, b)
+  }
+
   (group_of, first_slots)
 }
 
 // Whether it's the same distance from a slot to all the others in any one rack. The slots of its
 // own rack have the same view, so it speaks for them too.
 fn sees_racks(distances: [List<Int>], from: Int, rack_of: [Int], count: Size) -> Bool {
+  proved require is_square(distances, rack_of.size), 0 <= from < rack_of.size
+  proved require every rack in rack_of { 0 <= rack < count }
+  claim if result { sees_alike(distances, from, rack_of) }
+
   row = distances[from]
   to_racks = distances_to_racks(row, from, rack_of, count)
   every slot in 0..row.size { slot == from or row[slot] == to_racks[rack_of[slot]] }
@@ -64,6 +130,12 @@ fn sees_racks(distances: [List<Int>], from: Int, rack_of: [Int], count: Size) ->
 
 // How far it is from a slot to another one in each rack, or 0 if there's no other.
 fn distances_to_racks(row: [Int], from: Int, rack_of: [Int], count: Size) -> List<Int> {
+  proved require row.size == rack_of.size, every rack in rack_of { 0 <= rack < count }
+  claim result.size == count and every length in result { length == 0 or row.has(length) }
+  claim if is_level(row, from, rack_of) {
+    every slot, rack in rack_of { slot == from or row[slot] == result[rack] }
+  }
+
   var distances = List.filled(count, 0)
   for slot, rack in rack_of {
     if slot != from { distances[rack] = row[slot] }
@@ -73,6 +145,10 @@ fn distances_to_racks(row: [Int], from: Int, rack_of: [Int], count: Size) -> Lis
 }
 
 fn are_alike(distances: [List<Int>], earlier: Int, later: Int, compares_columns: Bool) -> Bool {
+  proved require is_square(distances, distances.size), 0 <= earlier < later < distances.size
+  claim if result { see_the_same(distances, earlier, later) }
+  claim if result and compares_columns { are_twins(distances, earlier, later) }
+
   if not have_same_view(distances, earlier, later) { return false }
   if not compares_columns { return true }
   for slot, row in distances {
@@ -84,6 +160,9 @@ fn are_alike(distances: [List<Int>], earlier: Int, later: Int, compares_columns:
 
 // Whether two slots have the same distances to each other, to themselves and to every other slot.
 fn have_same_view(distances: [List<Int>], earlier: Int, later: Int) -> Bool {
+  proved require is_square(distances, distances.size), 0 <= earlier < later < distances.size
+  claim if result { see_the_same(distances, earlier, later) }
+
   (a, b) = (distances[earlier], distances[later])
   a[earlier] == b[later]
     and a[later] == b[earlier]
@@ -94,8 +173,31 @@ fn have_same_view(distances: [List<Int>], earlier: Int, later: Int) -> Bool {
 
 // Divides each rack that's only partly permitted to an item.
 fn split(edit rack_of: [Int], edit first_slots: List<Int>, is_permitted: [Bool]) {
+  proved require is_grouping(rack_of, first_slots, is_permitted.size)
+  claim is_grouping(rack_of, first_slots, is_permitted.size)
+  claim goes_by_rack(is_permitted, rack_of, first_slots)
+  claim every slot, rack in rack_of { (old rack_of)[first_slots[rack]] == (old rack_of)[slot] }
+
   var other_halves: List<Int?> = List.filled(first_slots.size, none)
   for slot, edit rack in rack_of {
+    invariant (old first_slots).is_prefix_of(first_slots)
+      and other_halves.size == old first_slots.size
+    invariant every later in slot..rack_of.size { rack_of[later] == (old rack_of)[later] }
+    invariant is_grouping(rack_of, first_slots, is_permitted.size)
+    invariant every added in old first_slots.size..first_slots.size { first_slots[added] < slot }
+    invariant every done in 0..slot {
+      first = first_slots[rack_of[done]]
+      is_permitted[first] == is_permitted[done] and (old rack_of)[first] == (old rack_of)[done]
+    }
+
+    invariant every whole, part in other_halves {
+      if part is some(half) {
+        0 <= half < first_slots.size
+          and (old rack_of)[first_slots[half]] == whole
+          and is_permitted[first_slots[half]] != is_permitted[first_slots[whole]]
+      }
+    }
+
     if is_permitted[slot] == is_permitted[first_slots[rack]] { continue }
     half = other_halves[rack] else first_slots.size
     if half == first_slots.size { first_slots.push(slot) }
