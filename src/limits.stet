@@ -1,6 +1,7 @@
 // How large a cost or a price can be, given the limit that a Problem keeps. Nothing here is
 // compiled.
-import ./problem { Problem, distance_limit, max_cost, total_of }
+import ./pricing { traffic_between }
+import ./problem { Problem, cell, distance_limit, entry, max_cost, total_of }
 
 // The longest distance that the problem's traffic and charges leave room for.
 pub spec fn reach(problem: Problem) -> Int {
@@ -55,4 +56,43 @@ pub proof fn cost_is_bounded(problem: Problem, slots: [Int]) {
 
   keeps_limits(problem)
   first_costs_are_bounded(problem, slots, problem.item_count)
+}
+
+// An item's traffic with itself, and both ways with each of the first count items.
+pub spec fn weight(problem: Problem, item: Int, count: Int) -> Int {
+  if count <= 0 { return cell(problem.traffic, item, item) }
+  weight(problem, item, count - 1)
+    + traffic_between(problem, item, count - 1)
+    + traffic_between(problem, count - 1, item)
+}
+
+proof fn weight_is_bounded(problem: Problem, item: Int, count: Int) {
+  require 0 <= item < problem.item_count, 0 <= count <= problem.item_count
+
+  spec row = problem.traffic[item]
+  claim 0
+    <= weight(problem, item, count)
+    <= row[..count].sum()
+      + total_of(problem.traffic[..count])
+      + if item < count { -row.sum() } else { row[item] }
+
+  keeps_limits(problem)
+  if count > 0 {
+    weight_is_bounded(problem, item, count - 1)
+    prove problem.traffic[count - 1][item] <= problem.traffic[count - 1].sum()
+  }
+}
+
+// All that one item could pay.
+pub proof fn share_is_bounded(problem: Problem, item: Int) {
+  require 0 <= item < problem.item_count
+
+  spec charge = entry(problem.move_charges, item)
+  claim charge >= 0
+    and weight(problem, item, problem.item_count) * reach(problem) + charge <= max_cost
+
+  keeps_limits(problem)
+  weight_is_bounded(problem, item, problem.item_count)
+  prove weight(problem, item, problem.item_count) <= total_of(problem.traffic)
+  prove charge <= problem.move_charges.sum()
 }

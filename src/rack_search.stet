@@ -4,6 +4,9 @@ part of rack_table
 data Turn { step: Int, record: Int }
 
 simd fn RackTable.best(edit self, seating: Seating, step: Int, record: Int) -> Move? {
+  proved require @is_right(seating.slot_of), seating.is_valid(@problem)
+  claim if result is some(move) { move.is_permitted(@problem, seating.slot_of) }
+
   turn = Turn { step, record }
   var highest = no_move.saving
   for ceiling in @ceilings { highest = max(highest, ceiling) }
@@ -30,8 +33,12 @@ simd fn RackTable.best(edit self, seating: Seating, step: Int, record: Int) -> M
 
   best = if likeliest is some(at) { @look_into(seating, at, turn, no_move) } else { no_move }
   for block in 0..@ceilings.size / 16 {
+    invariant @allows(seating, best)
+
     var lanes = @reaching(block, best)
     while lanes != 0 {
+      invariant @allows(seating, best)
+
       at = 16 * block + masks.first_set_bit(lanes)
       lanes = masks.clear_first_set_bit(lanes)
       if at != likeliest and @hope(at, turn).beats(best) {
@@ -60,6 +67,10 @@ inline fn RackTable.hope(self, at: Int, turn: Turn) -> Move {
 
 // Returns the best swap that's allowed, of the best so far and those under a ceiling.
 fn RackTable.look_into(edit self, seating: Seating, at: Int, turn: Turn, best: Move) -> Move {
+  proved require @is_right(seating.slot_of), seating.is_valid(@problem)
+  proved require @allows(seating, best)
+  claim @allows(seating, result)
+
   if at < @pairs.size { return @look_into_racks(seating, at, turn, best) }
   var move = @homecoming(seating, at - @pairs.size) else return best
   move.saving -= @overlap(move.item, move.other)
@@ -79,6 +90,10 @@ data Findings {
 
 // A swap home is seen here without its refund. That's harmless, since it also has its own ceiling.
 fn RackTable.look_into_racks(edit self, seating: Seating, at: Int, turn: Turn, best: Move) -> Move {
+  proved require @is_right(seating.slot_of), seating.is_valid(@problem)
+  proved require @allows(seating, best)
+  claim @allows(seating, result)
+
   (high, low) = (@pairs[at].high, @pairs[at].low)
   high_top = @renew_top_gain(high, low)
   low_top = if high == low { high_top } else { @renew_top_gain(low, high) }
@@ -117,17 +132,27 @@ fn RackTable.look_through(
   turn: Turn,
   edit found: Findings,
 ) {
+  proved require @is_right(seating.slot_of), seating.is_valid(@problem)
+  proved require @allows(seating, found.best)
+  claim @allows(seating, found.best)
+
   top = @top_gains[items * @racks.count + others]
   most = top + @top_gains[others * @racks.count + items]
   for other in @members[others] {
+    invariant @allows(seating, found.best)
+
     if found.skips(Move { item: 0, other, saving: most }) { return }
     other_gain = @gain(other, items)
     if other_gain < -max_cost { continue }
     if found.skips(Move { item: 0, other, saving: other_gain + top }) { continue }
     for item in @members[items] {
+      invariant @allows(seating, found.best)
+
       if item >= min(other, @problem.item_count) { break }
       gain = @gain(item, others)
       if gain < -max_cost { continue }
+      proof high_gain_is_permitted(self, seating.slot_of, item, other)
+      proof high_gain_is_permitted(self, seating.slot_of, other, item)
       var move = Move { item, other, saving: other_gain + gain }
       if found.skips(move) { continue }
       move.saving -= @overlap(item, other)

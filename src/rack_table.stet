@@ -6,13 +6,15 @@
 //
 // To find the best swap, it keeps a ceiling on the swaps between each two racks, and on each item's
 // swap home. A ceiling is raised whenever it has to be, and lowered when it's looked into.
-part rack_search
+part rack_search, rack_table_proofs
 
 import masks
-import ./problem { Problem, max_cost }
+import ./pricing { exchanged, traffic_between }
+import ./problem { Problem, cell, entry, max_cost }
+import ./rack_pricing { are_strangers, gain_change, rack_price, true_gain }
 import ./racks { Racks }
 import ./scans
-import ./tabu_table { Bans, Move, Seating, Table }
+import ./tabu_table { Bans, Move, Seating, Table, may_use }
 
 // Added to the gain in a forbidden rack. That puts it below any real one, and two still fit an Int.
 const blocked = -4_500_000_000_000_000_000
@@ -62,6 +64,8 @@ type RackBans {
 
 // Returns none unless the problem has such racks, and is large and sparse enough to gain by them.
 pub fn RackTable.if_quicker(problem: Problem) -> RackTable? {
+  claim if result is some(table) { identical(table.subject(), problem) and table.is_ready() }
+
   (items, slots) = (problem.item_count, problem.slot_count)
   if slots < 64 { return none }
   receivers = scans.busy_cells(problem.traffic)
@@ -71,6 +75,9 @@ pub fn RackTable.if_quicker(problem: Problem) -> RackTable? {
 }
 
 fn RackTable.try_new(problem: Problem, receivers: [List<u32>], most_racks: Size) -> RackTable? {
+  proved require scans.are_busy_cells(receivers, problem.traffic)
+  claim if result is some(table) { identical(table.subject(), problem) and table.is_ready() }
+
   racks = try racks.find(problem, most_racks)
   (items, slots, count) = (problem.item_count, problem.slot_count, racks.count)
   var pairs = List<RackPair>()
@@ -120,37 +127,74 @@ fn RackTable.try_new(problem: Problem, receivers: [List<u32>], most_racks: Size)
 }
 
 fn partners_of(problem: Problem, receivers: [List<u32>]) -> List<List<Partner>> {
+  proved require scans.are_busy_cells(receivers, problem.traffic)
+  claim partners_are_right(problem, result)
+
   var partners = List.filled(problem.item_count, List<Partner>())
   for from, row in problem.traffic {
-    for to in receivers[from] {
+    invariant has_links(problem, partners, from, 0)
+
+    spec var seen = 0
+    for at, to in receivers[from] {
+      invariant seen == if at == 0 { 0 } else { receivers[from][at - 1] + 1 }
+      invariant has_links(problem, partners, from, seen)
+
+      prove every quiet in seen..Int(to) { row[quiet] == 0 }
+      proof passes_quiet_cells(problem, partners, from, seen, to)
+      spec seen = to + 1
       back = problem.traffic[to][from]
       if to <= from and back != 0 { continue }
       partners[from].push(Partner { item: to, sent: back, received: row[to] })
       partners[to].push(Partner { item: from, sent: row[to], received: back })
     }
+
+    prove every quiet in seen..row.size { row[quiet] == 0 }
+    proof passes_quiet_cells(problem, partners, from, seen, row.size)
   }
 
-  for edit list in partners { list.sort_by(partner => partner.item) }
+  spec unsorted = partners
+  for item, edit list in partners {
+    invariant every done in 0..item { lists_partners(problem, done, partners[done]) }
+    invariant every later in item..partners.size { identical(partners[later], unsorted[later]) }
+
+    list.sort_by(partner => partner.item)
+  }
+
   partners
 }
 
 pub RackTable is Table {
   spec fn subject(self) -> Problem { @problem }
-  spec fn is_exact() -> Bool { false }
-  spec fn is_ready(self) -> Bool { true }
-  spec fn tracks(self, _slot_of: [Int]) -> Bool { true }
+  spec fn is_exact() -> Bool { true }
+
+  spec fn is_ready(self) -> Bool {
+    @is_built()
+      and every occupant in @problem.item_count..@problem.slot_count, rack in 0..@racks.count {
+        gain_at(@gains, @racks, occupant, rack) == 0
+      }
+  }
+
+  spec fn tracks(self, slot_of: [Int]) -> Bool { @is_right(slot_of) }
 
   fn start_round(edit self, seating: Seating) {
-    for edit members in @members { members.clear() }
-    for occupant, slot in seating.slot_of {
-      @rack_of[occupant] = @racks.rack_of[slot]
-      @members[@rack_of[occupant]].push(occupant)
-    }
-
+    @seat_all(seating)
     @top_gains.fill(blocked)
     @ceilings.fill(blocked)
     for edit pair in @pairs { pair.until = 0 }
-    for item in 0..@problem.item_count { @fill_gains(item, seating.slot_of[item]) }
+    for item in 0..@problem.item_count {
+      invariant @is_ready()
+      invariant every done in 0..item, rack in 0..@racks.count {
+        gain_at(@gains, @racks, done, rack)
+          == held_gain(@problem, @racks, seating.slot_of, done, rack)
+      }
+
+      @fill_gains(seating, item)
+    }
+
+    prove gains_are_right(@problem, @racks, seating.slot_of, @gains) by {
+      stand_ins_hold_nothing(@problem, @racks, seating.slot_of)
+    }
+
     for occupant in 0..@problem.slot_count { @raise_all(occupant) }
     for item in 0..@problem.move_charges.size { @price_homecoming(seating, item) }
     @bans.starts.fill(0)
@@ -158,15 +202,20 @@ pub RackTable is Table {
   }
 
   fn best_move(edit self, seating: Seating, step: Int, record: Int) -> Move? {
-    @best(seating, step, record)
+    // The search leaves out a refund where that can't matter, so the move is priced by itself.
+    Move { item, other, .. } = try @best(seating, step, record)
+    Move { item, other, saving: @saving(seating, item, other) }
   }
 
   fn follow(edit self, seating: Seating, move: Move, _step: Int, bans: Bans) {
     (from, to) = (seating.slot_of[move.other], seating.slot_of[move.item])
     @ban(move.item, from, bans.item_until)
     if move.other < @problem.item_count { @ban(move.other, to, bans.other_until) }
-    @relocate(move.item, from, to)
-    @relocate(move.other, to, from)
+    spec before = exchanged(seating.slot_of, move.item, move.other)
+    @relocate(proof_only(before), move.item, from, to)
+    @relocate(proof_only(before.with_item_at(move.item, to)), move.other, to, from)
+    prove before.with_item_at(move.item, to).with_item_at(move.other, from) == seating.slot_of
+    proof stand_ins_hold_nothing(@problem, @racks, seating.slot_of)
     if @problem.move_charges.is_empty() { return }
     for mover in [move.item, move.other] {
       @price_homecomings(seating, mover)
@@ -176,13 +225,52 @@ pub RackTable is Table {
   }
 }
 
-fn RackTable.fill_gains(edit self, item: Int, slot: Int) {
+fn RackTable.seat_all(edit self, seating: Seating) {
+  proved require @is_built(), seating.is_valid(@problem)
+  claim @members.size == @racks.count and @seats(seating.slot_of)
+
+  for edit members in @members { members.clear() }
+  for occupant, slot in seating.slot_of {
+    invariant @members.size == @racks.count and members_are_right(@members, @rack_of, occupant)
+    invariant every done in 0..occupant { @rack_of[done] == @racks.rack_of[seating.slot_of[done]] }
+
+    @rack_of[occupant] = @racks.rack_of[slot]
+    @members[@rack_of[occupant]].push(occupant)
+  }
+}
+
+fn RackTable.fill_gains(edit self, seating: Seating, item: Int) {
+  spec slot_of = seating.slot_of
+  proved require @is_built(), @seats(slot_of), 0 <= item < @problem.item_count
+  claim @keeps_gains(old @gains, item)
+  claim every rack in 0..@racks.count {
+    gain_at(@gains, @racks, item, rack) == held_gain(@problem, @racks, slot_of, item, rack)
+  }
+
   edit gains = @gains.chunk(item, @racks.count)
   for rack, first in @racks.first_slots {
+    invariant every done in 0..rack {
+      gains[done] == -rack_price(@problem, @racks, slot_of, item, done, 0)
+    }
+
     gains[rack] = -@problem.traffic[item][item] * @problem.distances[first][first]
   }
 
-  for partner in @partners[item] {
+  spec var seen = 0
+  for at, partner in @partners[item] {
+    invariant seen == if at == 0 { 0 } else { @partners[item][at - 1].item + 1 }
+    invariant every rack, gain in gains {
+      gain == -rack_price(@problem, @racks, slot_of, item, rack, seen)
+    }
+
+    prove every other in seen..partner.item { are_strangers(@problem, item, other) }
+    prove every rack, gain in gains {
+      gain == -rack_price(@problem, @racks, slot_of, item, rack, partner.item)
+    } by {
+      rack_pricing.strangers_are_free(@problem, @racks, slot_of, item, rack, seen, partner.item)
+    }
+
+    spec seen = partner.item + 1
     there = @rack_of[partner.item]
     for rack, edit gain in gains {
       gain -= partner.received * @racks.distances[rack][there]
@@ -190,7 +278,15 @@ fn RackTable.fill_gains(edit self, item: Int, slot: Int) {
     }
   }
 
-  here = gains[@rack_of[item]] + leaving_charge(@problem, item, slot)
+  spec count = @problem.item_count
+  prove every other in seen..count { are_strangers(@problem, item, other) }
+  prove every rack, gain in gains {
+    gain == -rack_price(@problem, @racks, slot_of, item, rack, count)
+  } by {
+    rack_pricing.strangers_are_free(@problem, @racks, slot_of, item, rack, seen, count)
+  }
+
+  here = gains[@rack_of[item]] + leaving_charge(@problem, item, seating.slot_of[item])
   for rack, first in @racks.first_slots {
     gains[rack] += if @problem.is_permitted[item][first] { -here } else { blocked - here }
   }
@@ -203,16 +299,31 @@ fn leaving_charge(problem: Problem, occupant: Int, slot: Int) -> Int {
 }
 
 // Moves one occupant, which is half of a swap.
-fn RackTable.relocate(edit self, occupant: Int, from: Int, to: Int) {
+fn RackTable.relocate(
+  edit self,
+  _slot_of: ProofOnly<List<Int>>,
+  occupant: Int,
+  from: Int,
+  to: Int,
+) {
+  proved require @is_right(_slot_of), 0 <= occupant < _slot_of.size, _slot_of[occupant] == from
+  proved require may_use(@problem, occupant, to)
+  claim @is_right(_slot_of.with_item_at(occupant, to))
+
   (old_rack, rack) = (@racks.rack_of[from], @racks.rack_of[to])
-  edit gains = @gains.chunk(occupant, @racks.count)
-  taken = gains[rack] + leaving_charge(@problem, occupant, to)
-  for edit gain in gains { gain -= taken }
+  taken = @take_gain(occupant, rack, leaving_charge(@problem, occupant, to))
+  spec rebased = @gains
   if old_rack != rack {
-    _ = @members[old_rack].remove(@members[old_rack].partition_point(member => member < occupant))
-    @members[rack].insert(@members[rack].partition_point(member => member < occupant), occupant)
-    @rack_of[occupant] = rack
+    move_member(edit @members, edit @rack_of, occupant, rack)
     if occupant < @problem.item_count { @shift_partners(occupant, old_rack, rack) }
+  }
+
+  prove @has_shifted(rebased, occupant, old_rack, rack, @problem.slot_count)
+  prove every each in 0..@problem.slot_count, there in 0..@racks.count {
+    gain_at(@gains, @racks, each, there)
+      == held_gain(@problem, @racks, _slot_of.with_item_at(occupant, to), each, there)
+  } by {
+    rack_pricing.move_changes_gain(@problem, @racks, _slot_of, occupant, to, each, there)
   }
 
   if old_rack != rack or taken < 0 { @raise_all(occupant) }
@@ -221,21 +332,69 @@ fn RackTable.relocate(edit self, occupant: Int, from: Int, to: Int) {
   for other in 0..@racks.count { @pairs[pair_of(rack, other)].until = 0 }
 }
 
+// Once an occupant has had its gain in a rack, and a refund, it has that much less to gain in any.
+inline fn RackTable.take_gain(edit self, occupant: Int, rack: Int, refund: Int) -> Int {
+  proved require @is_built(), 0 <= occupant < @problem.slot_count, 0 <= rack < @racks.count
+  claim result == gain_at(old @gains, @racks, occupant, rack) + refund
+  claim @keeps_gains(old @gains, occupant) and every each in 0..@racks.count {
+    gain_at(@gains, @racks, occupant, each) == gain_at(old @gains, @racks, occupant, each) - result
+  }
+
+  edit gains = @gains.chunk(occupant, @racks.count)
+  taken = gains[rack] + refund
+  for edit gain in gains { gain -= taken }
+  taken
+}
+
+fn move_member(edit members: [List<Int>], edit rack_of: [Int], occupant: Int, rack: Int) {
+  proved require members_are_right(members, rack_of, rack_of.size), 0 <= occupant < rack_of.size
+  proved require 0 <= rack < members.size, rack != rack_of[occupant]
+  claim rack_of == (old rack_of).with_item_at(occupant, rack)
+  claim members_are_right(members, rack_of, rack_of.size)
+
+  old_rack = replace(edit rack_of[occupant], rack)
+  _ = members[old_rack].remove(members[old_rack].partition_point(member => member < occupant))
+  members[rack].insert(members[rack].partition_point(member => member < occupant), occupant)
+}
+
 fn RackTable.shift_partners(edit self, item: Int, from: Int, to: Int) {
+  proved require @is_built(), 0 <= item < @problem.item_count <= @problem.slot_count
+  proved require 0 <= from < @racks.count, 0 <= to < @racks.count
+  claim @has_shifted(old @gains, item, from, to, @problem.slot_count)
+
   distances = @racks.distances
   outward = distances.map(row => row[to] - row[from])
   inward = List.filled_by(@racks.count, rack => distances[to][rack] - distances[from][rack])
+  spec var seen = 0
   for at in 0..@partners[item].size {
+    invariant seen == if at == 0 { 0 } else { @partners[item][at - 1].item + 1 }
+    invariant @has_shifted(old @gains, item, from, to, seen)
+
     Partner { item: partner, sent, received } = @partners[item][at]
+    prove every other in seen..partner { are_strangers(@problem, item, other) }
+    prove @has_shifted(old @gains, item, from, to, partner)
+    spec seen = partner + 1
+    spec before = @gains
     home = @rack_of[partner]
     at_home = sent * outward[home] + received * inward[home]
     for rack in 0..@racks.count {
+      invariant @keeps_gains(before, partner) and every each in 0..@racks.count {
+        gain_at(@gains, @racks, partner, each) - gain_at(before, @racks, partner, each)
+          == if each < rack {
+            gain_change(@problem, @racks, partner, home, each, item, from, to)
+          } else {
+            0
+          }
+      }
+
       change = at_home - (sent * outward[rack] + received * inward[rack])
       edit gain = @gains[partner * @racks.count + rack]
       gain += change
       if change > 0 { @raise(home, rack, gain) }
     }
   }
+
+  prove every other in seen..@problem.slot_count { are_strangers(@problem, item, other) }
 }
 
 fn RackTable.raise_all(edit self, occupant: Int) {
@@ -276,6 +435,13 @@ fn RackTable.price_homecoming(edit self, seating: Seating, item: Int) {
 
 // The swap that would refund an item's charge, without allowing for the pair's own traffic.
 inline fn RackTable.homecoming(self, seating: Seating, item: Int) -> Move? {
+  claim if @is_right(seating.slot_of) and seating.is_valid(@problem) and result is some(move) {
+    move.is_permitted(@problem, seating.slot_of)
+  } by {
+    high_gain_is_permitted(self, seating.slot_of, item, seating.occupant_of[@problem.start[item]])
+    high_gain_is_permitted(self, seating.slot_of, seating.occupant_of[@problem.start[item]], item)
+  }
+
   charge = @problem.move_charges[item]
   other = seating.occupant_of[@problem.start[item]]
   if charge == 0 or other == item { return none }
@@ -289,8 +455,27 @@ inline fn RackTable.gain(self, occupant: Int, rack: Int) -> Int {
   @gains[occupant * @racks.count + rack]
 }
 
+fn RackTable.saving(self, seating: Seating, item: Int, other: Int) -> Int {
+  spec slot_of = seating.slot_of
+  proved require @is_right(slot_of), seating.is_valid(@problem)
+  proved require tabu_table.may_swap(@problem, slot_of, item, other)
+  claim result == @problem.true_cost(slot_of) - @problem.true_cost(exchanged(slot_of, item, other))
+
+  proof high_gain_is_permitted(self, slot_of, item, other)
+  proof high_gain_is_permitted(self, slot_of, other, item)
+  proof rack_pricing.gains_give_the_saving(@problem, @racks, slot_of, item, other)
+  refunds = leaving_charge(@problem, item, seating.slot_of[other])
+    + leaving_charge(@problem, other, seating.slot_of[item])
+  @gain(item, @rack_of[other]) + @gain(other, @rack_of[item]) + refunds - @overlap(item, other)
+}
+
 // Each gain supposes that the other item stays put, so their own traffic needs correcting.
 fn RackTable.overlap(self, item: Int, other: Int) -> Int {
+  claim if @is_built() {
+    result
+      == rack_pricing.rack_overlap(@problem, @racks, item, @rack_of[item], other, @rack_of[other])
+  }
+
   if @rack_of[item] == @rack_of[other] { return 0 }
   partners = @partners[item]
   partner = partners.get(partners.partition_point(each => each.item < other)) else return 0

@@ -38,9 +38,13 @@ pub spec fn lists_busy(positions: [u32], row: [Int], end: Int) -> Bool {
     }
 }
 
+pub spec fn are_busy_cells(cells: [List<u32>], rows: [List<Int>]) -> Bool {
+  cells.size == rows.size and every at, row in rows { lists_busy(cells[at], row, row.size) }
+}
+
 // For each row, the positions of the numbers that aren't 0.
 pub fn busy_cells(rows: [List<Int>]) -> List<List<u32>> {
-  claim result.size == rows.size and every at, row in rows { lists_busy(result[at], row, row.size) }
+  claim are_busy_cells(result, rows)
 
   for_each_row(rows.size, at => find_busy(rows[at]))
 }

@@ -33,7 +33,7 @@ pub fn improve(problem: Problem, start: [Int], swap_count: Size, seed: Int) -> C
   unchanged = priced(problem, start)
   if problem.item_count == 0 { return unchanged }
   if RackTable.if_quicker(problem) is some(racks) {
-    return repriced(problem, unchanged, run_rounds(racks, problem, unchanged, swap_count, seed))
+    return run_rounds(racks, problem, unchanged, swap_count, seed)
   }
 
   extent = Extent(problem)
