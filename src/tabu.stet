@@ -4,10 +4,10 @@ import random
 import ./general_table { GeneralTable }
 import ./matching
 import ./narrow { Narrow }
-import ./pricing { exchanged }
+import ./pricing
 import ./problem { Problem }
 import ./rack_table { RackTable }
-import ./tabu_table { Bans, Move, Seating, Table }
+import ./tabu_table { Bans, Seating, Table }
 import ./tile_table { TileTable }
 import ./wide { Wide }
 import ./width { Extent }
@@ -138,11 +138,7 @@ fn run_round<T: Table>(
       0
     }
 
-    if not is_permitted(problem, seating, move) { panic("a table offers only permitted swaps") }
-    spec before = seating.slot_of
     seating.swap(move.item, move.other)
-    prove seating.slot_of == exchanged(before, move.item, move.other)
-    prove exchanged(seating.slot_of, move.item, move.other) == before
     proof pricing.only_items_count(problem, seating.slot_of)
     table.follow(seating, move, step, Bans { item_until, other_until })
     cost -= move.saving
@@ -153,14 +149,6 @@ fn run_round<T: Table>(
 
     step += 1
   }
-}
-
-fn is_permitted(problem: Problem, seating: Seating, move: Move) -> Bool {
-  Move { item, other, .. } = move
-  0 <= item < problem.item_count
-    and item < other < problem.slot_count
-    and problem.is_permitted[item][seating.slot_of[other]]
-    and (other >= problem.item_count or problem.is_permitted[other][seating.slot_of[item]])
 }
 
 // Bans vary in length, which keeps the search from going around in a fixed circle. Most are short.

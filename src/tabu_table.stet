@@ -25,6 +25,12 @@ pub fn Seating.new(problem: Problem, slots: [Int]) -> Seating {
 }
 
 pub fn Seating.swap(edit self, item: Int, other: Int) {
+  proved require swaps.are_inverses(@slot_of, @occupant_of, @slot_of.size)
+  proved require 0 <= item < other < @slot_of.size
+  claim swaps.are_inverses(@slot_of, @occupant_of, @slot_of.size)
+  claim @slot_of == exchanged(old @slot_of, item, other)
+  claim exchanged(@slot_of, item, other) == old @slot_of
+
   @occupant_of.swap(@slot_of[item], @slot_of[other])
   @slot_of.swap(item, other)
 }
@@ -79,6 +85,7 @@ pub trait Table {
   best_move(edit self, seating: Seating, step: Int, record: Int) -> Move?
     proved require @is_ready(), seating.is_valid(@subject()), @tracks(seating.slot_of)
     claim identical(@subject(), (old self).subject()) and @is_ready() and @tracks(seating.slot_of)
+    claim if result is some(move) { move.is_permitted(@subject(), seating.slot_of) }
     claim if Self.is_exact() and result is some(move) { move.is_true(@subject(), seating.slot_of) }
 
   // Catches up with the move that was made at this step, which the seating already shows.

@@ -27,12 +27,25 @@ fn BanBook.new(problem: Problem) -> BanBook {
 }
 
 fn TileTable.clear_bans(edit self, seating: Seating) {
+  proved require @is_laid_out(), @opens_only_pairs(), seating.is_valid(@problem)
+  claim @is_laid_out() and @offers_only_permitted(seating.slot_of)
+
   (items, slots) = (@problem.item_count, @problem.slot_count)
   @bans.by_slot.fill([0; 16])
   @bans.by_item[..items * slots].fill(0)
   @bans.closed.clear()
   for other in 0..slots {
-    for item in 0..min(other, items) { @reopen(seating, item, other) }
+    invariant @has_reopened(old self, seating.slot_of, (_, b) => b < other)
+
+    for item in 0..min(other, items) {
+      invariant @has_reopened(
+        old self,
+        seating.slot_of,
+        (a, b) => b < other or (b == other and a < item),
+      )
+
+      @reopen(seating, item, other)
+    }
   }
 }
 
@@ -45,6 +58,11 @@ inline fn TileTable.update_bans(
   step: u32,
   bans: Bans,
 ) {
+  spec before = exchanged(seating.slot_of, item, other)
+  proved require @is_laid_out(), seating.is_valid(@problem), @is_pair(item, other)
+  proved require @offers_only_permitted(before)
+  claim @is_laid_out() and @offers_only_permitted(seating.slot_of)
+
   (from, to) = (seating.slot_of[other], seating.slot_of[item])
   var until = u32(bans.item_until)
   @ban(item, from, until)
@@ -53,15 +71,16 @@ inline fn TileTable.update_bans(
     until = min(until, u32(bans.other_until))
   }
 
-  @lift_bans(u32(item), u32(other), step)
+  @lift_bans(proof_only(before), u32(item), u32(other), step)
   if @bans.is_restricted {
     @reopen_line(seating, item)
     @reopen_line(seating, other)
   }
 
-  @close(item, other, until)
-  @find_bans(item, to, other, step)
-  @find_bans(other, from, item, step)
+  prove @offers_only_permitted(seating.slot_of)
+  @close(seating, item, other, until)
+  @find_bans(seating, item, to, other, step)
+  @find_bans(seating, other, from, item, step)
 }
 
 inline fn TileTable.ban(edit self, item: Size, slot: Int, until: u32) {
@@ -70,8 +89,23 @@ inline fn TileTable.ban(edit self, item: Size, slot: Int, until: u32) {
 }
 
 // Opens the banned swaps whose time is up, and those of two occupants that have moved.
-fn TileTable.lift_bans(edit self, item: u32, other: u32, step: u32) {
+fn TileTable.lift_bans(
+  edit self,
+  _slot_of: ProofOnly<List<Int>>,
+  item: u32,
+  other: u32,
+  step: u32,
+) {
+  proved require @is_laid_out(),
+    @offers_only_permitted(_slot_of),
+    _slot_of.size == @problem.slot_count
+  claim @offers_only_permitted(_slot_of)
+  claim every swap in @bans.closed { not swap.involves(item, other) }
+
   for at in reverse 0..@bans.closed.size {
+    invariant at <= @bans.closed.size and @offers_only_permitted(_slot_of)
+    invariant every done in at..@bans.closed.size { not @bans.closed[done].involves(item, other) }
+
     swap = @bans.closed[at]
     has_moved =
       (swap.item == item) | (swap.item == other) | (swap.other == item) | (swap.other == other)
@@ -85,13 +119,33 @@ fn TileTable.lift_bans(edit self, item: u32, other: u32, step: u32) {
 }
 
 fn TileTable.reopen_line(edit self, seating: Seating, occupant: Size) {
-  for item in 0..min(occupant, @problem.item_count) { @reopen(seating, item, occupant) }
+  spec slot_of = seating.slot_of
+  proved require @is_laid_out(), seating.is_valid(@problem), occupant < @problem.slot_count
+  claim @has_reopened(old self, slot_of, (a, b) => a == occupant or b == occupant)
+
+  for item in 0..min(occupant, @problem.item_count) {
+    invariant @has_reopened(old self, slot_of, (a, b) => b == occupant and a < item)
+
+    @reopen(seating, item, occupant)
+  }
+
   if occupant >= @problem.item_count { return }
-  for other in occupant + 1..@problem.slot_count { @reopen(seating, occupant, other) }
+  for other in occupant + 1..@problem.slot_count {
+    invariant @has_reopened(
+      old self,
+      slot_of,
+      (a, b) => b == occupant or (a == occupant and b < other),
+    )
+
+    @reopen(seating, occupant, other)
+  }
 }
 
 // Opens a swap, or closes it if it's forbidden.
 inline fn TileTable.reopen(edit self, seating: Seating, item: Size, other: Size) {
+  proved require @is_laid_out(), seating.is_valid(@problem), @is_pair(item, other)
+  claim @has_reopened(old self, seating.slot_of, (a, b) => a == item and b == other)
+
   is_permitted = @problem.is_permitted
   is_open = not @bans.is_restricted
     or (is_permitted[item][seating.slot_of[other]]
@@ -101,11 +155,26 @@ inline fn TileTable.reopen(edit self, seating: Seating, item: Size, other: Size)
 }
 
 // Closes the banned swaps of an occupant that has just come to a slot, apart from the swap back.
-simd fn TileTable.find_bans(edit self, occupant: Size, slot: Int, partner: Size, step: u32) {
+simd fn TileTable.find_bans(
+  edit self,
+  seating: Seating,
+  occupant: Size,
+  slot: Int,
+  partner: Size,
+  step: u32,
+) {
+  proved require @is_laid_out(),
+    @offers_only_permitted(seating.slot_of),
+    occupant < @problem.slot_count
+  proved require @problem.item_count <= @problem.slot_count
+  claim @offers_only_permitted(seating.slot_of)
+
   simd512.enable()
   simd.enable_gathers()
   items = @problem.item_count
   for block in 0..if occupant < items { @slots.size } else { @item_blocks } {
+    invariant @offers_only_permitted(seating.slot_of)
+
     by_item = @bans.by_item.chunk(min(occupant, items), @problem.slot_count)
     var untils = copy @bans.stand_ins[block], own = [u32(0); 16]
     if block < @item_blocks {
@@ -117,9 +186,11 @@ simd fn TileTable.find_bans(edit self, occupant: Size, slot: Int, partner: Size,
     var lanes = u64(masks.bitmask_x16(k => untils[k] > step))
     lanes &= ~(lane_bit(occupant, block) | lane_bit(partner, block))
     while lanes != 0 {
+      invariant lanes < 1 << 16 and @offers_only_permitted(seating.slot_of)
+
       rival = 16 * block + masks.first_set_bit(lanes)
       lanes = masks.clear_first_set_bit(lanes)
-      @close(min(rival, occupant), max(rival, occupant), untils[rival % 16])
+      @close(seating, min(rival, occupant), max(rival, occupant), untils[rival % 16])
     }
   }
 }
@@ -128,7 +199,10 @@ inline fn lane_bit(occupant: Size, block: Int) -> u64 {
   u64(occupant / 16 == block) << (occupant % 16)
 }
 
-inline fn TileTable.close(edit self, item: Size, other: Size, until: u32) {
+inline fn TileTable.close(edit self, _seating: Seating, item: Size, other: Size, until: u32) {
+  proved require @is_laid_out(), @has_cell(item, other), @offers_only_permitted(_seating.slot_of)
+  claim @offers_only_permitted(_seating.slot_of)
+
   tile = @tile_of(item, other)
   edit lanes = @open[tile][other % 16]
   lane = u16(1) << (item % 16)

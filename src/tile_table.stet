@@ -5,15 +5,16 @@
 // Unlike a SwapTable it keeps no prices, which would be twice as many numbers to update. When an
 // item moves, its savings change by how everyone's prices differ between its two slots, and that
 // one difference is quicker to work out afresh.
-part tile_bans
+part tile_bans, tile_ban_proofs
 
 import masks
 import cpu/simd
 import cpu/simd512
 import ./comparison { Comparison }
+import ./pricing { exchanged }
 import ./problem { Problem }
 import ./rows { higher, higher_where, highest, minus, plus }
-import ./tabu_table { Bans, Move, Seating, Table }
+import ./tabu_table { Bans, Move, Seating, Table, may_swap }
 import ./width { Width }
 
 pub type TileTable<W: Width> {
@@ -38,9 +39,13 @@ pub type TileTable<W: Width> {
 }
 
 pub fn TileTable.new(problem: Problem) -> TileTable<W> {
+  claim identical(result.subject(), problem) and result.is_ready()
+
   (item_blocks, blocks) = (problem.item_count.ceil_div(16), problem.slot_count.ceil_div(16))
   var first_tiles: List<Size> = [0]
   for block in 0..blocks {
+    invariant has_room_for_tiles(first_tiles, block, item_blocks)
+
     first_tiles.push(first_tiles[block] + min(block + 1, item_blocks))
   }
 
@@ -65,8 +70,8 @@ pub fn TileTable.new(problem: Problem) -> TileTable<W> {
 pub TileTable<W: Width> is Table {
   spec fn subject(self) -> Problem { @problem }
   spec fn is_exact() -> Bool { false }
-  spec fn is_ready(self) -> Bool { true }
-  spec fn tracks(self, _slot_of: [Int]) -> Bool { true }
+  spec fn is_ready(self) -> Bool { @is_laid_out() and @opens_only_pairs() }
+  spec fn tracks(self, slot_of: [Int]) -> Bool { @offers_only_permitted(slot_of) }
 
   fn start_round(edit self, seating: Seating) {
     for occupant, slot in seating.slot_of { @slots[occupant / 16][occupant % 16] = u32(slot) }
@@ -212,12 +217,17 @@ simd fn TileTable.shift_tiles(edit self) {
 }
 
 simd fn TileTable.best(self, record: Int) -> Move? {
+  proved require @is_laid_out()
+  claim if result is some(move) { @offers(move) }
+
   simd512.enable()
   var peak = [W.lowest(); 16]
   for row in @peaks { peak = higher(peak, row) }
   top = highest(peak)
   var best = if top == W.lowest() { none } else { @first_with(top) }
   for swap in @bans.closed {
+    invariant if best is some(move) { @offers(move) }
+
     saving = W.saving(@tiles[Int(swap.tile)][Int(swap.other % 16)][Int(swap.item % 16)])
     if saving <= record { continue }
     move = Move { item: swap.item, other: swap.other, saving }
@@ -229,21 +239,20 @@ simd fn TileTable.best(self, record: Int) -> Move? {
 
 // The first open swap whose cell holds top.
 inline fn TileTable.first_with(self, top: W.Cell) -> Move? {
+  proved require @is_laid_out()
+  claim if result is some(move) { @is_open(move.item, move.other) }
+
   var best: Move? = none
   for block in 0..@slots.size {
+    invariant best is none
+
     first = @first_tiles[block]
     for items, peak in @peaks[first..@first_tiles[block + 1]] {
-      if masks.bitmask_x16(k => peak[k] == top) == 0 { continue }
-      (tile, open) = (@tiles[first + items], @open[first + items])
-      var places = [u32(256); 16], place = u32(256)
-      for i in reverse 0..16 {
-        for k in 0..16 {
-          is_found = ((open[i] >> k) & 1 != 0) & (tile[i][k] == top)
-          places[k] = if is_found { u32(16 * i + k) } else { places[k] }
-        }
-      }
+      invariant if best is some(move) { @is_open(move.item, move.other) }
 
-      for k in 0..16 { place = min(place, places[k]) }
+      if masks.bitmask_x16(k => peak[k] == top) == 0 { continue }
+      place = first_place<W>(@tiles[first + items], @open[first + items], top)
+      if place == no_place { panic("a peak is one of its tile's open cells") }
       (item, other) = (16 * items + Int(place % 16), 16 * block + Int(place / 16))
       if best is none or (best is some(rival) and other < rival.other) {
         best = Move { item, other, saving: W.saving(top) }
@@ -254,4 +263,31 @@ inline fn TileTable.first_with(self, top: W.Cell) -> Move? {
   }
 
   best
+}
+
+const no_place: u32 = 256
+
+// Where a tile's first open cell that holds top is, counting row by row.
+inline fn first_place<W: Width>(tile: [[W.Cell; 16]; 16], open: [u16; 16], top: W.Cell) -> u32 {
+  claim is_place<W>(tile, open, top, result)
+
+  var places = [no_place; 16], place = no_place
+  for i in reverse 0..16 {
+    invariant every each in places { is_place<W>(tile, open, top, each) }
+
+    for k in 0..16 {
+      invariant every each in places { is_place<W>(tile, open, top, each) }
+
+      is_found = ((open[i] >> k) & 1 != 0) & (tile[i][k] == top)
+      places[k] = if is_found { u32(16 * i + k) } else { places[k] }
+    }
+  }
+
+  for k in 0..16 {
+    invariant is_place<W>(tile, open, top, place)
+
+    place = min(place, places[k])
+  }
+
+  place
 }
