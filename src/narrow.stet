@@ -2,7 +2,7 @@
 // instruction multiplies both directions for 16 occupants, and adds the products in 32 bits.
 import masks
 import ./rows { Lane }
-import ./width { Extent, Width }
+import ./width { Extent, Ways, Width, ways }
 
 const max_traffic = 16_383
 const max_distance = 8191
@@ -19,6 +19,12 @@ type Length = i16 where -max_distance <= it <= max_distance + 1
 const both_halves = 0x1_0001
 type Span = i32 where 0 <= it <= max_distance * both_halves
 
+spec fn unpacked(packed: Int) -> Ways { ways(packed % 0x1_0000, packed / 0x1_0000) }
+
+proof fn unpacks(low: Int, high: Int) {
+  claim if 0 <= low < 0x1_0000 and high >= 0 { unpacked(low + 0x1_0000 * high) == ways(low, high) }
+}
+
 pub type Narrow {}
 
 pub fn fits(extent: Extent) -> Bool {
@@ -33,6 +39,29 @@ pub Narrow is Width {
   Span = Span
   Change = i32
   Lengths = [Length; 32]
+
+  spec fn is_exact() -> Bool { true }
+  spec fn max_length() -> Int { max_distance }
+  spec fn in_cell(cell: Cell) -> Int { cell - zero }
+  spec fn in_sum(sum: i32) -> Int { sum }
+
+  spec fn in_traffic(traffic: [Flow; 32], lane: Int) -> Ways {
+    if 0 <= lane < 16 { ways(traffic[2 * lane], traffic[2 * lane + 1]) } else { ways(0, 0) }
+  }
+
+  spec fn in_amounts(amounts: [Amount; 32], lane: Int) -> Ways {
+    if 0 <= lane < 16 { ways(amounts[2 * lane], amounts[2 * lane + 1]) } else { ways(0, 0) }
+  }
+
+  spec fn in_span(span: Span) -> Ways { unpacked(span) }
+
+  spec fn in_change(change: i32) -> Ways {
+    unpacked(change).minus(ways(max_distance, max_distance))
+  }
+
+  spec fn in_lengths(lengths: [Length; 32], lane: Int) -> Ways {
+    if 0 <= lane < 16 { ways(lengths[2 * lane], lengths[2 * lane + 1]) } else { ways(0, 0) }
+  }
 
   inline fn cell(saving: Int) -> Cell { i32(saving + zero) }
   inline fn saving(cell: Cell) -> Int { Int(cell) - zero }
@@ -71,7 +100,12 @@ pub Narrow is Width {
   }
 
   inline fn span(to: Int, back: Int) -> Span { i32(to + (back << 16)) }
-  inline fn change(more: Span, less: Span) -> i32 { more + max_distance * both_halves - less }
+
+  inline fn change(more: Span, less: Span) -> i32 {
+    spec (a, b) = (unpacked(more), unpacked(less))
+    proof unpacks(a.out - b.out + max_distance, a.back - b.back + max_distance)
+    more + max_distance * both_halves - less
+  }
 
   inline fn lengths(changes: [i32], slots: [u32; 16]) -> [Length; 32] {
     var packed = [i32(0); 16], halves = [i16(0); 32], pairs: [Length; 32] = [0; 32]
