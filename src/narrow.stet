@@ -67,6 +67,8 @@ pub Narrow is Width {
   inline fn saving(cell: Cell) -> Int { Int(cell) - zero }
   inline fn lowest() -> Cell { 0 }
   inline fn sum(price: Int) -> i32 { i32(price) }
+  inline fn plus(a: [i32; 16], b: [i32; 16]) -> [i32; 16] { rows.plus(a, b) }
+  inline fn minus(a: [i32; 16], b: [i32; 16]) -> [i32; 16] { rows.minus(a, b) }
 
   inline fn add(cell: Cell, amount: i32) -> Cell {
     sum = Int(cell) + amount

@@ -10,10 +10,10 @@ part tile_bans, tile_ban_proofs
 import masks
 import cpu/simd
 import cpu/simd512
-import ./comparison { Comparison }
+import ./comparison { Comparison, are_blocks_of }
 import ./pricing { exchanged }
 import ./problem { Problem }
-import ./rows { higher, higher_where, highest, minus, plus }
+import ./rows { higher, higher_where, highest }
 import ./tabu_table { Bans, Move, Seating, Table, may_swap }
 import ./width { Width }
 
@@ -39,6 +39,7 @@ pub type TileTable<W: Width> {
 }
 
 pub fn TileTable.new(problem: Problem) -> TileTable<W> {
+  proved require comparison.suits<W>(problem)
   claim identical(result.subject(), problem) and result.is_ready()
 
   (item_blocks, blocks) = (problem.item_count.ceil_div(16), problem.slot_count.ceil_div(16))
@@ -70,14 +71,17 @@ pub fn TileTable.new(problem: Problem) -> TileTable<W> {
 pub TileTable<W: Width> is Table {
   spec fn subject(self) -> Problem { @problem }
   spec fn is_exact() -> Bool { false }
-  spec fn is_ready(self) -> Bool { @is_laid_out() and @opens_only_pairs() }
-  spec fn tracks(self, slot_of: [Int]) -> Bool { @offers_only_permitted(slot_of) }
+  spec fn is_ready(self) -> Bool { @is_laid_out() and @opens_only_pairs() and @can_compare() }
+
+  spec fn tracks(self, slot_of: [Int]) -> Bool {
+    @offers_only_permitted(slot_of) and are_blocks_of(@slots, slot_of)
+  }
 
   fn start_round(edit self, seating: Seating) {
     for occupant, slot in seating.slot_of { @slots[occupant / 16][occupant % 16] = u32(slot) }
     @clear_bans(seating)
     @fill_overlaps(seating)
-    @add_prices()
+    @add_prices(seating)
   }
 
   fn best_move(edit self, _seating: Seating, _step: Int, record: Int) -> Move? { @best(record) }
@@ -86,7 +90,8 @@ pub TileTable<W: Width> is Table {
     item: Size = move.item
     other: Size = move.other
     (from, to) = (seating.slot_of[other], seating.slot_of[item])
-    @comparison.compare(@slots, from, to)
+    spec before = exchanged(seating.slot_of, item, other)
+    @comparison.compare(proof_only(before), @slots, from, to)
     @update_bans(seating, item, other, u32(step + 1), bans)
     @note_swap(item, other, @comparison.extra_length(from, to))
     @add_line(item, 0)
@@ -131,12 +136,22 @@ fn TileTable.fill_overlaps(edit self, seating: Seating) {
 }
 
 // In each of an occupant's swaps, it stops paying its price, and the other pays for its slot.
-simd fn TileTable.add_prices(edit self) {
+simd fn TileTable.add_prices(edit self, seating: Seating) {
+  proved require @can_compare(), are_blocks_of(@slots, seating.slot_of), seating.is_valid(@problem)
+  claim @can_compare()
+
   simd512.enable()
   for occupant in 0..16 * @slots.size {
-    @comparison.compare(@slots, none, Int(@slots[occupant / 16][occupant % 16]))
+    invariant @can_compare()
+
+    @comparison.compare(
+      proof_only(seating.slot_of),
+      @slots,
+      none,
+      Int(@slots[occupant / 16][occupant % 16]),
+    )
     own = @comparison.prices[occupant / 16][occupant % 16]
-    for block, prices in @comparison.prices { @lines[0][block] = minus([own; 16], prices) }
+    for block, prices in @comparison.prices { @lines[0][block] = W.minus([own; 16], prices) }
     @add_line(occupant, 0)
   }
 
@@ -154,13 +169,13 @@ simd fn TileTable.note_swap(edit self, item: Size, other: Size, extra_length: In
   item_price = @comparison.prices[item / 16][item % 16]
   other_price = @comparison.prices[other / 16][other % 16]
   for block, prices in @comparison.prices {
-    var item_row = minus([item_price; 16], prices), other_row = minus(prices, [other_price; 16])
+    var item_row = W.minus([item_price; 16], prices), other_row = W.minus(prices, [other_price; 16])
     var is_touched = (block == item / 16) | (block == other / 16)
     if block < @item_blocks {
       with_item = @comparison.traffic_with(item, block)
       with_other = @comparison.traffic_with(other, block)
-      item_row = minus(item_row, W.overlap(with_item, @comparison.lengths[block], extra_length))
-      other_row = plus(other_row, W.overlap(with_other, @comparison.lengths[block], extra_length))
+      item_row = W.minus(item_row, W.overlap(with_item, @comparison.lengths[block], extra_length))
+      other_row = W.plus(other_row, W.overlap(with_other, @comparison.lengths[block], extra_length))
       amounts = W.amounts(with_item, with_other)
       @amounts[block] = amounts
       is_touched |= W.has_amounts(amounts)

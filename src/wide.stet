@@ -27,6 +27,8 @@ pub Wide is Width {
   inline fn saving(cell: F64) -> Int { Int(cell) }
   inline fn lowest() -> F64 { -F64.infinity() }
   inline fn sum(price: Int) -> F64 { F64(price) }
+  inline fn plus(a: [F64; 16], b: [F64; 16]) -> [F64; 16] { rows.plus(a, b) }
+  inline fn minus(a: [F64; 16], b: [F64; 16]) -> [F64; 16] { rows.minus(a, b) }
   inline fn add(cell: F64, amount: F64) -> F64 { cell + amount }
   inline fn add_row(cells: [F64; 16], amounts: [F64; 16]) -> [F64; 16] { plus(cells, amounts) }
 

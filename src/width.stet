@@ -5,7 +5,7 @@ import ./rows { Lane }
 
 pub trait Width {
   type Cell: Ordered + Plain  // A saving, as it's stored.
-  type Sum: Number            // A price, or a change in one.
+  type Sum: Plain             // A price, or a change in one.
   type Traffic: Plain         // What each of 16 occupants sends to an item, and receives from it.
   type Amounts: Plain         // The difference of two of those.
   type Span: Plain            // A distance to a slot, and the distance back.
@@ -33,6 +33,20 @@ pub trait Width {
 
   sum(price: Int) -> Self.Sum
     claim if Self.is_exact() { Self.in_sum(result) == price }
+
+  plus(a: [Self.Sum; 16], b: [Self.Sum; 16]) -> [Self.Sum; 16]
+    claim if Self.is_exact() {
+      every k in 0..16 {
+        Self.in_sum(result[k]) == Self.in_sum(a[k]) + Self.in_sum(b[k])
+      }
+    }
+
+  minus(a: [Self.Sum; 16], b: [Self.Sum; 16]) -> [Self.Sum; 16]
+    claim if Self.is_exact() {
+      every k in 0..16 {
+        Self.in_sum(result[k]) == Self.in_sum(a[k]) - Self.in_sum(b[k])
+      }
+    }
 
   add(cell: Self.Cell, amount: Self.Sum) -> Self.Cell
     claim if Self.is_exact() {

@@ -1,0 +1,215 @@
+// The algebra behind the tiles. Nothing here is compiled. The slot after the last one is nowhere.
+import ./limits
+import ./pricing { alone, distance, partial_price, price, traffic_between }
+import ./problem { Problem, entry }
+import ./width { Ways, Width, ways }
+
+// What an occupant sends to another, and receives from it.
+pub spec fn flows(problem: Problem, item: Int, partner: Int) -> Ways {
+  ways(traffic_between(problem, item, partner), traffic_between(problem, partner, item))
+}
+
+// The same, in total for the first count items.
+pub spec fn total_flows(problem: Problem, item: Int, count: Int) -> Ways {
+  if count <= 0 { return ways(0, 0) }
+  (before, last) = (total_flows(problem, item, count - 1), flows(problem, item, count - 1))
+  ways(before.out + last.out, before.back + last.back)
+}
+
+// The longest distance to a slot, and the longest one from it.
+pub spec fn longest(problem: Problem, slot: Int) -> Ways {
+  opaque
+
+  if not (0 <= slot < problem.slot_count) { return ways(0, 0) }
+  inward = problem.distances.map(row => row[slot])
+  ways(inward.max() else 0, problem.distances[slot].max() else 0)
+}
+
+pub spec fn shortfall(problem: Problem, slot: Int, other: Int) -> Ways {
+  longest(problem, slot).minus(ways(distance(problem, other, slot), distance(problem, slot, other)))
+}
+
+// How much farther a slot is from one than from another, but for the difference of their longest.
+pub spec fn gap(problem: Problem, from: Int, to: Int, slot: Int) -> Ways {
+  shortfall(problem, from, slot).minus(shortfall(problem, to, slot))
+}
+
+pub spec fn extra_length(problem: Problem, from: Int, to: Int) -> Int {
+  longest(problem, to).minus(longest(problem, from)).total()
+    - distance(problem, to, to)
+    + distance(problem, from, from)
+}
+
+pub spec fn has_no_distance_over(problem: Problem, most: Int) -> Bool {
+  every row in problem.distances {
+    every length in row { length <= most }
+  }
+}
+
+pub proof fn shortfalls_fit(problem: Problem, most: Int) {
+  require has_no_distance_over(problem, most)
+  claim every slot in 0..=problem.slot_count, other in 0..problem.slot_count {
+    shortfall(problem, slot, other).are_within(0, most)
+  }
+
+  limits.keeps_limits(problem)
+}
+
+// An item's price if each of the first count items were as far from the slot as any could be.
+pub spec fn far_price(problem: Problem, item: Int, slot: Int, count: Int) -> Int {
+  if item >= problem.item_count or slot >= problem.slot_count { return 0 }
+  alone(problem, item, slot)
+    + total_flows(problem, item, count).dot(longest(problem, slot).crossed())
+}
+
+pub spec fn price_in(problem: Problem, slot_of: [Int], item: Int, slot: Int) -> Int {
+  if slot < problem.slot_count { price(problem, slot_of, item, slot) } else { 0 }
+}
+
+pub spec fn length_of<W: Width>(lengths: [W.Lengths], occupant: Int) -> Ways {
+  if not (0 <= occupant < 16 * lengths.size) { return ways(0, 0) }
+  W.in_lengths(lengths[occupant / 16], occupant % 16)
+}
+
+pub spec fn sum_of<W: Width>(sums: [[W.Sum; 16]], occupant: Int) -> Int {
+  if 0 <= occupant < 16 * sums.size { W.in_sum(sums[occupant / 16][occupant % 16]) } else { 0 }
+}
+
+// What one partner's lengths add to an item's price.
+pub spec fn pull<W: Width>(problem: Problem, lengths: [W.Lengths], item: Int, partner: Int) -> Int {
+  flows(problem, item, partner).dot(length_of<W>(lengths, partner).crossed())
+}
+
+// The same, for the partners from one up to another.
+pub spec fn pulls<W: Width>(
+  problem: Problem,
+  lengths: [W.Lengths],
+  item: Int,
+  from: Int,
+  to: Int,
+) -> Int {
+  decreases max(to - from, 0)
+
+  if to <= from { return 0 }
+  pulls<W>(problem, lengths, item, from, to - 1) + pull<W>(problem, lengths, item, to - 1)
+}
+
+pub proof fn pulls_join<W: Width>(
+  problem: Problem,
+  lengths: [W.Lengths],
+  item: Int,
+  from: Int,
+  middle: Int,
+  to: Int,
+) {
+  require from <= middle <= to
+  decreases to - middle
+  claim pulls<W>(problem, lengths, item, from, to)
+    == pulls<W>(problem, lengths, item, from, middle) + pulls<W>(problem, lengths, item, middle, to)
+
+  if middle < to { pulls_join<W>(problem, lengths, item, from, middle, to - 1) }
+}
+
+pub proof fn nothing_pulls<W: Width>(
+  problem: Problem,
+  lengths: [W.Lengths],
+  item: Int,
+  from: Int,
+  to: Int,
+) {
+  require every partner in from..to { pull<W>(problem, lengths, item, partner) == 0 }
+  decreases max(to - from, 0)
+  claim pulls<W>(problem, lengths, item, from, to) == 0
+
+  if from < to { nothing_pulls<W>(problem, lengths, item, from, to - 1) }
+}
+
+// The lengths of the first count occupants are the gaps at their slots.
+pub spec fn are_gaps<W: Width>(
+  problem: Problem,
+  lengths: [W.Lengths],
+  slot_of: [Int],
+  from: Int,
+  to: Int,
+  count: Int,
+) -> Bool {
+  every occupant in 0..count {
+    length_of<W>(lengths, occupant) == gap(problem, from, to, entry(slot_of, occupant))
+  }
+}
+
+// How much less an item's links with the first count items cost than they would at the farthest.
+spec fn discount(problem: Problem, slot_of: [Int], item: Int, slot: Int, count: Int) -> Int {
+  if count <= 0 { return 0 }
+  last = count - 1
+  discount(problem, slot_of, item, slot, last)
+    + flows(problem, item, last).dot(shortfall(problem, slot, entry(slot_of, last)).crossed())
+}
+
+proof fn price_is_discounted(problem: Problem, slot_of: [Int], item: Int, slot: Int, count: Int) {
+  claim far_price(problem, item, slot, count) - discount(problem, slot_of, item, slot, count)
+    == if slot < problem.slot_count {
+      partial_price(problem, slot_of, item, slot, count)
+    } else {
+      0
+    }
+
+  if count > 0 {
+    price_is_discounted(problem, slot_of, item, slot, count - 1)
+    spec last = count - 1
+    spec there = entry(slot_of, last)
+    spec flow = flows(problem, item, last)
+    if item < problem.item_count and slot < problem.slot_count {
+      prove far_price(problem, item, slot, count) - far_price(problem, item, slot, last)
+        == flow.dot(longest(problem, slot).crossed())
+      prove pricing.link(problem, item, slot, last, there)
+        == flow.dot(longest(problem, slot).crossed())
+          - flow.dot(shortfall(problem, slot, there).crossed())
+    } else {
+      prove flow == ways(0, 0) or shortfall(problem, slot, there) == ways(0, 0)
+    }
+  }
+}
+
+proof fn pulls_are_discounts<W: Width>(
+  problem: Problem,
+  lengths: [W.Lengths],
+  slot_of: [Int],
+  from: Int,
+  to: Int,
+  item: Int,
+  count: Int,
+) {
+  require are_gaps<W>(problem, lengths, slot_of, from, to, count)
+  claim pulls<W>(problem, lengths, item, 0, count)
+    == discount(problem, slot_of, item, from, count) - discount(problem, slot_of, item, to, count)
+
+  if count > 0 {
+    pulls_are_discounts<W>(problem, lengths, slot_of, from, to, item, count - 1)
+  }
+}
+
+pub proof fn pulls_give_the_prices<W: Width>(
+  problem: Problem,
+  lengths: [W.Lengths],
+  slot_of: [Int],
+  from: Int,
+  to: Int,
+  item: Int,
+  end: Int,
+) {
+  spec count = problem.item_count
+
+  require are_gaps<W>(problem, lengths, slot_of, from, to, count), end >= count
+
+  claim price_in(problem, slot_of, item, to) - price_in(problem, slot_of, item, from)
+    == far_price(problem, item, to, count)
+      - far_price(problem, item, from, count)
+      + pulls<W>(problem, lengths, item, 0, end)
+
+  price_is_discounted(problem, slot_of, item, from, count)
+  price_is_discounted(problem, slot_of, item, to, count)
+  pulls_are_discounts<W>(problem, lengths, slot_of, from, to, item, count)
+  nothing_pulls<W>(problem, lengths, item, count, end)
+  pulls_join<W>(problem, lengths, item, 0, count, end)
+}
