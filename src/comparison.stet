@@ -65,7 +65,10 @@ pub spec fn Comparison.is_loaded(self) -> Bool {
 pub spec fn Comparison.has_lengths(self, slot_of: [Int], from: Int, to: Int) -> Bool {
   not W.is_exact()
     or (are_gaps<W>(@problem, @lengths, slot_of, from, to, @slot_count)
-      and every slot, change in @changes { W.in_change(change) == gap(@problem, from, to, slot) })
+      and every slot, change in @changes {
+        W.in_change(change) == gap(@problem, from, to, slot)
+          and W.in_change(change).are_short(W.max_length())
+      })
 }
 
 pub spec fn Comparison.has_prices(self, slot_of: [Int], from: Int, to: Int) -> Bool {
@@ -547,7 +550,9 @@ inline fn Comparison.add_eight(edit self, partners: Int, half: Int) {
         W.in_lengths(crossed, 8 * half + i) == length_of<W>(@lengths, first + i).crossed()
       }
 
-      sum = W.plus(sum, W.weigh(traffic[i * count + block], crossed, 8 * half + i))
+      weighed = W.weigh(traffic[i * count + block], crossed, 8 * half + i)
+      prove W.tally_adds(sum, weighed)
+      sum = W.tally(sum, weighed)
     }
 
     @prices[block] = W.plus(@prices[block], sum)
@@ -590,7 +595,8 @@ inline fn Comparison.add_listed(edit self, group: Int) {
         prove @traffic_at(partner, block, k) == flows(@problem, 16 * block + k, partner)
       }
 
-      sum = W.plus(sum, weighed)
+      prove W.tally_adds(sum, weighed)
+      sum = W.tally(sum, weighed)
     }
 
     prices = W.plus(prices, sum)

@@ -45,6 +45,8 @@ pub GeneralTable is Table {
   }
 
   fn follow(edit self, seating: Seating, move: Move, _step: Int, bans: Bans) {
+    claim @savings is some(table) and table.slots() == seating.slot_of[..@problem.item_count]
+
     (from, to) = (seating.slot_of[move.other], seating.slot_of[move.item])
     @banned_until[move.item][from] = bans.item_until
     if move.other < @problem.item_count { @banned_until[move.other][to] = bans.other_until }

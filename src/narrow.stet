@@ -68,6 +68,8 @@ pub Narrow is Width {
   inline fn lowest() -> Cell { 0 }
   inline fn sum(price: Int) -> i32 { i32(price) }
   inline fn plus(a: [i32; 16], b: [i32; 16]) -> [i32; 16] { rows.plus(a, b) }
+  inline fn tally(a: [i32; 16], b: [i32; 16]) -> [i32; 16] { rows.plus(a, b) }
+  spec fn tally_adds(_a: [i32; 16], _b: [i32; 16]) -> Bool { true }
   inline fn minus(a: [i32; 16], b: [i32; 16]) -> [i32; 16] { rows.minus(a, b) }
 
   inline fn add(cell: Cell, amount: i32) -> Cell {

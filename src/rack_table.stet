@@ -177,6 +177,8 @@ pub RackTable is Table {
   spec fn tracks(self, slot_of: [Int]) -> Bool { @is_right(slot_of) }
 
   fn start_round(edit self, seating: Seating) {
+    claim gains_are_right(@problem, @racks, seating.slot_of, @gains)
+
     @seat_all(seating)
     @top_gains.fill(blocked)
     @ceilings.fill(blocked)
@@ -208,6 +210,8 @@ pub RackTable is Table {
   }
 
   fn follow(edit self, seating: Seating, move: Move, _step: Int, bans: Bans) {
+    claim gains_are_right(@problem, @racks, seating.slot_of, @gains)
+
     (from, to) = (seating.slot_of[move.other], seating.slot_of[move.item])
     @ban(move.item, from, bans.item_until)
     if move.other < @problem.item_count { @ban(move.other, to, bans.other_until) }

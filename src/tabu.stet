@@ -39,8 +39,7 @@ pub fn improve(problem: Problem, start: [Int], swap_count: Size, seed: Int) -> C
   extent = Extent(problem)
   proof pigeonhole_in_range(start, slot => slot, 0, problem.slot_count)
   if narrow.fits(extent) {
-    found = run_rounds(TileTable<Narrow>.new(problem), problem, unchanged, swap_count, seed)
-    repriced(problem, unchanged, found)
+    run_rounds(TileTable<Narrow>.new(problem), problem, unchanged, swap_count, seed)
   } else if wide.fits(extent) {
     found = run_rounds(TileTable<Wide>.new(problem), problem, unchanged, swap_count, seed)
     repriced(problem, unchanged, found)

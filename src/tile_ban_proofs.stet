@@ -91,9 +91,7 @@ spec fn is_place<W: Width>(
   at: Int,
 ) -> Bool {
   at == no_place
-    or (0 <= at < 256 and has_bit(open[at / 16], at % 16) and tile[at / 16][at % 16] == top)
-}
-
-spec fn TileTable.can_compare(self) -> Bool {
-  identical(@comparison.problem, @problem) and @comparison.is_loaded()
+    or (0 <= at < 256
+      and has_bit(open[at / 16], at % 16)
+      and W.in_cell(tile[at / 16][at % 16]) == W.in_cell(top))
 }

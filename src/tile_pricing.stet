@@ -1,6 +1,8 @@
 // The algebra behind the tiles. Nothing here is compiled. The slot after the last one is nowhere.
 import ./limits
-import ./pricing { alone, distance, partial_price, price, traffic_between }
+import ./pricing {
+  alone, distance, exchanged, partial_price, predicted_saving, price, traffic_between,
+}
 import ./problem { Problem, entry }
 import ./width { Ways, Width, ways }
 
@@ -212,4 +214,145 @@ pub proof fn pulls_give_the_prices<W: Width>(
   pulls_are_discounts<W>(problem, lengths, slot_of, from, to, item, count)
   nothing_pulls<W>(problem, lengths, item, count, end)
   pulls_join<W>(problem, lengths, item, 0, count, end)
+}
+
+// What's added to an occupant's saving with a, or with b, when those two swap.
+pub spec fn line(problem: Problem, slot_of: [Int], a: Int, b: Int, mover: Int, other: Int) -> Int {
+  opaque
+
+  (from, to) = (entry(slot_of, a), entry(slot_of, b))
+  length = gap(problem, from, to, entry(slot_of, other)).total() + extra_length(problem, from, to)
+  change = price(problem, slot_of, mover, to)
+    - price(problem, slot_of, mover, from)
+    - price(problem, slot_of, other, to)
+    + price(problem, slot_of, other, from)
+    - flows(problem, other, mover).total() * length
+  if mover == a { change } else { -change }
+}
+
+// How much more traffic an occupant has with a than with b.
+pub spec fn extra_flows(problem: Problem, occupant: Int, a: Int, b: Int) -> Ways {
+  flows(problem, occupant, a).minus(flows(problem, occupant, b))
+}
+
+// What's then added to every saving, with the occupants in their new slots.
+pub spec fn shift(problem: Problem, after: [Int], a: Int, b: Int, item: Int, other: Int) -> Int {
+  opaque
+
+  (from, to) = (entry(after, b), entry(after, a))
+  (here, there) = (entry(after, item), entry(after, other))
+  amounts = extra_flows(problem, item, a, b).minus(extra_flows(problem, other, a, b))
+  amounts.dot(gap(problem, from, to, here).minus(gap(problem, from, to, there)))
+}
+
+// The shift is how the prices that go into a saving change.
+proof fn shift_is_price_change(
+  problem: Problem,
+  slot_of: [Int],
+  a: Int,
+  b: Int,
+  item: Int,
+  other: Int,
+) {
+  require 0 <= a < problem.item_count <= slot_of.size, a < b < slot_of.size
+
+  spec after = exchanged(slot_of, a, b)
+  spec here = entry(after, item)
+  spec there = entry(after, other)
+  claim predicted_saving(problem, after, item, other)
+    == saving_between(problem, slot_of, item, here, other, there)
+      + shift(problem, after, a, b, item, other)
+
+  spec gaps =
+    gap(problem, slot_of[a], slot_of[b], here).minus(gap(problem, slot_of[a], slot_of[b], there))
+  prove entry(after, a) == slot_of[b] and entry(after, b) == slot_of[a]
+  prove shift(problem, after, a, b, item, other)
+    == extra_flows(problem, item, a, b).dot(gaps) - extra_flows(problem, other, a, b).dot(gaps)
+  swap_changes_prices(problem, slot_of, a, b, item, here, there)
+  swap_changes_prices(problem, slot_of, a, b, other, here, there)
+}
+
+proof fn swap_changes_prices(
+  problem: Problem,
+  slot_of: [Int],
+  a: Int,
+  b: Int,
+  item: Int,
+  here: Int,
+  there: Int,
+) {
+  require 0 <= a < problem.item_count <= slot_of.size, a < b < slot_of.size
+
+  spec after = exchanged(slot_of, a, b)
+  spec gaps =
+    gap(problem, slot_of[a], slot_of[b], here).minus(gap(problem, slot_of[a], slot_of[b], there))
+  claim price(problem, after, item, here) - price(problem, after, item, there)
+    == price(problem, slot_of, item, here)
+      - price(problem, slot_of, item, there)
+      + extra_flows(problem, item, a, b).dot(gaps)
+
+  pricing.swap_changes_price(problem, slot_of, a, b, item, here)
+  pricing.swap_changes_price(problem, slot_of, a, b, item, there)
+}
+
+// A saving by the prices of a placement, but for any two slots.
+spec fn saving_between(
+  problem: Problem,
+  slot_of: [Int],
+  a: Int,
+  here: Int,
+  b: Int,
+  there: Int,
+) -> Int {
+  price(problem, slot_of, a, here)
+    - price(problem, slot_of, a, there)
+    + price(problem, slot_of, b, there)
+    - price(problem, slot_of, b, here)
+    - pricing.overlap(problem, a, here, b, there)
+}
+
+// A line is what changes when one of a saving's two occupants starts from its new slot.
+proof fn line_is_slot_change(problem: Problem, slot_of: [Int], a: Int, b: Int, other: Int) {
+  require a != b
+
+  spec from = entry(slot_of, a)
+  spec to = entry(slot_of, b)
+  spec there = entry(slot_of, other)
+  claim line(problem, slot_of, a, b, a, other)
+    == saving_between(problem, slot_of, a, to, other, there)
+      - predicted_saving(problem, slot_of, a, other)
+  claim line(problem, slot_of, a, b, b, other)
+    == saving_between(problem, slot_of, b, from, other, there)
+      - predicted_saving(problem, slot_of, b, other)
+}
+
+// The lines and the shift bring each saving up to date, apart from that of the swap back.
+pub proof fn swap_changes_saving(
+  problem: Problem,
+  slot_of: [Int],
+  a: Int,
+  b: Int,
+  item: Int,
+  other: Int,
+) {
+  require 0 <= a < problem.item_count <= slot_of.size, a < b < slot_of.size
+  require 0 <= item < other < slot_of.size, item != a or other != b
+
+  spec after = exchanged(slot_of, a, b)
+  claim predicted_saving(problem, after, item, other)
+    == predicted_saving(problem, slot_of, item, other)
+      + (if item == a or item == b { line(problem, slot_of, a, b, item, other) } else { 0 })
+      + (if other == a or other == b { line(problem, slot_of, a, b, other, item) } else { 0 })
+      + shift(problem, after, a, b, item, other)
+
+  shift_is_price_change(problem, slot_of, a, b, item, other)
+  if item == a or item == b {
+    line_is_slot_change(problem, slot_of, a, b, other)
+  } else if other == a or other == b {
+    line_is_slot_change(problem, slot_of, a, b, item)
+    prove predicted_saving(problem, slot_of, item, other)
+      == predicted_saving(problem, slot_of, other, item)
+    prove saving_between(problem, slot_of, item, after[item], other, after[other])
+      == saving_between(problem, slot_of, other, after[other], item, after[item])
+  }
 }

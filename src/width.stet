@@ -41,6 +41,18 @@ pub trait Width {
       }
     }
 
+  // The same, with its claim kept apart. A member that has a claim keeps its tests for overflow
+  // even where its caller's numbers are known to fit, and those slow a comparison's busiest loops.
+  tally(a: [Self.Sum; 16], b: [Self.Sum; 16]) -> [Self.Sum; 16]
+
+  spec tally_adds(a: [Self.Sum; 16], b: [Self.Sum; 16]) -> Bool
+    claim result
+    claim if Self.is_exact() and Self.tally(a, b) returns sums {
+      every k in 0..16 {
+        Self.in_sum(sums[k]) == Self.in_sum(a[k]) + Self.in_sum(b[k])
+      }
+    }
+
   minus(a: [Self.Sum; 16], b: [Self.Sum; 16]) -> [Self.Sum; 16]
     claim if Self.is_exact() {
       every k in 0..16 {
