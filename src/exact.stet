@@ -2,7 +2,8 @@
 // the best so far, by the bound of Gilmore and Lawler.
 import ./assignment { Bound }
 import ./levels { Route }
-import ./problem { Problem }
+import ./limits
+import ./problem { Problem, has_no_negatives }
 import ./survey { Survey }
 import ./tabu { Candidate }
 import ./twins
@@ -11,7 +12,7 @@ import ./twins
 pub data Outcome { best: Candidate, is_complete: Bool }
 
 // A partial placement.
-data Branch {
+type Branch {
   items: List<Int>,  // Those that are still to be placed.
   slots: List<Int>,  // Those that are still empty.
   cost: Int,         // Of the items that have been placed.
@@ -19,6 +20,7 @@ data Branch {
   prices: List<Int>,
   route: Route?,  // None if the problem can't be surveyed.
 }
+  claim every price in @prices { price >= 0 }
 
 type Search {
   problem: read Problem,
@@ -84,6 +86,7 @@ fn others_in_order(matrix: [List<Int>], key: fn(Int) -> Int) -> List<List<Int>> 
 }
 
 fn root(problem: Problem, route: Route?) -> Branch {
+  proof limits.keeps_limits(problem)
   items = List.filled_by(problem.item_count, item => item)
   slots = List.filled_by(problem.slot_count, slot => slot)
   prices = items.flat_map(item => slots.map(slot => problem.cost_alone(item, slot)))
@@ -150,7 +153,10 @@ fn Search.allowance(self, branch: Branch) -> Int { @outcome.best.cost - branch.c
 // Adds to each price the least that the item's traffic to the other unplaced items could cost,
 // which is when its heaviest traffic goes to the nearest empty slots.
 fn Search.estimates(self, branch: Branch) -> List<Int> {
+  claim every estimate in result { estimate >= 0 }
+
   if branch.items.is_empty() { return [] }
+  proof limits.keeps_limits(@problem)
   other_count = branch.items.size - 1
   amounts = first_unused(@problem.traffic, @partners, branch.items, @is_placed, other_count)
   distances = first_unused(@problem.distances, @neighbors, branch.slots, @is_taken, other_count)
@@ -177,6 +183,10 @@ fn first_unused(
   is_used: [Bool],
   count: Int,
 ) -> List<Int> {
+  claim if has_no_negatives(matrix) {
+    every number in result { number >= 0 }
+  }
+
   var cells = List<Int>()
   cells.reserve(rows.size * count)
   for row in rows {
@@ -192,6 +202,7 @@ fn first_unused(
 
 fn dot(xs: [Int], ys: [Int]) -> Int {
   require xs.size == ys.size
+  claim if xs.all(x => x >= 0) and ys.all(y => y >= 0) { result >= 0 }
 
   var total = 0
   for at, x in xs { total += x * ys[at] }
@@ -237,6 +248,7 @@ fn Search.has_empty_twin(self, slot: Int) -> Bool {
 
 // The branch in which one more item has been placed.
 fn Branch.after(self, problem: Problem, placed_row: Int, taken_column: Int) -> Branch {
+  proof limits.keeps_limits(problem)
   placed = @items[placed_row]
   taken = @slots[taken_column]
   var prices = List<Int>()

@@ -41,7 +41,7 @@ pub spec fn distance_limit(traffic: [List<Int>], charges: [Int]) -> Int {
 
 pub spec fn total_of(rows: [List<Int>]) -> Int { rows.sum(row => row.sum()) }
 
-spec fn has_no_negatives(rows: [List<Int>]) -> Bool {
+pub spec fn has_no_negatives(rows: [List<Int>]) -> Bool {
   every row in rows {
     every number in row { number >= 0 }
   }
