@@ -1,15 +1,70 @@
 // Finds the slots that the exact search needn't try because another is just as good. Two slots are
 // twins if exchanging what's in them never changes a placement's cost or whether it's valid, as
 // with the slots of one rack. Two whole groups of twins can be interchangeable in the same way.
-import ./problem { Problem }
+part twins_proofs
+
+import ./completions { Placement, completes, costs_at_least }
+import ./pricing { distance }
+import ./problem { Problem, entry }
+
+pub spec fn are_sound(problem: Problem, earlier: [Int?]) -> Bool {
+  earlier.size == problem.slot_count and every slot, before in earlier {
+    if before is some(twin) { may_wait_for(problem, earlier, slot, twin) }
+  }
+}
+
+// No slot has been taken before its earlier twin.
+pub spec fn fills_in_order(earlier: [Int?], placed: [Int]) -> Bool {
+  every slot in placed {
+    if 0 <= slot < earlier.size and earlier[slot] is some(twin) { placed.has(twin) }
+  }
+}
+
+// While a slot's earlier twin is empty, an item can do no better in the slot than in the twin.
+pub proof fn twin_is_as_good(
+  problem: Problem,
+  earlier: [Int?],
+  placed: [Int],
+  item: Int,
+  slot: Int,
+  twin: Int,
+  cost: Int,
+) {
+  require are_sound(problem, earlier), fills_in_order(earlier, placed), 0 <= item < placed.size
+  require 0 <= slot < earlier.size, earlier[slot] == twin, not placed.has(twin)
+  require costs_at_least(problem, placed.with_item_at(item, twin), cost)
+  claim costs_at_least(problem, placed.with_item_at(item, slot), cost)
+
+  if are_twins(problem, twin, slot) {
+    either_group_will_do(problem, [twin], [slot], placed, item, cost)
+  } else {
+    prove every left: List<Int>, right: List<Int> {
+      if lead_chains(problem, earlier, left, right) and left[0] == twin and right[0] == slot {
+        costs_at_least(problem, placed.with_item_at(item, slot), cost)
+      }
+    } by {
+      chain_is_empty(earlier, left, placed, left.size)
+      chain_is_empty(earlier, right, placed, right.size)
+      either_group_will_do(problem, left, right, placed, item, cost)
+    }
+  }
+}
 
 // For each slot, an earlier one that can be filled before it at no loss, if there is one. That's
 // the twin before it or, for the first of a group, the first of an interchangeable group.
 pub fn earlier_twins(problem: Problem) -> List<Int?> {
+  claim are_sound(problem, result)
+
   var earlier: List<Int?> = List.filled(problem.slot_count, none)
   var groups = List<List<Int>>()
   for slot in 0..problem.slot_count {
+    invariant are_groups(problem, earlier, groups, slot)
+    invariant every each, before in earlier {
+      if before is some(twin) { twin < each and are_twins(problem, twin, each) }
+    }
+
     if edit groups.last_where(group => look_alike(problem, [group[0]], [slot])) is some(group) {
+      proof twins_of_a_twin(problem, group[0], group[group.size - 1], slot)
       earlier[slot] = group.last()
       group.push(slot)
     } else {
@@ -18,10 +73,30 @@ pub fn earlier_twins(problem: Problem) -> List<Int?> {
   }
 
   for at, group in groups {
+    invariant are_groups(problem, earlier, groups, problem.slot_count)
+    invariant every slot, before in earlier {
+      if before is some(twin) {
+        0 <= twin < slot
+          and (are_twins(problem, twin, slot) or any right in 0..at, left in 0..right {
+            groups[left][0] == twin
+              and groups[right][0] == slot
+              and firsts_are_alike(problem, groups[left], groups[right])
+          })
+      }
+    }
+
     if group.size > 1
         and groups[..at].last_where(other => look_alike(problem, other, group)) is some(other) {
       earlier[group[0]] = other[0]
     }
+  }
+
+  prove every right in 0..groups.size, left in 0..right {
+    if firsts_are_alike(problem, groups[left], groups[right]) {
+      may_wait_for(problem, earlier, groups[right][0], groups[left][0])
+    }
+  } by {
+    prove lead_chains(problem, earlier, groups[left], groups[right])
   }
 
   earlier
@@ -29,6 +104,8 @@ pub fn earlier_twins(problem: Problem) -> List<Int?> {
 
 // Whether two groups of twins are interchangeable. The first slot of each can speak for the rest.
 fn look_alike(problem: Problem, left: [Int], right: [Int]) -> Bool {
+  claim if result { firsts_are_alike(problem, left, right) }
+
   if left.size != right.size { return false }
   distances = problem.distances
   (a, b) = (left[0], right[0])
@@ -41,6 +118,11 @@ fn look_alike(problem: Problem, left: [Int], right: [Int]) -> Bool {
 
   // A difference is likeliest among the slots that are numbered near these, so this starts there.
   for step in 0..distances.size {
+    invariant every done in 0..distances.size {
+      is_done = a <= done < a + step or done < a + step - distances.size
+      not is_done or left.has(done) or right.has(done) or look_alike_from(problem, a, b, done)
+    }
+
     other = (a + step) % distances.size
     is_same =
       distances[a][other] == distances[b][other] and distances[other][a] == distances[other][b]
