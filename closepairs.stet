@@ -71,6 +71,11 @@ pub fn solve(problem: Problem, options: Options = Options {}) -> Solution fails 
       == range_list(0, problem.start.size).filter(item => result.slots[item] != problem.start[item])
   }
 
+  // What a survey rules out is only tested.
+  claim if succeeds and result.is_optimal and not survey.suits(problem) {
+    exact.is_cheapest(problem, result.cost)
+  }
+
   // Nobody is told to move unless the solution shows a gain.
   claim if succeeds and result.start_cost is some(before) and not result.moved.is_empty() {
     result.cost < before
@@ -95,6 +100,10 @@ pub fn solve(problem: Problem, options: Options = Options {}) -> Solution fails 
 fn search(problem: Problem, options: Options) -> exact.Outcome fails NoRoom {
   claim if succeeds { result.best.keeps_or_beats(problem, result.best.slots) }
   claim if fails no_room { no_room.is_right(problem) }
+  claim if succeeds and result.is_complete and not survey.suits(problem) {
+    exact.is_cheapest(problem, result.best.cost)
+  }
+
   claim if problem.is_valid(problem.start) {
     succeeds and result.best.keeps_or_beats(problem, problem.start)
   }

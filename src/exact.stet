@@ -1,15 +1,27 @@
 // Branch and bound. It places one item at a time, and drops each partial placement that can't beat
 // the best so far, by the bound of Gilmore and Lawler.
-import ./assignment { Bound }
+part exact_proofs
+
+import ./assignment { Assignment, Bound, cost_at }
+import ./completions {
+  Placement, completes, costs_at_least, has_spent, placed_price, sent_to, share, unplaced,
+}
 import ./levels { Route }
 import ./limits
-import ./problem { Problem, has_no_negatives }
+import ./problem { Problem, entry, has_no_negatives }
+import ./rearranging { is_in_order, paired }
 import ./survey { Survey }
 import ./tabu { Candidate }
 import ./twins
 
 // If the search is complete, no valid placement costs less than best.
 pub data Outcome { best: Candidate, is_complete: Bool }
+
+pub spec fn is_cheapest(problem: Problem, cost: Int) -> Bool {
+  every each: Placement {
+    if problem.is_valid(each.slots) { problem.true_cost(each.slots) >= cost }
+  }
+}
 
 // A partial placement.
 type Branch {
@@ -18,9 +30,10 @@ type Branch {
   cost: Int,         // Of the items that have been placed.
   // What each of the items would add to that cost in each of the slots, one item after another.
   prices: List<Int>,
-  route: Route?,  // None if the problem can't be surveyed.
+  route: Route?,                 // None if the problem can't be surveyed.
+  placed: ProofOnly<List<Int>>,  // Each item's slot, if it has one.
 }
-  claim every price in @prices { price >= 0 }
+  claim @cost >= 0 and every price in @prices { price >= 0 }
 
 type Search {
   problem: read Problem,
@@ -40,7 +53,13 @@ pub fn search(problem: Problem, take best: Candidate, max_branches: Size) -> Out
   proved require problem.is_valid(best.slots), best.cost == problem.true_cost(best.slots)
   claim result.best.keeps_or_beats(problem, (old best).slots)
 
+  // What a survey rules out is only tested.
+  claim if result.is_complete and not survey.suits(problem) {
+    is_cheapest(problem, result.best.cost)
+  }
+
   if max_branches == 0 { return Outcome { best, is_complete: false } }
+  proof pigeonhole_in_range(best.slots, slot => slot, 0, problem.slot_count)
   var state = Search(problem, best, max_branches)
   state.explore(root(problem, if state.survey is none { none } else { Route {} }))
   take state.outcome
@@ -48,6 +67,8 @@ pub fn search(problem: Problem, take best: Candidate, max_branches: Size) -> Out
 
 // Whether a survey alone shows that the search would be complete, and would find nothing cheaper.
 pub fn confirms(problem: Problem, take best: Candidate, max_branches: Size) -> Bool {
+  proved require problem.item_count <= problem.slot_count
+
   if max_branches == 0 { return false }
   var state = Search(problem, best, max_branches - 1)
   branch = root(problem, Route {})
@@ -60,11 +81,17 @@ pub fn confirms(problem: Problem, take best: Candidate, max_branches: Size) -> B
 }
 
 fn Search.new(problem: Problem, take best: Candidate, max_branches: Size) -> Search {
+  claim identical(result.problem, problem) and result.is_set_up()
+  claim not result.is_placed.has(true) and not result.is_taken.has(true)
+  claim identical(result.outcome.best, old best)
+    and (survey.suits(problem) or result.survey is none)
+
+  proof limits.keeps_limits(problem)
   earlier_twins = twins.earlier_twins(problem)
   Search {
     problem,
-    partners: others_in_order(problem.traffic, amount => -amount),
-    neighbors: others_in_order(problem.distances, distance => distance),
+    partners: others_in_order(problem.traffic, is_rising: false),
+    neighbors: others_in_order(problem.distances, is_rising: true),
     survey: Survey.try_new(problem, earlier_twins, best.cost),
     earlier_twins,
     slot_of: List.filled(problem.item_count, 0),
@@ -75,22 +102,57 @@ fn Search.new(problem: Problem, take best: Candidate, max_branches: Size) -> Sea
   }
 }
 
-// For each row, the columns other than its own, in order of a key of their cells.
-fn others_in_order(matrix: [List<Int>], key: fn(Int) -> Int) -> List<List<Int>> {
-  List.filled_by(matrix.size, row => {
-    var others = List.filled_by(matrix.size, column => column)
-    _ = others.remove(row)
-    others.sort_by_int(column => key(matrix[row][column]))
-    others
-  })
+// For each row, the columns other than its own, in order of their cells.
+fn others_in_order(matrix: [List<Int>], is_rising: Bool) -> List<List<Int>> {
+  proved require every row in matrix { row.size == matrix.size }, has_no_negatives(matrix)
+  claim are_orders(matrix, result, is_rising)
+
+  List.filled_by(matrix.size, row => order_of(matrix[row], row, matrix.size, is_rising))
+}
+
+fn order_of(cells: [Int], own: Int, count: Size, is_rising: Bool) -> List<Int> {
+  proved require cells.size == count, every number in cells { number >= 0 }
+  claim lists_all(result, count, column => column != own) and is_in_order(cells, result, is_rising)
+
+  var others = List.filled_by(count, column => column)
+  _ = others.remove(own)
+  prove every column in 0..count {
+    column == own or others[if column < own { column } else { column - 1 }] == column
+  }
+
+  others.sort_by_int(column => if is_rising { cells[column] } else { -cells[column] })
+  others
 }
 
 fn root(problem: Problem, route: Route?) -> Branch {
-  proof limits.keeps_limits(problem)
+  proved require problem.item_count <= problem.slot_count
+  claim result.is_right(problem) and identical(result.route, route)
+  claim every slot in result.placed { slot == unplaced }
+
   items = List.filled_by(problem.item_count, item => item)
   slots = List.filled_by(problem.slot_count, slot => slot)
-  prices = items.flat_map(item => slots.map(slot => problem.cost_alone(item, slot)))
-  Branch { items, slots, cost: 0, prices, route }
+  spec placed = items.map(_ => unplaced)
+  proof limits.keeps_limits(problem)
+  var prices = List<Int>()
+  for item in 0..problem.item_count {
+    invariant has_prices(problem, placed, items, slots, prices, item, 0)
+
+    for slot in 0..problem.slot_count {
+      invariant has_prices(problem, placed, items, slots, prices, item, slot)
+
+      proof completions.first_price_is_alone(problem, placed, item, slot, problem.item_count)
+      prices.push(problem.cost_alone(item, slot))
+    }
+  }
+
+  prove items == range_list(0, problem.item_count)
+  prove every each: Placement {
+    completions.remaining_cost(problem, placed, items, each.slots) == problem.true_cost(each.slots)
+  } by {
+    completions.everything_remains(problem, placed, each.slots)
+  }
+
+  Branch { items, slots, cost: 0, prices, route, placed: proof_only(placed) }
 }
 
 // allow(may-not-terminate): each call places one more item.
@@ -98,6 +160,13 @@ fn Search.explore(edit self, branch: Branch) {
   spec start = old @outcome.best.slots
   proved require @outcome.best.keeps_or_beats(@problem, @outcome.best.slots)
   claim identical(@problem, old @problem) and @outcome.best.keeps_or_beats(@problem, start)
+  proved require @is_at(branch)
+  claim @is_placed == old @is_placed
+    and @is_taken == old @is_taken
+    and agrees(@slot_of, branch.placed)
+  claim if @outcome.is_complete and branch.route is none {
+    old @outcome.is_complete and costs_at_least(@problem, branch.placed, @outcome.best.cost)
+  }
 
   if @branches_left == 0 {
     @outcome.is_complete = false
@@ -107,21 +176,39 @@ fn Search.explore(edit self, branch: Branch) {
   @branches_left -= 1
   estimates = @estimates(branch)
   width = branch.slots.size
-  bound =
-    assignment.least_total(estimates, branch.items.size, width, @allowance(branch)) else return
+  bound = assignment.least_total(estimates, branch.items.size, width, @allowance(branch)) else {
+    proof total_bounds_branch(self, branch, estimates, @outcome.best.cost - branch.cost)
+    return
+  }
+
   if branch.items.is_empty() {
     cost = @problem.cost(@slot_of) catch e { panic("only permitted, empty slots are tried: {e}") }
     if cost >= @outcome.best.cost { panic("a placement that passes the bound is a new best") }
+    prove every each: Placement {
+      not completes(@problem, branch.placed, each.slots) or each.slots == @slot_of
+    }
+
     @outcome.best = Candidate { slots: @slot_of, cost }
     return
   }
 
   (row, choices) = @fewest_choices(branch, estimates, bound)
+  spec entered = self
   is_root = branch.items.size == @problem.item_count
   if is_root and @skips(branch, row, choices) { return }
   item = branch.items[row]
   @is_placed[item] = true
-  for choice in choices {
+  for at, choice in choices {
+    invariant @outcome.best.keeps_or_beats(@problem, start)
+      and @outcome.best.cost <= entered.outcome.best.cost
+    invariant @is_placed == (old @is_placed).with_item_at(item, true) and @is_taken == old @is_taken
+    invariant agrees(@slot_of, branch.placed)
+    invariant if @outcome.is_complete and branch.route is none {
+      old @outcome.is_complete and every done in 0..at {
+        branch.cell_costs_at_least(@problem, row, choices[done].column, @outcome.best.cost)
+      }
+    }
+
     if choice.least_cost >= @allowance(branch) or not @outcome.is_complete { break }
     if @skips(branch, row, [choice]) { continue }
     slot = branch.slots[choice.column]
@@ -132,6 +219,9 @@ fn Search.explore(edit self, branch: Branch) {
   }
 
   @is_placed[item] = false
+  proof if @outcome.is_complete and branch.route is none {
+    choices_cover_branch(entered, branch, estimates, bound, row, choices, @outcome.best.cost)
+  }
 }
 
 // Counts off the branches below some choices, if a survey shows that none of them is cheaper and
@@ -153,19 +243,60 @@ fn Search.allowance(self, branch: Branch) -> Int { @outcome.best.cost - branch.c
 // Adds to each price the least that the item's traffic to the other unplaced items could cost,
 // which is when its heaviest traffic goes to the nearest empty slots.
 fn Search.estimates(self, branch: Branch) -> List<Int> {
-  claim every estimate in result { estimate >= 0 }
+  proved require @is_at(branch)
+  claim @are_estimates(branch, result)
 
   if branch.items.is_empty() { return [] }
   proof limits.keeps_limits(@problem)
   other_count = branch.items.size - 1
+  prove every row, item in branch.items {
+    unused(@partners[item], @is_placed).size >= other_count
+  } by {
+    unused_are_in_order(
+      @problem.traffic[item],
+      @partners[item],
+      false,
+      @is_placed,
+      branch.items,
+      row,
+    )
+  }
+
+  prove every column, slot in branch.slots {
+    unused(@neighbors[slot], @is_taken).size >= other_count
+  } by {
+    unused_are_in_order(
+      @problem.distances[slot],
+      @neighbors[slot],
+      true,
+      @is_taken,
+      branch.slots,
+      column,
+    )
+  }
+
   amounts = first_unused(@problem.traffic, @partners, branch.items, @is_placed, other_count)
   distances = first_unused(@problem.distances, @neighbors, branch.slots, @is_taken, other_count)
   var estimates = copy branch.prices
   for row, item in branch.items {
+    invariant @has_estimated(branch, estimates, row, 0)
+
     for column, slot in branch.slots {
+      invariant @has_estimated(branch, estimates, row, column)
+
       edit estimate = estimates[row * branch.slots.size + column]
       if @problem.is_permitted[item][slot] {
-        estimate += dot(amounts.chunk(row, other_count), distances.chunk(column, other_count))
+        (sent, lengths) = (amounts.chunk(row, other_count), distances.chunk(column, other_count))
+        proof dot_is_pairing(
+          @problem.traffic[item],
+          unused(@partners[item], @is_placed),
+          sent,
+          @problem.distances[slot],
+          unused(@neighbors[slot], @is_taken),
+          lengths,
+          other_count,
+        )
+        estimate += dot(sent, lengths)
       } else {
         estimate = assignment.forbidden
       }
@@ -183,18 +314,36 @@ fn first_unused(
   is_used: [Bool],
   count: Int,
 ) -> List<Int> {
+  proved require count >= 0, orders.size == matrix.size
+  proved require every row in rows {
+    0 <= row < orders.size and unused(orders[row], is_used).size >= count
+  }
+
+  claim has_unused_cells(matrix, orders, rows, is_used, count, result)
   claim if has_no_negatives(matrix) {
     every number in result { number >= 0 }
   }
 
   var cells = List<Int>()
   cells.reserve(rows.size * count)
-  for row in rows {
+  for at, row in rows {
+    invariant has_unused_cells(matrix, orders, rows[..at], is_used, count, cells)
+
+    spec before = cells
     end = cells.size + count
-    for column in orders[row] {
+    for seen, column in orders[row] {
+      invariant cells.size <= end
+      invariant cells
+        == before + unused(orders[row][..seen], is_used).map(each => entry(matrix[row], each))
+
+      prove unused(orders[row], is_used)
+        == unused(orders[row][..seen], is_used) + unused(orders[row][seen..], is_used)
       if cells.size == end { break }
       if not is_used[column] { cells.push(matrix[row][column]) }
     }
+
+    prove cells
+      == before + unused(orders[row], is_used)[..count].map(each => entry(matrix[row], each))
   }
 
   cells
@@ -202,10 +351,16 @@ fn first_unused(
 
 fn dot(xs: [Int], ys: [Int]) -> Int {
   require xs.size == ys.size
+  claim result == dot_of(xs, ys, xs.size)
   claim if xs.all(x => x >= 0) and ys.all(y => y >= 0) { result >= 0 }
 
   var total = 0
-  for at, x in xs { total += x * ys[at] }
+  for at, x in xs {
+    invariant total == dot_of(xs, ys, at)
+
+    total += x * ys[at]
+  }
+
   total
 }
 
@@ -220,11 +375,25 @@ fn Search.fewest_choices(
   estimates: [Int],
   bound: Bound,
 ) -> (Int, List<Choice>) {
+  claim branch.items.is_empty()
+    or (0 <= result.0 < branch.items.size
+      and @are_choices(branch, estimates, bound, result.0, result.1, branch.slots.size))
+
+  claim every j in 0..result.1.size {
+    every i in 0..j { result.1[i].least_cost <= result.1[j].least_cost }
+  }
+
   allowance = @allowance(branch)
   var best_row = 0, fewest = List<Choice>(), choices = List<Choice>()
   for row in 0..branch.items.size {
+    invariant row == 0
+      or (0 <= best_row < row
+        and @are_choices(branch, estimates, bound, best_row, fewest, branch.slots.size))
+
     choices.clear()
     for column, estimate in estimates.chunk(row, branch.slots.size) {
+      invariant @are_choices(branch, estimates, bound, row, choices, column)
+
       least_cost = bound.with_cell(row, column, estimate)
       if least_cost < allowance and not @has_empty_twin(branch.slots[column]) {
         choices.push(Choice { column, least_cost })
@@ -248,27 +417,61 @@ fn Search.has_empty_twin(self, slot: Int) -> Bool {
 
 // The branch in which one more item has been placed.
 fn Branch.after(self, problem: Problem, placed_row: Int, taken_column: Int) -> Branch {
+  proved require @is_right(problem), 0 <= placed_row < @items.size, 0 <= taken_column < @slots.size
+  claim result.is_right(problem) and (result.route is none) == (@route is none)
+  claim result.placed == @placed.with_item_at(@items[placed_row], @slots[taken_column])
+
+  (newest, taken) = (@items[placed_row], @slots[taken_column])
+  (items, slots) = (without(@items, placed_row), without(@slots, taken_column))
+  spec placed = @placed.with_item_at(newest, taken)
   proof limits.keeps_limits(problem)
-  placed = @items[placed_row]
-  taken = @slots[taken_column]
   var prices = List<Int>()
   prices.reserve(@prices.size)
-  for row, item in @items {
-    if row == placed_row { continue }
-    sent = problem.traffic[item][placed]
-    received = problem.traffic[placed][item]
-    for column, slot in @slots {
-      if column == taken_column { continue }
+  for row, item in items {
+    invariant has_prices(problem, placed, items, slots, prices, row, 0)
+
+    sent = problem.traffic[item][newest]
+    received = problem.traffic[newest][item]
+    before = @prices.chunk(row + Int(row >= placed_row), @slots.size)
+    for column, slot in slots {
+      invariant has_prices(problem, placed, items, slots, prices, row, column)
+
+      price = before[column + Int(column >= taken_column)]
+      prove price == cost_at(
+        @prices,
+        @slots.size,
+        row + Int(row >= placed_row),
+        column + Int(column >= taken_column),
+      )
       added = sent * problem.distances[slot][taken] + received * problem.distances[taken][slot]
-      prices.push(@prices[row * @slots.size + column] + added)
+      proof completions.placing_adds_a_link(
+        problem, @placed, newest, taken, item, slot, problem.item_count,
+      )
+      prove price + added == placed_price(problem, placed, item, slot, problem.item_count)
+      prices.push(price + added)
     }
   }
 
-  Branch {
-    items: @items.filter(item => item != placed),
-    slots: @slots.filter(slot => slot != taken),
-    cost: @cost + @prices[placed_row * @slots.size + taken_column],
-    prices,
-    route: @route.map(route => route.then(placed_row, taken_column)),
+  cost = @cost + @prices[placed_row * @slots.size + taken_column]
+  prove every each: Placement {
+    if completes(problem, placed, each.slots) {
+      problem.true_cost(each.slots)
+        == cost + completions.remaining_cost(problem, placed, items, each.slots)
+    }
+  } by {
+    prove completes(problem, @placed, each.slots)
+    completions.placing_spends_price(problem, @placed, @items, placed_row, each.slots)
   }
+
+  route = @route.map(route => route.then(placed_row, taken_column))
+  Branch { items, slots, cost, prices, route, placed: proof_only(placed) }
+}
+
+fn without(numbers: [Int], at: Int) -> List<Int> {
+  proved require 0 <= at < numbers.size
+  claim result == numbers.without(at)
+
+  var rest = copy numbers
+  _ = rest.remove(at)
+  rest
 }
