@@ -1,5 +1,5 @@
 // The algebra behind the tiles. Nothing here is compiled. The slot after the last one is nowhere.
-import ./limits
+import ./limits { has_no_distance_over }
 import ./pricing {
   alone, distance, exchanged, partial_price, predicted_saving, price, traffic_between,
 }
@@ -40,12 +40,6 @@ pub spec fn extra_length(problem: Problem, from: Int, to: Int) -> Int {
   longest(problem, to).minus(longest(problem, from)).total()
     - distance(problem, to, to)
     + distance(problem, from, from)
-}
-
-pub spec fn has_no_distance_over(problem: Problem, most: Int) -> Bool {
-  every row in problem.distances {
-    every length in row { length <= most }
-  }
 }
 
 pub proof fn shortfalls_fit(problem: Problem, most: Int) {
