@@ -52,11 +52,38 @@ proof fn first_costs_are_bounded(problem: Problem, slots: [Int], count: Int) {
   }
 }
 
+pub proof fn sent_cost_fits(problem: Problem, slots: [Int], item: Int, count: Int) {
+  require 0 <= item < problem.item_count, 0 <= count <= problem.item_count
+  claim 0 <= range_list(0, count).sum(other => problem.traffic_cost(slots, item, other)) <= max_cost
+
+  keeps_limits(problem)
+  sent_cost_is_bounded(problem, slots, item, count)
+  prove problem.traffic[item][..count].sum()
+    <= problem.traffic[item].sum()
+    <= total_of(problem.traffic)
+}
+
+pub proof fn first_costs_fit(problem: Problem, slots: [Int], count: Int) {
+  require 0 <= count <= problem.item_count
+  claim 0
+    <= range_list(0, count).sum(
+      item => problem.charge_in(slots, item)
+        + range_list(0, problem.item_count).sum(other => problem.traffic_cost(slots, item, other))
+    )
+    <= max_cost
+
+  keeps_limits(problem)
+  first_costs_are_bounded(problem, slots, count)
+  prove every row in problem.traffic { row.sum() >= 0 }
+  prove total_of(problem.traffic[..count]) <= total_of(problem.traffic)
+  prove problem.move_charges[..min(count, problem.move_charges.size)].sum()
+    <= problem.move_charges.sum()
+}
+
 pub proof fn cost_is_bounded(problem: Problem, slots: [Int]) {
   claim 0 <= problem.true_cost(slots) <= max_cost
 
-  keeps_limits(problem)
-  first_costs_are_bounded(problem, slots, problem.item_count)
+  first_costs_fit(problem, slots, problem.item_count)
 }
 
 // An item's traffic with itself, and both ways with each of the first count items.
@@ -116,16 +143,12 @@ proof fn links_are_bounded(
 ) {
   require has_no_distance_over(problem, longest), longest >= 0, other >= 0
 
-  spec between = if other < count {
-    traffic_between(problem, item, other) + traffic_between(problem, other, item)
-  } else {
-    0
-  }
+  spec with_other = if other < count { between(problem, item, other) } else { 0 }
 
   spec own = if other < count { link(problem, item, slot, other, entry(slots, other)) } else { 0 }
   claim 0
     <= partial_price(problem, slots, item, slot, count) - own
-    <= (weight(problem, item, count) - between) * longest + entry(problem.move_charges, item)
+    <= (weight(problem, item, count) - with_other) * longest + entry(problem.move_charges, item)
 
   keeps_limits(problem)
   if count > 0 {
@@ -153,9 +176,9 @@ proof fn saving_is_bounded(problem: Problem, slots: [Int], a: Int, b: Int, longe
   links_are_bounded(problem, slots, a, slots[b], count, b, longest)
   links_are_bounded(problem, slots, b, slots[a], count, a, longest)
   links_are_bounded(problem, slots, b, slots[b], count, a, longest)
-  spec between = traffic_between(problem, a, b) + traffic_between(problem, b, a)
-  prove 0 <= link(problem, a, slots[a], b, slots[b]) <= between * longest
-  prove 0 <= link(problem, a, slots[b], b, slots[a]) <= between * longest
+  spec own = between(problem, a, b)
+  prove 0 <= link(problem, a, slots[a], b, slots[b]) <= own * longest
+  prove 0 <= link(problem, a, slots[b], b, slots[a]) <= own * longest
 }
 
 // What an item receives from the first count items, itself included.
@@ -220,5 +243,145 @@ pub proof fn savings_are_bounded(problem: Problem, heaviest: Int, longest: Int, 
     if other >= count { stand_in_has_no_weight(problem, other, count) }
     prove (weight(problem, item, count) + weight(problem, other, count)) * longest
       <= 2 * heaviest * longest
+  }
+}
+
+// All the traffic between two occupants.
+pub spec fn between(problem: Problem, a: Int, b: Int) -> Int {
+  traffic_between(problem, a, b) + traffic_between(problem, b, a)
+}
+
+// An occupant's weight includes its traffic with any three others.
+proof fn weight_has_three(problem: Problem, item: Int, x: Int, y: Int, z: Int, count: Int) {
+  claim weight(problem, item, count)
+    >= (if 0 <= x < count { between(problem, item, x) } else { 0 })
+      + (if 0 <= y < count and y != x { between(problem, item, y) } else { 0 })
+      + (if 0 <= z < count and z != x and z != y { between(problem, item, z) } else { 0 })
+
+  keeps_limits(problem)
+  if count > 0 { weight_has_three(problem, item, x, y, z, count - 1) }
+}
+
+proof fn two_are_within_sum(numbers: [Int], a: Int, b: Int) {
+  require a != b, every number in numbers { number >= 0 }
+  decreases numbers.size
+  claim entry(numbers, a) + entry(numbers, b) <= numbers.sum()
+
+  if numbers.size > 0 { two_are_within_sum(numbers[..numbers.size - 1], a, b) }
+}
+
+proof fn two_receive_from_others(problem: Problem, a: Int, b: Int, count: Int) {
+  require 0 <= a < problem.item_count, 0 <= b < problem.item_count, a != b
+  require 0 <= count <= problem.item_count
+
+  spec (first, second) = (problem.traffic[a], problem.traffic[b])
+  claim received_by(problem, a, count) + received_by(problem, b, count)
+    <= total_of(problem.traffic[..count])
+      + (if a < count { first[a] + first[b] - first.sum() } else { 0 })
+      + (if b < count { second[a] + second[b] - second.sum() } else { 0 })
+
+  keeps_limits(problem)
+  if count > 0 {
+    two_receive_from_others(problem, a, b, count - 1)
+    two_are_within_sum(problem.traffic[count - 1], a, b)
+  }
+}
+
+// All that two occupants could pay, counting the traffic between them once.
+proof fn two_shares_are_bounded(problem: Problem, a: Int, b: Int) {
+  spec count = problem.item_count
+
+  require 0 <= a < count, b >= 0, a != b
+
+  spec both = weight(problem, a, count) + weight(problem, b, count) - between(problem, a, b)
+  claim both * reach(problem) + entry(problem.move_charges, a) + entry(problem.move_charges, b)
+    <= max_cost
+
+  keeps_limits(problem)
+  if b >= count {
+    stand_in_has_no_weight(problem, b, count)
+    share_is_bounded(problem, a)
+  } else {
+    weight_is_sent_and_received(problem, a, count)
+    weight_is_sent_and_received(problem, b, count)
+    two_receive_from_others(problem, a, b, count)
+    two_are_within_sum(problem.move_charges, a, b)
+    prove both <= total_of(problem.traffic)
+  }
+}
+
+pub proof fn price_is_bounded(problem: Problem, slots: [Int], item: Int, slot: Int, count: Int) {
+  require 0 <= item < problem.item_count, 0 <= count <= problem.item_count
+  claim 0 <= partial_price(problem, slots, item, slot, count) <= max_cost
+
+  keeps_limits(problem)
+  share_is_bounded(problem, item)
+  weight_grows(problem, item, count, problem.item_count)
+  links_are_bounded(problem, slots, item, slot, count, count, reach(problem))
+  prove weight(problem, item, count) * reach(problem)
+    <= weight(problem, item, problem.item_count) * reach(problem)
+}
+
+proof fn weight_grows(problem: Problem, item: Int, count: Int, more: Int) {
+  require 0 <= count <= more
+  claim weight(problem, item, count) <= weight(problem, item, more)
+
+  keeps_limits(problem)
+  if count < more { weight_grows(problem, item, count, more - 1) }
+}
+
+// The traffic that a swap of a and b changes for another pair could all go the longest distance.
+pub proof fn nearby_traffic_is_bounded(problem: Problem, a: Int, b: Int, item: Int, other: Int) {
+  require 0 <= a < problem.item_count, b >= 0, a != b, 0 <= item < other
+
+  spec with_a = between(problem, a, item) + between(problem, a, other)
+  spec with_b = between(problem, b, item) + between(problem, b, other)
+  claim if (item == a or item == b) and (other == a or other == b) {
+    between(problem, a, b) * reach(problem) <= max_cost
+  } else {
+    (with_a + with_b) * reach(problem) <= max_cost
+  }
+
+  spec count = problem.item_count
+  keeps_limits(problem)
+  two_shares_are_bounded(problem, a, b)
+  weight_has_three(problem, a, item, other, b, count)
+  weight_has_three(problem, b, item, other, a, count)
+  spec both = weight(problem, a, count) + weight(problem, b, count) - between(problem, a, b)
+  if (item == a or item == b) and (other == a or other == b) {
+    prove between(problem, a, b) <= both
+  } else {
+    prove with_a + with_b <= both
+  }
+}
+
+// What a swap saves apart from the traffic between its two occupants.
+pub proof fn rest_of_saving_is_bounded(problem: Problem, slots: [Int], a: Int, b: Int) {
+  spec count = problem.item_count
+
+  require 0 <= a < count <= slots.size, 0 <= b < slots.size, a != b
+
+  spec own = link(problem, a, slots[a], b, slots[b]) - link(problem, a, slots[b], b, slots[a])
+  spec most = max_cost - between(problem, a, b) * reach(problem)
+  claim -most <= pricing.predicted_saving(problem, slots, a, b) - own <= most
+
+  keeps_limits(problem)
+  two_shares_are_bounded(problem, a, b)
+  links_are_bounded(problem, slots, a, slots[a], count, b, reach(problem))
+  links_are_bounded(problem, slots, a, slots[b], count, b, reach(problem))
+  links_are_bounded(problem, slots, b, slots[a], count, a, reach(problem))
+  links_are_bounded(problem, slots, b, slots[b], count, a, reach(problem))
+}
+
+// Any one amount could go any one distance.
+pub proof fn products_are_bounded(problem: Problem, a: Int, b: Int, length: Int) {
+  require -reach(problem) <= length <= reach(problem)
+  claim -max_cost <= cell(problem.traffic, a, b) * length <= max_cost
+  claim 0 <= cell(problem.traffic, a, b)
+    and cell(problem.traffic, a, b) * reach(problem) <= max_cost
+
+  keeps_limits(problem)
+  if 0 <= a < problem.item_count {
+    prove cell(problem.traffic, a, b) <= problem.traffic[a].sum() <= total_of(problem.traffic)
   }
 }

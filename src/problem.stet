@@ -1,4 +1,6 @@
 // What the user asks for: which placements are valid, and what each one costs.
+import ./limits
+import ./pricing
 import ./scans { run_size }
 
 // Updating a saving passes through up to four times the largest cost, which has to fit in an Int.
@@ -267,6 +269,12 @@ internal fn Problem.move_charge(self, item: Int, slot: Int) -> Int {
 
 // The part of an item's cost in a slot that doesn't depend on where the others are.
 internal fn Problem.cost_alone(self, item: Int, slot: Int) -> Int {
+  require 0 <= item < @item_count, 0 <= slot < @slot_count
+  claim result == pricing.alone(self, item, slot)
+  claim never panics
+
+  proof limits.price_is_bounded(self, [], item, slot, 0)
+  proof limits.keeps_limits(self)
   @move_charge(item, slot) + @traffic[item][item] * @distances[slot][slot]
 }
 
@@ -274,6 +282,7 @@ internal fn Problem.cost_alone(self, item: Int, slot: Int) -> Int {
 pub fn Problem.cost(self, slots: [Int]) -> Int fails BadPlacement {
   claim succeeds == @is_valid(slots)
   claim if succeeds { result == @true_cost(slots) }
+  claim never panics
 
   @check(slots)
   sent = scans.for_each_row(slots.size, item => @sending_cost(slots, item))
@@ -284,6 +293,9 @@ pub fn Problem.cost(self, slots: [Int]) -> Int fails BadPlacement {
         + range_list(0, @item_count).sum(other => @traffic_cost(slots, done, other))
     )
 
+    proof limits.first_costs_fit(self, slots, item + 1)
+    proof limits.first_costs_fit(self, slots, item)
+    proof limits.sent_cost_fits(self, slots, item, slots.size)
     total += @move_charge(item, slot) + sent[item]
   }
 
@@ -294,7 +306,9 @@ pub fn Problem.cost(self, slots: [Int]) -> Int fails BadPlacement {
 simd fn Problem.sending_cost(self, slots: [Int], item: Int) -> Int {
   proved require @is_valid(slots), 0 <= item < slots.size
   claim result == range_list(0, @item_count).sum(other => @traffic_cost(slots, item, other))
+  claim never panics
 
+  proof limits.keeps_limits(self)
   (amounts, distances) = (@traffic[item], @distances[slots[item]])
   var total = 0, at: Size = 0
   while at < slots.size {
@@ -307,6 +321,8 @@ simd fn Problem.sending_cost(self, slots: [Int], item: Int) -> Int {
       for other in at..end {
         invariant total == range_list(0, other).sum(done => @traffic_cost(slots, item, done))
 
+        proof limits.sent_cost_fits(self, slots, item, other + 1)
+        proof limits.sent_cost_fits(self, slots, item, other)
         if amounts[other] != 0 { total += amounts[other] * distances[slots[other]] }
       }
     }

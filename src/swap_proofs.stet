@@ -54,6 +54,21 @@ spec fn is_shift_for(problem: Problem, slot_of: [Int], a: Int, b: Int, shift: Sh
     }
 }
 
+spec fn is_arrival(problem: Problem, partner: Int, there: Int, shift: Shift) -> Bool {
+  shift.sent.size == problem.item_count
+    and shift.received.size == problem.item_count
+    and shift.outward.size == problem.slot_count
+    and shift.inward.size == problem.slot_count
+    and (every item in 0..problem.item_count {
+      shift.sent[item] == traffic_between(problem, item, partner)
+        and shift.received[item] == traffic_between(problem, partner, item)
+    })
+    and every slot in 0..problem.slot_count {
+      shift.outward[slot] == distance(problem, slot, there)
+        and shift.inward[slot] == distance(problem, there, slot)
+    }
+}
+
 spec fn price_change(shift: Shift, occupant: Int, slot: Int) -> Int {
   entry(shift.sent, occupant) * entry(shift.outward, slot)
     + entry(shift.received, occupant) * entry(shift.inward, slot)
@@ -277,5 +292,197 @@ proof fn shifted_savings_are_right(
     }
   } by {
     shift_is_saving_change(problem, slot_of, a, b, shift, item, occupant)
+  }
+}
+
+spec fn is_within(number: Int, most: Int) -> Bool { -most <= number <= most }
+
+// A price can have two products added to it without overflow.
+spec fn can_add(price: Int, first: Int, second: Int) -> Bool {
+  is_within(price, max_cost) and is_within(first, max_cost) and is_within(second, max_cost)
+}
+
+spec fn has_room_to_shift(prices: [List<Int>], shift: Shift) -> Bool {
+  prices.size <= min(shift.sent.size, shift.received.size) and every item, row in prices {
+    row.size == shift.outward.size and row.size == shift.inward.size and every slot, price in row {
+      can_add(
+        price,
+        shift.sent[item] * shift.outward[slot],
+        shift.received[item] * shift.inward[slot],
+      )
+    }
+  }
+}
+
+// A saving can be corrected without overflow.
+spec fn can_correct(saving: Int, shift: Shift, slot_of: [Int], a: Int, b: Int) -> Bool {
+  (here, there) = (entry(slot_of, a), entry(slot_of, b))
+  sent = entry(shift.sent, a) - entry(shift.sent, b)
+  received = entry(shift.received, a) - entry(shift.received, b)
+  outward = entry(shift.outward, here) - entry(shift.outward, there)
+  inward = entry(shift.inward, here) - entry(shift.inward, there)
+  is_within(sent, max_cost)
+    and is_within(received, max_cost)
+    and is_within(outward, 2 * max_cost)
+    and is_within(inward, 2 * max_cost)
+    and is_within(sent * outward, 2 * max_cost)
+    and is_within(received * inward, 2 * max_cost)
+    and is_within(saving + sent * outward + received * inward, 4 * max_cost)
+}
+
+spec fn has_room_to_correct(savings: [List<Int>], slot_of: [Int], shift: Shift) -> Bool {
+  savings.size == slot_of.size
+    and slot_of.size <= min(shift.sent.size, shift.received.size)
+    and (every occupant, row in savings {
+      every stand_in in row.size..occupant {
+        shift.sent[stand_in] == 0 and shift.received[stand_in] == 0
+      }
+    })
+    and (every slot in slot_of { 0 <= slot < min(shift.outward.size, shift.inward.size) })
+    and every occupant, row in savings {
+      every item, saving in row { can_correct(saving, shift, slot_of, item, occupant) }
+    }
+}
+
+proof fn product_is_bounded(a: Int, b: Int, most_a: Int, most_b: Int) {
+  require is_within(a, most_a), is_within(b, most_b)
+  claim is_within(a * b, most_a * most_b)
+}
+
+proof fn prices_can_shift(
+  problem: Problem,
+  slot_of: [Int],
+  a: Int,
+  b: Int,
+  shift: Shift,
+  prices: [List<Int>],
+) {
+  require has_a_slot_for_each(problem, slot_of), is_shift_for(problem, slot_of, a, b, shift)
+  require prices_are_right(problem, slot_of, prices)
+  claim has_room_to_shift(prices, shift)
+
+  limits.keeps_limits(problem)
+  prove every item in 0..problem.item_count, slot in 0..problem.slot_count {
+    can_add(
+      prices[item][slot],
+      shift.sent[item] * shift.outward[slot],
+      shift.received[item] * shift.inward[slot],
+    )
+  } by {
+    spec reach = limits.reach(problem)
+    limits.price_is_bounded(problem, slot_of, item, slot, problem.item_count)
+    limits.products_are_bounded(problem, item, a, 0)
+    limits.products_are_bounded(problem, item, b, 0)
+    limits.products_are_bounded(problem, a, item, 0)
+    limits.products_are_bounded(problem, b, item, 0)
+    spec most_sent = max(traffic_between(problem, item, a), traffic_between(problem, item, b))
+    spec most_received = max(traffic_between(problem, a, item), traffic_between(problem, b, item))
+    product_is_bounded(shift.sent[item], shift.outward[slot], most_sent, reach)
+    product_is_bounded(shift.received[item], shift.inward[slot], most_received, reach)
+  }
+}
+
+// The pair that swapped is corrected by up to four times the largest cost, but only if its own
+// traffic saved nothing.
+proof fn own_traffic_offsets_correction(
+  sent: Int,
+  received: Int,
+  there: Int,
+  back: Int,
+  together: Int,
+  reach: Int,
+) {
+  require sent >= 0,
+    received >= 0,
+    0 <= there <= reach,
+    0 <= back <= reach,
+    0 <= together <= 2 * reach
+
+  spec both = sent + received
+  claim is_within(
+    (sent - received) * (there - back) + 2 * both * (there + back - together),
+    4 * both * reach,
+  )
+
+  product_is_bounded(sent, 3 * there + back - 2 * together, sent, 4 * reach)
+  product_is_bounded(received, there + 3 * back - 2 * together, received, 4 * reach)
+}
+
+proof fn saving_can_shift(
+  problem: Problem,
+  slot_of: [Int],
+  a: Int,
+  b: Int,
+  shift: Shift,
+  item: Int,
+  other: Int,
+) {
+  require has_a_slot_for_each(problem, slot_of), is_shift_for(problem, slot_of, a, b, shift)
+  require 0 <= a < problem.item_count, 0 <= b < slot_of.size, a != b
+  require 0 <= item < problem.item_count, item < other < slot_of.size
+
+  spec after = exchanged(slot_of, a, b)
+  spec saving = predicted_saving(problem, slot_of, item, other)
+  claim can_correct(saving, shift, after, item, other)
+
+  spec reach = limits.reach(problem)
+  spec sent = shift.sent[item] - shift.sent[other]
+  spec received = shift.received[item] - shift.received[other]
+  spec outward = shift.outward[after[item]] - shift.outward[after[other]]
+  spec inward = shift.inward[after[item]] - shift.inward[after[other]]
+  limits.keeps_limits(problem)
+  limits.nearby_traffic_is_bounded(problem, a, b, item, other)
+  prove reach <= max_cost and is_within(outward, 2 * reach) and is_within(inward, 2 * reach)
+  product_is_bounded(sent, outward, max(sent, -sent), 2 * reach)
+  product_is_bounded(received, inward, max(received, -received), 2 * reach)
+  if (item == a or item == b) and (other == a or other == b) {
+    spec (here, there) = (slot_of[item], slot_of[other])
+    spec both = limits.between(problem, item, other)
+    spec together = distance(problem, here, here) + distance(problem, there, there)
+    spec detour = distance(problem, here, there) + distance(problem, there, here) - together
+    prove max(sent, -sent) == both and max(received, -received) == both
+    prove sent * outward == both * detour and received * inward == both * detour
+    limits.rest_of_saving_is_bounded(problem, slot_of, item, other)
+    own_traffic_offsets_correction(
+      traffic_between(problem, item, other),
+      traffic_between(problem, other, item),
+      distance(problem, here, there),
+      distance(problem, there, here),
+      together,
+      reach,
+    )
+  } else {
+    spec nearby = limits.between(problem, a, item)
+      + limits.between(problem, a, other)
+      + limits.between(problem, b, item)
+      + limits.between(problem, b, other)
+    spec moved = max(sent, -sent) + max(received, -received)
+    prove moved <= nearby
+    prove moved <= moved * reach <= nearby * reach
+    pricing.prediction_is_exact(problem, slot_of, item, other)
+    limits.cost_is_bounded(problem, slot_of)
+    limits.cost_is_bounded(problem, exchanged(slot_of, item, other))
+  }
+}
+
+proof fn savings_can_shift(
+  problem: Problem,
+  slot_of: [Int],
+  a: Int,
+  b: Int,
+  shift: Shift,
+  savings: [List<Int>],
+) {
+  require has_a_slot_for_each(problem, slot_of), is_shift_for(problem, slot_of, a, b, shift)
+  require 0 <= a < problem.item_count, 0 <= b < slot_of.size, a != b
+  require savings_are_right(problem, slot_of, savings)
+  claim has_room_to_correct(savings, exchanged(slot_of, a, b), shift)
+
+  prove every occupant, row in savings {
+    every item, saving in row {
+      can_correct(saving, shift, exchanged(slot_of, a, b), item, occupant)
+    }
+  } by {
+    saving_can_shift(problem, slot_of, a, b, shift, item, occupant)
   }
 }

@@ -6,7 +6,7 @@ part swap_proofs
 
 import ./limits
 import ./pricing { distance, exchanged, predicted_saving, price, traffic_between }
-import ./problem { BadPlacement, Problem, entry }
+import ./problem { BadPlacement, Problem, entry, max_cost }
 
 // The item goes to the slot, and whatever is there goes to the item's old slot.
 pub data Swap { item: Int, slot: Int, saving: Int }
@@ -55,6 +55,7 @@ pub spec fn SwapTable.true_saving(self, item: Int, slot: Int) -> Int? {
 
 // Builds the table for a valid placement. It takes a step for each slot and each pair with traffic.
 pub fn SwapTable.new(problem: Problem, slots: [Int]) -> SwapTable fails BadPlacement {
+  claim never panics
   claim succeeds == problem.is_valid(slots)
   claim if succeeds {
     identical(result.problem, problem) and result.slots() == slots
@@ -87,6 +88,7 @@ pub fn SwapTable.item_in(self, slot: Int) -> Int? {
 pub fn SwapTable.saving(self, item: Int, slot: Int) -> Int? {
   require 0 <= item < @problem.item_count, 0 <= slot < @problem.slot_count
   spec after = after_swap(@slots(), item, slot)
+  claim never panics
   claim (result is not none) == @problem.is_valid(after)
   claim if result is some(saving) {
     saving == @problem.true_cost(@slots()) - @problem.true_cost(after)
@@ -106,6 +108,7 @@ pub fn SwapTable.swap(edit self, item: Int, slot: Int) fails BadPlacement {
   claim succeeds == @problem.is_valid(after)
   claim if succeeds { @slots() == after } else { identical(self, old self) }
   claim identical(@problem, old @problem)
+  claim never panics
 
   other = @occupant_of[slot]
   proof swap_is_exchange(self, item, slot)
@@ -119,9 +122,12 @@ pub fn SwapTable.swap(edit self, item: Int, slot: Int) fails BadPlacement {
   @occupant_of.swap(@slot_of[item], slot)
   @slot_of.swap(item, other)
   prove @slot_of == exchanged(before, item, other)
+  proof limits.cost_is_bounded(@problem, after)
   @cost -= saving
+  proof prices_can_shift(@problem, before, item, other, shift, @prices)
   shift_prices(edit @prices, shift)
   proof shifted_prices_are_right(@problem, before, item, other, shift, old @prices, @prices)
+  proof savings_can_shift(@problem, before, item, other, shift, @savings)
   shift_savings(edit @savings, @slot_of, shift)
   proof shifted_savings_are_right(@problem, before, item, other, shift, old_savings, @savings)
   refresh_savings(edit @savings, @problem, @slot_of, @prices, item)
@@ -158,7 +164,9 @@ pub fn fill_empty_slots(slots: [Int], slot_count: Size) -> (List<Int>, List<Int>
 
 // The traffic from one occupant to another. An item's traffic with itself is priced separately.
 fn flow(problem: Problem, from: Int, to: Int) -> Int {
+  proved require from >= 0, to >= 0
   claim result == traffic_between(problem, from, to)
+  claim never panics
 
   are_two_items = from != to and from < problem.item_count and to < problem.item_count
   if are_two_items { problem.traffic[from][to] } else { 0 }
@@ -168,11 +176,8 @@ fn prices_for(problem: Problem, slot_of: [Int]) -> List<List<Int>> {
   proved require has_a_slot_for_each(problem, slot_of)
   claim prices_are_right(problem, slot_of, result)
 
-  distances = problem.distances
-  var prices = List.filled_by(problem.item_count, item => {
-    List.filled_by(problem.slot_count, slot => problem.cost_alone(item, slot))
-  })
-
+  proof limits.keeps_limits(problem)
+  var prices = prices_alone(problem)
   for partner in 0..problem.item_count {
     invariant every item in 0..problem.item_count {
       every slot in 0..problem.slot_count {
@@ -180,18 +185,49 @@ fn prices_for(problem: Problem, slot_of: [Int]) -> List<List<Int>> {
       }
     }
 
-    there = slot_of[partner]
-    sent = List.filled_by(problem.item_count, item => flow(problem, item, partner))
-    received = List.filled_by(problem.item_count, item => flow(problem, partner, item))
-    shift_prices(edit prices, Shift {
-      sent,
-      received,
-      outward: distances.map(row => row[there]),
-      inward: distances[there],
-    })
+    shift = arrival(problem, partner, slot_of[partner])
+    prove every item in 0..problem.item_count, slot in 0..problem.slot_count {
+      can_add(
+        prices[item][slot],
+        shift.sent[item] * shift.outward[slot],
+        shift.received[item] * shift.inward[slot],
+      )
+    } by {
+      limits.price_is_bounded(problem, slot_of, item, slot, partner)
+      limits.products_are_bounded(problem, item, partner, shift.outward[slot])
+      limits.products_are_bounded(problem, partner, item, shift.inward[slot])
+    }
+
+    shift_prices(edit prices, shift)
   }
 
   prices
+}
+
+fn prices_alone(problem: Problem) -> List<List<Int>> {
+  claim is_grid(problem, result) and every item, row in result {
+    every slot, each in row { each == pricing.alone(problem, item, slot) }
+  }
+
+  claim never panics
+
+  List.filled_by(problem.item_count, item => {
+    List.filled_by(problem.slot_count, slot => problem.cost_alone(item, slot))
+  })
+}
+
+// How the prices change when a partner is put in a slot.
+fn arrival(problem: Problem, partner: Int, there: Int) -> Shift {
+  proved require partner >= 0, 0 <= there < problem.slot_count
+  claim is_arrival(problem, partner, there, result)
+  claim never panics
+
+  Shift {
+    sent: List.filled_by(problem.item_count, item => flow(problem, item, partner)),
+    received: List.filled_by(problem.item_count, item => flow(problem, partner, item)),
+    outward: problem.distances.map(row => row[there]),
+    inward: problem.distances[there],
+  }
 }
 
 fn savings_for(problem: Problem, slot_of: [Int], prices: [List<Int>]) -> List<List<Int>> {
@@ -208,6 +244,8 @@ fn savings_for(problem: Problem, slot_of: [Int], prices: [List<Int>]) -> List<Li
 // Adds a × xs + b × ys to a row.
 fn add_scaled(edit row: [Int], a: Int, xs: [Int], b: Int, ys: [Int]) {
   require xs.size == row.size, ys.size == row.size
+  proved require every at in 0..row.size { can_add(row[at], a * xs[at], b * ys[at]) }
+  claim never panics
   claim every at in 0..row.size { row[at] == (old row)[at] + a * xs[at] + b * ys[at] }
 
   if a == 0 and b == 0 { return }
@@ -224,9 +262,13 @@ fn saving_from_prices(
   proved require has_a_slot_for_each(problem, slot_of), prices_are_right(problem, slot_of, prices)
   proved require 0 <= item < problem.item_count, item < occupant < problem.slot_count
   claim result == predicted_saving(problem, slot_of, item, occupant)
+  claim never panics
 
   here = slot_of[item]
   there = slot_of[occupant]
+  proof limits.keeps_limits(problem)
+  proof limits.price_is_bounded(problem, slot_of, item, here, problem.item_count)
+  proof limits.price_is_bounded(problem, slot_of, item, there, problem.item_count)
   item_saves = prices[item][here] - prices[item][there]
   if occupant >= problem.item_count {
     proof pricing.stand_in_is_free(problem, slot_of, occupant, here, problem.item_count)
@@ -234,10 +276,14 @@ fn saving_from_prices(
   }
 
   // Each price supposes that the other item stays put, so their own traffic needs correcting.
+  proof limits.price_is_bounded(problem, slot_of, occupant, here, problem.item_count)
+  proof limits.price_is_bounded(problem, slot_of, occupant, there, problem.item_count)
+  proof limits.nearby_traffic_is_bounded(problem, item, occupant, item, occupant)
   distances = problem.distances
   apart = distances[here][there] + distances[there][here]
   together = distances[here][here] + distances[there][there]
   between = problem.traffic[item][occupant] + problem.traffic[occupant][item]
+  proof product_is_bounded(between, apart - together, between, 2 * limits.reach(problem))
   item_saves + prices[occupant][there] - prices[occupant][here] - between * (apart - together)
 }
 
@@ -253,7 +299,9 @@ data Shift {
 fn shift_for(problem: Problem, slot_of: [Int], a: Int, b: Int) -> Shift {
   proved require has_a_slot_for_each(problem, slot_of), 0 <= a < slot_of.size, 0 <= b < slot_of.size
   claim is_shift_for(problem, slot_of, a, b, result)
+  claim never panics
 
+  proof limits.keeps_limits(problem)
   count = problem.slot_count
   distances = problem.distances
   from = slot_of[a]
@@ -267,7 +315,9 @@ fn shift_for(problem: Problem, slot_of: [Int], a: Int, b: Int) -> Shift {
 }
 
 fn shift_prices(edit prices: [List<Int>], shift: Shift) {
+  proved require has_room_to_shift(prices, shift)
   claim prices_were_shifted(old prices, prices, shift)
+  claim never panics
 
   for item, edit row in prices {
     add_scaled(edit row, shift.sent[item], shift.outward, shift.received[item], shift.inward)
@@ -278,7 +328,9 @@ fn shift_prices(edit prices: [List<Int>], shift: Shift) {
 simd fn shift_savings(edit savings: [List<Int>], slot_of: [Int], shift: Shift) {
   proved require savings.size == slot_of.size,
     every occupant, row in savings { row.size <= occupant }
+  proved require has_room_to_correct(savings, slot_of, shift)
   claim savings_were_shifted(old savings, savings, slot_of, shift)
+  claim never panics
 
   count = slot_of.size
   sent = shift.sent[..count]
@@ -301,6 +353,8 @@ simd fn shift_savings(edit savings: [List<Int>], slot_of: [Int], shift: Shift) {
     invariant every done in 0..occupant {
       affected.has(done) or (sent[done] == 0 and received[done] == 0)
     }
+
+    invariant every item in affected { sent[item] != 0 or received[item] != 0 }
 
     spec before = row
     if sent[occupant] != 0 or received[occupant] != 0 {
@@ -351,6 +405,7 @@ fn refresh_savings(
 
 // The permitted swap that saves most, even if that's nothing or less, or none if there isn't one.
 pub fn SwapTable.best_swap(self) -> Swap? {
+  claim never panics
   claim if result is some(best) { @predicts_truly(best) and @slots()[best.item] != best.slot }
   claim every item in 0..@problem.item_count {
     every slot in 0..@problem.slot_count {
