@@ -1,4 +1,6 @@
-import ./src/model { Case, dense_case, grid, hub, no_traffic, random_case, random_case_up_to }
+import ./src/model {
+  Case, case_at_the_limit, dense_case, grid, hub, no_traffic, random_case, random_case_up_to,
+}
 import ./src/plain_tabu
 
 // Items 0 and 2 are busy partners, and start at opposite ends of a corridor.
@@ -120,4 +122,18 @@ test "no swap improves a placement that the exact search found before it gave up
   }
 
   expect left_improvable >= 5  // So these cases do need the last swaps.
+}
+
+test "nothing overflows when traffic and charges share the limit" (seed: Int) {
+  case = case_at_the_limit(seed, 6)
+  least = case.valid_placements().map(slots => case.cost(slots)).min() else return
+  solution = solve(case.problem(), Options { swaps: [0, 30][seed.floor_mod(2)], pair_count: 99 })
+  expect solution.is_optimal and solution.cost == least
+}
+
+test "by default, the exact search is tried on up to 16 items" {
+  count = each(16, 17)
+  problem = Problem(no_traffic(count), grid(1, count))
+  expect solve(problem, Options { swaps: 0 }).is_optimal == (count == 16)
+  expect solve(problem, Options { swaps: 0, branches: 1 }).is_optimal
 }

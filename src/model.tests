@@ -1,7 +1,7 @@
 // Random problems, and the spec's rules in their plainest form, for tests to compare with. The
 // rules read only what the user gave, and call none of the package's code.
 import random
-import ./problem { Problem }
+import ./problem { Problem, max_cost }
 
 pub data Case {
   traffic: List<List<Int>>,
@@ -200,4 +200,25 @@ pub fn dense_case(seed: Int, item_count: Int, slot_count: Int) -> Case {
     traffic: List.filled_by(item_count, _ => List.filled_by(item_count, _ => rng.below(100))),
     distances: List.filled_by(slot_count, _ => List.filled_by(slot_count, _ => rng.below(100))),
   }
+}
+
+// A random case with new numbers, whose traffic and charges use up the whole limit on costs.
+// They're in a few large lumps, and each distance is either nothing or the longest.
+pub fn case_at_the_limit(seed: Int, max_slots: Int) -> Case {
+  var case = random_case_up_to(seed, max_slots, 1), rng = random.new(seed)
+  items = case.traffic.size
+  if items == 0 { return case }
+  longest = [1, 1_000_000_000, max_cost / 4][rng.below(3)]
+  case.distances = case.distances.map(row => row.map(length => length * longest))
+  case.traffic = no_traffic(items)
+  case.move_charges.fill(0)
+  for lump in 0..4 {
+    if lump > 0 and not case.move_charges.is_empty() and rng.chance(0.5) {
+      case.move_charges[rng.below(items)] += max_cost / 4
+    } else {
+      case.traffic[rng.below(items)][rng.below(items)] += max_cost / 4 / longest
+    }
+  }
+
+  case
 }

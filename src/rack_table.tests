@@ -82,6 +82,18 @@ test "nothing overflows when a cost reaches the limit" (seed: Int) {
   expect_general_moves(table, problem, 20, seed)
 }
 
+test "nor when traffic and charges share the limit" (seed: Int) {
+  var case = model.case_at_the_limit(seed, 8)
+  longest = case.distances.map(row => row.max() else 0).max() else 0
+  for from, edit row in case.distances {
+    for to, edit length in row { length = longest * Int(from / 2 != to / 2) }
+  }
+
+  problem = case.problem()
+  table = table_for(problem) else panic("these racks suit the table")
+  expect_general_moves(table, problem, 20, seed)
+}
+
 test "racks that are nearer to each other than inside don't suit the table" {
   distances = model.racks(2, 2).map(row => row.map(length => if length == 1 { 11 } else { length }))
   expect table_for(Problem(model.no_traffic(2), distances)) is none
