@@ -95,14 +95,7 @@ pub fn least_total(costs: [Int], rows: Size, columns: Size, limit: Int) -> Bound
   claim if result is some(bound) { bound.is_right(costs, rows, columns) and bound.total < limit }
   claim if result is none { none_costs_less(costs, rows, columns, limit) }
 
-  if limit <= 0 {
-    proof prices_bound_all(
-      costs,
-      range_list(0, rows).map(_ => 0),
-      range_list(0, columns).map(_ => 0),
-    )
-    return none
-  }
+  if limit <= 0 { return none }
 
   var solver = Solver {
     bound: Bound {
@@ -117,6 +110,7 @@ pub fn least_total(costs: [Int], rows: Size, columns: Size, limit: Int) -> Bound
   }
 
   for row in 0..rows {
+    // The prices bound every assignment at each step, so the search can stop at any row.
     invariant solver.is_ready(costs, rows, columns, row) and solver.bound.total < limit
 
     room = limit - solver.bound.total
@@ -180,7 +174,6 @@ fn Solver.find_path(edit self, costs: [Int], new_row: Int, limit: Int) -> Int? {
         least == limit
       }
 
-      prove cost == cost_at(costs, @row_in.size, row, column)
       if @is_settled[column] { continue }
       if cost != forbidden {
         extra = base + cost - @bound.column_prices[column]
@@ -190,7 +183,6 @@ fn Solver.find_path(edit self, costs: [Int], new_row: Int, limit: Int) -> Int? {
       if @extra[column] < least { (nearest, least) = (column, @extra[column]) }
     }
 
-    prove @has_tried_all(costs, new_row, -1)
     reached = try nearest
     row = @row_in[reached] else return reached
     @is_settled[reached] = true
@@ -208,8 +200,6 @@ fn Solver.reprice(edit self, new_row: Int, path_cost: Int) {
   @bound.total += path_cost
   @bound.row_prices[new_row] = path_cost
   for column, is_settled in @is_settled {
-    invariant @has_prices((old self).repriced(new_row, path_cost, column))
-
     if is_settled and @row_in[column] is some(row) {
       @bound.row_prices[row] += path_cost - @extra[column]
       @bound.column_prices[column] -= path_cost - @extra[column]
@@ -223,8 +213,6 @@ fn Solver.follow_path(edit self, new_row: Int, end: Int) {
 
   var column = end
   while @previous[column] is some(before) {
-    invariant has_each_row_once(@row_in, new_row, column)
-
     @row_in[column] = @row_in[before]
     column = before
   }

@@ -22,7 +22,6 @@ proof fn chosen_prices_are_some(prices: [Int], chosen: [Int]) {
     spec rest = chosen[..chosen.size - 1]
     spec others = prices.with_item_at(chosen[chosen.size - 1], 0)
     chosen_prices_are_some(others, rest)
-    sum_same(rest, column => entry(prices, column), column => entry(others, column))
   }
 }
 

@@ -121,8 +121,6 @@ fn Comparison.load_traffic(edit self) {
 
   traffic = @problem.traffic
   for block in 0..@item_blocks {
-    invariant @has_traffic(block, 0)
-
     for partner in 0..traffic.size {
       invariant @has_traffic(block, partner)
 
@@ -287,7 +285,6 @@ pub simd fn Comparison.compare(
     )
     if item >= @problem.item_count {
       pricing.stand_in_is_free(@problem, slot_of, item, to, @problem.item_count)
-      pricing.stand_in_is_free(@problem, slot_of, item, origin, @problem.item_count)
     }
   }
 }
@@ -345,11 +342,6 @@ inline fn Comparison.start_prices(edit self, from: Size, to: Size) {
 
     prices =
       W.minus(@far_prices[to * @item_blocks + block], @far_prices[from * @item_blocks + block])
-    prove if W.is_exact() {
-      every k in 0..16 {
-        W.in_sum(prices[k]) == @far_price_at(to, block, k) - @far_price_at(from, block, k)
-      }
-    }
   }
 }
 
@@ -468,7 +460,6 @@ inline fn Comparison.list(edit self, block: Int, changed: u16, count: Int) -> In
 
   prove lanes == 0
   prove lists_lanes(places[..lane_count], block, changed, 16)
-  prove lists_lanes(@listed[count..count + lane_count], block, changed, 16)
   count + lane_count
 }
 
@@ -486,13 +477,6 @@ inline fn Comparison.add_block(edit self, partners: Int) {
 
   @add_eight(partners, 0)
   @add_eight(partners, 1)
-  prove every item in 0..16 * @item_blocks {
-    pulls<W>(@problem, @lengths, item, first, first + 16)
-      == pulls<W>(@problem, @lengths, item, first, first + 8)
-        + pulls<W>(@problem, @lengths, item, first + 8, first + 16)
-  } by {
-    tile_pricing.pulls_join<W>(@problem, @lengths, item, first, first + 8, first + 16)
-  }
 }
 
 inline fn Comparison.add_eight(edit self, partners: Int, half: Int) {
@@ -509,12 +493,6 @@ inline fn Comparison.add_eight(edit self, partners: Int, half: Int) {
   crossed = @crossed[partners]
   traffic = @traffic.chunk(2 * partners + half, 8 * count)
   for block, is_linked in @is_linked.chunk(2 * partners + half, count) {
-    invariant @has_pulled(
-      old @prices,
-      block,
-      item => pulls<W>(@problem, @lengths, item, first, first + 8),
-    )
-
     if not is_linked {
       prove every item in 16 * block..16 * block + 16 {
         if W.is_exact() { pulls<W>(@problem, @lengths, item, first, first + 8) == 0 }

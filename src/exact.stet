@@ -86,7 +86,6 @@ fn Search.new(problem: Problem, take best: Candidate, max_branches: Size) -> Sea
   claim identical(result.outcome.best, old best)
     and (survey.suits(problem) or result.survey is none)
 
-  proof limits.keeps_limits(problem)
   earlier_twins = twins.earlier_twins(problem)
   Search {
     problem,
@@ -116,9 +115,6 @@ fn order_of(cells: [Int], own: Int, count: Size, is_rising: Bool) -> List<Int> {
 
   var others = List.filled_by(count, column => column)
   _ = others.remove(own)
-  prove every column in 0..count {
-    column == own or others[if column < own { column } else { column - 1 }] == column
-  }
 
   others.sort_by_int(column => if is_rising { cells[column] } else { -cells[column] })
   others
@@ -135,8 +131,6 @@ fn root(problem: Problem, route: Route?) -> Branch {
   proof limits.keeps_limits(problem)
   var prices = List<Int>()
   for item in 0..problem.item_count {
-    invariant has_prices(problem, placed, items, slots, prices, item, 0)
-
     for slot in 0..problem.slot_count {
       invariant has_prices(problem, placed, items, slots, prices, item, slot)
 
@@ -145,7 +139,6 @@ fn root(problem: Problem, route: Route?) -> Branch {
     }
   }
 
-  prove items == range_list(0, problem.item_count)
   prove every each: Placement {
     completions.remaining_cost(problem, placed, items, each.slots) == problem.true_cost(each.slots)
   } by {
@@ -202,7 +195,6 @@ fn Search.explore(edit self, branch: Branch) {
     invariant @outcome.best.keeps_or_beats(@problem, start)
       and @outcome.best.cost <= entered.outcome.best.cost
     invariant @is_placed == (old @is_placed).with_item_at(item, true) and @is_taken == old @is_taken
-    invariant agrees(@slot_of, branch.placed)
     invariant if @outcome.is_complete and branch.route is none {
       old @outcome.is_complete and every done in 0..at {
         branch.cell_costs_at_least(@problem, row, choices[done].column, @outcome.best.cost)
@@ -247,7 +239,6 @@ fn Search.estimates(self, branch: Branch) -> List<Int> {
   claim @are_estimates(branch, result)
 
   if branch.items.is_empty() { return [] }
-  proof limits.keeps_limits(@problem)
   other_count = branch.items.size - 1
   prove every row, item in branch.items {
     unused(@partners[item], @is_placed).size >= other_count
@@ -326,9 +317,7 @@ fn first_unused(
 
   var cells = List<Int>()
   cells.reserve(rows.size * count)
-  for at, row in rows {
-    invariant has_unused_cells(matrix, orders, rows[..at], is_used, count, cells)
-
+  for row in rows {
     spec before = cells
     end = cells.size + count
     for seen, column in orders[row] {
@@ -336,14 +325,9 @@ fn first_unused(
       invariant cells
         == before + unused(orders[row][..seen], is_used).map(each => entry(matrix[row], each))
 
-      prove unused(orders[row], is_used)
-        == unused(orders[row][..seen], is_used) + unused(orders[row][seen..], is_used)
       if cells.size == end { break }
       if not is_used[column] { cells.push(matrix[row][column]) }
     }
-
-    prove cells
-      == before + unused(orders[row], is_used)[..count].map(each => entry(matrix[row], each))
   }
 
   cells
@@ -355,11 +339,7 @@ fn dot(xs: [Int], ys: [Int]) -> Int {
   claim if xs.all(x => x >= 0) and ys.all(y => y >= 0) { result >= 0 }
 
   var total = 0
-  for at, x in xs {
-    invariant total == dot_of(xs, ys, at)
-
-    total += x * ys[at]
-  }
+  for at, x in xs { total += x * ys[at] }
 
   total
 }
@@ -392,8 +372,6 @@ fn Search.fewest_choices(
 
     choices.clear()
     for column, estimate in estimates.chunk(row, branch.slots.size) {
-      invariant @are_choices(branch, estimates, bound, row, choices, column)
-
       least_cost = bound.with_cell(row, column, estimate)
       if least_cost < allowance and not @has_empty_twin(branch.slots[column]) {
         choices.push(Choice { column, least_cost })

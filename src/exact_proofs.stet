@@ -158,7 +158,6 @@ proof fn estimate_is_no_more_than_share(
   spec partners = unused(state.partners[item], state.is_placed)
   spec nearest = unused(state.neighbors[slot], state.is_taken)
   spec chosen = partners.map(other => entry(slots, other))
-  limits.keeps_limits(problem)
   unused_are_in_order(
     problem.traffic[item],
     state.partners[item],
@@ -175,9 +174,6 @@ proof fn estimate_is_no_more_than_share(
     branch.slots,
     column,
   )
-  prove every other in partners { nearest.has(slots[other]) } by {
-    prove not branch.placed.has(slots[other])
-  }
 
   rearranging.nearest_cost_least(
     problem.traffic[item],
@@ -249,9 +245,7 @@ proof fn completion_is_assignment(
   claim branch.cost + assignment.total_of(estimates, branch.slots.size, chosen, chosen.size)
     <= state.problem.true_cost(each.slots)
 
-  prove every item in branch.items { branch.slots.has(each.slots[item]) } by {
-    prove not branch.placed.has(each.slots[item])
-  }
+  prove every item in branch.items { branch.slots.has(each.slots[item]) }
 
   estimates_add_up_to_less(state, branch, estimates, each.slots, chosen, chosen.size)
   limits.cost_is_bounded(state.problem, each.slots)
@@ -270,9 +264,6 @@ proof fn total_bounds_branch(state: Search, branch: Branch, estimates: [Int], li
     }
   } by {
     completion_is_assignment(state, branch, estimates, each)
-    spec found = Assignment { chosen: branch.columns_in(each.slots) }
-    prove assignment.total_of(estimates, branch.slots.size, found.chosen, branch.items.size)
-      >= limit
   }
 }
 
@@ -405,9 +396,7 @@ proof fn choices_cover_branch(
   prove every each: Placement {
     if completes(problem, branch.placed, each.slots) { problem.true_cost(each.slots) >= cost }
   } by {
-    prove not branch.placed.has(each.slots[item])
     slot_is_covered(state, branch, row, each.slots[item], cost)
-    prove completes(problem, branch.placed.with_item_at(item, each.slots[item]), each.slots)
   }
 }
 

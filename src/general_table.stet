@@ -51,7 +51,6 @@ pub GeneralTable is Table {
     @banned_until[move.item][from] = bans.item_until
     if move.other < @problem.item_count { @banned_until[move.other][to] = bans.other_until }
     edit savings = @savings else panic("a round has started")
-    prove after_swap(savings.slots(), move.item, to) == seating.slot_of[..@problem.item_count]
     savings.swap(move.item, to) catch e { panic("the table offers only permitted swaps: {e}") }
   }
 }

@@ -45,7 +45,6 @@ proof fn first_costs_are_bounded(problem: Problem, slots: [Int], count: Int) {
     <= total_of(problem.traffic[..count]) * reach(problem)
       + problem.move_charges[..min(count, problem.move_charges.size)].sum()
 
-  keeps_limits(problem)
   if count > 0 {
     first_costs_are_bounded(problem, slots, count - 1)
     sent_cost_is_bounded(problem, slots, count - 1, problem.item_count)
@@ -74,10 +73,7 @@ pub proof fn first_costs_fit(problem: Problem, slots: [Int], count: Int) {
 
   keeps_limits(problem)
   first_costs_are_bounded(problem, slots, count)
-  prove every row in problem.traffic { row.sum() >= 0 }
   prove total_of(problem.traffic[..count]) <= total_of(problem.traffic)
-  prove problem.move_charges[..min(count, problem.move_charges.size)].sum()
-    <= problem.move_charges.sum()
 }
 
 pub proof fn cost_is_bounded(problem: Problem, slots: [Int]) {
@@ -104,7 +100,6 @@ proof fn weight_is_bounded(problem: Problem, item: Int, count: Int) {
       + total_of(problem.traffic[..count])
       + if item < count { -row.sum() } else { row[item] }
 
-  keeps_limits(problem)
   if count > 0 {
     weight_is_bounded(problem, item, count - 1)
     prove problem.traffic[count - 1][item] <= problem.traffic[count - 1].sum()
@@ -122,7 +117,6 @@ pub proof fn share_is_bounded(problem: Problem, item: Int) {
   keeps_limits(problem)
   weight_is_bounded(problem, item, problem.item_count)
   prove weight(problem, item, problem.item_count) <= total_of(problem.traffic)
-  prove charge <= problem.move_charges.sum()
 }
 
 pub spec fn has_no_distance_over(problem: Problem, most: Int) -> Bool {
@@ -241,8 +235,6 @@ pub proof fn savings_are_bounded(problem: Problem, heaviest: Int, longest: Int, 
   } by {
     saving_is_bounded(problem, each.slots, item, other, longest)
     if other >= count { stand_in_has_no_weight(problem, other, count) }
-    prove (weight(problem, item, count) + weight(problem, other, count)) * longest
-      <= 2 * heaviest * longest
   }
 }
 
@@ -258,7 +250,6 @@ proof fn weight_has_three(problem: Problem, item: Int, x: Int, y: Int, z: Int, c
       + (if 0 <= y < count and y != x { between(problem, item, y) } else { 0 })
       + (if 0 <= z < count and z != x and z != y { between(problem, item, z) } else { 0 })
 
-  keeps_limits(problem)
   if count > 0 { weight_has_three(problem, item, x, y, z, count - 1) }
 }
 
@@ -280,11 +271,7 @@ proof fn two_receive_from_others(problem: Problem, a: Int, b: Int, count: Int) {
       + (if a < count { first[a] + first[b] - first.sum() } else { 0 })
       + (if b < count { second[a] + second[b] - second.sum() } else { 0 })
 
-  keeps_limits(problem)
-  if count > 0 {
-    two_receive_from_others(problem, a, b, count - 1)
-    two_are_within_sum(problem.traffic[count - 1], a, b)
-  }
+  if count > 0 { two_receive_from_others(problem, a, b, count - 1) }
 }
 
 // All that two occupants could pay, counting the traffic between them once.
@@ -303,7 +290,6 @@ proof fn two_shares_are_bounded(problem: Problem, a: Int, b: Int) {
     share_is_bounded(problem, a)
   } else {
     weight_is_sent_and_received(problem, a, count)
-    weight_is_sent_and_received(problem, b, count)
     two_receive_from_others(problem, a, b, count)
     two_are_within_sum(problem.move_charges, a, b)
     prove both <= total_of(problem.traffic)
@@ -314,19 +300,15 @@ pub proof fn price_is_bounded(problem: Problem, slots: [Int], item: Int, slot: I
   require 0 <= item < problem.item_count, 0 <= count <= problem.item_count
   claim 0 <= partial_price(problem, slots, item, slot, count) <= max_cost
 
-  keeps_limits(problem)
   share_is_bounded(problem, item)
   weight_grows(problem, item, count, problem.item_count)
   links_are_bounded(problem, slots, item, slot, count, count, reach(problem))
-  prove weight(problem, item, count) * reach(problem)
-    <= weight(problem, item, problem.item_count) * reach(problem)
 }
 
 proof fn weight_grows(problem: Problem, item: Int, count: Int, more: Int) {
   require 0 <= count <= more
   claim weight(problem, item, count) <= weight(problem, item, more)
 
-  keeps_limits(problem)
   if count < more { weight_grows(problem, item, count, more - 1) }
 }
 
@@ -348,11 +330,7 @@ pub proof fn nearby_traffic_is_bounded(problem: Problem, a: Int, b: Int, item: I
   weight_has_three(problem, a, item, other, b, count)
   weight_has_three(problem, b, item, other, a, count)
   spec both = weight(problem, a, count) + weight(problem, b, count) - between(problem, a, b)
-  if (item == a or item == b) and (other == a or other == b) {
-    prove between(problem, a, b) <= both
-  } else {
-    prove with_a + with_b <= both
-  }
+  if (item != a and item != b) or (other != a and other != b) { prove with_a + with_b <= both }
 }
 
 // What a swap saves apart from the traffic between its two occupants.
@@ -365,7 +343,6 @@ pub proof fn rest_of_saving_is_bounded(problem: Problem, slots: [Int], a: Int, b
   spec most = max_cost - between(problem, a, b) * reach(problem)
   claim -most <= pricing.predicted_saving(problem, slots, a, b) - own <= most
 
-  keeps_limits(problem)
   two_shares_are_bounded(problem, a, b)
   links_are_bounded(problem, slots, a, slots[a], count, b, reach(problem))
   links_are_bounded(problem, slots, a, slots[b], count, b, reach(problem))

@@ -64,8 +64,6 @@ pub fn shaken(problem: Problem, slots: [Int], move_count: Int, edit rng: random.
 
   var matching = Matching(problem, slots)
   for _ in 0..move_count {
-    invariant matching.is_sound(problem) and matching.is_full()
-
     item = rng.below(problem.item_count)
     choices = List
       .filled_by(problem.slot_count, slot => slot)
@@ -87,8 +85,6 @@ fn Matching.new(problem: Problem, wanted: [Int]) -> Matching {
   }
 
   for item, slot in wanted {
-    invariant matching.is_sound(problem)
-    invariant every later in item..problem.item_count { matching.slot_of[later] is none }
     invariant if problem.is_valid(wanted) {
       (every done in 0..item { matching.slot_of[done] == wanted[done] })
         and every later in item..wanted.size { matching.item_in[wanted[later]] is none }
@@ -142,7 +138,6 @@ fn Matching.fit_in(edit self, problem: Problem, newcomer: Int, off_limits: Int? 
   var wanted_by: List<Int?> = List.filled(problem.slot_count, none)
   var items: List<Int> = [newcomer], next = 0
   while next < items.size {
-    invariant 0 <= next <= items.size and identical(self, old self)
     invariant @has_searched(problem, newcomer, items, wanted_by)
     invariant every done in 0..next {
       was_tried(problem, items[done], problem.slot_count, off_limits, wanted_by)
@@ -151,12 +146,7 @@ fn Matching.fit_in(edit self, problem: Problem, newcomer: Int, off_limits: Int? 
     item = items[next]
     next += 1
     for slot, is_permitted in problem.is_permitted[item] {
-      invariant next <= items.size and items[next - 1] == item and identical(self, old self)
-      invariant @has_searched(problem, newcomer, items, wanted_by)
       invariant was_tried(problem, item, slot, off_limits, wanted_by)
-      invariant every done in 0..next - 1 {
-        was_tried(problem, items[done], problem.slot_count, off_limits, wanted_by)
-      }
 
       if not is_permitted or slot == off_limits or wanted_by[slot] is not none { continue }
       wanted_by[slot] = item
@@ -165,7 +155,6 @@ fn Matching.fit_in(edit self, problem: Problem, newcomer: Int, off_limits: Int? 
         return
       }
 
-      proof pigeonhole_in_range(items, each => each, 0, problem.item_count)
       items.push(occupant)
     }
   }

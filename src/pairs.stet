@@ -59,7 +59,6 @@ pub fn costliest_pairs(problem: Problem, slots: [Int], count: Size) -> List<Pair
       invariant seen == if at == 0 { 0 } else { receivers[at - 1] + 1 }
       invariant is_shortlist(pairs, problem, slots, count, least, sender, seen)
 
-      prove every quiet in seen..Int(receiver) { problem.traffic[sender][quiet] == 0 }
       proof passes_quiet_cells(pairs, problem, slots, count, least, sender, seen, receiver)
       spec seen = receiver + 1
 
@@ -70,7 +69,6 @@ pub fn costliest_pairs(problem: Problem, slots: [Int], count: Size) -> List<Pair
       if cost >= least { pairs.push(Pair { first, second, cost }) }
     }
 
-    prove every quiet in seen..slots.size { problem.traffic[sender][quiet] == 0 }
     proof passes_quiet_cells(pairs, problem, slots, count, least, sender, seen, slots.size)
     prove is_shortlist(pairs, problem, slots, count, least, sender + 1, 0)
 

@@ -274,7 +274,6 @@ internal fn Problem.cost_alone(self, item: Int, slot: Int) -> Int {
   claim never panics
 
   proof limits.price_is_bounded(self, [], item, slot, 0)
-  proof limits.keeps_limits(self)
   @move_charge(item, slot) + @traffic[item][item] * @distances[slot][slot]
 }
 
@@ -308,7 +307,6 @@ simd fn Problem.sending_cost(self, slots: [Int], item: Int) -> Int {
   claim result == range_list(0, @item_count).sum(other => @traffic_cost(slots, item, other))
   claim never panics
 
-  proof limits.keeps_limits(self)
   (amounts, distances) = (@traffic[item], @distances[slots[item]])
   var total = 0, at: Size = 0
   while at < slots.size {

@@ -203,7 +203,6 @@ proof fn price_by_rack(
 
   if count > 0 {
     price_by_rack(problem, racks, slot_of, item, occupant, count - 1)
-    prove count - 1 == occupant or slot_of[count - 1] != slot
   }
 }
 

@@ -37,8 +37,6 @@ simd fn RackTable.best(edit self, seating: Seating, step: Int, record: Int) -> M
 
     var lanes = @reaching(block, best)
     while lanes != 0 {
-      invariant @allows(seating, best)
-
       at = 16 * block + masks.first_set_bit(lanes)
       lanes = masks.clear_first_set_bit(lanes)
       if at != likeliest and @hope(at, turn).beats(best) {
@@ -139,15 +137,11 @@ fn RackTable.look_through(
   top = @top_gains[items * @racks.count + others]
   most = top + @top_gains[others * @racks.count + items]
   for other in @members[others] {
-    invariant @allows(seating, found.best)
-
     if found.skips(Move { item: 0, other, saving: most }) { return }
     other_gain = @gain(other, items)
     if other_gain < -max_cost { continue }
     if found.skips(Move { item: 0, other, saving: other_gain + top }) { continue }
     for item in @members[items] {
-      invariant @allows(seating, found.best)
-
       if item >= min(other, @problem.item_count) { break }
       gain = @gain(item, others)
       if gain < -max_cost { continue }

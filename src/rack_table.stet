@@ -139,7 +139,6 @@ fn partners_of(problem: Problem, receivers: [List<u32>]) -> List<List<Partner>> 
       invariant seen == if at == 0 { 0 } else { receivers[from][at - 1] + 1 }
       invariant has_links(problem, partners, from, seen)
 
-      prove every quiet in seen..Int(to) { row[quiet] == 0 }
       proof passes_quiet_cells(problem, partners, from, seen, to)
       spec seen = to + 1
       back = problem.traffic[to][from]
@@ -147,9 +146,6 @@ fn partners_of(problem: Problem, receivers: [List<u32>]) -> List<List<Partner>> 
       partners[from].push(Partner { item: to, sent: back, received: row[to] })
       partners[to].push(Partner { item: from, sent: row[to], received: back })
     }
-
-    prove every quiet in seen..row.size { row[quiet] == 0 }
-    proof passes_quiet_cells(problem, partners, from, seen, row.size)
   }
 
   spec unsorted = partners
@@ -236,7 +232,6 @@ fn RackTable.seat_all(edit self, seating: Seating) {
   for edit members in @members { members.clear() }
   for occupant, slot in seating.slot_of {
     invariant @members.size == @racks.count and members_are_right(@members, @rack_of, occupant)
-    invariant every done in 0..occupant { @rack_of[done] == @racks.rack_of[seating.slot_of[done]] }
 
     @rack_of[occupant] = @racks.rack_of[slot]
     @members[@rack_of[occupant]].push(occupant)
@@ -253,10 +248,6 @@ fn RackTable.fill_gains(edit self, seating: Seating, item: Int) {
 
   edit gains = @gains.chunk(item, @racks.count)
   for rack, first in @racks.first_slots {
-    invariant every done in 0..rack {
-      gains[done] == -rack_price(@problem, @racks, slot_of, item, done, 0)
-    }
-
     gains[rack] = -@problem.traffic[item][item] * @problem.distances[first][first]
   }
 
@@ -267,7 +258,6 @@ fn RackTable.fill_gains(edit self, seating: Seating, item: Int) {
       gain == -rack_price(@problem, @racks, slot_of, item, rack, seen)
     }
 
-    prove every other in seen..partner.item { are_strangers(@problem, item, other) }
     prove every rack, gain in gains {
       gain == -rack_price(@problem, @racks, slot_of, item, rack, partner.item)
     } by {
@@ -283,7 +273,6 @@ fn RackTable.fill_gains(edit self, seating: Seating, item: Int) {
   }
 
   spec count = @problem.item_count
-  prove every other in seen..count { are_strangers(@problem, item, other) }
   prove every rack, gain in gains {
     gain == -rack_price(@problem, @racks, slot_of, item, rack, count)
   } by {
@@ -375,8 +364,6 @@ fn RackTable.shift_partners(edit self, item: Int, from: Int, to: Int) {
     invariant @has_shifted(old @gains, item, from, to, seen)
 
     Partner { item: partner, sent, received } = @partners[item][at]
-    prove every other in seen..partner { are_strangers(@problem, item, other) }
-    prove @has_shifted(old @gains, item, from, to, partner)
     spec seen = partner + 1
     spec before = @gains
     home = @rack_of[partner]

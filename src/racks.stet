@@ -107,12 +107,6 @@ fn group(distances: [List<Int>], most: Size, compares_columns: Bool) -> (List<In
     }
   }
 
-  prove every a in 0..group_of.size, b in 0..group_of.size {
-    if compares_columns and group_of[a] == group_of[b] { are_twins(distances, a, b) }
-  } by {
-    twins_of_a_twin(distances, first_slots[group_of[a]], a, b)
-  }
-
   (group_of, first_slots)
 }
 
@@ -180,15 +174,7 @@ fn split(edit rack_of: [Int], edit first_slots: List<Int>, is_permitted: [Bool])
 
   var other_halves: List<Int?> = List.filled(first_slots.size, none)
   for slot, edit rack in rack_of {
-    invariant (old first_slots).is_prefix_of(first_slots)
-      and other_halves.size == old first_slots.size
     invariant every later in slot..rack_of.size { rack_of[later] == (old rack_of)[later] }
-    invariant is_grouping(rack_of, first_slots, is_permitted.size)
-    invariant every added in old first_slots.size..first_slots.size { first_slots[added] < slot }
-    invariant every done in 0..slot {
-      first = first_slots[rack_of[done]]
-      is_permitted[first] == is_permitted[done] and (old rack_of)[first] == (old rack_of)[done]
-    }
 
     invariant every whole, part in other_halves {
       if part is some(half) {

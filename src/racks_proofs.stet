@@ -93,18 +93,6 @@ proof fn rows_are_enough(distances: [List<Int>], rack_of: [Int], first_slots: [I
   } by {
     sees_as_first(distances, rack_of, first_slots, slot)
   }
-
-  prove every slot in 0..distances.size { sees_alike(distances, slot, rack_of) } by {
-    prove sees_alike(distances, first_slots[rack_of[slot]], rack_of)
-  }
-
-  prove every a in 0..rack_of.size, b in 0..rack_of.size {
-    if rack_of[a] == rack_of[b] { are_twins(distances, a, b) }
-  } by {
-    prove are_twins(distances, first_slots[rack_of[a]], a)
-    prove are_twins(distances, first_slots[rack_of[a]], b)
-    twins_of_a_twin(distances, first_slots[rack_of[a]], a, b)
-  }
 }
 
 proof fn twins_look_alike(distances: [List<Int>], from: Int, rack_of: [Int]) {

@@ -40,9 +40,7 @@ proof fn nearest_add_up_to_least(lengths: [Int], nearest: [Int], slots: [Int]) {
   if slots.size > 0 {
     spec nearer = nearest[..slots.size - 1]
     if slots.find_where(slot => not nearer.has(slot)) is some(at) {
-      prove entry(lengths, slots[at]) >= entry(lengths, nearest[slots.size - 1])
       nearest_add_up_to_least(lengths, nearest, slots.without(at))
-      sum_without(slots, at, slot => entry(lengths, slot))
     } else {
       pigeonhole(slots, slot => slot, nearer)
     }
@@ -77,7 +75,6 @@ proof fn detours_cost_more(
       - nearest[..count - 1].sum(slot => entry(lengths, slot))
     prove entry(amounts, partners[count - 2]) * before
       >= entry(amounts, partners[count - 1]) * before
-    prove detour == before + entry(lengths, slots[count - 1]) - entry(lengths, nearest[count - 1])
   }
 }
 
@@ -109,9 +106,5 @@ pub proof fn same_members_add_up(a: [Int], b: [Int], term: fn(Int) -> Int) {
 
   if a.size > 0 and b.find(a[0]) is some(at) {
     same_members_add_up(a.without(0), b.without(at), term)
-    sum_without(a, 0, term)
-    sum_without(b, at, term)
-  } else {
-    prove b.size == 0 or a.has(b[0])
   }
 }

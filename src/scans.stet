@@ -55,8 +55,6 @@ simd fn find_busy(row: [Int]) -> List<u32> {
   var positions = List<u32>()
   var at: Size = 0
   while at + run_size <= row.size {
-    invariant lists_busy(positions, row, at)
-
     var busy = u64(masks.bitmask_x32(k => row[at + k] != 0))
     spec var seen = 0
     while busy != 0 {
@@ -65,16 +63,10 @@ simd fn find_busy(row: [Int]) -> List<u32> {
         has_bit(busy, k) == (seen <= k < run_size and row[at + k] != 0)
       }
 
-      prove every k in at + seen..at + masks.first_set_bit(busy) { row[k] == 0 } by {
-        prove not has_bit(busy, k - at)
-      }
-
       spec seen = masks.first_set_bit(busy) + 1
       positions.push(u32(at + masks.first_set_bit(busy)))
       busy = masks.clear_first_set_bit(busy)
     }
-
-    prove every k in at + seen..at + run_size { row[k] == 0 } by { prove not has_bit(busy, k - at) }
 
     at += run_size
   }

@@ -403,9 +403,6 @@ proof fn own_traffic_offsets_correction(
     (sent - received) * (there - back) + 2 * both * (there + back - together),
     4 * both * reach,
   )
-
-  product_is_bounded(sent, 3 * there + back - 2 * together, sent, 4 * reach)
-  product_is_bounded(received, there + 3 * back - 2 * together, received, 4 * reach)
 }
 
 proof fn saving_can_shift(
@@ -457,7 +454,6 @@ proof fn saving_can_shift(
       + limits.between(problem, b, item)
       + limits.between(problem, b, other)
     spec moved = max(sent, -sent) + max(received, -received)
-    prove moved <= nearby
     prove moved <= moved * reach <= nearby * reach
     pricing.prediction_is_exact(problem, slot_of, item, other)
     limits.cost_is_bounded(problem, slot_of)

@@ -414,7 +414,6 @@ pub fn SwapTable.best_swap(self) -> Swap? {
   } by {
     swap_is_exchange(self, item, slot)
     limits.cost_is_bounded(@problem, @slots())
-    limits.cost_is_bounded(@problem, after_swap(@slots(), item, slot))
   }
 
   @best_swap_where(_ => true)

@@ -90,7 +90,7 @@ fn run_rounds<T: Table>(
   round_size = round_swaps_per_item * problem.item_count
   var best = run_round(edit reused, problem, start, min(swap_count, round_size), edit rng)
   for done in round_size..swap_count by round_size {
-    invariant identical(reused.subject(), problem) and reused.is_ready()
+    // A round may start from a worse placement, but only a better one is kept.
     invariant problem.is_valid(best.slots)
     invariant if T.is_exact() { best.keeps_or_beats(problem, start.slots) }
 
@@ -120,8 +120,10 @@ fn run_round<T: Table>(
   table.start_round(seating)
   proof pricing.only_items_count(problem, seating.slot_of)
   loop {
-    invariant identical(table.subject(), problem) and table.is_ready()
+    // Only permitted swaps are made, and the table follows each one.
     invariant seating.is_valid(problem) and table.tracks(seating.slot_of)
+
+    invariant identical(table.subject(), problem) and table.is_ready()
     invariant problem.is_valid(best.slots)
     invariant if T.is_exact() {
       cost == problem.true_cost(seating.slot_of) and best.keeps_or_beats(problem, start.slots)

@@ -104,7 +104,6 @@ fn TileTable.lift_bans(
 
   for at in reverse 0..@bans.closed.size {
     invariant at <= @bans.closed.size and @offers_only_permitted(_slot_of)
-    invariant every done in at..@bans.closed.size { not @bans.closed[done].involves(item, other) }
 
     swap = @bans.closed[at]
     has_moved =
@@ -173,8 +172,6 @@ simd fn TileTable.find_bans(
   simd.enable_gathers()
   items = @problem.item_count
   for block in 0..if occupant < items { @slots.size } else { @item_blocks } {
-    invariant @offers_only_permitted(seating.slot_of)
-
     by_item = @bans.by_item.chunk(min(occupant, items), @problem.slot_count)
     var untils = copy @bans.stand_ins[block], own = [u32(0); 16]
     if block < @item_blocks {

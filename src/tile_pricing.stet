@@ -47,8 +47,6 @@ pub proof fn shortfalls_fit(problem: Problem, most: Int) {
   claim every slot in 0..=problem.slot_count, other in 0..problem.slot_count {
     shortfall(problem, slot, other).are_within(0, most)
   }
-
-  limits.keeps_limits(problem)
 }
 
 // An item's price if each of the first count items were as far from the slot as any could be.
@@ -204,10 +202,8 @@ pub proof fn pulls_give_the_prices<W: Width>(
       + pulls<W>(problem, lengths, item, 0, end)
 
   price_is_discounted(problem, slot_of, item, from, count)
-  price_is_discounted(problem, slot_of, item, to, count)
   pulls_are_discounts<W>(problem, lengths, slot_of, from, to, item, count)
   nothing_pulls<W>(problem, lengths, item, count, end)
-  pulls_join<W>(problem, lengths, item, 0, count, end)
 }
 
 // What's added to an occupant's saving with a, or with b, when those two swap.

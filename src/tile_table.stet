@@ -167,8 +167,6 @@ fn TileTable.fill_overlaps(edit self, seating: Seating) {
   (traffic, distances) = (@problem.traffic, @problem.distances)
   @tiles.fill([[W.cell(0); 16]; 16])
   for other, there in seating.slot_of[..traffic.size] {
-    invariant @holds((a, b) => if b < other { -overlap_of(@problem, slot_of, a, b) } else { 0 })
-
     for item, here in seating.slot_of[..other] {
       invariant @holds((a, b) => {
         if b < other or (b == other and a < item) {
@@ -403,8 +401,6 @@ simd fn TileTable.best(self, record: Int) -> Move? {
   top = highest(peak)
   var best = if top == W.lowest() { none } else { @first_with(top) }
   for swap in @bans.closed {
-    invariant if best is some(move) { @offers(move) and @has_saving(move) }
-
     saving = W.saving(@tiles[Int(swap.tile)][Int(swap.other % 16)][Int(swap.item % 16)])
     if saving <= record { continue }
     move = Move { item: swap.item, other: swap.other, saving }
@@ -421,8 +417,6 @@ inline fn TileTable.first_with(self, top: W.Cell) -> Move? {
 
   var best: Move? = none
   for block in 0..@slots.size {
-    invariant best is none
-
     first = @first_tiles[block]
     for items, peak in @peaks[first..@first_tiles[block + 1]] {
       invariant if best is some(move) { @is_open(move.item, move.other) and @has_saving(move) }
@@ -453,18 +447,12 @@ inline fn first_place<W: Width>(tile: [[W.Cell; 16]; 16], open: [u16; 16], top: 
     invariant every each in places { is_place<W>(tile, open, top, each) }
 
     for k in 0..16 {
-      invariant every each in places { is_place<W>(tile, open, top, each) }
-
       is_found = ((open[i] >> k) & 1 != 0) & (tile[i][k] == top)
       places[k] = if is_found { u32(16 * i + k) } else { places[k] }
     }
   }
 
-  for k in 0..16 {
-    invariant is_place<W>(tile, open, top, place)
-
-    place = min(place, places[k])
-  }
+  for k in 0..16 { place = min(place, places[k]) }
 
   place
 }

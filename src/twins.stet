@@ -59,9 +59,6 @@ pub fn earlier_twins(problem: Problem) -> List<Int?> {
   var groups = List<List<Int>>()
   for slot in 0..problem.slot_count {
     invariant are_groups(problem, earlier, groups, slot)
-    invariant every each, before in earlier {
-      if before is some(twin) { twin < each and are_twins(problem, twin, each) }
-    }
 
     if edit groups.last_where(group => look_alike(problem, [group[0]], [slot])) is some(group) {
       proof twins_of_a_twin(problem, group[0], group[group.size - 1], slot)

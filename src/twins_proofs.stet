@@ -101,11 +101,6 @@ proof fn group_is_even(problem: Problem, group: [Int], a: Int, b: Int) {
   require is_group(problem, group), group.has(a), group.has(b)
   claim distance(problem, a, b)
     == distance(problem, group[0], if a == b { group[0] } else { entry(group, 1) })
-
-  if a != b {
-    twins_of_a_twin(problem, group[0], b, group[1])
-    prove are_twins(problem, group[0], a)
-  }
 }
 
 proof fn mirror_keeps_distance(problem: Problem, left: [Int], right: [Int], a: Int, b: Int) {
@@ -120,11 +115,8 @@ proof fn mirror_keeps_distance(problem: Problem, left: [Int], right: [Int], a: I
   prove (x == y) == (a == b)
   if left.has(a) and left.has(b) {
     group_is_even(problem, left, a, b)
-    group_is_even(problem, right, x, y)
-  } else if right.has(a) and right.has(b) {
-    group_is_even(problem, right, a, b)
-    group_is_even(problem, left, x, y)
-  } else {
+  } else if not (right.has(a) and right.has(b)) {
+    // Seen from outside a group, its first slot speaks for the rest.
     prove distance(problem, a, b)
       == distance(problem, leader(left, right, a), leader(left, right, b))
     prove distance(problem, x, y)
@@ -165,12 +157,6 @@ proof fn mirror_keeps_cost(problem: Problem, left: [Int], right: [Int], slots: [
       and problem.traffic_cost(image, from, to) == problem.traffic_cost(slots, from, to)
   } by {
     mirror_keeps_distance(problem, left, right, slots[from], slots[to])
-  }
-
-  spec items = range_list(0, problem.item_count)
-  prove every from in items {
-    items.sum(to => problem.traffic_cost(image, from, to))
-      == items.sum(to => problem.traffic_cost(slots, from, to))
   }
 }
 

@@ -209,11 +209,6 @@ pub fn Extent.new(problem: Problem) -> Extent {
     }
 
     for to, amount in row {
-      invariant every item, total in totals {
-        senders = if item < to { from + 1 } else { from }
-        total == problem.traffic[item].sum() + limits.received_by(problem, item, senders)
-      }
-
       totals[to] += amount
       traffic = max(traffic, amount)
     }
