@@ -71,8 +71,8 @@ pub fn solve(problem: Problem, options: Options = Options {}) -> Solution fails 
       == range_list(0, problem.start.size).filter(item => result.slots[item] != problem.start[item])
   }
 
-  // What a survey rules out is only tested.
-  claim if succeeds and result.is_optimal and not survey.suits(problem) {
+  // Other problems may have a survey, and what that rules out is only tested.
+  claim if succeeds and result.is_optimal and (problem.item_count < 6 or problem.slot_count > 16) {
     exact.is_cheapest(problem, result.cost)
   }
 

@@ -7,6 +7,16 @@ pub const unplaced = -1
 
 pub spec data Placement { slots: [Int] }
 
+// Each item that's placed has a permitted slot of its own.
+pub spec fn is_valid_so_far(problem: Problem, placed: [Int]) -> Bool {
+  placed.size == problem.item_count and every item, slot in placed {
+    slot == unplaced
+      or (0 <= slot < problem.slot_count
+        and problem.is_permitted[item][slot]
+        and every other in 0..item { placed[other] != slot })
+  }
+}
+
 pub spec fn completes(problem: Problem, placed: [Int], slots: [Int]) -> Bool {
   problem.is_valid(slots)
     and placed.size == slots.size

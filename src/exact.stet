@@ -175,13 +175,14 @@ fn Search.explore(edit self, branch: Branch) {
   }
 
   if branch.items.is_empty() {
-    cost = @problem.cost(@slot_of) catch e { panic("only permitted, empty slots are tried: {e}") }
-    if cost >= @outcome.best.cost { panic("a placement that passes the bound is a new best") }
+    spec found = Placement { slots: @slot_of }
+    prove completes(@problem, branch.placed, found.slots)
+      and @problem.true_cost(found.slots) == branch.cost
     prove every each: Placement {
       not completes(@problem, branch.placed, each.slots) or each.slots == @slot_of
     }
 
-    @outcome.best = Candidate { slots: @slot_of, cost }
+    @outcome.best = Candidate { slots: @slot_of, cost: branch.cost }
     return
   }
 
@@ -396,6 +397,7 @@ fn Search.has_empty_twin(self, slot: Int) -> Bool {
 // The branch in which one more item has been placed.
 fn Branch.after(self, problem: Problem, placed_row: Int, taken_column: Int) -> Branch {
   proved require @is_right(problem), 0 <= placed_row < @items.size, 0 <= taken_column < @slots.size
+  proved require problem.is_permitted[@items[placed_row]][@slots[taken_column]]
   claim result.is_right(problem) and (result.route is none) == (@route is none)
   claim result.placed == @placed.with_item_at(@items[placed_row], @slots[taken_column])
 

@@ -9,7 +9,7 @@ spec fn lists_all(list: [Int], count: Int, passes: fn(Int) -> Bool) -> Bool {
 }
 
 spec fn Branch.is_right(self, problem: Problem) -> Bool {
-  @placed.size == problem.item_count
+  completions.is_valid_so_far(problem, @placed)
     and lists_all(@items, problem.item_count, item => entry(@placed, item) == unplaced)
     and lists_all(@slots, problem.slot_count, slot => not @placed.has(slot))
     and @items.size <= @slots.size
