@@ -86,21 +86,33 @@ These times are with the default options, on four cores with AVX-512. The batch 
 
 ## What's proved
 These hold for every call that returns, with the cost as it's defined above.
-- Each saving that a `SwapTable` gives is the real change in cost, after any series of swaps, even when traffic or distance differs by direction. For `best_swap_where`, the proof only covers the tests that this package passes to it.
-- A `SwapTable` makes a swap exactly when the result is valid: every item has one permitted slot, and no slot is used twice. `check` and `cost` accept exactly those placements.
-- Given a valid start, `solve` doesn't fail.
-- A solution's cost is right. So is the cost of each pair that it lists.
+- In a solution, every item has one permitted slot, and no slot is used twice. Its `cost`, `start_cost` and `moved` are right.
+- `solve` fails only if there's no valid placement. The items that a `NoRoom` names outnumber its slots, and may use no others.
+- A valid start is either kept or replaced by a strictly cheaper placement. On the wide tiles, this rests on a check (see below).
+- Each saving that the search acts on is the real change in cost, on the rack table, the narrow tiles and the general table. Every table, the wide tiles too, offers only permitted swaps.
+- With fewer than 6 items, or more than 16 slots, `is_optimal` means that no placement is cheaper.
+- The listed pairs are all different, have the right costs and come costliest first. A pair that costs anything is only left out of a full list, and then costs no more than any that's listed.
+- Each saving that a `SwapTable` gives is the real change in cost, after any series of swaps, even when traffic or distance differs by direction. `best_swap` finds a swap whenever one is permitted, and none saves more. For `best_swap_where`, the proof only covers the tests that this package passes to it.
+- A `SwapTable` makes a swap exactly when the result is valid. `check` and `cost` accept exactly the valid placements.
+- `Problem(…)` refuses exactly the data that breaks the rules above.
 
-**Checked on every call:** a solution is valid, and a valid start is either kept or replaced by a strictly cheaper placement. The searches aren't proved, so a placement that they find is checked and priced afresh before it's used. One that was invalid, or that didn't cost what its swaps had predicted, would panic. So would an overflow, which the limit on costs is there to rule out.
+These calls are also proved never to overflow or panic, given an item and a slot that exist: `problem.cost`, `SwapTable(…)`, `saving`, `swap` and `best_swap`.
 
-**Only tested,** by trying every placement or swap of small random problems:
-- `is_optimal` means that nothing is cheaper, and `NoRoom` means that nothing fits.
-- `best_swap` finds the best one, and no swap improves the result of a search.
-- No pair that's left out costs more than one that's listed, and `start_cost` and `moved` are right.
+The prover can't show that floats stay exact, so the proofs stop at the two parts that use them: the wide tiles' arithmetic and the survey.
+
+**Checked on every call:**
+- The wide tiles are used for numbers that are too large for the narrow ones, such as traffic over 16,383 or a distance over 8,191. A placement that they find is priced afresh before it replaces the start, and `solve` panics if it doesn't cost what its swaps had predicted.
+- An overflow in `solve` or in `Problem(…)` would panic, and can't give a wrong answer. That none happens is only tested, at the limit on costs and at each arithmetic's limit. It's proved that the narrow tiles are only chosen when every real saving fits them, but not that every step of an update does.
+- The tiles panic if their best saving isn't where they noted it.
+
+**Only tested,** by trying every placement or swap:
+- With 6 to 16 items in up to 16 slots, where a survey is used, `is_optimal` means that nothing is cheaper. test/cheapest.stet tries up to 10 items, with costs on each side of where the survey's floats stop being exact.
+- No single swap improves a solution.
+- Pairs that tie are in the order of the items.
 
 **Only tested,** against plain versions on random problems:
-- The rack table and the tiles, which `solve` uses in place of a `SwapTable`, offer the same swaps with the same savings as a `SwapTable` does.
-- The whole tabu search gives the same placement as the plain one in src/plain_tabu.tests.
+- The wide tiles' savings are the real ones.
+- The rack table and the tiles pick the same swap as a `SwapTable` does, which is the best one that isn't banned. The whole tabu search gives the same placement as the plain one in src/plain_tabu.tests.
 - A survey changes neither the exact search's outcome nor its count of branches, and stopping the swaps early changes no solution.
 
-That the searches end, and that `Problem` refuses only bad data, are also only tested. So are larger problems: Nugent's published one of 12 departments, and random ones of up to 1,000 items. test/same_answers.stet checks that six such problems still get the solutions that the plain search gave.
+That the searches end, and which reason a refusal gives, are also only tested. So is how good a solution is when it isn't optimal: the tests have Nugent's published problem of 12 departments, and random ones of up to 1,000 items. test/same_answers.stet checks that six such problems still get the solutions that the plain search gave.
