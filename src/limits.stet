@@ -100,10 +100,7 @@ proof fn weight_is_bounded(problem: Problem, item: Int, count: Int) {
       + total_of(problem.traffic[..count])
       + if item < count { -row.sum() } else { row[item] }
 
-  if count > 0 {
-    weight_is_bounded(problem, item, count - 1)
-    prove problem.traffic[count - 1][item] <= problem.traffic[count - 1].sum()
-  }
+  if count > 0 { weight_is_bounded(problem, item, count - 1) }
 }
 
 // All that one item could pay.

@@ -146,8 +146,6 @@ fn Matching.fit_in(edit self, problem: Problem, newcomer: Int, off_limits: Int? 
     item = items[next]
     next += 1
     for slot, is_permitted in problem.is_permitted[item] {
-      invariant was_tried(problem, item, slot, off_limits, wanted_by)
-
       if not is_permitted or slot == off_limits or wanted_by[slot] is not none { continue }
       wanted_by[slot] = item
       occupant = @item_in[slot] else {

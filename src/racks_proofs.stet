@@ -91,7 +91,7 @@ proof fn rows_are_enough(distances: [List<Int>], rack_of: [Int], first_slots: [I
   prove every slot in 0..distances.size {
     see_the_same(distances, first_slots[rack_of[slot]], slot)
   } by {
-    sees_as_first(distances, rack_of, first_slots, slot)
+    sees_as_first(distances, rack_of, first_slots, slot)  // By induction along the chain.
   }
 }
 

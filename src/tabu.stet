@@ -90,8 +90,9 @@ fn run_rounds<T: Table>(
   round_size = round_swaps_per_item * problem.item_count
   var best = run_round(edit reused, problem, start, min(swap_count, round_size), edit rng)
   for done in round_size..swap_count by round_size {
+    invariant problem.is_valid(best.slots)  // So it can be shaken.
+
     // A round may start from a worse placement, but only a better one is kept.
-    invariant problem.is_valid(best.slots)
     invariant if T.is_exact() { best.keeps_or_beats(problem, start.slots) }
 
     slots = matching.shaken(problem, best.slots, shake_size(problem, edit rng), edit rng)

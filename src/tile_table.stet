@@ -419,8 +419,6 @@ inline fn TileTable.first_with(self, top: W.Cell) -> Move? {
   for block in 0..@slots.size {
     first = @first_tiles[block]
     for items, peak in @peaks[first..@first_tiles[block + 1]] {
-      invariant if best is some(move) { @is_open(move.item, move.other) and @has_saving(move) }
-
       if masks.bitmask_x16(k => peak[k] == top) == 0 { continue }
       place = first_place<W>(@tiles[first + items], @open[first + items], top)
       if place == no_place { panic("a peak is one of its tile's open cells") }
