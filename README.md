@@ -102,7 +102,7 @@ The prover can't show that floats stay exact, so the proofs stop at the two part
 
 **Checked on every call:**
 - The wide tiles are used for numbers that are too large for the narrow ones, such as traffic over 16,383 or a distance over 8,191. A placement that they find is priced afresh before it replaces the start, and `solve` panics if it doesn't cost what its swaps had predicted.
-- An overflow in `solve` or in `Problem(…)` would panic, and can't give a wrong answer. That none happens is only tested, at the limit on costs and at each arithmetic's limit. It's proved that the narrow tiles are only chosen when every real saving fits them, but not that every step of an update does.
+- An overflow in `solve` or in `Problem(…)` would panic, and can't give a wrong answer. That none happens is only tested, at the limit on costs and at each arithmetic's limit. The bound that decides which tiles are used is proved to cover every real saving, but that it covers each step of an update is only tested.
 - The tiles panic if their best saving isn't where they noted it.
 
 **Only tested,** by trying every placement or swap:
