@@ -262,6 +262,42 @@ proof fn shift_is_price_change(
   swap_changes_prices(problem, slot_of, a, b, other, here, there)
 }
 
+// How much farther it is from a slot to one than to another, and back.
+spec fn farther(problem: Problem, from: Int, to: Int, slot: Int) -> Ways {
+  ways(
+    distance(problem, slot, to) - distance(problem, slot, from),
+    distance(problem, to, slot) - distance(problem, from, slot),
+  )
+}
+
+proof fn gaps_differ_by_distances(
+  problem: Problem,
+  from: Int,
+  to: Int,
+  here: Int,
+  there: Int,
+  amounts: Ways,
+) {
+  claim amounts.dot(gap(problem, from, to, here).minus(gap(problem, from, to, there)))
+    == amounts.dot(farther(problem, from, to, here))
+      - amounts.dot(farther(problem, from, to, there))
+}
+
+proof fn swap_adds_to_price(
+  problem: Problem,
+  slot_of: [Int],
+  a: Int,
+  b: Int,
+  item: Int,
+  slot: Int,
+) {
+  require 0 <= a < problem.item_count <= slot_of.size, a < b < slot_of.size
+  claim price(problem, exchanged(slot_of, a, b), item, slot) - price(problem, slot_of, item, slot)
+    == extra_flows(problem, item, a, b).dot(farther(problem, slot_of[a], slot_of[b], slot))
+
+  pricing.swap_changes_price(problem, slot_of, a, b, item, slot)
+}
+
 proof fn swap_changes_prices(
   problem: Problem,
   slot_of: [Int],
@@ -281,8 +317,18 @@ proof fn swap_changes_prices(
       - price(problem, slot_of, item, there)
       + extra_flows(problem, item, a, b).dot(gaps)
 
-  pricing.swap_changes_price(problem, slot_of, a, b, item, here)
-  pricing.swap_changes_price(problem, slot_of, a, b, item, there)
+  swap_adds_to_price(problem, slot_of, a, b, item, here)
+  swap_adds_to_price(problem, slot_of, a, b, item, there)
+
+  // The longest distances cancel out. An importer's shorter search needs this spelled out.
+  gaps_differ_by_distances(
+    problem,
+    slot_of[a],
+    slot_of[b],
+    here,
+    there,
+    extra_flows(problem, item, a, b),
+  )
 }
 
 // A saving by the prices of a placement, but for any two slots.
@@ -314,6 +360,29 @@ proof fn line_is_slot_change(problem: Problem, slot_of: [Int], a: Int, b: Int, o
   claim line(problem, slot_of, a, b, b, other)
     == saving_between(problem, slot_of, b, from, other, there)
       - predicted_saving(problem, slot_of, b, other)
+
+  overlap_changes_by_length(problem, a, other, from, to, there)  // For a's line,
+  overlap_changes_by_length(problem, b, other, from, to, there)  // and for b's.
+}
+
+proof fn overlap_changes_by_length(
+  problem: Problem,
+  mover: Int,
+  other: Int,
+  from: Int,
+  to: Int,
+  there: Int,
+) {
+  spec length = gap(problem, from, to, there).total() + extra_length(problem, from, to)
+  claim pricing.overlap(problem, mover, to, other, there)
+      - pricing.overlap(problem, mover, from, other, there)
+    == flows(problem, other, mover).total() * length
+
+  // The longest distances cancel out here too.
+  prove length
+    == farther(problem, from, to, there).total()
+      - distance(problem, to, to)
+      + distance(problem, from, from)
 }
 
 // The lines and the shift bring each saving up to date, apart from that of the swap back.
