@@ -2,6 +2,7 @@
 // as seen from any other slot, and are permitted to the same items.
 part racks_proofs
 
+import ./fingerprints { Fingerprints }
 import ./problem { Problem, cell, entry, is_square }
 import ./limits
 import ./scans
@@ -83,6 +84,16 @@ fn group(distances: [List<Int>], most: Size, compares_columns: Bool) -> (List<In
     distances.size,
     slot => slot > 0 and are_alike(distances, slot - 1, slot, compares_columns),
   )
+
+  // The rest are compared with each group. With only a few, that reads less than fingerprints
+  // would.
+  unlike = is_like_last.count(is_like => not is_like)
+  prints: Fingerprints? = if unlike > distances.size.isqrt() {
+    Fingerprints(distances)
+  } else {
+    none
+  }
+
   var group_of = List<Int>(), first_slots = List<Int>()
   for slot in 0..distances.size {
     invariant is_grouping(group_of, first_slots, slot)
@@ -97,8 +108,10 @@ fn group(distances: [List<Int>], most: Size, compares_columns: Bool) -> (List<In
       }
 
       group_of.push(group_of[slot - 1])
-    } else if first_slots.find_where(first => are_alike(distances, first, slot, compares_columns))
-        is some(found) {
+    } else if first_slots.find_where(first => {
+      (prints?.may_match([first], [slot]) else true)
+        and are_alike(distances, first, slot, compares_columns)
+    }) is some(found) {
       group_of.push(found)
     } else {
       if first_slots.size == most { return none }

@@ -4,6 +4,7 @@
 part twins_proofs
 
 import ./completions { Placement, completes, costs_at_least }
+import ./fingerprints { Fingerprints }
 import ./pricing { distance }
 import ./problem { Problem, entry }
 
@@ -55,12 +56,14 @@ pub proof fn twin_is_as_good(
 pub fn earlier_twins(problem: Problem) -> List<Int?> {
   claim are_sound(problem, result)
 
+  prints = Fingerprints(problem.distances)
   var earlier: List<Int?> = List.filled(problem.slot_count, none)
   var groups = List<List<Int>>()
   for slot in 0..problem.slot_count {
     invariant are_groups(problem, earlier, groups, slot)
 
-    if edit groups.last_where(group => look_alike(problem, [group[0]], [slot])) is some(group) {
+    if edit groups.last_where(group => look_alike(problem, prints, [group[0]], [slot]))
+        is some(group) {
       proof twins_of_a_twin(problem, group[0], group[group.size - 1], slot)
       earlier[slot] = group.last()
       group.push(slot)
@@ -83,7 +86,8 @@ pub fn earlier_twins(problem: Problem) -> List<Int?> {
     }
 
     if group.size > 1
-        and groups[..at].last_where(other => look_alike(problem, other, group)) is some(other) {
+        and groups[..at].last_where(other => look_alike(problem, prints, other, group))
+          is some(other) {
       earlier[group[0]] = other[0]
     }
   }
@@ -100,10 +104,10 @@ pub fn earlier_twins(problem: Problem) -> List<Int?> {
 }
 
 // Whether two groups of twins are interchangeable. The first slot of each can speak for the rest.
-fn look_alike(problem: Problem, left: [Int], right: [Int]) -> Bool {
+fn look_alike(problem: Problem, prints: Fingerprints, left: [Int], right: [Int]) -> Bool {
   claim if result { firsts_are_alike(problem, left, right) }
 
-  if left.size != right.size { return false }
+  if left.size != right.size or not prints.may_match(left, right) { return false }
   distances = problem.distances
   (a, b) = (left[0], right[0])
   if distances[a][a] != distances[b][b] or distances[a][b] != distances[b][a] { return false }
@@ -113,14 +117,11 @@ fn look_alike(problem: Problem, left: [Int], right: [Int]) -> Bool {
     if problem.move_charge(item, a) != problem.move_charge(item, b) { return false }
   }
 
-  // A difference is likeliest among the slots that are numbered near these, so this starts there.
-  for step in 0..distances.size {
-    invariant every done in 0..distances.size {
-      is_done = a <= done < a + step or done < a + step - distances.size
-      not is_done or left.has(done) or right.has(done) or look_alike_from(problem, a, b, done)
+  for other in 0..distances.size {
+    invariant every done in 0..other {
+      left.has(done) or right.has(done) or look_alike_from(problem, a, b, done)
     }
 
-    other = (a + step) % distances.size
     is_same =
       distances[a][other] == distances[b][other] and distances[other][a] == distances[other][b]
     if not is_same and not left.has(other) and not right.has(other) { return false }
