@@ -1,5 +1,5 @@
 import random
-import ./model { grid, no_traffic, random_case }
+import ./model { Case, grid, no_traffic, random_case, shuffled }
 
 test "items make way for one that has only one slot" {
   problem = Problem(no_traffic(3), grid(1, 3), forbidden: [(1, 2), (2, 1), (2, 2)])
@@ -55,4 +55,47 @@ test "one move can turn a whole ring of items" {
   var matching = Matching(problem, [0, 1, 2, 3, 4, 5])
   matching.try_move(problem, 0, 1)
   expect matching.placement() == [1, 2, 3, 4, 5, 0]
+}
+
+// A random case with no traffic, so that it costs only its charges. Its start is valid.
+fn charged_case(edit rng: random.Rng, forbidden_share: F64) -> Case {
+  items = rng.between(2, 5)
+  slots = items + rng.below(3)
+  var case = Case { traffic: no_traffic(items), distances: grid(1, slots) }
+  case.start = shuffled(edit rng, slots)[..items]
+  case.move_charges = case.start.map(_ => rng.below(1 << rng.below(8)))
+  for item, home in case.start {
+    for slot in 0..slots {
+      if slot != home and rng.chance(forbidden_share) { case.forbidden.push((item, slot)) }
+    }
+  }
+
+  case
+}
+
+fn expect_least_charges(case: Case) {
+  least = case.valid_placements().map(slots => case.cost(slots)).min() else return
+  expect case.cost(first_placement(case.problem())) == least
+}
+
+test "when one item is out of place, no repair pays less in charges" (seed: Int) {
+  var rng = random.new(seed)
+  for _ in 0..20 {
+    var case = charged_case(edit rng, 0.5)
+    item = rng.below(case.start.size)
+    if rng.chance(0.5) {
+      case.forbidden.push((item, case.start[item]))
+    } else {
+      case.start[item] = case.start[rng.below(case.start.size)]
+    }
+
+    expect_least_charges(case)
+  }
+}
+
+test "nor when any number share their slots, if nothing is forbidden" (seed: Int) {
+  var rng = random.new(seed)
+  var case = charged_case(edit rng, 0.0)
+  case.start = case.start.map(_ => rng.below(case.distances.size))
+  expect_least_charges(case)
 }
