@@ -16,6 +16,7 @@
 ## Other rules
 - A pair's cost adds both directions of its traffic, and leaves out move charges. Pairs that cost nothing aren't listed, and ties are in the order of the items.
 - An item's traffic with itself pays its slot's distance to itself, and is listed as a pair of that item with itself.
+- When items start in the same slot, the repair leaves it to the first with the highest charge. Items that are out of place are then fitted in one at a time, so with several, a repair may pay more than it has to.
 - A slot may be forbidden to an item more than once.
 - In the limit on costs, the total traffic and the longest distance each count as at least 1.
 - A problem with no items has an empty placement, which costs 0.

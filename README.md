@@ -36,7 +36,8 @@ Items and slots are numbered from 0, and there may be more slots than items. A p
 
 - Only the traffic and the distances are required. Both may differ by direction.
 - The numbers are whole and not negative. A problem is refused if all its traffic times its longest distance, plus all its charges, is over 2 × 10^18.
-- A start that uses a slot twice, or a forbidden one, is repaired. To add an item to a layout, start it in any slot with a charge of 0. To pin one, forbid its other slots.
+- A start that uses a slot twice, or a forbidden one, is repaired before the search. If just one item is out of place, the repair pays the least that it can in charges.
+- To add an item to a layout, start it in any slot with a charge of 0. To pin one, forbid its other slots.
 - Without charges, any saving justifies any number of moves. A small charge keeps needless ones down.
 
 | Call | What it does |
@@ -109,6 +110,7 @@ The prover can't show that floats stay exact, so the proofs stop at the two part
 - With 6 to 16 items in up to 16 slots, where a survey is used, `is_optimal` means that nothing is cheaper. test/cheapest.stet tries up to 10 items, with costs on each side of where the survey's floats stop being exact.
 - No single swap improves a solution.
 - Pairs that tie are in the order of the items.
+- When one item is out of place, no repair pays less in charges.
 
 **Only tested,** against plain versions on random problems:
 - The wide tiles' savings are the real ones.

@@ -2,7 +2,7 @@
 part matching_proofs
 
 import random
-import ./problem { Problem, entry }
+import ./problem { Problem, entry, leaving_charge }
 
 // These items have only these slots to share, which are too few. Both lists are in order.
 pub data NoRoom { items: List<Int>, slots: List<Int> }
@@ -36,8 +36,8 @@ pub proof fn nothing_fits(problem: Problem, no_room: NoRoom, slots: [Int]) {
 // A placement in which some items may have no slot yet.
 type Matching { slot_of: List<Int?>, item_in: List<Int?> }
 
-// Keeps each item in its starting slot where that's permitted and free, and then fits in the rest.
-// So a valid start is returned as it is.
+// Keeps each item in its starting slot where it can, and then fits in the rest, each for the least
+// in charges. So a valid start is returned as it is.
 pub fn first_placement(problem: Problem) -> List<Int> fails NoRoom {
   claim if problem.is_valid(problem.start) { succeeds and result == problem.start }
   claim if succeeds { problem.is_valid(result) }
@@ -50,7 +50,7 @@ pub fn first_placement(problem: Problem) -> List<Int> fails NoRoom {
     invariant matching.is_sound(problem)
       and every done in 0..item { matching.slot_of[done] is not none }
 
-    if matching.slot_of[item] is none { matching.fit_in(problem, item) }
+    if matching.slot_of[item] is none { matching.fit_in(problem, item, counts_charges: true) }
   }
 
   matching.placement()
@@ -74,6 +74,7 @@ pub fn shaken(problem: Problem, slots: [Int], move_count: Int, edit rng: random.
   matching.placement()
 }
 
+// Of the items that want one slot, the first with the highest charge for leaving it gets it.
 fn Matching.new(problem: Problem, wanted: [Int]) -> Matching {
   proved require wanted.size <= problem.item_count
   claim result.is_sound(problem)
@@ -85,14 +86,20 @@ fn Matching.new(problem: Problem, wanted: [Int]) -> Matching {
   }
 
   for item, slot in wanted {
+    invariant matching.is_sound(problem)
+      and every later in item..problem.item_count { matching.slot_of[later] is none }
     invariant if problem.is_valid(wanted) {
       (every done in 0..item { matching.slot_of[done] == wanted[done] })
         and every later in item..wanted.size { matching.item_in[wanted[later]] is none }
     }
 
-    if problem.is_permitted[item][slot] and matching.item_in[slot] is none {
-      matching.put(item, slot)
+    if not problem.is_permitted[item][slot] { continue }
+    if matching.item_in[slot] is some(rival) {
+      if leaving_charge(problem, rival, slot) >= leaving_charge(problem, item, slot) { continue }
+      matching.slot_of[rival] = none
     }
+
+    matching.put(item, slot)
   }
 
   matching
@@ -119,16 +126,22 @@ fn Matching.try_move(edit self, problem: Problem, item: Int, slot: Int) {
   @put(item, slot)
   other = displaced else return
   @slot_of[other] = none
-  @fit_in(problem, other, off_limits: slot) catch _ {
+  @fit_in(problem, other, counts_charges: false, off_limits: slot) catch _ {
     @put(item, home)
     @put(other, slot)
   }
 }
 
-// Gives a slot to an item that has none, by the shortest chain of items that each make way for the
-// one before. If there's no such chain, nothing changes.
-fn Matching.fit_in(edit self, problem: Problem, newcomer: Int, off_limits: Int? = none)
-    fails NoRoom {
+// Gives a slot to an item that has none, by a chain of items that each make way for the one before.
+// It takes the shortest chain, or if it counts charges, the cheapest. If there's no chain, nothing
+// changes.
+fn Matching.fit_in(
+  edit self,
+  problem: Problem,
+  newcomer: Int,
+  counts_charges: Bool,
+  off_limits: Int? = none,
+) fails NoRoom {
   proved require @is_sound(problem), 0 <= newcomer < problem.item_count, @slot_of[newcomer] is none
   claim @is_sound(problem)
   claim if succeeds { @has_added(old self, newcomer) } else { identical(self, old self) }
@@ -137,15 +150,24 @@ fn Matching.fit_in(edit self, problem: Problem, newcomer: Int, off_limits: Int? 
 
   var wanted_by: List<Int?> = List.filled(problem.slot_count, none)
   var items: List<Int> = [newcomer], next = 0
+  var tolls = List.filled(problem.item_count, i128(0))  // What the chain to each item is charged.
   while next < items.size {
     invariant @has_searched(problem, newcomer, items, wanted_by)
+    invariant tolls.size == problem.item_count and are_bounded(tolls, next)
     invariant every done in 0..next {
       was_tried(problem, items[done], problem.slot_count, off_limits, wanted_by)
     }
 
+    if counts_charges and items[next..].find_min_by(each => tolls[each]) is some(cheapest) {
+      items.swap(next, next + cheapest)
+    }
+
     item = items[next]
     next += 1
+    toll = tolls[item]
     for slot, is_permitted in problem.is_permitted[item] {
+      invariant tolls.size == problem.item_count and are_bounded(tolls, next)
+
       if not is_permitted or slot == off_limits or wanted_by[slot] is not none { continue }
       wanted_by[slot] = item
       occupant = @item_in[slot] else {
@@ -153,6 +175,8 @@ fn Matching.fit_in(edit self, problem: Problem, newcomer: Int, off_limits: Int? 
         return
       }
 
+      refund = leaving_charge(problem, item, slot)
+      tolls[occupant] = toll + leaving_charge(problem, occupant, slot) - refund
       items.push(occupant)
     }
   }

@@ -98,3 +98,8 @@ spec fn was_tried(
       not problem.is_permitted[item][slot] or off_limits == slot or wanted_by[slot] is not none
     }
 }
+
+// Each of a chain's items adds one charge and takes off another, which both fit in an Int.
+spec fn are_bounded(tolls: [i128], length: Int) -> Bool {
+  every toll in tolls { -length * (1 << 64) <= toll <= length * (1 << 64) }
+}

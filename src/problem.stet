@@ -267,6 +267,12 @@ internal fn Problem.move_charge(self, item: Int, slot: Int) -> Int {
   if @move_charges.is_empty() or @start[item] == slot { 0 } else { @move_charges[item] }
 }
 
+// What an occupant would be charged for leaving a slot.
+pub fn leaving_charge(problem: Problem, occupant: Int, slot: Int) -> Int {
+  is_home = occupant < problem.move_charges.size and problem.start[occupant] == slot
+  if is_home { problem.move_charges[occupant] } else { 0 }
+}
+
 // The part of an item's cost in a slot that doesn't depend on where the others are.
 internal fn Problem.cost_alone(self, item: Int, slot: Int) -> Int {
   require 0 <= item < @item_count, 0 <= slot < @slot_count

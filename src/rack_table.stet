@@ -10,7 +10,7 @@ part rack_search, rack_table_proofs
 
 import masks
 import ./pricing { exchanged, traffic_between }
-import ./problem { Problem, cell, entry, max_cost }
+import ./problem { Problem, cell, entry, leaving_charge, max_cost }
 import ./rack_pricing { are_strangers, gain_change, rack_price, true_gain }
 import ./racks { Racks }
 import ./scans
@@ -283,12 +283,6 @@ fn RackTable.fill_gains(edit self, seating: Seating, item: Int) {
   for rack, first in @racks.first_slots {
     gains[rack] += if @problem.is_permitted[item][first] { -here } else { blocked - here }
   }
-}
-
-// What an occupant would be charged for leaving a slot.
-fn leaving_charge(problem: Problem, occupant: Int, slot: Int) -> Int {
-  is_home = occupant < problem.move_charges.size and problem.start[occupant] == slot
-  if is_home { problem.move_charges[occupant] } else { 0 }
 }
 
 // Moves one occupant, which is half of a swap.
