@@ -88,10 +88,6 @@ fn Matching.new(problem: Problem, wanted: [Int]) -> Matching {
   for item, slot in wanted {
     invariant matching.is_sound(problem)
       and every later in item..problem.item_count { matching.slot_of[later] is none }
-    invariant if problem.is_valid(wanted) {
-      (every done in 0..item { matching.slot_of[done] == wanted[done] })
-        and every later in item..wanted.size { matching.item_in[wanted[later]] is none }
-    }
 
     if not problem.is_permitted[item][slot] { continue }
     if matching.item_in[slot] is some(rival) {

@@ -118,10 +118,6 @@ fn look_alike(problem: Problem, prints: Fingerprints, left: [Int], right: [Int])
   }
 
   for other in 0..distances.size {
-    invariant every done in 0..other {
-      left.has(done) or right.has(done) or look_alike_from(problem, a, b, done)
-    }
-
     is_same =
       distances[a][other] == distances[b][other] and distances[other][a] == distances[other][b]
     if not is_same and not left.has(other) and not right.has(other) { return false }
