@@ -4,6 +4,9 @@
 - **What is a move charged against?** The starting placement: an item pays its charge once if it ends anywhere else, however far away. Charges with no start are refused.
 - **What happens to a start that isn't valid?** One that uses a slot twice or a forbidden slot is repaired, and moves are still charged against it. One that names a slot that doesn't exist is refused.
 - **May traffic, distances or charges be negative or fractional?** No. They're whole numbers from 0 up, so that a saving is exact.
+- **Should `best_swap_where` try an exchange from both sides?** It doesn't. So `swap => swap.item == 1` misses item 1's exchange with item 0, and may find nothing. Trying both would suit that test, but a test could then no longer count on the lower number coming first.
+- **May a caller stop the last swaps?** No, since then a single swap might improve the solution. So `solve` has no limit on its time, even with `swaps: 0`.
+- **Should a huge charge be a quick way to pin an item?** It isn't, since it puts the whole search on the slowest table. One charge of 10^15 makes 2,000 items with dense traffic take about 90 s, and not 8.
 
 ## Rules that must always hold
 1. Every item gets one permitted slot, and no slot is used twice.

@@ -37,7 +37,7 @@ Items and slots are numbered from 0, and there may be more slots than items. A p
 - Only the traffic and the distances are required. Both may differ by direction.
 - The numbers are whole and not negative. A problem is refused if all its traffic times its longest distance, plus all its charges, is over 2 × 10^18.
 - A start that uses a slot twice, or a forbidden one, is repaired before the search. If just one item is out of place, the repair pays the least that it can in charges.
-- To add an item to a layout, start it in any slot with a charge of 0. To pin one, forbid its other slots.
+- To add an item to a layout, start it in any slot with a charge of 0. To pin one, forbid its other slots, since a charge over about 5 × 10^14 makes the whole search many times slower.
 - Without charges, any saving justifies any number of moves. A small charge keeps needless ones down.
 
 | Call | What it does |
@@ -51,6 +51,8 @@ Items and slots are numbered from 0, and there may be more slots than items. A p
 | `table.swap(item, slot)` | Makes a swap and updates the table, or fails and changes nothing if it's forbidden. |
 
 An item or a slot that doesn't exist is a caller's mistake, and makes `saving`, `swap` and `item_in` panic.
+
+`best_swap_where` shows its test each exchange of two items only once, as a move of the item with the lower number. So to ask about one item, test both `swap.item` and `table.item_in(swap.slot)`.
 
 ## The search
 `solve` runs a tabu search on a table of what each swap would save. With up to 16 items, it then runs a branch and bound search, and sets `is_optimal` if that finishes. Otherwise the result is one that no single swap improves. That can be well above the best: a shuffled mesh of 100 items is put back perfectly, but one of 400 costs twice what it could.
@@ -85,6 +87,8 @@ These times are with the default options, on four cores with AVX-512. The batch 
 | 1,000 items, all with traffic between them | 0.6 s | No |
 | 2,000 such items | 3.5 s | No |
 
+No option limits the last swaps, and some traffic needs many more of them. If each pair's traffic is the product of its two items' sizes, 2,000 items on a grid take about 35 s. Each branch takes about items² × slots steps, so 100 branches of 400 items take 7 s.
+
 ## What's proved
 These hold for every call that returns, with the cost as it's defined above.
 - In a solution, every item has one permitted slot, and no slot is used twice. Its `cost`, `start_cost` and `moved` are right.
@@ -117,4 +121,4 @@ The prover can't show that floats stay exact, so the proofs stop at the two part
 - The rack table and the tiles pick the same swap as a `SwapTable` does, which is the best one that isn't banned. The whole tabu search gives the same placement as the plain one in src/plain_tabu.tests.
 - A survey changes neither the exact search's outcome nor its count of branches, and stopping the swaps early changes no solution.
 
-That the searches end, and which reason a refusal gives, are also only tested. So is how good a solution is when it isn't optimal: the tests have Nugent's published problem of 12 departments, and random ones of up to 1,000 items. test/same_answers.stet checks that six such problems still get the solutions that the plain search gave.
+That the searches end, and which reason a refusal gives, are also only tested. So is how good a solution is when it isn't optimal: the tests have Nugent's published problem of 12 departments, and random ones of up to 1,000 items. test/same_answers.stet checks that six such problems still get the solutions that the plain search gave. test/numbering.stet checks that no layout or numbering of the slots that it tries makes `solve` much slower to start.
