@@ -1,5 +1,6 @@
 import ./src/model {
-  Case, case_at_the_limit, dense_case, grid, hub, no_traffic, random_case, random_case_up_to,
+  Case, case_at_the_limit, dense_case, forbid_all_but, grid, hub, no_traffic, random_case,
+  random_case_up_to,
 }
 import ./src/plain_tabu
 
@@ -29,6 +30,37 @@ test "nobody moves for a saving that only pays the charges" {
 test "an item leaves a slot that's now forbidden, whatever the charge" {
   solution = solve(Problem(traffic, grid(1, 4), [(2, 2)], [0, 1, 2], [900, 900, 900]))
   expect solution.slots == [0, 1, 3] and solution.cost == 946 and solution.start_cost is none
+}
+
+// Four items with no traffic, which may each use only some of six slots in a row. With no swaps
+// and no branches, only the repair can keep the charges down.
+fn repaired(permitted: [List<Int>], start: [Int], charges: [Int]) -> Solution {
+  problem = Problem(no_traffic(4), grid(1, 6), forbid_all_but(permitted, 6), start, charges)
+  solve(problem, Options { swaps: 0, branches: 0 })
+}
+
+test "closing two slots moves one item that's dear to move, and not two" {
+  solution = repaired([[2, 3], [3, 4], [2, 4], [3, 5]], [0, 1, 2, 3], [0, 0, 1_000_000, 1_000_000])
+  expect solution.slots == [3, 4, 2, 5] and solution.cost == 1_000_000
+  expect solution.moved == [0, 1, 3]
+}
+
+test "so does sharing two slots" {
+  solution = repaired([[2, 3], [3, 4], [2, 4], [3, 5]], [2, 3, 2, 3], [1, 1, 1000, 1000])
+  expect solution.slots == [3, 4, 2, 5] and solution.cost == 1002
+}
+
+test "an item that made way goes home again, once a dearer one has to move anyway" {
+  solution = repaired([[2, 3], [2, 5], [2, 4], [2, 3, 5]], [0, 1, 2, 3], [0, 0, 2000, 1000])
+  expect solution.slots == [2, 5, 4, 3] and solution.cost == 2000
+}
+
+test "a start that can't be repaired names the items that don't fit" {
+  expect repaired(
+    [[2, 3], [3, 4], [2, 4], [3]],
+    [0, 1, 2, 3],
+    [0, 0, 1_000_000, 1_000_000],
+  ) fails NoRoom { items: [0, 1, 2, 3], slots: [2, 3, 4] }
 }
 
 test "no items need no slots" {

@@ -137,6 +137,18 @@ pub fn no_traffic(item_count: Int) -> List<List<Int>> {
   List.filled(item_count, List.filled(item_count, 0))
 }
 
+// The pairs to forbid, so that each item may only use the slots in its own list.
+pub fn forbid_all_but(permitted: [List<Int>], slot_count: Int) -> List<(Int, Int)> {
+  var forbidden = List<(Int, Int)>()
+  for item, slots in permitted {
+    for slot in 0..slot_count {
+      if not slots.has(slot) { forbidden.push((item, slot)) }
+    }
+  }
+
+  forbidden
+}
+
 // Traffic between the neighbors of a shuffled grid. At best, all of it goes a distance of 1.
 pub fn hidden_grid(rows: Int, columns: Int, seed: Int) -> List<List<Int>> {
   var rng = random.new(seed)

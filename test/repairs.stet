@@ -39,12 +39,40 @@ fn try_repair(name: Str, first_start: Int, permitted: [List<Int>], repair: [Int]
   if cost > could_cost { NeedlessMove { name, cost, could_cost } } else { none }
 }
 
+// Slots 0 and 1 of a corridor are closed. Of the two items there, one could take the slot of either
+// of two that are dear to move, but only one of those has to make way.
+fn close_two_slots() -> NeedlessMove? {
+  permitted: List<List<Int>> = [[2, 3], [3, 4], [2, 4], [3, 5]]
+  var forbidden = List<(Int, Int)>()
+  for item in 0..item_count {
+    for slot in 0..item_count + 2 {
+      is_permitted = if item < 4 { permitted[item].has(slot) } else { slot >= 6 }
+      if not is_permitted { forbidden.push((item, slot)) }
+    }
+  }
+
+  others = List.filled_by(item_count - 4, at => at + 6)
+  solution = solve(
+    Problem(
+      matrix(item_count, (from, to) => Int(from >= 4 and to == from + 1)),
+      matrix(item_count + 2, (a, b) => (a - b).abs()),
+      forbidden,
+      [0, 1, 2, 3] + others,
+      [0, 0, 1_000_000, 1_000_000] + others.map(_ => 10),
+    )
+  )
+
+  if solution.slots == [3, 4, 2, 5] + others and solution.cost == 1_000_995 { return none }
+  NeedlessMove { name: "two slots are closed", cost: solution.cost, could_cost: 1_000_995 }
+}
+
 data Failed { moves: List<NeedlessMove> }
 
 fn main() {
   tries = [
     try_repair("a new item starts in a used slot", 1, [[1, 1100], [1, 1150]], [1100, 1]),
     try_repair("a slot is closed", 0, [[1, 2], [1, 1150], [2, 1100]], [2, 1, 1100]),
+    close_two_slots(),
   ]
 
   moves = tries.filter_map(move => move)
