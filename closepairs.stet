@@ -54,6 +54,13 @@ pub fn solve(problem: Problem, options: Options = Options {}) -> Solution fails 
     succeeds and (result.slots == problem.start or result.cost < problem.true_cost(problem.start))
   }
 
+  // Any other start is repaired for the least in charges, and the search only lowers that cost.
+  claim if succeeds and matching.first_placement(problem) returns repair {
+    problem.is_valid(repair)
+      and matching.none_pays_less(problem, matching.charges_of(problem, repair))
+      and result.cost <= problem.true_cost(repair)
+  }
+
   claim if succeeds {
     pairs.are_costliest(result.costliest_pairs, problem, result.slots, options.pair_count)
   }
@@ -106,6 +113,10 @@ fn search(problem: Problem, options: Options) -> exact.Outcome fails NoRoom {
 
   claim if problem.is_valid(problem.start) {
     succeeds and result.best.keeps_or_beats(problem, problem.start)
+  }
+
+  claim if succeeds and matching.first_placement(problem) returns repair {
+    result.best.keeps_or_beats(problem, repair)
   }
 
   first = matching.first_placement(problem)

@@ -90,6 +90,7 @@ test "a solution keeps the spec's rules" (seed: Int) {
     expect solution.start_cost is none
   }
 
+  expect solution.cost <= case.cost(matching.first_placement(problem))
   expect not case.has_saving_swap(solution.slots)
   if branches is none { expect solution.is_optimal }
   if solution.is_optimal {

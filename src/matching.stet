@@ -2,6 +2,7 @@
 part matching_proofs
 
 import random
+import ./completions { Placement }
 import ./problem { Problem, entry, leaving_charge }
 
 // These items have only these slots to share, which are too few. Both lists are in order.
@@ -33,6 +34,18 @@ pub proof fn nothing_fits(problem: Problem, no_room: NoRoom, slots: [Int]) {
   }
 }
 
+// What a placement pays in move charges.
+pub spec fn charges_of(problem: Problem, slots: [Int]) -> Int {
+  range_list(0, problem.item_count).sum(item => problem.charge_in(slots, item))
+}
+
+// No valid placement pays less in charges than this.
+pub spec fn none_pays_less(problem: Problem, charges: Int) -> Bool {
+  every each: Placement {
+    if problem.is_valid(each.slots) { charges_of(problem, each.slots) >= charges }
+  }
+}
+
 // A placement in which some items may have no slot yet.
 type Matching { slot_of: List<Int?>, item_in: List<Int?> }
 
@@ -41,6 +54,7 @@ type Matching { slot_of: List<Int?>, item_in: List<Int?> }
 pub fn first_placement(problem: Problem) -> List<Int> fails NoRoom {
   claim if problem.is_valid(problem.start) { succeeds and result == problem.start }
   claim if succeeds { problem.is_valid(result) }
+  claim if succeeds { none_pays_less(problem, charges_of(problem, result)) }
   claim if fails no_room { no_room.is_right(problem) }
   claim never panics
 

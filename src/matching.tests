@@ -1,5 +1,7 @@
 import random
-import ./model { Case, grid, no_traffic, random_case, shuffled }
+import ./assignment
+import ./model { Case, grid, no_traffic, racks, random_case, shuffled }
+import ./problem { max_cost }
 
 test "items make way for one that has only one slot" {
   problem = Problem(no_traffic(3), grid(1, 3), forbidden: [(1, 2), (2, 1), (2, 2)])
@@ -98,4 +100,50 @@ test "nor when any number share their slots, if nothing is forbidden" (seed: Int
   var case = charged_case(edit rng, 0.0)
   case.start = case.start.map(_ => rng.below(case.distances.size))
   expect_least_charges(case)
+}
+
+test "nor when any number are out of place, whatever is forbidden" (seed: Int) {
+  var rng = random.new(seed)
+  for _ in 0..20 {
+    var case = charged_case(edit rng, 0.5)
+    for item in 0..case.start.size {
+      if rng.chance(0.3) { case.forbidden.push((item, case.start[item])) }
+      if rng.chance(0.2) { case.start[item] = rng.below(case.distances.size) }
+    }
+
+    expect_least_charges(case)
+
+    // The same, with charges that use up the limit on costs.
+    scale = (max_cost - case.distances.size) / max(case.move_charges.sum(), 1)
+    for edit charge in case.move_charges { charge *= scale }
+    expect_least_charges(case)
+  }
+}
+
+// This is too large to try every placement, so the exact search's Hungarian method gives the least.
+test "nor when a rack is closed, and each item may only use a few" (seed: Int) {
+  var rng = random.new(seed)
+  (rack_count, items) = (16, rng.between(50, 59))
+  var case = Case { traffic: no_traffic(items), distances: racks(rack_count, 4) }
+  case.start = shuffled(edit rng, 4 * rack_count)[..items]
+  case.move_charges = case.start.map(_ => rng.below(1 << rng.below(20)))
+  var costs = List<Int>()
+  for item, home in case.start {
+    allowed = [home / 4, rng.below(rack_count), rng.below(rack_count)]
+    for slot in 0..4 * rack_count {
+      if slot / 4 == 0 or not allowed.has(slot / 4) {
+        case.forbidden.push((item, slot))
+        costs.push(assignment.forbidden)
+      } else {
+        costs.push(if slot == home { 0 } else { case.move_charges[item] })
+      }
+    }
+  }
+
+  if assignment.least_total(costs, items, 4 * rack_count, max_cost) is some(least) {
+    slots = first_placement(case.problem())
+    expect case.is_valid(slots) and case.cost(slots) == least.total
+  } else {
+    expect first_placement(case.problem()) fails NoRoom { .. }
+  }
 }
