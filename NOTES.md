@@ -15,11 +15,12 @@
 4. The cost that I'm told is what the placement really costs, and the pairs that I'm shown are the ones that add most to it.
 5. When I'm told that a placement is the cheapest, there's none cheaper.
 6. I'm told that my items don't fit only when they really don't.
+7. When my start has to be repaired, the repair pays no more in charges than it has to, and the solution costs no more than the repair.
 
 ## Other rules
 - A pair's cost adds both directions of its traffic, and leaves out move charges. Pairs that cost nothing aren't listed, and ties are in the order of the items.
 - An item's traffic with itself pays its slot's distance to itself, and is listed as a pair of that item with itself.
-- When items start in the same slot, the repair leaves it to the first with the highest charge. Items that are out of place are then fitted in one at a time, so with several, a repair may pay more than it has to.
+- Either of two repairs that pay the same may be chosen. But even with a charge of 0, an item is only repaired out of a permitted starting slot to make way for another.
 - A slot may be forbidden to an item more than once.
 - In the limit on costs, the total traffic and the longest distance each count as at least 1.
 - A problem with no items has an empty placement, which costs 0.

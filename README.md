@@ -36,7 +36,7 @@ Items and slots are numbered from 0, and there may be more slots than items. A p
 
 - Only the traffic and the distances are required. Both may differ by direction.
 - The numbers are whole and not negative. A problem is refused if all its traffic times its longest distance, plus all its charges, is over 2 × 10^18.
-- A start that uses a slot twice, or a forbidden one, is repaired before the search. If just one item is out of place, the repair pays the least that it can in charges.
+- A start that uses a slot twice, or a forbidden one, is repaired before the search. However many items are out of place, the repair pays the least in charges that any valid placement does. The search may then pay more in charges, but only to lower the whole cost.
 - To add an item to a layout, start it in any slot with a charge of 0. To pin one, forbid its other slots, since a charge over about 5 × 10^14 makes the whole search many times slower.
 - Without charges, any saving justifies any number of moves. A small charge keeps needless ones down.
 
@@ -87,13 +87,14 @@ These times are with the default options, on four cores with AVX-512. The batch 
 | 1,000 items, all with traffic between them | 0.6 s | No |
 | 2,000 such items | 3.5 s | No |
 
-No option limits the last swaps, and some traffic needs many more of them. If each pair's traffic is the product of its two items' sizes, 2,000 items on a grid take about 35 s. Each branch takes about items² × slots steps, so 100 branches of 400 items take 7 s.
+No option limits the last swaps, and some traffic needs many more of them. If each pair's traffic is the product of its two items' sizes, 2,000 items on a grid take about 35 s. Each branch takes about items² × slots steps, so 100 branches of 400 items take 7 s. Repairing half of 2,000 items usually takes under 0.1 s, and about 3 s if they may only use the other half's slots.
 
 ## What's proved
 These hold for every call that returns, with the cost as it's defined above.
 - In a solution, every item has one permitted slot, and no slot is used twice. Its `cost`, `start_cost` and `moved` are right.
 - `solve` fails only if there's no valid placement. The items that a `NoRoom` names outnumber its slots, and may use no others.
 - A valid start is either kept or replaced by a strictly cheaper placement. On the wide tiles, this rests on a check (see below).
+- Any other start is repaired to a valid placement, and none pays less in charges. The solution costs no more than that repair, whatever the options. On the wide tiles, that rests on the same check.
 - Each saving that the search acts on is the real change in cost, on the rack table, the narrow tiles and the general table. Every table, the wide tiles too, offers only permitted swaps.
 - With fewer than 6 items, or more than 16 slots, `is_optimal` means that no placement is cheaper.
 - The listed pairs are all different, have the right costs and come costliest first. A pair that costs anything is only left out of a full list, and then costs no more than any that's listed.
@@ -114,7 +115,6 @@ The prover can't show that floats stay exact, so the proofs stop at the two part
 - With 6 to 16 items in up to 16 slots, where a survey is used, `is_optimal` means that nothing is cheaper. test/cheapest.stet tries up to 10 items, with costs on each side of where the survey's floats stop being exact.
 - No single swap improves a solution.
 - Pairs that tie are in the order of the items.
-- When one item is out of place, no repair pays less in charges.
 
 **Only tested,** against plain versions on random problems:
 - The wide tiles' savings are the real ones.

@@ -1,9 +1,11 @@
-// Finds valid placements, with no regard to their cost.
-part matching_proofs
+// Finds valid placements, with no regard to their traffic.
+part matching_proofs, repair, repair_proofs
 
 import random
+import cpu/simd512
 import ./completions { Placement }
-import ./problem { Problem, entry, leaving_charge }
+import ./limits
+import ./problem { Problem, entry, leaving_charge, max_cost }
 
 // These items have only these slots to share, which are too few. Both lists are in order.
 pub data NoRoom { items: List<Int>, slots: List<Int> }
@@ -49,8 +51,8 @@ pub spec fn none_pays_less(problem: Problem, charges: Int) -> Bool {
 // A placement in which some items may have no slot yet.
 type Matching { slot_of: List<Int?>, item_in: List<Int?> }
 
-// Keeps each item in its starting slot where it can, and then fits in the rest, each for the least
-// in charges. So a valid start is returned as it is.
+// Keeps each item in its starting slot where it can, and then fits in the rest, for the least in
+// charges. So a valid start is returned as it is.
 pub fn first_placement(problem: Problem) -> List<Int> fails NoRoom {
   claim if problem.is_valid(problem.start) { succeeds and result == problem.start }
   claim if succeeds { problem.is_valid(result) }
@@ -58,16 +60,22 @@ pub fn first_placement(problem: Problem) -> List<Int> fails NoRoom {
   claim if fails no_room { no_room.is_right(problem) }
   claim never panics
 
+  has_charges = problem.move_charges.any(charge => charge > 0)
+  if has_charges and cheapest_repair(problem) is some(slots) { return slots }
+
+  // Either any placement will do, or there's none and this finds out why.
   var matching = Matching(problem, problem.start)
   for item in 0..problem.item_count {
     invariant if problem.is_valid(problem.start) { matching.holds(problem.start) }
     invariant matching.is_sound(problem)
       and every done in 0..item { matching.slot_of[done] is not none }
 
-    if matching.slot_of[item] is none { matching.fit_in(problem, item, counts_charges: true) }
+    if matching.slot_of[item] is none { matching.fit_in(problem, item) }
   }
 
-  matching.placement()
+  slots = matching.placement()
+  proof any_placement_will_do(problem, slots)
+  slots
 }
 
 // Tries to send some random items to random slots, starting from a valid placement. Other items
@@ -93,6 +101,7 @@ fn Matching.new(problem: Problem, wanted: [Int]) -> Matching {
   proved require wanted.size <= problem.item_count
   claim result.is_sound(problem)
   claim if problem.is_valid(wanted) { result.holds(wanted) }
+  claim every item, slot in result.slot_of { slot is none or slot == entry(wanted, item) }
 
   var matching = Matching {
     slot_of: List.filled(problem.item_count, none),
@@ -136,22 +145,16 @@ fn Matching.try_move(edit self, problem: Problem, item: Int, slot: Int) {
   @put(item, slot)
   other = displaced else return
   @slot_of[other] = none
-  @fit_in(problem, other, counts_charges: false, off_limits: slot) catch _ {
+  @fit_in(problem, other, off_limits: slot) catch _ {
     @put(item, home)
     @put(other, slot)
   }
 }
 
-// Gives a slot to an item that has none, by a chain of items that each make way for the one before.
-// It takes the shortest chain, or if it counts charges, the cheapest. If there's no chain, nothing
-// changes.
-fn Matching.fit_in(
-  edit self,
-  problem: Problem,
-  newcomer: Int,
-  counts_charges: Bool,
-  off_limits: Int? = none,
-) fails NoRoom {
+// Gives a slot to an item that has none, by the shortest chain of items that each make way for the
+// one before. If there's no such chain, nothing changes.
+fn Matching.fit_in(edit self, problem: Problem, newcomer: Int, off_limits: Int? = none)
+    fails NoRoom {
   proved require @is_sound(problem), 0 <= newcomer < problem.item_count, @slot_of[newcomer] is none
   claim @is_sound(problem)
   claim if succeeds { @has_added(old self, newcomer) } else { identical(self, old self) }
@@ -160,24 +163,15 @@ fn Matching.fit_in(
 
   var wanted_by: List<Int?> = List.filled(problem.slot_count, none)
   var items: List<Int> = [newcomer], next = 0
-  var tolls = List.filled(problem.item_count, i128(0))  // What the chain to each item is charged.
   while next < items.size {
     invariant @has_searched(problem, newcomer, items, wanted_by)
-    invariant tolls.size == problem.item_count and are_bounded(tolls, next)
     invariant every done in 0..next {
       was_tried(problem, items[done], problem.slot_count, off_limits, wanted_by)
     }
 
-    if counts_charges and items[next..].find_min_by(each => tolls[each]) is some(cheapest) {
-      items.swap(next, next + cheapest)
-    }
-
     item = items[next]
     next += 1
-    toll = tolls[item]
     for slot, is_permitted in problem.is_permitted[item] {
-      invariant tolls.size == problem.item_count and are_bounded(tolls, next)
-
       if not is_permitted or slot == off_limits or wanted_by[slot] is not none { continue }
       wanted_by[slot] = item
       occupant = @item_in[slot] else {
@@ -185,8 +179,6 @@ fn Matching.fit_in(
         return
       }
 
-      refund = leaving_charge(problem, item, slot)
-      tolls[occupant] = toll + leaving_charge(problem, occupant, slot) - refund
       items.push(occupant)
     }
   }
@@ -207,6 +199,7 @@ fn Matching.follow_chain(
   proved require 0 <= empty_slot < _problem.slot_count
   proved require @item_in[empty_slot] is none, wanted_by[empty_slot] is not none
   claim @is_sound(_problem) and @has_added(old self, _newcomer)
+  claim @has_followed(old self, wanted_by)
   claim never panics
 
   var vacant: Int? = empty_slot
@@ -216,6 +209,7 @@ fn Matching.follow_chain(
       before is none or @slot_of[item] is not none
     }
 
+    invariant @has_followed(old self, wanted_by)
     invariant if vacant is some(hole) {
       wanted_by[hole] is not none
     } else {

@@ -13,6 +13,11 @@ test "only the wrongly placed items of an invalid start are moved" {
   expect first_placement(problem) == [5, 4, 0, 1]
 }
 
+test "items that are free to move stay at home, unless they have to make way" {
+  problem = Problem(no_traffic(5), grid(1, 6), [(4, 0), (4, 1)], [5, 4, 3, 2, 1], [0, 0, 0, 0, 7])
+  expect first_placement(problem) == [5, 4, 3, 0, 2]
+}
+
 test "a failure names the items that compete for too few slots" {
   problem = Problem(no_traffic(3), grid(1, 3), forbidden: [(0, 0), (0, 2), (2, 0), (2, 2)])
   expect first_placement(problem) fails NoRoom { items: [0, 2], slots: [1] }

@@ -99,7 +99,13 @@ spec fn was_tried(
     }
 }
 
-// Each of a chain's items adds one charge and takes off another, which both fit in an Int.
-spec fn are_bounded(tolls: [i128], length: Int) -> Bool {
-  every toll in tolls { -length * (1 << 64) <= toll <= length * (1 << 64) }
+// Items have only gone to slots that they wanted, and no slot has been left empty.
+spec fn Matching.has_followed(self, before: Matching, wanted_by: [Int?]) -> Bool {
+  @slot_of.size == before.slot_of.size
+    and @item_in.size == before.item_in.size == wanted_by.size
+    and (every item, held in @slot_of {
+      held == before.slot_of[item]
+        or (held is some(slot) and 0 <= slot < wanted_by.size and wanted_by[slot] == item)
+    })
+    and every slot, holder in @item_in { holder is not none or before.item_in[slot] is none }
 }

@@ -1,6 +1,6 @@
 // Repairs the start of a problem that's too large for the search to shake, so that a needless move
 // made by the repair would still be there in the solution.
-import closepairs { Problem, solve }
+import closepairs { Options, Problem, solve }
 import random
 
 const item_count = 1000
@@ -39,8 +39,8 @@ fn try_repair(name: Str, first_start: Int, permitted: [List<Int>], repair: [Int]
   if cost > could_cost { NeedlessMove { name, cost, could_cost } } else { none }
 }
 
-// Slots 0 and 1 of a corridor are closed. Of the two items there, one could take the slot of either
-// of two that are dear to move, but only one of those has to make way.
+// Slots 0 and 1 of a corridor are closed. Their items can only go to the slots of two that are dear
+// to move, or to one that's empty, so just one of those two has to make way.
 fn close_two_slots() -> NeedlessMove? {
   permitted: List<List<Int>> = [[2, 3], [3, 4], [2, 4], [3, 5]]
   var forbidden = List<(Int, Int)>()
@@ -66,6 +66,24 @@ fn close_two_slots() -> NeedlessMove? {
   NeedlessMove { name: "two slots are closed", cost: solution.cost, could_cost: 1_000_995 }
 }
 
+// The slowest kind of repair that's known. The first half of 2,000 items have lost their slots, and
+// may only use those of the rest, so each search looks at 1,000 rows or more.
+fn close_half() -> NeedlessMove? {
+  var forbidden = List<(Int, Int)>()
+  for item in 0..2000 {
+    for slot in 0..3000 {
+      if slot < 1000 or (item < 1000 and slot >= 2000) { forbidden.push((item, slot)) }
+    }
+  }
+
+  // One of the first half may also take the last slot, which lets the dearest item stay.
+  forbidden.retain(pair => pair != (0, 2999))
+  start = List.filled_by(2000, item => item)
+  problem = Problem(matrix(2000, (_, _) => 0), matrix(3000, (_, _) => 0), forbidden, start, start)
+  (cost, could_cost) = (solve(problem, Options { swaps: 0 }).cost, start.sum() - 1999)
+  if cost > could_cost { NeedlessMove { name: "half are closed", cost, could_cost } } else { none }
+}
+
 data Failed { moves: List<NeedlessMove> }
 
 fn main() {
@@ -73,6 +91,7 @@ fn main() {
     try_repair("a new item starts in a used slot", 1, [[1, 1100], [1, 1150]], [1100, 1]),
     try_repair("a slot is closed", 0, [[1, 2], [1, 1150], [2, 1100]], [2, 1, 1100]),
     close_two_slots(),
+    close_half(),
   ]
 
   moves = tries.filter_map(move => move)
