@@ -27,6 +27,33 @@ test "a swap is refused if it's forbidden to either item" {
   expect SwapTable(problem, [1, 0]) fails :forbidden(1)
 }
 
+// The README's example.
+fn three_in_a_row() -> Problem {
+  Problem([[0, 1, 10], [0, 0, 0], [5, 0, 0]], grid(1, 3), [(1, 2)], [0, 1, 2], [2, 3, 100])
+}
+
+test "an exchange is found as a move of either item, and comes back the way that passed" {
+  problem = three_in_a_row()
+  table = SwapTable(problem, problem.start)
+  expect table.best_swap_where(swap => swap.item == 1) == Swap { item: 1, slot: 0, saving: 10 }
+  expect table.best_swap_where(swap => swap.slot == 0) == Swap { item: 1, slot: 0, saving: 10 }
+  expect table.best_swap_where(swap => swap.item == 2) == Swap { item: 2, slot: 0, saving: -102 }
+}
+
+test "a test can't get a forbidden swap, or a move to the item's own slot" {
+  problem = three_in_a_row()
+  table = SwapTable(problem, problem.start)
+  expect table.best_swap_where(swap => swap.item == 1 and swap.slot == 2) is none
+  expect table.best_swap_where(swap => swap.item == 1 and swap.slot == 1) is none
+}
+
+test "an exchange that passes both ways is a move of the item with the lower number" {
+  problem = three_in_a_row()
+  table = SwapTable(problem, problem.start)
+  expect table.best_swap_where(_ => true) == Swap { item: 0, slot: 1, saving: 10 }
+  expect table.best_swap() == Swap { item: 0, slot: 1, saving: 10 }
+}
+
 fn expect_right_savings(case: Case, table: SwapTable) {
   slots = table.slots()
   cost = case.cost(slots)
