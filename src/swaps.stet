@@ -43,6 +43,11 @@ pub spec fn SwapTable.predicts_truly(self, swap: Swap) -> Bool {
   @problem.is_valid(after) and swap.saving == @problem.true_cost(before) - @problem.true_cost(after)
 }
 
+// The same, and it moves the item.
+pub spec fn SwapTable.offers(self, swap: Swap) -> Bool {
+  @predicts_truly(swap) and @slot_of[swap.item] != swap.slot
+}
+
 // What a swap would really save, if it's permitted and moves anything.
 pub spec fn SwapTable.true_saving(self, item: Int, slot: Int) -> Int? {
   require 0 <= item < @problem.item_count
@@ -426,6 +431,13 @@ pub fn SwapTable.best_swap_where(self, accepts: pure fn(Swap) -> Bool) -> Swap? 
   claim if result is some(best) { accepts(best) and not @slots()[..best.item].has(best.slot) }
   claim every occupant, row in @savings {
     @none_saves_more(occupant, row.size, result?.saving else Int.min_value(), accepts)
+  }
+
+  claim every swap: Swap {
+    if @offers(swap) and accepts(swap) { result is some(best) and swap.saving <= best.saving }
+  } by {
+    swap_is_exchange(self, swap.item, swap.slot)
+    limits.cost_is_bounded(@problem, @slots())
   }
 
   var best: Swap? = none, to_beat = Int.min_value()

@@ -96,3 +96,29 @@ test "every predicted saving is the real one, after any swaps" (seed: Int) {
     expect table.slots() == slots
   }
 }
+
+test "the best swap that passes any test is found, written the way that passes" (seed: Int) {
+  var case = random_case(seed, 7), rng = random.new(seed)
+  slots = copy shuffled(edit rng, case.distances.size)[..case.traffic.size]
+  case.forbidden.retain(((item, slot)) => slots[item] != slot)
+  problem = case.problem()
+  share = [0.1, 0.5, 0.9][rng.below(3)]
+  passes = slots.map(_ => case.distances.map(_ => rng.chance(share)))
+  var passing = List<Swap>()
+  for item in 0..slots.size {
+    for slot in 0..case.distances.size {
+      after = swapped(slots, item, slot)
+      if passes[item][slot] and after != slots and case.is_valid(after) {
+        passing.push(Swap { item, slot, saving: case.cost(slots) - case.cost(after) })
+      }
+    }
+  }
+
+  found = SwapTable(problem, slots).best_swap_where(swap => passes[swap.item][swap.slot])
+  expect found?.saving == passing.map(swap => swap.saving).max()
+  best = found else return
+  expect passing.has(best)
+  if slots.find(best.slot) is some(other) and other < best.item {
+    expect not passes[other][slots[best.item]]
+  }
+}
