@@ -4,7 +4,6 @@
 - **What is a move charged against?** The starting placement: an item pays its charge once if it ends anywhere else, however far away. Charges with no start are refused.
 - **What happens to a start that isn't valid?** One that uses a slot twice or a forbidden slot is repaired, and moves are still charged against it. One that names a slot that doesn't exist is refused.
 - **May traffic, distances or charges be negative or fractional?** No. They're whole numbers from 0 up, so that a saving is exact.
-- **Should `best_swap_where` try an exchange from both sides?** It doesn't. So `swap => swap.item == 1` misses item 1's exchange with item 0, and may find nothing. Trying both would suit that test, but a test could then no longer count on the lower number coming first.
 - **May a caller stop the last swaps?** No, since then a single swap might improve the solution. So `solve` has no limit on its time, even with `swaps: 0`.
 - **Should a huge charge be a quick way to pin an item?** It isn't, since it puts the whole search on the slowest table. One charge of 10^15 makes 2,000 items with dense traffic take about 90 s, and not 8.
 
@@ -16,6 +15,7 @@
 5. When I'm told that a placement is the cheapest, there's none cheaper.
 6. I'm told that my items don't fit only when they really don't.
 7. When my start has to be repaired, the repair pays no more in charges than it has to, and the solution costs no more than the repair.
+8. When I ask for the best swap that passes my test, the one I get passes it, and no permitted swap that passes it saves more.
 
 ## Other rules
 - A pair's cost adds both directions of its traffic, and leaves out move charges. Pairs that cost nothing aren't listed, and ties are in the order of the items.
@@ -24,4 +24,4 @@
 - A slot may be forbidden to an item more than once.
 - In the limit on costs, the total traffic and the longest distance each count as at least 1.
 - A problem with no items has an empty placement, which costs 0.
-- Putting an item in the slot that it already has is a permitted swap that saves 0, and `best_swap` never offers it.
+- Putting an item in the slot that it already has is a permitted swap that saves 0, and neither `best_swap` nor `best_swap_where` offers it.

@@ -52,7 +52,12 @@ Items and slots are numbered from 0, and there may be more slots than items. A p
 
 An item or a slot that doesn't exist is a caller's mistake, and makes `saving`, `swap` and `item_in` panic.
 
-`best_swap_where` shows its test each exchange of two items only once, as a move of the item with the lower number. So to ask about one item, test both `swap.item` and `table.item_in(swap.slot)`.
+An exchange of two items can be written as a move of either. `best_swap_where` counts it if either way passes the test, and returns it in the way that passed, or as a move of the item with the lower number if both do. So to keep an item still, refuse both the item and its slot:
+
+```stet
+table.best_swap_where(swap => swap.item == 1)  // Item 1's best swap.
+table.best_swap_where(swap => swap.item != 1 and table.item_in(swap.slot) != 1)  // It stays put.
+```
 
 ## The search
 `solve` runs a tabu search on a table of what each swap would save. With up to 16 items, it then runs a branch and bound search, and sets `is_optimal` if that finishes. Otherwise the result is one that no single swap improves. That can be well above the best: a shuffled mesh of 100 items is put back perfectly, but one of 400 costs twice what it could.
@@ -98,7 +103,8 @@ These hold for every call that returns, with the cost as it's defined above.
 - Each saving that the search acts on is the real change in cost, on the rack table, the narrow tiles and the general table. Every table, the wide tiles too, offers only permitted swaps.
 - With fewer than 6 items, or more than 16 slots, `is_optimal` means that no placement is cheaper.
 - The listed pairs are all different, have the right costs and come costliest first. A pair that costs anything is only left out of a full list, and then costs no more than any that's listed.
-- Each saving that a `SwapTable` gives is the real change in cost, after any series of swaps, even when traffic or distance differs by direction. `best_swap` finds a swap whenever one is permitted, and none saves more. For `best_swap_where`, the proof only covers the tests that this package passes to it.
+- Each saving that a `SwapTable` gives is the real change in cost, after any series of swaps, even when traffic or distance differs by direction. `best_swap` finds a swap whenever one is permitted, and none saves more.
+- Whatever the test, `best_swap_where` finds a swap whenever a permitted one passes it. That swap passes, is written as described above and isn't a move to the item's own slot, and none that passes saves more (proved.stet).
 - A `SwapTable` makes a swap exactly when the result is valid. `check` and `cost` accept exactly the valid placements.
 - `Problem(…)` refuses exactly the data that breaks the rules above.
 

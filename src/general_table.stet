@@ -37,7 +37,8 @@ pub GeneralTable is Table {
   fn best_move(edit self, seating: Seating, step: Int, record: Int) -> Move? {
     savings = @savings else panic("a round has started")
     swap = try savings.best_swap_where(swap => {
-      swap.saving > record or not is_banned(seating, @banned_until, swap, step)
+      swap.item < seating.occupant_of[swap.slot]  // A Move is only written this way.
+        and (swap.saving > record or not is_banned(seating, @banned_until, swap, step))
     })
 
     proof swap_is_move(@problem, seating, swap.item, seating.occupant_of[swap.slot])

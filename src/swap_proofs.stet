@@ -152,7 +152,8 @@ spec fn was_refreshed(
   }
 }
 
-// None of an occupant's swaps with the first count items is permitted, accepted and saves more.
+// None of an occupant's swaps with the first count items is permitted, accepted either way, and
+// saves more.
 spec fn SwapTable.none_saves_more(
   self,
   occupant: Int,
@@ -163,11 +164,24 @@ spec fn SwapTable.none_saves_more(
   require 0 <= occupant < @savings.size, count <= @savings[occupant].size
 
   every item in 0..count {
-    saving = @savings[occupant][item]
-    saving <= most
+    @savings[occupant][item] <= most
       or not @may_swap(item, occupant)
-      or not accepts(Swap { item, slot: @slot_of[occupant], saving })
+      or not @passes_either_way(item, occupant, accepts)
   }
+}
+
+spec fn SwapTable.passes_either_way(
+  self,
+  item: Int,
+  occupant: Int,
+  accepts: fn(Swap) -> Bool,
+) -> Bool {
+  require 0 <= occupant < @savings.size, 0 <= item < @savings[occupant].size
+
+  saving = @savings[occupant][item]
+  accepts(Swap { item, slot: @slot_of[occupant], saving })
+    or (occupant < @problem.item_count
+      and accepts(Swap { item: occupant, slot: @slot_of[item], saving }))
 }
 
 // A swap as the user sees it is an exchange of two occupants, and the table holds what that saves.

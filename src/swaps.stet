@@ -48,6 +48,14 @@ pub spec fn SwapTable.offers(self, swap: Swap) -> Bool {
   @predicts_truly(swap) and @slot_of[swap.item] != swap.slot
 }
 
+// The swap passes the test, and isn't an exchange that would pass as a move of a lower item.
+pub spec fn SwapTable.is_first_way_to_pass(self, swap: Swap, accepts: fn(Swap) -> Bool) -> Bool {
+  0 <= swap.item < @problem.item_count and accepts(swap) and every lower in 0..swap.item {
+    @slot_of[lower] != swap.slot
+      or not accepts(Swap { item: lower, slot: @slot_of[swap.item], saving: swap.saving })
+  }
+}
+
 // What a swap would really save, if it's permitted and moves anything.
 pub spec fn SwapTable.true_saving(self, item: Int, slot: Int) -> Int? {
   require 0 <= item < @problem.item_count
@@ -419,20 +427,16 @@ pub fn SwapTable.best_swap(self) -> Swap? {
   } by {
     swap_is_exchange(self, item, slot)
     limits.cost_is_bounded(@problem, @slots())
+    if @true_saving(item, slot) is some(saving) { prove @offers(Swap { item, slot, saving }) }
   }
 
   @best_swap_where(_ => true)
 }
 
-// The same, among the swaps that pass a test. An exchange of two items is offered only once, as a
-// move of the one with the lower number.
+// The same, among the swaps that pass a test. An exchange of two items can be written as a move of
+// either, and is returned in the way that passes. If both do, it's a move of the lower item.
 pub fn SwapTable.best_swap_where(self, accepts: pure fn(Swap) -> Bool) -> Swap? {
-  claim if result is some(best) { @predicts_truly(best) and @slots()[best.item] != best.slot }
-  claim if result is some(best) { accepts(best) and not @slots()[..best.item].has(best.slot) }
-  claim every occupant, row in @savings {
-    @none_saves_more(occupant, row.size, result?.saving else Int.min_value(), accepts)
-  }
-
+  claim if result is some(best) { @offers(best) and @is_first_way_to_pass(best, accepts) }
   claim every swap: Swap {
     if @offers(swap) and accepts(swap) { result is some(best) and swap.saving <= best.saving }
   } by {
@@ -442,11 +446,7 @@ pub fn SwapTable.best_swap_where(self, accepts: pure fn(Swap) -> Bool) -> Swap? 
 
   var best: Swap? = none, to_beat = Int.min_value()
   for occupant, row in @savings {
-    invariant if best is some(found) {
-      @predicts_truly(found) and @slots()[found.item] != found.slot
-    }
-
-    invariant if best is some(found) { not @slots()[..found.item].has(found.slot) }
+    invariant if best is some(found) { @offers(found) and @is_first_way_to_pass(found, accepts) }
     invariant to_beat == (best?.saving else Int.min_value())
     invariant every done in 0..occupant {
       @none_saves_more(done, @savings[done].size, to_beat, accepts)
@@ -455,16 +455,42 @@ pub fn SwapTable.best_swap_where(self, accepts: pure fn(Swap) -> Bool) -> Swap? 
     if highest(row) <= to_beat { continue }
     spec earlier = to_beat
     for item, saving in row {
+      invariant if best is some(found) { @offers(found) and @is_first_way_to_pass(found, accepts) }
       invariant to_beat >= earlier and @none_saves_more(occupant, item, to_beat, accepts)
 
       if saving <= to_beat or not @may_swap(item, occupant) { continue }
-      swap = Swap { item, slot: @slot_of[occupant], saving }
-      proof swap_is_exchange(self, item, swap.slot)
-      if accepts(swap) { (best, to_beat) = (swap, saving) }
+      if @way_that_passes(item, occupant, accepts) is some(swap) {
+        (best, to_beat) = (swap, saving)
+      }
     }
   }
 
   best
+}
+
+// Writes a permitted swap as a move of the item or else of the occupant, whichever passes the test.
+fn SwapTable.way_that_passes(
+  self,
+  item: Int,
+  occupant: Int,
+  accepts: pure fn(Swap) -> Bool,
+) -> Swap? {
+  proved require 0 <= item < @problem.item_count, item < occupant < @problem.slot_count
+  proved require @may_swap(item, occupant)
+  claim (result is not none) == @passes_either_way(item, occupant, accepts)
+  claim if result is some(swap) {
+    @offers(swap)
+      and @is_first_way_to_pass(swap, accepts)
+      and swap.saving == @savings[occupant][item]
+  }
+
+  swap = Swap { item, slot: @slot_of[occupant], saving: @savings[occupant][item] }
+  proof swap_is_exchange(self, item, swap.slot)
+  if accepts(swap) { return swap }
+  if occupant >= @problem.item_count { return none }
+  other_way = Swap { ..swap, item: occupant, slot: @slot_of[item] }
+  proof swap_is_exchange(self, occupant, other_way.slot)
+  if accepts(other_way) { other_way } else { none }
 }
 
 // This runs in vectors, so it's much quicker than looking at each swap in turn.

@@ -47,6 +47,14 @@ test "a test can't get a forbidden swap, or a move to the item's own slot" {
   expect table.best_swap_where(swap => swap.item == 1 and swap.slot == 1) is none
 }
 
+test "a test keeps an item still by refusing both the item and its slot" {
+  problem = three_in_a_row()
+  table = SwapTable(problem, problem.start)
+  expect table.best_swap_where(swap => swap.item != 1) == Swap { item: 0, slot: 1, saving: 10 }
+  expect table.best_swap_where(swap => swap.item != 1 and table.item_in(swap.slot) != 1)
+    == Swap { item: 0, slot: 2, saving: -102 }
+}
+
 test "an exchange that passes both ways is a move of the item with the lower number" {
   problem = three_in_a_row()
   table = SwapTable(problem, problem.start)
