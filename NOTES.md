@@ -1,11 +1,7 @@
 # Notes
 
 ## Open questions about the spec
-- **What is a move charged against?** The starting placement: an item pays its charge once if it ends anywhere else, however far away. Charges with no start are refused.
-- **What happens to a start that isn't valid?** One that uses a slot twice or a forbidden slot is repaired, and moves are still charged against it. One that names a slot that doesn't exist is refused.
-- **May traffic, distances or charges be negative or fractional?** No. They're whole numbers from 0 up, so that a saving is exact.
-- **May a caller stop the last swaps?** No, since then a single swap might improve the solution. So `solve` has no limit on its time, even with `swaps: 0`.
-- **Should a huge charge be a quick way to pin an item?** It isn't, since it puts the whole search on the slowest table. One charge of 10^15 makes 2,000 items with dense traffic take about 90 s, and not 8.
+None.
 
 ## Rules that must always hold
 1. Every item gets one permitted slot, and no slot is used twice.
@@ -18,6 +14,11 @@
 8. When I ask for the best swap that passes my test, the one I get passes it, and no permitted swap that passes it saves more.
 
 ## Other rules
+- A move is charged once, against the start, however far the item goes. Charges with no start are refused.
+- A start that uses a slot twice or a forbidden slot is repaired, and moves are still charged against it. One that names a slot that doesn't exist is refused.
+- Traffic, distances and charges are whole and not negative, and the limit on costs stays.
+- No option stops the last swaps, since callers count on no single swap improving a solution. So `solve` has no limit on its time, even with `swaps: 0`.
+- A huge charge may be slow. Forbidding its other slots is the way to pin an item.
 - A pair's cost adds both directions of its traffic, and leaves out move charges. Pairs that cost nothing aren't listed, and ties are in the order of the items.
 - An item's traffic with itself pays its slot's distance to itself, and is listed as a pair of that item with itself.
 - Either of two repairs that pay the same may be chosen. But even with a charge of 0, an item is only repaired out of a permitted starting slot to make way for another.
