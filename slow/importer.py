@@ -6,10 +6,15 @@ import re
 import subprocess
 import sys
 import tempfile
+from concurrent.futures import ThreadPoolExecutor
 from pathlib import Path
 
 MOST_EXTRA = 1.03
-PROBLEMS = ["mesh 400 400", "mesh 900 900", "dense 500 500"]
+
+# Each kind of problem, at sizes for the survey, the exact search, the tiles and the rack table.
+SIZES = ["12 12", "12 20", "49 49", "100 120", "400 400"]
+PROBLEMS = [f"{kind} {size}" for kind in ["dense", "mesh", "racks"] for size in SIZES]
+PROBLEMS += ["mesh 900 900", "dense 500 500"]
 
 
 def run(*words, folder):
@@ -20,7 +25,7 @@ def run(*words, folder):
 
 
 def answer_and_instructions(program, problem):
-    counter = ["valgrind", "--tool=cachegrind", "--cache-sim=no", "--cachegrind-out-file=counts"]
+    counter = ["valgrind", "--tool=cachegrind", "--cache-sim=no", "--cachegrind-out-file=%p"]
     done = run(*counter, program, *problem.split(), folder=program.parent)
     count = re.search(r"I\s+refs:\s+([\d,]+)", done.stderr)[1]
     return done.stdout.split(" in ")[0], int(count.replace(",", ""))
@@ -38,11 +43,13 @@ with tempfile.TemporaryDirectory() as name:
     run("stet", "build", "-o", imported, folder=app)
     run("stet", "build", "bench/main.stet", "-o", own, folder=package)
 
-    has_passed = True
-    for problem in PROBLEMS:
-        expected, usual = answer_and_instructions(own, problem)
-        answer, count = answer_and_instructions(imported, problem)
-        print(f"{answer}, in {count / usual:.2f} times the {usual:,} instructions")
-        has_passed &= answer == expected and count <= usual * MOST_EXTRA
+    with ThreadPoolExecutor(4) as pool:
+        inside = pool.map(lambda problem: answer_and_instructions(own, problem), PROBLEMS)
+        outside = pool.map(lambda problem: answer_and_instructions(imported, problem), PROBLEMS)
+
+has_passed = True
+for (expected, usual), (answer, count) in zip(inside, outside):
+    print(f"{answer}, in {count / usual:.2f} times the {usual:,} instructions")
+    has_passed &= answer == expected and count <= usual * MOST_EXTRA
 
 sys.exit(0 if has_passed else 1)
