@@ -127,4 +127,4 @@ The prover can't show that floats stay exact, so the proofs stop at the two part
 - The rack table and the tiles pick the same swap as a `SwapTable` does, which is the best one that isn't banned. The whole tabu search gives the same placement as the plain one in src/plain_tabu.tests.
 - A survey changes neither the exact search's outcome nor its count of branches, and stopping the swaps early changes no solution.
 
-That the searches end, and which reason a refusal gives, are also only tested. So is how good a solution is when it isn't optimal: the tests have Nugent's published problem of 12 departments, and random ones of up to 1,000 items. test/same_answers.stet checks that six such problems still get the solutions that the plain search gave. test/numbering.stet checks that no layout or numbering of the slots that it tries makes `solve` much slower to start.
+That the searches end, and which reason a refusal gives, are also only tested. So is how good a solution is when it isn't optimal: the tests have Nugent's published problem of 12 departments, and random ones of up to 1,000 items. test/same_answers.stet checks that six such problems still get the solutions that the plain search gave. test/numbering.stet checks that no layout or numbering of the slots that it tries makes `solve` much slower to start. slow/importer.py, which needs valgrind and is run by hand, checks that a program that imports the package runs no more instructions than the benchmark does here, to within 3%.

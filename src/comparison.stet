@@ -512,6 +512,10 @@ inline fn Comparison.add_eight(edit self, partners: Int, half: Int) {
     var sum = [W.sum(0); 16]
     for i in 0..8 {
       invariant if W.is_exact() {
+        every k in 0..16 { W.in_sum(sum[k]).abs() <= i * W.max_weighed() }
+      }
+
+      invariant if W.is_exact() {
         every k in 0..16 {
           W.in_sum(sum[k]) == pulls<W>(@problem, @lengths, 16 * block + k, first, first + i)
         }
@@ -530,7 +534,6 @@ inline fn Comparison.add_eight(edit self, partners: Int, half: Int) {
       }
 
       weighed = W.weigh(traffic[i * count + block], crossed, 8 * half + i)
-      prove W.tally_adds(sum, weighed)
       sum = W.tally(sum, weighed)
     }
 
@@ -558,6 +561,10 @@ inline fn Comparison.add_listed(edit self, group: Int) {
     var sum = [W.sum(0); 16]
     for i in 0..8 {
       invariant if W.is_exact() {
+        every k in 0..16 { W.in_sum(sum[k]).abs() <= i * W.max_weighed() }
+      }
+
+      invariant if W.is_exact() {
         every k in 0..16 {
           W.in_sum(sum[k])
             == listed_pulls<W>(@problem, @lengths, @listed, 16 * block + k, first, first + i)
@@ -574,7 +581,6 @@ inline fn Comparison.add_listed(edit self, group: Int) {
         prove @traffic_at(partner, block, k) == flows(@problem, 16 * block + k, partner)
       }
 
-      prove W.tally_adds(sum, weighed)
       sum = W.tally(sum, weighed)
     }
 

@@ -42,6 +42,7 @@ pub Narrow is Width {
 
   spec fn is_exact() -> Bool { true }
   spec fn max_length() -> Int { max_distance }
+  spec fn max_weighed() -> Int { 2 * max_traffic * (max_distance + 1) }
   spec fn in_cell(cell: Cell) -> Int { cell - zero }
   spec fn in_sum(sum: i32) -> Int { sum }
 
@@ -68,9 +69,14 @@ pub Narrow is Width {
   inline fn lowest() -> Cell { 0 }
   inline fn sum(price: Int) -> i32 { i32(price) }
   inline fn plus(a: [i32; 16], b: [i32; 16]) -> [i32; 16] { rows.plus(a, b) }
-  inline fn tally(a: [i32; 16], b: [i32; 16]) -> [i32; 16] { rows.plus(a, b) }
-  spec fn tally_adds(_a: [i32; 16], _b: [i32; 16]) -> Bool { true }
   inline fn minus(a: [i32; 16], b: [i32; 16]) -> [i32; 16] { rows.minus(a, b) }
+
+  // This is proved never to wrap. A plain + would keep its guards in a program that imports this.
+  inline fn tally(a: [i32; 16], b: [i32; 16]) -> [i32; 16] {
+    var sums = a
+    for k in 0..16 { sums[k] = a[k] +% b[k] }
+    sums
+  }
 
   inline fn add(cell: Cell, amount: i32) -> Cell {
     sum = Int(cell) + amount

@@ -29,7 +29,6 @@ pub Wide is Width {
   inline fn sum(price: Int) -> F64 { F64(price) }
   inline fn plus(a: [F64; 16], b: [F64; 16]) -> [F64; 16] { rows.plus(a, b) }
   inline fn tally(a: [F64; 16], b: [F64; 16]) -> [F64; 16] { rows.plus(a, b) }
-  spec fn tally_adds(_a: [F64; 16], _b: [F64; 16]) -> Bool { true }
   inline fn minus(a: [F64; 16], b: [F64; 16]) -> [F64; 16] { rows.minus(a, b) }
   inline fn add(cell: F64, amount: F64) -> F64 { cell + amount }
   inline fn add_row(cells: [F64; 16], amounts: [F64; 16]) -> [F64; 16] { plus(cells, amounts) }

@@ -16,6 +16,7 @@ pub trait Width {
   // The numbers that those values stand for. An arithmetic that isn't proved leaves these out.
   spec is_exact() -> Bool { false }
   spec max_length() -> Int { 0 }
+  spec max_weighed() -> Int { 0 }
   spec in_cell(_cell: Self.Cell) -> Int { 0 }
   spec in_sum(_sum: Self.Sum) -> Int { 0 }
   spec in_traffic(_traffic: Self.Traffic, _lane: Int) -> Ways { ways(0, 0) }
@@ -42,15 +43,17 @@ pub trait Width {
       }
     }
 
-  // The same, with its claim kept apart. A member that has a claim keeps its tests for overflow
-  // even where its caller's numbers are known to fit, and those slow a comparison's busiest loops.
+  // The same, for up to eight results of weigh. It has no test for overflow, which would slow a
+  // comparison's busiest loops, so its caller proves that there's none.
   tally(a: [Self.Sum; 16], b: [Self.Sum; 16]) -> [Self.Sum; 16]
-
-  spec tally_adds(a: [Self.Sum; 16], b: [Self.Sum; 16]) -> Bool
-    claim result
-    claim if Self.is_exact() and Self.tally(a, b) returns sums {
+    proved require if Self.is_exact() {
       every k in 0..16 {
-        Self.in_sum(sums[k]) == Self.in_sum(a[k]) + Self.in_sum(b[k])
+        (Self.in_sum(a[k]) + Self.in_sum(b[k])).abs() <= 8 * Self.max_weighed()
+      }
+    }
+    claim if Self.is_exact() {
+      every k in 0..16 {
+        Self.in_sum(result[k]) == Self.in_sum(a[k]) + Self.in_sum(b[k])
       }
     }
 
@@ -138,6 +141,7 @@ pub trait Width {
     claim if Self.is_exact() {
       every k in 0..16 {
         Self.in_sum(result[k]) == Self.in_traffic(traffic, k).dot(Self.in_lengths(lengths, lane))
+          and Self.in_sum(result[k]).abs() <= Self.max_weighed()
       }
     }
 
