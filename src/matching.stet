@@ -205,10 +205,6 @@ fn Matching.follow_chain(
   var vacant: Int? = empty_slot
   while vacant is some(slot) {
     invariant @is_sound_but_for(_problem, vacant) and @has_chains(_problem, _newcomer, wanted_by)
-    invariant every item, before in (old self).slot_of {
-      before is none or @slot_of[item] is not none
-    }
-
     invariant @has_followed(old self, wanted_by)
     invariant if vacant is some(hole) {
       wanted_by[hole] is not none

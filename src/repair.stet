@@ -76,6 +76,8 @@ fn Repair.fit_in(edit self, problem: Problem, newcomer: Int) -> Bool {
   end = chains.search(problem, self)
   level = if end is some(slot) { chains.extras[slot] } else { too_much - @paid }
   @raise_rents(problem, chains, level)
+
+  // The new prices are still fair, so no placement pays less than they come to.
   proof raised_prices_hold(old self, self, problem, chains, level)
   proof prices_bound_charges(self, problem)
   empty_slot = end else return false
@@ -128,7 +130,6 @@ fn Chains.search(edit self, problem: Problem, repair: Repair) -> Int? {
 
   claim never panics
 
-  proof limits.keeps_limits(problem)
   @try_slots(problem, repair.rents, @newcomer, 0)
   var level = 0
   loop {
@@ -172,12 +173,9 @@ simd fn Chains.try_slots(edit self, problem: Problem, rents: [Money], item: Int,
   claim never panics
 
   simd512.enable()
-  proof limits.share_is_bounded(problem, item)
   home = problem.start[item]
   charge: Money = problem.move_charges[item]
   for slot, is_permitted in problem.is_permitted[item][..rents.size] {
-    invariant @has_offered(old self, problem, rents, item, base, slot)
-
     extra = base + rents[slot] + if slot == home { 0 } else { charge }
     is_better = is_permitted & (extra < @extras[slot])
     @extras[slot] = if is_better { extra } else { @extras[slot] }

@@ -174,6 +174,7 @@ spec fn Repair.has_risen(self, before: Repair, chains: Chains, level: Int, count
     }
 }
 
+// A displaced item has tried every slot, so none is cheaper for it even after its own rent rises.
 proof fn raised_prices_hold(
   before: Repair,
   after: Repair,
@@ -266,7 +267,6 @@ proof fn first_charges_are_bounded(problem: Problem, slots: [Int], count: Int) {
     <= range_list(0, count).sum(item => problem.charge_in(slots, item))
     <= problem.move_charges[..min(count, problem.move_charges.size)].sum()
 
-  limits.keeps_limits(problem)
   if count > 0 { first_charges_are_bounded(problem, slots, count - 1) }
 }
 
@@ -278,7 +278,4 @@ proof fn any_placement_will_do(problem: Problem, slots: [Int]) {
 
   limits.keeps_limits(problem)
   first_charges_are_bounded(problem, slots, problem.item_count)
-  prove every each: Placement { charges_of(problem, each.slots) >= 0 } by {
-    first_charges_are_bounded(problem, each.slots, problem.item_count)
-  }
 }

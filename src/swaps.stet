@@ -426,7 +426,6 @@ pub fn SwapTable.best_swap(self) -> Swap? {
     }
   } by {
     swap_is_exchange(self, item, slot)
-    limits.cost_is_bounded(@problem, @slots())
     if @true_saving(item, slot) is some(saving) { prove @offers(Swap { item, slot, saving }) }
   }
 
@@ -489,7 +488,6 @@ fn SwapTable.way_that_passes(
   if accepts(swap) { return swap }
   if occupant >= @problem.item_count { return none }
   other_way = Swap { ..swap, item: occupant, slot: @slot_of[item] }
-  proof swap_is_exchange(self, occupant, other_way.slot)
   if accepts(other_way) { other_way } else { none }
 }
 
