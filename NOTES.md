@@ -8,10 +8,12 @@ None.
 2. A swap saves exactly what was predicted, even when traffic or distance differs by direction.
 3. A valid starting placement is replaced only by a cheaper one.
 4. The cost that I'm told is what the placement really costs, and the pairs that I'm shown are the ones that add most to it.
-5. When I'm told that a placement is the cheapest, there's none cheaper.
+5. When I'm told that a placement is the cheapest, there's none cheaper. With a limit on moves, there's none cheaper within it.
 6. I'm told that my items don't fit only when they really don't.
-7. When my start has to be repaired, the repair pays no more in charges than it has to, and the solution costs no more than the repair.
+7. When my start has to be repaired, the repair pays no more in charges than it has to, and the solution costs no more than the repair. If no such repair fits my limit on moves, it moves the fewest items, and of those repairs pays least.
 8. When I ask for the best swap that passes my test, the one I get passes it, and no permitted swap that passes it saves more.
+9. No more items move than my limit, and I'm told that it's too low only when it really is.
+10. Following the steps never puts an item in an occupied or forbidden slot, and ends at my placement. Each stage's cost is the real one.
 
 ## Other rules
 - A move is charged once, against the start, however far the item goes. Charges with no start are refused.
@@ -26,3 +28,7 @@ None.
 - In the limit on costs, the total traffic and the longest distance each count as at least 1.
 - A problem with no items has an empty placement, which costs 0.
 - Putting an item in the slot that it already has is a permitted swap that saves 0, and neither `best_swap` nor `best_swap_where` offers it.
+- With items but no start, a limit or a request for steps is refused for that, whatever else is wrong. With no items, neither needs a start.
+- A negative limit is too low for any problem, even one that needs 0 moves.
+- A stage comes first if one of its items shared a slot at the start, even if an earlier stage has since cleared that slot. Sharing a slot doesn't by itself put two items in one stage.
+- A ring is broken only when the rest of its stage has moved. The item that waits is the lowest that may use an empty slot, and takes the lowest such slot. If none may, the ring's lowest item is set aside.
