@@ -1,11 +1,11 @@
 // Finds valid placements, with no regard to their traffic.
-part matching_proofs, repair, repair_proofs
+part limited_repair, matching_proofs, repair, repair_proofs
 
 import random
 import cpu/simd512
 import ./completions { Placement }
 import ./limits
-import ./problem { Problem, entry, leaving_charge, max_cost }
+import ./problem { Problem, entry, leaving_charge, max_cost, with_only_charges }
 
 // These items have only these slots to share, which are too few. Both lists are in order.
 pub data NoRoom { items: List<Int>, slots: List<Int> }
@@ -61,7 +61,12 @@ pub fn first_placement(problem: Problem) -> List<Int> fails NoRoom {
   claim never panics
 
   has_charges = problem.move_charges.any(charge => charge > 0)
-  if has_charges and cheapest_repair(problem) is some(slots) { return slots }
+  if has_charges and cheapest_repair(problem) is some(repair) {
+    slots = repair.matching.placement()
+    proof prices_bound_charges(repair, problem)
+    proof full_repair_pays_prices(repair, problem, slots)
+    return slots
+  }
 
   // Either any placement will do, or there's none and this finds out why.
   var matching = Matching(problem, problem.start)

@@ -1,6 +1,6 @@
 import random
 import ./assignment
-import ./model { Case, grid, no_traffic, racks, random_case, shuffled }
+import ./model { Case, forbid_all_but, grid, no_traffic, racks, random_case, shuffled }
 import ./problem { max_cost }
 
 test "items make way for one that has only one slot" {
@@ -150,5 +150,57 @@ test "nor when a rack is closed, and each item may only use a few" (seed: Int) {
     expect case.is_valid(slots) and case.cost(slots) == least.total
   } else {
     expect first_placement(case.problem()) fails NoRoom { .. }
+  }
+}
+
+test "a limit can rule out the cheapest repair, or all of them" {
+  forbidden = forbid_all_but([[1, 2], [1, 4], [2, 3], [3, 4]], 5)
+  problem = Problem(no_traffic(4), grid(1, 5), forbidden, [0, 1, 2, 3], [1, 1000, 1, 1])
+  expect first_placement_within(problem, 3) == [2, 1, 3, 4]
+  expect first_placement_within(problem, 2) == [1, 4, 2, 3]
+  expect first_placement_within(problem, each(-1, 0, 1)) fails TooFewMoves { needed: 2 }
+}
+
+// Tries every limit, and compares each repair with every valid placement.
+fn expect_best_repairs(case: Case) {
+  all = case.valid_placements().map(slots => (case.moves(slots), case.charges(slots)))
+  for limit in 0..=case.start.size {
+    (fewest, their_least) = all.min() else {
+      expect first_placement_within(case.problem(), limit) fails NoRoom { .. }
+      continue
+    }
+
+    if fewest > limit {
+      expect first_placement_within(case.problem(), limit) fails TooFewMoves { needed: fewest }
+      continue
+    }
+
+    slots = first_placement_within(case.problem(), limit)
+    expect case.is_valid(slots) and case.moves(slots) <= limit
+    least = all.map(((_, charges)) => charges).min()
+    if all.any(((moves, charges)) => moves <= limit and charges == least) {
+      expect case.charges(slots) == least
+    } else {
+      expect case.moves(slots) == fewest and case.charges(slots) == their_least
+    }
+  }
+}
+
+test "within a limit, a repair pays the least, or else moves the fewest" (seed: Int) {
+  var rng = random.new(seed)
+  for _ in 0..20 {
+    var case = charged_case(edit rng, 0.6)
+    for item in 0..case.start.size {
+      if rng.chance(0.3) { case.forbidden.push((item, case.start[item])) }
+      if rng.chance(0.2) { case.start[item] = rng.below(case.distances.size) }
+    }
+
+    expect_best_repairs(case)
+    expect_best_repairs(Case { ..case, move_charges: [] })
+
+    // The same, with charges that use up the limit on costs.
+    scale = (max_cost - case.distances.size) / max(case.move_charges.sum(), 1)
+    for edit charge in case.move_charges { charge *= scale }
+    expect_best_repairs(case)
   }
 }

@@ -35,6 +35,16 @@ pub fn Case.cost(self, slots: [Int]) -> Int {
   total
 }
 
+pub fn Case.moves(self, slots: [Int]) -> Int {
+  List.filled_by(slots.size, item => item).count(item => slots[item] != @start[item])
+}
+
+pub fn Case.charges(self, slots: [Int]) -> Int {
+  List
+    .filled_by(@move_charges.size, item => @move_charges[item] * Int(slots[item] != @start[item]))
+    .sum()
+}
+
 // A problem with up to max_slots slots. It may be sparse, lopsided, full of ties, close to the
 // limit on costs, or impossible, and its start may be missing or invalid.
 pub fn random_case(seed: Int, max_slots: Int) -> Case { random_case_up_to(seed, max_slots, none) }

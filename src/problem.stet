@@ -68,6 +68,11 @@ pub spec fn Problem.true_cost(self, slots: [Int]) -> Int {
   items.sum(item => @charge_in(slots, item) + items.sum(other => @traffic_cost(slots, item, other)))
 }
 
+// How many items end outside their starting slots.
+pub spec fn Problem.true_moves(self, slots: [Int]) -> Int {
+  range_list(0, @item_count).count(item => entry(slots, item) != entry(@start, item))
+}
+
 pub spec fn Problem.charge_in(self, slots: [Int], item: Int) -> Int {
   if entry(slots, item) == entry(@start, item) { 0 } else { entry(@move_charges, item) }
 }
@@ -158,6 +163,25 @@ pub fn Problem.new(
   check_start(start, move_charges, item_count, slot_count)
   if not costs_fit(total_traffic, longest, move_charges) { fail :too_costly }
   is_permitted = permitted_slots(forbidden, item_count, slot_count)
+  Problem { item_count, slot_count, traffic, distances, is_permitted, start, move_charges }
+}
+
+// A problem with no traffic, which costs only its charges.
+pub fn with_only_charges(
+  take is_permitted: List<List<Bool>>,
+  slot_count: Size,
+  take start: List<Int>,
+  take move_charges: List<Int>,
+) -> Problem {
+  proved require every row in is_permitted { row.size == slot_count }
+  proved require start.size == is_permitted.size, move_charges.sum() < max_cost
+  proved require is_good_start(start, move_charges, start.size, slot_count)
+  claim result.is_permitted == old is_permitted and result.slot_count == slot_count
+  claim result.start == old start and result.move_charges == old move_charges
+
+  item_count = start.size
+  traffic = List.filled(item_count, List.filled(item_count, 0))
+  distances = List.filled(slot_count, List.filled(slot_count, 0))
   Problem { item_count, slot_count, traffic, distances, is_permitted, start, move_charges }
 }
 
@@ -260,6 +284,18 @@ pub fn Problem.check(self, slots: [Int]) fails BadPlacement {
     if is_used[slot] { fail :shared_slot(item) }
     is_used[slot] = true
   }
+}
+
+internal fn Problem.count_moves(self, slots: [Int]) -> Int {
+  proved require @start.size == @item_count, slots.size == @item_count
+  claim result == @true_moves(slots)
+
+  var count = 0
+  for item, slot in slots {
+    if slot != @start[item] { count += 1 }
+  }
+
+  count
 }
 
 // What an item is charged for ending up in a slot.

@@ -27,11 +27,14 @@ type Repair {
 type Chains { newcomer: Int, extras: List<Int>, takers: List<Int>, is_settled: List<Bool> }
 
 // Returns none if there's no valid placement.
-fn cheapest_repair(problem: Problem) -> List<Int>? {
-  proved require problem.move_charges.size > 0
-  claim if problem.is_valid(problem.start) { result is some(slots) and slots == problem.start }
-  claim if result is some(slots) {
-    problem.is_valid(slots) and none_pays_less(problem, charges_of(problem, slots))
+fn cheapest_repair(problem: Problem) -> Repair? {
+  proved require problem.move_charges.size == problem.item_count
+  claim if problem.is_valid(problem.start) {
+    result is some(repair) and repair.matching.holds(problem.start)
+  }
+
+  claim if result is some(repair) {
+    repair.is_balanced(problem) and repair.matching.is_full()
   } else {
     none_pays_less(problem, too_much)
   }
@@ -55,10 +58,7 @@ fn cheapest_repair(problem: Problem) -> List<Int>? {
     if repair.matching.slot_of[item] is none and not repair.fit_in(problem, item) { return none }
   }
 
-  slots = repair.matching.placement()
-  proof prices_bound_charges(repair, problem)
-  proof full_repair_pays_prices(repair, problem, slots)
-  slots
+  repair
 }
 
 // Gives a slot to an item that has none, by the cheapest chain. Returns false if there's none.
