@@ -5,6 +5,7 @@
 pub module
 
 import ./src/exact
+import ./src/limited_tabu
 import ./src/matching
 import ./src/pairs
 import ./src/problem as problems
@@ -18,6 +19,8 @@ pub type Part = problems.Part
 pub type BadProblem = problems.BadProblem
 pub type BadPlacement = problems.BadPlacement
 pub type NoRoom = matching.NoRoom
+pub type NoStart = problems.NoStart
+pub type TooFewMoves = matching.TooFewMoves
 pub type Pair = pairs.Pair
 pub type SwapTable = swaps.SwapTable
 pub type Swap = swaps.Swap
@@ -88,8 +91,20 @@ pub fn solve(problem: Problem, options: Options = Options {}) -> Solution fails 
     result.cost < before
   }
 
-  exact.Outcome { best, is_complete } = search(problem, options)
-  costliest_pairs = pairs.costliest_pairs(problem, best.slots, options.pair_count) catch e {
+  solution_of(problem, search(problem, options), options.pair_count)
+}
+
+// Finds a cheap placement in which no more than max_moves items end outside their starting slots.
+pub fn solve_within(problem: Problem, max_moves: Int, options: Options = Options {}) -> Solution
+    fails NoStart | NoRoom | TooFewMoves {
+  if problem.start.size != problem.item_count { fail NoStart {} }
+  if max_moves >= problem.item_count { return solve(problem, options) }
+  solution_of(problem, search_within(problem, max_moves, options), options.pair_count)
+}
+
+fn solution_of(problem: Problem, outcome: exact.Outcome, pair_count: Size) -> Solution {
+  exact.Outcome { best, is_complete } = outcome
+  costliest_pairs = pairs.costliest_pairs(problem, best.slots, pair_count) catch e {
     panic("the search keeps its placement valid: {e}")
   }
 
@@ -141,6 +156,14 @@ fn search(problem: Problem, options: Options) -> exact.Outcome fails NoRoom {
     best: tabu.improve(problem, outcome.best.slots, 0, options.seed),
     is_complete: false,
   }
+}
+
+fn search_within(problem: Problem, max_moves: Int, _options: Options) -> exact.Outcome
+    fails NoRoom | TooFewMoves {
+  proved require problem.start.size == problem.item_count
+
+  first = matching.first_placement_within(problem, max_moves)
+  exact.Outcome { best: limited_tabu.descend(problem, first, max_moves), is_complete: false }
 }
 
 // Plenty for a small problem, and a fixed amount of work for a large one. That's counted as if a

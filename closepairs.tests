@@ -170,3 +170,83 @@ test "by default, the exact search is tried on up to 16 items" {
   expect solve(problem, Options { swaps: 0 }).is_optimal == (count == 16)
   expect solve(problem, Options { swaps: 0, branches: 1 }).is_optimal
 }
+
+test "an exchange counts as two moves" {
+  problem = Problem(traffic, grid(1, 3), [(1, 2)], [0, 1, 2], [2, 3, 100])
+  kept = solve_within(problem, each(0, 1))
+  expect kept.slots == [0, 1, 2] and kept.cost == 31 and kept.moved.is_empty()
+  changed = solve_within(problem, each(2, 3))
+  expect changed.slots == [1, 0, 2] and changed.cost == 21
+}
+
+test "a limit needs a start, unless there are no items" {
+  limit = each(0, 2, 3, Int.max_value())
+  expect solve_within(Problem(traffic, grid(1, 3), [(1, 2)]), limit) fails NoStart {}
+  expect solve_within(Problem([], grid(1, 2)), limit) == solve(Problem([], grid(1, 2)))
+}
+
+test "a negative limit is too low" {
+  problem = each(Problem([], []), Problem(traffic, grid(1, 3), start: [0, 1, 2]))
+  expect solve_within(problem, each(-1, Int.min_value())) fails TooFewMoves { needed: 0 }
+}
+
+// Item 0 has to leave its slot. Either one item that's dear to move makes way, or two cheap ones
+// do.
+fn crowded(closed: [(Int, Int)] = []) -> Problem {
+  forbidden = forbid_all_but([[1, 2], [1, 4], [2, 3], [3, 4]], 5) + closed
+  Problem(no_traffic(4), grid(1, 5), forbidden, [0, 1, 2, 3], [1, 1000, 1, 1])
+}
+
+test "a repair's moves count" {
+  (three, two) = (solve_within(crowded(), 3), solve_within(crowded(), 2))
+  expect three.slots == [2, 1, 3, 4] and three.cost == 3
+  expect two.slots == [1, 4, 2, 3] and two.cost == 1001
+  expect solve_within(crowded(), each(0, 1)) fails TooFewMoves { needed: 2 }
+}
+
+test "having no room isn't blamed on the limit" {
+  problem = crowded([(0, 4), (1, 4), (2, 4), (3, 4)])
+  expect solve_within(problem, each(0..6)) fails NoRoom { items: [0, 1, 2, 3], slots: [1, 2, 3] }
+}
+
+fn expect_rules_within(case: Case, limit: Int, options: Options) {
+  (problem, all) = (case.problem(), case.valid_placements())
+  if case.start.size != case.traffic.size {
+    expect solve_within(problem, limit, options) fails NoStart {}
+    return
+  }
+
+  fewest = all.map(slots => case.moves(slots)).min() else {
+    expect solve_within(problem, limit, options) fails NoRoom { .. }
+    return
+  }
+
+  if fewest > limit {
+    expect solve_within(problem, limit, options) fails TooFewMoves { needed: fewest }
+    return
+  }
+
+  solution = solve_within(problem, limit, options)
+  expect case.is_valid(solution.slots) and solution.cost == case.cost(solution.slots)
+  expect solution.moved.size == case.moves(solution.slots) and solution.moved.size <= limit
+  if case.is_valid(case.start) {
+    expect solution.start_cost == case.cost(case.start)
+    expect solution.slots == case.start or solution.cost < case.cost(case.start)
+  } else {
+    expect solution.start_cost is none
+  }
+
+  expect solution.cost <= case.cost(matching.first_placement_within(problem, limit))
+  expect not case.has_saving_swap(solution.slots, limit)
+  if limit >= case.traffic.size { expect solution == solve(problem, options) }
+  pair_costs = solution.costliest_pairs.sum(pair => pair.cost)
+  expect pair_costs + case.charges(solution.slots) == solution.cost
+  expect solve_within(problem, limit, options) == solution
+}
+
+test "a solution within a limit keeps the ticket's rules" (seed: Int) {
+  case = if seed % 5 == 0 { case_at_the_limit(seed, 6) } else { random_case(seed, 6) }
+  branches: Size? = if seed % 3 == 0 { none } else { seed.floor_mod(11) }
+  options = Options { swaps: [0, 60][seed.floor_mod(2)], branches, pair_count: 99, seed }
+  for limit in 0..=case.traffic.size { expect_rules_within(case, limit, options) }
+}

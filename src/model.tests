@@ -119,11 +119,13 @@ pub fn swapped(slots: [Int], item: Int, slot: Int) -> List<Int> {
 }
 
 // Whether any permitted swap, or move to an empty slot, makes a placement cheaper.
-pub fn Case.has_saving_swap(self, slots: [Int]) -> Bool {
+pub fn Case.has_saving_swap(self, slots: [Int], max_moves: Int? = none) -> Bool {
   cost = @cost(slots)
   any item in 0..slots.size, slot in 0..@distances.size {
     after = swapped(slots, item, slot)
-    @is_valid(after) and @cost(after) < cost
+    @is_valid(after)
+      and @cost(after) < cost
+      and (if max_moves is some(most) { @moves(after) <= most } else { true })
   }
 }
 

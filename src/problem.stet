@@ -130,6 +130,13 @@ BadPlacement is Shown {
   }
 }
 
+// Moves are counted from a start, and this problem has items but no start.
+pub data NoStart {}
+
+NoStart is Shown {
+  fn text(self) -> Text { "the problem needs a start to count moves from" }
+}
+
 // Checks the user's data. Each pair in forbidden is an item and a slot that it must stay out of.
 // The start may be invalid, as when a slot has just been closed, but its slots have to exist.
 pub fn Problem.new(
