@@ -204,3 +204,46 @@ test "within a limit, a repair pays the least, or else moves the fewest" (seed: 
     expect_best_repairs(case)
   }
 }
+
+// Each item may use only a few slots, so repairs go in long chains, and many of them tie.
+test "the same holds where the shortest chain isn't the cheapest" (seed: Int) {
+  var rng = random.new(seed)
+  for _ in 0..30 {
+    (items, slots) = (7, rng.between(8, 10))
+    permitted = List.filled_by(items, item => {
+      shuffled(edit rng, items)[..2]
+        + [if item < 2 { rng.below(items) } else { item }]
+        + [if item >= 4 { rng.between(items, slots - 1) } else { items - 1 }]
+    })
+
+    expect_best_repairs(Case {
+      traffic: no_traffic(items),
+      distances: grid(1, slots),
+      forbidden: forbid_all_but(permitted, slots) + [(0, 0), (1, 1)],
+      start: List.filled_by(items, item => item),
+      move_charges: List.filled_by(items, _ => [0, 0, 1, 2, 5, 9][rng.below(6)]),
+    })
+  }
+}
+
+test "of two cheapest repairs, the one that fits the limit is used" {
+  // Item 0 can push three items along or two, for the same charges, or one that's dear to move.
+  permitted: List<List<Int>> = [[1, 4, 6], [1, 2], [2, 3], [3, 7], [4, 5], [5, 8], [6, 9]]
+  start = [0, 1, 2, 3, 4, 5, 6]
+  charges = [0, 1, 1, 1, 1, 2, 100]
+  problem = Problem(no_traffic(7), grid(1, 10), forbid_all_but(permitted, 10), start, charges)
+  expect first_placement(problem) == [1, 2, 3, 7, 4, 5, 6]
+  expect first_placement_within(problem, 3) == [4, 1, 2, 3, 5, 8, 6]
+}
+
+test "breaking a tie never pays more of the first charges" (seed: Int) {
+  var rng = random.new(seed)
+  for _ in 0..20 {
+    var case = charged_case(edit rng, 0.6)
+    case.start = case.start.map(home => if rng.chance(0.4) { case.start[0] } else { home })
+    other = Case { ..case, move_charges: case.start.map(_ => rng.below(1000)) }
+    least = case.valid_placements().map(slots => (case.charges(slots), other.charges(slots))).min()
+    slots = least_by(case.problem(), case.move_charges, other.move_charges)
+    expect case.is_valid(slots) and least == (case.charges(slots), other.charges(slots))
+  }
+}
