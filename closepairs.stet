@@ -158,12 +158,20 @@ fn search(problem: Problem, options: Options) -> exact.Outcome fails NoRoom {
   }
 }
 
-fn search_within(problem: Problem, max_moves: Int, _options: Options) -> exact.Outcome
+fn search_within(problem: Problem, max_moves: Int, options: Options) -> exact.Outcome
     fails NoRoom | TooFewMoves {
   proved require problem.start.size == problem.item_count
 
   first = matching.first_placement_within(problem, max_moves)
-  exact.Outcome { best: limited_tabu.descend(problem, first, max_moves), is_complete: false }
+  branches = options.branches else default_branches_within(problem)
+  good = limited_tabu.descend(problem, first, max_moves)
+  outcome = exact.search_within(problem, good, max_moves, branches)
+  if outcome.is_complete or outcome.best.cost == good.cost { return outcome }
+
+  exact.Outcome {
+    best: limited_tabu.descend(problem, outcome.best.slots, max_moves),
+    is_complete: false,
+  }
 }
 
 // Plenty for a small problem, and a fixed amount of work for a large one. That's counted as if a
@@ -181,6 +189,11 @@ fn default_branches(problem: Problem) -> Size {
   if problem.item_count > 16 { return 0 }
   steps_per_branch = (problem.item_count + 3).pow(2) * max(problem.slot_count, 1)
   3_000_000_000 / steps_per_branch
+}
+
+// With up to 12 slots, it's more than there are, since that search is always to finish.
+fn default_branches_within(problem: Problem) -> Size {
+  if problem.slot_count <= 12 { 1 << 40 } else { default_branches(problem) }
 }
 
 fn start_cost(problem: Problem) -> Int? {

@@ -174,9 +174,17 @@ test "by default, the exact search is tried on up to 16 items" {
 test "an exchange counts as two moves" {
   problem = Problem(traffic, grid(1, 3), [(1, 2)], [0, 1, 2], [2, 3, 100])
   kept = solve_within(problem, each(0, 1))
-  expect kept.slots == [0, 1, 2] and kept.cost == 31 and kept.moved.is_empty()
+  expect kept.slots == [0, 1, 2] and kept.cost == 31 and kept.moved.is_empty() and kept.is_optimal
   changed = solve_within(problem, each(2, 3))
-  expect changed.slots == [1, 0, 2] and changed.cost == 21
+  expect changed.slots == [1, 0, 2] and changed.cost == 21 and changed.is_optimal
+}
+
+test "three moves can save where no two do" {
+  distances: List<List<Int>> = [[0, 5, 9], [9, 0, 1], [6, 9, 0]]
+  problem = Problem([[0, 10, 0], [0, 0, 1], [0, 0, 0]], distances, start: [0, 1, 2])
+  (two, three) = (solve_within(problem, 2), solve_within(problem, 3))
+  expect two.slots == [0, 1, 2] and two.cost == 51 and two.is_optimal
+  expect three.slots == [1, 2, 0] and three.cost == 16
 }
 
 test "a limit needs a start, unless there are no items" {
@@ -238,6 +246,11 @@ fn expect_rules_within(case: Case, limit: Int, options: Options) {
 
   expect solution.cost <= case.cost(matching.first_placement_within(problem, limit))
   expect not case.has_saving_swap(solution.slots, limit)
+  if options.branches is none { expect solution.is_optimal }
+  if solution.is_optimal {
+    expect all.all(slots => case.moves(slots) > limit or case.cost(slots) >= solution.cost)
+  }
+
   if limit >= case.traffic.size { expect solution == solve(problem, options) }
   pair_costs = solution.costliest_pairs.sum(pair => pair.cost)
   expect pair_costs + case.charges(solution.slots) == solution.cost

@@ -1,6 +1,6 @@
 // Branch and bound. It places one item at a time, and drops each partial placement that can't beat
 // the best so far, by the bound of Gilmore and Lawler.
-part exact_proofs
+part exact_proofs, limited_exact
 
 import ./assignment { Assignment, Bound, cost_at }
 import ./completions {

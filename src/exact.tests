@@ -1,7 +1,9 @@
 import random
 import ./matching
 import ./tabu
-import ./model { Case, dense_case, floors, grid, nugent_12, racks, random_case, random_case_up_to }
+import ./model {
+  Case, dense_case, floors, grid, nugent_12, racks, random_case, random_case_up_to, shuffled,
+}
 
 // Starts from a placement that's merely valid, so that the search has to find the best by itself.
 fn search_unaided(case: Case, max_branches: Size) -> Outcome {
@@ -113,4 +115,32 @@ test "a survey confirms the best with exactly the branches that exploring needs"
 
   // Nor does it confirm a cost that's only just too high.
   expect not confirms(problem, Candidate { ..best, cost: best.cost + 1 }, 100_000)
+}
+
+test "within a limit, a complete search finds the cheapest, even in racks" (seed: Int) {
+  var case = random_case_up_to(seed, 6, 9), rng = random.new(seed)
+  if rng.chance(0.6) {
+    size = rng.between(2, 3)
+    case.distances = racks(case.distances.size.ceil_div(size), size)
+  }
+
+  if case.start.is_empty() {
+    case.start = shuffled(edit rng, case.distances.size)[..case.traffic.size]
+  }
+
+  (problem, all) = (case.problem(), case.valid_placements())
+  for limit in 0..=case.traffic.size {
+    least = all.filter(slots => case.moves(slots) <= limit).map(slots => case.cost(slots)).min()
+      else continue
+
+    slots = matching.first_placement_within(problem, limit)
+    for max_branches in [1, 4, 10, 10_000] {
+      first = Candidate { slots, cost: case.cost(slots) }
+      Outcome { best, is_complete } = search_within(problem, first, limit, max_branches)
+      expect case.is_valid(best.slots) and best.cost == case.cost(best.slots)
+      expect case.moves(best.slots) <= limit
+      if max_branches == 10_000 { expect is_complete }
+      if is_complete { expect best.cost == least }
+    }
+  }
 }

@@ -52,8 +52,9 @@ pub proof fn twin_is_as_good(
 }
 
 // For each slot, an earlier one that can be filled before it at no loss, if there is one. That's
-// the twin before it or, for the first of a group, the first of an interchangeable group.
-pub fn earlier_twins(problem: Problem) -> List<Int?> {
+// the twin before it or, for the first of a group, the first of an interchangeable group. Slots
+// that are already taken are left out.
+pub fn earlier_twins(problem: Problem, is_taken: [Bool] = []) -> List<Int?> {
   claim are_sound(problem, result)
 
   prints = Fingerprints(problem.distances)
@@ -62,6 +63,7 @@ pub fn earlier_twins(problem: Problem) -> List<Int?> {
   for slot in 0..problem.slot_count {
     invariant are_groups(problem, earlier, groups, slot)
 
+    if is_taken.get(slot) == true { continue }
     if edit groups.last_where(group => look_alike(problem, prints, [group[0]], [slot]))
         is some(group) {
       proof twins_of_a_twin(problem, group[0], group[group.size - 1], slot)

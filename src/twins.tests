@@ -26,3 +26,8 @@ test "racks of different sizes aren't alike" {
   distances = racks(2, 3)[..5].map(row => copy row[..5])
   expect earlier_twins(Problem(no_traffic(2), distances)) == [none, 0, 1, none, 3]
 }
+
+test "a slot that's taken has no twin, and sets its rack apart" {
+  is_taken = [false, true, false, false, false, false]
+  expect earlier_twins(Problem(no_traffic(2), racks(2, 3)), is_taken) == [none, none, 0, none, 3, 4]
+}
