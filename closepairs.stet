@@ -162,14 +162,21 @@ fn search_within(problem: Problem, max_moves: Int, options: Options) -> exact.Ou
     fails NoRoom | TooFewMoves {
   proved require problem.start.size == problem.item_count
 
-  first = matching.first_placement_within(problem, max_moves)
+  var first = matching.first_placement_within(problem, max_moves)
+  swap_count = options.swaps else default_swaps(problem)
   branches = options.branches else default_branches_within(problem)
-  good = limited_tabu.descend(problem, first, max_moves)
+
+  // If the usual search happens to fit, the limit shouldn't make the solution any worse.
+  usual = tabu.improve(problem, first, swap_count, options.seed)
+  if moved_items(problem.start, usual.slots).size <= max_moves { first = usual.slots }
+
+  good = limited_tabu.improve(problem, first, max_moves, swap_count, options.seed)
   outcome = exact.search_within(problem, good, max_moves, branches)
   if outcome.is_complete or outcome.best.cost == good.cost { return outcome }
 
+  // The exact search found something better and then gave up, so a swap may still improve that.
   exact.Outcome {
-    best: limited_tabu.descend(problem, outcome.best.slots, max_moves),
+    best: limited_tabu.improve(problem, outcome.best.slots, max_moves, 0, options.seed),
     is_complete: false,
   }
 }

@@ -263,3 +263,12 @@ test "a solution within a limit keeps the ticket's rules" (seed: Int) {
   options = Options { swaps: [0, 60][seed.floor_mod(2)], branches, pair_count: 99, seed }
   for limit in 0..=case.traffic.size { expect_rules_within(case, limit, options) }
 }
+
+test "a limit that the usual search happens to fit makes nothing worse" (seed: Int) {
+  var case = dense_case(seed, 14, 14)
+  case.start = List.filled_by(14, item => item)
+  case.move_charges = case.start.map(_ => 2000)
+  options = Options { swaps: 40, branches: 0, seed }
+  usual = solve(case.problem(), options)
+  expect solve_within(case.problem(), usual.moved.size, options).cost <= usual.cost
+}

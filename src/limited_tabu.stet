@@ -1,10 +1,128 @@
-// Searches for a cheap placement that moves only so many items.
-import ./problem { Problem }
+// Tabu search within a limit on moves.
+//
+// Each move is given a price, and the search makes the swap that saves most after paying for the
+// moves that it adds. The price rises while too many items have moved, and falls when no swap is
+// worth it. So the search keeps crossing the limit, and trades its poorest moves for better ones.
+import random
+import ./problem { Problem, max_cost }
 import ./swaps { Swap, SwapTable }
 import ./tabu { Candidate }
 
+// The price changes by one part in this many. A quicker change hardly lets it settle.
+const price_steps = 16
+
+// Searches from a valid placement for swap_count swaps, and then for as long as a swap within the
+// limit saves anything.
+pub fn improve(
+  problem: Problem,
+  start: [Int],
+  max_moves: Size,
+  swap_count: Size,
+  seed: Int,
+) -> Candidate {
+  proved require problem.start.size == problem.item_count
+  proved require problem.is_valid(start), problem.true_moves(start) <= max_moves
+  claim result.keeps_or_beats(problem, start) and problem.true_moves(result.slots) <= max_moves
+
+  if swap_count == 0 { return descend(problem, start, max_moves) }
+  descend(problem, trade_moves(problem, start, max_moves, swap_count, seed).slots, max_moves)
+}
+
+// Returns the cheapest placement that it passes through within the limit.
+fn trade_moves(
+  problem: Problem,
+  start: [Int],
+  max_moves: Size,
+  swap_count: Size,
+  seed: Int,
+) -> Candidate {
+  proved require problem.start.size == problem.item_count
+  proved require problem.is_valid(start), problem.true_moves(start) <= max_moves
+  claim result.keeps_or_beats(problem, start) and problem.true_moves(result.slots) <= max_moves
+
+  var table = SwapTable(problem, start) catch e { panic("the start is valid: {e}") }
+  var best = Candidate { slots: start, cost: table.cost }, rng = random.new(seed)
+  var banned_until = List.filled(problem.item_count, List.filled(problem.slot_count, 0))
+  var price = max(table.best_swap()?.saving else 0, 0) / 2
+  var spare = max_moves - problem.count_moves(start)
+  for step in 0..swap_count {
+    // A swap that gives a new best is always allowed.
+    swap = best_at_price(table, price, swap => {
+      (table.cost - swap.saving < best.cost and added_moves(table, swap) <= spare)
+        or not is_banned(table, banned_until, swap, step)
+    }) else break
+
+    is_worth_it = swap.saving > price * added_moves(table, swap)
+    from = table.slots()[swap.item]
+    banned_until[swap.item][from] = step + tabu.ban_length(max_moves + 1, edit rng)
+    if table.item_in(swap.slot) is some(other) {
+      banned_until[other][swap.slot] = step + tabu.ban_length(max_moves + 1, edit rng)
+    }
+
+    table.swap(swap.item, swap.slot) catch e { panic("the table offers only permitted swaps: {e}") }
+    spare = max_moves - problem.count_moves(table.slots())
+    if spare < 0 {
+      price = min(price + price / price_steps + 1, max_cost)
+      continue
+    }
+
+    if not is_worth_it { price -= price.ceil_div(price_steps) }
+    if table.cost < best.cost { best = Candidate { slots: table.slots(), cost: table.cost } }
+  }
+
+  best
+}
+
+// A swap is banned while each item in it would go back to a slot that it has just left.
+fn is_banned(table: SwapTable, banned_until: [List<Int>], swap: Swap, step: Int) -> Bool {
+  if step >= banned_until[swap.item][swap.slot] { return false }
+  other = table.item_in(swap.slot) else return true
+  step < banned_until[other][table.slots()[swap.item]]
+}
+
+// The permitted swap that passes a test, and saves most after paying for the moves that it adds.
+fn best_at_price(table: SwapTable, price: Int, accepts: fn(Swap) -> Bool) -> Swap? {
+  (homes, slots) = (table.problem.start, table.slots())
+  var best: Swap? = none, to_beat = Int.min_value()
+
+  // The few swaps that bring an item home earn its price back.
+  for item, home in homes {
+    if slots[item] == home { continue }
+    saving = table.saving(item, home) else continue
+    swap = Swap { item, slot: home, saving }
+    gain = saving - price * added_moves(table, swap)
+    if gain > to_beat and accepts(swap) { (best, to_beat) = (swap, gain) }
+  }
+
+  // The rest pay for each item that they take from home. Those that save exactly nothing are passed
+  // over, or the search would only ever shuffle the items within each rack.
+  tolls = List.filled_by(slots.size, item => if slots[item] == homes[item] { price } else { 0 })
+  for slot in 0..table.problem.slot_count {
+    savings = table.savings_into(slot)
+    toll = if table.item_in(slot) is some(other) { tolls[other] } else { 0 }
+    if highest_after(savings, tolls[..savings.size]) - toll <= to_beat { continue }
+    for item, saving in savings {
+      gain = saving - tolls[item] - toll
+      if gain <= to_beat or saving == 0 or table.saving(item, slot) is none { continue }
+      swap = Swap { item, slot, saving }
+      if accepts(swap) { (best, to_beat) = (swap, gain) }
+    }
+  }
+
+  best
+}
+
+// This runs in vectors, so it's much quicker than looking at each swap in turn.
+simd fn highest_after(savings: [Int], tolls: [Int]) -> Int {
+  require savings.size == tolls.size
+
+  var most = -2 * max_cost
+  for at, saving in savings { most = max(most, saving - tolls[at]) }
+  most
+}
+
 // Makes the best swap that stays within the limit, for as long as that saves anything.
-pub fn descend(problem: Problem, start: [Int], max_moves: Int) -> Candidate {
+fn descend(problem: Problem, start: [Int], max_moves: Int) -> Candidate {
   proved require problem.start.size == problem.item_count
   proved require problem.is_valid(start), problem.true_moves(start) <= max_moves
   claim result.keeps_or_beats(problem, start) and problem.true_moves(result.slots) <= max_moves

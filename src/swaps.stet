@@ -113,6 +113,14 @@ pub fn SwapTable.saving(self, item: Int, slot: Int) -> Int? {
   if @may_swap(item, other) { @savings[max(item, other)][min(item, other)] } else { none }
 }
 
+// What each of the first few items would save by going to a slot, even if that's forbidden. Those
+// are the items below the slot's occupant, so the slots' lists have each swap once between them.
+internal fn SwapTable.savings_into(self, slot: Int) -> [Int] {
+  require 0 <= slot < @problem.slot_count
+
+  @savings[@occupant_of[slot]]
+}
+
 // Makes that swap in about items × slots steps, or fewer if the traffic is sparse. If it isn't
 // permitted, nothing changes.
 pub fn SwapTable.swap(edit self, item: Int, slot: Int) fails BadPlacement {

@@ -134,9 +134,9 @@ fn run_round<T: Table>(
     record = cost - best.cost
     move = table.best_move(seating, step, record) else return best
     if step >= swap_count and move.saving <= record { return best }
-    item_until = step + ban_length(problem, edit rng)
+    item_until = step + ban_length(problem.item_count, edit rng)
     other_until = if move.other < problem.item_count {
-      step + ban_length(problem, edit rng)
+      step + ban_length(problem.item_count, edit rng)
     } else {
       0
     }
@@ -155,8 +155,8 @@ fn run_round<T: Table>(
 }
 
 // Bans vary in length, which keeps the search from going around in a fixed circle. Most are short.
-fn ban_length(problem: Problem, edit rng: random.Rng) -> Int {
-  2 + rng.below(1 + rng.below(1 + rng.below(8 * problem.item_count)))
+pub fn ban_length(item_count: Int, edit rng: random.Rng) -> Int {
+  2 + rng.below(1 + rng.below(1 + rng.below(8 * item_count)))
 }
 
 // Most shakes are gentle, but a layout that's folded or twisted only comes right by starting over.

@@ -1,5 +1,5 @@
 // Solves problems of a realistic size, and checks each answer against the spec's own words.
-import closepairs { Options, Problem, SwapTable, solve }
+import closepairs { Options, Problem, SwapTable, solve, solve_within }
 import random
 
 data Wrong { what: Text }
@@ -24,23 +24,47 @@ fn try_size(items: Int, slots: Int, partners: Int) {
     .filter(((item, slot)) => item != slot)
   problem = Problem(traffic, distances, forbidden, start, charges)
 
-  solution = solve(problem, Options { swaps: 1000 })
-  placed = solution.slots
-  verify(placed.size == items and Set.of(placed).size == items, "each item has its own slot")
-  verify(forbidden.all(((item, slot)) => placed[item] != slot), "no slot is forbidden")
-  var cost = 0
-  for from, row in traffic {
-    if placed[from] != start[from] { cost += charges[from] }
-    for to, amount in row { cost += amount * distances[placed[from]][placed[to]] }
+  options = Options { swaps: 1000 }
+  (free, limited) = (solve(problem, options), solve_within(problem, items / 4, options))
+  for solution in [free, limited] {
+    placed = solution.slots
+    verify(placed.size == items and Set.of(placed).size == items, "each item has its own slot")
+    verify(forbidden.all(((item, slot)) => placed[item] != slot), "no slot is forbidden")
+    var cost = 0
+    for from, row in traffic {
+      if placed[from] != start[from] { cost += charges[from] }
+      for to, amount in row { cost += amount * distances[placed[from]][placed[to]] }
+    }
+
+    verify(solution.cost == cost, "the cost is right")
+    verify(solution.start_cost is some(before) and cost < before, "it beats the start")
   }
 
-  verify(solution.cost == cost, "the cost is right")
-  verify(solution.start_cost is some(before) and cost < before, "it beats the start")
-  verify(SwapTable(problem, placed).best_swap() is some(swap) and swap.saving <= 0, "no swap helps")
+  best_swap = SwapTable(problem, free.slots).best_swap()
+  verify(best_swap is some(swap) and swap.saving <= 0, "no swap helps")
+  verify(start.count(item => limited.slots[item] != item) <= items / 4, "the limit is kept")
+}
+
+// Slots are in pairs, and so are items, but in each group of four the two pairs are crossed. The
+// later groups are busier, so 50 moves are best spent on the last 25.
+fn uncross_the_busiest() {
+  traffic = List.filled_by(1000, from => List.filled_by(1000, to => {
+    if from % 2 == 0 and to == from + 1 { from / 2 + 1 } else { 0 }
+  }))
+
+  distances = List.filled_by(1000, a => List.filled_by(1000, b => {
+    if a == b { 0 } else if a / 2 == b / 2 { 1 } else { 10 }
+  }))
+
+  start = List.filled_by(1000, item => item + [0, 1, -1, 0][item % 4])
+  solution = solve_within(Problem(traffic, distances, start: start), 50)
+  verify(solution.start_cost == 1_252_500 and solution.cost == 1_038_525, "it saves the most")
+  verify(solution.moved.size == 50 and solution.moved.all(item => item >= 900), "the busiest move")
 }
 
 fn main() {
   try_size(10, 11, partners: 10)
   try_size(300, 300, partners: 300)
   try_size(1000, 1200, partners: 5)
+  uncross_the_busiest()
 }
