@@ -10,6 +10,7 @@ import ./src/matching
 import ./src/pairs
 import ./src/problem as problems
 import ./src/scans
+import ./src/steps
 import ./src/survey
 import ./src/swaps
 import ./src/tabu
@@ -24,6 +25,8 @@ pub type TooFewMoves = matching.TooFewMoves
 pub type Pair = pairs.Pair
 pub type SwapTable = swaps.SwapTable
 pub type Swap = swaps.Swap
+pub type Stage = steps.Stage
+pub type Step = steps.Step
 
 // The same problem and options always give the same solution.
 pub data Options {
@@ -100,6 +103,11 @@ pub fn solve_within(problem: Problem, max_moves: Int, options: Options = Options
   if problem.start.size != problem.item_count { fail NoStart {} }
   if max_moves >= problem.item_count { return solve(problem, options) }
   solution_of(problem, search_within(problem, max_moves, options), options.pair_count)
+}
+
+// The steps from the start to any valid placement, in stages. It's safe to stop after each stage.
+pub fn steps_to(problem: Problem, slots: [Int]) -> List<Stage> fails NoStart | BadPlacement {
+  steps.plan(problem, slots)
 }
 
 fn solution_of(problem: Problem, outcome: exact.Outcome, pair_count: Size) -> Solution {

@@ -272,3 +272,43 @@ test "a limit that the usual search happens to fit makes nothing worse" (seed: I
   usual = solve(case.problem(), options)
   expect solve_within(case.problem(), usual.moved.size, options).cost <= usual.cost
 }
+
+test "a chain of steps begins with the item whose slot is empty" {
+  steps: List<Step> = [
+    Step { item: 3, from: 3, to: 4 },
+    Step { item: 2, from: 2, to: 3 },
+    Step { item: 0, from: 0, to: 2 },
+  ]
+
+  expect steps_to(crowded(), [2, 1, 3, 4]) == [Stage { steps, cost: 3 }]
+}
+
+test "steps need a valid placement, and a start unless there are no items" {
+  expect steps_to(crowded(), [0, 1, 2, 3]) fails BadPlacement.forbidden(0)
+  expect steps_to(crowded(), [2, 1, 3]) fails BadPlacement.not_one_per_item
+  expect steps_to(Problem(traffic, grid(1, 3), [(1, 2)]), [1, 0, 2]) fails NoStart {}
+  expect steps_to(Problem([], grid(1, 2)), []).is_empty()
+}
+
+test "with no empty slot, one of a ring is set aside" {
+  problem = Problem(traffic, grid(1, 3), [(1, 2)], [0, 1, 2], [2, 3, 100])
+  steps: List<Step> = [
+    Step { item: 0, from: 0, to: none },
+    Step { item: 1, from: 1, to: 0 },
+    Step { item: 0, from: none, to: 1 },
+  ]
+
+  expect steps_to(problem, [1, 0, 2]) == [Stage { steps, cost: 21 }]
+  expect steps_to(problem, [0, 1, 2]).is_empty()
+}
+
+test "otherwise one waits in an empty slot that it may use" {
+  problem = Problem(traffic, grid(1, 4), [(1, 2), (0, 3)], [0, 1, 2], [2, 3, 100])
+  steps: List<Step> = [
+    Step { item: 1, from: 1, to: 3 },
+    Step { item: 0, from: 0, to: 1 },
+    Step { item: 1, from: 3, to: 0 },
+  ]
+
+  expect steps_to(problem, [1, 0, 2]) == [Stage { steps, cost: 21 }]
+}
