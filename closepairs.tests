@@ -312,3 +312,22 @@ test "otherwise one waits in an empty slot that it may use" {
 
   expect steps_to(problem, [1, 0, 2]) == [Stage { steps, cost: 21 }]
 }
+
+// Takes three items to slots 5, 6 and 7. Returns each stage's one item, and the cost after it.
+fn stages_from(start: [Int], forbidden: [(Int, Int)] = []) -> List<(Int, Int?)> {
+  problem = Problem([[0, 5, 0], [0, 0, 1], [0, 0, 0]], grid(1, 8), forbidden, start)
+  steps_to(problem, [5, 6, 7]).map(stage => {
+    item = stage.steps[0].item
+    expect stage.steps == [Step { item, from: start[item], to: 5 + item }]
+    (item, stage.cost)
+  })
+}
+
+test "the next stage is the one that saves most, even if that's a loss" {
+  expect stages_from([0, 1, 2]) == [(2, 11), (0, 26), (1, 6)]
+}
+
+test "stages that repair the start come first, and give no cost until it's valid" {
+  expect stages_from([0, 0, 2]) == [(0, 27), (1, 9), (2, 6)]
+  expect stages_from([0, 1, 2], [(0, 0), (1, 1)]) == [(0, none), (1, 9), (2, 6)]
+}

@@ -1,5 +1,5 @@
 import random
-import ./model { Case, case_at_the_limit, random_case, shuffled }
+import ./model { Case, case_at_the_limit, random_case, dense_case, shuffled }
 
 fn takes_slot_of(case: Case, goal: [Int], a: Int, b: Int) -> Bool { goal[a] == case.start[b] }
 
@@ -55,13 +55,37 @@ fn follow(case: Case, goal: [Int], edit places: List<Int?>, items: [Int], steps:
   expect steps.size == items.size + Int(items.any(item => ring_of(case, goal, item) is not none))
 }
 
+// Of the groups that are left, the one that the ticket puts next.
+fn plain_next(case: Case, goal: [Int], slots: [Int], groups: [List<Int>]) -> Int {
+  for at, items in groups {
+    for item in items {
+      home = case.start[item]
+      if case.forbidden.has((item, home)) or case.start.count(slot => slot == home) > 1 {
+        return at
+      }
+    }
+  }
+
+  costs = groups.map(items => {
+    case.cost(List.filled_by(goal.size, item => if items.has(item) {
+      goal[item]
+    } else {
+      slots[item]
+    }))
+  })
+
+  costs.find(costs.min() else 0) else panic("a group is left")
+}
+
 fn expect_good_plan(case: Case, goal: [Int]) {
-  (planned, groups) = (plan(case.problem(), goal), plain_groups(case, goal))
+  planned = plan(case.problem(), goal)
+  var groups = plain_groups(case, goal)
   expect planned.size == groups.size
   var places = List<Int?>()
   for slot in case.start { places.push(slot) }
-  for at, stage in planned {
-    follow(case, goal, edit places, groups[at], stage.steps)
+  for stage in planned {
+    items = groups.remove(plain_next(case, goal, places.filter_map(slot => slot), groups))
+    follow(case, goal, edit places, items, stage.steps)
     slots = places.filter_map(slot => slot)
     expect stage.cost == if case.is_valid(slots) { case.cost(slots) } else { none }
   }
@@ -90,4 +114,11 @@ test "the steps keep the ticket's rules" (seed: Int) {
 
     expect_good_plan(case, goal)
   }
+}
+
+test "each of many short stages changes what the rest would save" (seed: Int) {
+  var case = dense_case(seed, 9, 30), rng = random.new(seed)
+  case.start = shuffled(edit rng, 30)[..9]
+  case.move_charges = case.start.map(_ => rng.below(5000))
+  expect_good_plan(case, shuffled(edit rng, 30)[..9])
 }
