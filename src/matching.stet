@@ -1,5 +1,5 @@
 // Finds valid placements, with no regard to their traffic.
-part limited_repair, matching_proofs, repair, repair_proofs
+part limited_repair, limited_repair_proofs, matching_proofs, repair, repair_proofs
 
 import random
 import cpu/simd512

@@ -209,15 +209,15 @@ proof fn takers_pay_prices(
   }
 }
 
-// Different slots' rents add up to no more than all of them do, and to just that if the rest have
-// none.
+// Different slots' rents add up to no more than all of them do, and to just that only if the rest
+// have none.
 proof fn used_rents(rents: [Money], slots: [Int]) {
   require slots.all_distinct(slot => slot), every slot in slots { 0 <= slot < rents.size }
   decreases slots.size
 
   spec used = slots.sum(slot => rent_of(rents, slot))
   claim used <= rents.sum()
-  claim if (every slot, rent in rents { rent == 0 or slots.has(slot) }) { used == rents.sum() }
+  claim (used == rents.sum()) == every slot, rent in rents { rent == 0 or slots.has(slot) }
 
   if slots.size > 0 {
     used_rents(rents.with_item_at(slots[slots.size - 1], 0), slots[..slots.size - 1])
@@ -228,14 +228,16 @@ spec fn rent_of(rents: [Money], slot: Int) -> Int {
   if 0 <= slot < rents.size { rents[slot] } else { 0 }
 }
 
-// The first count items pay at least their outlays, and just that in the slots that they have.
+// The first count items pay at least their outlays, and just that if each of them does.
 proof fn first_items_pay(repair: Repair, problem: Problem, slots: [Int], count: Int) {
   require repair.is_balanced(problem), problem.is_valid(slots), 0 <= count <= slots.size
 
   spec prices = range_list(0, count).sum(item => problem.charge_in(slots, item))
     + slots[..count].sum(slot => rent_of(repair.rents, slot))
   claim prices >= repair.outlays[..count].sum()
-  claim if repair.matching.holds(slots) { prices == repair.outlays[..count].sum() }
+  claim (prices == repair.outlays[..count].sum()) == every item in 0..count {
+    repair.outlays[item] == repair.price(problem, item, slots[item])
+  }
 
   if count > 0 { first_items_pay(repair, problem, slots, count - 1) }
 }
