@@ -1,6 +1,6 @@
 // Branch and bound. It places one item at a time, and drops each partial placement that can't beat
 // the best so far, by the bound of Gilmore and Lawler.
-part exact_proofs, limited_exact
+part exact_proofs, limited_exact, limited_exact_proofs
 
 import ./assignment { Assignment, Bound, cost_at }
 import ./completions {
@@ -124,6 +124,7 @@ fn root(problem: Problem, route: Route?) -> Branch {
   proved require problem.item_count <= problem.slot_count
   claim result.is_right(problem) and identical(result.route, route)
   claim every slot in result.placed { slot == unplaced }
+  claim result.items == range_list(0, problem.item_count)
 
   items = List.filled_by(problem.item_count, item => item)
   slots = List.filled_by(problem.slot_count, slot => slot)
@@ -154,6 +155,7 @@ fn Search.explore(edit self, branch: Branch) {
   proved require @outcome.best.keeps_or_beats(@problem, @outcome.best.slots)
   claim identical(@problem, old @problem) and @outcome.best.keeps_or_beats(@problem, start)
   proved require @is_at(branch)
+  claim @outcome.best.slots == start or completes(@problem, branch.placed, @outcome.best.slots)
   claim @is_placed == old @is_placed
     and @is_taken == old @is_taken
     and agrees(@slot_of, branch.placed)
@@ -195,6 +197,8 @@ fn Search.explore(edit self, branch: Branch) {
   for at, choice in choices {
     invariant @outcome.best.keeps_or_beats(@problem, start)
       and @outcome.best.cost <= entered.outcome.best.cost
+    invariant @outcome.best.slots == start
+      or completes(@problem, branch.placed, @outcome.best.slots)
     invariant @is_placed == (old @is_placed).with_item_at(item, true) and @is_taken == old @is_taken
     invariant if @outcome.is_complete and branch.route is none {
       old @outcome.is_complete and every done in 0..at {
@@ -400,6 +404,7 @@ fn Branch.after(self, problem: Problem, placed_row: Int, taken_column: Int) -> B
   proved require problem.is_permitted[@items[placed_row]][@slots[taken_column]]
   claim result.is_right(problem) and (result.route is none) == (@route is none)
   claim result.placed == @placed.with_item_at(@items[placed_row], @slots[taken_column])
+  claim result.items == @items.without(placed_row)
 
   (newest, taken) = (@items[placed_row], @slots[taken_column])
   (items, slots) = (without(@items, placed_row), without(@slots, taken_column))

@@ -56,12 +56,14 @@ pub proof fn twin_is_as_good(
 // that are already taken are left out.
 pub fn earlier_twins(problem: Problem, is_taken: [Bool] = []) -> List<Int?> {
   claim are_sound(problem, result)
+  claim every slot, before in result { is_taken.get(slot) != true or before is none }
 
   prints = Fingerprints(problem.distances)
   var earlier: List<Int?> = List.filled(problem.slot_count, none)
   var groups = List<List<Int>>()
   for slot in 0..problem.slot_count {
     invariant are_groups(problem, earlier, groups, slot)
+    invariant leaves_out(is_taken, earlier, groups)
 
     if is_taken.get(slot) == true { continue }
     if edit groups.last_where(group => look_alike(problem, prints, [group[0]], [slot]))
@@ -76,6 +78,7 @@ pub fn earlier_twins(problem: Problem, is_taken: [Bool] = []) -> List<Int?> {
 
   for at, group in groups {
     invariant are_groups(problem, earlier, groups, problem.slot_count)
+    invariant leaves_out(is_taken, earlier, groups)
     invariant every slot, before in earlier {
       if before is some(twin) {
         0 <= twin < slot

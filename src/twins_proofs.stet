@@ -74,6 +74,12 @@ spec fn are_groups(problem: Problem, earlier: [Int?], groups: [List<Int>], end: 
   }
 }
 
+// No slot that's taken is in a group, or waits for another.
+spec fn leaves_out(is_taken: [Bool], earlier: [Int?], groups: [List<Int>]) -> Bool {
+  (every slot, before in earlier { is_taken.get(slot) != true or before is none })
+    and every group in groups { is_taken.get(entry(group, 0)) != true }
+}
+
 // A slot is the twin of an earlier one, or they're the first of two interchangeable groups.
 spec fn may_wait_for(problem: Problem, earlier: [Int?], slot: Int, twin: Int) -> Bool {
   0 <= twin < slot
