@@ -100,6 +100,42 @@ pub fn solve(problem: Problem, options: Options = Options {}) -> Solution fails 
 // Finds a cheap placement in which no more than max_moves items end outside their starting slots.
 pub fn solve_within(problem: Problem, max_moves: Int, options: Options = Options {}) -> Solution
     fails NoStart | NoRoom | TooFewMoves {
+  spec has_start = problem.start.size == problem.item_count
+  claim (fails NoStart {}) == not has_start
+  claim if fails NoRoom(no_room) {
+    no_room.is_right(problem) and every slots: List<Int> { not problem.is_valid(slots) }
+  }
+
+  claim if fails TooFewMoves { needed } {
+    needed > max_moves and matching.is_fewest_moves(problem, needed)
+  }
+
+  claim if succeeds { describes(result, problem, options.pair_count) }
+  claim if succeeds {
+    problem.true_moves(result.slots) == result.moved.size and result.moved.size <= max_moves
+  }
+
+  claim if problem.is_valid(problem.start) and max_moves >= 0 {
+    succeeds and (result.slots == problem.start or result.cost < problem.true_cost(problem.start))
+  }
+
+  claim if succeeds
+      and has_start
+      and matching.first_placement_within(problem, max_moves) returns repair {
+    problem.is_valid(repair)
+      and matching.is_best_repair(problem, repair, max_moves)
+      and result.cost <= problem.true_cost(repair)
+  }
+
+  claim if succeeds and max_moves < problem.item_count {
+    limited_tabu.is_settled(problem, result.slots, max_moves)
+      and (not result.is_optimal or exact.is_cheapest_within(problem, max_moves, result.cost))
+  }
+
+  claim if has_start and max_moves >= problem.item_count and solve(problem, options) returns usual {
+    succeeds and result == usual
+  }
+
   if problem.start.size != problem.item_count { fail NoStart {} }
   if max_moves >= problem.item_count { return solve(problem, options) }
   solution_of(problem, search_within(problem, max_moves, options), options.pair_count)
@@ -110,7 +146,25 @@ pub fn steps_to(problem: Problem, slots: [Int]) -> List<Stage> fails NoStart | B
   steps.plan(problem, slots)
 }
 
+// The placement is valid, and all that the solution says about it is right.
+spec fn describes(solution: Solution, problem: Problem, pair_count: Int) -> Bool {
+  (slots, start) = (solution.slots, problem.start)
+  problem.is_valid(slots)
+    and solution.cost == problem.true_cost(slots)
+    and pairs.are_costliest(solution.costliest_pairs, problem, slots, pair_count)
+    and solution.moved == range_list(0, start.size).filter(item => slots[item] != start[item])
+    and if solution.start_cost is some(before) {
+      problem.is_valid(start) and before == problem.true_cost(start)
+    } else {
+      not problem.is_valid(start)
+    }
+}
+
 fn solution_of(problem: Problem, outcome: exact.Outcome, pair_count: Size) -> Solution {
+  proved require outcome.best.keeps_or_beats(problem, outcome.best.slots)
+  claim describes(result, problem, pair_count)
+  claim result.slots == outcome.best.slots and result.is_optimal == outcome.is_complete
+
   exact.Outcome { best, is_complete } = outcome
   costliest_pairs = pairs.costliest_pairs(problem, best.slots, pair_count) catch e {
     panic("the search keeps its placement valid: {e}")
@@ -168,7 +222,29 @@ fn search(problem: Problem, options: Options) -> exact.Outcome fails NoRoom {
 
 fn search_within(problem: Problem, max_moves: Int, options: Options) -> exact.Outcome
     fails NoRoom | TooFewMoves {
-  proved require problem.start.size == problem.item_count
+  proved require problem.start.size == problem.item_count, max_moves < problem.item_count
+  claim if fails NoRoom(no_room) { no_room.is_right(problem) }
+  claim if fails TooFewMoves { needed } {
+    needed > max_moves and matching.is_fewest_moves(problem, needed)
+  }
+
+  claim if succeeds {
+    result.best.keeps_or_beats(problem, result.best.slots)
+      and problem.true_moves(result.best.slots) <= max_moves
+      and limited_tabu.is_settled(problem, result.best.slots, max_moves)
+  }
+
+  claim if succeeds and result.is_complete {
+    exact.is_cheapest_within(problem, max_moves, result.best.cost)
+  }
+
+  claim if problem.is_valid(problem.start) and max_moves >= 0 {
+    succeeds and result.best.keeps_or_beats(problem, problem.start)
+  }
+
+  claim if succeeds and matching.first_placement_within(problem, max_moves) returns repair {
+    result.best.keeps_or_beats(problem, repair)
+  }
 
   var first = matching.first_placement_within(problem, max_moves)
   swap_count = options.swaps else default_swaps(problem)
@@ -218,6 +294,8 @@ fn start_cost(problem: Problem) -> Int? {
 fn moved_items(start: [Int], slots: [Int]) -> List<Int> {
   proved require start.size <= slots.size
   claim result == range_list(0, start.size).filter(item => slots[item] != start[item])
+  claim result.size == range_list(0, start.size)
+    .count(item => problems.entry(slots, item) != problems.entry(start, item))
 
   var moved = List<Int>()
   for item, slot in start {

@@ -4,12 +4,23 @@
 // moves that it adds. The price rises while too many items have moved, and falls when no swap is
 // worth it. So the search keeps crossing the limit, and trades its poorest moves for better ones.
 import random
-import ./problem { Problem, max_cost }
-import ./swaps { Swap, SwapTable }
+import ./limits
+import ./problem { Problem, entry, max_cost }
+import ./swaps { Swap, SwapTable, after_swap }
 import ./tabu { Candidate }
 
 // The price changes by one part in this many. A quicker change hardly lets it settle.
 const price_steps = 16
+
+// No permitted swap that stays within the limit makes the placement cheaper.
+pub spec fn is_settled(problem: Problem, slots: [Int], max_moves: Int) -> Bool {
+  every item in 0..slots.size, slot in 0..problem.slot_count {
+    after = after_swap(slots, item, slot)
+    if problem.is_valid(after) and problem.true_moves(after) <= max_moves {
+      problem.true_cost(after) >= problem.true_cost(slots)
+    }
+  }
+}
 
 // Searches from a valid placement for swap_count swaps, and then for as long as a swap within the
 // limit saves anything.
@@ -23,6 +34,7 @@ pub fn improve(
   proved require problem.start.size == problem.item_count
   proved require problem.is_valid(start), problem.true_moves(start) <= max_moves
   claim result.keeps_or_beats(problem, start) and problem.true_moves(result.slots) <= max_moves
+  claim is_settled(problem, result.slots, max_moves)
 
   if swap_count == 0 { return descend(problem, start, max_moves) }
   descend(problem, trade_moves(problem, start, max_moves, swap_count, seed).slots, max_moves)
@@ -46,6 +58,9 @@ fn trade_moves(
   var price = max(table.best_swap()?.saving else 0, 0) / 2
   var spare = max_moves - problem.count_moves(start)
   for step in 0..swap_count {
+    invariant identical(table.problem, problem)
+    invariant best.keeps_or_beats(problem, start) and problem.true_moves(best.slots) <= max_moves
+
     // A swap that gives a new best is always allowed.
     swap = best_at_price(table, price, swap => {
       (table.cost - swap.saving < best.cost and added_moves(table, swap) <= spare)
@@ -126,22 +141,96 @@ fn descend(problem: Problem, start: [Int], max_moves: Int) -> Candidate {
   proved require problem.start.size == problem.item_count
   proved require problem.is_valid(start), problem.true_moves(start) <= max_moves
   claim result.keeps_or_beats(problem, start) and problem.true_moves(result.slots) <= max_moves
+  claim is_settled(problem, result.slots, max_moves)
 
   var table = SwapTable(problem, start) catch e { panic("the start is valid: {e}") }
-  loop {
-    spare = max_moves - problem.count_moves(table.slots())
-    swap = table.best_swap_where(swap => added_moves(table, swap) <= spare) else break
-    if swap.saving <= 0 { break }
+  while saving_swap(table, max_moves) is some(swap) {
+    invariant identical(table.problem, problem) and problem.true_moves(table.slots()) <= max_moves
+    invariant table.slots() == start or table.cost < problem.true_cost(start)
+
     table.swap(swap.item, swap.slot) catch e { panic("the table offers only permitted swaps: {e}") }
   }
 
   Candidate { slots: table.slots(), cost: table.cost }
 }
 
+// The best swap that stays within the limit, if it saves anything.
+fn saving_swap(table: SwapTable, max_moves: Int) -> Swap? {
+  spec problem = table.problem
+  proved require problem.start.size == problem.item_count
+  claim if result is some(swap) {
+    table.offers(swap)
+      and swap.saving > 0
+      and problem.true_moves(after_swap(table.slots(), swap.item, swap.slot)) <= max_moves
+  } else {
+    is_settled(problem, table.slots(), max_moves)
+  }
+
+  spare = max_moves - table.problem.count_moves(table.slots())
+  best = table.best_swap_where(swap => added_moves(table, swap) <= spare)
+  prove every item in 0..problem.item_count, slot in 0..problem.slot_count {
+    if table.true_saving(item, slot) is some(saving)
+        and problem.true_moves(after_swap(table.slots(), item, slot)) <= max_moves {
+      best is some(found) and saving <= found.saving
+    }
+  } by {
+    limits.cost_is_bounded(problem, table.slots())
+    limits.cost_is_bounded(problem, after_swap(table.slots(), item, slot))
+    if table.true_saving(item, slot) is some(saving) {
+      prove table.offers(Swap { item, slot, saving })
+      prove added_moves(table, Swap { item, slot, saving }) <= spare
+    }
+  }
+
+  prove every item in 0..problem.item_count {
+    after_swap(table.slots(), item, table.slots()[item]) == table.slots()
+  }
+
+  if best is some(swap) and swap.saving > 0 { swap } else { none }
+}
+
 // How many more items are outside their starting slots after a swap, from -2 to 2.
 fn added_moves(table: SwapTable, swap: Swap) -> Int {
+  spec problem = table.problem
+  require 0 <= swap.item < table.problem.start.size, 0 <= swap.slot < table.problem.slot_count
+  claim result
+    == problem.true_moves(after_swap(table.slots(), swap.item, swap.slot))
+      - problem.true_moves(table.slots())
+
   (homes, from) = (table.problem.start, table.slots()[swap.item])
   added = Int(homes[swap.item] == from) - Int(homes[swap.item] == swap.slot)
-  other = table.item_in(swap.slot) else return added
+  occupant = table.item_in(swap.slot)
+  proof swap_moves_two(problem, table.slots(), swap.item, swap.slot, occupant else -1, homes.size)
+  other = occupant else return added
   added + Int(homes[other] == swap.slot) - Int(homes[other] == from)
+}
+
+// Of the first count items, only the two that swap can leave home or come back.
+proof fn swap_moves_two(
+  problem: Problem,
+  slots: [Int],
+  item: Int,
+  slot: Int,
+  other: Int,
+  count: Int,
+) {
+  require 0 <= item < slots.size, 0 <= count <= slots.size
+  require every each, there in slots { (there == slot) == (each == other) }
+
+  spec homes = problem.start
+  spec after = after_swap(slots, item, slot)
+  claim range_list(0, count).count(each => entry(after, each) != entry(homes, each))
+      - range_list(0, count).count(each => entry(slots, each) != entry(homes, each))
+    == (if item < count {
+      Int(entry(homes, item) == slots[item]) - Int(entry(homes, item) == slot)
+    } else {
+      0
+    })
+      + if 0 <= other < count {
+        Int(entry(homes, other) == slot) - Int(entry(homes, other) == slots[item])
+      } else {
+        0
+      }
+
+  if count > 0 { swap_moves_two(problem, slots, item, slot, other, count - 1) }
 }
