@@ -143,6 +143,11 @@ pub fn solve_within(problem: Problem, max_moves: Int, options: Options = Options
 
 // The steps from the start to any valid placement, in stages. It's safe to stop after each stage.
 pub fn steps_to(problem: Problem, slots: [Int]) -> List<Stage> fails NoStart | BadPlacement {
+  claim succeeds == (problem.start.size == problem.item_count and problem.is_valid(slots))
+  claim if succeeds {
+    steps.can_follow(problem, result) and steps.after_stages(problem, result) == slots
+  }
+
   steps.plan(problem, slots)
 }
 

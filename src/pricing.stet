@@ -179,6 +179,18 @@ proof fn move_changes_cost(problem: Problem, before: [Int], after: [Int], moved:
   }
 }
 
+pub proof fn move_is_priced(problem: Problem, slots: [Int], item: Int, slot: Int) {
+  require 0 <= item < problem.item_count, slots.size == problem.item_count
+
+  spec after = slots.with_item_at(item, slot)
+  claim problem.true_cost(slots) - problem.true_cost(after)
+    == price(problem, slots, item, slots[item]) - price(problem, slots, item, slot)
+
+  move_changes_cost(problem, slots, after, item, problem.item_count)
+  built_up_is_true_cost(problem, slots)
+  built_up_is_true_cost(problem, after)
+}
+
 // An occupant that stands in an empty slot costs nothing anywhere.
 pub proof fn stand_in_is_free(
   problem: Problem,
