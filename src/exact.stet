@@ -184,6 +184,7 @@ fn Search.explore(edit self, branch: Branch) {
       not completes(@problem, branch.placed, each.slots) or each.slots == @slot_of
     }
 
+    prove bound.total >= 0 and branch.cost < @problem.true_cost(start)
     @outcome.best = Candidate { slots: @slot_of, cost: branch.cost }
     return
   }

@@ -5,12 +5,16 @@
 // worth it. So the search keeps crossing the limit, and trades its poorest moves for better ones.
 import random
 import ./limits
+import ./matching
 import ./problem { Problem, entry, max_cost }
 import ./swaps { Swap, SwapTable, after_swap }
 import ./tabu { Candidate }
 
 // The price changes by one part in this many. A quicker change hardly lets it settle.
 const price_steps = 16
+
+// The price has to settle again in each round, so these are longer than the usual search's.
+const round_swaps_per_item = 50
 
 // No permitted swap that stays within the limit makes the placement cheaper.
 pub spec fn is_settled(problem: Problem, slots: [Int], max_moves: Int) -> Bool {
@@ -36,38 +40,64 @@ pub fn improve(
   claim result.keeps_or_beats(problem, start) and problem.true_moves(result.slots) <= max_moves
   claim is_settled(problem, result.slots, max_moves)
 
-  if swap_count == 0 { return descend(problem, start, max_moves) }
-  descend(problem, trade_moves(problem, start, max_moves, swap_count, seed).slots, max_moves)
+  var best = tabu.priced(problem, start), rng = random.new(seed), done = 0
+  while done < swap_count {
+    invariant best.keeps_or_beats(problem, start) and problem.true_moves(best.slots) <= max_moves
+
+    // Where many slots are forbidden, a shake's chains reach placements that no swaps do.
+    shake_size = if done == 0 { 0 } else { 1 + rng.below(1 + rng.below(1 + max_moves)) }
+    shaken = matching.shaken(problem, best.slots, shake_size, edit rng)
+    round_size = min(swap_count - done, round_swaps_per_item * problem.item_count)
+    made = run_round(problem, shaken, max_moves, round_size, edit best, edit rng)
+    done += max(made, problem.item_count + 1)  // Even a short round has to build its table.
+  }
+
+  descend(problem, best.slots, max_moves)
 }
 
-// Returns the cheapest placement that it passes through within the limit.
-fn trade_moves(
+// Replaces the best with any cheaper placement within the limit that it passes through. Returns how
+// many swaps it made, since it stops early if they're all banned.
+fn run_round(
   problem: Problem,
   start: [Int],
   max_moves: Size,
-  swap_count: Size,
-  seed: Int,
-) -> Candidate {
+  swap_count: Int,
+  edit best: Candidate,
+  edit rng: random.Rng,
+) -> Int {
   proved require problem.start.size == problem.item_count
-  proved require problem.is_valid(start), problem.true_moves(start) <= max_moves
-  claim result.keeps_or_beats(problem, start) and problem.true_moves(result.slots) <= max_moves
+  proved require best.keeps_or_beats(problem, best.slots),
+    problem.true_moves(best.slots) <= max_moves
+  claim best.keeps_or_beats(problem, (old best).slots)
+    and problem.true_moves(best.slots) <= max_moves
 
-  var table = SwapTable(problem, start) catch e { panic("the start is valid: {e}") }
-  var best = Candidate { slots: start, cost: table.cost }, rng = random.new(seed)
+  var table = SwapTable(problem, start) catch e {
+    panic("a round starts from a valid placement: {e}")
+  }
+
   var banned_until = List.filled(problem.item_count, List.filled(problem.slot_count, 0))
   var price = max(table.best_swap()?.saving else 0, 0) / 2
-  var spare = max_moves - problem.count_moves(start)
-  for step in 0..swap_count {
-    invariant identical(table.problem, problem)
-    invariant best.keeps_or_beats(problem, start) and problem.true_moves(best.slots) <= max_moves
+  var step = 0
+  loop {
+    invariant identical(table.problem, problem) and best.keeps_or_beats(problem, (old best).slots)
+    invariant problem.true_moves(best.slots) <= max_moves
+
+    spare = max_moves - problem.count_moves(table.slots())
+    if spare >= 0 and table.cost < best.cost {
+      best = Candidate { slots: table.slots(), cost: table.cost }
+    }
+
+    if step >= swap_count { return step }
+    if spare < 0 { price = min(price + price / price_steps + 1, max_cost) }
 
     // A swap that gives a new best is always allowed.
     swap = best_at_price(table, price, swap => {
       (table.cost - swap.saving < best.cost and added_moves(table, swap) <= spare)
         or not is_banned(table, banned_until, swap, step)
-    }) else break
+    }) else return step
 
-    is_worth_it = swap.saving > price * added_moves(table, swap)
+    added = added_moves(table, swap)
+    if added <= spare and swap.saving <= price * added { price -= price.ceil_div(price_steps) }
     from = table.slots()[swap.item]
     banned_until[swap.item][from] = step + tabu.ban_length(max_moves + 1, edit rng)
     if table.item_in(swap.slot) is some(other) {
@@ -75,17 +105,8 @@ fn trade_moves(
     }
 
     table.swap(swap.item, swap.slot) catch e { panic("the table offers only permitted swaps: {e}") }
-    spare = max_moves - problem.count_moves(table.slots())
-    if spare < 0 {
-      price = min(price + price / price_steps + 1, max_cost)
-      continue
-    }
-
-    if not is_worth_it { price -= price.ceil_div(price_steps) }
-    if table.cost < best.cost { best = Candidate { slots: table.slots(), cost: table.cost } }
+    step += 1
   }
-
-  best
 }
 
 // A swap is banned while each item in it would go back to a slot that it has just left.

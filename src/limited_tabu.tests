@@ -1,4 +1,4 @@
-import ./model { dense_case, random_case, shuffled, swapped }
+import ./model { Case, dense_case, forbid_all_but, no_traffic, random_case, shuffled, swapped }
 
 test "a swap's added moves are the real ones, even where a start is shared" (seed: Int) {
   var case = random_case(seed, 6), rng = random.new(seed)
@@ -27,4 +27,17 @@ test "trading moves finds the best of a small problem, where the best swaps ofte
   }
 
   expect missed_by_swaps >= 5
+}
+
+test "a ring that no swap can turn is turned, if it fits the limit" {
+  // In each of two rings of five, an item may only use its own slot or the next. Turning the second
+  // saves more.
+  permitted =
+    List.filled_by(10, item => List.filled_by(2, step => item / 5 * 5 + (item + step) % 5))
+  var case = Case { traffic: no_traffic(10), distances: no_traffic(10) }
+  (case.forbidden, case.start) = (forbid_all_but(permitted, 10), List.filled_by(10, item => item))
+  (case.traffic[0][0], case.traffic[5][5], case.distances[0][0], case.distances[5][5]) =
+    (1, 2, 1, 1)
+  expect improve(case.problem(), case.start, 4, 1000, 0).slots == case.start
+  expect improve(case.problem(), case.start, 9, 1000, 0).slots == [0, 1, 2, 3, 4, 6, 7, 8, 9, 5]
 }

@@ -66,7 +66,7 @@ pub fn head_start(problem: Problem, swap_count: Size) -> Size {
   swap_count / 4 / round_size * round_size
 }
 
-fn priced(problem: Problem, slots: [Int]) -> Candidate {
+pub fn priced(problem: Problem, slots: [Int]) -> Candidate {
   proved require problem.is_valid(slots)
   claim result.slots == slots and result.cost == problem.true_cost(slots)
 
