@@ -9,7 +9,6 @@ pub fn saving(problem: Problem, before: [Int], after: [Int]) -> Int {
 
   var slots = copy before, total = 0
   for item, slot in after {
-    invariant slots.size == after.size and slots[..item] == after[..item]
     invariant total == problem.true_cost(before) - problem.true_cost(slots)
 
     if slot == slots[item] { continue }

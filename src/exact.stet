@@ -212,7 +212,12 @@ fn Search.explore(edit self, branch: Branch) {
     slot = branch.slots[choice.column]
     @slot_of[item] = slot
     @is_taken[slot] = true
-    @explore(branch.after(@problem, row, choice.column))
+    child = branch.after(@problem, row, choice.column)
+
+    // The slot was empty, and any earlier twin of it wasn't. Without these, the proof is slow.
+    prove every each, is_taken in @is_taken { is_taken == child.placed.has(each) }
+    prove twins.fills_in_order(@earlier_twins, child.placed)
+    @explore(child)
     @is_taken[slot] = false
   }
 

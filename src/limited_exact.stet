@@ -35,12 +35,9 @@ pub fn search_within(
   prove every each: Placement {
     branch.keeps(problem, 0, count, each.slots)
       == (problem.is_valid(each.slots) and problem.true_moves(each.slots) <= max_moves)
-  } by {
-    the_rest_stay(problem, each.slots, problem.item_count)
   }
 
   state.choose_stayers(branch, 0, count)
-  proof the_rest_stay(problem, state.outcome.best.slots, problem.item_count)
   take state.outcome
 }
 

@@ -5,14 +5,6 @@ spec fn stayers_among(problem: Problem, items: [Int], slots: [Int]) -> Int {
   items.count(item => entry(slots, item) == entry(problem.start, item))
 }
 
-proof fn the_rest_stay(problem: Problem, slots: [Int], count: Int) {
-  require count >= 0
-  claim stayers_among(problem, range_list(0, count), slots)
-    == count - range_list(0, count).count(item => entry(slots, item) != entry(problem.start, item))
-
-  if count > 0 { the_rest_stay(problem, slots, count - 1) }
-}
-
 // While stayers are being chosen, there's no survey, and no slot waits for a twin.
 spec fn Search.is_choosing_at(self, branch: Branch) -> Bool {
   @is_at(branch)
@@ -72,8 +64,6 @@ proof fn row_is_tried(
   }
 
   claim branch.has_tried(problem, first, row + 1, count, cost)
-
-  prove branch.items[row..] == [branch.items[row]] + branch.items[row + 1..]
 }
 
 proof fn child_keeps_the_rest(
@@ -97,5 +87,4 @@ proof fn child_keeps_the_rest(
   claim if branch.keeps(problem, row, count, slots) { branch.keeps(problem, first, count, slots) }
 
   prove branch.items[row..] == [item] + child.items[row..]
-  prove branch.items[first..] == branch.items[first..row] + branch.items[row..]
 }

@@ -53,9 +53,6 @@ pub fn first_placement_within(problem: Problem, max_moves: Int) -> List<Int>
 
   shortest = least_by(problem, ones, charges)
   needed = problem.count_moves(shortest)
-  spec by_moves = Placement { slots: shortest }
-  prove problem.is_valid(by_moves.slots) and problem.true_moves(by_moves.slots) == needed
-  prove is_fewest_moves(problem, needed)
   if needed > max_moves { fail TooFewMoves { needed } }
   shortest
 }

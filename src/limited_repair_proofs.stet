@@ -143,8 +143,6 @@ proof fn items_tie(
     }
   }
 
-  prove problem.is_valid(slots)
-  prove repair.ties_with(problem, slots)
   only_ties_pay_least(repair, problem, slots)
   stand_ins_pay_nothing(repair, problem, charges, tied, slots, slot_of, tied.item_count)
 }
@@ -174,8 +172,6 @@ proof fn tie_was_considered(
 
   spec all = range_list(0, tied.slot_count)
   if slot_of.size == tied.item_count {
-    spec full = Placement { slots: slot_of }
-    prove tied.is_valid(full.slots)
     stand_ins_pay_nothing(repair, problem, charges, tied, slots, slot_of, tied.item_count)
   } else if all.first_where(slot => not slot_of.has(slot)) is some(empty) {
     tie_was_considered(repair, problem, charges, tied, slots, slot_of + [empty], least)

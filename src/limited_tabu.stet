@@ -42,6 +42,7 @@ pub fn improve(
 
   var best = tabu.priced(problem, start), rng = random.new(seed), done = 0
   while done < swap_count {
+    // A round may start over the limit, but only a placement within it is kept.
     invariant best.keeps_or_beats(problem, start) and problem.true_moves(best.slots) <= max_moves
 
     // Where many slots are forbidden, a shake's chains reach placements that no swaps do.
@@ -79,9 +80,6 @@ fn run_round(
   var price = max(table.best_swap()?.saving else 0, 0) / 2
   var step = 0
   loop {
-    invariant identical(table.problem, problem) and best.keeps_or_beats(problem, (old best).slots)
-    invariant problem.true_moves(best.slots) <= max_moves
-
     spare = max_moves - problem.count_moves(table.slots())
     if spare >= 0 and table.cost < best.cost {
       best = Candidate { slots: table.slots(), cost: table.cost }
@@ -166,7 +164,6 @@ fn descend(problem: Problem, start: [Int], max_moves: Int) -> Candidate {
 
   var table = SwapTable(problem, start) catch e { panic("the start is valid: {e}") }
   while saving_swap(table, max_moves) is some(swap) {
-    invariant identical(table.problem, problem) and problem.true_moves(table.slots()) <= max_moves
     invariant table.slots() == start or table.cost < problem.true_cost(start)
 
     table.swap(swap.item, swap.slot) catch e { panic("the table offers only permitted swaps: {e}") }
@@ -196,10 +193,8 @@ fn saving_swap(table: SwapTable, max_moves: Int) -> Swap? {
     }
   } by {
     limits.cost_is_bounded(problem, table.slots())
-    limits.cost_is_bounded(problem, after_swap(table.slots(), item, slot))
     if table.true_saving(item, slot) is some(saving) {
       prove table.offers(Swap { item, slot, saving })
-      prove added_moves(table, Swap { item, slot, saving }) <= spare
     }
   }
 

@@ -188,7 +188,7 @@ pub proof fn move_is_priced(problem: Problem, slots: [Int], item: Int, slot: Int
 
   move_changes_cost(problem, slots, after, item, problem.item_count)
   built_up_is_true_cost(problem, slots)
-  built_up_is_true_cost(problem, after)
+  built_up_is_true_cost(problem, after)  // Both sides are built up in the same way.
 }
 
 // An occupant that stands in an empty slot costs nothing anywhere.

@@ -31,8 +31,6 @@ pub fn plan(problem: Problem, goal: [Int]) -> List<Stage> fails NoStart | BadPla
   var planned = List<Stage>(), slots = copy problem.start, cost: Int? = none
   for items in stages.in_order(problem, goal) {
     invariant can_follow(problem, planned) and slots == after_stages(problem, planned)
-    invariant slots.size == problem.item_count
-      and (cost is none or is_cost_of(problem, slots, cost))
 
     walk = walk_stage(problem, goal, slots, items)
     cost = cost_after(problem, slots, cost, walk.slots)

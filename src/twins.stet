@@ -78,7 +78,6 @@ pub fn earlier_twins(problem: Problem, is_taken: [Bool] = []) -> List<Int?> {
 
   for at, group in groups {
     invariant are_groups(problem, earlier, groups, problem.slot_count)
-    invariant leaves_out(is_taken, earlier, groups)
     invariant every slot, before in earlier {
       if before is some(twin) {
         0 <= twin < slot
