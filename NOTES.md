@@ -1,7 +1,7 @@
 # Notes
 
 ## Open questions about the spec
-None.
+- For 12 items in 12 slots, a limit's solution should be shown to be optimal, but a limit of the item count or more has to give `solve`'s solution. `solve` sometimes gives up there, as in racks with small charges. Such a limit gives `solve`'s solution as it is, so it may not be shown to be optimal. Should `solve` search longer?
 
 ## Rules that must always hold
 1. Every item gets one permitted slot, and no slot is used twice.
