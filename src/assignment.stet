@@ -93,6 +93,7 @@ pub fn least_total(costs: [Int], rows: Size, columns: Size, limit: Int) -> Bound
   require costs.size == rows * columns
   proved require every cost in costs { cost >= 0 }
   claim if result is some(bound) { bound.is_right(costs, rows, columns) and bound.total < limit }
+  claim result is none or limit > 0
   claim if result is none { none_costs_less(costs, rows, columns, limit) }
 
   if limit <= 0 { return none }

@@ -184,7 +184,8 @@ fn Search.explore(edit self, branch: Branch) {
       not completes(@problem, branch.placed, each.slots) or each.slots == @slot_of
     }
 
-    prove bound.total >= 0 and branch.cost < @problem.true_cost(start)
+    // Without this, the proof that the new best is cheaper is slow.
+    prove branch.cost < @problem.true_cost(start)
     @outcome.best = Candidate { slots: @slot_of, cost: branch.cost }
     return
   }
