@@ -37,7 +37,12 @@ pub data Options {
   branches: Size? = none,
   pair_count: Size = 10,
   seed: Int = 0,
+  // A valid start is kept unless the whole solution saves at least this much, with its charges.
+  min_saving: Amount = 0,
 }
+
+// This may be far more than any cost, and so more than a Size holds.
+pub type Amount = Int where it >= 0
 
 pub data Solution {
   slots: List<Int>,  // Each item's slot.
@@ -94,7 +99,7 @@ pub fn solve(problem: Problem, options: Options = Options {}) -> Solution fails 
     result.cost < before
   }
 
-  solution_of(problem, search(problem, options), options.pair_count)
+  solution_of(problem, search(problem, options), options)
 }
 
 // Finds a cheap placement in which no more than max_moves items end outside their starting slots.
@@ -127,9 +132,14 @@ pub fn solve_within(problem: Problem, max_moves: Int, options: Options = Options
       and result.cost <= problem.true_cost(repair)
   }
 
+  claim if succeeds and max_moves < problem.item_count and result.is_optimal {
+    exact.is_cheapest_within(problem, max_moves, result.cost)
+  }
+
+  // A swap can only improve a start that was kept because the solution saved too little.
   claim if succeeds and max_moves < problem.item_count {
     limited_tabu.is_settled(problem, result.slots, max_moves)
-      and (not result.is_optimal or exact.is_cheapest_within(problem, max_moves, result.cost))
+      or (options.min_saving > 0 and result.slots == problem.start and not result.is_optimal)
   }
 
   claim if has_start and max_moves >= problem.item_count and solve(problem, options) returns usual {
@@ -138,7 +148,7 @@ pub fn solve_within(problem: Problem, max_moves: Int, options: Options = Options
 
   if problem.start.size != problem.item_count { fail NoStart {} }
   if max_moves >= problem.item_count { return solve(problem, options) }
-  solution_of(problem, search_within(problem, max_moves, options), options.pair_count)
+  solution_of(problem, search_within(problem, max_moves, options), options)
 }
 
 // The steps from the start to any valid placement, in stages. It's safe to stop after each stage.
@@ -165,21 +175,35 @@ spec fn describes(solution: Solution, problem: Problem, pair_count: Int) -> Bool
     }
 }
 
-fn solution_of(problem: Problem, outcome: exact.Outcome, pair_count: Size) -> Solution {
-  proved require outcome.best.keeps_or_beats(problem, outcome.best.slots)
-  claim describes(result, problem, pair_count)
-  claim result.slots == outcome.best.slots and result.is_optimal == outcome.is_complete
+fn solution_of(problem: Problem, found: exact.Outcome, options: Options) -> Solution {
+  proved require found.best.keeps_or_beats(problem, found.best.slots)
+  claim describes(result, problem, options.pair_count)
 
-  exact.Outcome { best, is_complete } = outcome
-  costliest_pairs = pairs.costliest_pairs(problem, best.slots, pair_count) catch e {
+  spec saving = problem.true_cost(problem.start) - found.best.cost
+  claim if problem.is_valid(problem.start) and 0 < saving < options.min_saving {
+    result.slots == problem.start and not result.is_optimal
+  } else {
+    result.slots == found.best.slots and result.is_optimal == found.is_complete
+  }
+
+  var best = found.best, is_optimal = found.is_complete
+  before = start_cost(problem)
+
+  // With no saving, the search has kept the start itself, and may have shown that it's optimal.
+  if before is some(cost) and 0 < cost - best.cost < options.min_saving {
+    best = tabu.Candidate { slots: problem.start, cost }
+    is_optimal = false
+  }
+
+  costliest_pairs = pairs.costliest_pairs(problem, best.slots, options.pair_count) catch e {
     panic("the search keeps its placement valid: {e}")
   }
 
   Solution {
     slots: best.slots,
     cost: best.cost,
-    is_optimal: is_complete,
-    start_cost: start_cost(problem),
+    is_optimal,
+    start_cost: before,
     moved: moved_items(problem.start, best.slots),
     costliest_pairs,
   }

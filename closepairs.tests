@@ -1,5 +1,5 @@
 import ./src/model {
-  Case, case_at_the_limit, dense_case, forbid_all_but, grid, hub, no_traffic, random_case,
+  Case, case_at_the_limit, dense_case, forbid_all_but, grid, hub, no_traffic, racks, random_case,
   random_case_up_to,
 }
 import ./src/plain_tabu
@@ -330,4 +330,130 @@ test "the next stage is the one that saves most, even if that's a loss" {
 test "stages that repair the start come first, and give no cost until it's valid" {
   expect stages_from([0, 0, 2]) == [(0, 27), (1, 9), (2, 6)]
   expect stages_from([0, 1, 2], [(0, 0), (1, 1)]) == [(0, none), (1, 9), (2, 6)]
+}
+
+test "a saving of exactly the least amount is enough" {
+  problem = Problem(traffic, grid(1, 3), [(1, 2)], [0, 1, 2], [2, 3, 100])
+  solution = solve(problem, Options { min_saving: each(0, 10) })
+  expect solution.slots == [1, 0, 2] and solution.cost == 21 and solution.start_cost == 31
+}
+
+test "a start that's kept for too small a saving has its own pairs, and isn't optimal" {
+  problem = Problem(traffic, grid(1, 3), [(1, 2)], [0, 1, 2], [2, 3, 100])
+  expect solve(problem, Options { min_saving: 11 }) == Solution {
+    slots: [0, 1, 2],
+    cost: 31,
+    is_optimal: false,
+    start_cost: 31,
+    moved: [],
+    costliest_pairs: [
+      Pair { first: 0, second: 2, cost: 30 },
+      Pair { first: 0, second: 1, cost: 1 },
+    ],
+  }
+}
+
+test "a start that nothing beats is optimal, whatever the least saving" {
+  problem = Problem(traffic, grid(1, 3), start: [1, 0, 2])
+  options = Options { min_saving: each(1, Int.max_value()) }
+  expect solve(problem, options).is_optimal and solve_within(problem, 2, options).is_optimal
+}
+
+test "an invalid start is repaired, whatever the least saving" {
+  options = Options { min_saving: each(1, Int.max_value()) }
+  expect solve(crowded(), options).slots == [2, 1, 3, 4]
+  expect solve_within(crowded(), 2, options).slots == [1, 4, 2, 3]
+  expect solve_within(crowded(), 1, options) fails TooFewMoves { needed: 2 }
+}
+
+// Twenty slots are in pairs, and so are the items, but in each group of four the pairs are crossed.
+fn crossed_pairs(charges: [Int] = []) -> Problem {
+  var amounts = no_traffic(20)
+  for pair in 0..10 { amounts[2 * pair][2 * pair + 1] = pair + 1 }
+  start = List.filled_by(20, item => item + [0, 1, -1, 0][item % 4])
+  Problem(amounts, racks(10, 2), start: start, move_charges: charges)
+}
+
+fn expect_crossed_start(solution: Solution) {
+  expect solution.slots == crossed_pairs().start and solution.moved.is_empty()
+  expect solution.cost == 550 and solution.start_cost == 550 and not solution.is_optimal
+}
+
+test "the saving is the whole solution's, and not a swap's" {
+  problem = crossed_pairs()
+  expect SwapTable(problem, problem.start).best_swap()?.saving == 171
+  expect solve(problem, Options { min_saving: 495 }).cost == 55
+  kept = solve(problem, Options { min_saving: 496 })
+  expect_crossed_start(kept)
+  expect steps_to(problem, kept.slots).is_empty()
+}
+
+test "charges come out of the saving" {
+  problem = crossed_pairs(List.filled(20, 5))
+  expect solve(problem, Options { min_saving: 445 }).cost == 105
+  expect_crossed_start(solve(problem, Options { min_saving: 446 }))
+}
+
+test "with a limit, the saving is that of the solution within it" {
+  expect solve_within(crossed_pairs(), 2, Options { min_saving: 171 }).cost == 379
+  expect_crossed_start(solve_within(crossed_pairs(), 2, Options { min_saving: 172 }))
+  expect solve_within(crossed_pairs(), 4, Options { min_saving: 172 }).cost == 244
+}
+
+test "the least saving may be far more than any cost" {
+  options = Options { min_saving: each(9_000_000_000_000_000_000, Int.max_value()) }
+  expect_crossed_start(solve(crossed_pairs(), options))
+  for limit in [4, 20] {
+    expect_crossed_start(solve_within(crossed_pairs(), limit, options))
+  }
+}
+
+test "with no start, the least saving does nothing" {
+  problem = Problem(crossed_pairs().traffic, crossed_pairs().distances)
+  options = Options { min_saving: 1000 }
+  solution = solve(problem, options)
+  expect solution == solve(problem) and solution.cost == 55
+  expect solve_within(problem, each(4, 20), options) fails NoStart {}
+  expect solve(Problem([], []), options) == solve(Problem([], []))
+}
+
+type Answer = solved(Solution) | refused(Text)
+
+fn answer(problem: Problem, limit: Int?, options: Options) -> Answer {
+  most = limit else return :solved(solve(problem, options) catch e { return :refused("{e}") })
+  :solved(solve_within(problem, most, options) catch e { return :refused("{e}") })
+}
+
+fn expect_least_saving_rules(case: Case, limit: Int?, options: Options) {
+  problem = case.problem()
+  usual = answer(problem, limit, options)
+  saving = if usual is :solved(solution) and case.is_valid(case.start) {
+    case.cost(case.start) - solution.cost
+  } else {
+    0
+  }
+
+  for amount in [1, saving, saving + 1, Int.max_value()] {
+    given = answer(problem, limit, Options { ..options, min_saving: amount })
+    if saving == 0 or saving >= amount {
+      expect given == usual
+    } else {
+      expect given == :solved(Solution {
+        slots: case.start,
+        cost: case.cost(case.start),
+        is_optimal: false,
+        start_cost: case.cost(case.start),
+        moved: [],
+        costliest_pairs: pairs.costliest_pairs(problem, case.start, options.pair_count),
+      })
+    }
+  }
+}
+
+test "a least saving changes only the solutions that save too little" (seed: Int) {
+  case = if seed % 5 == 0 { case_at_the_limit(seed, 6) } else { random_case(seed, 6) }
+  branches: Size? = if seed % 3 == 0 { none } else { seed.floor_mod(11) }
+  options = Options { swaps: [0, 60][seed.floor_mod(2)], branches, pair_count: 3, seed }
+  expect_least_saving_rules(case, none, options)
+  for limit in -1..=case.traffic.size { expect_least_saving_rules(case, limit, options) }
 }
