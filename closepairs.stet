@@ -99,6 +99,8 @@ pub fn solve(problem: Problem, options: Options = Options {}) -> Solution fails 
     result.cost < before
   }
 
+  claim if succeeds { is_worth_moving(problem, result.slots, options.min_saving) }
+
   solution_of(problem, search(problem, options), options)
 }
 
@@ -124,6 +126,7 @@ pub fn solve_within(problem: Problem, max_moves: Int, options: Options = Options
     succeeds and (result.slots == problem.start or result.cost < problem.true_cost(problem.start))
   }
 
+  claim if succeeds { is_worth_moving(problem, result.slots, options.min_saving) }
   claim if succeeds
       and has_start
       and matching.first_placement_within(problem, max_moves) returns repair {
@@ -173,6 +176,13 @@ spec fn describes(solution: Solution, problem: Problem, pair_count: Int) -> Bool
     } else {
       not problem.is_valid(start)
     }
+}
+
+// The placement leaves a valid start only to save at least this much.
+spec fn is_worth_moving(problem: Problem, slots: [Int], min_saving: Int) -> Bool {
+  not problem.is_valid(problem.start)
+    or slots == problem.start
+    or problem.true_cost(problem.start) - problem.true_cost(slots) >= min_saving
 }
 
 fn solution_of(problem: Problem, found: exact.Outcome, options: Options) -> Solution {
