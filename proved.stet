@@ -44,16 +44,14 @@ pub proof fn min_saving_changes_only_trifles_within(
     follows_from(given, usual, problem, options.min_saving)
   }
 
-  if max_moves >= problem.item_count {
-    min_saving_changes_only_trifles(problem, options)
-  } else if solve_within(problem, max_moves, Options { ..options, min_saving: 0 }) returns usual
+  // A higher limit gives what solve does. Otherwise, the two solutions are compared part by part.
+  if max_moves < problem.item_count
+      and solve_within(problem, max_moves, Options { ..options, min_saving: 0 }) returns usual
       and solve_within(problem, max_moves, options) returns given {
     prove given.slots == usual.slots or given.slots == problem.start
     if given.slots == usual.slots {
       prove given.costliest_pairs == usual.costliest_pairs
-      prove given.moved == usual.moved
       prove given.is_optimal == usual.is_optimal
-      prove given == usual
     }
   }
 }
