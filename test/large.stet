@@ -40,6 +40,11 @@ fn try_size(items: Int, slots: Int, partners: Int) {
     verify(solution.start_cost is some(before) and cost < before, "it beats the start")
   }
 
+  saving = problem.cost(start) - free.cost
+  verify(solve(problem, Options { ..options, min_saving: saving }) == free, "that saves enough")
+  kept = solve(problem, Options { ..options, min_saving: saving + 1 })
+  verify(kept.slots == start and kept.cost == free.start_cost, "too small a saving moves nothing")
+
   best_swap = SwapTable(problem, free.slots).best_swap()
   verify(best_swap is some(swap) and swap.saving <= 0, "no swap helps")
   verify(start.count(item => limited.slots[item] != item) <= items / 4, "the limit is kept")
@@ -57,9 +62,13 @@ fn uncross_the_busiest() {
   }))
 
   start = List.filled_by(1000, item => item + [0, 1, -1, 0][item % 4])
-  solution = solve_within(Problem(traffic, distances, start: start), 50)
+  problem = Problem(traffic, distances, start: start)
+  solution = solve_within(problem, 50)
   verify(solution.start_cost == 1_252_500 and solution.cost == 1_038_525, "it saves the most")
   verify(solution.moved.size == 50 and solution.moved.all(item => item >= 900), "the busiest move")
+
+  kept = solve_within(problem, 50, Options { min_saving: 1_252_500 - 1_038_525 + 1 })
+  verify(kept.slots == start and kept.cost == 1_252_500, "too small a saving moves nothing")
 }
 
 fn main() {
