@@ -38,7 +38,7 @@ Items and slots are numbered from 0, and there may be more slots than items. A p
 - The numbers are whole and not negative. A problem is refused if all its traffic times its longest distance, plus all its charges, is over 2 × 10^18.
 - A start that uses a slot twice, or a forbidden one, is repaired before the search. However many items are out of place, the repair pays the least in charges that any valid placement does. The search may then pay more in charges, but only to lower the whole cost.
 - To add an item to a layout, start it in any slot with a charge of 0. To pin one, forbid its other slots, since a charge over about 5 × 10^14 makes the whole search many times slower.
-- Without charges, any saving justifies any number of moves. A small charge keeps needless ones down.
+- Without charges, any saving justifies any number of moves. A small charge keeps needless ones down. If any rearrangement has a fixed price, set `min_saving` (see the options below).
 
 | Call | What it does |
 |-|-|
@@ -96,7 +96,7 @@ fn main() {
 Both calls fail with `NoStart` if there are items but no start.
 
 `solve_within` limits how many items end outside their starting slots. An exchange counts as two, and an item with no charge counts too.
-- It returns what `solve` does, and takes the same options. `is_optimal` then means that nothing within the limit is cheaper, and no single swap within the limit improves the solution. A limit of the item count or more gives just what `solve` gives.
+- It returns what `solve` does, and takes the same options. `is_optimal` then means that nothing within the limit is cheaper, and no single swap within the limit improves the solution, unless `min_saving` kept the start. A limit of the item count or more gives just what `solve` gives, even where that isn't shown to be optimal.
 - A repair's moves count. If a repair that pays the least in charges fits the limit, it uses such a one. Otherwise it uses one that moves the fewest items, and of those pays least. The solution costs no more than the repair.
 - If even the fewest moves are too many, it fails with `TooFewMoves`, whose `needed` is that number. With no valid placement at all, it fails with `NoRoom`.
 
@@ -115,6 +115,12 @@ Both calls fail with `NoStart` if there are items but no start.
 | `branches` | How many partial placements the exact search may look at, for any number of items. | Up to about 2 seconds' worth, or 0 above 16 items |
 | `pair_count` | How many of the costliest pairs to return. | 10 |
 | `seed` | Another seed gives another search. The same problem and options give the same solution. | 0 |
+| `min_saving` | The least saving that's worth leaving a valid start for. It's any Int of 0 or more. | 0 |
+
+With `solve(problem, Options { min_saving: 11 })`, the first example stays at its start, since it would only save 10. `solve_within` takes the option too.
+- The saving is the start's cost less the whole solution's, charges included. If it's at least `min_saving`, you get the solution that you would without the option. The amount is never added to a cost.
+- If it's less, you get the start, with its own cost and pairs, and nothing `moved`. If that replaces a cheaper solution, `is_optimal` is false, and a single swap may improve it.
+- With no start, the option does nothing. Nor does it with an invalid one, which has to be repaired anyway.
 
 `solve` picks the quickest way to do this that suits the problem. The choice never changes the solution, and nor does the number of cores.
 
@@ -162,7 +168,9 @@ These hold for every call that returns, with the cost as it's defined above.
 - A `SwapTable` makes a swap exactly when the result is valid. `check` and `cost` accept exactly the valid placements.
 - `solve_within` moves no more items than its limit, and its solution is valid, with the right `cost`, `start_cost`, `moved` and pairs. It fails only if there's no start, no valid placement or none within the limit, and a `TooFewMoves` gives just the fewest moves that any valid placement makes.
 - Within a limit, the repair is the one described above, and the solution costs no more than it. A valid start is kept or replaced by a cheaper placement. On the wide tiles, both rest on the same check as in `solve`.
-- With a limit below the item count, `is_optimal` means that nothing within the limit is cheaper, and no single swap within it improves the solution. Any higher limit gives what `solve` does.
+- With a limit below the item count, `is_optimal` means that nothing within the limit is cheaper. No single swap within it improves the solution, unless that's the start and `min_saving` is above 0. Any higher limit gives what `solve` does.
+- With or without a limit, a solution only leaves a valid start if it really saves at least `min_saving`.
+- If the solution with a `min_saving` of 0 leaves a valid start and saves less than your amount, you get the start, and it isn't called optimal. Otherwise you get that same solution, in every field (proved.stet).
 - `steps_to` fails exactly if there's no start or the placement is invalid. Each step finds its item where it says, and puts it aside or in a slot that's empty and permitted to it. Each stage gives the real cost, or none just while the placement is invalid.
 - `Problem(…)` refuses exactly the data that breaks the rules above.
 
@@ -178,7 +186,7 @@ The prover can't show that floats stay exact, so the proofs stop at the two part
 
 **Only tested,** by trying every placement or swap:
 - With 6 to 16 items in up to 16 slots, where a survey is used, `is_optimal` means that nothing is cheaper. test/cheapest.stet tries up to 10 items, with costs on each side of where the survey's floats stop being exact.
-- No single swap improves a solution from `solve`.
+- No single swap improves a solution from `solve`, unless `min_saving` kept the start.
 - Pairs that tie are in the order of the items.
 
 **Only tested,** against plain versions on random problems:
@@ -187,4 +195,4 @@ The prover can't show that floats stay exact, so the proofs stop at the two part
 - A survey changes neither the exact search's outcome nor its count of branches, and stopping the swaps early changes no solution.
 - Which items are in each stage, the order of the stages, how many steps each item has, and when one is set aside, are as described above.
 
-That the searches end, and which reason a refusal gives, are also only tested. So is how good a solution is when it isn't optimal: the tests have Nugent's published problem of 12 departments, and random ones of up to 1,000 items. test/same_answers.stet checks that six such problems still get the solutions that the plain search gave. test/numbering.stet checks that no layout or numbering of the slots that it tries makes `solve` much slower to start. test/twelve.stet checks that each limit is shown to be optimal on 36 problems of 12 items, and slow/raising.stet, which is run by hand, compares `solve_within` with raising the charges. slow/importer.py, which needs valgrind and is run by hand, checks that a program that imports the package runs no more instructions than the benchmark does here, to within 3%.
+That the searches end, which reason a refusal gives, and that `min_saving` doesn't change that reason, are also only tested. So is how good a solution is when it isn't optimal: the tests have Nugent's published problem of 12 departments, and random ones of up to 1,000 items. test/same_answers.stet checks that six such problems still get the solutions that the plain search gave. test/numbering.stet checks that no layout or numbering of the slots that it tries makes `solve` much slower to start. test/twelve.stet checks that each limit is shown to be optimal on 36 problems of 12 items, and slow/raising.stet, which is run by hand, compares `solve_within` with raising the charges. slow/importer.py, which needs valgrind and is run by hand, checks that a program that imports the package runs no more instructions than the benchmark does here, to within 3%.
