@@ -155,44 +155,63 @@ No option limits the last swaps, and some traffic needs many more of them. If ea
 The steps for 2,000 items take about a second at most.
 
 ## What's proved
-These hold for every call that returns, with the cost as it's defined above.
-- In a solution, every item has one permitted slot, and no slot is used twice. Its `cost`, `start_cost` and `moved` are right.
-- `solve` fails only if there's no valid placement. The items that a `NoRoom` names outnumber its slots, and may use no others.
-- A valid start is either kept or replaced by a strictly cheaper placement. On the wide tiles, this rests on a check (see below).
-- Any other start is repaired to a valid placement, and none pays less in charges. The solution costs no more than that repair, whatever the options. On the wide tiles, that rests on the same check.
-- Each saving that the search acts on is the real change in cost, on the rack table, the narrow tiles and the general table. Every table, the wide tiles too, offers only permitted swaps.
-- With fewer than 6 items, or more than 16 slots, `is_optimal` means that no placement is cheaper.
+These hold for every call that returns, with the cost as it's defined above. That a search ends, how long it takes, and how good its solution is when it isn't optimal, are only tested.
+
+**Solutions,** from both `solve` and `solve_within`:
+- Every item has one permitted slot, and no slot is used twice. The `cost`, `start_cost` and `moved` are right.
+- A valid start is only left for a strictly cheaper placement, which saves at least `min_saving`.
+- If the solution would leave a valid start to save less than `min_saving`, you get the start, and it isn't called optimal. Otherwise the option changes nothing in the solution.
 - The listed pairs are all different, have the right costs and come costliest first. A pair that costs anything is only left out of a full list, and then costs no more than any that's listed.
-- Each saving that a `SwapTable` gives is the real change in cost, after any series of swaps, even when traffic or distance differs by direction. `best_swap` finds a swap whenever one is permitted, and none saves more.
-- Whatever the test, `best_swap_where` finds a swap whenever a permitted one passes it. That swap passes, is written as described above and isn't a move to the item's own slot, and none that passes saves more (proved.stet).
-- A `SwapTable` makes a swap exactly when the result is valid. `check` and `cost` accept exactly the valid placements.
-- `solve_within` moves no more items than its limit, and its solution is valid, with the right `cost`, `start_cost`, `moved` and pairs. It fails only if there's no start, no valid placement or none within the limit, and a `TooFewMoves` gives just the fewest moves that any valid placement makes.
-- Within a limit, the repair is the one described above, and the solution costs no more than it. A valid start is kept or replaced by a cheaper placement. On the wide tiles, both rest on the same check as in `solve`.
-- With a limit below the item count, `is_optimal` means that nothing within the limit is cheaper. No single swap within it improves the solution, unless that's the start and `min_saving` is above 0. Any higher limit gives what `solve` does.
-- With or without a limit, a solution only leaves a valid start if it really saves at least `min_saving`.
-- If the solution with a `min_saving` of 0 leaves a valid start and saves less than your amount, you get the start, and it isn't called optimal. Otherwise you get that same solution, in every field (proved.stet).
-- `steps_to` fails exactly if there's no start or the placement is invalid. Each step finds its item where it says, and puts it aside or in a slot that's empty and permitted to it. Each stage gives the real cost, or none just while the placement is invalid.
-- `Problem(…)` refuses exactly the data that breaks the rules above.
+- A `NoRoom` means that there's no valid placement. The items that it names outnumber its slots, and may use no others.
 
-These calls are also proved never to overflow or panic, given an item and a slot that exist: `problem.cost`, `SwapTable(…)`, `saving`, `swap` and `best_swap`.
+**`solve`:**
+- It fails only if there's no valid placement.
+- An invalid start is repaired for the least in charges that any valid placement pays. The solution costs no more than that repair, whatever the options.
+- `is_optimal` means that no placement is cheaper. That's proved with fewer than 6 items, or more than 16 slots. **With 6 to 16 items in up to 16 slots, it's only tested.**
 
-The prover can't show that floats stay exact, so the proofs stop at the two parts that use them: the wide tiles' arithmetic and the survey.
+**`solve_within`:**
+- It moves no more items than its limit.
+- It fails only if there's no start, no valid placement or none within the limit. A `TooFewMoves` gives exactly the fewest moves that any valid placement makes.
+- An invalid start is repaired for the least in charges, if such a repair fits the limit. Otherwise the repair moves the fewest items, and of those pays least. The solution costs no more than the repair.
+- With a limit below the item count, `is_optimal` means that nothing within the limit is cheaper. With such a limit, no single swap within it improves the solution either, unless that's the start and `min_saving` is above 0.
+- A limit of the item count or more gives `solve`'s solution, with the same gap in what's proved of `is_optimal`.
 
-**Checked on every call:**
-- The wide tiles are used for numbers that are too large for the narrow ones, such as traffic over 16,383 or a distance over 8,191. A placement that they find is priced afresh before it replaces the start, and `solve` panics if it doesn't cost what its swaps had predicted.
+**`steps_to`:**
+- It fails exactly if there's no start or the placement is invalid.
+- Each step finds its item where it says, and puts it aside or in a slot that's empty and permitted to it.
+- Each stage gives the real cost, or none just while the placement is invalid. That you can stop after a stage, with all its items in their new slots, is only tested.
+
+**Problems and swap tables:**
+- `Problem(…)` refuses data exactly if a list has the wrong size, a number is negative, an item or a slot doesn't exist, there are charges but no start, or it's over the limit on costs.
+- `check` and `cost` accept exactly the valid placements, and a `SwapTable` makes a swap exactly when the result is valid.
+- Each saving that a `SwapTable` gives is the real change in cost, after any series of swaps, even when traffic or distance differs by direction.
+- `best_swap` finds a swap whenever one is permitted, and none saves more. `best_swap_where` does the same among those that pass your test, whatever that is, and returns the swap in the way that passed. Neither offers a move to the item's own slot.
+- `problem.cost`, `SwapTable(…)`, `saving`, `swap` and `best_swap` never overflow or panic, given an item and a slot that exist.
+
+**Large numbers.** Each saving that the search acts on is proved to be the real change in cost, unless the search works in floats, which the prover can't show to be exact. It may use floats when some traffic is over 16,383, a distance is over 8,191, or one swap could change the cost by hundreds of millions. It then prices its placement afresh before that replaces the start, and panics if the swaps had predicted another cost. So with such numbers, the rules that compare a solution with the start or the repair rest on a check in every call.
+
+**Also checked on every call:**
 - `steps_to` panics unless its steps end at the placement that you gave it.
-- An overflow in `solve`, `solve_within`, `steps_to` or `Problem(…)` would panic, and can't give a wrong answer. That none happens is only tested, at the limit on costs and at each arithmetic's limit. The bound that decides which tiles are used is proved to cover every real saving, but that it covers each step of an update is only tested.
-- The tiles panic if their best saving isn't where they noted it.
+- An overflow in `solve`, `solve_within`, `steps_to` or `Problem(…)` would panic, and can't give a wrong answer. That they never overflow, or fail one of their own checks, is only tested, with numbers up to the limit on costs.
 
 **Only tested,** by trying every placement or swap:
-- With 6 to 16 items in up to 16 slots, where a survey is used, `is_optimal` means that nothing is cheaper. test/cheapest.stet tries up to 10 items, with costs on each side of where the survey's floats stop being exact.
+- With 6 to 16 items in up to 16 slots, `solve`'s `is_optimal` means that nothing is cheaper. That search uses floats too. test/cheapest.stet tries up to 10 items, with costs on each side of where the floats stop being exact.
 - No single swap improves a solution from `solve`, unless `min_saving` kept the start.
 - Pairs that tie are in the order of the items.
 
 **Only tested,** against plain versions on random problems:
-- The wide tiles' savings are the real ones.
-- The rack table and the tiles pick the same swap as a `SwapTable` does, which is the best one that isn't banned. The whole tabu search gives the same placement as the plain one in src/plain_tabu.tests.
-- A survey changes neither the exact search's outcome nor its count of branches, and stopping the swaps early changes no solution.
+- Savings that are worked out in floats are the real ones.
+- The quick ways to search (see the table above) pick the same swaps and give the same solution as a plain search.
 - Which items are in each stage, the order of the stages, how many steps each item has, and when one is set aside, are as described above.
 
-That the searches end, which reason a refusal gives, and that `min_saving` doesn't change that reason, are also only tested. So is how good a solution is when it isn't optimal: the tests have Nugent's published problem of 12 departments, and random ones of up to 1,000 items. test/same_answers.stet checks that six such problems still get the solutions that the plain search gave. test/numbering.stet checks that no layout or numbering of the slots that it tries makes `solve` much slower to start. test/twelve.stet checks that each limit is shown to be optimal on 36 problems of 12 items, and slow/raising.stet, which is run by hand, compares `solve_within` with raising the charges. slow/importer.py, which needs valgrind and is run by hand, checks that a program that imports the package runs no more instructions than the benchmark does here, to within 3%.
+Which reason a `BadProblem` or a `BadPlacement` gives, and that `min_saving` changes nothing in a refusal, are also only tested.
+
+To judge solutions and speed, the tests have Nugent's published problem of 12 departments, random problems of up to 1,000 items, and these scripts. Those in slow/ are run by hand.
+
+| Script | What it checks |
+|-|-|
+| test/same_answers.stet | Six random problems still get the solutions that the plain search gave. |
+| test/numbering.stet | No layout or numbering of the slots that it tries makes `solve` much slower to start. |
+| test/twelve.stet | On 36 problems of 12 items, the solution for each limit below 12 is shown to be optimal. |
+| slow/raising.stet | How `solve_within` compares with raising the charges. |
+| slow/importer.py | A program that imports the package runs no more instructions than the benchmark does here, to within 3%. It needs valgrind. |
