@@ -188,7 +188,7 @@ These hold for every call that returns, with the cost as it's defined above. Tha
 - `best_swap` finds a swap whenever one is permitted, and none saves more. `best_swap_where` does the same among those that pass your test, whatever that is, and returns the swap in the way that passed. Neither offers a move to the item's own slot.
 - `problem.cost`, `SwapTable(…)`, `saving`, `swap` and `best_swap` never overflow or panic, given an item and a slot that exist.
 
-**Large numbers.** Each saving that the search acts on is proved to be the real change in cost, unless the search works in floats, which the prover can't show to be exact. It may use floats when some traffic is over 16,383, a distance is over 8,191, or one swap could change the cost by hundreds of millions. It then prices its placement afresh before that replaces the start, and panics if the swaps had predicted another cost. So with such numbers, the rules that compare a solution with the start or the repair rest on a check in every call.
+**Large numbers.** Each saving that the search acts on is proved to be the real change in cost, unless the search works in floats, which the prover can't show to be exact. It may use floats when some traffic is over 16,383, a distance is over 8,191, or a charge, or one item's whole traffic times the longest distance, runs to tens of millions. It then prices its placement afresh before that replaces the start, and panics if the swaps had predicted another cost. So with such numbers, the rules that compare a solution with the start or the repair rest on a check in every call.
 
 **Also checked on every call:**
 - `steps_to` panics unless its steps end at the placement that you gave it.
