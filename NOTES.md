@@ -1,7 +1,7 @@
 # Notes
 
 ## Open questions about the spec
-- A start that's invalid has no cost to save from, and can't be given back, by rule 1. So the least saving does nothing there: the start is repaired and improved as usual, since a night has to be booked anyway. Should moves beyond the repair have to save the amount?
+None.
 
 ## Rules that must always hold
 1. Every item gets one permitted slot, and no slot is used twice.
@@ -23,6 +23,7 @@
 - Traffic, distances and charges are whole and not negative, and the limit on costs stays.
 - No option stops the last swaps, since callers count on no single swap improving a solution. So `solve` has no limit on its time, even with `swaps: 0`. The one exception is a start that's kept because the solution saved too little, which a swap may improve.
 - A start that's kept in place of a cheaper solution isn't called optimal, by rule 5, and its pairs are the start's own. If the search found nothing cheaper, the least saving changes nothing, so the start may still be shown to be optimal.
+- Moves beyond a repair needn't save the least saving. That's the fixed price of a night, which a repair pays anyway.
 - A negative least saving is a caller's mistake, which its type rules out.
 - A huge charge may be slow. Forbidding its other slots is the way to pin an item.
 - A pair's cost adds both directions of its traffic, and leaves out move charges. Pairs that cost nothing aren't listed, and ties are in the order of the items.

@@ -145,7 +145,7 @@ These times are with the default options, on four cores with AVX-512. The batch 
 | 1,000 items, all with traffic between them | 0.6 s | No |
 | 2,000 such items | 3.5 s | No |
 
-No option limits the last swaps, and some traffic needs many more of them. If each pair's traffic is the product of its two items' sizes, 2,000 items on a grid take about 35 s. Each branch takes about items² × slots steps, so 100 branches of 400 items take 7 s. Repairing half of 2,000 items usually takes under 0.1 s, and about 3 s if they may only use the other half's slots.
+**No option limits the last swaps, and they can take minutes.** With traffic drawn from 0 to 99, 2,000 items in a row of 3,000 slots, with squared distances, have taken over four. If each pair's traffic is the product of its two items' sizes, 2,000 items on a grid take about 35 s. Each branch takes about items² × slots steps, so 100 branches of 400 items take 7 s. Repairing half of 2,000 items usually takes under 0.1 s, and about 3 s if they may only use the other half's slots.
 
 `solve_within` first tries those swaps, in case their result fits the limit. Then it makes as many again on a `SwapTable`, with a price on moves that rises and falls to keep them near the limit. Its exact search tries each set of items that could stay.
 - It matched or beat raising the charges by trial on 110 of 129 generated problems of 30 to 1,000 items, and at worst saved 7% less. It gains most where the limit is tight.
