@@ -4,6 +4,7 @@
 
 pub module
 
+import ./src/annealing
 import ./src/exact
 import ./src/limited_tabu
 import ./src/matching
@@ -30,7 +31,8 @@ pub type Step = steps.Step
 
 // The same problem and options always give the same solution.
 pub data Options {
-  // How many swaps to try. The search then goes on only while a swap saves something.
+  // How many swaps to try. The search then goes on only while a swap saves something. Fewer than
+  // the default also shortens the annealing of a problem in racks.
   swaps: Size? = none,
   // How many partial placements the exact search may look at before it gives up. By default it's
   // only tried on a small problem.
@@ -248,7 +250,8 @@ fn search(problem: Problem, options: Options) -> exact.Outcome fails NoRoom {
     }
   }
 
-  good = tabu.improve(problem, first, swap_count, options.seed)
+  swapped = tabu.improve(problem, first, swap_count, options.seed)
+  good = annealing.improve(problem, swapped, annealing_work(problem, options.swaps), options.seed)
   outcome = exact.search(problem, good, branches)
   if outcome.is_complete or outcome.best.cost == good.cost { return outcome }
 
@@ -312,6 +315,16 @@ fn default_swaps(problem: Problem) -> Size {
   busy_pairs = scans.for_each_row(items, item => scans.count_busy(problem.traffic[item])).sum()
   rows_per_swap = 20 + items / 10 + min(4 * busy_pairs / items, items)
   min(100 * items * items, 600_000_000 / (rows_per_swap * max(problem.slot_count, 1)))
+}
+
+// About a second's worth for 1,000 items or more. Asking for fewer swaps than usual cuts it by the
+// same share.
+fn annealing_work(problem: Problem, swap_count: Size?) -> Size {
+  items = min(problem.item_count, 1000)
+  full = 10_000 * items * min(items, 25)
+  asked = swap_count else return full
+  usual = default_swaps(problem)
+  if asked >= usual { full } else { full * asked / usual }
 }
 
 // A fixed amount of work. Above 16 items, that would hardly ever be enough to finish.

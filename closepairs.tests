@@ -129,7 +129,8 @@ test "stopping early gives the answer of all the swaps and then the exact search
   problem = random_case_up_to(seed, 9, [2, 100][seed.floor_mod(2)]).problem()
   first = matching.first_placement(problem) catch _ { return }
   branches = [1, 30, 100_000][seed.floor_mod(3)]
-  good = plain_tabu.improve(problem, first, 720, seed)
+  swapped = plain_tabu.improve(problem, first, 720, seed)
+  good = annealing.improve(problem, swapped, annealing_work(problem, 720), seed)
   expected = exact.search(problem, good, branches)
   solution = solve(problem, Options { swaps: 720, branches, seed })
   expect solution.is_optimal == expected.is_complete

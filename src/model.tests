@@ -246,3 +246,22 @@ pub fn case_at_the_limit(seed: Int, max_slots: Int) -> Case {
 
   case
 }
+
+// A random case whose slots are in a few racks, of any sizes and in any order. The racks may be
+// farther across than they are apart, and the numbers may use up the limit on costs.
+pub fn case_in_racks(seed: Int, max_slots: Int) -> Case {
+  var rng = random.new(seed)
+  var case = if seed % 4 == 0 {
+    case_at_the_limit(seed, max_slots)
+  } else {
+    random_case(seed, max_slots)
+  }
+
+  (between, count) = (case.distances, case.distances.size)
+  rack_of = List.filled_by(count, _ => rng.below(count.ceil_div(2)))
+  case.distances = List.filled_by(count, from => List.filled_by(count, to => {
+    between[rack_of[from]][if from == to { count - 1 } else { rack_of[to] }]
+  }))
+
+  case
+}

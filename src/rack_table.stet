@@ -19,7 +19,7 @@ import ./tabu_table { Bans, Move, Seating, Table, may_use }
 // Added to the gain in a forbidden rack. That puts it below any real one, and two still fit an Int.
 const blocked = -4_500_000_000_000_000_000
 
-data Partner { item: Int, sent: Int, received: Int }  // What it sends and receives.
+pub data Partner { item: Int, sent: Int, received: Int }  // What it sends and receives.
 
 pub type RackTable {
   problem: read Problem,
@@ -126,7 +126,7 @@ fn RackTable.try_new(problem: Problem, receivers: [List<u32>], most_racks: Size)
   }
 }
 
-fn partners_of(problem: Problem, receivers: [List<u32>]) -> List<List<Partner>> {
+pub fn partners_of(problem: Problem, receivers: [List<u32>]) -> List<List<Partner>> {
   proved require scans.are_busy_cells(receivers, problem.traffic)
   claim partners_are_right(problem, result)
 

@@ -38,14 +38,7 @@ pub spec fn Racks.describe(self, problem: Problem) -> Bool {
 pub fn find(problem: Problem, most: Size) -> Racks? {
   claim if result is some(racks) { racks.describe(problem) }
 
-  // Columns are slow to compare, and the rows nearly always tell the racks apart.
-  var (rack_of, first_slots) = try group(problem.distances, most, compares_columns: false)
-  if not first_slots.all(first => sees_racks(problem.distances, first, rack_of, first_slots.size)) {
-    (rack_of, first_slots) = try group(problem.distances, most, compares_columns: true)
-  } else {
-    proof rows_are_enough(problem.distances, rack_of, first_slots)
-  }
-
+  var (rack_of, first_slots) = try group_twins(problem.distances, most)
   for item, is_permitted in problem.is_permitted {
     invariant is_grouping(rack_of, first_slots, problem.slot_count)
     invariant has_twin_slots(problem.distances, rack_of)
@@ -68,6 +61,32 @@ pub fn find(problem: Problem, most: Size) -> Racks? {
   }
 
   Racks { count, rack_of, first_slots, distances }
+}
+
+// The same, but a rack that's only partly permitted to an item isn't divided.
+pub fn find_by_distance(problem: Problem, most: Size) -> Racks? {
+  (rack_of, first_slots) = try group_twins(problem.distances, most)
+  count = first_slots.size
+  distances =
+    first_slots.map(first => distances_to_racks(problem.distances[first], first, rack_of, count))
+  Racks { count, rack_of, first_slots, distances }
+}
+
+// Groups the slots that no distance tells apart.
+fn group_twins(distances: [List<Int>], most: Size) -> (List<Int>, List<Int>)? {
+  proved require is_square(distances, distances.size)
+  claim if result is some((groups, firsts)) {
+    is_grouping(groups, firsts, distances.size) and has_twin_slots(distances, groups)
+  }
+
+  // Columns are slow to compare, and the rows nearly always tell the racks apart.
+  (rack_of, first_slots) = try group(distances, most, compares_columns: false)
+  if not first_slots.all(first => sees_racks(distances, first, rack_of, first_slots.size)) {
+    return group(distances, most, compares_columns: true)
+  }
+
+  proof rows_are_enough(distances, rack_of, first_slots)
+  (rack_of, first_slots)
 }
 
 // Returns each slot's group and each group's first slot, or none if there are too many groups.

@@ -10,6 +10,7 @@ test "a rack that's partly forbidden counts as two" {
   problem = Problem(no_traffic(2), racks(2, 3), forbidden: [(1, 1), (1, 2)])
   expect find(problem, 3)?.rack_of == [0, 2, 2, 1, 1, 1]
   expect find(problem, 2) is none
+  expect find_by_distance(problem, 2)?.rack_of == [0, 0, 0, 1, 1, 1]
 }
 
 test "any one distance to or from a slot sets it apart" {

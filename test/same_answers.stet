@@ -1,5 +1,5 @@
 // Solves a large problem on each of the search's fast paths, and compares the solution with the one
-// that the plain search gave before it was tuned.
+// that the plain search gave before it was tuned. The one in racks has then been annealed.
 import closepairs { Options, Problem, solve }
 import random
 
@@ -49,7 +49,7 @@ fn main() {
     "racks",
     generate(1000, 5, 1000, racks(1200)),
     usual,
-    "cost 32744066, slots 103666973, optimal false",
+    "cost 29717929, slots 636681574, optimal false",
   )
   compare(
     "dense",

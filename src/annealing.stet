@@ -1,0 +1,115 @@
+// Simulated annealing, for slots in racks.
+//
+// A swap within a rack usually costs nothing, so a tabu search makes those for ever, and seldom
+// takes the loss that bringing a group together begins with. This proposes swaps between racks, and
+// takes their losses by chance, less and less often as it cools.
+import parallel
+import random
+import ./problem { Problem }
+import ./rack_prices { RackPrices, Site }
+import ./swaps { Swap }
+import ./tabu { Candidate }
+
+const run_count = 4  // It's fixed, so that the number of cores can't change the solution.
+const temperature_count = 100
+const most_slots_tried = 64
+
+// Work is counted in steps of about the same length.
+const work_per_proposal = 10
+const work_per_slot = 6
+
+type Run { site: read Site, table: RackPrices, rng: random.Rng, work: Int = 0 }
+
+// Makes several runs of so much work each. It returns the start, unless the slots are in racks and
+// it finds something cheaper, which no single swap then improves.
+pub fn improve(problem: Problem, start: Candidate, work: Size, seed: Int) -> Candidate {
+  proved require start.keeps_or_beats(problem, start.slots)
+  claim result.keeps_or_beats(problem, start.slots)
+
+  if work == 0 or start.cost == 0 { return start }
+  site = Site.try_new(problem) else return start
+  table = RackPrices(site, start.slots)
+  ends = parallel.filled_by(run_count, at => {
+    var run = Run { site, table, rng: random.stream(seed, at) }
+    run.cool(start, work)
+  })
+
+  best = ends.min_by(end => end.cost) else panic("there's at least one run")
+  if best.cost >= start.cost { return start }
+  cost = problem.cost(best.slots) catch e { panic("only permitted swaps are proposed: {e}") }
+  if cost != best.cost { panic("each swap saves what its table says") }
+  tabu.improve(problem, best.slots, 0, seed)
+}
+
+// Returns the cheapest of the start and the placements that each temperature ends at.
+fn Run.cool(edit self, start: Candidate, work: Int) -> Candidate {
+  var best = copy start
+  share = work / temperature_count
+  for temperature in @temperatures(share) {
+    @work = 0
+    while @work < share { @try_swap(temperature) }
+    cost = start.cost - @table.saved
+    if cost < best.cost { best = Candidate { slots: @table.slots(), cost } }
+  }
+
+  best
+}
+
+// Samples the losses that are proposed. The temperatures fall from where even a large one is
+// sometimes taken, to where a small one never is.
+fn Run.temperatures(edit self, until: Int) -> List<F64> {
+  var losses = List<Int>()
+  while @work < until {
+    if @propose() is some(swap) and swap.saving < 0 { losses.push(-swap.saving) }
+  }
+
+  if losses.is_empty() { return [] }
+  losses.sort()
+  (hot, cold) = (F64(losses[losses.size * 9 / 10]) / 4.0, F64(losses[losses.size / 10]) / 40.0)
+  List.filled_by(temperature_count, at => {
+    hot * (cold / hot).pow(F64(at) / F64(temperature_count - 1))
+  })
+}
+
+fn Run.accepts(edit self, saving: Int, temperature: F64) -> Bool {
+  if saving >= 0 { return true }
+  exponent = F64(saving) / temperature
+  exponent > -20.0 and @rng.float() < exponent.exp()  // Most are too unlikely to be worth a draw.
+}
+
+fn Run.try_swap(edit self, temperature: F64) {
+  swap = @propose() else return
+  if @accepts(swap.saving, temperature) { _ = @table.make(swap, edit @work) }
+}
+
+// Takes a random item to another rack or, now and then, home to have its charge back.
+fn Run.propose(edit self) -> Swap? {
+  problem = @site.problem
+  item = @rng.below(problem.item_count)
+  if problem.move_charge(item, @table.slots()[item]) > 0 and @rng.below(8) == 0 {
+    @work += work_per_proposal
+    return @table.best_swap(item, [problem.start[item]])
+  }
+
+  rack = @pick_rack(item)
+  @swap_into(item, rack)
+}
+
+// Usually a partner's.
+fn Run.pick_rack(edit self, item: Int) -> Int {
+  @work += work_per_proposal
+  partners = @site.partners[item]
+  if partners.is_empty() or @rng.below(6) == 0 { return @rng.below(@site.racks.count) }
+  @table.rack_of(partners[@rng.below(partners.size)].item)
+}
+
+// An item's best swap into a random part of another rack. Trying all of it would keep on displacing
+// the same item.
+fn Run.swap_into(edit self, item: Int, rack: Int) -> Swap? {
+  if rack == @table.rack_of(item) { return none }
+  slots = @site.slots_in[rack]
+  (middle, reach) = (@rng.below(slots.size), @rng.below(min(slots.size, most_slots_tried)))
+  tried = slots[max(middle - reach / 2, 0)..min(middle + reach.ceil_div(2) + 1, slots.size)]
+  @work += work_per_slot * tried.size
+  @table.best_swap(item, tried)
+}

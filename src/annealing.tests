@@ -1,0 +1,27 @@
+import ./matching
+import ./model { case_in_racks, grid, hidden_grid, no_traffic, racks }
+
+test "it joins up a pipeline that swapping leaves in pieces" {
+  traffic = List.filled_by(17, from => List.filled_by(17, to => 100 * Int(to == from + 1)))
+  problem = Problem(traffic, racks(4, 40))
+  stuck = tabu.improve(problem, List.filled_by(17, item => item / 6 * 40 + item), 170, 0)
+  expect stuck.cost == 3400 and improve(problem, stuck, 200_000, each(0, 1)).cost == 1600
+}
+
+test "it leaves a problem that isn't in racks alone" {
+  problem = Problem(hidden_grid(3, 3, 1), grid(3, 3))
+  start = tabu.priced(problem, matching.first_placement(problem))
+  expect improve(problem, start, 100_000, 0) == start
+}
+
+test "the result is the start, or else it's valid, cheaper and no swap improves it" (seed: Int) {
+  case = case_in_racks(seed, 12)
+  problem = case.problem()
+  start = tabu.priced(problem, matching.first_placement(problem) catch _ { return })
+  work = [1, 500, 10_000][seed.floor_mod(3)]
+  best = improve(problem, start, work, seed)
+  expect improve(problem, start, work, seed) == best
+  if best == start { return }
+  expect case.is_valid(best.slots) and best.cost == case.cost(best.slots) and best.cost < start.cost
+  expect not case.has_saving_swap(best.slots)
+}
