@@ -317,11 +317,10 @@ fn default_swaps(problem: Problem) -> Size {
   min(100 * items * items, 600_000_000 / (rows_per_swap * max(problem.slot_count, 1)))
 }
 
-// About a second's worth for 1,000 items or more. Asking for fewer swaps than usual cuts it by the
-// same share.
+// Plenty for a small problem, and about a second's worth for a large one. Asking for fewer swaps
+// than usual cuts it by the same share.
 fn annealing_work(problem: Problem, swap_count: Size?) -> Size {
-  items = min(problem.item_count, 1000)
-  full = 10_000 * items * min(items, 25)
+  full = min(10_000 * problem.item_count.pow(2), 250_000_000)
   asked = swap_count else return full
   usual = default_swaps(problem)
   if asked >= usual { full } else { full * asked / usual }

@@ -18,7 +18,13 @@ const most_slots_tried = 64
 const work_per_proposal = 10
 const work_per_slot = 6
 
-type Run { site: read Site, table: RackPrices, rng: random.Rng, work: Int = 0 }
+type Run {
+  site: read Site,
+  table: RackPrices,
+  rng: random.Rng,
+  work: Int = 0,
+  tried: List<Int> = [],  // The slots of one proposal. It's only kept for its memory.
+}
 
 // Makes several runs of so much work each. It returns the start, unless the slots are in racks and
 // it finds something cheaper, which no single swap then improves.
@@ -47,6 +53,7 @@ fn Run.cool(edit self, start: Candidate, work: Int) -> Candidate {
   share = work / temperature_count
   for temperature in @temperatures(share) {
     @work = 0
+    while @work < share / 4 { @try_group(temperature, share) }
     while @work < share { @try_swap(temperature) }
     cost = start.cost - @table.saved
     if cost < best.cost { best = Candidate { slots: @table.slots(), cost } }
@@ -65,7 +72,7 @@ fn Run.temperatures(edit self, until: Int) -> List<F64> {
 
   if losses.is_empty() { return [] }
   losses.sort()
-  (hot, cold) = (F64(losses[losses.size * 9 / 10]) / 4.0, F64(losses[losses.size / 10]) / 40.0)
+  (hot, cold) = (F64(losses[losses.size * 9 / 10]) / 3.0, F64(losses[losses.size / 10]) / 40.0)
   List.filled_by(temperature_count, at => {
     hot * (cold / hot).pow(F64(at) / F64(temperature_count - 1))
   })
@@ -80,6 +87,34 @@ fn Run.accepts(edit self, saving: Int, temperature: F64) -> Bool {
 fn Run.try_swap(edit self, temperature: F64) {
   swap = @propose() else return
   if @accepts(swap.saving, temperature) { _ = @table.make(swap, edit @work) }
+}
+
+// A close group hardly ever moves one item at a time. So this takes one item to another rack, with
+// each partner that can follow for a smaller loss, and judges all those swaps as one.
+fn Run.try_group(edit self, temperature: F64, until: Int) {
+  leader = @rng.below(@site.problem.item_count)
+  (from, before) = (@table.rack_of(leader), @table.saved)
+  to = @pick_rack(leader)
+  first = @swap_into(leader, to) else return
+  var undoing: List<Swap> = [@table.make(first, edit @work)], next = 0
+  while next < undoing.size and @work < until {
+    mover = undoing[next].item
+    next += 1
+    @work += @site.partners[mover].size
+    for at in 0..@site.partners[mover].size {
+      partner = @site.partners[mover][at].item
+      if @table.rack_of(partner) != from { continue }
+      swap = @swap_into(partner, to) else continue
+      if swap.saving <= min(first.saving, 0) { continue }
+
+      // One that has just made way mustn't go back, or two items could take turns for ever.
+      has_made_way = undoing.any(back => back.slot == @table.slots()[partner])
+      if not has_made_way { undoing.push(@table.make(swap, edit @work)) }
+    }
+  }
+
+  if @accepts(@table.saved - before, temperature) { return }
+  for back in reverse undoing { _ = @table.make(back, edit @work) }
 }
 
 // Takes a random item to another rack or, now and then, home to have its charge back.
@@ -103,13 +138,19 @@ fn Run.pick_rack(edit self, item: Int) -> Int {
   @table.rack_of(partners[@rng.below(partners.size)].item)
 }
 
-// An item's best swap into a random part of another rack. Trying all of it would keep on displacing
-// the same item.
+// An item's best swap into one of another rack's empty slots, or a random part of that rack. Trying
+// all of it would keep on displacing the same item.
 fn Run.swap_into(edit self, item: Int, rack: Int) -> Swap? {
   if rack == @table.rack_of(item) { return none }
-  slots = @site.slots_in[rack]
-  (middle, reach) = (@rng.below(slots.size), @rng.below(min(slots.size, most_slots_tried)))
-  tried = slots[max(middle - reach / 2, 0)..min(middle + reach.ceil_div(2) + 1, slots.size)]
-  @work += work_per_slot * tried.size
-  @table.best_swap(item, tried)
+  (slots, empty) = (@site.slots_in[rack][..], @table.empty_slots[rack][..])
+  @tried.clear()
+  if @rng.choice(empty) is some(slot) { @tried.push(slot) }
+  if empty.is_empty() or @rng.below(2) == 0 {
+    (first, count) = (@rng.below(slots.size), 1 + @rng.below(min(slots.size, most_slots_tried)))
+    @tried.extend(slots[first..].first_items(count))
+    @tried.extend(slots[..max(first + count - slots.size, 0)])
+  }
+
+  @work += work_per_slot * @tried.size + work_per_proposal
+  @table.best_swap(item, @tried)
 }

@@ -1,11 +1,24 @@
 import ./matching
-import ./model { case_in_racks, grid, hidden_grid, no_traffic, racks }
+import ./model { case_in_racks, grid, hidden_grid, racks }
 
 test "it joins up a pipeline that swapping leaves in pieces" {
   traffic = List.filled_by(17, from => List.filled_by(17, to => 100 * Int(to == from + 1)))
   problem = Problem(traffic, racks(4, 40))
   stuck = tabu.improve(problem, List.filled_by(17, item => item / 6 * 40 + item), 170, 0)
   expect stuck.cost == 3400 and improve(problem, stuck, 200_000, each(0, 1)).cost == 1600
+}
+
+test "a close group moves as one, even when it's too cold for any loss" {
+  // There are two groups of four, and just a little traffic from item 0 to item 4.
+  var traffic = List.filled_by(8, from => List.filled_by(8, to => 1000 * Int(from / 4 == to / 4)))
+  traffic[0][4] = 1
+  problem = Problem(traffic, racks(2, 10))
+  site = Site.try_new(problem) else panic("it's in racks")
+  var run = Run { site, table: RackPrices(site, [0, 1, 2, 3, 10, 11, 12, 13]), rng: random.new(0) }
+  for _ in 0..1000 { run.try_swap(0.01) }
+  expect run.table.saved == 0
+  for _ in 0..100 { run.try_group(0.01, Int.max_value()) }
+  expect run.table.saved == 9
 }
 
 test "it leaves a problem that isn't in racks alone" {

@@ -30,9 +30,10 @@ pub fn Site.try_new(problem: Problem) -> Site? {
 
 pub type RackPrices {
   site: read Site,
-  slot_of: List<Int>,       // For each occupant, as in a SwapTable.
-  occupant_of: List<Int>,   // For each slot.
+  slot_of: List<Int>,  // For each occupant, as in a SwapTable.
+  occupant_of: List<Int>,  // For each slot.
   prices: List<List<Int>>,  // prices[rack][item] supposes that nothing else moves.
+  pub readonly empty_slots: List<List<Int>>,  // For each rack.
   pub readonly saved: Int,  // By all the swaps so far.
 }
 
@@ -54,7 +55,8 @@ pub fn RackPrices.new(site: Site, slots: [Int]) -> RackPrices {
 
   proof pigeonhole_in_range(slots, slot => slot, 0, problem.slot_count)
   (slot_of, occupant_of) = swaps.fill_empty_slots(slots, problem.slot_count)
-  RackPrices { site, slot_of, occupant_of, prices, saved: 0 }
+  empty_slots = site.slots_in.map(all => all.filter(slot => occupant_of[slot] >= slots.size))
+  RackPrices { site, slot_of, occupant_of, prices, empty_slots, saved: 0 }
 }
 
 pub fn RackPrices.slots(self) -> [Int] { @slot_of[..@site.problem.item_count] }
@@ -97,6 +99,10 @@ pub fn RackPrices.make(edit self, swap: Swap, edit work: Int) -> Swap {
   @occupant_of.swap(here, swap.slot)
   @slot_of.swap(swap.item, other)
   @saved += swap.saving
+  if @empty_slots[to].find(swap.slot) is some(at) {
+    _ = @empty_slots[to].swap_remove(at)
+    @empty_slots[from].push(here)
+  }
 
   site = @site
   (to_new, to_old) = (site.inward[to][..], site.inward[from][..])

@@ -27,5 +27,7 @@ test "each swap is the best that's permitted, saves what it says, and can be und
     }
 
     expect table.saved == case.cost(start) - case.cost(table.slots())
+    expect table.empty_slots.map(empty => empty.sorted())
+      == site.slots_in.map(all => all.filter(slot => not table.slots().has(slot)))
   }
 }

@@ -49,7 +49,7 @@ fn main() {
     "racks",
     generate(1000, 5, 1000, racks(1200)),
     usual,
-    "cost 29717929, slots 636681574, optimal false",
+    "cost 29825189, slots 687181408, optimal false",
   )
   compare(
     "dense",
