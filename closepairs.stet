@@ -296,7 +296,14 @@ fn search_within(problem: Problem, max_moves: Int, options: Options) -> exact.Ou
   usual = tabu.improve(problem, first, swap_count, options.seed)
   if moved_items(problem.start, usual.slots).size <= max_moves { first = usual.slots }
 
-  good = limited_tabu.improve(problem, first, max_moves, swap_count, options.seed)
+  var good = limited_tabu.improve(problem, first, max_moves, swap_count, options.seed)
+
+  // The same goes for what solve would go on to make of it.
+  free = annealing.improve(problem, usual, annealing_work(problem, options.swaps), options.seed)
+  if free.cost < good.cost and moved_items(problem.start, free.slots).size <= max_moves {
+    good = limited_tabu.improve(problem, free.slots, max_moves, 0, options.seed)
+  }
+
   outcome = exact.search_within(problem, good, max_moves, branches)
   if outcome.is_complete or outcome.best.cost == good.cost { return outcome }
 

@@ -46,6 +46,9 @@ fn main() {
     judge("a pipeline of 40, within 39", solve_within(forty, 39), 3900),
     judge("a pipeline of 40, within 40", solve_within(forty, 40), 3900),
     judge("a pipeline of 17", solve(dealt(pipeline(17), 10)), 1600),
+
+    // At best this fills 10 racks, for 48,000.
+    judge("a pipeline of 400, within 399", solve_within(dealt(pipeline(400), 12), 399), 52_800),
   ]
 
   misses = tries.filter_map(miss => miss)
