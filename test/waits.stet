@@ -1,0 +1,63 @@
+// By default, the exact search takes seconds at most, with or without a limit. Scripts run side by
+// side, so each call is timed against a search that uses up its branches in a second or two.
+import closepairs { Problem, Solution, solve, solve_within }
+import random
+
+const most_slowdown = 6
+
+data TooSlow { name: Text, took: Duration, usual: Duration }
+data Wrong { name: Text, cost: Int, moved: Int }
+
+fn matrix(size: Int, cell: fn(Int, Int) -> Int) -> List<List<Int>> {
+  List.filled_by(size, a => List.filled_by(size, b => if a == b { 0 } else { cell(a, b) }))
+}
+
+fn racks(slots: Int, size: Int) -> List<List<Int>> {
+  matrix(slots, (a, b) => if a / size == b / size { 1 } else { 10 })
+}
+
+fn usual_time() -> Duration {
+  var rng = random.new(1)
+  problem = Problem(matrix(12, (_, _) => rng.below(100)), matrix(32, (_, _) => rng.below(100)))
+  began = Clock.monotonic()
+  _ = solve(problem)
+  Clock.monotonic() - began
+}
+
+fn timed(problem: Problem, limit: Int) -> (Solution, Duration) {
+  began = Clock.monotonic()
+  solution = solve_within(problem, limit)
+  (solution, Clock.monotonic() - began)
+}
+
+type Timer { usual: Duration }
+
+fn Timer.solve(edit self, name: Str, problem: Problem, limit: Int) -> Solution {
+  (solution, first) = timed(problem, limit)
+  if first <= @usual * most_slowdown { return solution }
+
+  // One slow run may only be the machine's doing.
+  took = timed(problem, limit).1
+  @usual = usual_time()
+  if took > @usual * most_slowdown { fail TooSlow { name, took, usual: @usual } }
+  solution
+}
+
+fn Timer.check(edit self, name: Str, problem: Problem, limit: Int, cost: Int, moved: Int) {
+  solution = @solve(name, problem, limit)
+  if solution.cost != cost or solution.moved.size != moved {
+    fail Wrong { name, cost: solution.cost, moved: solution.moved.size }
+  }
+}
+
+// Sixteen services each send 1 to all the others, and start in different racks.
+fn sixteen(rack_count: Int) -> Problem {
+  start = List.filled_by(16, item => 40 * item)
+  Problem(matrix(16, (_, _) => 1), racks(40 * rack_count, 40), start: start)
+}
+
+fn main() {
+  var timer = Timer { usual: usual_time() }
+  timer.check("50 racks", sixteen(50), limit: 8, cost: 1752, moved: 8)
+  timer.check("100 racks", sixteen(100), limit: 4, cost: 2220, moved: 4)
+}
