@@ -5,6 +5,8 @@ import random
 
 const most_slowdown = 6
 
+type Layout = racks_of_40 | pairs | row | scattered
+
 data TooSlow { name: Text, took: Duration, usual: Duration }
 data Wrong { name: Text, cost: Int, moved: Int }
 
@@ -56,8 +58,30 @@ fn sixteen(rack_count: Int) -> Problem {
   Problem(matrix(16, (_, _) => 1), racks(40 * rack_count, 40), start: start)
 }
 
+// Equal traffic makes for many ties, which no bound can rule out.
+fn generate(layout: Layout, items: Int, slots: Int, edit rng: random.Rng) -> Problem {
+  most = [1, 100][rng.below(2)]
+  distances = match layout {
+    :racks_of_40 => racks(slots, 40)
+    :pairs => racks(slots, 2)
+    :row => matrix(slots, (a, b) => (a - b).abs())
+    :scattered => matrix(slots, (_, _) => rng.below(100))
+  }
+
+  start = rng.sample(List.filled_by(slots, slot => slot), items)
+  Problem(matrix(items, (_, _) => rng.between(1, most)), distances, start: start)
+}
+
 fn main() {
-  var timer = Timer { usual: usual_time() }
+  var timer = Timer { usual: usual_time() }, rng = random.new(1)
+  for (items, slots) in [(16, 100), (14, 1000), (8, 2000)] {
+    for layout in Layout.all {
+      limit = rng.between(items / 2, items)
+      name = "{items} items in {slots} slots, {layout}, within {limit}"
+      _ = timer.solve(name, generate(layout, items, slots, edit rng), limit)
+    }
+  }
+
   timer.check("50 racks", sixteen(50), limit: 8, cost: 1752, moved: 8)
   timer.check("100 racks", sixteen(100), limit: 4, cost: 2220, moved: 4)
 }
