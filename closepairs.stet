@@ -337,7 +337,9 @@ fn annealing_work(problem: Problem, swap_count: Size?) -> Size {
 fn default_branches(problem: Problem) -> Size {
   if problem.item_count > 16 { return 0 }
   steps_per_branch = (problem.item_count + 3).pow(2) * max(problem.slot_count, 1)
-  3_000_000_000 / steps_per_branch
+
+  // With thousands of slots, the distances don't fit in the cache, and each step takes longer.
+  3_000_000_000 / steps_per_branch / (1 + problem.slot_count / 2000)
 }
 
 // With up to 12 slots, it's more than there are, since that search is always to finish.

@@ -12,7 +12,7 @@ import ./problem { Problem, entry, has_no_negatives }
 import ./rearranging { is_in_order, paired }
 import ./survey { Survey }
 import ./tabu { Candidate }
-import ./twins
+import ./twins { Twins }
 
 // If the search is complete, no valid placement costs less than best.
 pub data Outcome { best: Candidate, is_complete: Bool }
@@ -86,7 +86,7 @@ fn Search.new(problem: Problem, take best: Candidate, max_branches: Size) -> Sea
   claim identical(result.outcome.best, old best)
     and (survey.suits(problem) or result.survey is none)
 
-  earlier_twins = twins.earlier_twins(problem)
+  earlier_twins = Twins(problem).earlier()
   Search {
     problem,
     partners: others_in_order(problem.traffic, is_rising: false),

@@ -37,16 +37,17 @@ pub fn search_within(
       == (problem.is_valid(each.slots) and problem.true_moves(each.slots) <= max_moves)
   }
 
-  state.choose_stayers(branch, 0, count)
+  state.choose_stayers(Twins(problem), branch, 0, count)
   take state.outcome
 }
 
 // Tries each way for count more items to stay, of those from a row of the branch on.
 // allow(may-not-terminate): each call places one more item.
-fn Search.choose_stayers(edit self, branch: Branch, first_row: Int, count: Int) {
+fn Search.choose_stayers(edit self, groups: Twins, branch: Branch, first_row: Int, count: Int) {
   spec start = old @outcome.best.slots
   proved require @outcome.best.keeps_or_beats(@problem, @outcome.best.slots)
   proved require @is_choosing_at(branch), 0 <= first_row <= first_row + count <= branch.items.size
+  proved require identical(groups.problem, @problem)
   claim identical(@problem, old @problem) and @outcome.best.keeps_or_beats(@problem, start)
   claim @is_choosing_at(branch)
   claim @outcome.best.slots == start
@@ -58,7 +59,7 @@ fn Search.choose_stayers(edit self, branch: Branch, first_row: Int, count: Int) 
 
   if count == 0 {
     // The slots that the stayers leave may be interchangeable.
-    no_twins = replace(edit @earlier_twins, twins.earlier_twins(@problem, @is_taken))
+    no_twins = replace(edit @earlier_twins, groups.earlier(@is_taken))
     @explore(branch)
     @earlier_twins = no_twins
     return
@@ -103,7 +104,7 @@ fn Search.choose_stayers(edit self, branch: Branch, first_row: Int, count: Int) 
     if least_cost < @allowance(branch) {
       (@slot_of[item], @is_placed[item], @is_taken[home]) = (home, true, true)
       child = branch.after(@problem, row, column)
-      @choose_stayers(child, row, count - 1)
+      @choose_stayers(groups, child, row, count - 1)
       (@is_placed[item], @is_taken[home]) = (false, false)
       proof child_keeps_the_rest(
         branch, child, @problem, first_row, row, count, @outcome.best.slots,

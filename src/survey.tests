@@ -9,7 +9,7 @@ test "it answers by itself when nothing is cheaper, and gives up when something 
   scale = each(1, 1_000_001)
   problem = Problem(nugent_12.map(row => row.map(amount => amount * scale)), grid(3, 4))
   var survey =
-    Survey.try_new(problem, twins.earlier_twins(problem), 600 * scale) else panic("it fits")
+    Survey.try_new(problem, twins.Twins(problem).earlier(), 600 * scale) else panic("it fits")
   expect survey.count(all_starts(), 578 * scale + 1, 1_000_000) is none
   count =
     survey.count(all_starts(), 540 * scale, 1_000_000) else panic("nothing costs less than 578")
@@ -19,7 +19,7 @@ test "it answers by itself when nothing is cheaper, and gives up when something 
 
 test "there's no survey of costs that a float would round" {
   problem = Problem(nugent_12, grid(3, 4))
-  earlier_twins = twins.earlier_twins(problem)
+  earlier_twins = twins.Twins(problem).earlier()
   expect Survey.try_new(problem, earlier_twins, 1 << 24) is some(:single(_))
   expect Survey.try_new(problem, earlier_twins, (1 << 24) + 1) is some(:double(_))
   expect Survey.try_new(problem, earlier_twins, (1 << 53) + 1) is none

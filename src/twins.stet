@@ -51,60 +51,133 @@ pub proof fn twin_is_as_good(
   }
 }
 
-// For each slot, an earlier one that can be filled before it at no loss, if there is one. That's
-// the twin before it or, for the first of a group, the first of an interchangeable group. Slots
-// that are already taken are left out.
-pub fn earlier_twins(problem: Problem, is_taken: [Bool] = []) -> List<Int?> {
-  claim are_sound(problem, result)
-  claim every slot, before in result { is_taken.get(slot) != true or before is none }
+// Finding the groups reads every distance, so a search only does it once.
+pub type Twins {
+  pub readonly problem: read Problem,
+  groups: List<List<Int>>,
+  alike: List<Int?>,  // For each group, the last one before it that's interchangeable with it.
+}
+  claim are_groups(@problem, @groups, @problem.slot_count)
+  claim are_links(@problem, @groups, @alike)
+
+pub fn Twins.new(problem: Problem) -> Twins {
+  claim identical(result.problem, problem)
 
   prints = Fingerprints(problem.distances)
-  var earlier: List<Int?> = List.filled(problem.slot_count, none)
   var groups = List<List<Int>>()
   for slot in 0..problem.slot_count {
-    invariant are_groups(problem, earlier, groups, slot)
-    invariant leaves_out(is_taken, earlier, groups)
+    invariant are_groups(problem, groups, slot)
 
-    if is_taken.get(slot) == true { continue }
     if edit groups.last_where(group => look_alike(problem, prints, [group[0]], [slot]))
         is some(group) {
-      proof twins_of_a_twin(problem, group[0], group[group.size - 1], slot)
-      earlier[slot] = group.last()
       group.push(slot)
     } else {
       groups.push([slot])
     }
   }
 
-  for at, group in groups {
-    invariant are_groups(problem, earlier, groups, problem.slot_count)
+  alike = List.filled_by(groups.size, at => {
+    if groups[at].size == 1 { return none }  // Any slot that's like it would be in its group.
+    groups[..at].find_last_where(other => look_alike(problem, prints, other, groups[at]))
+  })
+
+  Twins { problem, groups, alike }
+}
+
+// For each slot, an earlier one that can be filled before it at no loss, if there is one. That's
+// the twin before it or, for the first of an empty group, the first of an interchangeable one.
+// Slots that are already taken are left out. It takes only a few steps for each slot.
+pub fn Twins.earlier(self, is_taken: [Bool] = []) -> List<Int?> {
+  claim are_sound(@problem, result)
+  claim leaves_out(is_taken, result)
+
+  var earlier = @chains(is_taken)
+  is_empty = @groups.map(group => group.all(slot => is_taken.get(slot) != true))
+  links = @links_to(is_empty)
+  for at, group in @groups {
+    invariant earlier.size == @problem.slot_count and leaves_out(is_taken, earlier)
+    invariant every each, slots in @groups { not is_empty[each] or is_chain(earlier, slots) }
     invariant every slot, before in earlier {
       if before is some(twin) {
         0 <= twin < slot
-          and (are_twins(problem, twin, slot) or any right in 0..at, left in 0..right {
-            groups[left][0] == twin
-              and groups[right][0] == slot
-              and firsts_are_alike(problem, groups[left], groups[right])
+          and (are_twins(@problem, twin, slot) or any right in 0..at {
+            is_empty[right]
+              and @groups[right][0] == slot
+              and links[right] is some(left)
+              and @groups[left][0] == twin
           })
       }
     }
 
-    if group.size > 1
-        and groups[..at].last_where(other => look_alike(problem, prints, other, group))
-          is some(other) {
-      earlier[group[0]] = other[0]
-    }
+    if is_empty[at] and links[at] is some(other) { earlier[group[0]] = @groups[other][0] }
   }
 
-  prove every right in 0..groups.size, left in 0..right {
-    if firsts_are_alike(problem, groups[left], groups[right]) {
-      may_wait_for(problem, earlier, groups[right][0], groups[left][0])
+  prove every right in 0..@groups.size {
+    if is_empty[right] and links[right] is some(left) {
+      may_wait_for(@problem, earlier, @groups[right][0], @groups[left][0])
     }
   } by {
-    prove lead_chains(problem, earlier, groups[left], groups[right])
+    prove lead_chains(@problem, earlier, @groups[links[right] else 0], @groups[right])
   }
 
   earlier
+}
+
+// For each empty slot, the last empty one before it in its group.
+fn Twins.chains(self, is_taken: [Bool]) -> List<Int?> {
+  claim are_twins_in_order(@problem, result) and leaves_out(is_taken, result)
+  claim every group in @groups { chains_if_empty(is_taken, result, group) }
+
+  var earlier: List<Int?> = List.filled(@problem.slot_count, none)
+  for at, group in @groups {
+    invariant are_twins_in_order(@problem, earlier) and leaves_out(is_taken, earlier)
+    invariant every done in 0..at { chains_if_empty(is_taken, earlier, @groups[done]) }
+
+    spec before = earlier
+    var last: Int? = none
+    for place, slot in group {
+      invariant are_twins_in_order(@problem, earlier) and leaves_out(is_taken, earlier)
+      invariant every other, twin in earlier { group.has(other) or twin == before[other] }
+      invariant if last is some(twin) { group[..place].has(twin) }
+      invariant if is_untaken(is_taken, group) {
+        is_chain(earlier, group[..place]) and (place == 0 or last == group[place - 1])
+      }
+
+      if is_taken.get(slot) == true { continue }
+      proof twins_of_a_twin(@problem, group[0], last else slot, slot)
+      earlier[slot] = replace(edit last, slot)
+    }
+  }
+
+  earlier
+}
+
+// For each group, the last empty one before it that's interchangeable with it.
+fn Twins.links_to(self, is_empty: [Bool]) -> List<Int?> {
+  proved require is_empty.size == @groups.size
+  claim are_links(@problem, @groups, result)
+  claim every link in result {
+    if link is some(other) { is_empty[other] }
+  }
+
+  var links = copy @alike
+  for at, link in @alike {
+    invariant are_links(@problem, @groups, links)
+    invariant every later in at..links.size { links[later] == @alike[later] }
+    invariant every done in 0..at {
+      if links[done] is some(other) { is_empty[other] }
+    }
+
+    if link is some(other) and not is_empty[other] {
+      proof if links[other] is some(first) {
+        alike_by_way_of(@problem, @groups[first], @groups[other], @groups[at])
+      }
+
+      links[at] = links[other]
+    }
+  }
+
+  links
 }
 
 // Whether two groups of twins are interchangeable. The first slot of each can speak for the rest.

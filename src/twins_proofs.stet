@@ -63,21 +63,40 @@ spec fn are_interchangeable(problem: Problem, left: [Int], right: [Int]) -> Bool
 }
 
 // The groups share out the slots before end, and are in the order of their first ones.
-spec fn are_groups(problem: Problem, earlier: [Int?], groups: [List<Int>], end: Int) -> Bool {
+spec fn are_groups(problem: Problem, groups: [List<Int>], end: Int) -> Bool {
   every at, group in groups {
-    is_group(problem, group)
-      and is_chain(earlier, group)
-      and (every slot in group { slot < end })
-      and every other in 0..at {
-        entry(groups[other], 0) < group[0] and every slot in group { not groups[other].has(slot) }
-      }
+    is_group(problem, group) and (every slot in group { slot < end }) and every other in 0..at {
+      entry(groups[other], 0) < group[0] and every slot in group { not groups[other].has(slot) }
+    }
   }
 }
 
-// No slot that's taken is in a group, or waits for another.
-spec fn leaves_out(is_taken: [Bool], earlier: [Int?], groups: [List<Int>]) -> Bool {
-  (every slot, before in earlier { is_taken.get(slot) != true or before is none })
-    and every group in groups { is_taken.get(entry(group, 0)) != true }
+// Each link is from a group to an earlier one that's like it.
+spec fn are_links(problem: Problem, groups: [List<Int>], links: [Int?]) -> Bool {
+  links.size == groups.size and every at, link in links {
+    if link is some(other) {
+      0 <= other < at and firsts_are_alike(problem, groups[other], groups[at])
+    }
+  }
+}
+
+// No slot that's taken waits for another.
+pub spec fn leaves_out(is_taken: [Bool], earlier: [Int?]) -> Bool {
+  every slot, before in earlier { is_taken.get(slot) != true or before is none }
+}
+
+spec fn are_twins_in_order(problem: Problem, earlier: [Int?]) -> Bool {
+  earlier.size == problem.slot_count and every slot, before in earlier {
+    if before is some(twin) { twin < slot and are_twins(problem, twin, slot) }
+  }
+}
+
+spec fn is_untaken(is_taken: [Bool], group: [Int]) -> Bool {
+  every slot in group { is_taken.get(slot) != true }
+}
+
+spec fn chains_if_empty(is_taken: [Bool], earlier: [Int?], group: [Int]) -> Bool {
+  not is_untaken(is_taken, group) or is_chain(earlier, group)
 }
 
 // A slot is the twin of an earlier one, or they're the first of two interchangeable groups.
@@ -95,6 +114,15 @@ spec fn lead_chains(problem: Problem, earlier: [Int?], left: [Int], right: [Int]
 proof fn twins_of_a_twin(problem: Problem, middle: Int, a: Int, b: Int) {
   require are_twins(problem, middle, a), are_twins(problem, middle, b)
   claim are_twins(problem, a, b)
+}
+
+proof fn alike_by_way_of(problem: Problem, left: [Int], middle: [Int], right: [Int]) {
+  require are_interchangeable(problem, left, middle), are_interchangeable(problem, middle, right)
+  require every slot in left { not right.has(slot) }
+  claim firsts_are_alike(problem, left, right)
+
+  prove look_alike_from(problem, left[0], middle[0], right[0])
+  prove look_alike_from(problem, middle[0], right[0], left[0])
 }
 
 // Where a slot's item goes when two groups exchange theirs.
