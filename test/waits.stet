@@ -58,6 +58,12 @@ fn sixteen(rack_count: Int) -> Problem {
   Problem(matrix(16, (_, _) => 1), racks(40 * rack_count, 40), start: start)
 }
 
+// Twelve items in a row each send 1 to every later one, so all placements cost the same.
+fn twelve() -> Problem {
+  start = List.filled_by(12, item => item)
+  Problem(matrix(12, (a, b) => Int(a < b)), matrix(12, (a, b) => (a - b).abs()), start: start)
+}
+
 // Equal traffic makes for many ties, which no bound can rule out.
 fn generate(layout: Layout, items: Int, slots: Int, edit rng: random.Rng) -> Problem {
   most = [1, 100][rng.below(2)]
@@ -84,4 +90,5 @@ fn main() {
 
   timer.check("50 racks", sixteen(50), limit: 8, cost: 1752, moved: 8)
   timer.check("100 racks", sixteen(100), limit: 4, cost: 2220, moved: 4)
+  timer.check("twelve in a row", twelve(), limit: 11, cost: 286, moved: 0)
 }
