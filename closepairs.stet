@@ -333,8 +333,16 @@ fn annealing_work(problem: Problem, swap_count: Size?) -> Size {
   if asked >= usual { full } else { full * asked / usual }
 }
 
+// A branch takes about (items + 3)² × slots steps, and a core makes a few billion in a second.
+spec fn takes_only_seconds(problem: Problem, branches: Int) -> Bool {
+  size = problem.item_count + 3
+  branches * (size * size * problem.slot_count) <= 15_000_000_000
+}
+
 // A fixed amount of work. Above 16 items, that would hardly ever be enough to finish.
 fn default_branches(problem: Problem) -> Size {
+  claim takes_only_seconds(problem, result)
+
   if problem.item_count > 16 { return 0 }
   steps_per_branch = (problem.item_count + 3).pow(2) * max(problem.slot_count, 1)
 
@@ -344,6 +352,8 @@ fn default_branches(problem: Problem) -> Size {
 
 // With up to 12 slots, it's more than there are, since that search is always to finish.
 fn default_branches_within(problem: Problem) -> Size {
+  claim takes_only_seconds(problem, result)
+
   if problem.slot_count <= 12 { 1 << 40 } else { default_branches(problem) }
 }
 
