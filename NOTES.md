@@ -16,6 +16,7 @@ None.
 10. Following the steps never puts an item in an occupied or forbidden slot, and ends at my placement. Each stage's cost is the real one.
 11. I'm never told to leave a valid start for a saving that's less than my least saving.
 12. A solution that saves enough is the same as it would be without a least saving.
+13. By default, the exact search takes seconds at most, with or without a limit. If it gives up, the solution isn't called optimal.
 
 ## Other rules
 - A move is charged once, against the start, however far the item goes. Charges with no start are refused.

@@ -150,7 +150,7 @@ These times are with the default options, on four cores with AVX-512. The batch 
 `solve_within` first tries those swaps, in case their result fits the limit. Then it makes as many again on a `SwapTable`, with a price on moves that rises and falls to keep them near the limit. Its exact search tries each set of items that could stay.
 - It matched or beat raising the charges by trial on 110 of 129 generated problems of 30 to 1,000 items, and at worst saved 7% less. It gains most where the limit is tight.
 - A limit of 50 among 1,000 items takes 1.5 to 3 s. Among 2,000, it takes 4 s if each has a few partners, and 20 to 30 s if all have traffic between them.
-- With up to 12 slots and a limit below the item count, the exact search goes on until it finishes, unless you give it `branches`. That usually takes under 2 s. If nearly all placements cost the same, as when each item sends 1 to each later one, it can take a minute or two.
+- With up to 12 slots and a limit below the item count, the default `branches` is four times as many. That's nearly always enough to finish. If nearly all placements cost the same, as when each item sends 1 to each later one, it gives up within about 5 s, and the solution isn't called optimal.
 
 The steps for 2,000 items take about a second at most.
 

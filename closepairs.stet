@@ -350,11 +350,11 @@ fn default_branches(problem: Problem) -> Size {
   3_000_000_000 / steps_per_branch / (1 + problem.slot_count / 2000)
 }
 
-// With up to 12 slots, it's more than there are, since that search is always to finish.
+// With up to 12 slots, it's enough to finish unless nearly all placements cost the same.
 fn default_branches_within(problem: Problem) -> Size {
   claim takes_only_seconds(problem, result)
 
-  if problem.slot_count <= 12 { 1 << 40 } else { default_branches(problem) }
+  default_branches(problem) * if problem.slot_count <= 12 { 4 } else { 1 }
 }
 
 fn start_cost(problem: Problem) -> Int? {

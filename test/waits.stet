@@ -80,7 +80,7 @@ fn generate(layout: Layout, items: Int, slots: Int, edit rng: random.Rng) -> Pro
 
 fn main() {
   var timer = Timer { usual: usual_time() }, rng = random.new(1)
-  for (items, slots) in [(16, 100), (14, 1000), (8, 2000)] {
+  for (items, slots) in [(11, 12), (16, 100), (14, 1000), (8, 2000)] {
     for layout in Layout.all {
       limit = rng.between(items / 2, items)
       name = "{items} items in {slots} slots, {layout}, within {limit}"
