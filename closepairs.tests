@@ -458,3 +458,37 @@ test "a least saving changes only the solutions that save too little" (seed: Int
   expect_least_saving_rules(case, none, options)
   for limit in -1..=case.traffic.size { expect_least_saving_rules(case, limit, options) }
 }
+
+test "moves beyond a repair needn't save the least saving" {
+  crossed = crossed_pairs()
+  problem = Problem(crossed.traffic, crossed.distances, [(0, 0)], crossed.start)
+  expect solve(problem, Options { min_saving: 9_000_000_000_000_000_000 }).cost == 55
+}
+
+test "an optimal solution doesn't move an item that could stay" {
+  var amounts = no_traffic(5)
+  (amounts[0][2], amounts[0][3], amounts[1][4]) = (5, 1, 2)
+  problem = Problem(amounts, grid(1, 5), start: [0, 1, 2, 3, 4])
+  for solution in [solve(problem), solve_within(problem, 4)] {
+    expect solution.slots == [1, 3, 2, 0, 4] or solution.slots == [3, 1, 2, 4, 0]
+    expect solution.cost == 8 and solution.is_optimal and solution.moved.size == 3
+  }
+}
+
+test "items with no traffic only move to make way" {
+  var case = Case { traffic: no_traffic(30), distances: grid(6, 6) }
+  case.start = List.filled_by(30, item => item)
+  for link in 0..=8 { case.traffic[3 * link][3 * link + 3] = 10 }
+  for solution in [solve(case.problem()), solve_within(case.problem(), 15)] {
+    expect solution.cost == 90
+    expect solution.moved.all(item => case.cost(model.swapped(solution.slots, item, item)) > 90)
+  }
+}
+
+test "of two items that start in one slot, just one moves" {
+  problem = Problem([[0, 1], [0, 0]], grid(1, 2), start: [0, 0])
+  for solution in [solve(problem), solve_within(problem, 1)] {
+    expect solution.slots == [0, 1] or solution.slots == [1, 0]
+    expect solution.cost == 1 and solution.moved.size == 1
+  }
+}
