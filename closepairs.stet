@@ -6,6 +6,7 @@ pub module
 
 import ./src/annealing
 import ./src/exact
+import ./src/homing
 import ./src/limited_tabu
 import ./src/matching
 import ./src/pairs
@@ -102,6 +103,7 @@ pub fn solve(problem: Problem, options: Options = Options {}) -> Solution fails 
   }
 
   claim if succeeds { is_worth_moving(problem, result.slots, options.min_saving) }
+  claim if succeeds { homing.has_no_needless_move(problem, result.slots) }
 
   solution_of(problem, search(problem, options), options)
 }
@@ -129,6 +131,7 @@ pub fn solve_within(problem: Problem, max_moves: Int, options: Options = Options
   }
 
   claim if succeeds { is_worth_moving(problem, result.slots, options.min_saving) }
+  claim if succeeds { homing.has_no_needless_move(problem, result.slots) }
   claim if succeeds
       and has_start
       and matching.first_placement_within(problem, max_moves) returns repair {

@@ -1,3 +1,4 @@
+import random
 import ./src/model {
   Case, case_at_the_limit, dense_case, forbid_all_but, grid, hub, no_traffic, racks, random_case,
   random_case_up_to,
@@ -92,6 +93,7 @@ test "a solution keeps the spec's rules" (seed: Int) {
 
   expect solution.cost <= case.cost(matching.first_placement(problem))
   expect not case.has_saving_swap(solution.slots)
+  expect not case.has_needless_move(solution.slots)
   if branches is none { expect solution.is_optimal }
   if solution.is_optimal {
     expect case.valid_placements().all(slots => case.cost(slots) >= solution.cost)
@@ -247,6 +249,7 @@ fn expect_rules_within(case: Case, limit: Int, options: Options) {
 
   expect solution.cost <= case.cost(matching.first_placement_within(problem, limit))
   expect not case.has_saving_swap(solution.slots, limit)
+  expect not case.has_needless_move(solution.slots)
   if options.branches is none { expect solution.is_optimal }
   if solution.is_optimal {
     expect all.all(slots => case.moves(slots) > limit or case.cost(slots) >= solution.cost)
@@ -490,5 +493,18 @@ test "of two items that start in one slot, just one moves" {
   for solution in [solve(problem), solve_within(problem, 1)] {
     expect solution.slots == [0, 1] or solution.slots == [1, 0]
     expect solution.cost == 1 and solution.moved.size == 1
+  }
+}
+
+test "where many placements tie, no swap saves a cost, or a move at the same cost" (seed: Int) {
+  var case = random_case_up_to(seed, 10, 1), rng = random.new(seed)
+  (items, slots) = (case.traffic.size, case.distances.size)
+  if case.start.is_empty() { case.start = List.filled_by(items, _ => rng.below(slots)) }
+  if rng.chance(0.5) { case.distances = [racks(4, 3), grid(3, 4)][rng.below(2)] }
+  options = Options { swaps: [0, 5, 300][rng.below(3)], branches: [0, 20, 500][rng.below(3)], seed }
+  for limit in 0..=items {
+    :solved(solution) = answer(case.problem(), limit, options) else continue
+    expect not case.has_needless_move(solution.slots)
+    expect not case.has_saving_swap(solution.slots, limit)
   }
 }

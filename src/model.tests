@@ -129,6 +129,16 @@ pub fn Case.has_saving_swap(self, slots: [Int], max_moves: Int? = none) -> Bool 
   }
 }
 
+// Whether any permitted swap, or move to an empty slot, leaves fewer items moved at the same cost.
+pub fn Case.has_needless_move(self, slots: [Int]) -> Bool {
+  if @start.is_empty() { return false }
+  (cost, moves) = (@cost(slots), @moves(slots))
+  any item in 0..slots.size, slot in 0..@distances.size {
+    after = swapped(slots, item, slot)
+    @moves(after) < moves and @is_valid(after) and @cost(after) == cost
+  }
+}
+
 pub fn Case.valid_placements(self) -> List<List<Int>> {
   var placements: List<List<Int>> = [[]]
   for item in 0..@traffic.size {
