@@ -17,6 +17,7 @@ None.
 11. I'm never told to leave a valid start for a saving that's less than my least saving.
 12. A solution that saves enough is the same as it would be without a least saving.
 13. By default, the exact search takes seconds at most, with or without a limit. If it gives up, the solution isn't called optimal.
+14. I'm never given a solution where one permitted swap would move fewer items at the same cost. A move to an empty slot counts as a swap.
 
 ## Other rules
 - A move is charged once, against the start, however far the item goes. Charges with no start are refused.

@@ -105,7 +105,9 @@ pub fn solve(problem: Problem, options: Options = Options {}) -> Solution fails 
   claim if succeeds { is_worth_moving(problem, result.slots, options.min_saving) }
   claim if succeeds { homing.has_no_needless_move(problem, result.slots) }
 
-  solution_of(problem, search(problem, options), options)
+  var found = search(problem, options)
+  found.best = tidied(problem, found.best, none)
+  solution_of(problem, found, options)
 }
 
 // Finds a cheap placement in which no more than max_moves items end outside their starting slots.
@@ -156,7 +158,9 @@ pub fn solve_within(problem: Problem, max_moves: Int, options: Options = Options
 
   if problem.start.size != problem.item_count { fail NoStart {} }
   if max_moves >= problem.item_count { return solve(problem, options) }
-  solution_of(problem, search_within(problem, max_moves, options), options)
+  var found = search_within(problem, max_moves, options)
+  found.best = tidied(problem, found.best, max_moves)
+  solution_of(problem, found, options)
 }
 
 // The steps from the start to any valid placement, in stages. It's safe to stop after each stage.
@@ -302,7 +306,8 @@ fn search_within(problem: Problem, max_moves: Int, options: Options) -> exact.Ou
   var good = limited_tabu.improve(problem, first, max_moves, swap_count, options.seed)
 
   // The same goes for what solve would go on to make of it.
-  free = annealing.improve(problem, usual, annealing_work(problem, options.swaps), options.seed)
+  annealed = annealing.improve(problem, usual, annealing_work(problem, options.swaps), options.seed)
+  free = tidied(problem, annealed, none)
   if free.cost < good.cost and moved_items(problem.start, free.slots).size <= max_moves {
     good = limited_tabu.improve(problem, free.slots, max_moves, 0, options.seed)
   }
@@ -315,6 +320,38 @@ fn search_within(problem: Problem, max_moves: Int, options: Options) -> exact.Ou
     best: limited_tabu.improve(problem, outcome.best.slots, max_moves, 0, options.seed),
     is_complete: false,
   }
+}
+
+// Takes back the moves that save nothing. That may let another swap save something, or make room
+// for one within the limit, so the two take turns.
+fn tidied(problem: Problem, found: tabu.Candidate, max_moves: Size?) -> tabu.Candidate {
+  proved require found.keeps_or_beats(problem, found.slots)
+  proved require is_settled_within(problem, found.slots, max_moves)
+  claim result.keeps_or_beats(problem, result.slots) and result.cost <= found.cost
+  claim if found.slots == problem.start { result.slots == problem.start }
+  claim is_settled_within(problem, result.slots, max_moves)
+  claim homing.has_no_needless_move(problem, result.slots)
+
+  var best = copy found
+  loop {
+    invariant best.keeps_or_beats(problem, best.slots) and best.cost <= found.cost
+    invariant if found.slots == problem.start { best.slots == problem.start }
+    invariant is_settled_within(problem, best.slots, max_moves)
+
+    slots = homing.bring_home(problem, best).slots
+    if slots == best.slots { return best }
+    best = if max_moves is some(most) {
+      limited_tabu.improve(problem, slots, most, swap_count: 0, seed: 0)
+    } else {
+      tabu.improve(problem, slots, swap_count: 0, seed: 0)
+    }
+  }
+}
+
+// If there's a limit, the placement keeps to it, and no swap within it saves anything.
+spec fn is_settled_within(problem: Problem, slots: [Int], max_moves: Size?) -> Bool {
+  most = max_moves else return true
+  problem.true_moves(slots) <= most and limited_tabu.is_settled(problem, slots, most)
 }
 
 // Plenty for a small problem, and a fixed amount of work for a large one. That's counted as if a

@@ -62,7 +62,7 @@ fn is_banned(seating: Seating, banned_until: [List<Int>], swap: Swap, step: Int)
   other >= banned_until.size or step < banned_until[other][seating.slot_of[swap.item]]
 }
 
-proof fn swap_is_move(problem: Problem, seating: Seating, item: Int, other: Int) {
+pub proof fn swap_is_move(problem: Problem, seating: Seating, item: Int, other: Int) {
   require seating.is_valid(problem), 0 <= item < problem.item_count, 0 <= other < problem.slot_count
 
   spec before = seating.slot_of[..problem.item_count]

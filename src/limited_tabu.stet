@@ -222,7 +222,7 @@ fn added_moves(table: SwapTable, swap: Swap) -> Int {
 }
 
 // Of the first count items, only the two that swap can leave home or come back.
-proof fn swap_moves_two(
+pub proof fn swap_moves_two(
   problem: Problem,
   slots: [Int],
   item: Int,

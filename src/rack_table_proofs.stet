@@ -20,7 +20,7 @@ spec fn is_partner(problem: Problem, item: Int, partner: Partner) -> Bool {
     and partner.received == traffic_between(problem, item, partner.item)
 }
 
-spec fn partners_are_right(problem: Problem, partners: [List<Partner>]) -> Bool {
+pub spec fn partners_are_right(problem: Problem, partners: [List<Partner>]) -> Bool {
   partners.size == problem.item_count
     and every item, list in partners { lists_partners(problem, item, list) }
 }
