@@ -1,5 +1,6 @@
 // A placement in racks, with what each item's traffic would cost in each rack. Unlike the tabu
 // search's tables, it can't find the best of all swaps, and so a swap takes much less updating.
+import parallel
 import ./problem { Problem }
 import ./rack_table { Partner, partners_of }
 import ./racks { Racks }
@@ -41,7 +42,7 @@ pub fn RackPrices.new(site: Site, slots: [Int]) -> RackPrices {
   proved require site.problem.is_valid(slots)
 
   problem = site.problem
-  prices = List.filled_by(site.racks.count, rack => {
+  prices = parallel.filled_by(site.racks.count, rack => {
     (first, outward, inward) =
       (site.racks.first_slots[rack], site.racks.distances[rack][..], site.inward[rack][..])
     List.filled_by(problem.item_count, item => {
