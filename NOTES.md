@@ -27,6 +27,7 @@ None.
 - A start that's kept in place of a cheaper solution isn't called optimal, by rule 5, and its pairs are the start's own. If the search found nothing cheaper, the least saving changes nothing, so the start may still be shown to be optimal.
 - Moves beyond a repair needn't save the least saving. That's the fixed price of a night, which a repair pays anyway.
 - A negative least saving is a caller's mistake, which its type rules out.
+- With 2,000 slots or more, the default exact search looks at fewer branches, with or without a limit, since each one takes longer.
 - A huge charge may be slow. Forbidding its other slots is the way to pin an item.
 - A pair's cost adds both directions of its traffic, and leaves out move charges. Pairs that cost nothing aren't listed, and ties are in the order of the items.
 - An item's traffic with itself pays its slot's distance to itself, and is listed as a pair of that item with itself.

@@ -38,7 +38,8 @@ Items and slots are numbered from 0, and there may be more slots than items. A p
 - The numbers are whole and not negative. A problem is refused if all its traffic times its longest distance, plus all its charges, is over 2 × 10^18.
 - A start that uses a slot twice, or a forbidden one, is repaired before the search. However many items are out of place, the repair pays the least in charges that any valid placement does. The search may then pay more in charges, but only to lower the whole cost.
 - To add an item to a layout, start it in any slot with a charge of 0. To pin one, forbid its other slots, since a charge over about 5 × 10^14 makes the whole search many times slower.
-- Without charges, any saving justifies any number of moves. A small charge keeps needless ones down. If any rearrangement has a fixed price, set `min_saving` (see the options below).
+- No single permitted swap from a solution leaves fewer items moved at the same cost, and a move to an empty slot counts as a swap. But an equally cheap placement that's several swaps away may move fewer.
+- Without charges, any saving justifies any number of moves. A small charge keeps them down. If any rearrangement has a fixed price, set `min_saving` (see the options below).
 
 | Call | What it does |
 |-|-|
@@ -107,12 +108,14 @@ Both calls fail with `NoStart` if there are items but no start.
 - A `Step` has an `item`, the slot that it comes `from`, and the slot that it goes `to`, which is empty just then and permitted to it. Each item that moves has one step, apart from one in each ring of items that wait for each other's slots. That one first waits, at no charge, in an empty slot. If none of the ring may use any, it's set aside: its first step's `to` and its second's `from` are none.
 
 ## The search
-`solve` runs a tabu search on a table of what each swap would save. With up to 16 items, it then runs a branch and bound search, and sets `is_optimal` if that finishes. Otherwise the result is one that no single swap improves. That can be well above the best: a shuffled mesh of 100 items is put back perfectly, but one of 400 costs twice what it could.
+`solve` runs a tabu search on a table of what each swap would save. If the slots are in racks, it goes on to anneal the placement (see below). With up to 16 items, it then runs a branch and bound search, and sets `is_optimal` if that finishes. Last, it takes back the moves that save nothing.
+
+A solution that isn't shown to be optimal is just one that no single swap improves. That can be well above the best: a shuffled mesh of 100 items is put back perfectly, but one of 400 costs twice what it could.
 
 | In `Options` | Meaning | Default |
 |-|-|-|
-| `swaps` | How many swaps to try. After these, it goes on only while a swap saves something. | Usually under half a second's worth |
-| `branches` | How many partial placements the exact search may look at, for any number of items. | Up to about 2 seconds' worth, or 0 above 16 items |
+| `swaps` | How many swaps to try. After these, it goes on only while a swap saves something. In racks, fewer than the default shortens the annealing by the same share, and more doesn't lengthen it. | Usually under half a second's worth |
+| `branches` | How many partial placements the exact search may look at, for any number of items. | Up to about 2 seconds' worth, with or without a limit, or 0 above 16 items |
 | `pair_count` | How many of the costliest pairs to return. | 10 |
 | `seed` | Another seed gives another search. The same problem and options give the same solution. | 0 |
 | `min_saving` | The least saving that's worth leaving a valid start for. It's any Int of 0 or more. | 0 |
@@ -131,28 +134,43 @@ With `solve(problem, Options { min_saving: 11 })`, the first example stays at it
 | Savings that could pass 2^50, or about 10^15 | A `SwapTable`, which is many times slower | general_table |
 | An exact search of up to 16 slots | A survey, which rules out many branches at once, on several cores | survey |
 
-These times are with the default options, on four cores with AVX-512. The batch takes about twice as long without AVX-512. The rest are from bench/main.stet.
+These times are with the default options, on four cores with AVX-512. The tabu search takes about twice as long without AVX-512. All but the first are from bench/main.stet.
 
 | Problem | Time | Shown to be optimal |
 |-|-:|-|
-| The batch of eight problems in bench/batch.stet | 0.2 s | The five of 12 items |
+| The batch of eight problems in bench/batch.stet | 1.3 s, mostly for the one in racks | The five of 12 items |
 | 12 items, all with traffic between them | 5 ms | Yes |
 | 14 such items | 0.2 s | No |
 | 12 such items in 32 slots | 1.5 s | No |
 | 16 services in 16 racks of 4 | 0.1 s | Yes |
 | 50 to 400 items | 0.1 to 0.4 s | No |
-| 2,000 services with a few partners each | 0.5 s | No |
+| 50 to 400 services in racks of 4 | 0.3 to 1.5 s | No |
+| 2,000 services with a few partners each, in racks of 4 | 3 s | No |
 | 1,000 items, all with traffic between them | 0.6 s | No |
 | 2,000 such items | 3.5 s | No |
 
-**No option limits the last swaps, and they can take minutes.** With traffic drawn from 0 to 99, 2,000 items in a row of 3,000 slots, with squared distances, have taken over four. If each pair's traffic is the product of its two items' sizes, 2,000 items on a grid take about 35 s. Each branch takes about items² × slots steps, so 100 branches of 400 items take 7 s. Repairing half of 2,000 items usually takes under 0.1 s, and about 3 s if they may only use the other half's slots.
+**No option limits the last swaps, and they can take minutes.** With traffic drawn from 0 to 99, 2,000 items in a row of 3,000 slots, with squared distances, have taken over four. If each pair's traffic is the product of its two items' sizes, 2,000 items on a grid take about 35 s. Each branch takes about items² × slots steps, so 100 branches of 400 items take 7 s. Before its first branch, the exact search sorts the distances, which takes up to a second with 4,000 slots. If any move is taken back, the table of savings has to be built again, which adds up to half to the time with 1,000 items or more. Repairing half of 2,000 items usually takes under 0.1 s, and about 3 s if they may only use the other half's slots.
 
-`solve_within` first tries those swaps, in case their result fits the limit. Then it makes as many again on a `SwapTable`, with a price on moves that rises and falls to keep them near the limit. Its exact search tries each set of items that could stay.
-- It matched or beat raising the charges by trial on 110 of 129 generated problems of 30 to 1,000 items, and at worst saved 7% less. It gains most where the limit is tight.
-- A limit of 50 among 1,000 items takes 1.5 to 3 s. Among 2,000, it takes 4 s if each has a few partners, and 20 to 30 s if all have traffic between them.
+`solve_within` tries `solve`'s swaps and annealing, in case their result fits the limit. It also makes as many swaps again on a `SwapTable`, with a price on moves that rises and falls to keep them near the limit. Its exact search tries each set of items that could stay.
+- It matches or beats raising the charges by trial on at least 12 of slow/raising.stet's 15 problems of 30 to 1,000 items, and at worst saves 3% less. It gains most where the limit is tight.
+- The annealing pays no heed to the limit. So in racks, a limit just below the moves that `solve` makes can cost much more than one just above.
+- A limit of 50 among 1,000 items takes 1.5 to 3 s, and racks add the time to anneal. Among 2,000, it takes 4 s if each has a few partners, and 20 to 30 s if all have traffic between them.
 - With up to 12 slots and a limit below the item count, the default `branches` is four times as many. That's nearly always enough to finish. If nearly all placements cost the same, as when each item sends 1 to each later one, it gives up within about 5 s, and the solution isn't called optimal.
 
 The steps for 2,000 items take about a second at most.
+
+### Racks
+Slots are in one rack if no distance tells them apart, however they're numbered. A problem is in racks if it has several, with two slots or more on average. Swaps within a rack are usually free, which stalls a tabu search. So four runs of simulated annealing follow it, which move items and close groups between racks. Their best placement is used if it's cheaper. For 1,000 services that takes 1 to 3 s on four cores, and about 3 s on one with racks of 40.
+
+On test/tricks.stet's problems, the solution never costs over 10% more than 300,000 swaps or a loose limit would give. **It can still be well above the best,** most of all when the racks are full, so that groups have to fit exactly. This is how far above it was for 1,000 services from a random start, in racks of 40 whose slots are 1 apart. These are examples, and there's no bound.
+
+| Traffic | 30 racks, 10 apart | 25 full racks, 10 apart | 25 full racks, 100 apart |
+|-|-:|-:|-:|
+| Teams of 20, or stars or meshes of 40 | 0% | 0% | 0% |
+| One long pipeline | 2% | 12% | 47% |
+| Teams of 5 to 35, which fill the racks in twos | 0% | 23% | 255% |
+| Pipelines of 40 | 0% | 28% | 305% |
+| Trees of 40 | 8% | 29% | 315% |
 
 ## What's proved
 These hold for every call that returns, with the cost as it's defined above. That a search ends, how long it takes, and how good its solution is when it isn't optimal, are only tested.
@@ -160,6 +178,7 @@ These hold for every call that returns, with the cost as it's defined above. Tha
 **Solutions,** from both `solve` and `solve_within`:
 - Every item has one permitted slot, and no slot is used twice. The `cost`, `start_cost` and `moved` are right.
 - A valid start is only left for a strictly cheaper placement, which saves at least `min_saving`.
+- Any one permitted swap that would leave fewer items moved would also cost more, whatever the options.
 - If the solution would leave a valid start to save less than `min_saving`, you get the start, and it isn't called optimal. Otherwise the option changes nothing in the solution.
 - The listed pairs are all different, have the right costs and come costliest first. A pair that costs anything is only left out of a full list, and then costs no more than any that's listed.
 - A `NoRoom` means that there's no valid placement. The items that it names outnumber its slots, and may use no others.
@@ -190,6 +209,8 @@ These hold for every call that returns, with the cost as it's defined above. Tha
 
 **Large numbers.** Each saving that the search acts on is proved to be the real change in cost, unless the search works in floats, which the prover can't show to be exact. It may use floats when some traffic is over 16,383, a distance is over 8,191, or a charge, or one item's whole traffic times the longest distance, runs to tens of millions. It then prices its placement afresh before that replaces the start, and panics if the swaps had predicted another cost. So with such numbers, the rules that compare a solution with the start or the repair rest on a check in every call.
 
+**Annealing** isn't proved. Before its placement replaces the tabu search's, it's checked and priced afresh, and the call panics if it's invalid or the swaps had predicted another cost. So in racks, a solution's validity and cost can rest on a check in every call.
+
 **Also checked on every call:**
 - `steps_to` panics unless its steps end at the placement that you gave it.
 - An overflow in `solve`, `solve_within`, `steps_to` or `Problem(…)` would panic, and can't give a wrong answer. That they never overflow, or fail one of their own checks, is only tested, with numbers up to the limit on costs.
@@ -200,7 +221,7 @@ These hold for every call that returns, with the cost as it's defined above. Tha
 - Pairs that tie are in the order of the items.
 
 **Only tested,** against plain versions on random problems:
-- Savings that are worked out in floats are the real ones.
+- Savings that are worked out in floats, or by the annealing, are the real ones.
 - The quick ways to search (see the table above) pick the same swaps and give the same solution as a plain search.
 - Which items are in each stage, the order of the stages, how many steps each item has, and when one is set aside, are as described above.
 
@@ -210,7 +231,10 @@ To judge solutions and speed, the tests have Nugent's published problem of 12 de
 
 | Script | What it checks |
 |-|-|
-| test/same_answers.stet | Six random problems still get the solutions that the plain search gave. |
+| test/same_answers.stet | Six random problems still get the solutions that the plain search gave, or in racks, the cheaper one that annealing did. |
+| test/services.stet | Teams and pipelines in racks cost the best, or within 10% of it. |
+| test/tricks.stet | In racks, neither a loose limit nor many more swaps does much better than the defaults. |
+| test/waits.stet | The default exact search takes only seconds, with 12 to 4,000 slots. |
 | test/numbering.stet | No layout or numbering of the slots that it tries makes `solve` much slower to start. |
 | test/twelve.stet | On 36 problems of 12 items, the solution for each limit below 12 is shown to be optimal. |
 | slow/raising.stet | How `solve_within` compares with raising the charges. |
