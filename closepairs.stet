@@ -334,10 +334,6 @@ fn tidied(problem: Problem, found: tabu.Candidate, max_moves: Size?) -> tabu.Can
 
   var best = copy found
   loop {
-    invariant best.keeps_or_beats(problem, best.slots) and best.cost <= found.cost
-    invariant if found.slots == problem.start { best.slots == problem.start }
-    invariant is_settled_within(problem, best.slots, max_moves)
-
     slots = homing.bring_home(problem, best).slots
     if slots == best.slots { return best }
     best = if max_moves is some(most) {

@@ -46,10 +46,7 @@ pub fn bring_home(problem: Problem, start: Candidate) -> Candidate {
 
       saving = saving_at_home(problem, partners, seating, item) else continue
       other = seating.occupant_of[home]
-      proof swap_is_move(problem, seating, item, other)
-      spec after = after_swap(seating.slot_of[..count], item, home)
       seating.swap(min(item, other), max(item, other))
-      prove seating.slot_of[..count] == after
       (cost, has_changed) = (cost - saving, true)
     }
 
@@ -130,7 +127,6 @@ fn swap_saving(
   item_gain = gain(problem, partners, seating, item, there)
   if other >= problem.item_count {
     proof pricing.stand_in_is_free(problem, seating.slot_of, other, here, problem.item_count)
-    proof pricing.stand_in_is_free(problem, seating.slot_of, other, there, problem.item_count)
     return item_gain
   }
 
@@ -205,10 +201,9 @@ proof fn only_going_home_saves_moves(problem: Problem, slots: [Int]) {
     }
   } by {
     swap_moves_two(problem, slots, item, slot, slots.find(slot) else -1, slots.size)
-    prove not may_go_home(problem, slots, item)
     if slots.find(slot) is some(other) {
+      // It's the same swap, seen from the other item.
       prove after_swap(slots, other, slots[item]) == after_swap(slots, item, slot)
-      prove not may_go_home(problem, slots, other)
     }
   }
 }

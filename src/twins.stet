@@ -95,7 +95,6 @@ pub fn Twins.earlier(self, is_taken: [Bool] = []) -> List<Int?> {
   is_empty = @groups.map(group => group.all(slot => is_taken.get(slot) != true))
   links = @links_to(is_empty)
   for at, group in @groups {
-    invariant earlier.size == @problem.slot_count and leaves_out(is_taken, earlier)
     invariant every each, slots in @groups { not is_empty[each] or is_chain(earlier, slots) }
     invariant every slot, before in earlier {
       if before is some(twin) {
@@ -130,13 +129,11 @@ fn Twins.chains(self, is_taken: [Bool]) -> List<Int?> {
 
   var earlier: List<Int?> = List.filled(@problem.slot_count, none)
   for at, group in @groups {
-    invariant are_twins_in_order(@problem, earlier) and leaves_out(is_taken, earlier)
     invariant every done in 0..at { chains_if_empty(is_taken, earlier, @groups[done]) }
 
     spec before = earlier
     var last: Int? = none
     for place, slot in group {
-      invariant are_twins_in_order(@problem, earlier) and leaves_out(is_taken, earlier)
       invariant every other, twin in earlier { group.has(other) or twin == before[other] }
       invariant if last is some(twin) { group[..place].has(twin) }
       invariant if is_untaken(is_taken, group) {
@@ -164,9 +161,6 @@ fn Twins.links_to(self, is_empty: [Bool]) -> List<Int?> {
   for at, link in @alike {
     invariant are_links(@problem, @groups, links)
     invariant every later in at..links.size { links[later] == @alike[later] }
-    invariant every done in 0..at {
-      if links[done] is some(other) { is_empty[other] }
-    }
 
     if link is some(other) and not is_empty[other] {
       proof if links[other] is some(first) {

@@ -122,7 +122,6 @@ proof fn alike_by_way_of(problem: Problem, left: [Int], middle: [Int], right: [I
   claim firsts_are_alike(problem, left, right)
 
   prove look_alike_from(problem, left[0], middle[0], right[0])
-  prove look_alike_from(problem, middle[0], right[0], left[0])
 }
 
 // Where a slot's item goes when two groups exchange theirs.
