@@ -162,7 +162,7 @@ The steps for 2,000 items take about a second at most.
 ### Racks
 Slots are in one rack if no distance tells them apart, however they're numbered. A problem is in racks if it has several, with two slots or more on average. Swaps within a rack are usually free, which stalls a tabu search. So four runs of simulated annealing follow it, which move items and close groups between racks. Their best placement is used if it's cheaper. For 1,000 services that takes 1 to 3 s on four cores, and about 3 s on one with racks of 40.
 
-On test/tricks.stet's problems, the solution never costs over 10% more than 300,000 swaps or a loose limit would give. **It can still be well above the best,** most of all when the racks are full, so that groups have to fit exactly. This is how far above it was for 1,000 services from a random start, in racks of 40 whose slots are 1 apart. These are examples, and there's no bound.
+On slow/tricks.stet's problems, the solution never costs over 10% more than 300,000 swaps or a loose limit would give. **It can still be well above the best,** most of all when the racks are full, so that groups have to fit exactly. This is how far above it was for 1,000 services from a random start, in racks of 40 whose slots are 1 apart. These are examples, and there's no bound.
 
 | Traffic | 30 racks, 10 apart | 25 full racks, 10 apart | 25 full racks, 100 apart |
 |-|-:|-:|-:|
@@ -233,9 +233,9 @@ To judge solutions and speed, the tests have Nugent's published problem of 12 de
 |-|-|
 | test/same_answers.stet | Six random problems still get the solutions that the plain search gave, or in racks, the cheaper one that annealing did. |
 | test/services.stet | Teams and pipelines in racks cost the best, or within 10% of it. |
-| test/tricks.stet | In racks, neither a loose limit nor many more swaps does much better than the defaults. |
 | test/waits.stet | The default exact search takes only seconds, with 12 to 4,000 slots. |
 | test/numbering.stet | No layout or numbering of the slots that it tries makes `solve` much slower to start. |
 | test/twelve.stet | On 36 problems of 12 items, the solution for each limit below 12 is shown to be optimal. |
+| slow/tricks.stet | In racks, neither a loose limit nor many more swaps does much better than the defaults. |
 | slow/raising.stet | How `solve_within` compares with raising the charges. |
 | slow/importer.py | A program that imports the package runs no more instructions than the benchmark does here, to within 3%. It needs valgrind. |

@@ -1,6 +1,7 @@
 // For services in racks, the default search has to do about as well as it can be tricked into
 // doing, by a limit that hardly binds or by many more swaps. Each kind of traffic is tried on two
-// of the sites. Give it a number of services to try that many on every site.
+// of the sites. Give it a number of services to try that many on every site. Build it with
+// `stet build`, since it takes 50 s even then.
 import closepairs { Options, Problem, solve, solve_within }
 import random
 
