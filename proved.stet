@@ -52,6 +52,10 @@ pub proof fn min_saving_changes_only_trifles_within(
     if given.slots == usual.slots {
       prove given.costliest_pairs == usual.costliest_pairs
       prove given.is_optimal == usual.is_optimal
+      prove given == usual
     }
+
+    // Without this and the step before it, the proof is slow.
+    prove follows_from(given, usual, problem, options.min_saving)
   }
 }
