@@ -236,6 +236,7 @@ To judge solutions and speed, the tests have Nugent's published problem of 12 de
 | test/waits.stet | The default exact search takes only seconds, with 12 to 4,000 slots. |
 | test/numbering.stet | No layout or numbering of the slots that it tries makes `solve` much slower to start. |
 | test/twelve.stet | On 36 problems of 12 items, the solution for each limit below 12 is shown to be optimal. |
+| slow/drawn_waits.stet | The same as test/waits.stet, on drawn problems of each layout and size. |
 | slow/tricks.stet | In racks, neither a loose limit nor many more swaps does much better than the defaults. |
 | slow/raising.stet | How `solve_within` compares with raising the charges. |
 | slow/importer.py | A program that imports the package runs no more instructions than the benchmark does here, to within 3%. It needs valgrind. |

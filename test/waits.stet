@@ -5,16 +5,14 @@ import random
 
 const most_slowdown = 6
 
-type Layout = racks_of_40 | pairs | row | scattered
-
-data TooSlow { name: Text, took: Duration, usual: Duration }
+pub data TooSlow { name: Text, took: Duration, usual: Duration }
 data Wrong { name: Text, cost: Int, moved: Int }
 
-fn matrix(size: Int, cell: fn(Int, Int) -> Int) -> List<List<Int>> {
+pub fn matrix(size: Int, cell: fn(Int, Int) -> Int) -> List<List<Int>> {
   List.filled_by(size, a => List.filled_by(size, b => if a == b { 0 } else { cell(a, b) }))
 }
 
-fn racks(slots: Int, size: Int) -> List<List<Int>> {
+pub fn racks(slots: Int, size: Int) -> List<List<Int>> {
   matrix(slots, (a, b) => if a / size == b / size { 1 } else { 10 })
 }
 
@@ -32,9 +30,11 @@ fn timed(problem: Problem, limit: Int) -> (Solution, Duration) {
   (solution, Clock.monotonic() - began)
 }
 
-type Timer { usual: Duration }
+pub type Timer { usual: Duration }
 
-fn Timer.solve(edit self, name: Str, problem: Problem, limit: Int) -> Solution {
+pub fn Timer.new() -> Timer { Timer { usual: usual_time() } }
+
+pub fn Timer.solve(edit self, name: Str, problem: Problem, limit: Int) -> Solution {
   (solution, first) = timed(problem, limit)
   if first <= @usual * most_slowdown { return solution }
 
@@ -64,30 +64,8 @@ fn twelve() -> Problem {
   Problem(matrix(12, (a, b) => Int(a < b)), matrix(12, (a, b) => (a - b).abs()), start: start)
 }
 
-// Equal traffic makes for many ties, which no bound can rule out.
-fn generate(layout: Layout, items: Int, slots: Int, edit rng: random.Rng) -> Problem {
-  most = [1, 100][rng.below(2)]
-  distances = match layout {
-    :racks_of_40 => racks(slots, 40)
-    :pairs => racks(slots, 2)
-    :row => matrix(slots, (a, b) => (a - b).abs())
-    :scattered => matrix(slots, (_, _) => rng.below(100))
-  }
-
-  start = rng.sample(List.filled_by(slots, slot => slot), items)
-  Problem(matrix(items, (_, _) => rng.between(1, most)), distances, start: start)
-}
-
 fn main() {
-  var timer = Timer { usual: usual_time() }, rng = random.new(1)
-  for (items, slots) in [(11, 12), (16, 100), (14, 1000), (8, 2000)] {
-    for layout in Layout.all {
-      limit = rng.between(items / 2, items)
-      name = "{items} items in {slots} slots, {layout}, within {limit}"
-      _ = timer.solve(name, generate(layout, items, slots, edit rng), limit)
-    }
-  }
-
+  var timer = Timer()
   timer.check("50 racks", sixteen(50), limit: 8, cost: 1752, moved: 8)
   timer.check("100 racks", sixteen(100), limit: 4, cost: 2220, moved: 4)
   timer.check("twelve in a row", twelve(), limit: 11, cost: 286, moved: 0)
