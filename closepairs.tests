@@ -508,3 +508,70 @@ test "where many placements tie, no swap saves a cost, or a move at the same cos
     expect not case.has_saving_swap(solution.slots, limit)
   }
 }
+
+test "with no room and no start, each call gives its own reason" {
+  problem = Problem(no_traffic(2), [[0]])
+  expect answer(problem, none, Options {})
+    == :refused("there's no room for items [0, 1], which may only use slots [0]")
+  expect answer(problem, -1, Options {})
+    == :refused("the problem needs a start to count moves from")
+  expect steps_to(problem, [0, 0]) fails NoStart {}
+}
+
+test "of three items that start in one slot, two have to move" {
+  amounts: List<List<Int>> = [[0, 0, 20], [0, 0, 0], [0, 0, 0]]
+  problem = Problem(amounts, grid(1, 3), start: [1, 1, 1], move_charges: [5, 9, 1])
+  for solution in [solve(problem), solve_within(problem, 2)] {
+    expect solution.moved == [1, 2] and solution.cost == 30
+    expect solution.is_optimal and solution.start_cost is none
+  }
+
+  expect answer(problem, 1, Options {})
+    == :refused("the limit on moves is too low, and has to be at least 2")
+}
+
+test "an item stays if its move would only pay its charge, though another moves" {
+  var amounts = no_traffic(4)
+  (amounts[0][1], amounts[2][3]) = (5, 1)
+  problem = Problem(amounts, grid(1, 9), start: [0, 3, 5, 8], move_charges: [100, 1, 2, 100])
+  for solution in [solve(problem), solve_within(problem, 2)] {
+    expect solution.slots == [0, 1, 5, 8] and solution.cost == 9
+    expect solution.is_optimal and solution.start_cost == 18
+  }
+}
+
+test "a ring is broken only when the rest of its stage has moved" {
+  var amounts = no_traffic(4)
+  amounts[0][3] = 1
+  problem = Problem(amounts, grid(1, 6), [(0, 4), (0, 4), (0, 5)], [0, 1, 2, 2])
+  steps: List<Step> = [
+    Step { item: 3, from: 2, to: 3 },
+    Step { item: 1, from: 1, to: 4 },
+    Step { item: 0, from: 0, to: 1 },
+    Step { item: 2, from: 2, to: 0 },
+    Step { item: 1, from: 4, to: 2 },
+  ]
+
+  expect steps_to(problem, [1, 2, 0, 3]) == [Stage { steps, cost: 2 }]
+}
+
+test "a pipeline joins its pinned item's rack, unless that saves too little" {
+  set_time_limit(120s)
+  problem = Problem(
+    List.filled_by(17, from => List.filled_by(17, to => 100 * Int(to == from + 1))),
+    racks(10, 40),
+    forbidden: List.filled_by(400, slot => (9, slot)).filter(pair => pair != (9, 360)),
+    start: List.filled_by(17, item => 40 * (item % 10) + item / 10),
+    move_charges: List.filled(17, 10),
+  )
+
+  limit: Int? = each(none, 16)
+  expect answer(problem, limit, Options { min_saving: 14_240 }) is :solved(joined)
+    and joined.cost == 1760
+    and joined.moved.size == 16
+    and joined.moved.all(item => joined.slots[item] > 360)
+  expect answer(problem, limit, Options { min_saving: 14_241 }) is :solved(kept)
+    and kept.slots == problem.start
+    and kept.cost == 16_000
+    and not kept.is_optimal
+}
