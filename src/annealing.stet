@@ -5,8 +5,8 @@
 // takes their losses by chance, less and less often as it cools.
 import parallel
 import random
+import ./annealing_table { AnnealingTable, Site }
 import ./problem { Problem }
-import ./rack_prices { RackPrices, Site }
 import ./swaps { Swap }
 import ./tabu { Candidate }
 
@@ -20,7 +20,7 @@ const work_per_slot = 6
 
 type Run {
   site: read Site,
-  table: RackPrices,
+  table: AnnealingTable,
   rng: random.Rng,
   work: Int = 0,
   tried: List<Int> = [],  // The slots of one proposal. It's only kept for its memory.
@@ -34,7 +34,7 @@ pub fn improve(problem: Problem, start: Candidate, work: Size, seed: Int) -> Can
 
   if work == 0 or start.cost == 0 { return start }
   site = Site.try_new(problem) else return start
-  table = RackPrices(site, start.slots)
+  table = AnnealingTable(site, start.slots)
   ends = parallel.filled_by(run_count, at => {
     var run = Run { site, table, rng: random.stream(seed, at) }
     run.cool(start, work)

@@ -14,7 +14,12 @@ test "a close group moves as one, even when it's too cold for any loss" {
   traffic[0][4] = 1
   problem = Problem(traffic, racks(2, 10))
   site = Site.try_new(problem) else panic("it's in racks")
-  var run = Run { site, table: RackPrices(site, [0, 1, 2, 3, 10, 11, 12, 13]), rng: random.new(0) }
+  var run = Run {
+    site,
+    table: AnnealingTable(site, [0, 1, 2, 3, 10, 11, 12, 13]),
+    rng: random.new(0),
+  }
+
   for _ in 0..1000 { run.try_swap(0.01) }
   expect run.table.saved == 0
   for _ in 0..100 { run.try_group(0.01, Int.max_value()) }

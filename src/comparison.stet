@@ -5,7 +5,7 @@ part comparison_proofs
 import masks
 import cpu/simd
 import cpu/simd512
-import ./limits
+import ./cost_bounds
 import ./pricing { distance }
 import ./problem { Problem, entry }
 import ./tile_pricing {
@@ -46,7 +46,7 @@ pub type Comparison<W: Width> {
 // Whether the arithmetic's claims cover this problem.
 pub spec fn suits<W: Width>(problem: Problem) -> Bool {
   problem.item_count <= problem.slot_count
-    and (not W.is_exact() or limits.has_no_distance_over(problem, W.max_length()))
+    and (not W.is_exact() or cost_bounds.has_no_distance_over(problem, W.max_length()))
 }
 
 // What stays true from one comparison to the next.

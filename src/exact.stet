@@ -6,8 +6,8 @@ import ./assignment { Assignment, Bound, cost_at }
 import ./completions {
   Placement, completes, costs_at_least, has_spent, placed_price, sent_to, share, unplaced,
 }
+import ./cost_bounds
 import ./levels { Route }
-import ./limits
 import ./problem { Problem, entry, has_no_negatives }
 import ./rearranging { is_in_order, paired }
 import ./survey { Survey }
@@ -129,7 +129,7 @@ fn root(problem: Problem, route: Route?) -> Branch {
   items = List.filled_by(problem.item_count, item => item)
   slots = List.filled_by(problem.slot_count, slot => slot)
   spec placed = items.map(_ => unplaced)
-  proof limits.keeps_limits(problem)
+  proof cost_bounds.keeps_limits(problem)
   var prices = List<Int>()
   for item in 0..problem.item_count {
     for slot in 0..problem.slot_count {
@@ -416,7 +416,7 @@ fn Branch.after(self, problem: Problem, placed_row: Int, taken_column: Int) -> B
   (newest, taken) = (@items[placed_row], @slots[taken_column])
   (items, slots) = (without(@items, placed_row), without(@slots, taken_column))
   spec placed = @placed.with_item_at(newest, taken)
-  proof limits.keeps_limits(problem)
+  proof cost_bounds.keeps_limits(problem)
   var prices = List<Int>()
   prices.reserve(@prices.size)
   for row, item in items {

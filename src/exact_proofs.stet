@@ -248,7 +248,7 @@ proof fn completion_is_assignment(
   prove every item in branch.items { branch.slots.has(each.slots[item]) }
 
   estimates_add_up_to_less(state, branch, estimates, each.slots, chosen, chosen.size)
-  limits.cost_is_bounded(state.problem, each.slots)
+  cost_bounds.cost_is_bounded(state.problem, each.slots)
   prove branch.cost + assignment.total_of(estimates, branch.slots.size, chosen, chosen.size)
     <= state.problem.true_cost(each.slots)
 }

@@ -2,9 +2,9 @@
 // exact.stet, but the slots are the lanes of a vector, and the sorted lists are kept up to date.
 import masks
 import cpu/simd512
-import ./assignments { Choices }
 import ./problem { Problem }
 import ./rows { Lane, chosen }
+import ./vector_assignment { Choices }
 
 pub const max_slots = 16
 
@@ -325,12 +325,12 @@ simd fn bound<T: Float + Ordered, width>(edit level: Level<T>, best: T) {
   if width <= 7 {
     if level.rows == width {
       level.choices =
-        assignments.fewest_choices_in_square<T, width>(level.costs, limits, level.usable)
+        vector_assignment.fewest_choices_in_square<T, width>(level.costs, limits, level.usable)
       return
     }
   }
 
-  level.choices = assignments.fewest_choices<T, width>(level.costs, limits, level.usable)
+  level.choices = vector_assignment.fewest_choices<T, width>(level.costs, limits, level.usable)
 }
 
 // Makes a fork from one above it, whose item goes in a column, and in which a row is chosen next.

@@ -99,7 +99,7 @@ fn Search.choose_stayers(edit self, groups: Twins, branch: Branch, first_row: In
 
     proof prices_bound_cell(entered, branch, estimates, bound, row, column)
     prove cost_at(estimates, width, row, column) == entered.true_estimate(branch, row, column)
-    proof limits.cost_is_bounded(@problem, @outcome.best.slots)
+    proof cost_bounds.cost_is_bounded(@problem, @outcome.best.slots)
     least_cost = bound.with_cell(row, column, estimates[row * width + column])
     if least_cost < @allowance(branch) {
       (@slot_of[item], @is_placed[item], @is_taken[home]) = (home, true, true)

@@ -37,7 +37,7 @@ pub fn first_placement_within(problem: Problem, max_moves: Int) -> List<Int>
   proof pigeonhole_in_range(usual, slot => slot, 0, problem.slot_count)
   charges = List.filled_by(usual.size, item => leaving_charge(problem, item, problem.start[item]))
   ones = List.filled(usual.size, 1)
-  proof limits.keeps_limits(problem)
+  proof cost_bounds.keeps_limits(problem)
   prove problem.move_charges.is_empty() or charges == problem.move_charges
   prove every each: Placement {
     paid_under(problem, charges, each.slots) == charges_of(problem, each.slots)

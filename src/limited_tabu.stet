@@ -4,7 +4,7 @@
 // moves that it adds. The price rises while too many items have moved, and falls when no swap is
 // worth it. So the search keeps crossing the limit, and trades its poorest moves for better ones.
 import random
-import ./limits
+import ./cost_bounds
 import ./matching
 import ./problem { Problem, entry, max_cost }
 import ./swaps { Swap, SwapTable, after_swap }
@@ -192,7 +192,7 @@ fn saving_swap(table: SwapTable, max_moves: Int) -> Swap? {
       best is some(found) and saving <= found.saving
     }
   } by {
-    limits.cost_is_bounded(problem, table.slots())
+    cost_bounds.cost_is_bounded(problem, table.slots())
     if table.true_saving(item, slot) is some(saving) {
       prove table.offers(Swap { item, slot, saving })
     }

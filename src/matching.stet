@@ -4,7 +4,7 @@ part limited_repair, limited_repair_proofs, matching_proofs, repair, repair_proo
 import random
 import cpu/simd512
 import ./completions { Placement }
-import ./limits
+import ./cost_bounds
 import ./problem { Problem, entry, leaving_charge, max_cost, with_only_charges }
 
 // These items have only these slots to share, which are too few. Both lists are in order.

@@ -1,5 +1,5 @@
 // What the user asks for: which placements are valid, and what each one costs.
-import ./limits
+import ./cost_bounds
 import ./pricing
 import ./scans { run_size }
 
@@ -322,7 +322,7 @@ internal fn Problem.cost_alone(self, item: Int, slot: Int) -> Int {
   claim result == pricing.alone(self, item, slot)
   claim never panics
 
-  proof limits.price_is_bounded(self, [], item, slot, 0)
+  proof cost_bounds.price_is_bounded(self, [], item, slot, 0)
   @move_charge(item, slot) + @traffic[item][item] * @distances[slot][slot]
 }
 
@@ -341,9 +341,9 @@ pub fn Problem.cost(self, slots: [Int]) -> Int fails BadPlacement {
         + range_list(0, @item_count).sum(other => @traffic_cost(slots, done, other))
     )
 
-    proof limits.first_costs_fit(self, slots, item + 1)
-    proof limits.first_costs_fit(self, slots, item)
-    proof limits.sent_cost_fits(self, slots, item, slots.size)
+    proof cost_bounds.first_costs_fit(self, slots, item + 1)
+    proof cost_bounds.first_costs_fit(self, slots, item)
+    proof cost_bounds.sent_cost_fits(self, slots, item, slots.size)
     total += @move_charge(item, slot) + sent[item]
   }
 
@@ -368,8 +368,8 @@ simd fn Problem.sending_cost(self, slots: [Int], item: Int) -> Int {
       for other in at..end {
         invariant total == range_list(0, other).sum(done => @traffic_cost(slots, item, done))
 
-        proof limits.sent_cost_fits(self, slots, item, other + 1)
-        proof limits.sent_cost_fits(self, slots, item, other)
+        proof cost_bounds.sent_cost_fits(self, slots, item, other + 1)
+        proof cost_bounds.sent_cost_fits(self, slots, item, other)
         if amounts[other] != 0 { total += amounts[other] * distances[slots[other]] }
       }
     }

@@ -2,7 +2,7 @@
 //
 // An item's price in a rack is what its traffic would cost in an empty slot there. Its gain is how
 // much less that is than it pays now.
-import ./limits { reach, weight }
+import ./cost_bounds { reach, weight }
 import ./pricing { distance, exchanged, partial_price, traffic_between }
 import ./problem { Problem, cell, entry, max_cost }
 import ./racks { Racks }
@@ -245,7 +245,7 @@ proof fn rack_price_is_bounded(
     <= rack_price(problem, racks, slot_of, item, rack, count)
     <= weight(problem, item, count) * reach(problem)
 
-  limits.keeps_limits(problem)
+  cost_bounds.keeps_limits(problem)
   if count > 0 {
     rack_price_is_bounded(problem, racks, slot_of, item, rack, count - 1)
   }
@@ -256,7 +256,7 @@ pub proof fn gain_is_bounded(problem: Problem, racks: Racks, slot_of: [Int], ite
   claim -max_cost <= true_gain(problem, racks, slot_of, item, rack) <= max_cost
 
   spec home = rack_holding(racks, slot_of, item)
-  limits.share_is_bounded(problem, item)
+  cost_bounds.share_is_bounded(problem, item)
   rack_price_is_bounded(problem, racks, slot_of, item, rack, problem.item_count)
   rack_price_is_bounded(problem, racks, slot_of, item, home, problem.item_count)
 }

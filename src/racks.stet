@@ -2,9 +2,9 @@
 // as seen from any other slot, and are permitted to the same items.
 part racks_proofs
 
+import ./cost_bounds
 import ./fingerprints { Fingerprints }
 import ./problem { Problem, cell, entry, is_square }
-import ./limits
 import ./scans
 
 pub data Racks {
@@ -21,7 +21,7 @@ pub spec fn Racks.describe(self, problem: Problem) -> Bool {
     and @first_slots.size == @count
     and is_square(@distances, @count)
     and (every row in @distances {
-      every length in row { 0 <= length <= limits.reach(problem) }
+      every length in row { 0 <= length <= cost_bounds.reach(problem) }
     })
     and (every row in problem.is_permitted { goes_by_rack(row, @rack_of, @first_slots) })
     and every from in 0..problem.slot_count {
@@ -53,7 +53,7 @@ pub fn find(problem: Problem, most: Size) -> Racks? {
   count = first_slots.size
   distances =
     first_slots.map(first => distances_to_racks(problem.distances[first], first, rack_of, count))
-  proof limits.keeps_limits(problem)
+  proof cost_bounds.keeps_limits(problem)
   prove every rack, first in first_slots {
     has_view(problem.distances, first, rack_of, distances[rack])
   } by {

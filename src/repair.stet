@@ -48,7 +48,7 @@ fn cheapest_repair(problem: Problem) -> Repair? {
     paid: 0,
   }
 
-  proof limits.keeps_limits(problem)
+  proof cost_bounds.keeps_limits(problem)
   for item in 0..problem.item_count {
     invariant if problem.is_valid(problem.start) { repair.matching.holds(problem.start) }
     invariant repair.is_balanced(problem)

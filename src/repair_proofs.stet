@@ -278,6 +278,6 @@ proof fn any_placement_will_do(problem: Problem, slots: [Int]) {
   require none_pays_less(problem, too_much) or every charge in problem.move_charges { charge <= 0 }
   claim none_pays_less(problem, charges_of(problem, slots))
 
-  limits.keeps_limits(problem)
+  cost_bounds.keeps_limits(problem)
   first_charges_are_bounded(problem, slots, problem.item_count)
 }

@@ -375,7 +375,7 @@ proof fn prices_can_shift(
   require prices_are_right(problem, slot_of, prices)
   claim has_room_to_shift(prices, shift)
 
-  limits.keeps_limits(problem)
+  cost_bounds.keeps_limits(problem)
   prove every item in 0..problem.item_count, slot in 0..problem.slot_count {
     can_add(
       prices[item][slot],
@@ -383,12 +383,12 @@ proof fn prices_can_shift(
       shift.received[item] * shift.inward[slot],
     )
   } by {
-    spec reach = limits.reach(problem)
-    limits.price_is_bounded(problem, slot_of, item, slot, problem.item_count)
-    limits.products_are_bounded(problem, item, a, 0)
-    limits.products_are_bounded(problem, item, b, 0)
-    limits.products_are_bounded(problem, a, item, 0)
-    limits.products_are_bounded(problem, b, item, 0)
+    spec reach = cost_bounds.reach(problem)
+    cost_bounds.price_is_bounded(problem, slot_of, item, slot, problem.item_count)
+    cost_bounds.products_are_bounded(problem, item, a, 0)
+    cost_bounds.products_are_bounded(problem, item, b, 0)
+    cost_bounds.products_are_bounded(problem, a, item, 0)
+    cost_bounds.products_are_bounded(problem, b, item, 0)
     spec most_sent = max(traffic_between(problem, item, a), traffic_between(problem, item, b))
     spec most_received = max(traffic_between(problem, a, item), traffic_between(problem, b, item))
     product_is_bounded(shift.sent[item], shift.outward[slot], most_sent, reach)
@@ -436,24 +436,24 @@ proof fn saving_can_shift(
   spec saving = predicted_saving(problem, slot_of, item, other)
   claim can_correct(saving, shift, after, item, other)
 
-  spec reach = limits.reach(problem)
+  spec reach = cost_bounds.reach(problem)
   spec sent = shift.sent[item] - shift.sent[other]
   spec received = shift.received[item] - shift.received[other]
   spec outward = shift.outward[after[item]] - shift.outward[after[other]]
   spec inward = shift.inward[after[item]] - shift.inward[after[other]]
-  limits.keeps_limits(problem)
-  limits.nearby_traffic_is_bounded(problem, a, b, item, other)
+  cost_bounds.keeps_limits(problem)
+  cost_bounds.nearby_traffic_is_bounded(problem, a, b, item, other)
   prove reach <= max_cost and is_within(outward, 2 * reach) and is_within(inward, 2 * reach)
   product_is_bounded(sent, outward, max(sent, -sent), 2 * reach)
   product_is_bounded(received, inward, max(received, -received), 2 * reach)
   if (item == a or item == b) and (other == a or other == b) {
     spec (here, there) = (slot_of[item], slot_of[other])
-    spec both = limits.between(problem, item, other)
+    spec both = cost_bounds.between(problem, item, other)
     spec together = distance(problem, here, here) + distance(problem, there, there)
     spec detour = distance(problem, here, there) + distance(problem, there, here) - together
     prove max(sent, -sent) == both and max(received, -received) == both
     prove sent * outward == both * detour and received * inward == both * detour
-    limits.rest_of_saving_is_bounded(problem, slot_of, item, other)
+    cost_bounds.rest_of_saving_is_bounded(problem, slot_of, item, other)
     own_traffic_offsets_correction(
       traffic_between(problem, item, other),
       traffic_between(problem, other, item),
@@ -463,15 +463,15 @@ proof fn saving_can_shift(
       reach,
     )
   } else {
-    spec nearby = limits.between(problem, a, item)
-      + limits.between(problem, a, other)
-      + limits.between(problem, b, item)
-      + limits.between(problem, b, other)
+    spec nearby = cost_bounds.between(problem, a, item)
+      + cost_bounds.between(problem, a, other)
+      + cost_bounds.between(problem, b, item)
+      + cost_bounds.between(problem, b, other)
     spec moved = max(sent, -sent) + max(received, -received)
     prove moved <= moved * reach <= nearby * reach
     pricing.prediction_is_exact(problem, slot_of, item, other)
-    limits.cost_is_bounded(problem, slot_of)
-    limits.cost_is_bounded(problem, exchanged(slot_of, item, other))
+    cost_bounds.cost_is_bounded(problem, slot_of)
+    cost_bounds.cost_is_bounded(problem, exchanged(slot_of, item, other))
   }
 }
 

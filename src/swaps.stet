@@ -4,7 +4,7 @@
 // slots and have no traffic, so moving to an empty slot is a swap like any other.
 part swap_proofs
 
-import ./limits
+import ./cost_bounds
 import ./pricing { distance, exchanged, predicted_saving, price, traffic_between }
 import ./problem { BadPlacement, Problem, entry, max_cost }
 
@@ -143,7 +143,7 @@ pub fn SwapTable.swap(edit self, item: Int, slot: Int) fails BadPlacement {
   @occupant_of.swap(@slot_of[item], slot)
   @slot_of.swap(item, other)
   prove @slot_of == exchanged(before, item, other)
-  proof limits.cost_is_bounded(@problem, after)
+  proof cost_bounds.cost_is_bounded(@problem, after)
   @cost -= saving
   proof prices_can_shift(@problem, before, item, other, shift, @prices)
   shift_prices(edit @prices, shift)
@@ -197,7 +197,7 @@ fn prices_for(problem: Problem, slot_of: [Int]) -> List<List<Int>> {
   proved require has_a_slot_for_each(problem, slot_of)
   claim prices_are_right(problem, slot_of, result)
 
-  proof limits.keeps_limits(problem)
+  proof cost_bounds.keeps_limits(problem)
   var prices = prices_alone(problem)
   for partner in 0..problem.item_count {
     invariant every item in 0..problem.item_count {
@@ -214,9 +214,9 @@ fn prices_for(problem: Problem, slot_of: [Int]) -> List<List<Int>> {
         shift.received[item] * shift.inward[slot],
       )
     } by {
-      limits.price_is_bounded(problem, slot_of, item, slot, partner)
-      limits.products_are_bounded(problem, item, partner, shift.outward[slot])
-      limits.products_are_bounded(problem, partner, item, shift.inward[slot])
+      cost_bounds.price_is_bounded(problem, slot_of, item, slot, partner)
+      cost_bounds.products_are_bounded(problem, item, partner, shift.outward[slot])
+      cost_bounds.products_are_bounded(problem, partner, item, shift.inward[slot])
     }
 
     shift_prices(edit prices, shift)
@@ -287,9 +287,9 @@ fn saving_from_prices(
 
   here = slot_of[item]
   there = slot_of[occupant]
-  proof limits.keeps_limits(problem)
-  proof limits.price_is_bounded(problem, slot_of, item, here, problem.item_count)
-  proof limits.price_is_bounded(problem, slot_of, item, there, problem.item_count)
+  proof cost_bounds.keeps_limits(problem)
+  proof cost_bounds.price_is_bounded(problem, slot_of, item, here, problem.item_count)
+  proof cost_bounds.price_is_bounded(problem, slot_of, item, there, problem.item_count)
   item_saves = prices[item][here] - prices[item][there]
   if occupant >= problem.item_count {
     proof pricing.stand_in_is_free(problem, slot_of, occupant, here, problem.item_count)
@@ -297,14 +297,14 @@ fn saving_from_prices(
   }
 
   // Each price supposes that the other item stays put, so their own traffic needs correcting.
-  proof limits.price_is_bounded(problem, slot_of, occupant, here, problem.item_count)
-  proof limits.price_is_bounded(problem, slot_of, occupant, there, problem.item_count)
-  proof limits.nearby_traffic_is_bounded(problem, item, occupant, item, occupant)
+  proof cost_bounds.price_is_bounded(problem, slot_of, occupant, here, problem.item_count)
+  proof cost_bounds.price_is_bounded(problem, slot_of, occupant, there, problem.item_count)
+  proof cost_bounds.nearby_traffic_is_bounded(problem, item, occupant, item, occupant)
   distances = problem.distances
   apart = distances[here][there] + distances[there][here]
   together = distances[here][here] + distances[there][there]
   between = problem.traffic[item][occupant] + problem.traffic[occupant][item]
-  proof product_is_bounded(between, apart - together, between, 2 * limits.reach(problem))
+  proof product_is_bounded(between, apart - together, between, 2 * cost_bounds.reach(problem))
   item_saves + prices[occupant][there] - prices[occupant][here] - between * (apart - together)
 }
 
@@ -322,7 +322,7 @@ fn shift_for(problem: Problem, slot_of: [Int], a: Int, b: Int) -> Shift {
   claim is_shift_for(problem, slot_of, a, b, result)
   claim never panics
 
-  proof limits.keeps_limits(problem)
+  proof cost_bounds.keeps_limits(problem)
   count = problem.slot_count
   distances = problem.distances
   from = slot_of[a]
@@ -448,7 +448,7 @@ pub fn SwapTable.best_swap_where(self, accepts: pure fn(Swap) -> Bool) -> Swap? 
     if @offers(swap) and accepts(swap) { result is some(best) and swap.saving <= best.saving }
   } by {
     swap_is_exchange(self, swap.item, swap.slot)
-    limits.cost_is_bounded(@problem, @slots())
+    cost_bounds.cost_is_bounded(@problem, @slots())
   }
 
   var best: Swap? = none, to_beat = Int.min_value()

@@ -154,9 +154,10 @@ fn run_round<T: Table>(
   }
 }
 
-// Bans vary in length, which keeps the search from going around in a fixed circle. Most are short.
-pub fn ban_length(item_count: Int, edit rng: random.Rng) -> Int {
-  2 + rng.below(1 + rng.below(1 + rng.below(8 * item_count)))
+// Bans vary in length, which keeps the search from going around in a fixed circle. Most are short,
+// and the longest are in proportion to how many items may be on the move at once.
+pub fn ban_length(mover_count: Int, edit rng: random.Rng) -> Int {
+  2 + rng.below(1 + rng.below(1 + rng.below(8 * mover_count)))
 }
 
 // Most shakes are gentle, but a layout that's folded or twisted only comes right by starting over.

@@ -1,5 +1,5 @@
 // The algebra behind the tiles. Nothing here is compiled. The slot after the last one is nowhere.
-import ./limits { has_no_distance_over }
+import ./cost_bounds { has_no_distance_over }
 import ./pricing {
   alone, distance, exchanged, partial_price, predicted_saving, price, traffic_between,
 }

@@ -1,6 +1,6 @@
 // The arithmetic of a TileTable, which works on 16 occupants at a time, one in each lane of a
 // vector. Most values come in pairs, one for each direction of the traffic.
-import ./limits
+import ./cost_bounds
 import ./problem { Problem }
 import ./rows { Lane }
 
@@ -198,18 +198,21 @@ pub data Extent {
 }
 
 pub fn Extent.new(problem: Problem) -> Extent {
-  claim limits.has_no_distance_over(problem, result.distance)
+  claim cost_bounds.has_no_distance_over(problem, result.distance)
   claim every row in problem.traffic {
     every amount in row { amount <= result.traffic }
   }
 
   // Every real saving is within the extent, with room for an update that isn't finished.
-  claim limits.has_no_saving_over(problem, result.saving - 1 - 8 * result.traffic * result.distance)
+  claim cost_bounds.has_no_saving_over(
+    problem,
+    result.saving - 1 - 8 * result.traffic * result.distance,
+  )
 
   var totals = problem.traffic.map(row => row.sum()), traffic = 0
   for from, row in problem.traffic {
     invariant every item, total in totals {
-      total == problem.traffic[item].sum() + limits.received_by(problem, item, from)
+      total == problem.traffic[item].sum() + cost_bounds.received_by(problem, item, from)
     }
 
     for to, amount in row {
@@ -221,17 +224,17 @@ pub fn Extent.new(problem: Problem) -> Extent {
   distance = problem.distances.map(row => row.max() else 0).max() else 0
   charge = problem.move_charges.max() else 0
   heaviest = totals.max() else 0
-  proof limits.keeps_limits(problem)
+  proof cost_bounds.keeps_limits(problem)
   prove every item in 0..problem.item_count {
-    limits.weight(problem, item, problem.item_count) <= heaviest
+    cost_bounds.weight(problem, item, problem.item_count) <= heaviest
   } by {
-    limits.weight_is_sent_and_received(problem, item, problem.item_count)
+    cost_bounds.weight_is_sent_and_received(problem, item, problem.item_count)
   }
 
   // A saving comes from two items' traffic and charges. Before an update is finished, it may be off
   // by two products of twice an amount and twice a distance.
   weight = 2 * i128(heaviest) + 12 * i128(traffic)
   saving = weight * distance + 2 * i128(charge) + 1
-  proof limits.savings_are_bounded(problem, heaviest, distance, charge)
+  proof cost_bounds.savings_are_bounded(problem, heaviest, distance, charge)
   Extent { traffic, distance, saving }
 }

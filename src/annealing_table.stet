@@ -29,7 +29,7 @@ pub fn Site.try_new(problem: Problem) -> Site? {
   Site { problem, racks, slots_in, inward, partners }
 }
 
-pub type RackPrices {
+pub type AnnealingTable {
   site: read Site,
   slot_of: List<Int>,  // For each occupant, as in a SwapTable.
   occupant_of: List<Int>,  // For each slot.
@@ -38,7 +38,7 @@ pub type RackPrices {
   pub readonly saved: Int,  // By all the swaps so far.
 }
 
-pub fn RackPrices.new(site: Site, slots: [Int]) -> RackPrices {
+pub fn AnnealingTable.new(site: Site, slots: [Int]) -> AnnealingTable {
   proved require site.problem.is_valid(slots)
 
   problem = site.problem
@@ -57,15 +57,15 @@ pub fn RackPrices.new(site: Site, slots: [Int]) -> RackPrices {
   proof pigeonhole_in_range(slots, slot => slot, 0, problem.slot_count)
   (slot_of, occupant_of) = swaps.fill_empty_slots(slots, problem.slot_count)
   empty_slots = site.slots_in.map(all => all.filter(slot => occupant_of[slot] >= slots.size))
-  RackPrices { site, slot_of, occupant_of, prices, empty_slots, saved: 0 }
+  AnnealingTable { site, slot_of, occupant_of, prices, empty_slots, saved: 0 }
 }
 
-pub fn RackPrices.slots(self) -> [Int] { @slot_of[..@site.problem.item_count] }
+pub fn AnnealingTable.slots(self) -> [Int] { @slot_of[..@site.problem.item_count] }
 
-pub fn RackPrices.rack_of(self, item: Int) -> Int { @site.racks.rack_of[@slot_of[item]] }
+pub fn AnnealingTable.rack_of(self, item: Int) -> Int { @site.racks.rack_of[@slot_of[item]] }
 
 // An item's best permitted swap into any of some slots, which are all in one rack.
-pub fn RackPrices.best_swap(self, item: Int, slots: [Int]) -> Swap? {
+pub fn AnnealingTable.best_swap(self, item: Int, slots: [Int]) -> Swap? {
   problem = @site.problem
   (here, from, to) = (@slot_of[item], @rack_of(item), @site.racks.rack_of[slots[0]])
   (left, entered, detour) = (@prices[from][..], @prices[to][..], @site.racks.detour(from, to))
@@ -94,7 +94,7 @@ pub fn RackPrices.best_swap(self, item: Int, slots: [Int]) -> Swap? {
 }
 
 // Returns the swap that would undo this one. Adds about as many steps as it takes to work.
-pub fn RackPrices.make(edit self, swap: Swap, edit work: Int) -> Swap {
+pub fn AnnealingTable.make(edit self, swap: Swap, edit work: Int) -> Swap {
   (here, other) = (@slot_of[swap.item], @occupant_of[swap.slot])
   (from, to) = (@rack_of(swap.item), @rack_of(other))
   @occupant_of.swap(here, swap.slot)

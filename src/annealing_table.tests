@@ -11,7 +11,7 @@ test "each swap is the best that's permitted, saves what it says, and can be und
   problem = case.problem()
   start = matching.first_placement(problem) catch _ { return }
   site = Site.try_new(problem) else return
-  var table = RackPrices(site, start), rng = random.new(seed), work = 0
+  var table = AnnealingTable(site, start), rng = random.new(seed), work = 0
   for _ in 0..4 * start.size {
     before = copy table.slots()
     (item, slots) = (rng.below(start.size), site.slots_in[rng.below(site.racks.count)])
