@@ -5,6 +5,7 @@
 pub module
 
 import ./src/annealing
+import ./src/candidate { Candidate }
 import ./src/exact
 import ./src/homing
 import ./src/limited_tabu
@@ -195,7 +196,7 @@ spec fn is_worth_moving(problem: Problem, slots: [Int], min_saving: Int) -> Bool
 }
 
 fn solution_of(problem: Problem, found: exact.Outcome, options: Options) -> Solution {
-  proved require found.best.keeps_or_beats(problem, found.best.slots)
+  proved require found.best.is_right(problem)
   claim describes(result, problem, options.pair_count)
 
   spec saving = problem.true_cost(problem.start) - found.best.cost
@@ -210,7 +211,7 @@ fn solution_of(problem: Problem, found: exact.Outcome, options: Options) -> Solu
 
   // With no saving, the search has kept the start itself, and may have shown that it's optimal.
   if before is some(cost) and 0 < cost - best.cost < options.min_saving {
-    best = tabu.Candidate { slots: problem.start, cost }
+    best = Candidate { slots: problem.start, cost }
     is_optimal = false
   }
 
@@ -230,7 +231,7 @@ fn solution_of(problem: Problem, found: exact.Outcome, options: Options) -> Solu
 
 // Swapping goes first, since a good placement lets the exact search rule out more.
 fn search(problem: Problem, options: Options) -> exact.Outcome fails NoRoom {
-  claim if succeeds { result.best.keeps_or_beats(problem, result.best.slots) }
+  claim if succeeds { result.best.is_right(problem) }
   claim if fails no_room { no_room.is_right(problem) }
   claim if succeeds and result.is_complete and not survey.suits(problem) {
     exact.is_cheapest(problem, result.best.cost)
@@ -278,7 +279,7 @@ fn search_within(problem: Problem, max_moves: Int, options: Options) -> exact.Ou
   }
 
   claim if succeeds {
-    result.best.keeps_or_beats(problem, result.best.slots)
+    result.best.is_right(problem)
       and problem.true_moves(result.best.slots) <= max_moves
       and limited_tabu.is_settled(problem, result.best.slots, max_moves)
   }
@@ -324,10 +325,10 @@ fn search_within(problem: Problem, max_moves: Int, options: Options) -> exact.Ou
 
 // Takes back the moves that save nothing. That may let another swap save something, or make room
 // for one within the limit, so the two take turns.
-fn tidied(problem: Problem, found: tabu.Candidate, max_moves: Size?) -> tabu.Candidate {
-  proved require found.keeps_or_beats(problem, found.slots)
+fn tidied(problem: Problem, found: Candidate, max_moves: Size?) -> Candidate {
+  proved require found.is_right(problem)
   proved require is_settled_within(problem, found.slots, max_moves)
-  claim result.keeps_or_beats(problem, result.slots) and result.cost <= found.cost
+  claim result.is_right(problem) and result.cost <= found.cost
   claim if found.slots == problem.start { result.slots == problem.start }
   claim is_settled_within(problem, result.slots, max_moves)
   claim homing.has_no_needless_move(problem, result.slots)

@@ -6,9 +6,10 @@
 import parallel
 import random
 import ./annealing_table { AnnealingTable, Site }
+import ./candidate { Candidate }
 import ./problem { Problem }
 import ./swaps { Swap }
-import ./tabu { Candidate }
+import ./tabu
 
 const run_count = 4  // It's fixed, so that the number of cores can't change the solution.
 const temperature_count = 100
@@ -29,7 +30,7 @@ type Run {
 // Makes several runs of so much work each. It returns the start, unless the slots are in racks and
 // it finds something cheaper, which no single swap then improves.
 pub fn improve(problem: Problem, start: Candidate, work: Size, seed: Int) -> Candidate {
-  proved require start.keeps_or_beats(problem, start.slots)
+  proved require start.is_right(problem)
   claim result.keeps_or_beats(problem, start.slots)
 
   if work == 0 or start.cost == 0 { return start }

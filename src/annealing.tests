@@ -28,14 +28,14 @@ test "a close group moves as one, even when it's too cold for any loss" {
 
 test "it leaves a problem that isn't in racks alone" {
   problem = Problem(hidden_grid(3, 3, 1), grid(3, 3))
-  start = tabu.priced(problem, matching.first_placement(problem))
+  start = candidate.priced(problem, matching.first_placement(problem))
   expect improve(problem, start, 100_000, 0) == start
 }
 
 test "the result is the start, or else it's valid, cheaper and no swap improves it" (seed: Int) {
   case = case_in_racks(seed, 12)
   problem = case.problem()
-  start = tabu.priced(problem, matching.first_placement(problem) catch _ { return })
+  start = candidate.priced(problem, matching.first_placement(problem) catch _ { return })
   work = [1, 500, 10_000][seed.floor_mod(3)]
   best = improve(problem, start, work, seed)
   expect improve(problem, start, work, seed) == best

@@ -3,6 +3,7 @@
 part exact_proofs, limited_exact, limited_exact_proofs
 
 import ./assignment { Assignment, Bound, cost_at }
+import ./candidate { Candidate }
 import ./completions {
   Placement, completes, costs_at_least, has_spent, placed_price, sent_to, share, unplaced,
 }
@@ -11,7 +12,6 @@ import ./levels { Route }
 import ./problem { Problem, entry, has_no_negatives }
 import ./rearranging { is_in_order, paired }
 import ./survey { Survey }
-import ./tabu { Candidate }
 import ./twins { Twins }
 
 // If the search is complete, no valid placement costs less than best.
@@ -50,7 +50,7 @@ type Search {
 
 // Looks for the cheapest placement, if it's cheaper than best, in at most max_branches branches.
 pub fn search(problem: Problem, take best: Candidate, max_branches: Size) -> Outcome {
-  proved require problem.is_valid(best.slots), best.cost == problem.true_cost(best.slots)
+  proved require best.is_right(problem)
   claim result.best.keeps_or_beats(problem, (old best).slots)
 
   // What a survey rules out is only tested.
@@ -152,7 +152,7 @@ fn root(problem: Problem, route: Route?) -> Branch {
 // allow(may-not-terminate): each call places one more item.
 fn Search.explore(edit self, branch: Branch) {
   spec start = old @outcome.best.slots
-  proved require @outcome.best.keeps_or_beats(@problem, @outcome.best.slots)
+  proved require @outcome.best.is_right(@problem)
   claim identical(@problem, old @problem) and @outcome.best.keeps_or_beats(@problem, start)
   proved require @is_at(branch)
   claim @outcome.best.slots == start or completes(@problem, branch.placed, @outcome.best.slots)

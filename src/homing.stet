@@ -2,6 +2,7 @@
 //
 // Only one swap for each item could do that. So those are priced one by one, which is far quicker
 // than building a table of all swaps.
+import ./candidate { Candidate }
 import ./general_table { swap_is_move }
 import ./limited_tabu { swap_moves_two }
 import ./pricing { partial_price }
@@ -10,7 +11,6 @@ import ./rack_pricing { are_strangers }
 import ./rack_table { Partner, partners_are_right, partners_of }
 import ./scans
 import ./swaps { after_swap }
-import ./tabu { Candidate }
 import ./tabu_table { Seating }
 
 // Each permitted swap that would leave fewer items moved would also cost more.
@@ -25,8 +25,8 @@ pub spec fn has_no_needless_move(problem: Problem, slots: [Int]) -> Bool {
 
 // Makes swaps that leave fewer items moved, for as long as any of them costs nothing.
 pub fn bring_home(problem: Problem, start: Candidate) -> Candidate {
-  proved require start.keeps_or_beats(problem, start.slots)
-  claim result.keeps_or_beats(problem, result.slots) and result.cost <= start.cost
+  proved require start.is_right(problem)
+  claim result.is_right(problem) and result.cost <= start.cost
   claim problem.true_moves(result.slots) <= problem.true_moves(start.slots)
   claim if start.slots == problem.start { result.slots == problem.start }
   claim has_no_needless_move(problem, result.slots)

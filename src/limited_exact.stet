@@ -21,7 +21,7 @@ pub fn search_within(
   max_branches: Size,
 ) -> Outcome {
   proved require problem.start.size == problem.item_count, 0 <= max_moves <= problem.item_count
-  proved require problem.is_valid(best.slots), best.cost == problem.true_cost(best.slots)
+  proved require best.is_right(problem)
   proved require problem.true_moves(best.slots) <= max_moves
   claim result.best.keeps_or_beats(problem, (old best).slots)
   claim problem.true_moves(result.best.slots) <= max_moves
@@ -45,7 +45,7 @@ pub fn search_within(
 // allow(may-not-terminate): each call places one more item.
 fn Search.choose_stayers(edit self, groups: Twins, branch: Branch, first_row: Int, count: Int) {
   spec start = old @outcome.best.slots
-  proved require @outcome.best.keeps_or_beats(@problem, @outcome.best.slots)
+  proved require @outcome.best.is_right(@problem)
   proved require @is_choosing_at(branch), 0 <= first_row <= first_row + count <= branch.items.size
   proved require identical(groups.problem, @problem)
   claim identical(@problem, old @problem) and @outcome.best.keeps_or_beats(@problem, start)

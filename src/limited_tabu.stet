@@ -4,11 +4,12 @@
 // moves that it adds. The price rises while too many items have moved, and falls when no swap is
 // worth it. So the search keeps crossing the limit, and trades its poorest moves for better ones.
 import random
+import ./candidate { Candidate, priced }
 import ./cost_bounds
 import ./matching
 import ./problem { Problem, entry, max_cost }
 import ./swaps { Swap, SwapTable, after_swap }
-import ./tabu { Candidate }
+import ./tabu
 
 // The price changes by one part in this many. A quicker change hardly lets it settle.
 const price_steps = 16
@@ -40,7 +41,7 @@ pub fn improve(
   claim result.keeps_or_beats(problem, start) and problem.true_moves(result.slots) <= max_moves
   claim is_settled(problem, result.slots, max_moves)
 
-  var best = tabu.priced(problem, start), rng = random.new(seed), done = 0
+  var best = priced(problem, start), rng = random.new(seed), done = 0
   while done < swap_count {
     // A round may start over the limit, but only a placement within it is kept.
     invariant best.keeps_or_beats(problem, start) and problem.true_moves(best.slots) <= max_moves
@@ -67,8 +68,7 @@ fn run_round(
   edit rng: random.Rng,
 ) -> Int {
   proved require problem.start.size == problem.item_count
-  proved require best.keeps_or_beats(problem, best.slots),
-    problem.true_moves(best.slots) <= max_moves
+  proved require best.is_right(problem), problem.true_moves(best.slots) <= max_moves
   claim best.keeps_or_beats(problem, (old best).slots)
     and problem.true_moves(best.slots) <= max_moves
 

@@ -1,10 +1,10 @@
 // The tabu search in its plain form, on the proved SwapTable. The real one has to make the same
 // swaps, whichever table it uses.
 import random
+import ./candidate { Candidate }
 import ./matching
 import ./problem { Problem }
 import ./swaps { Swap, SwapTable }
-import ./tabu { Candidate }
 
 pub fn improve(problem: Problem, start: [Int], swap_count: Size, seed: Int) -> Candidate {
   var rng = random.new(seed)

@@ -1,6 +1,7 @@
 // Iterated tabu search. Each round keeps making the best swap, even at a loss, but may not undo a
 // recent one. The next round starts from a shaken copy of the best placement so far.
 import random
+import ./candidate { Candidate, priced }
 import ./general_table { GeneralTable }
 import ./matching
 import ./narrow { Narrow }
@@ -14,15 +15,6 @@ import ./width { Extent }
 
 // Building a round's table takes as long as one swap for each item, so a round makes many more.
 const round_swaps_per_item = 10
-
-pub data Candidate { slots: List<Int>, cost: Int }
-
-// The candidate is valid and has the right cost, and is either the start or cheaper than it.
-pub spec fn Candidate.keeps_or_beats(self, problem: Problem, start: [Int]) -> Bool {
-  problem.is_valid(@slots)
-    and @cost == problem.true_cost(@slots)
-    and (@slots == start or @cost < problem.true_cost(start))
-}
 
 // Searches from a valid placement for about swap_count swaps, and then for as long as each swap
 // gives a new best. So no single swap improves the result.
@@ -50,7 +42,7 @@ pub fn improve(problem: Problem, start: [Int], swap_count: Size, seed: Int) -> C
 
 // Checks what a search found on a table whose savings aren't proved.
 fn repriced(problem: Problem, start: Candidate, found: Candidate) -> Candidate {
-  proved require start.keeps_or_beats(problem, start.slots), problem.is_valid(found.slots)
+  proved require start.is_right(problem), problem.is_valid(found.slots)
   claim result.keeps_or_beats(problem, start.slots)
 
   if found.cost >= start.cost { return start }
@@ -66,14 +58,6 @@ pub fn head_start(problem: Problem, swap_count: Size) -> Size {
   swap_count / 4 / round_size * round_size
 }
 
-pub fn priced(problem: Problem, slots: [Int]) -> Candidate {
-  proved require problem.is_valid(slots)
-  claim result.slots == slots and result.cost == problem.true_cost(slots)
-
-  cost = problem.cost(slots) catch e { panic("the search keeps its placement valid: {e}") }
-  Candidate { slots, cost }
-}
-
 fn run_rounds<T: Table>(
   take table: T,
   problem: Problem,
@@ -82,7 +66,7 @@ fn run_rounds<T: Table>(
   seed: Int,
 ) -> Candidate {
   proved require identical(table.subject(), problem), table.is_ready()
-  proved require start.keeps_or_beats(problem, start.slots)
+  proved require start.is_right(problem)
   claim problem.is_valid(result.slots)
   claim if T.is_exact() { result.keeps_or_beats(problem, start.slots) }
 
@@ -112,7 +96,7 @@ fn run_round<T: Table>(
   edit rng: random.Rng,
 ) -> Candidate {
   proved require identical(table.subject(), problem), table.is_ready()
-  proved require start.keeps_or_beats(problem, start.slots)
+  proved require start.is_right(problem)
   claim identical(table.subject(), problem) and table.is_ready()
   claim problem.is_valid(result.slots)
   claim if T.is_exact() { result.keeps_or_beats(problem, start.slots) }
