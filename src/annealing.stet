@@ -6,7 +6,7 @@
 import parallel
 import random
 import ./annealing_table { AnnealingTable, Site }
-import ./candidate { Candidate }
+import ./candidate { Candidate, repriced }
 import ./problem { Problem }
 import ./swaps { Swap }
 import ./tabu
@@ -41,11 +41,9 @@ pub fn improve(problem: Problem, start: Candidate, work: Size, seed: Int) -> Can
     run.cool(start, work)
   })
 
-  best = ends.min_by(end => end.cost) else panic("there's at least one run")
-  if best.cost >= start.cost { return start }
-  cost = problem.cost(best.slots) catch e { panic("only permitted swaps are proposed: {e}") }
-  if cost != best.cost { panic("each swap saves what its table says") }
-  tabu.improve(problem, best.slots, 0, seed)
+  cheapest = ends.min_by(end => end.cost) else panic("there's at least one run")
+  best = repriced(problem, start, cheapest)
+  if best.cost < start.cost { tabu.improve(problem, best.slots, 0, seed) } else { best }
 }
 
 // Returns the cheapest of the start and the placements that each temperature ends at.

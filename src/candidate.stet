@@ -21,3 +21,15 @@ pub fn priced(problem: Problem, slots: [Int]) -> Candidate {
   cost = problem.cost(slots) catch e { panic("the search keeps its placement valid: {e}") }
   Candidate { slots, cost }
 }
+
+// Checks what a search found on a table whose savings aren't proved, and keeps the start unless
+// that's cheaper.
+pub fn repriced(problem: Problem, start: Candidate, found: Candidate) -> Candidate {
+  proved require start.is_right(problem)
+  claim result.keeps_or_beats(problem, start.slots)
+
+  if found.cost >= start.cost { return start }
+  cost = problem.cost(found.slots) catch e { panic("only permitted swaps are made: {e}") }
+  if cost != found.cost { panic("each swap saves what its table says") }
+  found
+}

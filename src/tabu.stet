@@ -1,7 +1,7 @@
 // Iterated tabu search. Each round keeps making the best swap, even at a loss, but may not undo a
 // recent one. The next round starts from a shaken copy of the best placement so far.
 import random
-import ./candidate { Candidate, priced }
+import ./candidate { Candidate, priced, repriced }
 import ./general_table { GeneralTable }
 import ./matching
 import ./narrow { Narrow }
@@ -38,17 +38,6 @@ pub fn improve(problem: Problem, start: [Int], swap_count: Size, seed: Int) -> C
   } else {
     run_rounds(GeneralTable(problem), problem, unchanged, swap_count, seed)
   }
-}
-
-// Checks what a search found on a table whose savings aren't proved.
-fn repriced(problem: Problem, start: Candidate, found: Candidate) -> Candidate {
-  proved require start.is_right(problem), problem.is_valid(found.slots)
-  claim result.keeps_or_beats(problem, start.slots)
-
-  if found.cost >= start.cost { return start }
-  checked = priced(problem, found.slots)
-  if checked.cost != found.cost { panic("each swap saves what its table says") }
-  checked
 }
 
 // About a quarter of a search, in whole rounds, so that it makes the same swaps as the whole one
