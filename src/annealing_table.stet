@@ -1,8 +1,8 @@
 // A placement in racks, with what each item's traffic would cost in each rack. Unlike the tabu
 // search's tables, it can't find the best of all swaps, and so a swap takes much less updating.
 import parallel
+import ./partners { Partner, partners_of }
 import ./problem { Problem }
-import ./rack_table { Partner, partners_of }
 import ./racks { Racks }
 import ./scans
 import ./swaps { Swap }

@@ -5,10 +5,9 @@
 import ./candidate { Candidate }
 import ./general_table { swap_is_move }
 import ./limited_tabu { swap_moves_two }
+import ./partners { Partner, are_strangers, partners_are_right, partners_of }
 import ./pricing { partial_price }
 import ./problem { Problem }
-import ./rack_pricing { are_strangers }
-import ./rack_table { Partner, partners_are_right, partners_of }
 import ./scans
 import ./swaps { after_swap }
 import ./tabu_table { Seating }

@@ -3,6 +3,7 @@
 // An item's price in a rack is what its traffic would cost in an empty slot there. Its gain is how
 // much less that is than it pays now.
 import ./cost_bounds { reach, weight }
+import ./partners { are_strangers }
 import ./pricing { distance, exchanged, partial_price, traffic_between }
 import ./problem { Problem, cell, entry, max_cost }
 import ./racks { Racks }
@@ -86,10 +87,6 @@ pub proof fn strangers_are_free(
   if from < to {
     strangers_are_free(problem, racks, slot_of, item, rack, from, to - 1)
   }
-}
-
-pub spec fn are_strangers(problem: Problem, a: Int, b: Int) -> Bool {
-  traffic_between(problem, a, b) == 0 and traffic_between(problem, b, a) == 0
 }
 
 pub proof fn stand_in_gains_nothing(

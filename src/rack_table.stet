@@ -9,17 +9,16 @@
 part rack_search, rack_table_proofs
 
 import masks
-import ./pricing { exchanged, traffic_between }
-import ./problem { Problem, cell, entry, leaving_charge, max_cost }
-import ./rack_pricing { are_strangers, gain_change, rack_price, true_gain }
+import ./partners { Partner, are_strangers, partners_are_right, partners_of }
+import ./pricing { exchanged }
+import ./problem { Problem, entry, leaving_charge, max_cost }
+import ./rack_pricing { gain_change, rack_price, true_gain }
 import ./racks { Racks }
 import ./scans
 import ./tabu_table { Bans, Move, Seating, Table, may_use }
 
 // Added to the gain in a forbidden rack. That puts it below any real one, and two still fit an Int.
 const blocked = -4_500_000_000_000_000_000
-
-pub data Partner { item: Int, sent: Int, received: Int }  // What it sends and receives.
 
 pub type RackTable {
   problem: read Problem,
@@ -124,39 +123,6 @@ fn RackTable.try_new(problem: Problem, receivers: [List<u32>], most_racks: Size)
       largest_rack: sizes.max() else 0,
     },
   }
-}
-
-pub fn partners_of(problem: Problem, receivers: [List<u32>]) -> List<List<Partner>> {
-  proved require scans.are_busy_cells(receivers, problem.traffic)
-  claim partners_are_right(problem, result)
-
-  var partners = List.filled(problem.item_count, List<Partner>())
-  for from, row in problem.traffic {
-    invariant has_links(problem, partners, from, 0)
-
-    spec var seen = 0
-    for at, to in receivers[from] {
-      invariant seen == if at == 0 { 0 } else { receivers[from][at - 1] + 1 }
-      invariant has_links(problem, partners, from, seen)
-
-      proof passes_quiet_cells(problem, partners, from, seen, to)
-      spec seen = to + 1
-      back = problem.traffic[to][from]
-      if to <= from and back != 0 { continue }
-      partners[from].push(Partner { item: to, sent: back, received: row[to] })
-      partners[to].push(Partner { item: from, sent: row[to], received: back })
-    }
-  }
-
-  spec unsorted = partners
-  for item, edit list in partners {
-    invariant every done in 0..item { lists_partners(problem, done, partners[done]) }
-    invariant every later in item..partners.size { identical(partners[later], unsorted[later]) }
-
-    list.sort_by(partner => partner.item)
-  }
-
-  partners
 }
 
 pub RackTable is Table {

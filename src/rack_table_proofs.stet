@@ -1,29 +1,6 @@
-// What a RackTable's partners, members and gains hold. Its ceilings and bans only decide which swap
-// is offered, so nothing is proved about them. Nothing here is compiled.
+// What a RackTable's members and gains hold. Its ceilings and bans only decide which swap is
+// offered, so nothing is proved about them. Nothing here is compiled.
 part of rack_table
-
-// The list has each item that has traffic with this one, in order.
-spec fn lists_partners(problem: Problem, item: Int, list: [Partner]) -> Bool {
-  (every partner in list { is_partner(problem, item, partner) })
-    and (every j in 0..list.size {
-      every i in 0..j { list[i].item < list[j].item }
-    })
-    and every other in 0..problem.item_count {
-      are_strangers(problem, item, other) or any partner in list { partner.item == other }
-    }
-}
-
-spec fn is_partner(problem: Problem, item: Int, partner: Partner) -> Bool {
-  0 <= partner.item < problem.item_count
-    and partner.item != item
-    and partner.sent == traffic_between(problem, partner.item, item)
-    and partner.received == traffic_between(problem, item, partner.item)
-}
-
-pub spec fn partners_are_right(problem: Problem, partners: [List<Partner>]) -> Bool {
-  partners.size == problem.item_count
-    and every item, list in partners { lists_partners(problem, item, list) }
-}
 
 // Each rack lists those of the first count occupants that are in it, in order.
 spec fn members_are_right(members: [List<Int>], rack_of: [Int], count: Int) -> Bool {
@@ -126,41 +103,6 @@ proof fn high_gain_is_permitted(table: RackTable, slot_of: [Int], occupant: Int,
   } else {
     rack_pricing.stand_in_gains_nothing(table.problem, table.racks, slot_of, occupant, rack)
   }
-}
-
-// Whether the scan of the traffic has linked two items by the time that it reaches a cell.
-spec fn is_linked(problem: Problem, a: Int, b: Int, from: Int, to: Int) -> Bool {
-  (low, high) = (min(a, b), max(a, b))
-  if traffic_between(problem, low, high) != 0 {
-    low < from or (low == from and high < to)
-  } else {
-    traffic_between(problem, high, low) != 0 and (high < from or (high == from and low < to))
-  }
-}
-
-spec fn has_links(problem: Problem, partners: [List<Partner>], from: Int, to: Int) -> Bool {
-  partners.size == problem.item_count and every item, list in partners {
-    list.all_distinct(partner => partner.item)
-      and (every partner in list {
-        is_partner(problem, item, partner) and is_linked(problem, item, partner.item, from, to)
-      })
-      and every other in 0..problem.item_count {
-        not is_linked(problem, item, other, from, to)
-          or any partner in list { partner.item == other }
-      }
-  }
-}
-
-proof fn passes_quiet_cells(
-  problem: Problem,
-  partners: [List<Partner>],
-  from: Int,
-  seen: Int,
-  end: Int,
-) {
-  require has_links(problem, partners, from, seen), seen <= end
-  require every quiet in seen..end { cell(problem.traffic, from, quiet) == 0 }
-  claim has_links(problem, partners, from, end)
 }
 
 proof fn stand_ins_hold_nothing(problem: Problem, racks: Racks, slot_of: [Int]) {
