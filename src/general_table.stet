@@ -2,8 +2,9 @@
 // bans.
 import ./pricing { exchanged }
 import ./problem { Problem }
-import ./swaps { Swap, SwapTable, after_swap }
-import ./tabu_table { Bans, Move, Seating, Table }
+import ./seating { Seating, swap_is_move }
+import ./swaps { Swap, SwapTable }
+import ./tabu_table { Bans, Move, Table }
 
 pub type GeneralTable {
   problem: read Problem,
@@ -60,18 +61,4 @@ fn is_banned(seating: Seating, banned_until: [List<Int>], swap: Swap, step: Int)
   if step >= banned_until[swap.item][swap.slot] { return false }
   other = seating.occupant_of[swap.slot]
   other >= banned_until.size or step < banned_until[other][seating.slot_of[swap.item]]
-}
-
-pub proof fn swap_is_move(problem: Problem, seating: Seating, item: Int, other: Int) {
-  require seating.is_valid(problem), 0 <= item < problem.item_count, 0 <= other < problem.slot_count
-
-  spec before = seating.slot_of[..problem.item_count]
-  spec after = after_swap(before, item, seating.slot_of[other])
-  spec seated = exchanged(seating.slot_of, item, other)
-  claim after == seated[..problem.item_count]
-  claim problem.true_cost(before) == problem.true_cost(seating.slot_of)
-  claim problem.true_cost(after) == problem.true_cost(seated)
-
-  pricing.only_items_count(problem, seating.slot_of)
-  pricing.only_items_count(problem, seated)  // Nor do the stand-ins count after the swap.
 }

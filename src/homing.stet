@@ -3,14 +3,12 @@
 // Only one swap for each item could do that. So those are priced one by one, which is far quicker
 // than building a table of all swaps.
 import ./candidate { Candidate }
-import ./general_table { swap_is_move }
-import ./limited_tabu { swap_moves_two }
 import ./partners { Partner, are_strangers, partners_are_right, partners_of }
 import ./pricing { partial_price }
 import ./problem { Problem }
 import ./scans
-import ./swaps { after_swap }
-import ./tabu_table { Seating }
+import ./seating { Seating, swap_is_move }
+import ./swaps { after_swap, swap_moves_two }
 
 // Each permitted swap that would leave fewer items moved would also cost more.
 pub spec fn has_no_needless_move(problem: Problem, slots: [Int]) -> Bool {

@@ -7,8 +7,8 @@ import random
 import ./candidate { Candidate, priced }
 import ./cost_bounds
 import ./matching
-import ./problem { Problem, entry, max_cost }
-import ./swaps { Swap, SwapTable, after_swap }
+import ./problem { Problem, max_cost }
+import ./swaps { Swap, SwapTable, after_swap, swap_moves_two }
 import ./tabu
 
 // The price changes by one part in this many. A quicker change hardly lets it settle.
@@ -219,34 +219,4 @@ fn added_moves(table: SwapTable, swap: Swap) -> Int {
   proof swap_moves_two(problem, table.slots(), swap.item, swap.slot, occupant else -1, homes.size)
   other = occupant else return added
   added + Int(homes[other] == swap.slot) - Int(homes[other] == from)
-}
-
-// Of the first count items, only the two that swap can leave home or come back.
-pub proof fn swap_moves_two(
-  problem: Problem,
-  slots: [Int],
-  item: Int,
-  slot: Int,
-  other: Int,
-  count: Int,
-) {
-  require 0 <= item < slots.size, 0 <= count <= slots.size
-  require every each, there in slots { (there == slot) == (each == other) }
-
-  spec homes = problem.start
-  spec after = after_swap(slots, item, slot)
-  claim range_list(0, count).count(each => entry(after, each) != entry(homes, each))
-      - range_list(0, count).count(each => entry(slots, each) != entry(homes, each))
-    == (if item < count {
-      Int(entry(homes, item) == slots[item]) - Int(entry(homes, item) == slot)
-    } else {
-      0
-    })
-      + if 0 <= other < count {
-        Int(entry(homes, other) == slot) - Int(entry(homes, other) == slots[item])
-      } else {
-        0
-      }
-
-  if count > 0 { swap_moves_two(problem, slots, item, slot, other, count - 1) }
 }

@@ -15,7 +15,8 @@ import ./problem { Problem, entry, leaving_charge, max_cost }
 import ./rack_pricing { gain_change, rack_price, true_gain }
 import ./racks { Racks }
 import ./scans
-import ./tabu_table { Bans, Move, Seating, Table, may_use }
+import ./seating { Seating }
+import ./tabu_table { Bans, Move, Table, may_use }
 
 // Added to the gain in a forbidden rack. That puts it below any real one, and two still fit an Int.
 const blocked = -4_500_000_000_000_000_000

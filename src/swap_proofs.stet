@@ -496,3 +496,33 @@ proof fn savings_can_shift(
     saving_can_shift(problem, slot_of, a, b, shift, item, occupant)
   }
 }
+
+// Of the first count items, only the two that swap can leave home or come back.
+pub proof fn swap_moves_two(
+  problem: Problem,
+  slots: [Int],
+  item: Int,
+  slot: Int,
+  other: Int,
+  count: Int,
+) {
+  require 0 <= item < slots.size, 0 <= count <= slots.size
+  require every each, there in slots { (there == slot) == (each == other) }
+
+  spec homes = problem.start
+  spec after = after_swap(slots, item, slot)
+  claim range_list(0, count).count(each => entry(after, each) != entry(homes, each))
+      - range_list(0, count).count(each => entry(slots, each) != entry(homes, each))
+    == (if item < count {
+      Int(entry(homes, item) == slots[item]) - Int(entry(homes, item) == slot)
+    } else {
+      0
+    })
+      + if 0 <= other < count {
+        Int(entry(homes, other) == slot) - Int(entry(homes, other) == slots[item])
+      } else {
+        0
+      }
+
+  if count > 0 { swap_moves_two(problem, slots, item, slot, other, count - 1) }
+}

@@ -8,7 +8,8 @@ import ./narrow { Narrow }
 import ./pricing
 import ./problem { Problem }
 import ./rack_table { RackTable }
-import ./tabu_table { Bans, Seating, Table }
+import ./seating { Seating }
+import ./tabu_table { Bans, Table }
 import ./tile_table { TileTable }
 import ./wide { Wide }
 import ./width { Extent }

@@ -2,38 +2,7 @@
 // own kind of problem, and they all offer the same swaps.
 import ./pricing { exchanged }
 import ./problem { Problem }
-import ./swaps
-
-// Each slot has an occupant, as in a SwapTable: the items come first, and the rest stand in the
-// empty slots.
-pub data Seating { slot_of: List<Int>, occupant_of: List<Int> }
-
-// The two lists agree, and no item is in a forbidden slot.
-pub spec fn Seating.is_valid(self, problem: Problem) -> Bool {
-  problem.item_count <= problem.slot_count
-    and swaps.are_inverses(@slot_of, @occupant_of, problem.slot_count)
-    and every item in 0..problem.item_count { problem.is_permitted[item][@slot_of[item]] }
-}
-
-pub fn Seating.new(problem: Problem, slots: [Int]) -> Seating {
-  proved require problem.is_valid(slots)
-  claim result.is_valid(problem) and result.slot_of[..slots.size] == slots
-
-  proof pigeonhole_in_range(slots, slot => slot, 0, problem.slot_count)
-  (slot_of, occupant_of) = swaps.fill_empty_slots(slots, problem.slot_count)
-  Seating { slot_of, occupant_of }
-}
-
-pub fn Seating.swap(edit self, item: Int, other: Int) {
-  proved require swaps.are_inverses(@slot_of, @occupant_of, @slot_of.size)
-  proved require 0 <= item < other < @slot_of.size
-  claim swaps.are_inverses(@slot_of, @occupant_of, @slot_of.size)
-  claim @slot_of == exchanged(old @slot_of, item, other)
-  claim exchanged(@slot_of, item, other) == old @slot_of
-
-  @occupant_of.swap(@slot_of[item], @slot_of[other])
-  @slot_of.swap(item, other)
-}
+import ./seating { Seating }
 
 // A swap of an item with an occupant that has a higher number.
 pub data Move { item: Int, other: Int, saving: Int }

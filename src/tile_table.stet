@@ -14,7 +14,8 @@ import ./comparison { Comparison, are_blocks_of }
 import ./pricing { exchanged, predicted_saving, price }
 import ./problem { Problem, entry }
 import ./rows { higher, higher_where, highest }
-import ./tabu_table { Bans, Move, Seating, Table, may_swap }
+import ./seating { Seating }
+import ./tabu_table { Bans, Move, Table, may_swap }
 import ./tile_pricing { are_gaps, extra_flows, length_of, line, sum_of }
 import ./width { Ways, Width, ways }
 
