@@ -5,6 +5,7 @@ import ./partners { Partner, partners_of }
 import ./problem { Problem }
 import ./racks { Racks }
 import ./scans
+import ./seating { Seating }
 import ./swaps { Swap }
 
 // What stays the same for a whole search.
@@ -31,12 +32,12 @@ pub fn Site.try_new(problem: Problem) -> Site? {
 
 pub type AnnealingTable {
   site: read Site,
-  slot_of: List<Int>,  // For each occupant, as in a SwapTable.
-  occupant_of: List<Int>,  // For each slot.
+  seating: Seating,
   prices: List<List<Int>>,  // prices[rack][item] supposes that nothing else moves.
   pub readonly empty_slots: List<List<Int>>,  // For each rack.
   pub readonly saved: Int,  // By all the swaps so far.
 }
+  claim swaps.are_inverses(@seating.slot_of, @seating.occupant_of, @seating.slot_of.size)
 
 pub fn AnnealingTable.new(site: Site, slots: [Int]) -> AnnealingTable {
   proved require site.problem.is_valid(slots)
@@ -54,25 +55,27 @@ pub fn AnnealingTable.new(site: Site, slots: [Int]) -> AnnealingTable {
     })
   })
 
-  proof pigeonhole_in_range(slots, slot => slot, 0, problem.slot_count)
-  (slot_of, occupant_of) = swaps.fill_empty_slots(slots, problem.slot_count)
-  empty_slots = site.slots_in.map(all => all.filter(slot => occupant_of[slot] >= slots.size))
-  AnnealingTable { site, slot_of, occupant_of, prices, empty_slots, saved: 0 }
+  seating = Seating(problem, slots)
+  empty_slots =
+    site.slots_in.map(all => all.filter(slot => seating.occupant_of[slot] >= slots.size))
+  AnnealingTable { site, seating, prices, empty_slots, saved: 0 }
 }
 
-pub fn AnnealingTable.slots(self) -> [Int] { @slot_of[..@site.problem.item_count] }
+pub fn AnnealingTable.slots(self) -> [Int] { @seating.slot_of[..@site.problem.item_count] }
 
-pub fn AnnealingTable.rack_of(self, item: Int) -> Int { @site.racks.rack_of[@slot_of[item]] }
+pub fn AnnealingTable.rack_of(self, item: Int) -> Int {
+  @site.racks.rack_of[@seating.slot_of[item]]
+}
 
 // An item's best permitted swap into any of some slots, which are all in one rack.
 pub fn AnnealingTable.best_swap(self, item: Int, slots: [Int]) -> Swap? {
   problem = @site.problem
-  (here, from, to) = (@slot_of[item], @rack_of(item), @site.racks.rack_of[slots[0]])
+  (here, from, to) = (@seating.slot_of[item], @rack_of(item), @site.racks.rack_of[slots[0]])
   (left, entered, detour) = (@prices[from][..], @prices[to][..], @site.racks.detour(from, to))
   gain = left[item] - entered[item] + problem.move_charge(item, here)
   var best: Swap? = none, to_beat = Int.min_value()
   for slot in slots {
-    other = @occupant_of[slot]
+    other = @seating.occupant_of[slot]
     var saving = gain - problem.move_charge(item, slot)
     if other < problem.item_count {
       saving += entered[other]
@@ -95,10 +98,9 @@ pub fn AnnealingTable.best_swap(self, item: Int, slots: [Int]) -> Swap? {
 
 // Returns the swap that would undo this one. Adds about as many steps as it takes to work.
 pub fn AnnealingTable.make(edit self, swap: Swap, edit work: Int) -> Swap {
-  (here, other) = (@slot_of[swap.item], @occupant_of[swap.slot])
+  (here, other) = (@seating.slot_of[swap.item], @seating.occupant_of[swap.slot])
   (from, to) = (@rack_of(swap.item), @rack_of(other))
-  @occupant_of.swap(here, swap.slot)
-  @slot_of.swap(swap.item, other)
+  @seating.swap(swap.item, other)
   @saved += swap.saving
   if @empty_slots[to].find(swap.slot) is some(at) {
     _ = @empty_slots[to].swap_remove(at)

@@ -42,8 +42,7 @@ pub fn bring_home(problem: Problem, start: Candidate) -> Candidate {
         or every done in 0..item { not may_go_home(problem, seating.slot_of[..count], done) }
 
       saving = saving_at_home(problem, partners, seating, item) else continue
-      other = seating.occupant_of[home]
-      seating.swap(min(item, other), max(item, other))
+      seating.swap(item, seating.occupant_of[home])
       (cost, has_changed) = (cost - saving, true)
     }
 

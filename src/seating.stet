@@ -24,7 +24,7 @@ pub fn Seating.new(problem: Problem, slots: [Int]) -> Seating {
 
 pub fn Seating.swap(edit self, item: Int, other: Int) {
   proved require swaps.are_inverses(@slot_of, @occupant_of, @slot_of.size)
-  proved require 0 <= item < other < @slot_of.size
+  proved require 0 <= item < @slot_of.size, 0 <= other < @slot_of.size
   claim swaps.are_inverses(@slot_of, @occupant_of, @slot_of.size)
   claim @slot_of == exchanged(old @slot_of, item, other)
   claim exchanged(@slot_of, item, other) == old @slot_of
