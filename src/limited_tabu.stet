@@ -8,6 +8,7 @@ import ./candidate { Candidate, priced }
 import ./cost_bounds
 import ./matching
 import ./problem { Problem, max_cost }
+import ./swap_bans { SwapBans }
 import ./swaps { Swap, SwapTable, after_swap, swap_moves_two }
 import ./tabu
 
@@ -76,7 +77,7 @@ fn run_round(
     panic("a round starts from a valid placement: {e}")
   }
 
-  var banned_until = List.filled(problem.item_count, List.filled(problem.slot_count, 0))
+  var bans = SwapBans(problem)
   var price = max(table.best_swap()?.saving else 0, 0) / 2
   var step = 0
   loop {
@@ -91,27 +92,20 @@ fn run_round(
     // A swap that gives a new best is always allowed.
     swap = best_at_price(table, price, swap => {
       (table.cost - swap.saving < best.cost and added_moves(table, swap) <= spare)
-        or not is_banned(table, banned_until, swap, step)
+        or not bans.is_banned(table, swap, step)
     }) else return step
 
     added = added_moves(table, swap)
     if added <= spare and swap.saving <= price * added { price -= price.ceil_div(price_steps) }
     from = table.slots()[swap.item]
-    banned_until[swap.item][from] = step + tabu.ban_length(max_moves + 1, edit rng)
+    bans.until[swap.item][from] = step + tabu.ban_length(max_moves + 1, edit rng)
     if table.item_in(swap.slot) is some(other) {
-      banned_until[other][swap.slot] = step + tabu.ban_length(max_moves + 1, edit rng)
+      bans.until[other][swap.slot] = step + tabu.ban_length(max_moves + 1, edit rng)
     }
 
     table.swap(swap.item, swap.slot) catch e { panic("the table offers only permitted swaps: {e}") }
     step += 1
   }
-}
-
-// A swap is banned while each item in it would go back to a slot that it has just left.
-fn is_banned(table: SwapTable, banned_until: [List<Int>], swap: Swap, step: Int) -> Bool {
-  if step >= banned_until[swap.item][swap.slot] { return false }
-  other = table.item_in(swap.slot) else return true
-  step < banned_until[other][table.slots()[swap.item]]
 }
 
 // The permitted swap that passes a test, and saves most after paying for the moves that it adds.
