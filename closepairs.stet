@@ -264,10 +264,7 @@ fn search(problem: Problem, options: Options) -> exact.Outcome fails NoRoom {
   if outcome.is_complete or outcome.best.cost == good.cost { return outcome }
 
   // The exact search found something better and then gave up, so a swap may still improve that.
-  exact.Outcome {
-    best: tabu.improve(problem, outcome.best.slots, 0, options.seed),
-    is_complete: false,
-  }
+  exact.Outcome { best: tabu.make_last_swaps(problem, outcome.best.slots), is_complete: false }
 }
 
 fn search_within(problem: Problem, max_moves: Int, options: Options) -> exact.Outcome
@@ -310,7 +307,7 @@ fn search_within(problem: Problem, max_moves: Int, options: Options) -> exact.Ou
   annealed = annealing.improve(problem, usual, annealing_work(problem, options.swaps), options.seed)
   free = tidied(problem, annealed, none)
   if free.cost < good.cost and moved_items(problem.start, free.slots).size <= max_moves {
-    good = limited_tabu.improve(problem, free.slots, max_moves, 0, options.seed)
+    good = limited_tabu.make_last_swaps(problem, free.slots, max_moves)
   }
 
   outcome = exact.search_within(problem, good, max_moves, branches)
@@ -318,7 +315,7 @@ fn search_within(problem: Problem, max_moves: Int, options: Options) -> exact.Ou
 
   // The exact search found something better and then gave up, so a swap may still improve that.
   exact.Outcome {
-    best: limited_tabu.improve(problem, outcome.best.slots, max_moves, 0, options.seed),
+    best: limited_tabu.make_last_swaps(problem, outcome.best.slots, max_moves),
     is_complete: false,
   }
 }
@@ -338,9 +335,9 @@ fn tidied(problem: Problem, found: Candidate, max_moves: Size?) -> Candidate {
     slots = homing.bring_home(problem, best).slots
     if slots == best.slots { return best }
     best = if max_moves is some(most) {
-      limited_tabu.improve(problem, slots, most, swap_count: 0, seed: 0)
+      limited_tabu.make_last_swaps(problem, slots, most)
     } else {
-      tabu.improve(problem, slots, swap_count: 0, seed: 0)
+      tabu.make_last_swaps(problem, slots)
     }
   }
 }

@@ -43,7 +43,7 @@ pub fn improve(problem: Problem, start: Candidate, work: Size, seed: Int) -> Can
 
   cheapest = ends.min_by(end => end.cost) else panic("there's at least one run")
   best = repriced(problem, start, cheapest)
-  if best.cost < start.cost { tabu.improve(problem, best.slots, 0, seed) } else { best }
+  if best.cost < start.cost { tabu.make_last_swaps(problem, best.slots) } else { best }
 }
 
 // Returns the cheapest of the start and the placements that each temperature ends at.

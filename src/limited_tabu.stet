@@ -55,7 +55,7 @@ pub fn improve(
     done += max(made, problem.item_count + 1)  // Even a short round has to build its table.
   }
 
-  descend(problem, best.slots, max_moves)
+  make_last_swaps(problem, best.slots, max_moves)
 }
 
 // Replaces the best with any cheaper placement within the limit that it passes through. Returns how
@@ -150,7 +150,7 @@ simd fn highest_after(savings: [Int], tolls: [Int]) -> Int {
 }
 
 // Makes the best swap that stays within the limit, for as long as that saves anything.
-fn descend(problem: Problem, start: [Int], max_moves: Int) -> Candidate {
+pub fn make_last_swaps(problem: Problem, start: [Int], max_moves: Int) -> Candidate {
   proved require problem.start.size == problem.item_count
   proved require problem.is_valid(start), problem.true_moves(start) <= max_moves
   claim result.keeps_or_beats(problem, start) and problem.true_moves(result.slots) <= max_moves

@@ -41,6 +41,15 @@ pub fn improve(problem: Problem, start: [Int], swap_count: Size, seed: Int) -> C
   }
 }
 
+// Makes the best swap, for as long as that saves anything.
+pub fn make_last_swaps(problem: Problem, start: [Int]) -> Candidate {
+  proved require problem.is_valid(start)
+  claim result.keeps_or_beats(problem, start)
+
+  // Each of these swaps gives a new best, which no ban stops. So the seed makes no difference.
+  improve(problem, start, swap_count: 0, seed: 0)
+}
+
 // About a quarter of a search, in whole rounds, so that it makes the same swaps as the whole one
 // begins with.
 pub fn head_start(problem: Problem, swap_count: Size) -> Size {

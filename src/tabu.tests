@@ -39,6 +39,12 @@ test "the whole search gives the plain one's answer" (seed: Int) {
     == plain_tabu.improve(problem, start, swap_count, seed)
 }
 
+test "so do the last swaps, whatever the plain one's seed" (seed: Int) {
+  problem = random_case(seed, 12).problem()
+  start = matching.first_placement(problem) catch _ { return }
+  expect make_last_swaps(problem, start) == plain_tabu.improve(problem, start, 0, seed)
+}
+
 test "so does a search in racks, with charges and a closed rack" {
   var rng = random.new(each(1, 2, 3))
   var case = Case { traffic: no_traffic(60), distances: racks(4, 16) }
