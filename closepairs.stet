@@ -5,6 +5,7 @@
 pub module
 
 import ./src/annealing
+import ./src/budgets
 import ./src/candidate { Candidate }
 import ./src/exact
 import ./src/homing
@@ -12,7 +13,6 @@ import ./src/limited_tabu
 import ./src/matching
 import ./src/pairs
 import ./src/problem as problems
-import ./src/scans
 import ./src/steps
 import ./src/survey
 import ./src/swaps
@@ -246,8 +246,8 @@ fn search(problem: Problem, options: Options) -> exact.Outcome fails NoRoom {
   }
 
   first = matching.first_placement(problem)
-  swap_count = options.swaps else default_swaps(problem)
-  branches = options.branches else default_branches(problem)
+  swap_count = options.swaps else budgets.default_swaps(problem)
+  branches = options.branches else budgets.default_branches(problem)
 
   // A small problem's best placement usually turns up early, and then no more swaps can change it.
   head_start = tabu.head_start(problem, swap_count)
@@ -259,7 +259,12 @@ fn search(problem: Problem, options: Options) -> exact.Outcome fails NoRoom {
   }
 
   swapped = tabu.improve(problem, first, swap_count, options.seed)
-  good = annealing.improve(problem, swapped, annealing_work(problem, options.swaps), options.seed)
+  good = annealing.improve(
+    problem,
+    swapped,
+    budgets.annealing_work(problem, options.swaps),
+    options.seed,
+  )
   outcome = exact.search(problem, good, branches)
   if outcome.is_complete or outcome.best.cost == good.cost { return outcome }
 
@@ -294,8 +299,8 @@ fn search_within(problem: Problem, max_moves: Int, options: Options) -> exact.Ou
   }
 
   var first = matching.first_placement_within(problem, max_moves)
-  swap_count = options.swaps else default_swaps(problem)
-  branches = options.branches else default_branches_within(problem)
+  swap_count = options.swaps else budgets.default_swaps(problem)
+  branches = options.branches else budgets.default_branches_within(problem)
 
   // If the usual search happens to fit, the limit shouldn't make the solution any worse.
   usual = tabu.improve(problem, first, swap_count, options.seed)
@@ -304,7 +309,8 @@ fn search_within(problem: Problem, max_moves: Int, options: Options) -> exact.Ou
   var good = limited_tabu.improve(problem, first, max_moves, swap_count, options.seed)
 
   // The same goes for what solve would go on to make of it.
-  annealed = annealing.improve(problem, usual, annealing_work(problem, options.swaps), options.seed)
+  annealed =
+    annealing.improve(problem, usual, budgets.annealing_work(problem, options.swaps), options.seed)
   free = tidied(problem, annealed, none)
   if free.cost < good.cost and moved_items(problem.start, free.slots).size <= max_moves {
     good = limited_tabu.make_last_swaps(problem, free.slots, max_moves)
@@ -346,49 +352,6 @@ fn tidied(problem: Problem, found: Candidate, max_moves: Size?) -> Candidate {
 spec fn is_settled_within(problem: Problem, slots: [Int], max_moves: Size?) -> Bool {
   most = max_moves else return true
   problem.true_moves(slots) <= most and limited_tabu.is_settled(problem, slots, most)
-}
-
-// Plenty for a small problem, and a fixed amount of work for a large one. That's counted as if a
-// swap read the whole table quickly, and updated a row of it for each partner of the two items.
-fn default_swaps(problem: Problem) -> Size {
-  items = problem.item_count
-  if items == 0 { return 0 }
-  busy_pairs = scans.for_each_row(items, item => scans.count_busy(problem.traffic[item])).sum()
-  rows_per_swap = 20 + items / 10 + min(4 * busy_pairs / items, items)
-  min(100 * items * items, 600_000_000 / (rows_per_swap * max(problem.slot_count, 1)))
-}
-
-// Plenty for a small problem, and about a second's worth for a large one. Asking for fewer swaps
-// than usual cuts it by the same share.
-fn annealing_work(problem: Problem, swap_count: Size?) -> Size {
-  full = min(10_000 * problem.item_count.pow(2), 250_000_000)
-  asked = swap_count else return full
-  usual = default_swaps(problem)
-  if asked >= usual { full } else { full * asked / usual }
-}
-
-// A branch takes about (items + 3)² × slots steps, and a core makes a few billion in a second.
-spec fn takes_only_seconds(problem: Problem, branches: Int) -> Bool {
-  size = problem.item_count + 3
-  branches * (size * size * problem.slot_count) <= 15_000_000_000
-}
-
-// A fixed amount of work. Above 16 items, that would hardly ever be enough to finish.
-fn default_branches(problem: Problem) -> Size {
-  claim takes_only_seconds(problem, result)
-
-  if problem.item_count > 16 { return 0 }
-  steps_per_branch = (problem.item_count + 3).pow(2) * max(problem.slot_count, 1)
-
-  // With thousands of slots, the distances don't fit in the cache, and each step takes longer.
-  3_000_000_000 / steps_per_branch / (1 + problem.slot_count / 2000)
-}
-
-// With up to 12 slots, it's enough to finish unless nearly all placements cost the same.
-fn default_branches_within(problem: Problem) -> Size {
-  claim takes_only_seconds(problem, result)
-
-  default_branches(problem) * if problem.slot_count <= 12 { 4 } else { 1 }
 }
 
 fn start_cost(problem: Problem) -> Int? {

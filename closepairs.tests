@@ -132,7 +132,7 @@ test "stopping early gives the answer of all the swaps and then the exact search
   first = matching.first_placement(problem) catch _ { return }
   branches = [1, 30, 100_000][seed.floor_mod(3)]
   swapped = plain_tabu.improve(problem, first, 720, seed)
-  good = annealing.improve(problem, swapped, annealing_work(problem, 720), seed)
+  good = annealing.improve(problem, swapped, budgets.annealing_work(problem, 720), seed)
   expected = exact.search(problem, good, branches)
   solution = solve(problem, Options { swaps: 720, branches, seed })
   expect solution.is_optimal == expected.is_complete
