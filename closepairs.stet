@@ -4,8 +4,6 @@
 
 pub module
 
-import ./src/annealing
-import ./src/budgets
 import ./src/candidate { Candidate }
 import ./src/exact
 import ./src/homing
@@ -13,8 +11,8 @@ import ./src/limited_tabu
 import ./src/matching
 import ./src/pairs
 import ./src/problem as problems
+import ./src/search
 import ./src/steps
-import ./src/survey
 import ./src/swaps
 import ./src/tabu
 
@@ -106,8 +104,8 @@ pub fn solve(problem: Problem, options: Options = Options {}) -> Solution fails 
   claim if succeeds { is_worth_moving(problem, result.slots, options.min_saving) }
   claim if succeeds { homing.has_no_needless_move(problem, result.slots) }
 
-  var found = search(problem, options)
-  found.best = tidied(problem, found.best, none)
+  var found = search.without_limit(problem, settings_of(options))
+  found.best = search.tidied(problem, found.best, none)
   solution_of(problem, found, options)
 }
 
@@ -159,8 +157,8 @@ pub fn solve_within(problem: Problem, max_moves: Int, options: Options = Options
 
   if problem.start.size != problem.item_count { fail NoStart {} }
   if max_moves >= problem.item_count { return solve(problem, options) }
-  var found = search_within(problem, max_moves, options)
-  found.best = tidied(problem, found.best, max_moves)
+  var found = search.within_limit(problem, max_moves, settings_of(options))
+  found.best = search.tidied(problem, found.best, max_moves)
   solution_of(problem, found, options)
 }
 
@@ -195,6 +193,10 @@ spec fn is_worth_moving(problem: Problem, slots: [Int], min_saving: Int) -> Bool
     or problem.true_cost(problem.start) - problem.true_cost(slots) >= min_saving
 }
 
+fn settings_of(options: Options) -> search.Settings {
+  search.Settings { swaps: options.swaps, branches: options.branches, seed: options.seed }
+}
+
 fn solution_of(problem: Problem, found: exact.Outcome, options: Options) -> Solution {
   proved require found.best.is_right(problem)
   claim describes(result, problem, options.pair_count)
@@ -227,131 +229,6 @@ fn solution_of(problem: Problem, found: exact.Outcome, options: Options) -> Solu
     moved: moved_items(problem.start, best.slots),
     costliest_pairs,
   }
-}
-
-// Swapping goes first, since a good placement lets the exact search rule out more.
-fn search(problem: Problem, options: Options) -> exact.Outcome fails NoRoom {
-  claim if succeeds { result.best.is_right(problem) }
-  claim if fails no_room { no_room.is_right(problem) }
-  claim if succeeds and result.is_complete and not survey.suits(problem) {
-    exact.is_cheapest(problem, result.best.cost)
-  }
-
-  claim if problem.is_valid(problem.start) {
-    succeeds and result.best.keeps_or_beats(problem, problem.start)
-  }
-
-  claim if succeeds and matching.first_placement(problem) returns repair {
-    result.best.keeps_or_beats(problem, repair)
-  }
-
-  first = matching.first_placement(problem)
-  swap_count = options.swaps else budgets.default_swaps(problem)
-  branches = options.branches else budgets.default_branches(problem)
-
-  // A small problem's best placement usually turns up early, and then no more swaps can change it.
-  head_start = tabu.head_start(problem, swap_count)
-  if head_start > 0 and branches > 0 and survey.suits(problem) {
-    early = tabu.improve(problem, first, head_start, options.seed)
-    if exact.confirms(problem, early, branches) {
-      return exact.Outcome { best: early, is_complete: true }
-    }
-  }
-
-  swapped = tabu.improve(problem, first, swap_count, options.seed)
-  good = annealing.improve(
-    problem,
-    swapped,
-    budgets.annealing_work(problem, options.swaps),
-    options.seed,
-  )
-  outcome = exact.search(problem, good, branches)
-  if outcome.is_complete or outcome.best.cost == good.cost { return outcome }
-
-  // The exact search found something better and then gave up, so a swap may still improve that.
-  exact.Outcome { best: tabu.make_last_swaps(problem, outcome.best.slots), is_complete: false }
-}
-
-fn search_within(problem: Problem, max_moves: Int, options: Options) -> exact.Outcome
-    fails NoRoom | TooFewMoves {
-  proved require problem.start.size == problem.item_count, max_moves < problem.item_count
-  claim if fails NoRoom(no_room) { no_room.is_right(problem) }
-  claim if fails TooFewMoves { needed } {
-    needed > max_moves and matching.is_fewest_moves(problem, needed)
-  }
-
-  claim if succeeds {
-    result.best.is_right(problem)
-      and problem.true_moves(result.best.slots) <= max_moves
-      and limited_tabu.is_settled(problem, result.best.slots, max_moves)
-  }
-
-  claim if succeeds and result.is_complete {
-    exact.is_cheapest_within(problem, max_moves, result.best.cost)
-  }
-
-  claim if problem.is_valid(problem.start) and max_moves >= 0 {
-    succeeds and result.best.keeps_or_beats(problem, problem.start)
-  }
-
-  claim if succeeds and matching.first_placement_within(problem, max_moves) returns repair {
-    result.best.keeps_or_beats(problem, repair)
-  }
-
-  var first = matching.first_placement_within(problem, max_moves)
-  swap_count = options.swaps else budgets.default_swaps(problem)
-  branches = options.branches else budgets.default_branches_within(problem)
-
-  // If the usual search happens to fit, the limit shouldn't make the solution any worse.
-  usual = tabu.improve(problem, first, swap_count, options.seed)
-  if moved_items(problem.start, usual.slots).size <= max_moves { first = usual.slots }
-
-  var good = limited_tabu.improve(problem, first, max_moves, swap_count, options.seed)
-
-  // The same goes for what solve would go on to make of it.
-  annealed =
-    annealing.improve(problem, usual, budgets.annealing_work(problem, options.swaps), options.seed)
-  free = tidied(problem, annealed, none)
-  if free.cost < good.cost and moved_items(problem.start, free.slots).size <= max_moves {
-    good = limited_tabu.make_last_swaps(problem, free.slots, max_moves)
-  }
-
-  outcome = exact.search_within(problem, good, max_moves, branches)
-  if outcome.is_complete or outcome.best.cost == good.cost { return outcome }
-
-  // The exact search found something better and then gave up, so a swap may still improve that.
-  exact.Outcome {
-    best: limited_tabu.make_last_swaps(problem, outcome.best.slots, max_moves),
-    is_complete: false,
-  }
-}
-
-// Takes back the moves that save nothing. That may let another swap save something, or make room
-// for one within the limit, so the two take turns.
-fn tidied(problem: Problem, found: Candidate, max_moves: Size?) -> Candidate {
-  proved require found.is_right(problem)
-  proved require is_settled_within(problem, found.slots, max_moves)
-  claim result.is_right(problem) and result.cost <= found.cost
-  claim if found.slots == problem.start { result.slots == problem.start }
-  claim is_settled_within(problem, result.slots, max_moves)
-  claim homing.has_no_needless_move(problem, result.slots)
-
-  var best = copy found
-  loop {
-    slots = homing.bring_home(problem, best).slots
-    if slots == best.slots { return best }
-    best = if max_moves is some(most) {
-      limited_tabu.make_last_swaps(problem, slots, most)
-    } else {
-      tabu.make_last_swaps(problem, slots)
-    }
-  }
-}
-
-// If there's a limit, the placement keeps to it, and no swap within it saves anything.
-spec fn is_settled_within(problem: Problem, slots: [Int], max_moves: Size?) -> Bool {
-  most = max_moves else return true
-  problem.true_moves(slots) <= most and limited_tabu.is_settled(problem, slots, most)
 }
 
 fn start_cost(problem: Problem) -> Int? {

@@ -1,4 +1,6 @@
 import random
+import ./src/annealing
+import ./src/budgets
 import ./src/model {
   Case, case_at_the_limit, dense_case, forbid_all_but, grid, hub, no_traffic, racks, random_case,
   random_case_up_to,
