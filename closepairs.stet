@@ -104,9 +104,7 @@ pub fn solve(problem: Problem, options: Options = Options {}) -> Solution fails 
   claim if succeeds { is_worth_moving(problem, result.slots, options.min_saving) }
   claim if succeeds { homing.has_no_needless_move(problem, result.slots) }
 
-  var found = search.without_limit(problem, settings_of(options))
-  found.best = search.tidied(problem, found.best, none)
-  solution_of(problem, found, options)
+  solution_of(problem, search.without_limit(problem, settings_of(options)), options)
 }
 
 // Finds a cheap placement in which no more than max_moves items end outside their starting slots.
@@ -157,9 +155,7 @@ pub fn solve_within(problem: Problem, max_moves: Int, options: Options = Options
 
   if problem.start.size != problem.item_count { fail NoStart {} }
   if max_moves >= problem.item_count { return solve(problem, options) }
-  var found = search.within_limit(problem, max_moves, settings_of(options))
-  found.best = search.tidied(problem, found.best, max_moves)
-  solution_of(problem, found, options)
+  solution_of(problem, search.within_limit(problem, max_moves, settings_of(options)), options)
 }
 
 // The steps from the start to any valid placement, in stages. It's safe to stop after each stage.

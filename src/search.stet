@@ -1,4 +1,5 @@
-// Runs the searches one after another, each from the best placement so far.
+// Runs the searches one after another, each from the best placement so far. Swapping goes first,
+// since a good placement lets the exact search rule out more.
 import ./annealing
 import ./budgets
 import ./candidate { Candidate }
@@ -13,10 +14,9 @@ import ./tabu
 // The caller's options that can change what's found.
 pub data Settings { swaps: Size?, branches: Size?, seed: Int }
 
-// Swapping goes first, since a good placement lets the exact search rule out more.
 pub fn without_limit(problem: Problem, settings: Settings) -> Outcome fails NoRoom {
-  claim if succeeds { result.best.is_right(problem) }
   claim if fails no_room { no_room.is_right(problem) }
+  claim if succeeds { is_finished(problem, result.best, none) }
   claim if succeeds and result.is_complete and not survey.suits(problem) {
     exact.is_cheapest(problem, result.best.cost)
   }
@@ -26,7 +26,7 @@ pub fn without_limit(problem: Problem, settings: Settings) -> Outcome fails NoRo
   }
 
   claim if succeeds and matching.first_placement(problem) returns repair {
-    result.best.keeps_or_beats(problem, repair)
+    result.best.cost <= problem.true_cost(repair)
   }
 
   first = matching.first_placement(problem)
@@ -38,22 +38,12 @@ pub fn without_limit(problem: Problem, settings: Settings) -> Outcome fails NoRo
   if head_start > 0 and branches > 0 and survey.suits(problem) {
     early = tabu.improve(problem, first, head_start, settings.seed)
     if exact.confirms(problem, early, branches) {
-      return Outcome { best: early, is_complete: true }
+      return Outcome { best: tidied(problem, early, none), is_complete: true }
     }
   }
 
-  swapped = tabu.improve(problem, first, swap_count, settings.seed)
-  good = annealing.improve(
-    problem,
-    swapped,
-    budgets.annealing_work(problem, settings.swaps),
-    settings.seed,
-  )
-  outcome = exact.search(problem, good, branches)
-  if outcome.is_complete or outcome.best.cost == good.cost { return outcome }
-
-  // The exact search found something better and then gave up, so a swap may still improve that.
-  Outcome { best: tabu.make_last_swaps(problem, outcome.best.slots), is_complete: false }
+  (_, annealed) = swap_and_anneal(problem, first, swap_count, settings)
+  finish(problem, annealed, exact.search(problem, annealed, branches), none)
 }
 
 pub fn within_limit(problem: Problem, max_moves: Int, settings: Settings) -> Outcome
@@ -65,9 +55,7 @@ pub fn within_limit(problem: Problem, max_moves: Int, settings: Settings) -> Out
   }
 
   claim if succeeds {
-    result.best.is_right(problem)
-      and problem.true_moves(result.best.slots) <= max_moves
-      and limited_tabu.is_settled(problem, result.best.slots, max_moves)
+    max_moves >= 0 and is_finished(problem, result.best, max_moves)
   }
 
   claim if succeeds and result.is_complete {
@@ -79,65 +67,113 @@ pub fn within_limit(problem: Problem, max_moves: Int, settings: Settings) -> Out
   }
 
   claim if succeeds and matching.first_placement_within(problem, max_moves) returns repair {
-    result.best.keeps_or_beats(problem, repair)
+    result.best.cost <= problem.true_cost(repair)
   }
 
-  var first = matching.first_placement_within(problem, max_moves)
-  swap_count = settings.swaps else budgets.default_swaps(problem)
+  first = matching.first_placement_within(problem, max_moves)
+  swapped = swap_within(problem, first, max_moves, settings)
   branches = settings.branches else budgets.default_branches_within(problem)
+  finish(problem, swapped, exact.search_within(problem, swapped, max_moves, branches), max_moves)
+}
 
-  // If the usual search happens to fit, the limit shouldn't make the solution any worse.
-  usual = tabu.improve(problem, first, swap_count, settings.seed)
-  if problem.count_moves(usual.slots) <= max_moves { first = usual.slots }
+// Returns the tabu search's placement, and what annealing makes of that. Neither heeds any limit.
+fn swap_and_anneal(
+  problem: Problem,
+  first: [Int],
+  swap_count: Size,
+  settings: Settings,
+) -> (Candidate, Candidate) {
+  proved require problem.is_valid(first)
+  claim result.0.keeps_or_beats(problem, first) and result.1.keeps_or_beats(problem, first)
 
-  var good = limited_tabu.improve(problem, first, max_moves, swap_count, settings.seed)
+  swapped = tabu.improve(problem, first, swap_count, settings.seed)
+  work = budgets.annealing_work(problem, settings.swaps)
+  annealed = annealing.improve(problem, swapped, work, settings.seed)
+  (swapped, annealed)
+}
 
-  // The same goes for what solve would go on to make of it.
-  annealed = annealing.improve(
-    problem,
-    usual,
-    budgets.annealing_work(problem, settings.swaps),
-    settings.seed,
-  )
-  free = tidied(problem, annealed, none)
-  if free.cost < good.cost and problem.count_moves(free.slots) <= max_moves {
-    good = limited_tabu.make_last_swaps(problem, free.slots, max_moves)
+// If a search with no limit happens to fit, the limit shouldn't make the solution any worse. So
+// this tries that first, and uses either of its placements that fits.
+fn swap_within(problem: Problem, first: [Int], max_moves: Size, settings: Settings) -> Candidate {
+  proved require problem.start.size == problem.item_count
+  proved require problem.is_valid(first), problem.true_moves(first) <= max_moves
+  claim result.keeps_or_beats(problem, first)
+  claim is_settled_within(problem, result.slots, max_moves)
+
+  swap_count = settings.swaps else budgets.default_swaps(problem)
+  (swapped, annealed) = swap_and_anneal(problem, first, swap_count, settings)
+  from = if problem.count_moves(swapped.slots) <= max_moves { swapped.slots[..] } else { first }
+  limited = limited_tabu.improve(problem, from, max_moves, swap_count, settings.seed)
+  unlimited = tidied(problem, annealed, none)
+  if unlimited.cost < limited.cost and problem.count_moves(unlimited.slots) <= max_moves {
+    limited_tabu.make_last_swaps(problem, unlimited.slots, max_moves)
+  } else {
+    limited
+  }
+}
+
+// Ends a search, from what the exact search was given and what it made of that.
+fn finish(problem: Problem, given: Candidate, outcome: Outcome, max_moves: Size?) -> Outcome {
+  proved require given.is_right(problem), is_settled_within(problem, given.slots, max_moves)
+  proved require outcome.best.keeps_or_beats(problem, given.slots)
+  proved require is_within(problem, outcome.best.slots, max_moves)
+  proved require if outcome.is_complete and max_moves is some(most) {
+    exact.is_cheapest_within(problem, most, outcome.best.cost)
   }
 
-  outcome = exact.search_within(problem, good, max_moves, branches)
-  if outcome.is_complete or outcome.best.cost == good.cost { return outcome }
+  claim is_finished(problem, result.best, max_moves)
+  claim result.best.cost <= outcome.best.cost and result.is_complete == outcome.is_complete
+  claim if given.slots == problem.start { result.best.keeps_or_beats(problem, problem.start) }
 
-  // The exact search found something better and then gave up, so a swap may still improve that.
-  Outcome {
-    best: limited_tabu.make_last_swaps(problem, outcome.best.slots, max_moves),
-    is_complete: false,
+  best = if outcome.is_complete or outcome.best.cost == given.cost {
+    tidied(problem, outcome.best, max_moves)
+  } else {
+    // The exact search found something better and then gave up, so a swap may still improve that.
+    tidied(problem, make_last_swaps(problem, outcome.best.slots, max_moves), max_moves)
   }
+
+  Outcome { best, is_complete: outcome.is_complete }
 }
 
 // Takes back the moves that save nothing. That may let another swap save something, or make room
 // for one within the limit, so the two take turns.
-pub fn tidied(problem: Problem, found: Candidate, max_moves: Size?) -> Candidate {
-  proved require found.is_right(problem)
-  proved require is_settled_within(problem, found.slots, max_moves)
-  claim result.is_right(problem) and result.cost <= found.cost
+fn tidied(problem: Problem, found: Candidate, max_moves: Size?) -> Candidate {
+  proved require found.is_right(problem), is_settled_within(problem, found.slots, max_moves)
+  claim is_finished(problem, result, max_moves) and result.cost <= found.cost
   claim if found.slots == problem.start { result.slots == problem.start }
-  claim is_settled_within(problem, result.slots, max_moves)
-  claim homing.has_no_needless_move(problem, result.slots)
 
   var best = copy found
   loop {
     slots = homing.bring_home(problem, best).slots
     if slots == best.slots { return best }
-    best = if max_moves is some(most) {
-      limited_tabu.make_last_swaps(problem, slots, most)
-    } else {
-      tabu.make_last_swaps(problem, slots)
-    }
+    best = make_last_swaps(problem, slots, max_moves)
   }
 }
 
-// If there's a limit, the placement keeps to it, and no swap within it saves anything.
-pub spec fn is_settled_within(problem: Problem, slots: [Int], max_moves: Size?) -> Bool {
+fn make_last_swaps(problem: Problem, slots: [Int], max_moves: Size?) -> Candidate {
+  proved require problem.is_valid(slots), is_within(problem, slots, max_moves)
+  claim result.keeps_or_beats(problem, slots)
+  claim is_settled_within(problem, result.slots, max_moves)
+
+  most = max_moves else return tabu.make_last_swaps(problem, slots)
+  limited_tabu.make_last_swaps(problem, slots, most)
+}
+
+// What holds of the placement that a search ends with.
+pub spec fn is_finished(problem: Problem, best: Candidate, max_moves: Int?) -> Bool {
+  best.is_right(problem)
+    and is_settled_within(problem, best.slots, max_moves)
+    and homing.has_no_needless_move(problem, best.slots)
+}
+
+// If there's a limit, there's a start to count moves from, and the placement keeps to the limit.
+spec fn is_within(problem: Problem, slots: [Int], max_moves: Int?) -> Bool {
   most = max_moves else return true
-  problem.true_moves(slots) <= most and limited_tabu.is_settled(problem, slots, most)
+  problem.start.size == problem.item_count and problem.true_moves(slots) <= most
+}
+
+// The same, and no swap within that limit saves anything.
+spec fn is_settled_within(problem: Problem, slots: [Int], max_moves: Int?) -> Bool {
+  most = max_moves else return true
+  is_within(problem, slots, max_moves) and limited_tabu.is_settled(problem, slots, most)
 }

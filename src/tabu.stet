@@ -131,6 +131,10 @@ fn run_round<T: Table>(
     if cost < best.cost {
       best.slots.copy_from(seating.slot_of[..problem.item_count])
       best.cost = cost
+
+      // Without these, the proof that the new best is right is slow.
+      prove best.slots == seating.slot_of[..problem.item_count]
+      prove if T.is_exact() { best.is_right(problem) }
     }
 
     step += 1
