@@ -14,7 +14,6 @@ import ./src/problem as problems
 import ./src/search
 import ./src/steps
 import ./src/swaps
-import ./src/tabu
 
 pub type Problem = problems.Problem
 pub type Part = problems.Part
@@ -57,12 +56,11 @@ pub data Solution {
 
 // Finds a cheap placement. It fails only if there's no valid one.
 pub fn solve(problem: Problem, options: Options = Options {}) -> Solution fails NoRoom {
-  claim if succeeds { problem.is_valid(result.slots) }
   claim if fails no_room {
     no_room.is_right(problem) and every slots: List<Int> { not problem.is_valid(slots) }
   }
 
-  claim if succeeds { result.cost == problem.true_cost(result.slots) }
+  claim if succeeds { describes(result, problem, options.pair_count) }
   claim if problem.is_valid(problem.start) {
     succeeds and (result.slots == problem.start or result.cost < problem.true_cost(problem.start))
   }
@@ -74,31 +72,9 @@ pub fn solve(problem: Problem, options: Options = Options {}) -> Solution fails 
       and result.cost <= problem.true_cost(repair)
   }
 
-  claim if succeeds {
-    pairs.are_costliest(result.costliest_pairs, problem, result.slots, options.pair_count)
-  }
-
-  claim if succeeds {
-    if problem.is_valid(problem.start) {
-      result.start_cost is some(before) and before == problem.true_cost(problem.start)
-    } else {
-      result.start_cost is none
-    }
-  }
-
-  claim if succeeds {
-    result.moved
-      == range_list(0, problem.start.size).filter(item => result.slots[item] != problem.start[item])
-  }
-
   // Other problems may have a survey, and what that rules out is only tested.
   claim if succeeds and result.is_optimal and (problem.item_count < 6 or problem.slot_count > 16) {
     exact.is_cheapest(problem, result.cost)
-  }
-
-  // Nobody is told to move unless the solution shows a gain.
-  claim if succeeds and result.start_cost is some(before) and not result.moved.is_empty() {
-    result.cost < before
   }
 
   claim if succeeds { is_worth_moving(problem, result.slots, options.min_saving) }

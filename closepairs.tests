@@ -6,6 +6,7 @@ import ./src/model {
   random_case_up_to,
 }
 import ./src/plain_tabu
+import ./src/tabu
 
 // Items 0 and 2 are busy partners, and start at opposite ends of a corridor.
 const traffic: List<List<Int>> = [[0, 1, 10], [0, 0, 0], [5, 0, 0]]
