@@ -60,7 +60,7 @@ pub fn search(problem: Problem, take best: Candidate, max_branches: Size) -> Out
 
   if max_branches == 0 { return Outcome { best, is_complete: false } }
   proof pigeonhole_in_range(best.slots, slot => slot, 0, problem.slot_count)
-  var state = Search(problem, best, max_branches)
+  var state = Search(problem, Twins(problem).earlier(), best, max_branches)
   state.explore(root(problem, if state.survey is none { none } else { Route {} }))
   take state.outcome
 }
@@ -70,7 +70,7 @@ pub fn confirms(problem: Problem, take best: Candidate, max_branches: Size) -> B
   proved require problem.item_count <= problem.slot_count
 
   if max_branches == 0 { return false }
-  var state = Search(problem, best, max_branches - 1)
+  var state = Search(problem, Twins(problem).earlier(), best, max_branches - 1)
   branch = root(problem, Route {})
   estimates = state.estimates(branch)
   allowance = state.allowance(branch)
@@ -80,13 +80,19 @@ pub fn confirms(problem: Problem, take best: Candidate, max_branches: Size) -> B
   state.skips(branch, row, choices)
 }
 
-fn Search.new(problem: Problem, take best: Candidate, max_branches: Size) -> Search {
+fn Search.new(
+  problem: Problem,
+  take earlier_twins: List<Int?>,
+  take best: Candidate,
+  max_branches: Size,
+) -> Search {
+  proved require twins.are_sound(problem, earlier_twins)
+  claim result.earlier_twins == old earlier_twins
   claim identical(result.problem, problem) and result.is_set_up()
   claim not result.is_placed.has(true) and not result.is_taken.has(true)
   claim identical(result.outcome.best, old best)
     and (survey.suits(problem) or result.survey is none)
 
-  earlier_twins = Twins(problem).earlier()
   Search {
     problem,
     partners: others_in_order(problem.traffic, is_rising: false),

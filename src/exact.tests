@@ -1,9 +1,9 @@
 import random
 import ./matching
-import ./tabu
 import ./model {
   Case, dense_case, floors, grid, nugent_12, racks, random_case, random_case_up_to, shuffled,
 }
+import ./tabu
 
 // Starts from a placement that's merely valid, so that the search has to find the best by itself.
 fn search_unaided(case: Case, max_branches: Size) -> Outcome {
@@ -56,7 +56,7 @@ test "racks don't need every order of the racks or their slots to be tried" {
 
 // The outcome and the branches that were left, with a survey or by exploring every branch in order.
 fn finish(problem: Problem, best: Candidate, max_branches: Size, surveys: Bool) -> (Outcome, Size) {
-  var state = Search(problem, best, max_branches)
+  var state = Search(problem, Twins(problem).earlier(), best, max_branches)
   state.explore(root(problem, if surveys and state.survey is not none { Route {} } else { none }))
   (state.outcome, state.branches_left)
 }

@@ -29,8 +29,9 @@ pub fn search_within(
 
   if max_branches == 0 { return Outcome { best, is_complete: false } }
   proof pigeonhole_in_range(best.slots, slot => slot, 0, problem.slot_count)
-  var state = Search(problem, best, max_branches)
-  state.earlier_twins.fill(none)  // An item only stays in its own slot, so no other is as good.
+
+  // An item only stays in its own slot, so twins don't count until the stayers have been chosen.
+  var state = Search(problem, List.filled(problem.slot_count, none), best, max_branches)
   (branch, count) = (root(problem, none), problem.item_count - max_moves)
   prove every each: Placement {
     branch.keeps(problem, 0, count, each.slots)
