@@ -78,7 +78,7 @@ fn RackTable.try_new(problem: Problem, receivers: [List<u32>], most_racks: Size)
   proved require scans.are_busy_cells(receivers, problem.traffic)
   claim if result is some(table) { identical(table.subject(), problem) and table.is_ready() }
 
-  racks = try racks.find(problem, most_racks)
+  racks = try racks.find_and_divide(problem, most_racks)
   (items, slots, count) = (problem.item_count, problem.slot_count, racks.count)
   var pairs = List<RackPair>()
   for high in 0..count {

@@ -52,9 +52,10 @@ fn table_for(problem: Problem) -> RackTable? {
 
 fn expect_general_moves_in_racks(seed: Int) {
   problem = rack_case(seed, [8, 24][seed.floor_mod(2)]).problem()
-  found = racks.find(problem, problem.slot_count) else panic("each slot can be its own rack")
+  found =
+    racks.find_and_divide(problem, problem.slot_count) else panic("each slot can be its own rack")
 
-  // Two racks of one slot may by chance be twins, and make one that's too far across.
+  // Two racks of one slot may by chance be alike, and make one that's too far across.
   has_shortcut = any a in 0..found.count, b in 0..a { found.detour(a, b) < 0 }
   if table_for(problem) is some(table) {
     expect not has_shortcut

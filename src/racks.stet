@@ -1,5 +1,5 @@
-// Sorts slots into racks. The slots of a rack are all the same distance from each other, are alike
-// as seen from any other slot, and are permitted to the same items.
+// Sorts slots into racks. The slots of a rack are all the same distance from each other, and are
+// alike as seen from any other slot. Any two of them are called rack mates.
 part racks_proofs
 
 import ./cost_bounds
@@ -35,19 +35,36 @@ pub spec fn Racks.describe(self, problem: Problem) -> Bool {
 }
 
 // Returns none if there are more than so many racks.
-pub fn find(problem: Problem, most: Size) -> Racks? {
+pub fn find_by_distance(problem: Problem, most: Size) -> Racks? {
+  (rack_of, first_slots) = try group_by_distance(problem.distances, most)
+  Racks(problem, rack_of, first_slots)
+}
+
+// The same, but each rack is then divided until its slots are all permitted to the same items.
+pub fn find_and_divide(problem: Problem, most: Size) -> Racks? {
   claim if result is some(racks) { racks.describe(problem) }
 
-  var (rack_of, first_slots) = try group_twins(problem.distances, most)
+  var (rack_of, first_slots) = try group_by_distance(problem.distances, most)
   for item, is_permitted in problem.is_permitted {
     invariant is_grouping(rack_of, first_slots, problem.slot_count)
-    invariant has_twin_slots(problem.distances, rack_of)
+    invariant groups_rack_mates(problem.distances, rack_of)
     invariant every done in 0..item {
       goes_by_rack(problem.is_permitted[done], rack_of, first_slots)
     }
 
     if is_permitted.has(false) { split(edit rack_of, edit first_slots, is_permitted) }
     if first_slots.size > most { return none }
+  }
+
+  Racks(problem, rack_of, first_slots)
+}
+
+// Measures the distances between groups of rack mates.
+fn Racks.new(problem: Problem, take rack_of: List<Int>, take first_slots: List<Int>) -> Racks {
+  proved require is_grouping(rack_of, first_slots, problem.slot_count)
+  proved require groups_rack_mates(problem.distances, rack_of)
+  claim if every row in problem.is_permitted { goes_by_rack(row, old rack_of, old first_slots) } {
+    result.describe(problem)
   }
 
   count = first_slots.size
@@ -57,26 +74,17 @@ pub fn find(problem: Problem, most: Size) -> Racks? {
   prove every rack, first in first_slots {
     has_view(problem.distances, first, rack_of, distances[rack])
   } by {
-    twins_look_alike(problem.distances, first, rack_of)
+    mates_look_alike(problem.distances, first, rack_of)
   }
 
   Racks { count, rack_of, first_slots, distances }
 }
 
-// The same, but a rack that's only partly permitted to an item isn't divided.
-pub fn find_by_distance(problem: Problem, most: Size) -> Racks? {
-  (rack_of, first_slots) = try group_twins(problem.distances, most)
-  count = first_slots.size
-  distances =
-    first_slots.map(first => distances_to_racks(problem.distances[first], first, rack_of, count))
-  Racks { count, rack_of, first_slots, distances }
-}
-
 // Groups the slots that no distance tells apart.
-fn group_twins(distances: [List<Int>], most: Size) -> (List<Int>, List<Int>)? {
+fn group_by_distance(distances: [List<Int>], most: Size) -> (List<Int>, List<Int>)? {
   proved require is_square(distances, distances.size)
   claim if result is some((groups, firsts)) {
-    is_grouping(groups, firsts, distances.size) and has_twin_slots(distances, groups)
+    is_grouping(groups, firsts, distances.size) and groups_rack_mates(distances, groups)
   }
 
   // Columns are slow to compare, and the rows nearly always tell the racks apart.
@@ -96,7 +104,7 @@ fn group(distances: [List<Int>], most: Size, compares_columns: Bool) -> (List<In
     is_grouping(groups, firsts, distances.size) and is_chained(distances, groups, firsts)
   }
 
-  claim if compares_columns and result is some((groups, _)) { has_twin_slots(distances, groups) }
+  claim if compares_columns and result is some((groups, _)) { groups_rack_mates(distances, groups) }
 
   // Slots are usually numbered rack by rack.
   is_like_last = scans.for_each_row(
@@ -118,12 +126,14 @@ fn group(distances: [List<Int>], most: Size, compares_columns: Bool) -> (List<In
     invariant is_grouping(group_of, first_slots, slot)
       and is_chained(distances, group_of, first_slots)
     invariant if compares_columns {
-      every done, at in group_of { are_twins(distances, first_slots[at], done) }
+      every done, at in group_of { are_rack_mates(distances, first_slots[at], done) }
     }
 
     if is_like_last[slot] {
-      prove if compares_columns { are_twins(distances, first_slots[group_of[slot - 1]], slot) } by {
-        twins_of_a_twin(distances, slot - 1, first_slots[group_of[slot - 1]], slot)
+      prove if compares_columns {
+        are_rack_mates(distances, first_slots[group_of[slot - 1]], slot)
+      } by {
+        mates_of_a_mate(distances, slot - 1, first_slots[group_of[slot - 1]], slot)
       }
 
       group_of.push(group_of[slot - 1])
@@ -173,7 +183,7 @@ fn distances_to_racks(row: [Int], from: Int, rack_of: [Int], count: Size) -> Lis
 fn are_alike(distances: [List<Int>], earlier: Int, later: Int, compares_columns: Bool) -> Bool {
   proved require is_square(distances, distances.size), 0 <= earlier < later < distances.size
   claim if result { see_the_same(distances, earlier, later) }
-  claim if result and compares_columns { are_twins(distances, earlier, later) }
+  claim if result and compares_columns { are_rack_mates(distances, earlier, later) }
 
   if not have_same_view(distances, earlier, later) { return false }
   if not compares_columns { return true }

@@ -21,15 +21,15 @@ spec fn see_the_same(distances: [List<Int>], a: Int, b: Int) -> Bool {
     }
 }
 
-spec fn are_twins(distances: [List<Int>], a: Int, b: Int) -> Bool {
+spec fn are_rack_mates(distances: [List<Int>], a: Int, b: Int) -> Bool {
   see_the_same(distances, a, b) and every slot in 0..distances.size {
     slot == a or slot == b or cell(distances, slot, a) == cell(distances, slot, b)
   }
 }
 
-spec fn has_twin_slots(distances: [List<Int>], rack_of: [Int]) -> Bool {
+spec fn groups_rack_mates(distances: [List<Int>], rack_of: [Int]) -> Bool {
   every a in 0..rack_of.size, b in 0..rack_of.size {
-    if rack_of[a] == rack_of[b] { are_twins(distances, a, b) }
+    if rack_of[a] == rack_of[b] { are_rack_mates(distances, a, b) }
   }
 }
 
@@ -65,10 +65,10 @@ spec fn has_view(distances: [List<Int>], from: Int, rack_of: [Int], view: [Int])
   }
 }
 
-proof fn twins_of_a_twin(distances: [List<Int>], middle: Int, a: Int, b: Int) {
+proof fn mates_of_a_mate(distances: [List<Int>], middle: Int, a: Int, b: Int) {
   require 0 <= middle < distances.size, 0 <= a < distances.size, 0 <= b < distances.size
-  require are_twins(distances, middle, a), are_twins(distances, middle, b)
-  claim are_twins(distances, a, b)
+  require are_rack_mates(distances, middle, a), are_rack_mates(distances, middle, b)
+  claim are_rack_mates(distances, a, b)
 }
 
 // What a group's first slot sees is handed down its chain.
@@ -86,7 +86,7 @@ proof fn rows_are_enough(distances: [List<Int>], rack_of: [Int], first_slots: [I
   require is_grouping(rack_of, first_slots, distances.size)
   require is_chained(distances, rack_of, first_slots)
   require every first in first_slots { sees_alike(distances, first, rack_of) }
-  claim has_twin_slots(distances, rack_of)
+  claim groups_rack_mates(distances, rack_of)
 
   prove every slot in 0..distances.size {
     see_the_same(distances, first_slots[rack_of[slot]], slot)
@@ -95,7 +95,7 @@ proof fn rows_are_enough(distances: [List<Int>], rack_of: [Int], first_slots: [I
   }
 }
 
-proof fn twins_look_alike(distances: [List<Int>], from: Int, rack_of: [Int]) {
-  require has_twin_slots(distances, rack_of), 0 <= from < distances.size
+proof fn mates_look_alike(distances: [List<Int>], from: Int, rack_of: [Int]) {
+  require groups_rack_mates(distances, rack_of), 0 <= from < distances.size
   claim is_level(distances[from], from, rack_of)
 }
