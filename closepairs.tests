@@ -2,11 +2,12 @@ import random
 import ./src/annealing
 import ./src/budgets
 import ./src/model {
-  Case, case_at_the_limit, dense_case, forbid_all_but, grid, hub, no_traffic, racks, random_case,
+  Case, case_at_the_limit, dense_case, forbid_all_but, grid, hub, no_traffic, random_case,
   random_case_up_to,
 }
 import ./src/plain_tabu
 import ./src/tabu
+import /test/common/matrices { matrix, racks }
 
 // Items 0 and 2 are busy partners, and start at opposite ends of a corridor.
 const traffic: List<List<Int>> = [[0, 1, 10], [0, 0, 0], [5, 0, 0]]
@@ -561,7 +562,7 @@ test "a ring is broken only when the rest of its stage has moved" {
 test "a pipeline joins its pinned item's rack, unless that saves too little" {
   set_time_limit(120s)
   problem = Problem(
-    List.filled_by(17, from => List.filled_by(17, to => 100 * Int(to == from + 1))),
+    matrix(17, (from, to) => 100 * Int(to == from + 1)),
     racks(10, 40),
     forbidden: List.filled_by(400, slot => (9, slot)).filter(pair => pair != (9, 360)),
     start: List.filled_by(17, item => 40 * (item % 10) + item / 10),

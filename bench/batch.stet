@@ -3,12 +3,9 @@
 // Name some kinds of problem to run only those.
 import closepairs { Problem, solve }
 import random
+import /test/common/matrices { matrix }
 
 type Kind = services | departments | keys | layouts
-
-fn matrix(size: Int, cell: fn(Int, Int) -> Int) -> List<List<Int>> {
-  List.filled_by(size, from => List.filled_by(size, to => cell(from, to)))
-}
 
 // 1,000 services in teams of 20, scattered over 30 racks of 40 slots, with five racks to a row.
 fn services(edit rng: random.Rng) -> Problem {

@@ -2,41 +2,33 @@
 // a number of slots, such as "dense 100 100", or nothing for a few of each kind.
 import closepairs { Problem, solve }
 import random
+import /test/common/matrices { hollow_matrix, rack_distance, steps_apart }
 
 // dense has random traffic and distances. mesh has traffic between the neighbors of a shuffled
 // grid, and slots on a grid. racks has a few busy partners for each item, and slots in racks of
 // four.
 type Kind = dense | mesh | racks
 
-fn matrix(size: Int, cell: fn(Int, Int) -> Int) -> List<List<Int>> {
-  List.filled_by(size, from => List.filled_by(size, to => if from == to {
-    0
-  } else {
-    cell(from, to)
-  }))
-}
-
-fn steps_apart(from: Int, to: Int, cell_count: Int) -> Int {
-  width = cell_count.isqrt()
-  (from / width - to / width).abs() + (from % width - to % width).abs()
-}
-
 fn generate(kind: Kind, items: Int, slots: Int) -> Problem {
   var rng = random.new(1)
   match kind {
     :dense => {
-      traffic = matrix(items, (_, _) => rng.below(100))
-      Problem(traffic, matrix(slots, (_, _) => rng.below(100)))
+      traffic = hollow_matrix(items, (_, _) => rng.below(100))
+      Problem(traffic, hollow_matrix(slots, (_, _) => rng.below(100)))
     }
     :mesh => {
       var cells = List.filled_by(items, cell => cell)
       rng.shuffle(edit cells)
-      traffic = matrix(items, (from, to) => Int(steps_apart(cells[from], cells[to], items) == 1))
-      Problem(traffic, matrix(slots, (from, to) => steps_apart(from, to, slots)))
+      traffic = hollow_matrix(
+        items,
+        (from, to) => Int(steps_apart(cells[from], cells[to], items.isqrt()) == 1),
+      )
+      Problem(traffic, hollow_matrix(slots, (from, to) => steps_apart(from, to, slots.isqrt())))
     }
     :racks => {
-      traffic = matrix(items, (_, _) => if rng.below(items) < 4 { rng.below(1000) } else { 0 })
-      Problem(traffic, matrix(slots, (from, to) => if from / 4 == to / 4 { 1 } else { 10 }))
+      traffic =
+        hollow_matrix(items, (_, _) => if rng.below(items) < 4 { rng.below(1000) } else { 0 })
+      Problem(traffic, hollow_matrix(slots, (from, to) => rack_distance(from, to, 4)))
     }
   }
 }

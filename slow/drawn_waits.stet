@@ -2,7 +2,8 @@
 // size.
 import closepairs { Problem }
 import random
-import /test/waits { Timer, matrix, racks }
+import /test/common/matrices { hollow_matrix, matrix, rack_distance, racks }
+import /test/waits { Timer }
 
 type Layout = racks_of_40 | pairs | row | scattered
 
@@ -10,14 +11,14 @@ type Layout = racks_of_40 | pairs | row | scattered
 fn generate(layout: Layout, items: Int, slots: Int, edit rng: random.Rng) -> Problem {
   most = [1, 100][rng.below(2)]
   distances = match layout {
-    :racks_of_40 => racks(slots, 40)
-    :pairs => racks(slots, 2)
-    :row => matrix(slots, (a, b) => (a - b).abs())
-    :scattered => matrix(slots, (_, _) => rng.below(100))
+    :racks_of_40 => matrix(slots, (a, b) => rack_distance(a, b, 40))
+    :pairs => racks(slots / 2, 2)
+    :row => hollow_matrix(slots, (a, b) => (a - b).abs())
+    :scattered => hollow_matrix(slots, (_, _) => rng.below(100))
   }
 
   start = rng.sample(List.filled_by(slots, slot => slot), items)
-  Problem(matrix(items, (_, _) => rng.between(1, most)), distances, start: start)
+  Problem(hollow_matrix(items, (_, _) => rng.between(1, most)), distances, start: start)
 }
 
 fn main() {

@@ -3,6 +3,7 @@
 # The compiler may keep guards in one that it drops in the other. Instructions are counted, and not
 # timed, so a busy machine can't change the verdict. valgrind runs the versions for AVX2.
 import re
+import shutil
 import subprocess
 import sys
 import tempfile
@@ -40,6 +41,7 @@ with tempfile.TemporaryDirectory() as name:
     source = (package / "bench/main.stet").read_text()
     source = source.replace("import closepairs", "import local/closepairs")
     (app / "src/main.stet").write_text(source)
+    shutil.copytree(package / "test/common", app / "test/common")  # The benchmark imports these.
     run("stet", "build", "-o", imported, folder=app)
     run("stet", "build", "bench/main.stet", "-o", own, folder=package)
 

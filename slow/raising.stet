@@ -2,35 +2,23 @@
 // fit, and is never far behind. Build it with `stet build`, since it takes 40 s even then.
 import closepairs { Problem, solve, solve_within }
 import random
+import /test/common/matrices { hollow_matrix, rack_distance, steps_apart }
 
 type Kind = dense | mesh | racks
-
-fn matrix(size: Int, cell: fn(Int, Int) -> Int) -> List<List<Int>> {
-  List.filled_by(size, from => List.filled_by(size, to => if from == to {
-    0
-  } else {
-    cell(from, to)
-  }))
-}
-
-fn steps_apart(from: Int, to: Int, cell_count: Int) -> Int {
-  width = cell_count.isqrt()
-  (from / width - to / width).abs() + (from % width - to % width).abs()
-}
 
 fn generate(kind: Kind, items: Int, slots: Int) -> Problem {
   var rng = random.new(1), cells = List.filled_by(items, cell => cell)
   rng.shuffle(edit cells)
-  traffic = matrix(items, (from, to) => match kind {
+  traffic = hollow_matrix(items, (from, to) => match kind {
     :dense => rng.below(100)
-    :mesh => 10 * Int(steps_apart(cells[from], cells[to], items) == 1)
+    :mesh => 10 * Int(steps_apart(cells[from], cells[to], items.isqrt()) == 1)
     :racks => if rng.below(items) < 4 { rng.below(1000) } else { 0 }
   })
 
-  distances = matrix(slots, (from, to) => match kind {
+  distances = hollow_matrix(slots, (from, to) => match kind {
     :dense => rng.below(100)
-    :mesh => steps_apart(from, to, slots)
-    :racks => if from / 4 == to / 4 { 1 } else { 10 }
+    :mesh => steps_apart(from, to, slots.isqrt())
+    :racks => rack_distance(from, to, 4)
   })
 
   var start = List.filled_by(slots, slot => slot)

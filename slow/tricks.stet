@@ -4,6 +4,7 @@
 // `stet build`, since it takes 50 s even then.
 import closepairs { Options, Problem, solve, solve_within }
 import random
+import /test/common/matrices { hollow_matrix, steps_apart }
 
 const most_extra_percent = 10
 
@@ -23,10 +24,6 @@ table Site | rack_size: Int | slots_per_100: Int {
 data Miss { traffic: Traffic, site: Site, items: Int, cost: Int, tricked: Int }
 data PlacedPoorly { misses: List<Miss> }
 
-fn matrix(size: Int, cell: fn(Int, Int) -> Int) -> List<List<Int>> {
-  List.filled_by(size, a => List.filled_by(size, b => if a == b { 0 } else { cell(a, b) }))
-}
-
 fn amount(traffic: Traffic, a: Int, b: Int, items: Int, edit rng: random.Rng) -> Int {
   is_team = a / 20 == b / 20
   match traffic {
@@ -36,7 +33,7 @@ fn amount(traffic: Traffic, a: Int, b: Int, items: Int, edit rng: random.Rng) ->
     :pipeline => if b == a + 1 { rng.between(1, 1000) } else { 0 }
     :tree => 100 * Int(b == a / 3)
     :stars => 100 * Int(b == a / 25 * 25)
-    :mesh => 50 * Int((a / 10 - b / 10).abs() + (a % 10 - b % 10).abs() == 1)
+    :mesh => 50 * Int(steps_apart(a, b, 10) == 1)
     :sparse => if rng.below(items) < 3 { rng.below(1000) } else { 0 }
     :noisy => if is_team { 50 } else { rng.below(3) }
     :lopsided => if is_team and rng.below(5) == 0 { 1 << rng.below(14) } else { 0 }
@@ -46,7 +43,7 @@ fn amount(traffic: Traffic, a: Int, b: Int, items: Int, edit rng: random.Rng) ->
 fn generate(traffic: Traffic, site: Site, items: Int) -> Problem {
   size = site.rack_size
   slots = (items * site.slots_per_100 / 100).round_up(size)
-  distances = matrix(slots, (a, b) => {
+  distances = hollow_matrix(slots, (a, b) => {
     if a / size == b / size { 1 } else if site is :rows and a / 60 == b / 60 { 4 } else { 10 }
   })
 
@@ -56,7 +53,7 @@ fn generate(traffic: Traffic, site: Site, items: Int) -> Problem {
   ban_count = if site is :barred { items * slots / 10 } else { 0 }
   forbidden = List.filled_by(ban_count, _ => (rng.below(items), rng.below(slots)))
   charges = start.map(_ => if site is :charged { rng.below(200) } else { 0 })
-  amounts = matrix(items, (a, b) => amount(traffic, a, b, items, edit rng))
+  amounts = hollow_matrix(items, (a, b) => amount(traffic, a, b, items, edit rng))
   Problem(amounts, distances, forbidden, start, charges)
 }
 

@@ -1,8 +1,9 @@
 import ./matching
-import ./model { case_in_racks, grid, hidden_grid, racks }
+import ./model { case_in_racks, grid, hidden_grid }
+import /test/common/matrices { matrix, racks }
 
 test "it joins up a pipeline that swapping leaves in pieces" {
-  traffic = List.filled_by(17, from => List.filled_by(17, to => 100 * Int(to == from + 1)))
+  traffic = matrix(17, (from, to) => 100 * Int(to == from + 1))
   problem = Problem(traffic, racks(4, 40))
   stuck = tabu.improve(problem, List.filled_by(17, item => item / 6 * 40 + item), 170, 0)
   expect stuck.cost == 3400 and improve(problem, stuck, 200_000, each(0, 1)).cost == 1600
@@ -10,7 +11,7 @@ test "it joins up a pipeline that swapping leaves in pieces" {
 
 test "a close group moves as one, even when it's too cold for any loss" {
   // There are two groups of four, and just a little traffic from item 0 to item 4.
-  var traffic = List.filled_by(8, from => List.filled_by(8, to => 1000 * Int(from / 4 == to / 4)))
+  var traffic = matrix(8, (from, to) => 1000 * Int(from / 4 == to / 4))
   traffic[0][4] = 1
   problem = Problem(traffic, racks(2, 10))
   site = Site.try_new(problem) else panic("it's in racks")

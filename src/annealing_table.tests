@@ -1,9 +1,10 @@
 import random
 import ./matching
 import ./model { case_in_racks, grid, no_traffic, swapped }
+import /test/common/matrices
 
 test "neither a grid nor a single rack is a site" {
-  expect Site.try_new(Problem(no_traffic(2), each(grid(3, 3), model.racks(1, 9)))) is none
+  expect Site.try_new(Problem(no_traffic(2), each(grid(3, 3), matrices.racks(1, 9)))) is none
 }
 
 test "each swap is the best that's permitted, saves what it says, and can be undone" (seed: Int) {

@@ -1,9 +1,10 @@
 import random
 import ./matching
 import ./model {
-  Case, dense_case, floors, grid, nugent_12, racks, random_case, random_case_up_to, shuffled,
+  Case, dense_case, floors, grid, nugent_12, random_case, random_case_up_to, shuffled,
 }
 import ./tabu
+import /test/common/matrices { racks }
 
 // Starts from a placement that's merely valid, so that the search has to find the best by itself.
 fn search_unaided(case: Case, max_branches: Size) -> Outcome {

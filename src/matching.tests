@@ -1,7 +1,8 @@
 import random
 import ./assignment
-import ./model { Case, forbid_all_but, grid, no_traffic, racks, random_case, shuffled }
+import ./model { Case, forbid_all_but, grid, no_traffic, random_case, shuffled }
 import ./problem { max_cost }
+import /test/common/matrices { racks }
 
 test "items make way for one that has only one slot" {
   problem = Problem(no_traffic(3), grid(1, 3), forbidden: [(1, 2), (2, 1), (2, 2)])

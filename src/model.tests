@@ -2,6 +2,7 @@
 // rules read only what the user gave, and call none of the package's code.
 import random
 import ./problem { Problem, max_cost }
+import /test/common/matrices { matrix, steps_apart }
 
 pub data Case {
   traffic: List<List<Int>>,
@@ -106,9 +107,7 @@ pub fn shuffled(edit rng: random.Rng, count: Int) -> List<Int> {
 
 // The distances between the cells of a grid, along its rows and columns.
 pub fn grid(rows: Int, columns: Int) -> List<List<Int>> {
-  List.filled_by(rows * columns, from => List.filled_by(rows * columns, to => {
-    (from / columns - to / columns).abs() + (from % columns - to % columns).abs()
-  }))
+  matrix(rows * columns, (from, to) => steps_apart(from, to, columns))
 }
 
 // The placement after an item goes to a slot, and whatever is there goes to the item's old slot.
@@ -195,35 +194,28 @@ pub const nugent_12: List<List<Int>> = [
   [1, 0, 2, 5, 1, 0, 3, 0, 10, 0, 2, 0],
 ]
 
-// Slots are 1 apart within a rack, and 10 apart otherwise.
-pub fn racks(count: Int, size: Int) -> List<List<Int>> {
-  List.filled_by(count * size, from => List.filled_by(count * size, to => {
-    if from == to { 0 } else if from / size == to / size { 1 } else { 10 }
-  }))
-}
-
 // Corridors that are joined by stairs at one end, which take longer to go up than down.
 pub fn floors(count: Int, rooms: Int) -> List<List<Int>> {
-  List.filled_by(count * rooms, from => List.filled_by(count * rooms, to => {
+  matrix(count * rooms, (from, to) => {
     climb = to / rooms - from / rooms
     if climb == 0 {
       (from - to).abs()
     } else {
       from % rooms + to % rooms + max(5 * climb, -3 * climb)
     }
-  }))
+  })
 }
 
 // Item 0 sends one amount to every other item, and receives another from each. Slot 0 is 1 from
 // every other slot, and the rest are far apart.
 pub fn hub(count: Int, sent: Int, received: Int, far: Int) -> Case {
   Case {
-    traffic: List.filled_by(count, from => List.filled_by(count, to => {
+    traffic: matrix(count, (from, to) => {
       if from == to { 0 } else if from == 0 { sent } else if to == 0 { received } else { 0 }
-    })),
-    distances: List.filled_by(count, from => List.filled_by(count, to => {
+    }),
+    distances: matrix(count, (from, to) => {
       if from == to { 0 } else if from == 0 or to == 0 { 1 } else { far }
-    })),
+    }),
   }
 }
 
@@ -231,8 +223,8 @@ pub fn hub(count: Int, sent: Int, received: Int, far: Int) -> Case {
 pub fn dense_case(seed: Int, item_count: Int, slot_count: Int) -> Case {
   var rng = random.new(seed)
   Case {
-    traffic: List.filled_by(item_count, _ => List.filled_by(item_count, _ => rng.below(100))),
-    distances: List.filled_by(slot_count, _ => List.filled_by(slot_count, _ => rng.below(100))),
+    traffic: matrix(item_count, (_, _) => rng.below(100)),
+    distances: matrix(slot_count, (_, _) => rng.below(100)),
   }
 }
 
@@ -269,9 +261,9 @@ pub fn case_in_racks(seed: Int, max_slots: Int) -> Case {
 
   (between, count) = (case.distances, case.distances.size)
   rack_of = List.filled_by(count, _ => rng.below(count.ceil_div(2)))
-  case.distances = List.filled_by(count, from => List.filled_by(count, to => {
+  case.distances = matrix(count, (from, to) => {
     between[rack_of[from]][if from == to { count - 1 } else { rack_of[to] }]
-  }))
+  })
 
   case
 }

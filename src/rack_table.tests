@@ -3,6 +3,7 @@ import ./model { Case, random_case_up_to }
 import ./racks
 import ./scans
 import ./tabu_table { expect_general_moves }
+import /test/common/matrices
 
 // A random case whose slots are scattered over racks of different sizes. Its forbidden slots are
 // whole racks, single slots or neither.
@@ -74,7 +75,7 @@ test "so do racks that only their columns tell apart" {
 test "nothing overflows when a cost reaches the limit" (seed: Int) {
   var rng = random.new(seed)
   billion = 1_000_000_000
-  var case = Case { traffic: model.no_traffic(3), distances: model.racks(3, 2) }
+  var case = Case { traffic: model.no_traffic(3), distances: matrices.racks(3, 2) }
   case.distances = case.distances.map(row => row.map(length => length / 10 * billion))
   for _ in 0..2 { case.traffic[rng.below(3)][rng.below(3)] += billion }
   for _ in 0..3 { case.forbidden.push((rng.below(3), rng.below(6))) }
@@ -96,6 +97,7 @@ test "nor when traffic and charges share the limit" (seed: Int) {
 }
 
 test "racks that are nearer to each other than inside don't suit the table" {
-  distances = model.racks(2, 2).map(row => row.map(length => if length == 1 { 11 } else { length }))
+  distances =
+    matrices.racks(2, 2).map(row => row.map(length => if length == 1 { 11 } else { length }))
   expect table_for(Problem(model.no_traffic(2), distances)) is none
 }

@@ -1,4 +1,5 @@
-import ./model { grid, no_traffic, racks }
+import ./model { grid, no_traffic }
+import /test/common/matrices { racks }
 
 test "the slots of a rack needn't be numbered together" {
   distances = [0, 2, 1, 3].map(from => [0, 2, 1, 3].map(to => racks(2, 2)[from][to]))

@@ -1,6 +1,7 @@
 import random
-import ./model { Case, grid, hidden_grid, no_traffic, nugent_12, racks, random_case, shuffled }
+import ./model { Case, grid, hidden_grid, no_traffic, nugent_12, random_case, shuffled }
 import ./plain_tabu
+import /test/common/matrices { racks }
 
 test "it finds the published best cost of Nugent's 12 departments" {
   problem = Problem(nugent_12, grid(3, 4))

@@ -1,4 +1,5 @@
-import ./model { no_traffic, racks }
+import ./model { no_traffic }
+import /test/common/matrices { racks }
 
 test "the slots in a rack are twins, and so are whole racks" {
   expect Twins(Problem(no_traffic(2), racks(2, 3))).earlier() == [none, 0, 1, 0, 3, 4]

@@ -3,6 +3,7 @@
 // in full.
 import closepairs { Options, Problem, solve }
 import random
+import /test/common/matrices { matrix, rack_distance, steps_apart }
 
 const case_count = 200
 
@@ -17,10 +18,6 @@ data Case {
   charges: List<Int>,
 }
 
-fn matrix(size: Int, cell: fn(Int, Int) -> Int) -> List<List<Int>> {
-  List.filled_by(size, from => List.filled_by(size, to => cell(from, to)))
-}
-
 // Small numbers make for many placements that are within 1 of the best.
 fn generate(edit rng: random.Rng) -> Case {
   (items, most_slots) = [(6, 17), (7, 12), (8, 10), (9, 10), (10, 10)][rng.below(5)]
@@ -29,8 +26,8 @@ fn generate(edit rng: random.Rng) -> Case {
   size = rng.between(2, 4)
   distances = match rng.below(3) {
     0 => matrix(slots, (_, _) => rng.below(most))
-    1 => matrix(slots, (a, b) => (a / size - b / size).abs() + (a % size - b % size).abs())
-    else => matrix(slots, (a, b) => if a == b { 0 } else if a / size == b / size { 1 } else { 5 })
+    1 => matrix(slots, (a, b) => steps_apart(a, b, size))
+    else => matrix(slots, (a, b) => rack_distance(a, b, size, between_racks: 5))
   }
 
   var start = List.filled_by(slots, slot => slot)

@@ -1,22 +1,18 @@
 // Solves problems of a realistic size, and checks each answer against the spec's own words.
 import closepairs { Options, Problem, SwapTable, solve, solve_within }
 import random
-
-data Wrong { what: Text }
-
-fn verify(holds: Bool, what: Str) {
-  if not holds { fail Wrong { what } }
-}
+import /test/common/checks { verify }
+import /test/common/matrices { matrix, racks }
 
 // Both traffic and distance differ by direction, and the largest cost is close to the limit.
 fn try_size(items: Int, slots: Int, partners: Int) {
   var rng = random.new(items)
-  traffic = List.filled_by(items, _ => List.filled_by(items, _ => {
+  traffic = matrix(items, (_, _) => {
     if rng.below(items) < partners { rng.below(1_000_000) } else { 0 }
-  }))
+  })
 
   longest = 1_900_000_000_000_000_000 / traffic.sum(row => row.sum())
-  distances = List.filled_by(slots, _ => List.filled_by(slots, _ => rng.below(longest)))
+  distances = matrix(slots, (_, _) => rng.below(longest))
   start = List.filled_by(items, item => item)
   charges = List.filled_by(items, _ => rng.below(longest * 1000))
   forbidden = List
@@ -53,16 +49,12 @@ fn try_size(items: Int, slots: Int, partners: Int) {
 // Slots are in pairs, and so are items, but in each group of four the two pairs are crossed. The
 // later groups are busier, so 50 moves are best spent on the last 25.
 fn uncross_the_busiest() {
-  traffic = List.filled_by(1000, from => List.filled_by(1000, to => {
+  traffic = matrix(1000, (from, to) => {
     if from % 2 == 0 and to == from + 1 { from / 2 + 1 } else { 0 }
-  }))
-
-  distances = List.filled_by(1000, a => List.filled_by(1000, b => {
-    if a == b { 0 } else if a / 2 == b / 2 { 1 } else { 10 }
-  }))
+  })
 
   start = List.filled_by(1000, item => item + [0, 1, -1, 0][item % 4])
-  problem = Problem(traffic, distances, start: start)
+  problem = Problem(traffic, racks(500, 2), start: start)
   solution = solve_within(problem, 50)
   verify(solution.start_cost == 1_252_500 and solution.cost == 1_038_525, "it saves the most")
   verify(solution.moved.size == 50 and solution.moved.all(item => item >= 900), "the busiest move")

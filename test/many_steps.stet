@@ -2,20 +2,16 @@
 // stages as there can be, as many rings, or one ring of them all.
 import closepairs { Problem, steps_to }
 import random
+import /test/common/checks { verify }
+import /test/common/matrices { matrix }
 
 const item_count = 2000
-
-data Wrong { what: Text }
-
-fn verify(holds: Bool, what: Str) {
-  if not holds { fail Wrong { what } }
-}
 
 fn follow(slot_count: Int, stage_count: Int, step_count: Int, goal_of: fn(Int) -> Int) {
   var rng = random.new(1)
   problem = Problem(
-    List.filled_by(item_count, _ => List.filled_by(item_count, _ => rng.below(100_000))),
-    List.filled_by(slot_count, _ => List.filled_by(slot_count, _ => rng.below(1_000_000))),
+    matrix(item_count, (_, _) => rng.below(100_000)),
+    matrix(slot_count, (_, _) => rng.below(1_000_000)),
     start: List.filled_by(item_count, item => item),
     move_charges: List.filled_by(item_count, _ => rng.below(1_000_000)),
   )

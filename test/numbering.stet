@@ -2,6 +2,7 @@
 // quickly as it does for racks that are numbered in order.
 import closepairs { Options, Problem, solve }
 import random
+import /test/common/matrices { matrix, steps_apart }
 
 const slot_count = 1600
 
@@ -27,7 +28,7 @@ fn distance(layout: Layout, a: Int, b: Int) -> Int {
   if a == b { return 0 }
   size = rack_size(layout)
   match layout {
-    :grid => (a / size - b / size).abs() + (a % size - b % size).abs()
+    :grid => steps_apart(a, b, size)
     :to_hub => if b == 0 { a } else { 1 }
     :from_hub => if a == 0 { b } else { 1 }
     _ if a / size == b / size => 1
@@ -44,10 +45,6 @@ fn places(layout: Layout, numbering: Numbering) -> List<Int> {
   var rng = random.new(1)
   if numbering is :shuffled { rng.shuffle(edit order) }
   order
-}
-
-fn matrix(size: Int, cell: fn(Int, Int) -> Int) -> List<List<Int>> {
-  List.filled_by(size, from => List.filled_by(size, to => cell(from, to)))
 }
 
 // The options limit both searches, so this is mostly the work that no option does.

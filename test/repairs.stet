@@ -2,6 +2,7 @@
 // made by the repair would still be there in the solution.
 import closepairs { Options, Problem, solve }
 import random
+import /test/common/matrices { matrix, racks }
 
 const item_count = 1000
 const slot_count = 1200
@@ -9,10 +10,6 @@ const dear = 1
 const dear_charge = 1_000_000_000
 
 data NeedlessMove { name: Text, cost: Int, could_cost: Int }
-
-fn matrix(size: Int, cell: fn(Int, Int) -> Int) -> List<List<Int>> {
-  List.filled_by(size, from => List.filled_by(size, to => cell(from, to)))
-}
 
 // Services in racks of four. Each starts in the slot of its own number, apart from the first, which
 // is free to move. permitted gives the only slots that each of the first few may use, and repair is
@@ -29,7 +26,7 @@ fn try_repair(name: Str, first_start: Int, permitted: [List<Int>], repair: [Int]
   (start[0], charges[0], charges[dear]) = (first_start, 0, dear_charge)
   problem = Problem(
     matrix(item_count, (_, _) => if rng.below(item_count) < 4 { rng.below(1000) } else { 0 }),
-    matrix(slot_count, (a, b) => if a == b { 0 } else if a / 4 == b / 4 { 1 } else { 10 }),
+    racks(slot_count / 4, 4),
     forbidden,
     start,
     charges,

@@ -2,12 +2,9 @@
 // that the plain search gave before it was tuned. The one in racks has then been annealed.
 import closepairs { Options, Problem, solve }
 import random
+import /test/common/matrices { matrix, racks }
 
 data Changed { name: Text, expected: Text, found: Text }
-
-fn matrix(size: Int, cell: fn(Int, Int) -> Int) -> List<List<Int>> {
-  List.filled_by(size, from => List.filled_by(size, to => cell(from, to)))
-}
 
 // It has a start, move charges, and a run of forbidden slots for every tenth item.
 fn generate(items: Int, partners: Int, most: Int, distances: [List<Int>]) -> Problem {
@@ -24,10 +21,6 @@ fn generate(items: Int, partners: Int, most: Int, distances: [List<Int>]) -> Pro
   }
 
   Problem(traffic, distances, forbidden, start, List.filled_by(items, _ => rng.below(most)))
-}
-
-fn racks(slots: Int) -> List<List<Int>> {
-  matrix(slots, (from, to) => if from == to { 0 } else if from / 40 == to / 40 { 1 } else { 20 })
 }
 
 fn uneven(slots: Int) -> List<List<Int>> {
@@ -47,7 +40,7 @@ fn main() {
   usual = Options {}
   compare(
     "racks",
-    generate(1000, 5, 1000, racks(1200)),
+    generate(1000, 5, 1000, racks(30, 40, between_racks: 20)),
     usual,
     "cost 29825189, slots 687181408, optimal false",
   )

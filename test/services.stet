@@ -1,21 +1,14 @@
 // Places services in racks with the default options, where the best cost is known.
 import closepairs { Problem, Solution, solve, solve_within }
+import /test/common/matrices { matrix, racks }
 
 data Miss { name: Text, cost: Int, most: Int }
 data PlacedPoorly { misses: List<Miss> }
 
-fn matrix(size: Int, cell: fn(Int, Int) -> Int) -> List<List<Int>> {
-  List.filled_by(size, from => List.filled_by(size, to => cell(from, to)))
-}
-
-fn racks(count: Int) -> List<List<Int>> {
-  matrix(40 * count, (a, b) => if a == b { 0 } else if a / 40 == b / 40 { 1 } else { 10 })
-}
-
 // The services start dealt out among the racks.
 fn dealt(take traffic: List<List<Int>>, rack_count: Int) -> Problem {
   start = List.filled_by(traffic.size, item => 40 * (item % rack_count) + item / rack_count)
-  Problem(traffic, racks(rack_count), start: start)
+  Problem(traffic, racks(rack_count, 40), start: start)
 }
 
 // 1,000 services in teams of 20, whose numbers are multiplied by stride. At best they cost 300,000.
@@ -41,7 +34,7 @@ fn main() {
   forty = dealt(pipeline(40), 10)
   tries = [
     judge("teams", solve(dealt(teams(1), 30)), 330_000),
-    judge("teams with no start", solve(Problem(teams(37), racks(30))), 330_000),
+    judge("teams with no start", solve(Problem(teams(37), racks(30, 40))), 330_000),
     judge("a pipeline of 40", solve(forty), 3900),
     judge("a pipeline of 40, within 39", solve_within(forty, 39), 3900),
     judge("a pipeline of 40, within 40", solve_within(forty, 40), 3900),

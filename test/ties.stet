@@ -1,13 +1,14 @@
 // Twelve items in a row each send 1 to every later one, so all placements cost the same. The start
 // is kept within any limit, but it's only called optimal if the exact search finishes.
 import closepairs { Problem, solve_within }
+import /test/common/matrices { matrix }
 
 data Wrong { limit: Int }
 
 fn main() {
   problem = Problem(
-    List.filled_by(12, from => List.filled_by(12, to => Int(from < to))),
-    List.filled_by(12, from => List.filled_by(12, to => (from - to).abs())),
+    matrix(12, (from, to) => Int(from < to)),
+    matrix(12, (from, to) => (from - to).abs()),
     start: List.filled_by(12, item => item),
   )
 

@@ -2,32 +2,29 @@
 // slots, on every kind of layout.
 import closepairs { Problem, solve_within }
 import random
+import /test/common/matrices { hollow_matrix, rack_distance, steps_apart }
 
 type Layout = scattered | grid | corridor | racks_of_2 | racks_of_4 | racks_of_6
 type Traffic = dense | sparse | even
 
 data NotShown { layout: Layout, traffic: Traffic, charge: Int, limit: Int }
 
-fn matrix(cell: fn(Int, Int) -> Int) -> List<List<Int>> {
-  List.filled_by(12, from => List.filled_by(12, to => if from == to { 0 } else { cell(from, to) }))
-}
-
 fn generate(layout: Layout, traffic: Traffic, charge: Int) -> Problem {
   var rng = random.new(1), start = List.filled_by(12, item => item)
   rng.shuffle(edit start)
-  amounts = matrix((_, _) => match traffic {
+  amounts = hollow_matrix(12, (_, _) => match traffic {
     :dense => rng.below(100)
     :sparse => if rng.below(5) == 0 { rng.below(100) } else { 0 }
     :even => 10 + rng.below(3)
   })
 
-  distances = matrix((a, b) => match layout {
+  distances = hollow_matrix(12, (a, b) => match layout {
     :scattered => rng.below(100)
-    :grid => (a / 4 - b / 4).abs() + (a % 4 - b % 4).abs()
+    :grid => steps_apart(a, b, 4)
     :corridor => (a - b).abs()
-    :racks_of_2 => if a / 2 == b / 2 { 1 } else { 10 }
-    :racks_of_4 => if a / 4 == b / 4 { 1 } else { 10 }
-    :racks_of_6 => if a / 6 == b / 6 { 1 } else { 10 }
+    :racks_of_2 => rack_distance(a, b, 2)
+    :racks_of_4 => rack_distance(a, b, 4)
+    :racks_of_6 => rack_distance(a, b, 6)
   })
 
   Problem(amounts, distances, start: start, move_charges: List.filled(12, charge))

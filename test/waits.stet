@@ -2,23 +2,19 @@
 // side, so each call is timed against a search that uses up its branches in a second or two.
 import closepairs { Problem, Solution, solve, solve_within }
 import random
+import /test/common/matrices { hollow_matrix, racks }
 
 const most_slowdown = 6
 
 pub data TooSlow { name: Text, took: Duration, usual: Duration }
 data Wrong { name: Text, cost: Int, moved: Int }
 
-pub fn matrix(size: Int, cell: fn(Int, Int) -> Int) -> List<List<Int>> {
-  List.filled_by(size, a => List.filled_by(size, b => if a == b { 0 } else { cell(a, b) }))
-}
-
-pub fn racks(slots: Int, size: Int) -> List<List<Int>> {
-  matrix(slots, (a, b) => if a / size == b / size { 1 } else { 10 })
-}
-
 fn usual_time() -> Duration {
   var rng = random.new(1)
-  problem = Problem(matrix(12, (_, _) => rng.below(100)), matrix(32, (_, _) => rng.below(100)))
+  problem = Problem(
+    hollow_matrix(12, (_, _) => rng.below(100)),
+    hollow_matrix(32, (_, _) => rng.below(100)),
+  )
   began = Clock.monotonic()
   _ = solve(problem)
   Clock.monotonic() - began
@@ -55,13 +51,17 @@ fn Timer.check(edit self, name: Str, problem: Problem, limit: Int, cost: Int, mo
 // Sixteen services each send 1 to all the others, and start in different racks.
 fn sixteen(rack_count: Int) -> Problem {
   start = List.filled_by(16, item => 40 * item)
-  Problem(matrix(16, (_, _) => 1), racks(40 * rack_count, 40), start: start)
+  Problem(hollow_matrix(16, (_, _) => 1), racks(rack_count, 40), start: start)
 }
 
 // Twelve items in a row each send 1 to every later one, so all placements cost the same.
 fn twelve() -> Problem {
   start = List.filled_by(12, item => item)
-  Problem(matrix(12, (a, b) => Int(a < b)), matrix(12, (a, b) => (a - b).abs()), start: start)
+  Problem(
+    hollow_matrix(12, (a, b) => Int(a < b)),
+    hollow_matrix(12, (a, b) => (a - b).abs()),
+    start: start,
+  )
 }
 
 fn main() {
