@@ -9,11 +9,26 @@ import ./src/plain_tabu
 import ./src/tabu
 import /test/common/matrices { matrix, racks }
 
-// Items 0 and 2 are busy partners, and start at opposite ends of a corridor.
-const traffic: List<List<Int>> = [[0, 1, 10], [0, 0, 0], [5, 0, 0]]
+// The README's first problem, unless a part is changed. Items 0 and 2 are busy partners, and start
+// at opposite ends of a corridor.
+fn readme_problem(
+  slot_count: Int = 3,
+  forbidden: [(Int, Int)] = [(1, 2)],
+  start: [Int] = [0, 1, 2],
+  charges: [Int] = [2, 3, 100],
+) -> Problem {
+  Problem([[0, 1, 10], [0, 0, 0], [5, 0, 0]], grid(1, slot_count), forbidden, start, charges)
+}
+
+type Answer = solved(Solution) | refused(Text)
+
+fn answer(problem: Problem, limit: Int?, options: Options) -> Answer {
+  most = limit else return :solved(solve(problem, options) catch e { return :refused("{e}") })
+  :solved(solve_within(problem, most, options) catch e { return :refused("{e}") })
+}
 
 test "busy partners are brought together, by moving those who charge least" {
-  problem = Problem(traffic, grid(1, 3), start: [0, 1, 2], move_charges: [2, 3, 100])
+  problem = readme_problem(forbidden: [])
   expect solve(problem) == Solution {
     slots: [1, 0, 2],
     cost: 21,
@@ -28,12 +43,12 @@ test "busy partners are brought together, by moving those who charge least" {
 }
 
 test "nobody moves for a saving that only pays the charges" {
-  problem = Problem(traffic, grid(1, 3), start: [0, 1, 2], move_charges: [7, 8, 100])
+  problem = readme_problem(forbidden: [], charges: [7, 8, 100])
   expect solve(problem).slots == [0, 1, 2]
 }
 
 test "an item leaves a slot that's now forbidden, whatever the charge" {
-  solution = solve(Problem(traffic, grid(1, 4), [(2, 2)], [0, 1, 2], [900, 900, 900]))
+  solution = solve(readme_problem(slot_count: 4, forbidden: [(2, 2)], charges: [900, 900, 900]))
   expect solution.slots == [0, 1, 3] and solution.cost == 946 and solution.start_cost is none
 }
 
@@ -77,16 +92,14 @@ test "more items than slots don't fit" {
   expect solve(Problem(no_traffic(2), [[0]])) fails NoRoom { items: [0, 1], slots: [0] }
 }
 
-test "a solution keeps the spec's rules" (seed: Int) {
-  case = random_case(seed, 6)
-  problem = case.problem()
+// The search may be given no swaps, and the exact search may be cut short.
+fn random_options(seed: Int, swap_count: Size, pair_count: Size = 99) -> Options {
   branches: Size? = if seed % 3 == 0 { none } else { seed.floor_mod(11) }
-  options = Options { swaps: [0, 200][seed.floor_mod(2)], branches, pair_count: 99, seed }
-  solution = solve(problem, options) catch _ {
-    expect case.valid_placements().is_empty()
-    return
-  }
+  Options { swaps: [0, swap_count][seed.floor_mod(2)], branches, pair_count, seed }
+}
 
+// The rules that a solution keeps with or without a limit. It has to list all of its pairs.
+fn expect_common_rules(case: Case, limit: Int?, options: Options, solution: Solution) {
   expect case.is_valid(solution.slots) and solution.cost == case.cost(solution.slots)
   if case.is_valid(case.start) {
     expect solution.start_cost == case.cost(case.start)
@@ -95,17 +108,32 @@ test "a solution keeps the spec's rules" (seed: Int) {
     expect solution.start_cost is none
   }
 
-  expect solution.cost <= case.cost(matching.first_placement(problem))
-  expect not case.has_saving_swap(solution.slots)
+  expect not case.has_saving_swap(solution.slots, limit)
   expect not case.has_needless_move(solution.slots)
-  if branches is none { expect solution.is_optimal }
+  if options.branches is none { expect solution.is_optimal }
   if solution.is_optimal {
-    expect case.valid_placements().all(slots => case.cost(slots) >= solution.cost)
+    for slots in case.valid_placements() {
+      is_over_limit = limit is some(most) and case.moves(slots) > most
+      expect is_over_limit or case.cost(slots) >= solution.cost
+    }
   }
 
-  charges = solution.moved.sum(item => case.move_charges.get(item) else 0)
+  charges = case.charges(solution.slots)
+  expect solution.moved.sum(item => case.move_charges.get(item) else 0) == charges
   expect solution.costliest_pairs.sum(pair => pair.cost) + charges == solution.cost
-  expect solve(problem, options) == solution
+  expect answer(case.problem(), limit, options) == :solved(solution)
+}
+
+test "a solution keeps the spec's rules" (seed: Int) {
+  (case, options) = (random_case(seed, 6), random_options(seed, swap_count: 200))
+  problem = case.problem()
+  solution = solve(problem, options) catch _ {
+    expect case.valid_placements().is_empty()
+    return
+  }
+
+  expect_common_rules(case, none, options, solution)
+  expect solution.cost <= case.cost(matching.first_placement(problem))
 }
 
 test "a charge may be as large as all the traffic's cost" {
@@ -179,7 +207,7 @@ test "by default, the exact search is tried on up to 16 items" {
 }
 
 test "an exchange counts as two moves" {
-  problem = Problem(traffic, grid(1, 3), [(1, 2)], [0, 1, 2], [2, 3, 100])
+  problem = readme_problem()
   kept = solve_within(problem, each(0, 1))
   expect kept.slots == [0, 1, 2] and kept.cost == 31 and kept.moved.is_empty() and kept.is_optimal
   changed = solve_within(problem, each(2, 3))
@@ -196,12 +224,12 @@ test "three moves can save where no two do" {
 
 test "a limit needs a start, unless there are no items" {
   limit = each(0, 2, 3, Int.max_value())
-  expect solve_within(Problem(traffic, grid(1, 3), [(1, 2)]), limit) fails NoStart {}
+  expect solve_within(readme_problem(start: [], charges: []), limit) fails NoStart {}
   expect solve_within(Problem([], grid(1, 2)), limit) == solve(Problem([], grid(1, 2)))
 }
 
 test "a negative limit is too low" {
-  problem = each(Problem([], []), Problem(traffic, grid(1, 3), start: [0, 1, 2]))
+  problem = each(Problem([], []), readme_problem(forbidden: [], charges: []))
   expect solve_within(problem, each(-1, Int.min_value())) fails TooFewMoves { needed: 0 }
 }
 
@@ -242,33 +270,15 @@ fn expect_rules_within(case: Case, limit: Int, options: Options) {
   }
 
   solution = solve_within(problem, limit, options)
-  expect case.is_valid(solution.slots) and solution.cost == case.cost(solution.slots)
+  expect_common_rules(case, limit, options, solution)
   expect solution.moved.size == case.moves(solution.slots) and solution.moved.size <= limit
-  if case.is_valid(case.start) {
-    expect solution.start_cost == case.cost(case.start)
-    expect solution.slots == case.start or solution.cost < case.cost(case.start)
-  } else {
-    expect solution.start_cost is none
-  }
-
   expect solution.cost <= case.cost(matching.first_placement_within(problem, limit))
-  expect not case.has_saving_swap(solution.slots, limit)
-  expect not case.has_needless_move(solution.slots)
-  if options.branches is none { expect solution.is_optimal }
-  if solution.is_optimal {
-    expect all.all(slots => case.moves(slots) > limit or case.cost(slots) >= solution.cost)
-  }
-
   if limit >= case.traffic.size { expect solution == solve(problem, options) }
-  pair_costs = solution.costliest_pairs.sum(pair => pair.cost)
-  expect pair_costs + case.charges(solution.slots) == solution.cost
-  expect solve_within(problem, limit, options) == solution
 }
 
-test "a solution within a limit keeps the ticket's rules" (seed: Int) {
+test "a solution within a limit keeps the README's rules" (seed: Int) {
   case = if seed % 5 == 0 { case_at_the_limit(seed, 6) } else { random_case(seed, 6) }
-  branches: Size? = if seed % 3 == 0 { none } else { seed.floor_mod(11) }
-  options = Options { swaps: [0, 60][seed.floor_mod(2)], branches, pair_count: 99, seed }
+  options = random_options(seed, swap_count: 60)
   for limit in 0..=case.traffic.size { expect_rules_within(case, limit, options) }
 }
 
@@ -294,12 +304,12 @@ test "a chain of steps begins with the item whose slot is empty" {
 test "steps need a valid placement, and a start unless there are no items" {
   expect steps_to(crowded(), [0, 1, 2, 3]) fails BadPlacement.forbidden(0)
   expect steps_to(crowded(), [2, 1, 3]) fails BadPlacement.not_one_per_item
-  expect steps_to(Problem(traffic, grid(1, 3), [(1, 2)]), [1, 0, 2]) fails NoStart {}
+  expect steps_to(readme_problem(start: [], charges: []), [1, 0, 2]) fails NoStart {}
   expect steps_to(Problem([], grid(1, 2)), []).is_empty()
 }
 
 test "with no empty slot, one of a ring is set aside" {
-  problem = Problem(traffic, grid(1, 3), [(1, 2)], [0, 1, 2], [2, 3, 100])
+  problem = readme_problem()
   steps: List<Step> = [
     Step { item: 0, from: 0, to: none },
     Step { item: 1, from: 1, to: 0 },
@@ -311,7 +321,7 @@ test "with no empty slot, one of a ring is set aside" {
 }
 
 test "otherwise one waits in an empty slot that it may use" {
-  problem = Problem(traffic, grid(1, 4), [(1, 2), (0, 3)], [0, 1, 2], [2, 3, 100])
+  problem = readme_problem(slot_count: 4, forbidden: [(1, 2), (0, 3)])
   steps: List<Step> = [
     Step { item: 1, from: 1, to: 3 },
     Step { item: 0, from: 0, to: 1 },
@@ -341,13 +351,13 @@ test "stages that repair the start come first, and give no cost until it's valid
 }
 
 test "a saving of exactly the least amount is enough" {
-  problem = Problem(traffic, grid(1, 3), [(1, 2)], [0, 1, 2], [2, 3, 100])
+  problem = readme_problem()
   solution = solve(problem, Options { min_saving: each(0, 10) })
   expect solution.slots == [1, 0, 2] and solution.cost == 21 and solution.start_cost == 31
 }
 
 test "a start that's kept for too small a saving has its own pairs, and isn't optimal" {
-  problem = Problem(traffic, grid(1, 3), [(1, 2)], [0, 1, 2], [2, 3, 100])
+  problem = readme_problem()
   expect solve(problem, Options { min_saving: 11 }) == Solution {
     slots: [0, 1, 2],
     cost: 31,
@@ -362,7 +372,7 @@ test "a start that's kept for too small a saving has its own pairs, and isn't op
 }
 
 test "a start that nothing beats is optimal, whatever the least saving" {
-  problem = Problem(traffic, grid(1, 3), start: [1, 0, 2])
+  problem = readme_problem(forbidden: [], start: [1, 0, 2], charges: [])
   options = Options { min_saving: each(1, Int.max_value()) }
   expect solve(problem, options).is_optimal and solve_within(problem, 2, options).is_optimal
 }
@@ -425,13 +435,6 @@ test "with no start, the least saving does nothing" {
   expect solve(Problem([], []), options) == solve(Problem([], []))
 }
 
-type Answer = solved(Solution) | refused(Text)
-
-fn answer(problem: Problem, limit: Int?, options: Options) -> Answer {
-  most = limit else return :solved(solve(problem, options) catch e { return :refused("{e}") })
-  :solved(solve_within(problem, most, options) catch e { return :refused("{e}") })
-}
-
 fn expect_least_saving_rules(case: Case, limit: Int?, options: Options) {
   problem = case.problem()
   usual = answer(problem, limit, options)
@@ -460,8 +463,7 @@ fn expect_least_saving_rules(case: Case, limit: Int?, options: Options) {
 
 test "a least saving changes only the solutions that save too little" (seed: Int) {
   case = if seed % 5 == 0 { case_at_the_limit(seed, 6) } else { random_case(seed, 6) }
-  branches: Size? = if seed % 3 == 0 { none } else { seed.floor_mod(11) }
-  options = Options { swaps: [0, 60][seed.floor_mod(2)], branches, pair_count: 3, seed }
+  options = random_options(seed, swap_count: 60, pair_count: 3)
   expect_least_saving_rules(case, none, options)
   for limit in -1..=case.traffic.size { expect_least_saving_rules(case, limit, options) }
 }

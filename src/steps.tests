@@ -3,7 +3,7 @@ import ./model { Case, case_at_the_limit, random_case, dense_case, shuffled }
 
 fn takes_slot_of(case: Case, goal: [Int], a: Int, b: Int) -> Bool { goal[a] == case.start[b] }
 
-// The ticket's stages, by merging any two groups in which one item takes another's slot.
+// The README's stages, by merging any two groups in which one item takes another's slot.
 fn plain_groups(case: Case, goal: [Int]) -> List<List<Int>> {
   moved = List.filled_by(goal.size, item => item).filter(item => goal[item] != case.start[item])
   var labels = List.filled_by(goal.size, item => item)
@@ -32,7 +32,7 @@ fn ring_of(case: Case, goal: [Int], item: Int) -> List<Int>? {
   none
 }
 
-// Takes a stage's steps one at a time, and checks each against the ticket's words.
+// Takes a stage's steps one at a time, and checks each against the README's words.
 fn follow(case: Case, goal: [Int], edit places: List<Int?>, items: [Int], steps: [Step]) {
   for step in steps {
     expect items.has(step.item) and places[step.item] == step.from
@@ -55,7 +55,7 @@ fn follow(case: Case, goal: [Int], edit places: List<Int?>, items: [Int], steps:
   expect steps.size == items.size + Int(items.any(item => ring_of(case, goal, item) is not none))
 }
 
-// Of the groups that are left, the one that the ticket puts next.
+// Of the groups that are left, the one that the README puts next.
 fn plain_next(case: Case, goal: [Int], slots: [Int], groups: [List<Int>]) -> Int {
   for at, items in groups {
     for item in items {
@@ -93,7 +93,7 @@ fn expect_good_plan(case: Case, goal: [Int]) {
   expect places.filter_map(slot => slot) == goal
 }
 
-test "the steps keep the ticket's rules" (seed: Int) {
+test "the steps keep the README's rules" (seed: Int) {
   var rng = random.new(seed)
   var case = if seed % 5 == 0 { case_at_the_limit(seed, 10) } else { random_case(seed, 10) }
   (items, slot_count) = (case.traffic.size, case.distances.size)
