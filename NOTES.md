@@ -23,6 +23,7 @@ These are the ones that neither SPEC.md nor README.md gives.
 - If the search found nothing cheaper than the start, the least saving changes nothing, so the start may still be shown to be optimal.
 - With 2,000 slots or more, the default exact search looks at fewer branches, with or without a limit, since each one takes longer.
 - Putting an item in the slot that it already has is a permitted swap that saves 0.
+- If an exchange passes my test both ways, `best_swap_where` returns it as a move of the item with the lower number.
 - When a limit or a request for steps is refused for having no start, that comes before anything else that's wrong.
 - A negative limit is too low for any problem, even one that needs 0 moves.
 - A stage comes first if one of its items shared a slot at the start, even if an earlier stage has since cleared that slot. Sharing a slot doesn't by itself put two items in one stage.
