@@ -2,7 +2,7 @@
 // the best so far, by the bound of Gilmore and Lawler.
 part exact_proofs, limited_exact, limited_exact_proofs
 
-import ./assignment { Assignment, Bound, cost_at }
+import ./assignment { Bound, cost_at }
 import ./candidate { Candidate }
 import ./completions {
   Placement, completes, costs_at_least, has_spent, placed_price, sent_to, share, unplaced,

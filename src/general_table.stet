@@ -1,10 +1,9 @@
 // The tabu search's table for any problem, however large its numbers are. It's a SwapTable with
 // bans.
-import ./pricing { exchanged }
 import ./problem { Problem }
 import ./seating { Seating, swap_is_move }
 import ./swap_bans { SwapBans }
-import ./swaps { Swap, SwapTable }
+import ./swaps { SwapTable }
 import ./tabu_table { Bans, Move, Table }
 
 pub type GeneralTable {
