@@ -32,6 +32,14 @@ pub proof fn min_saving_changes_only_trifles(problem: Problem, options: Options)
       and solve(problem, options) returns given {
     follows_from(given, usual, problem, options.min_saving)
   }
+
+  // Without comparing the two solutions part by part, the proof is slow.
+  if solve(problem, Options { ..options, min_saving: 0 }) returns usual
+      and solve(problem, options) returns given {
+    prove given.slots == usual.slots or given.slots == problem.start
+    prove if given.slots == problem.start { given.moved.is_empty() }
+    prove if given.slots == usual.slots { given == usual }
+  }
 }
 
 pub proof fn min_saving_changes_only_trifles_within(
