@@ -288,8 +288,6 @@ fn Search.estimates(self, branch: Branch) -> List<Int> {
   distances = first_unused(@problem.distances, @neighbors, branch.slots, @is_taken, other_count)
   var estimates = copy branch.prices
   for row, item in branch.items {
-    invariant @has_estimated(branch, estimates, row, 0)
-
     for column, slot in branch.slots {
       invariant @has_estimated(branch, estimates, row, column)
 

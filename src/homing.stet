@@ -33,6 +33,7 @@ pub fn bring_home(problem: Problem, start: Candidate) -> Candidate {
   partners = partners_of(problem, scans.busy_cells(problem.traffic))
   var seating = Seating(problem, start.slots), cost = start.cost
   loop {
+    // No pass adds to the cost or to the moves.
     invariant seating.is_valid(problem) and is_no_worse(problem, seating, cost, start)
 
     var has_changed = false

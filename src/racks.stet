@@ -46,8 +46,10 @@ pub fn find_and_divide(problem: Problem, most: Size) -> Racks? {
 
   var (rack_of, first_slots) = try group_by_distance(problem.distances, most)
   for item, is_permitted in problem.is_permitted {
-    invariant is_grouping(rack_of, first_slots, problem.slot_count)
+    // Each half of a rack still holds only rack mates.
     invariant groups_rack_mates(problem.distances, rack_of)
+
+    invariant is_grouping(rack_of, first_slots, problem.slot_count)
     invariant every done in 0..item {
       goes_by_rack(problem.is_permitted[done], rack_of, first_slots)
     }
@@ -216,8 +218,6 @@ fn split(edit rack_of: [Int], edit first_slots: List<Int>, is_permitted: [Bool])
 
   var other_halves: List<Int?> = List.filled(first_slots.size, none)
   for slot, edit rack in rack_of {
-    invariant every later in slot..rack_of.size { rack_of[later] == (old rack_of)[later] }
-
     invariant every whole, part in other_halves {
       if part is some(half) {
         0 <= half < first_slots.size

@@ -143,7 +143,6 @@ fn Chains.search(edit self, problem: Problem, repair: Repair) -> Int? {
     }
 
     for slot in nearest {
-      invariant @newcomer == old @newcomer and @is_at(problem, repair, level)
       invariant every each in nearest { @extras[each] == level }
 
       @settle(problem, repair, slot)

@@ -107,8 +107,6 @@ fn run_round<T: Table>(
     // Only permitted swaps are made, and the table follows each one.
     invariant seating.is_valid(problem) and table.tracks(seating.slot_of)
 
-    invariant identical(table.subject(), problem) and table.is_ready()
-    invariant problem.is_valid(best.slots)
     invariant if T.is_exact() {
       cost == problem.true_cost(seating.slot_of) and best.keeps_or_beats(problem, start.slots)
     }

@@ -128,9 +128,7 @@ fn Twins.chains(self, is_taken: [Bool]) -> List<Int?> {
   claim every group in @groups { chains_if_empty(is_taken, result, group) }
 
   var earlier: List<Int?> = List.filled(@problem.slot_count, none)
-  for at, group in @groups {
-    invariant every done in 0..at { chains_if_empty(is_taken, earlier, @groups[done]) }
-
+  for group in @groups {
     spec before = earlier
     var last: Int? = none
     for place, slot in group {
