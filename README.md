@@ -143,11 +143,11 @@ These hold for every call that returns, with the cost as it's defined above. In 
 - The listed pairs are all different, have the right costs and come costliest first. A pair that costs anything is only left out of a full list, and then costs no more than any that's listed.
 - They fail only for the reasons given above. The items that a `NoRoom` names outnumber its slots and may use no others, and a `TooFewMoves` gives exactly the fewest moves that any valid placement makes.
 - From `solve`, `is_optimal` means that no placement is cheaper, if there are fewer than 6 items or more than 16 slots. **With 6 to 16 items in up to 16 slots, that's only tested.**
-- `solve_within` moves no more items than its limit, and a limit of the item count or more gives `solve`'s solution.
+- `solve_within` moves no more items than its limit, and a limit of the item count or more gives `solve`'s solution, with the same gap in what's proved.
 - With a lower limit, `is_optimal` means that nothing within it is cheaper. Nor does any single swap within it improve the solution, unless that's the start and `min_saving` is above 0.
 
 **`steps_to`:**
-- It fails exactly if there's no start or the placement is invalid.
+- It fails exactly if the placement is invalid, or there are items but no start.
 - Each step finds its item where it says, and puts it aside or in a slot that's empty and permitted to it.
 - Each stage gives the real cost, or none just while the placement is invalid. That you can stop after a stage, with all its items in their new slots, is only tested.
 
